@@ -1,0 +1,21 @@
+// A race as the organizer wrote it down, before any packs have been found in it.
+
+pub const second = 1000
+pub const minute = 60 * second
+pub const hour = 60 * minute
+
+// Times are whole milliseconds, so a gap is never rounded to the wrong side of the limit.
+pub type Millis = Int where 0 <= it < 1000 * hour
+
+// What the sheet says about one rider at one checkpoint. Only a word such as DNF makes it `out`.
+pub type Mark = timed(Millis) | blank | out
+
+pub data Checkpoint { name: Text, km: F64? = none }
+pub data Rider { name: Text, team: Text = "", marks: List<Mark> }
+
+pub data Race { checkpoints: List<Checkpoint>, riders: List<Rider> }
+  where riders.all(rider => rider.marks.size == checkpoints.size)
+
+pub fn Mark.time(self) -> Millis? {
+  if self is :timed(time) { time } else { none }
+}
