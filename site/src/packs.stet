@@ -4,6 +4,15 @@ import ./race { Mark, Millis }
 // Packs are numbered from 0, at the front of the race.
 pub type Place = pack(Size) | missing | retired
 
+// A key that sorts places from the front of the race to the back.
+pub fn Place.rank(self) -> (Int, Int) {
+  match self {
+    :pack(number) => (0, number)
+    :missing => (1, 0)
+    :retired => (2, 0)
+  }
+}
+
 // Whether somebody came by after `time`, and no more than `gap` after it.
 spec fn is_followed(time: Int, marks: [Mark], gap: Int) -> Bool {
   any mark in marks { mark is :timed(later) and time < later <= time + gap }

@@ -19,3 +19,9 @@ pub data Race { checkpoints: List<Checkpoint>, riders: List<Rider> }
 pub fn Mark.time(self) -> Millis? {
   if self is :timed(time) { time } else { none }
 }
+
+// A blank after a DNF means that the rider is still out. Any other blank stays a blank.
+pub fn Rider.mark_at(self, checkpoint: Size) -> Mark {
+  mark = @marks[checkpoint]
+  if mark == :blank and @marks[..checkpoint].has(:out) { :out } else { mark }
+}

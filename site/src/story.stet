@@ -1,0 +1,96 @@
+// Works out a whole race: its packs at each checkpoint, and the streams of riders between them.
+import ./packs { Place, find_places }
+import ./race { Mark, Millis, Race }
+import ./streams { Stream, find_streams }
+
+// The race as it passed one checkpoint. Each list of riders is in the order that they passed.
+pub data Stage { marks: List<Mark>, places: List<Place>, packs: List<List<Size>> }
+
+// Leg 0 has the streams from checkpoint 0 to checkpoint 1, and so on.
+pub data Story { race: Race, stages: List<Stage>, legs: List<List<Stream>> }
+
+pub fn tell(race: Race, gap: Millis) -> Story {
+  claim result.stages.size == race.checkpoints.size
+  claim result.legs.size == max(race.checkpoints.size - 1, 0)
+  claim every at, stage in result.stages {
+    stage.marks == race.riders.map(rider => rider.mark_at(at))
+      and stage.places == find_places(stage.marks, gap)
+  }
+
+  // Every rider comes out of every leg, in a stream that joins their places at its two ends.
+  claim every at, leg in result.legs {
+    every rider in 0..race.riders.size {
+      any stream in leg {
+        stream.riders.has(rider)
+          and stream.from == result.stages[at].places[rider]
+          and stream.to == result.stages[at + 1].places[rider]
+      }
+    }
+  }
+
+  // However many checkpoints they miss, a rider is only retired if the sheet has said so by then.
+  claim every at, stage in result.stages {
+    every number, rider in race.riders {
+      if stage.places[number] == :retired { rider.marks[..at + 1].has(:out) }
+    }
+  }
+
+  stages = List.filled_by(race.checkpoints.size, at => stage_at(race, at, gap))
+  legs = List.filled_by(max(stages.size - 1, 0), at => {
+    find_streams(stages[at].places, stages[at + 1].places)
+  })
+
+  Story { race, stages, legs }
+}
+
+fn stage_at(race: Race, at: Size, gap: Millis) -> Stage {
+  require at < race.checkpoints.size
+  claim result.marks == race.riders.map(rider => rider.mark_at(at))
+  claim result.places == find_places(result.marks, gap)
+  claim every number, rider in race.riders {
+    match rider.marks[at] {
+      :timed(_) => result.places[number] is :pack(_)
+      :out => result.places[number] == :retired
+      :blank if rider.marks[..at].has(:out) => result.places[number] == :retired
+      :blank => result.places[number] == :missing
+    }
+  }
+
+  marks = race.riders.map(rider => rider.mark_at(at))
+  places = find_places(marks, gap)
+  Stage { packs: list_packs(marks, places), marks, places }
+}
+
+fn list_packs(marks: [Mark], places: [Place]) -> List<List<Size>> {
+  var packs = List<List<Size>>()
+  for rider, place in places {
+    :pack(number) = place else continue
+    packs.grow_to(number + 1, [])
+    packs[number].push(rider)
+  }
+
+  for edit pack in packs { pack.sort_by(rider => marks[rider].time() else 0) }
+  packs
+}
+
+// The riders in a place. Those in a pack are in the order that they passed.
+pub fn Stage.riders_in(self, place: Place) -> List<Size> {
+  if place is :pack(number) { return @packs[number] }
+  var riders = List<Size>()
+  for rider, other in @places {
+    if other == place { riders.push(rider) }
+  }
+
+  riders
+}
+
+// How long after the leader a rider passed, or none if they have no time here.
+pub fn Stage.behind(self, rider: Size) -> Int? {
+  time = try @marks[rider].time()
+  time - (try @marks[@packs[0][0]].time())
+}
+
+// A pack's time is that of its first rider.
+pub fn Stage.pack_behind(self, number: Size) -> Int {
+  @behind(@packs[number][0]) else panic("everyone in a pack has a time")
+}
