@@ -25,3 +25,15 @@ pub fn Rider.mark_at(self, checkpoint: Size) -> Mark {
   mark = @marks[checkpoint]
   if mark == :blank and @marks[..checkpoint].has(:out) { :out } else { mark }
 }
+
+// Each checkpoint's distance, if they all have one and each is beyond the one before.
+pub fn Race.distances(self) -> List<F64>? {
+  var distances = List<F64>()
+  for checkpoint in @checkpoints {
+    km = try checkpoint.km
+    if distances.last() is some(last) and km <= last { return none }
+    distances.push(km)
+  }
+
+  distances
+}

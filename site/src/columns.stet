@@ -1,0 +1,78 @@
+// Decides what each column of a pasted sheet is for.
+import ./clock { read_time }
+import ./race { Checkpoint }
+
+pub type Purpose = name | team | checkpoint | other
+
+const name_headings: List<Text> = [
+  "rider", "name", "rider name", "full name", "athlete", "cyclist", "first name", "last name",
+  "surname",
+]
+
+const team_headings: List<Text> = ["team", "club"]
+
+// These columns can hold times, but not the time at which a rider passed somewhere.
+const other_headings: List<Text> = ["gap", "behind", "diff", "pace", "bonus", "penalty"]
+
+// Takes each column's heading, and the rows below them.
+pub fn find_purposes(headings: [Text], rows: [List<Text>]) -> List<Purpose> {
+  var purposes = List.filled_by(headings.size, at => purpose_of(headings[at], column(rows, at)))
+  if purposes.has(:name) { return purposes }
+
+  // With no heading to go by, the names are in the first spare column that is mostly words.
+  for at in 0..purposes.size {
+    if purposes[at] == :other and 2 * column(rows, at).count(has_letters) > rows.size {
+      purposes[at] = :name
+      break
+    }
+  }
+
+  purposes
+}
+
+fn column(rows: [List<Text>], at: Int) -> List<Text> { rows.map(row => row.get(at) else "") }
+
+fn purpose_of(heading: Str, cells: [Text]) -> Purpose {
+  word = heading.lower_ascii()
+  if name_headings.has(word) { return :name }
+  if team_headings.has(word) { return :team }
+  if other_headings.has(word) { return :other }
+  if cells.any(cell => read_time(cell) is not none) { :checkpoint } else { :other }
+}
+
+fn has_letters(cell: Text) -> Bool {
+  cell.bytes.any(byte => byte is 'a'..='z' | 'A'..='Z' | 128..=255)
+}
+
+const brackets = ascii_set("()[]@,-")
+
+// Reads a heading such as "Bridge km 42", "Bridge (42.5 km)" or "42km".
+pub fn read_checkpoint(heading: Str) -> Checkpoint {
+  words = heading.words().list()
+
+  // The search is from the end, so that "Lap 2 km 30" isn't taken to be at 2 km.
+  for length in [1, 2] {
+    for at in reverse 0..words.size - length + 1 {
+      km = read_km(words[at..at + length].map(word => "{word}").join("")) else continue
+      rest = (words[..at] + words[at + length..]).map(word => "{word}").join(" ")
+      return Checkpoint { name: rest.trim_chars(brackets).trim(), km }
+    }
+  }
+
+  Checkpoint { name: heading }
+}
+
+fn read_km(text: Str) -> F64? {
+  bare = text.trim_chars(brackets).lower_ascii().replace(",", ".")
+  number = bare.strip_prefix("km") else try bare.strip_suffix("km")
+  km = try number.to_float()
+  if 0.0 <= km < 100_000.0 { km } else { none }
+}
+
+expect read_checkpoint("Old Mill km 42") == Checkpoint { name: "Old Mill", km: 42.0 }
+expect read_checkpoint("Bridge (42,5 km)") == Checkpoint { name: "Bridge", km: 42.5 }
+expect read_checkpoint("Lap 2 km 30") == Checkpoint { name: "Lap 2", km: 30.0 }
+expect read_checkpoint("Lap 2 30km") == Checkpoint { name: "Lap 2", km: 30.0 }
+expect read_checkpoint("KM 7 - Church") == Checkpoint { name: "Church", km: 7.0 }
+expect read_checkpoint("42km") == Checkpoint { name: "", km: 42.0 }
+expect read_checkpoint("Lap 2") == Checkpoint { name: "Lap 2" }

@@ -1,0 +1,178 @@
+// Reads the times that an organizer pastes: a line of headings, and then a line for each rider.
+import csv
+import unicode
+import ./clock { read_time, show_time }
+import ./columns { Purpose, find_purposes, read_checkpoint }
+import ./race { Checkpoint, Mark, Race, Rider }
+
+pub data Problem { line: Size, message: Text }
+
+// A note tells the organizer of something that the page decided for them.
+pub type Reading = readable(race: Race, notes: List<Text>) | faulty(problems: List<Problem>)
+
+data Row { line: Size, cells: List<Text> }
+data Header { headings: List<Text>, purposes: List<Purpose> }
+
+const blank_words: List<Text> = ["", "-", "--", "–", "—", "?", "N/A"]
+const out_words: List<Text> = ["DNF", "DNS", "DSQ", "DQ", "OTL", "ABD"]
+
+pub fn read_sheet(text: Str) -> Reading {
+  read_race(text) catch problem { :faulty([problem]) }
+}
+
+// This fails at a problem with the whole sheet, but collects those of the riders.
+fn read_race(text: Str) -> Reading {
+  rows = read_rows(text)
+  header = read_header(rows)
+  var riders = List<Rider>(), problems = List<Problem>()
+  for row in rows[1..] {
+    rider = read_rider(header, row) catch problem {
+      problems.push(problem)
+      continue
+    }
+
+    riders.push(rider)
+  }
+
+  if not problems.is_empty() { return :faulty(problems) }
+  race = Race { checkpoints: header.checkpoints(), riders }
+  :readable(race, notes_on(header, race))
+}
+
+fn read_rows(text: Str) -> List<Row> {
+  separator = csv.guess_separator(text)
+  repaired = csv.repair(text, separator, csv.Leniency { quotes: :allow_bare })
+  var reader = csv.reader(repaired, separator), rows = List<Row>()
+  loop {
+    has_row = reader.next() catch error {
+      fail Problem { line: error.line, message: "This line can’t be read: {error.kind.message()}." }
+    }
+
+    if not has_row { return rows }
+    cells = reader.row.map(cell => "{unicode.trim(cell)}")
+    if cells.any(cell => cell != "") { rows.push(Row { line: reader.line, cells }) }
+  }
+}
+
+fn read_header(rows: [Row]) -> Header {
+  first = rows.first() else fail Problem { line: 1, message: "There are no times here yet." }
+  header = Header {
+    headings: first.cells,
+    purposes: find_purposes(first.cells, rows[1..].map(row => row.cells)),
+  }
+
+  message = if first.cells.any(cell => read_time(cell) is not none) {
+    "The first line should name the columns, as in “Rider, Start, Bridge km 40, Finish”."
+  } else if rows.size == 1 {
+    "Add a line for each rider below the headings."
+  } else if header.columns(:checkpoint).size < 2 {
+    "It takes at least two columns of times, written like 1:02:03 or 62:03."
+  } else if header.columns(:name).is_empty() {
+    "No column has the riders’ names. Add one with the heading “Rider”."
+  } else {
+    return header
+  }
+
+  fail Problem { line: first.line, message }
+}
+
+fn Header.columns(self, purpose: Purpose) -> List<Int> {
+  List.filled_by(@purposes.size, at => at).filter(at => @purposes[at] == purpose)
+}
+
+fn Header.heading(self, column: Int) -> Text {
+  if @headings[column] == "" { "Column {column + 1}" } else { @headings[column] }
+}
+
+fn Header.checkpoints(self) -> List<Checkpoint> {
+  @columns(:checkpoint).map(column => read_checkpoint(@heading(column)))
+}
+
+// A spreadsheet may leave the empty cells off the end of a line.
+fn Row.cell(self, column: Int) -> Text { @cells.get(column) else "" }
+
+fn Row.joined(self, columns: [Int]) -> Text {
+  columns.map(column => @cell(column)).filter(cell => cell != "").join(" ")
+}
+
+fn read_rider(header: Header, row: Row) -> Rider {
+  name = row.joined(header.columns(:name))
+  if name == "" {
+    fail Problem { line: row.line, message: "This rider has no name." }
+  }
+
+  if row.cells[min(header.headings.size, row.cells.size)..].any(cell => cell != "") {
+    fail Problem { line: row.line, message: "{name} has more cells than there are headings." }
+  }
+
+  var marks = List<Mark>()
+  for column in header.columns(:checkpoint) {
+    place = "{name} at {header.heading(column)}"
+    mark = read_mark(row.cell(column)) else fail Problem {
+      line: row.line,
+      message: "{place}: “{row.cell(column)}” isn’t a time. Write one like 1:02:03, or DNF, or nothing.",
+    }
+
+    if conflict(marks, mark) is some(why) {
+      fail Problem { line: row.line, message: "{place}: {why}" }
+    }
+
+    marks.push(mark)
+  }
+
+  // Results often have the DNF in a column of its own, such as the position or the status.
+  if header.columns(:other).any(column => says_out(row.cell(column))) { retire(edit marks) }
+  Rider { name, team: row.joined(header.columns(:team)), marks }
+}
+
+fn says_out(cell: Str) -> Bool { out_words.has(cell.upper_ascii()) }
+
+fn read_mark(cell: Str) -> Mark? {
+  claim (result == some(Mark.out)) == says_out(cell)
+
+  if says_out(cell) { return :out }
+  if blank_words.has(cell.upper_ascii()) { return :blank }
+  :timed(try read_time(cell))
+}
+
+// Says why a mark can't follow a rider's earlier ones.
+fn conflict(earlier: [Mark], mark: Mark) -> Text? {
+  time = try mark.time()
+  if earlier.has(:out) {
+    return "there’s a time here, but the rider was already marked out."
+  }
+
+  last = try earlier.filter_map(other => other.time()).last()
+  if time > last { return none }
+  "{show_time(time)} isn’t later than {show_time(last)}, the time before it."
+}
+
+// Marks a rider out from just after their last time, unless the marks already say where.
+fn retire(edit marks: List<Mark>) {
+  next = (marks.find_last_where(mark => mark is :timed(_)) else -1) + 1
+  if next < marks.size and not marks.has(:out) { marks[next] = :out }
+}
+
+fn notes_on(header: Header, race: Race) -> List<Text> {
+  var notes = List<Text>()
+  unused = header.columns(:other).filter(column => header.headings[column] != "")
+  if not unused.is_empty() {
+    notes.push(
+      "Not used as checkpoints: {unused.map(column => header.heading(column)).join(", ")}."
+    )
+  }
+
+  if race.checkpoints.any(checkpoint => checkpoint.km is not none) and race.distances() is none {
+    notes.push(
+      "The checkpoints are evenly spaced, since their distances are incomplete or out of order."
+    )
+  }
+
+  for name, namesakes in race.riders.group_by(rider => rider.name) {
+    if namesakes.size > 1 {
+      notes.push("{name} is on {namesakes.size} lines, and counts as that many riders.")
+    }
+  }
+
+  notes
+}

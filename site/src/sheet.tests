@@ -1,0 +1,90 @@
+fn race_in(text: Str) -> Race {
+  :readable(race, _) = read_sheet(text) else panic("{problems_in(text).join("\n")}")
+  race
+}
+
+fn notes_in(text: Str) -> List<Text> {
+  if read_sheet(text) is :readable(_, notes) { notes } else { ["faulty"] }
+}
+
+fn problems_in(text: Str) -> List<Text> {
+  :faulty(problems) = read_sheet(text) else return []
+  problems.map(problem => "{problem.line}: {problem.message}")
+}
+
+test "a sheet may be separated by tabs, commas or semicolons" {
+  text = "Bib|Rider|Team|Mill km 20|Finish km 50\r\n7| Zoë Li |Tern|30:00|1:15:00\r\n"
+  expect race_in(text.replace("|", each("\t", ",", ";"))) == Race {
+    checkpoints: [Checkpoint { name: "Mill", km: 20.0 }, Checkpoint { name: "Finish", km: 50.0 }],
+    riders: [Rider { name: "Zoë Li", team: "Tern", marks: [:timed(1_800_000), :timed(4_500_000)] }],
+  }
+}
+
+test "names are found without a heading, in two columns or in quotes" {
+  expect race_in("No,Coureur,A,B\n7,Ann,1:00,2:00").riders[0].name == "Ann"
+  expect race_in("First name,Last name,A,B\nAnn,Lee,1:00,2:00").riders[0].name == "Ann Lee"
+  expect race_in("Rider,A,B\n\"Lee, Ann\",1:00,2:00").riders[0].name == "Lee, Ann"
+  expect race_in("Rider\tA\tB\nLee, Ann \"Al\"\t1:00\t2:00").riders[0].name == "Lee, Ann \"Al\""
+}
+
+test "an empty cell, a dash or a short line is only a blank" {
+  race = race_in("Rider,A,B,C\nAnn,1:00,2:00,3:00\nBea,,-,?\nCy,1:00\nDee,1:00,dnf,")
+  expect race.riders[1].marks == [:blank, :blank, :blank]
+  expect race.riders[2].marks == [:timed(60_000), :blank, :blank]
+  expect race.riders[3].marks == [:timed(60_000), :out, :blank]
+}
+
+test "a DNF in a status column applies after the last time, but one in a name or team doesn't" {
+  race = race_in("Pos,Rider,Team,A,B,C\n1,Ann,,1:00,2:00,3:00\nDNF,Bea,,,2:00,\n3,Abd,DNS,1:00,,")
+  expect race.riders[1].marks == [:blank, :timed(120_000), :out]
+  expect race.riders[2].marks == [:timed(60_000), :blank, :blank]
+}
+
+test "each faulty rider is reported, by the line as it was pasted" {
+  text = """
+    Rider,A,B
+
+    Ann,1:00,2:00
+    Bea,1:00,2.00
+    ,,
+    Cy,2:00,1:59
+    Dee,DNF,2:00
+    ,1:00,2:00
+    Eve,1:00,2:00,3:00
+    """
+
+  expect problems_in(text) == [
+    "4: Bea at B: “2.00” isn’t a time. Write one like 1:02:03, or DNF, or nothing.",
+    "6: Cy at B: 1:59 isn’t later than 2:00, the time before it.",
+    "7: Dee at B: there’s a time here, but the rider was already marked out.",
+    "8: This rider has no name.",
+    "9: Eve has more cells than there are headings.",
+  ]
+}
+
+test "a sheet with the wrong shape says what it needs" {
+  expect problems_in(" \n") == ["1: There are no times here yet."]
+  expect problems_in("Rider,A,B") == ["1: Add a line for each rider below the headings."]
+  expect problems_in("Ann,1:00,2:00")[0].contains("should name the columns")
+  expect problems_in("Rider,A,B\nAnn,1:00,120")[0].contains("at least two columns of times")
+  expect problems_in("Bib,A,B\n7,1:00,2:00")[0].contains("No column has the riders’ names")
+}
+
+test "the organizer is told what was left out or guessed" {
+  expect notes_in("Rider,A,B\nAnn,1:00,2:00").is_empty()
+  expect notes_in("Rider,A km 9,Dead mat,B km 3,Gap\nAnn,1:00,,2:00,0:00\nAnn,1:00,,2:05,0:05") == [
+    "Not used as checkpoints: Dead mat, Gap.",
+    "The checkpoints are evenly spaced, since their distances are incomplete or out of order.",
+    "Ann is on 2 lines, and counts as that many riders.",
+  ]
+}
+
+type Piece = comma | line | quote | tab | word | early | late | out
+
+test "any jumble is either read or explained" (pieces: List<Piece>) {
+  words: List<Text> = [",", "\n", "\"", "\t", "Ann", "1:00", "2:00", "DNF"]
+  match read_sheet("Rider,A,B\n" + pieces.map(piece => words[Int(piece)]).join("")) {
+    :readable(race, _) => expect race.checkpoints.size >= 2 and race.riders.size >= 1
+    :faulty(problems) => expect not problems.is_empty()
+  }
+}
