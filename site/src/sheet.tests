@@ -83,7 +83,7 @@ type Piece = comma | line | quote | tab | word | early | late | out
 
 test "any jumble is either read or explained" (pieces: List<Piece>) {
   words: List<Text> = [",", "\n", "\"", "\t", "Ann", "1:00", "2:00", "DNF"]
-  match read_sheet("Rider,A,B\n" + pieces.map(piece => words[Int(piece)]).join("")) {
+  match read_sheet("Rider,A,B\nBea,1:00,2:00\n" + pieces.map(piece => words[Int(piece)]).join("")) {
     :readable(race, _) => expect race.checkpoints.size >= 2 and race.riders.size >= 1
     :faulty(problems) => expect not problems.is_empty()
   }

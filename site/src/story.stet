@@ -7,11 +7,16 @@ import ./streams { Stream, find_streams }
 pub data Stage { marks: List<Mark>, places: List<Place>, packs: List<List<Size>> }
 
 // Leg 0 has the streams from checkpoint 0 to checkpoint 1, and so on.
-pub data Story { race: Race, stages: List<Stage>, legs: List<List<Stream>> }
+pub type Story {
+  pub readonly race: Race,
+  pub readonly stages: List<Stage>,
+  pub readonly legs: List<List<Stream>>,
+}
+  claim @stages.size == @race.checkpoints.size and @legs.size == max(@stages.size - 1, 0)
+  claim every stage in @stages { stage.places.size == @race.riders.size }
 
 pub fn tell(race: Race, gap: Millis) -> Story {
   claim result.stages.size == race.checkpoints.size
-  claim result.legs.size == max(race.checkpoints.size - 1, 0)
   claim every at, stage in result.stages {
     stage.marks == race.riders.map(rider => rider.mark_at(at))
       and stage.places == find_places(stage.marks, gap)

@@ -1,0 +1,78 @@
+import ./helpers { Rolls, race_of, rolled_race }
+import ./race { second }
+import ./story { tell }
+
+// Two riders lead and two follow, through four checkpoints. The given riders come before them.
+fn story_with(lines: [Str]) -> Story {
+  others: [Str] = ["A 0 100 200 300", "B 0 100 200 300", "C 60 160 260 360", "D 60 160 260 360"]
+  tell(race_of(lines + others), 5 * second)
+}
+
+fn moves(lines: [Str]) -> List<Text> {
+  story = story_with(lines)
+  find_crossings(story).map(crossing => {
+    way = if crossing.is_forward(story) { "up" } else { "back" }
+    "{story.race.riders[crossing.rider].name} {way} {crossing.left}-{crossing.joined}"
+  })
+}
+
+test "a rider can cross between two checkpoints, or be timed alone on the way" {
+  expect moves(["Ann 60 100 200 300"]) == ["Ann up 0-1"]
+  expect moves(["Ann 60 140 220 300"]) == ["Ann up 0-3"]
+  expect moves(["Ann 0 100 230 360"]) == ["Ann back 1-3"]
+  expect moves(["Ann 60 100 260 360"]) == ["Ann up 0-1", "Ann back 1-2"]
+}
+
+test "two who go together didn't cross alone, even if they part on the way" {
+  expect moves(["Ann 60 100 200 300", "Bea 60 100 200 300"]).is_empty()
+  expect moves(["Ann 60 120 200 300", "Bea 60 140 200 300"]).is_empty()
+}
+
+test "an attack that's caught, or that reaches nobody, isn't a crossing" {
+  expect moves(["Ann 60 130 260 360"]).is_empty()
+  expect moves(["Ann 60 130 220 280"]).is_empty()
+}
+
+test "a rider who missed a checkpoint on the way isn't said to have been alone" {
+  expect moves(["Ann 60 - 200 300"]).is_empty()
+  expect moves(["Ann 60 130 - 300"]).is_empty()
+}
+
+test "a rider whose only companion retires hasn't left a group" {
+  expect moves(["Ann 30 100 200 300", "Bea 30 DNF - -"]).is_empty()
+}
+
+test "riders with no time who may have come along are known" {
+  story = story_with(["Ann 60 130 200 300", "Bea 60 - - 360", "Cy 0 - 200 300", "Dee 0 - 260 360"])
+  expect find_crossings(story).map(crossing => crossing.unseen(story)) == [[1, 2]]
+}
+
+fn mates(story: Story, at: Int, rider: Size) -> List<Size> {
+  place = story.stages[at].places[rider]
+  if place is not :pack(_) { return [] }
+  story.stages[at].riders_in(place).filter(other => other != rider)
+}
+
+fn is_crossing(story: Story, rider: Size, left: Int, joined: Int) -> Bool {
+  for at in left + 1..joined {
+    if story.stages[at].behind(rider) is none or mates(story, at, rider).size > 0 { return false }
+  }
+
+  (before, after) = (mates(story, left, rider), mates(story, joined, rider))
+  before.any(other => story.stages[left + 1].behind(other) is not none)
+    and not before.any(other => after.has(other))
+    and after.any(host => mates(story, joined - 1, host).any(other => after.has(other)))
+}
+
+test "every crossing is found, and nothing else" (rolls: List<Rolls>) {
+  story = tell(rolled_race(rolls), 5 * second)
+  found = find_crossings(story).map(crossing => (crossing.rider, crossing.left, crossing.joined))
+  for rider in 0..rolls.size {
+    for joined in 1..4 {
+      for left in 0..joined {
+        expect found.count(it => it == (rider, left, joined))
+          == Int(is_crossing(story, rider, left, joined))
+      }
+    }
+  }
+}
