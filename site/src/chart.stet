@@ -1,0 +1,186 @@
+// Lays a story out on the canvas.
+//
+// Each rider takes up one lane across the road, so a ribbon's width is its number of riders. A pack
+// is pushed sideways by its time behind the leader, and by the lanes of the riders ahead of it. So
+// packs never overlap, and the open road between two of them is the time between them.
+import ./geometry { Frame, ease, mix }
+import ./packs { Place }
+import ./race { Race, hour, minute, second }
+import ./story { Stage, Story }
+
+// How far a pack runs straight on each side of its checkpoint.
+pub const gate_reach = 7.0
+
+const widest_lane = 9.0
+const share_for_lanes = 0.36
+
+// A stretch across the road. It has no width on the verge, where riders with no time are marked.
+pub data Span { edge: F64, width: F64 }
+
+// The riders in one place at one checkpoint.
+pub data Gate { at: Size, place: Place, riders: List<Size>, along: F64, span: Span }
+
+// A stream of riders. `from` and `to` are indexes of the chart's gates.
+pub data Ribbon {
+  leg: Size,
+  from: Size,
+  to: Size,
+  riders: List<Size>,
+  start: F64,
+  finish: F64,
+  leaving: Span,
+  arriving: Span,
+}
+
+// A line of equal time behind the leader, with how far across it is at each checkpoint.
+pub data Contour { behind: Int, across: List<F64> }
+
+pub data Chart {
+  frame: Frame,
+  lane: F64,
+  stations: List<F64>,  // How far along the road each checkpoint is.
+  gates: List<Gate>,
+  ribbons: List<Ribbon>,
+  contours: List<Contour>,
+}
+
+data Scale { near: F64, lane: F64, room: F64, longest: Int }
+
+pub fn Span.middle(self) -> F64 { @edge + @width / 2.0 }
+
+pub fn Ribbon.span_at(self, along: F64) -> Span {
+  share = ease((along - @start) / (@finish - @start))
+  Span {
+    edge: mix(@leaving.edge, @arriving.edge, share),
+    width: mix(@leaving.width, @arriving.width, share),
+  }
+}
+
+pub fn lay_out(story: Story, frame: Frame) -> Chart {
+  scale = scale_for(story, frame)
+  stations = space_checkpoints(story.race, frame)
+  var gates = List<Gate>()
+  for at, stage in story.stages {
+    gates.append(gates_at(stage, at, stations[at], scale, frame))
+  }
+
+  contours = contour_times(scale).map(behind => {
+    Contour { behind, across: story.stages.map(stage => scale.contour(stage, behind)) }
+  })
+
+  Chart { frame, lane: scale.lane, stations, ribbons: join(story, gates), gates, contours }
+}
+
+fn scale_for(story: Story, frame: Frame) -> Scale {
+  road = frame.road()
+  riders = F64(story.race.riders.size)
+  lane = min((road.far - road.near) * share_for_lanes / riders, widest_lane)
+  var longest = 30 * second
+  for stage in story.stages {
+    if stage.packs.size > 0 {
+      longest = max(longest, stage.pack_behind(stage.packs.size - 1))
+    }
+  }
+
+  Scale { near: road.near, lane, room: road.far - road.near - lane * riders, longest }
+}
+
+fn Scale.across(self, behind: Int, riders_ahead: Int) -> F64 {
+  @near + @room * F64(behind) / F64(@longest) + @lane * F64(riders_ahead)
+}
+
+fn Scale.contour(self, stage: Stage, behind: Int) -> F64 {
+  var riders_ahead = 0
+  for number, pack in stage.packs {
+    if stage.pack_behind(number) < behind { riders_ahead += pack.size }
+  }
+
+  @across(behind, riders_ahead)
+}
+
+const most_contours = 5
+
+const contour_steps: List<Int> = [
+  10 * second,
+  30 * second,
+  minute,
+  2 * minute,
+  5 * minute,
+  10 * minute,
+  30 * minute,
+]
+
+fn contour_times(scale: Scale) -> List<Int> {
+  step = contour_steps.first_where(it => scale.longest / it <= most_contours)
+    else scale.longest.ceil_div(most_contours * hour) * hour
+  List.filled_by(scale.longest / step, index => (index + 1) * step)
+}
+
+// Checkpoints are spaced by distance, but even the shortest leg has room for its ribbons to turn.
+fn space_checkpoints(race: Race, frame: Frame) -> List<F64> {
+  road = frame.road()
+  legs = F64(race.checkpoints.size - 1)
+  distances = race.distances() else List.filled_by(race.checkpoints.size, at => F64(at))
+  length = distances[distances.size - 1] - distances[0]
+  List.filled_by(distances.size, at => {
+    mix(road.start, road.finish, mix(F64(at) / legs, (distances[at] - distances[0]) / length, 0.5))
+  })
+}
+
+pub fn verge(frame: Frame, place: Place) -> F64 {
+  (first, step) = if frame.is_upright() { (20.0, 26.0) } else { (36.0, 26.0) }
+  frame.road().far + first + if place == :retired { step } else { 0.0 }
+}
+
+fn gates_at(stage: Stage, at: Size, along: F64, scale: Scale, frame: Frame) -> List<Gate> {
+  var gates = List<Gate>(), riders_ahead = 0
+  for number, riders in stage.packs {
+    edge = scale.across(stage.pack_behind(number), riders_ahead)
+    span = Span { edge, width: scale.lane * F64(riders.size) }
+    gates.push(Gate { at, place: :pack(number), riders, along, span })
+    riders_ahead += riders.size
+  }
+
+  for place in [Place.missing, Place.retired] {
+    riders = stage.riders_in(place)
+    span = Span { edge: verge(frame, place), width: 0.0 }
+    if not riders.is_empty() { gates.push(Gate { at, place, riders, along, span }) }
+  }
+
+  gates
+}
+
+// The streams come in order from front to back, so ribbons that share a gate don't cross there.
+fn join(story: Story, gates: [Gate]) -> List<Ribbon> {
+  var index_of = Map<(Size, Place), Size>()
+  for index, gate in gates { index_of[(gate.at, gate.place)] = index }
+  var ribbons = List<Ribbon>()
+  var left = List.filled(gates.size, 0), arrived = List.filled(gates.size, 0)
+  for leg, streams in story.legs {
+    for stream in streams {
+      from = index_of.get((leg, stream.from)) else panic("a stream starts at a gate")
+      to = index_of.get((leg + 1, stream.to)) else panic("a stream ends at a gate")
+      reach = min(gate_reach, (gates[to].along - gates[from].along) / 4.0)
+      ribbons.push(Ribbon {
+        leg,
+        from,
+        to,
+        riders: stream.riders,
+        start: gates[from].along + reach,
+        finish: gates[to].along - reach,
+        leaving: gates[from].lanes(left[from], stream.riders.size),
+        arriving: gates[to].lanes(arrived[to], stream.riders.size),
+      })
+
+      left[from] += stream.riders.size
+      arrived[to] += stream.riders.size
+    }
+  }
+
+  ribbons
+}
+
+fn Gate.lanes(self, first: Int, count: Int) -> Span {
+  lane = @span.width / F64(@riders.size)
+  Span { edge: @span.edge + lane * F64(first), width: lane * F64(count) }
+}

@@ -1,0 +1,63 @@
+import ./helpers { Rolls, race_of, rolled_race }
+import ./race { Checkpoint }
+import ./story { tell }
+
+// The road runs from 96 to 936 along this frame, and from 96 to 516 across it.
+const frame = Frame { width: 1000.0, height: 600.0 }
+
+fn chart_of(race: Race) -> Chart { lay_out(tell(race, 5 * second), frame) }
+
+test "width is the number of riders, and open road is time" {
+  chart = chart_of(race_of(["A 0 100", "B 0 130", "C 0 131", "D 0 132", "E 0 220"]))
+
+  // Five lanes of 9 pixels leave 375 for the two minutes from front to back.
+  expect chart.gates.map(gate => gate.span) == [
+    Span { edge: 96.0, width: 45.0 },
+    Span { edge: 96.0, width: 9.0 },
+    Span { edge: 96.0 + 9.0 + 93.75, width: 27.0 },
+    Span { edge: 507.0, width: 9.0 },
+  ]
+  expect chart.ribbons.map(ribbon => ribbon.leaving.edge) == [96.0, 105.0, 132.0]
+}
+
+test "a contour meets the front of a pack that's exactly that far behind" {
+  chart = chart_of(race_of(["A 0 100", "B 0 130", "C 0 131", "D 0 220"]))
+  expect chart.contours.map(contour => contour.behind / second) == [30, 60, 90, 120]
+  expect chart.contours[0].across[1] == chart.gates[2].span.edge
+  expect chart.contours[3].across[1] == chart.gates[3].span.edge
+}
+
+test "a longer leg is drawn longer" {
+  race = race_of(["A 0 100 200"])
+  checkpoints = [10.0, 20.0, 50.0].map(km => Checkpoint { name: "", km })
+  expect chart_of(race).stations == [96.0, 516.0, 936.0]
+  expect chart_of(Race { ..race, checkpoints }).stations == [96.0, 411.0, 936.0]
+}
+
+test "gates never overlap, and ribbons fill them exactly on both sides" (rolls: List<Rolls>) {
+  if rolls.is_empty() { return }
+  chart = chart_of(rolled_race(rolls))
+  for index, gate in chart.gates {
+    if chart.gates.get(index + 1) is some(next) and next.at == gate.at {
+      expect gate.span.edge + gate.span.width < next.span.edge
+    }
+
+    if gate.at < 3 {
+      expect fills(gate, chart.ribbons.filter(it => it.from == index).map(it => it.leaving))
+    }
+
+    if gate.at > 0 {
+      expect fills(gate, chart.ribbons.filter(it => it.to == index).map(it => it.arriving))
+    }
+  }
+}
+
+fn fills(gate: Gate, spans: [Span]) -> Bool {
+  var edge = gate.span.edge
+  for span in spans {
+    if not span.edge.is_near(edge, 1e-6) { return false }
+    edge += span.width
+  }
+
+  not spans.is_empty() and edge.is_near(gate.span.edge + gate.span.width, 1e-6)
+}

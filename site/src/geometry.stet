@@ -1,0 +1,42 @@
+// Points and boxes on the canvas, in CSS pixels.
+
+pub data Point { x: F64, y: F64 }
+pub data Rect { x: F64, y: F64, width: F64, height: F64 }
+
+pub fn Rect.has(self, point: Point) -> Bool {
+  @x <= point.x < @x + @width and @y <= point.y < @y + @height
+}
+
+pub fn mix(from: F64, to: F64, share: F64) -> F64 { from + (to - from) * share }
+
+// Goes from 0 to 1, and is level at both ends. Every curve in the picture has this shape.
+pub fn ease(share: F64) -> F64 {
+  t = share.clamp(0.0, 1.0)
+  t * t * (3.0 - 2.0 * t)
+}
+
+// The canvas. The picture is laid out `along` the road and `across` it, so that the road can run
+// from left to right on a wide screen, and from top to bottom on a narrow one.
+pub data Frame { width: F64, height: F64 }
+
+pub fn Frame.is_upright(self) -> Bool { @width < 640.0 }
+
+pub fn Frame.point(self, along: F64, across: F64) -> Point {
+  if @is_upright() { Point { x: across, y: along } } else { Point { x: along, y: across } }
+}
+
+// Returns how far along the road a point is, and how far across it.
+pub fn Frame.locate(self, point: Point) -> (F64, F64) {
+  if @is_upright() { (point.y, point.x) } else { (point.x, point.y) }
+}
+
+// The part of the canvas that the packs are drawn in. The verge is beyond its far side.
+pub data Road { start: F64, finish: F64, near: F64, far: F64 }
+
+pub fn Frame.road(self) -> Road {
+  if @is_upright() {
+    Road { start: 56.0, finish: @height - 44.0, near: 84.0, far: @width - 62.0 }
+  } else {
+    Road { start: 96.0, finish: @width - 64.0, near: 96.0, far: @height - 84.0 }
+  }
+}
