@@ -1,5 +1,8 @@
+import ./picture { Picture }
+
 view Page() {
-  <main class="flow">
+  <main class="dark">
     <h1>"How the Pack Broke"</h1>
+    <Picture/>
   </main>
 }

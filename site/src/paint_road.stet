@@ -1,0 +1,140 @@
+// Paints the road and the ribbons on it.
+import browser
+import ./chart { Chart, Gate, Ribbon, Span, gate_reach }
+import ./geometry { Point }
+import ./shapes { Pen, circle, fill, line_to, move_to, stroke, swerve }
+import ./tints { asphalt }
+
+const thinnest_ribbon = 1.6
+
+pub fn paint_road(pen: Pen, chart: Chart) {
+  frame = chart.frame
+  road = frame.road()
+  pen.fill_style = asphalt
+  pen.fill_rect(0, 0, frame.width, frame.height)
+
+  pen.begin_path()
+  for along in chart.stations {
+    move_to(pen, frame.point(along, road.near - 22.0))
+    line_to(pen, frame.point(along, road.far + 8.0))
+  }
+
+  stroke(pen, "#2b323e", 1.0)
+
+  pen.begin_path()
+  for contour in chart.contours {
+    move_to(pen, frame.point(chart.stations[0] - 24.0, contour.across[0]))
+    line_to(pen, frame.point(chart.stations[0], contour.across[0]))
+    for at in 1..chart.stations.size {
+      from = (chart.stations[at - 1], contour.across[at - 1])
+      swerve(pen, frame, from, (chart.stations[at], contour.across[at]))
+    }
+  }
+
+  stroke(pen, "#343d4b", 1.0, dash: 2.0)
+}
+
+// The widest ribbons go underneath, so that a rider crossing one alone can still be seen.
+pub fn paint_ribbons(pen: Pen, chart: Chart, tints: [Text]) {
+  for ribbon in chart.ribbons.sorted_by(it => -it.riders.size) {
+    paint_ribbon(pen, chart, tints, ribbon)
+  }
+
+  for index, gate in chart.gates { paint_gate(pen, chart, gate, tints[index]) }
+}
+
+pub fn paint_ribbon(pen: Pen, chart: Chart, tints: [Text], ribbon: Ribbon) {
+  (from, to) = (chart.gates[ribbon.from], chart.gates[ribbon.to])
+  if from.place is not :pack(_) or to.place is not :pack(_) {
+    paint_untimed(
+      pen,
+      chart,
+      ribbon,
+      tints[if to.place is :pack(_) { ribbon.from } else { ribbon.to }],
+    )
+    return
+  }
+
+  (start, finish) = (chart.frame.point(ribbon.start, 0.0), chart.frame.point(ribbon.finish, 0.0))
+  gradient = pen.create_linear_gradient(start.x, start.y, finish.x, finish.y)
+  gradient.add_color_stop(0.1, tints[ribbon.from])
+  gradient.add_color_stop(0.9, tints[ribbon.to])
+  pen.fill_style = gradient
+  pen.stroke_style = gradient
+  outline(pen, chart, ribbon)
+  pen.fill()
+
+  // A narrow ribbon would thin to nothing where it's steep.
+  pen.begin_path()
+  strand(pen, chart, ribbon, 0.5)
+  pen.set_line_dash([0.0])
+  pen.line_width = ribbon.leaving.width.clamp(thinnest_ribbon, 3.0)
+  pen.stroke()
+  if chart.lane >= 1.8 { paint_grain(pen, chart, ribbon) }
+}
+
+// Faint lines between the lanes show that a ribbon is made of riders.
+fn paint_grain(pen: Pen, chart: Chart, ribbon: Ribbon) {
+  pen.begin_path()
+  for lane in 1..ribbon.riders.size {
+    strand(pen, chart, ribbon, F64(lane) / F64(ribbon.riders.size))
+  }
+
+  stroke(pen, "#14181f30", 0.6)
+}
+
+// Riders with no time are a dotted line to the verge, since nobody knows where they were.
+fn paint_untimed(pen: Pen, chart: Chart, ribbon: Ribbon, tint: Str) {
+  outline(pen, chart, ribbon)
+  fill(pen, "{tint}22")
+  pen.begin_path()
+  strand(pen, chart, ribbon, 0.5)
+  stroke(pen, "{tint}88", 1.0, dash: 2.5)
+}
+
+fn outline(pen: Pen, chart: Chart, ribbon: Ribbon) {
+  pen.begin_path()
+  strand(pen, chart, ribbon, 0.0)
+  far_finish = (ribbon.finish, across(ribbon.arriving, 1.0))
+  line_to(pen, chart.frame.point(far_finish.0, far_finish.1))
+  swerve(pen, chart.frame, far_finish, (ribbon.start, across(ribbon.leaving, 1.0)))
+  pen.close_path()
+}
+
+// Adds a line down the length of a ribbon, a given share of the way across it.
+fn strand(pen: Pen, chart: Chart, ribbon: Ribbon, share: F64) {
+  start = (ribbon.start, across(ribbon.leaving, share))
+  move_to(pen, chart.frame.point(start.0, start.1))
+  swerve(pen, chart.frame, start, (ribbon.finish, across(ribbon.arriving, share)))
+}
+
+fn across(span: Span, share: F64) -> F64 { span.edge + span.width * share }
+
+pub fn paint_gate(pen: Pen, chart: Chart, gate: Gate, tint: Str) {
+  center = chart.frame.point(gate.along, gate.span.middle())
+  match gate.place {
+    :missing => {
+      circle(pen, center, 4.5)
+      fill(pen, asphalt)
+      stroke(pen, tint, 1.5)
+    }
+    :retired => paint_cross(pen, center, tint)
+    :pack(_) => {
+      // It overlaps its ribbons a little, or a seam would show between them.
+      pen.begin_path()
+      move_to(pen, chart.frame.point(gate.along - gate_reach - 0.5, gate.span.middle()))
+      line_to(pen, chart.frame.point(gate.along + gate_reach + 0.5, gate.span.middle()))
+      stroke(pen, tint, max(gate.span.width, thinnest_ribbon))
+    }
+  }
+}
+
+fn paint_cross(pen: Pen, center: Point, tint: Str) {
+  pen.begin_path()
+  for slope in [-4.0, 4.0] {
+    pen.move_to(center.x - 4.0, center.y - slope)
+    pen.line_to(center.x + 4.0, center.y + slope)
+  }
+
+  stroke(pen, tint, 2.0)
+}

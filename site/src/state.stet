@@ -1,0 +1,16 @@
+// The race that the page shows, and all that follows from it.
+import ./race { second }
+import ./sheet { read_sheet }
+import ./story { tell }
+
+const sample_times: Str = embed "sample.csv"
+
+pub var gap_seconds = 10
+
+pub live race = if read_sheet(sample_times) is :readable(race, _) {
+  race
+} else {
+  panic("the sample can be read")
+}
+
+pub live story = tell(@race, @gap_seconds * second)
