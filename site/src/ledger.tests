@@ -1,0 +1,22 @@
+import ./helpers { race_of }
+import ./story { tell }
+
+test "each split and merge adds up, and a retirement is told once" {
+  race = race_of([
+    "Ann 0 100 200", "Bea 0 130 200", "Cy 0 130 200", "Dee 0 - 200", "Eve 0 DNF -", "Fay - - -",
+  ])
+  story = tell(race, 5000)
+  expect events_at(story, 0) == ["No time here for Fay."]
+  expect events_at(story, 1) == [
+    "The peloton of 5 split into 1, 2, 1 missing and 1 out.",
+    "No time here for Dee and Fay.",
+    "Eve left the race.",
+  ]
+  expect events_at(story, 2)
+    == ["The peloton of 4 formed from 1, 2 and 1 seen again.", "No time here for Fay."]
+}
+
+test "a pack that only loses a rider to a missed time hasn't split" {
+  story = tell(race_of(["Ann 0 100", "Bea 0 100", "Cy 0 -"]), 5000)
+  expect events_at(story, 1)[0] == "The peloton of 3 became 2 and 1 missing."
+}
