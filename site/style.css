@@ -2,4 +2,35 @@
 
 @palette { color: #f6c945; gray: cool }
 
-canvas { display: block; width: 100%; height: 600px; }
+/* The canvas is painted in these colors too. See src/tints.stet. */
+:root { --asphalt: #14181f; --dust: #98a2b3; --retired: #f0776c; }
+
+html, body { background: #0c0f14; }
+
+.page { max-width: 1560px; margin: 0 auto; padding: 0 clamp(10px, 2vw, 28px) 48px; background: none; }
+.page main { display: grid; grid-template-columns: minmax(0, 1fr); gap: 16px; }
+
+.masthead { display: flex; flex-wrap: wrap; align-items: center; gap: 8px; padding: 12px 0; }
+.masthead h1 {
+  display: flex; align-items: center; gap: 8px; margin: 0 auto 0 0;
+  color: #f6c945; font-size: 1rem; font-style: italic; letter-spacing: 0.06em; text-transform: uppercase;
+}
+
+.heading { display: flex; flex-wrap: wrap; align-items: end; gap: 12px 28px; }
+.heading hgroup { flex: 1 1 420px; min-width: 0; }
+.heading h2 { font-size: clamp(1.5rem, 2.6vw, 2.1rem); line-height: 1.15; overflow-wrap: anywhere; }
+.gap { flex: 0 1 250px; font-weight: 400; }
+.gap strong { color: #f6c945; font-variant-numeric: tabular-nums; }
+
+figure { margin: 0; border: 1px solid #232a35; border-radius: 14px; background: var(--asphalt); overflow: hidden; }
+canvas { display: block; width: 100%; height: clamp(500px, 100vh - 230px, 820px); }
+
+.legend {
+  display: flex; flex-wrap: wrap; gap: 6px 22px; margin: 0; padding: 10px 18px;
+  border-top: 1px solid #232a35; color: var(--dust); font-size: 0.8rem;
+}
+.legend span { display: inline-flex; align-items: center; gap: 7px; }
+.key-width { width: 22px; height: 12px; background: #4f9dde; clip-path: polygon(0 0, 100% 38%, 100% 62%, 0 100%); }
+.key-time { width: 22px; height: 14px; border-top: 2px solid #f6c945; border-bottom: 4px solid #4f9dde; }
+.key-missing { width: 10px; height: 10px; border: 1.5px solid #c9d1de; border-radius: 50%; }
+.key-out { color: var(--retired); }

@@ -1,8 +1,48 @@
+import icons { Icon }
 import ./picture { Picture }
+import ./state
+import ./words { headline }
 
 view Page() {
-  <main class="dark">
-    <h1>"How the Pack Broke"</h1>
-    <Picture/>
-  </main>
+  <div class="page dark">
+    <header class="masthead">
+      <h1><Icon name={icons.wind}/>"How the Pack Broke"</h1>
+    </header>
+    <main>
+      <div class="heading">
+        <hgroup>
+          <h2>"Ronde van de Zeedijk"</h2>
+          <p id="headline">{headline(state.story)}</p>
+        </hgroup>
+        <GapSlider/>
+      </div>
+      <figure>
+        <Picture/>
+        <Legend/>
+      </figure>
+    </main>
+  </div>
+}
+
+view GapSlider() {
+  <label class="gap">
+    <span>"A pack breaks at a gap over " <strong>"{state.gap_seconds} s"</strong></span>
+    <input
+      type="range"
+      aria-label="Longest gap within a pack, in seconds"
+      min="0"
+      max="90"
+      value={state.gap_seconds}
+      on.input={state.set_gap(value)}
+    />
+  </label>
+}
+
+view Legend() {
+  <figcaption class="legend">
+    <span><i class="key-width"></i>"Width is riders"</span>
+    <span><i class="key-time"></i>"Open road is time behind"</span>
+    <span><i class="key-missing"></i>"Missing: no time here"</span>
+    <span><Icon name={icons.x} class="key-out"/>"Out: marked DNF"</span>
+  </figcaption>
 }

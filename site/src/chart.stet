@@ -8,9 +8,7 @@ import ./packs { Place }
 import ./race { Race, hour, minute, second }
 import ./story { Stage, Story }
 
-// How far a pack runs straight on each side of its checkpoint.
-pub const gate_reach = 7.0
-
+const longest_reach = 12.0
 const widest_lane = 9.0
 const share_for_lanes = 0.36
 
@@ -38,6 +36,7 @@ pub data Contour { behind: Int, across: List<F64> }
 pub data Chart {
   frame: Frame,
   lane: F64,
+  reach: F64,           // How far a pack runs straight on each side of its checkpoint.
   stations: List<F64>,  // How far along the road each checkpoint is.
   gates: List<Gate>,
   ribbons: List<Ribbon>,
@@ -68,7 +67,10 @@ pub fn lay_out(story: Story, frame: Frame) -> Chart {
     Contour { behind, across: story.stages.map(stage => scale.contour(stage, behind)) }
   })
 
-  Chart { frame, lane: scale.lane, stations, ribbons: join(story, gates), gates, contours }
+  var reach = longest_reach
+  for at in 1..stations.size { reach = min(reach, (stations[at] - stations[at - 1]) / 5.0) }
+  ribbons = join(story, gates, reach)
+  Chart { frame, lane: scale.lane, reach, stations, gates, ribbons, contours }
 }
 
 fn scale_for(story: Story, frame: Frame) -> Scale {
@@ -128,7 +130,7 @@ fn space_checkpoints(race: Race, frame: Frame) -> List<F64> {
 }
 
 pub fn verge(frame: Frame, place: Place) -> F64 {
-  (first, step) = if frame.is_upright() { (20.0, 26.0) } else { (36.0, 26.0) }
+  (first, step) = if frame.is_upright() { (20.0, 26.0) } else { (34.0, 32.0) }
   frame.road().far + first + if place == :retired { step } else { 0.0 }
 }
 
@@ -151,7 +153,7 @@ fn gates_at(stage: Stage, at: Size, along: F64, scale: Scale, frame: Frame) -> L
 }
 
 // The streams come in order from front to back, so ribbons that share a gate don't cross there.
-fn join(story: Story, gates: [Gate]) -> List<Ribbon> {
+fn join(story: Story, gates: [Gate], reach: F64) -> List<Ribbon> {
   var index_of = Map<(Size, Place), Size>()
   for index, gate in gates { index_of[(gate.at, gate.place)] = index }
   var ribbons = List<Ribbon>()
@@ -160,7 +162,6 @@ fn join(story: Story, gates: [Gate]) -> List<Ribbon> {
     for stream in streams {
       from = index_of.get((leg, stream.from)) else panic("a stream starts at a gate")
       to = index_of.get((leg + 1, stream.to)) else panic("a stream ends at a gate")
-      reach = min(gate_reach, (gates[to].along - gates[from].along) / 4.0)
       ribbons.push(Ribbon {
         leg,
         from,

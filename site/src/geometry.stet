@@ -7,6 +7,19 @@ pub fn Rect.has(self, point: Point) -> Bool {
   @x <= point.x < @x + @width and @y <= point.y < @y + @height
 }
 
+pub fn Rect.around(center: Point, width: F64, height: F64) -> Rect {
+  Rect { x: center.x - width / 2.0, y: center.y - height / 2.0, width, height }
+}
+
+pub fn Rect.center(self) -> Point { Point { x: @x + @width / 2.0, y: @y + @height / 2.0 } }
+
+pub fn Rect.overlaps(self, other: Rect) -> Bool {
+  @x < other.x + other.width
+    and other.x < @x + @width
+    and @y < other.y + other.height
+    and other.y < @y + @height
+}
+
 pub fn mix(from: F64, to: F64, share: F64) -> F64 { from + (to - from) * share }
 
 // Goes from 0 to 1, and is level at both ends. Every curve in the picture has this shape.

@@ -1,6 +1,6 @@
 // Paints the road and the ribbons on it.
 import browser
-import ./chart { Chart, Gate, Ribbon, Span, gate_reach }
+import ./chart { Chart, Gate, Ribbon, Span }
 import ./geometry { Point }
 import ./shapes { Pen, circle, fill, line_to, move_to, stroke, swerve }
 import ./tints { asphalt }
@@ -15,7 +15,7 @@ pub fn paint_road(pen: Pen, chart: Chart) {
 
   pen.begin_path()
   for along in chart.stations {
-    move_to(pen, frame.point(along, road.near - 22.0))
+    move_to(pen, frame.point(along, road.near - 8.0))
     line_to(pen, frame.point(along, road.far + 8.0))
   }
 
@@ -31,7 +31,7 @@ pub fn paint_road(pen: Pen, chart: Chart) {
     }
   }
 
-  stroke(pen, "#343d4b", 1.0, dash: 2.0)
+  stroke(pen, "#2a313d", 1.0)
 }
 
 // The widest ribbons go underneath, so that a rider crossing one alone can still be seen.
@@ -122,8 +122,8 @@ pub fn paint_gate(pen: Pen, chart: Chart, gate: Gate, tint: Str) {
     :pack(_) => {
       // It overlaps its ribbons a little, or a seam would show between them.
       pen.begin_path()
-      move_to(pen, chart.frame.point(gate.along - gate_reach - 0.5, gate.span.middle()))
-      line_to(pen, chart.frame.point(gate.along + gate_reach + 0.5, gate.span.middle()))
+      move_to(pen, chart.frame.point(gate.along - chart.reach - 0.5, gate.span.middle()))
+      line_to(pen, chart.frame.point(gate.along + chart.reach + 0.5, gate.span.middle()))
       stroke(pen, tint, max(gate.span.width, thinnest_ribbon))
     }
   }

@@ -2,6 +2,8 @@
 import browser
 import ./chart { lay_out }
 import ./geometry { Frame }
+import ./labels { place_labels }
+import ./paint_words { paint_labels }
 import ./paint_road { paint_ribbons, paint_road }
 import ./state
 import ./tints { tint_gates }
@@ -9,8 +11,9 @@ import ./tints { tint_gates }
 var frame = Frame { width: 1200.0, height: 600.0 }
 var pixel_ratio = 1.0
 
-live chart = lay_out(state.story, @frame)
-live tints = tint_gates(@chart)
+pub live chart = lay_out(state.story, @frame)
+live labels = place_labels(state.story, @chart)
+pub live tints = tint_gates(@chart)
 
 fn measure(canvas: HTMLCanvasElement) {
   @frame = Frame { width: F64(canvas.client_width), height: F64(canvas.client_height) }
@@ -24,13 +27,14 @@ fn repaint(canvas: HTMLCanvasElement) {
   pen.scale(@pixel_ratio, @pixel_ratio)
   paint_road(pen, @chart)
   paint_ribbons(pen, @chart, @tints)
+  paint_labels(pen, @labels)
 }
 
 pub view Picture() {
   var canvas: HTMLCanvasElement? = none
 
   task keep_painted {
-    restart on @canvas, @chart, @pixel_ratio
+    restart on @canvas, @chart, @labels, @pixel_ratio
 
     if @canvas is some(canvas) { repaint(canvas) }
   }

@@ -14,3 +14,5 @@ pub live race = if read_sheet(sample_times) is :readable(race, _) {
 }
 
 pub live story = tell(@race, @gap_seconds * second)
+
+pub fn set_gap(seconds: Int) { @gap_seconds = seconds }

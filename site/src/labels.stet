@@ -1,0 +1,114 @@
+// Finds room for the words on the picture. A label that would cover another is left out.
+import ./chart { Chart, Gate }
+import ./clock { show_gap }
+import ./geometry { Frame, Point, Rect }
+import ./story { Story }
+import ./tints { asphalt, chalk, dust }
+import ./words { checkpoint_detail, checkpoint_name }
+
+pub table Style | size: F64 | weight: Int | color: Str {
+  strong        | 13.0      | 600         | chalk
+  plain         | 12.0      | 400         | "#d3d9e3"
+  quiet         | 11.0      | 400         | dust
+  inset         | 12.0      | 700         | asphalt
+}
+
+pub data Label { text: Text, style: Style, rect: Rect }
+
+// Layout can't ask the browser for a width, so this is a guess. The painter squeezes text to fit.
+pub fn text_width(text: Str, style: Style) -> F64 {
+  F64(text.char_count()) * style.size * if style == :inset { 0.7 } else { 0.6 }
+}
+
+pub fn label_at(text: Str, style: Style, center: Point, widest: F64 = 200.0) -> Label {
+  width = min(text_width(text, style), widest)
+  Label { text, style, rect: Rect.around(center, width, style.size + 2.0) }
+}
+
+pub fn place_labels(story: Story, chart: Chart) -> List<Label> {
+  var labels = List<Label>()
+  last = chart.stations.size - 1
+  for at in [0, last] + List.filled_by(last - 1, index => index + 1) {
+    add_together(edit labels, checkpoint_labels(story, chart, at))
+  }
+
+  for gate in chart.gates.sorted_by(it => -it.riders.size) {
+    label_gate(edit labels, story, chart, gate)
+  }
+
+  margin = chart.stations[0] - if chart.frame.is_upright() { 34.0 } else { 46.0 }
+  for contour in chart.contours {
+    center = chart.frame.point(margin, contour.across[0])
+    add_together(edit labels, [label_at(show_gap(contour.behind), :quiet, center)])
+  }
+
+  labels
+}
+
+fn add_together(edit labels: List<Label>, more: [Label]) {
+  if more.all(label => is_clear(labels, label.rect)) { labels.extend(more) }
+}
+
+pub fn is_clear(labels: [Label], rect: Rect) -> Bool {
+  not labels.any(label => label.rect.overlaps(rect))
+}
+
+fn checkpoint_labels(story: Story, chart: Chart, at: Size) -> List<Label> {
+  is_upright = chart.frame.is_upright()
+  center = chart.frame.point(chart.stations[at], if is_upright { 38.0 } else { 40.0 })
+  widest = if is_upright { 70.0 } else { 120.0 }
+  [
+    label_at(checkpoint_name(story, at), :strong, Point { ..center, y: center.y - 8.0 }, widest),
+    label_at(checkpoint_detail(story, at), :quiet, Point { ..center, y: center.y + 9.0 }, widest),
+  ]
+}
+
+// The number of riders goes on the ribbon if it fits, and otherwise beside it with the time.
+fn label_gate(edit labels: List<Label>, story: Story, chart: Chart, gate: Gate) {
+  count = gate.riders.size
+  :pack(number) = gate.place else {
+    word = if gate.place == :missing { "missing" } else { "out" }
+    text = if chart.frame.is_upright() { "{count}" } else { "{count} {word}" }
+    marker = chart.frame.point(gate.along, gate.span.edge)
+    add_together(edit labels, [label_at(text, :quiet, Point { ..marker, y: marker.y - 14.0 })])
+    return
+  }
+
+  inset = label_at("{count}", :inset, chart.frame.point(gate.along, gate.span.middle()))
+  fits = breadth(chart.frame, inset.rect) <= gate.span.width and is_clear(labels, inset.rect)
+  if fits { labels.push(inset) }
+
+  var parts = List<Text>()
+  if count == 1 and number == 0 { parts.push(story.race.riders[gate.riders[0]].name) }
+  if count > 1 and not fits { parts.push("{count}") }
+  if number > 0 {
+    parts.push(show_gap(story.stages[gate.at].pack_behind(number)))
+  }
+
+  if not parts.is_empty() { label_beside(edit labels, chart, gate, parts.join(" · ")) }
+}
+
+fn breadth(frame: Frame, rect: Rect) -> F64 {
+  if frame.is_upright() { rect.width } else { rect.height }
+}
+
+fn label_beside(edit labels: List<Label>, chart: Chart, gate: Gate, text: Str) {
+  offset =
+    3.0 + breadth(chart.frame, label_at(text, :plain, Point { x: 0.0, y: 0.0 }, 120.0).rect) / 2.0
+  for across in [gate.span.edge - offset, gate.span.edge + gate.span.width + offset] {
+    label = label_at(text, :plain, chart.frame.point(gate.along, across), 120.0)
+    covers_gate = chart.gates.any(other => {
+      other.at == gate.at and gate_rect(chart, other).overlaps(label.rect)
+    })
+
+    if not covers_gate and is_clear(labels, label.rect) {
+      labels.push(label)
+      return
+    }
+  }
+}
+
+fn gate_rect(chart: Chart, gate: Gate) -> Rect {
+  size = chart.frame.point(2.0 * chart.reach, gate.span.width)
+  Rect.around(chart.frame.point(gate.along, gate.span.middle()), size.x, size.y)
+}

@@ -1,0 +1,19 @@
+import ./chart { lay_out }
+import ./helpers { Rolls, race_of, rolled_race }
+import ./story { tell }
+
+test "each pack is labeled with its riders and its time behind the leader" {
+  story = tell(race_of(["Ann 0 100", "B 0 130", "C 0 132", "D 0 175", "E 0 -", "F 0 DNF"]), 5000)
+  labels = place_labels(story, lay_out(story, Frame { width: 1000.0, height: 600.0 }))
+  at_finish = labels.filter(label => label.rect.center().x > 900.0 and label.text != "")
+  expect at_finish.sorted_by(label => label.rect.y).map(label => label.text)
+    == ["B", "Ann", "+0:30", "2", "+1:15", "1 missing", "1 out"]
+}
+
+test "no label covers another, on a wide screen or a phone" (rolls: List<Rolls>, is_phone: Bool) {
+  if rolls.is_empty() { return }
+  story = tell(rolled_race(rolls), 5000)
+  frame = Frame { width: if is_phone { 360.0 } else { 1000.0 }, height: 600.0 }
+  labels = place_labels(story, lay_out(story, frame))
+  for index, label in labels { expect is_clear(labels[..index], label.rect) }
+}
