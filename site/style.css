@@ -34,3 +34,22 @@ canvas { display: block; width: 100%; height: clamp(500px, 100vh - 230px, 820px)
 .key-time { width: 22px; height: 14px; border-top: 2px solid #f6c945; border-bottom: 4px solid #4f9dde; }
 .key-missing { width: 10px; height: 10px; border: 1.5px solid #c9d1de; border-radius: 50%; }
 .key-out { color: var(--retired); }
+
+main h3 { margin: 0 0 10px; color: var(--dust); font-size: 0.78rem; letter-spacing: 0.08em; text-transform: uppercase; }
+
+.report { display: grid; grid-template-columns: minmax(0, 2fr) minmax(0, 3fr); gap: 28px 48px; margin-top: 12px; }
+.report :is(ul, ol) { margin: 0; padding: 0; list-style: none; }
+.report li { display: grid; gap: 12px; margin: 0; padding: 10px 0; border-top: 1px solid #232a35; }
+.report :is(p, h4) { margin: 0; font-size: inherit; }
+.report small { color: var(--dust); font-weight: 400; }
+#crossings li { grid-template-columns: auto 1fr; }
+#crossings svg { margin-top: 3px; color: var(--dust); }
+#crossings svg.forward { color: #f6c945; }
+#crossings small { display: block; margin-top: 2px; }
+#ledger li { grid-template-columns: minmax(0, 11em) minmax(0, 1fr); align-items: baseline; }
+#ledger h4 { display: flex; flex-wrap: wrap; align-items: baseline; column-gap: 8px; }
+
+@media (width < 860px) {
+  .report, #ledger li { grid-template-columns: minmax(0, 1fr); }
+  #ledger li { gap: 2px; }
+}

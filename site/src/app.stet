@@ -1,5 +1,6 @@
 import icons { Icon }
 import ./picture { Picture }
+import ./report { Crossings, Ledger }
 import ./state
 import ./words { headline }
 
@@ -20,6 +21,7 @@ view Page() {
         <Picture/>
         <Legend/>
       </figure>
+      <div class="report"><Crossings/><Ledger/></div>
     </main>
   </div>
 }

@@ -11,3 +11,19 @@ test "the page opens on the sample, and the slider changes its packs" {
   tab.type(gap_slider, "21")
   expect tab.has_text(css("#headline"), "Lotte Verhaegen led at Finish, in a pack of 8.")
 }
+
+test "the report names who crossed alone, and accounts for each split" {
+  tab = open_tab("/")
+  expect tab.texts(css("#crossings strong")).size == 5
+  expect tab.texts(css("#crossings p"))[0].starts_with(
+    "Inès Marchand bridged alone from the peloton at Old Mill (+1:02) to the lead group at Sea Dike"
+  )
+  expect tab.texts(css("#ledger li:nth-child(4) p")) == [
+    "The peloton of 66 split into 16, 23, 26 and 1 out.",
+    "The lead group of 6 formed from 5 and 1.",
+    "Pien Mulder left the race.",
+  ]
+
+  tab.type(gap_slider, "90")
+  expect tab.texts(css("#ledger p"))[1] == "No pack split or merged."
+}

@@ -47,12 +47,21 @@ data Scale { near: F64, lane: F64, room: F64, longest: Int }
 
 pub fn Span.middle(self) -> F64 { @edge + @width / 2.0 }
 
+pub fn Span.distance(self, across: F64) -> F64 {
+  max((across - @middle()).abs() - @width / 2.0, 0.0)
+}
+
 pub fn Ribbon.span_at(self, along: F64) -> Span {
   share = ease((along - @start) / (@finish - @start))
   Span {
     edge: mix(@leaving.edge, @arriving.edge, share),
     width: mix(@leaving.width, @arriving.width, share),
   }
+}
+
+pub fn Chart.ribbon_of(self, leg: Size, rider: Size) -> read Ribbon {
+  @ribbons.first_where(ribbon => ribbon.leg == leg and ribbon.riders.has(rider))
+    else panic("every rider is in a ribbon on every leg")
 }
 
 pub fn lay_out(story: Story, frame: Frame) -> Chart {

@@ -13,6 +13,10 @@ pub fn Rect.around(center: Point, width: F64, height: F64) -> Rect {
 
 pub fn Rect.center(self) -> Point { Point { x: @x + @width / 2.0, y: @y + @height / 2.0 } }
 
+pub fn Rect.nearest(self, point: Point) -> Point {
+  Point { x: point.x.clamp(@x, @x + @width), y: point.y.clamp(@y, @y + @height) }
+}
+
 pub fn Rect.overlaps(self, other: Rect) -> Bool {
   @x < other.x + other.width
     and other.x < @x + @width

@@ -10,6 +10,7 @@ pub table Style | size: F64 | weight: Int | color: Str {
   strong        | 13.0      | 600         | chalk
   plain         | 12.0      | 400         | "#d3d9e3"
   quiet         | 11.0      | 400         | dust
+  caption       | 12.0      | 600         | chalk
   inset         | 12.0      | 700         | asphalt
 }
 

@@ -1,8 +1,9 @@
 // Paints the labels and the captions.
 import browser
+import ./captions { Caption }
 import ./labels { Label }
-import ./shapes { Pen, font }
-import ./tints { asphalt }
+import ./shapes { Pen, circle, fill, font, line_to, move_to, stroke }
+import ./tints { asphalt, chalk }
 
 pub fn paint_labels(pen: Pen, labels: [Label]) {
   for label in labels { paint_label(pen, label) }
@@ -25,4 +26,24 @@ pub fn paint_label(pen: Pen, label: Label) {
 
   pen.fill_style = label.style.color
   pen.fill_text(label.text, center.x, center.y + 0.5, label.rect.width)
+}
+
+pub fn paint_captions(pen: Pen, captions: [Caption]) {
+  for caption in captions {
+    pen.begin_path()
+    move_to(pen, caption.anchor)
+    line_to(pen, caption.rect.nearest(caption.anchor))
+    stroke(pen, "{chalk}99", 1.0)
+    circle(pen, caption.anchor, 3.5)
+    fill(pen, chalk)
+    stroke(pen, asphalt, 1.5)
+  }
+
+  for caption in captions {
+    pen.begin_path()
+    pen.round_rect(caption.rect.x, caption.rect.y, caption.rect.width, caption.rect.height, 6)
+    fill(pen, "{asphalt}ee")
+    stroke(pen, "{chalk}66", 1.0)
+    paint_labels(pen, caption.lines)
+  }
 }

@@ -1,9 +1,10 @@
 // The canvas, and what the pointer and the keys do on it.
 import browser
+import ./captions { place_captions }
 import ./chart { lay_out }
 import ./geometry { Frame }
 import ./labels { place_labels }
-import ./paint_words { paint_labels }
+import ./paint_words { paint_captions, paint_labels }
 import ./paint_road { paint_ribbons, paint_road }
 import ./state
 import ./tints { tint_gates }
@@ -13,6 +14,7 @@ var pixel_ratio = 1.0
 
 pub live chart = lay_out(state.story, @frame)
 live labels = place_labels(state.story, @chart)
+live captions = place_captions(state.story, @chart, state.crossings, @labels)
 pub live tints = tint_gates(@chart)
 
 fn measure(canvas: HTMLCanvasElement) {
@@ -28,6 +30,7 @@ fn repaint(canvas: HTMLCanvasElement) {
   paint_road(pen, @chart)
   paint_ribbons(pen, @chart, @tints)
   paint_labels(pen, @labels)
+  paint_captions(pen, @captions)
 }
 
 pub view Picture() {

@@ -1,4 +1,5 @@
 // The race that the page shows, and all that follows from it.
+import ./crossings { find_crossings }
 import ./race { second }
 import ./sheet { read_sheet }
 import ./story { tell }
@@ -14,5 +15,6 @@ pub live race = if read_sheet(sample_times) is :readable(race, _) {
 }
 
 pub live story = tell(@race, @gap_seconds * second)
+pub live crossings = find_crossings(@story)
 
 pub fn set_gap(seconds: Int) { @gap_seconds = seconds }

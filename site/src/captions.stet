@@ -1,0 +1,112 @@
+// Finds room on the picture for a caption beside each rider who crossed alone.
+import math { tau }
+import ./chart { Chart }
+import ./crossings { Crossing }
+import ./geometry { Point, Rect, mix }
+import ./labels { Label, is_clear, label_at, text_width }
+import ./story { Story }
+import ./words { deed }
+
+// More would hide the race. The list below the picture has them all.
+const most_captions = 8
+
+const caption_height = 38.0
+const widest_text = 130.0
+
+// `anchor` is the point on the rider's thread that the caption is tied to.
+pub data Caption { rider: Size, anchor: Point, rect: Rect, lines: List<Label> }
+
+// Riders who bridged come before those who dropped back, and then those nearer the front.
+pub fn place_captions(
+  story: Story,
+  chart: Chart,
+  crossings: [Crossing],
+  labels: [Label],
+) -> List<Caption> {
+  ranked = crossings.sorted_by(it => (not it.is_forward(story), it.hosts.to.rank()))
+  var captions = List<Caption>()
+  for crossing in ranked.first_items(most_captions) {
+    (name, what) = (story.race.riders[crossing.rider].name, deed(story, crossing))
+    width = min(max(text_width(name, :caption), text_width(what, :quiet)), widest_text) + 12.0
+    options = anchors(chart, crossing).flat_map(anchor => around(anchor, width)).filter(option => {
+      is_on_road(chart, option.rect)
+        and is_clear(labels, option.rect)
+        and not captions.any(other => other.rect.overlaps(option.rect))
+    })
+
+    best = options.min_by(option => cost(chart, option)) else continue
+    middle = best.rect.center()
+    lines: List<Label> = [
+      label_at(name, :caption, Point { ..middle, y: middle.y - 7.0 }, widest_text),
+      label_at(what, :quiet, Point { ..middle, y: middle.y + 8.0 }, widest_text),
+    ]
+    captions.push(Caption { rider: crossing.rider, anchor: best.anchor, rect: best.rect, lines })
+  }
+
+  captions
+}
+
+data Option { anchor: Point, rect: Rect, distance: F64 }
+
+// Points on the rider's thread. One where another ribbon passes could be taken for somebody else's,
+// so those are left out if there are others.
+fn anchors(chart: Chart, crossing: Crossing) -> List<Point> {
+  var clear = List<Point>(), shared = List<Point>()
+  for leg in crossing.left..crossing.joined {
+    ribbon = chart.ribbon_of(leg, crossing.rider)
+    for share in [0.5, 0.3, 0.7] {
+      along = mix(ribbon.start, ribbon.finish, share)
+      across = ribbon.span_at(along).middle()
+      passing =
+        chart.ribbons.count(it => it.leg == leg and it.span_at(along).distance(across) < 8.0)
+      edit points = if passing > 1 { shared } else { clear }
+      points.push(chart.frame.point(along, across))
+    }
+  }
+
+  if clear.is_empty() { shared } else { clear }
+}
+
+fn around(anchor: Point, width: F64) -> List<Option> {
+  var options = List<Option>()
+  for distance in [8.0, 20.0, 36.0, 56.0, 84.0] {
+    for turn in 0..16 {
+      angle = tau * F64(turn) / 16.0
+      center = Point {
+        x: anchor.x + angle.cos() * (distance + width / 2.0),
+        y: anchor.y + angle.sin() * (distance + caption_height / 2.0),
+      }
+
+      rect = Rect.around(center, width, caption_height)
+      if not rect.has(anchor) { options.push(Option { anchor, rect, distance }) }
+    }
+  }
+
+  options
+}
+
+fn is_on_road(chart: Chart, rect: Rect) -> Bool {
+  rect.x >= 4.0
+    and rect.y >= 4.0
+    and rect.x + rect.width <= chart.frame.width - 4.0
+    and rect.y + rect.height <= chart.frame.height - 4.0
+}
+
+// A caption should be near its rider, and hide as few ribbons as it can. A narrow ribbon costs
+// more to hide than a wide one, which can still be seen on either side.
+fn cost(chart: Chart, option: Option) -> F64 {
+  rect = option.rect
+  (start, near) = chart.frame.locate(Point { x: rect.x, y: rect.y })
+  (finish, far) = chart.frame.locate(Point { x: rect.x + rect.width, y: rect.y + rect.height })
+  var total = option.distance
+  for ribbon in chart.ribbons {
+    if ribbon.finish < start or finish < ribbon.start { continue }
+    for share in [0.0, 0.25, 0.5, 0.75, 1.0] {
+      span = ribbon.span_at(mix(max(start, ribbon.start), min(finish, ribbon.finish), share))
+      hidden = min(far, span.edge + span.width) - max(near, span.edge)
+      if hidden > 0.0 { total += 4.0 + 30.0 * hidden / span.width }
+    }
+  }
+
+  total
+}

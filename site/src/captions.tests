@@ -1,0 +1,28 @@
+import ./chart { lay_out }
+import ./crossings { find_crossings }
+import ./geometry { Frame }
+import ./helpers { Rolls, race_of, rolled_race }
+import ./labels { place_labels }
+import ./story { tell }
+
+test "a caption names the rider, and is tied to the middle of their thread" {
+  story = tell(race_of(["A 0 100", "B 0 100", "Cy 60 100", "D 60 160", "E 60 160"]), 5000)
+  chart = lay_out(story, Frame { width: 1000.0, height: 600.0 })
+  [caption] = place_captions(story, chart, find_crossings(story), []) else panic("there's one")
+  expect caption.lines.map(line => line.text) == ["Cy", "bridged alone"]
+
+  // Cy goes from the first lane of the rear pack, at 489, to the third of the front one, at 114.
+  expect caption.anchor == Point { x: 516.0, y: (489.0 + 114.0) / 2.0 + 4.5 }
+}
+
+test "captions cover no label, and no other caption" (rolls: List<Rolls>) {
+  if rolls.is_empty() { return }
+  story = tell(rolled_race(rolls), 5000)
+  chart = lay_out(story, Frame { width: 1000.0, height: 600.0 })
+  labels = place_labels(story, chart)
+  captions = place_captions(story, chart, find_crossings(story), labels)
+  for index, caption in captions {
+    expect not labels.any(label => label.rect.overlaps(caption.rect))
+    expect not captions[..index].any(other => other.rect.overlaps(caption.rect))
+  }
+}
