@@ -59,6 +59,11 @@ pub fn Ribbon.span_at(self, along: F64) -> Span {
   }
 }
 
+pub fn Chart.gate_of(self, at: Size, rider: Size) -> Size {
+  @gates.find_where(gate => gate.at == at and gate.riders.has(rider))
+    else panic("every rider is in a gate at every checkpoint")
+}
+
 pub fn Chart.ribbon_of(self, leg: Size, rider: Size) -> read Ribbon {
   @ribbons.first_where(ribbon => ribbon.leg == leg and ribbon.riders.has(rider))
     else panic("every rider is in a ribbon on every leg")

@@ -17,6 +17,12 @@ pub fn Rect.nearest(self, point: Point) -> Point {
   Point { x: point.x.clamp(@x, @x + @width), y: point.y.clamp(@y, @y + @height) }
 }
 
+pub fn Rect.moved_into(self, room: Rect) -> Rect {
+  x = max(min(@x, room.x + room.width - @width), room.x)
+  y = max(min(@y, room.y + room.height - @height), room.y)
+  Rect { ..self, x, y }
+}
+
 pub fn Rect.overlaps(self, other: Rect) -> Bool {
   @x < other.x + other.width
     and other.x < @x + @width

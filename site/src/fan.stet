@@ -1,0 +1,90 @@
+// Spreads a bundle of riders out into a fan, with a seat for each.
+import ./geometry { Frame, Point, Rect }
+import ./spots { Bundle }
+
+// `root` is the rider's lane in the ribbon, where their strand of the fan begins.
+pub data Seat { rider: Size, root: Point, rect: Rect }
+
+// A fan has no names if there are too many riders to write them all.
+pub data Fan { bundle: Bundle, title_at: Point, seats: List<Seat>, has_names: Bool }
+
+const named_width = 190.0
+const least_named_width = 150.0
+const least_named_height = 19.0
+const tallest_seat = 32.0
+const margin = 10.0
+const title_height = 34.0
+
+data Grid { columns: Int, rows: Int, width: F64, height: F64 }
+
+pub fn spread(frame: Frame, bundle: Bundle) -> Fan {
+  count = bundle.riders.size
+  room = room_beside(frame, bundle)
+  bow = if frame.is_upright() { 0.0 } else { min(F64(count - 1) * 3.0, 44.0) }
+  named = named_grid(count, room.width - bow, room.height)
+  grid = named else crowded_grid(count, room.width - bow, room.height)
+
+  // The seats are as near to the ribbon as the room allows.
+  root = frame.point(bundle.along, bundle.span.middle())
+  block = Rect.around(root, grid.width * F64(grid.columns) + bow, grid.height * F64(grid.rows))
+    .moved_into(room)
+  opens_left = block.center().x < root.x
+  seats = List.filled_by(count, index => {
+    (column, row) = (F64(index / grid.rows), F64(index % grid.rows))
+    from_middle = 2.0 * (row + 0.5) / F64(grid.rows) - 1.0
+    curve = if opens_left { from_middle * from_middle } else { 1.0 - from_middle * from_middle }
+    lane = bundle.span.edge + bundle.span.width * (F64(index) + 0.5) / F64(count)
+    Seat {
+      rider: bundle.riders[index],
+      root: frame.point(bundle.along, lane),
+      rect: Rect {
+        x: block.x + bow * curve + column * grid.width,
+        y: block.y + row * grid.height,
+        width: grid.width,
+        height: grid.height,
+      },
+    }
+  })
+
+  title_at = Point { x: block.center().x, y: block.y - title_height / 2.0 }
+  Fan { bundle, title_at, seats, has_names: named is not none }
+}
+
+// The longer stretch of the canvas, before the bundle or after it.
+fn room_beside(frame: Frame, bundle: Bundle) -> Rect {
+  (length, breadth) = frame.locate(Point { x: frame.width, y: frame.height })
+  clearance = if frame.is_upright() { 24.0 } else { 96.0 }
+  (start, finish) = if bundle.along < length / 2.0 {
+    (bundle.along + clearance, length - margin)
+  } else {
+    (margin, bundle.along - clearance)
+  }
+
+  (first, last) = (frame.point(start, margin), frame.point(finish, breadth - margin))
+  top = first.y + title_height
+  Rect { x: first.x, y: top, width: last.x - first.x, height: last.y - top }
+}
+
+fn named_grid(count: Int, width: F64, height: F64) -> Grid? {
+  columns = count.ceil_div((height / least_named_height).to_int_clamped(1, count))
+  rows = count.ceil_div(columns)
+  if width / F64(columns) < least_named_width { return none }
+  Grid {
+    columns,
+    rows,
+    width: min(width / F64(columns), named_width),
+    height: min(height / F64(rows), tallest_seat),
+  }
+}
+
+// The cyclists shrink until they all fit.
+fn crowded_grid(count: Int, width: F64, height: F64) -> Grid {
+  rows = (F64(count) * 1.3 * height / width).sqrt().to_int_clamped(1, count)
+  columns = count.ceil_div(rows)
+  seat_height = min(min(height / F64(rows), width / F64(columns) / 1.3), tallest_seat)
+  Grid { columns, rows, width: seat_height * 1.3, height: seat_height }
+}
+
+pub fn Fan.rider_at(self, point: Point) -> Size? {
+  @seats.first_where(seat => seat.rect.has(point))?.rider
+}

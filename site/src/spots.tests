@@ -1,0 +1,35 @@
+import ./chart { lay_out }
+import ./geometry { Frame }
+import ./helpers { race_of }
+import ./story { tell }
+
+// At the second checkpoint, Ann is from 96 to 105 across the road, and Cy and Bea from 489 to 507.
+fn story_and_chart() -> (Story, Chart) {
+  story = tell(race_of(["Ann 0 100", "Bea 1 162", "Cy 2 160", "Dee 3 -"]), 5000)
+  (story, lay_out(story, Frame { width: 1000.0, height: 600.0 }))
+}
+
+fn found_at(x: F64, y: F64) -> Text {
+  (story, chart) = story_and_chart()
+  bundle = bundle_at(story, chart, spot_at(chart, Point { x, y }) else return "nothing")
+  "{bundle.title}, {bundle.riders.map(rider => story.race.riders[rider].name).join(" ")}"
+}
+
+test "the pointer finds a pack at a checkpoint, or a ribbon between two" {
+  expect found_at(96.0, 120.0) == "The peloton at A: 4 riders, Ann Bea Cy Dee"
+  expect found_at(936.0, 500.0) == "The peloton at B: 2 riders, Cy Bea"
+  expect found_at(516.0, 306.0) == "From A to B: 2 riders, Cy Bea"
+  expect found_at(516.0, 100.0) == "From A to B: 1 rider, Ann"
+  expect found_at(936.0, 550.0) == "Missing at B: 1 rider, Dee"
+  expect found_at(516.0, 200.0) == "nothing"
+}
+
+test "steps go from pack to pack, and stop at the edges" {
+  (_, chart) = story_and_chart()
+  expect step(chart, none, 1, 0) == :gate(0, 0)
+  expect step(chart, Spot.gate(0, 0), 0, 1) == :gate(0, 0)
+  expect step(chart, Spot.gate(0, 1), 1, 0) == :gate(1, 1)
+  expect step(chart, Spot.gate(1, 1), 1, 0) == :gate(1, 1)
+  expect step(chart, Spot.gate(1, 1), 0, 1) == :gate(1, 3)
+  expect step(chart, Spot.gate(1, 0), 0, -1) == :gate(1, 0)
+}
