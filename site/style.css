@@ -24,12 +24,15 @@ html, body { background: #0c0f14; }
 
 figure { margin: 0; border: 1px solid #232a35; border-radius: 14px; background: var(--asphalt); overflow: hidden; }
 canvas { display: block; width: 100%; height: clamp(500px, 100vh - 230px, 820px); }
+canvas.pointing { cursor: pointer; }
+canvas:focus-visible { outline-offset: -2px; border-radius: 13px 13px 0 0; }
 
 .legend {
   display: flex; flex-wrap: wrap; gap: 6px 22px; margin: 0; padding: 10px 18px;
   border-top: 1px solid #232a35; color: var(--dust); font-size: 0.8rem;
 }
 .legend span { display: inline-flex; align-items: center; gap: 7px; }
+.legend .hint { margin-inline-start: auto; color: #f3efe4; }
 .key-width { width: 22px; height: 12px; background: #4f9dde; clip-path: polygon(0 0, 100% 38%, 100% 62%, 0 100%); }
 .key-time { width: 22px; height: 14px; border-top: 2px solid #f6c945; border-bottom: 4px solid #4f9dde; }
 .key-missing { width: 10px; height: 10px; border: 1.5px solid #c9d1de; border-radius: 50%; }

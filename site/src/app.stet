@@ -1,11 +1,12 @@
 import icons { Icon }
+import ./focus
 import ./picture { Picture }
 import ./report { Crossings, Ledger }
 import ./state
 import ./words { headline }
 
 view Page() {
-  <div class="page dark">
+  <div class="page dark" on.keydown.escape={focus.close_fan()}>
     <header class="masthead">
       <h1><Icon name={icons.wind}/>"How the Pack Broke"</h1>
     </header>
@@ -46,5 +47,12 @@ view Legend() {
     <span><i class="key-time"></i>"Open road is time behind"</span>
     <span><i class="key-missing"></i>"Missing: no time here"</span>
     <span><Icon name={icons.x} class="key-out"/>"Out: marked DNF"</span>
+    <span class="hint">
+      if focus.pinned is none {
+        "Point at a ribbon to see its riders. Click or tap to pin them."
+      } else {
+        "Pick a rider to follow, or anywhere else to close."
+      }
+    </span>
   </figcaption>
 }

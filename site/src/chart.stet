@@ -45,7 +45,8 @@ pub data Chart {
 
 data Scale { near: F64, lane: F64, room: F64, longest: Int }
 
-pub fn Span.middle(self) -> F64 { @edge + @width / 2.0 }
+pub fn Span.across(self, share: F64) -> F64 { @edge + @width * share }
+pub fn Span.middle(self) -> F64 { @across(0.5) }
 
 pub fn Span.distance(self, across: F64) -> F64 {
   max((across - @middle()).abs() - @width / 2.0, 0.0)
@@ -67,6 +68,23 @@ pub fn Chart.gate_of(self, at: Size, rider: Size) -> Size {
 pub fn Chart.ribbon_of(self, leg: Size, rider: Size) -> read Ribbon {
   @ribbons.first_where(ribbon => ribbon.leg == leg and ribbon.riders.has(rider))
     else panic("every rider is in a ribbon on every leg")
+}
+
+// The way that each of some riders went, as positions along and across the road. There's one at
+// each end of each leg, in the rider's own lane.
+pub fn Chart.threads(self, riders: [Size]) -> Map<Size, List<(F64, F64)>> {
+  var threads = Map.of(riders, rider => (rider, List<(F64, F64)>()))
+  for ribbon in @ribbons {
+    for lane, rider in ribbon.riders {
+      if edit threads.get(rider) is some(thread) {
+        share = (F64(lane) + 0.5) / F64(ribbon.riders.size)
+        thread.push((ribbon.start, ribbon.leaving.across(share)))
+        thread.push((ribbon.finish, ribbon.arriving.across(share)))
+      }
+    }
+  }
+
+  threads
 }
 
 pub fn lay_out(story: Story, frame: Frame) -> Chart {

@@ -2,8 +2,8 @@
 import ./geometry { Frame, Point, Rect }
 import ./spots { Bundle }
 
-// `root` is the rider's lane in the ribbon, where their strand of the fan begins.
-pub data Seat { rider: Size, root: Point, rect: Rect }
+// A rider's strand runs from `root`, their lane in the ribbon, to the nearer end of their row.
+pub data Seat { rider: Size, root: Point, rect: Rect, row: Rect }
 
 // A fan has no names if there are too many riders to write them all.
 pub data Fan { bundle: Bundle, title_at: Point, seats: List<Seat>, has_names: Bool }
@@ -30,20 +30,19 @@ pub fn spread(frame: Frame, bundle: Bundle) -> Fan {
     .moved_into(room)
   opens_left = block.center().x < root.x
   seats = List.filled_by(count, index => {
-    (column, row) = (F64(index / grid.rows), F64(index % grid.rows))
-    from_middle = 2.0 * (row + 0.5) / F64(grid.rows) - 1.0
+    (row, column) = (index / grid.columns, index % grid.columns)
+    from_middle = 2.0 * (F64(row) + 0.5) / F64(grid.rows) - 1.0
     curve = if opens_left { from_middle * from_middle } else { 1.0 - from_middle * from_middle }
-    lane = bundle.span.edge + bundle.span.width * (F64(index) + 0.5) / F64(count)
-    Seat {
-      rider: bundle.riders[index],
-      root: frame.point(bundle.along, lane),
-      rect: Rect {
-        x: block.x + bow * curve + column * grid.width,
-        y: block.y + row * grid.height,
-        width: grid.width,
-        height: grid.height,
-      },
+    lane = bundle.span.across((F64(index) + 0.5) / F64(count))
+    strip = Rect {
+      x: block.x + bow * curve,
+      y: block.y + F64(row) * grid.height,
+      width: grid.width * F64(min(grid.columns, count - row * grid.columns)),
+      height: grid.height,
     }
+
+    rect = Rect { ..strip, x: strip.x + F64(column) * grid.width, width: grid.width }
+    Seat { rider: bundle.riders[index], root: frame.point(bundle.along, lane), rect, row: strip }
   })
 
   title_at = Point { x: block.center().x, y: block.y - title_height / 2.0 }

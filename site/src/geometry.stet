@@ -17,6 +17,15 @@ pub fn Rect.nearest(self, point: Point) -> Point {
   Point { x: point.x.clamp(@x, @x + @width), y: point.y.clamp(@y, @y + @height) }
 }
 
+// The middle of the left or the right side, whichever is nearer.
+pub fn Rect.nearest_side(self, point: Point) -> Point {
+  Point { x: if point.x < @center().x { @x } else { @x + @width }, y: @center().y }
+}
+
+pub fn Rect.shifted(self, right: F64, down: F64) -> Rect {
+  Rect { ..self, x: @x + right, y: @y + down }
+}
+
 pub fn Rect.moved_into(self, room: Rect) -> Rect {
   x = max(min(@x, room.x + room.width - @width), room.x)
   y = max(min(@y, room.y + room.height - @height), room.y)

@@ -1,8 +1,9 @@
 // Paints the road and the ribbons on it.
 import browser
-import ./chart { Chart, Gate, Ribbon, Span }
-import ./geometry { Point }
+import ./chart { Chart, Gate, Ribbon }
+import ./geometry { Frame, Point }
 import ./shapes { Pen, circle, fill, line_to, move_to, stroke, swerve }
+import ./spots { Spot }
 import ./tints { asphalt }
 
 const thinnest_ribbon = 1.6
@@ -43,7 +44,7 @@ pub fn paint_ribbons(pen: Pen, chart: Chart, tints: [Text]) {
   for index, gate in chart.gates { paint_gate(pen, chart, gate, tints[index]) }
 }
 
-pub fn paint_ribbon(pen: Pen, chart: Chart, tints: [Text], ribbon: Ribbon) {
+fn paint_ribbon(pen: Pen, chart: Chart, tints: [Text], ribbon: Ribbon) {
   (from, to) = (chart.gates[ribbon.from], chart.gates[ribbon.to])
   if from.place is not :pack(_) or to.place is not :pack(_) {
     paint_untimed(
@@ -95,22 +96,20 @@ fn paint_untimed(pen: Pen, chart: Chart, ribbon: Ribbon, tint: Str) {
 fn outline(pen: Pen, chart: Chart, ribbon: Ribbon) {
   pen.begin_path()
   strand(pen, chart, ribbon, 0.0)
-  far_finish = (ribbon.finish, across(ribbon.arriving, 1.0))
+  far_finish = (ribbon.finish, ribbon.arriving.across(1.0))
   line_to(pen, chart.frame.point(far_finish.0, far_finish.1))
-  swerve(pen, chart.frame, far_finish, (ribbon.start, across(ribbon.leaving, 1.0)))
+  swerve(pen, chart.frame, far_finish, (ribbon.start, ribbon.leaving.across(1.0)))
   pen.close_path()
 }
 
 // Adds a line down the length of a ribbon, a given share of the way across it.
 fn strand(pen: Pen, chart: Chart, ribbon: Ribbon, share: F64) {
-  start = (ribbon.start, across(ribbon.leaving, share))
+  start = (ribbon.start, ribbon.leaving.across(share))
   move_to(pen, chart.frame.point(start.0, start.1))
-  swerve(pen, chart.frame, start, (ribbon.finish, across(ribbon.arriving, share)))
+  swerve(pen, chart.frame, start, (ribbon.finish, ribbon.arriving.across(share)))
 }
 
-fn across(span: Span, share: F64) -> F64 { span.edge + span.width * share }
-
-pub fn paint_gate(pen: Pen, chart: Chart, gate: Gate, tint: Str) {
+fn paint_gate(pen: Pen, chart: Chart, gate: Gate, tint: Str) {
   center = chart.frame.point(gate.along, gate.span.middle())
   match gate.place {
     :missing => {
@@ -137,4 +136,37 @@ fn paint_cross(pen: Pen, center: Point, tint: Str) {
   }
 
   stroke(pen, tint, 2.0)
+}
+
+// Dims all that has been painted so far.
+pub fn paint_veil(pen: Pen, frame: Frame, strength: F64) {
+  pen.global_alpha = strength
+  pen.fill_style = asphalt
+  pen.fill_rect(0, 0, frame.width, frame.height)
+  pen.global_alpha = 1
+}
+
+// Paints one part of the picture again, so that it stands out from a veil.
+pub fn paint_spot(pen: Pen, chart: Chart, tints: [Text], spot: Spot) {
+  match spot {
+    :ribbon(leg, rider) => paint_ribbon(pen, chart, tints, chart.ribbon_of(leg, rider))
+    :gate(at, rider) => {
+      index = chart.gate_of(at, rider)
+      paint_gate(pen, chart, chart.gates[index], tints[index])
+    }
+  }
+}
+
+// Shows where some riders came from, and where they went.
+pub fn paint_threads(pen: Pen, chart: Chart, riders: [Size], tint: Str, strength: F64) {
+  pen.global_alpha = strength * (4.0 / F64(riders.size)).clamp(0.2, 0.7)
+  pen.begin_path()
+  for _, thread in chart.threads(riders) { trace_thread(pen, chart.frame, thread) }
+  stroke(pen, tint, (chart.lane * 0.6).clamp(0.5, 2.5))
+  pen.global_alpha = 1
+}
+
+pub fn trace_thread(pen: Pen, frame: Frame, thread: [(F64, F64)]) {
+  move_to(pen, frame.point(thread[0].0, thread[0].1))
+  for index in 1..thread.size { swerve(pen, frame, thread[index - 1], thread[index]) }
 }

@@ -1,53 +1,138 @@
 // The canvas, and what the pointer and the keys do on it.
 import browser
-import ./captions { place_captions }
-import ./chart { lay_out }
-import ./geometry { Frame }
-import ./labels { place_labels }
+import ./fan { Fan, spread }
+import ./focus
+import ./geometry { Frame, Point }
+import ./paint_fan { paint_fan }
+import ./paint_road { paint_ribbons, paint_road, paint_spot, paint_threads, paint_veil }
 import ./paint_words { paint_captions, paint_labels }
-import ./paint_road { paint_ribbons, paint_road }
+import ./scene { compose }
+import ./shapes { Pen }
+import ./spots { bundle_at, spot_at, step }
 import ./state
-import ./tints { tint_gates }
 
+const opening_ms = 260.0
+
+var canvas: HTMLCanvasElement? = none
 var frame = Frame { width: 1200.0, height: 600.0 }
 var pixel_ratio = 1.0
+var pointer: Point? = none
 
-pub live chart = lay_out(state.story, @frame)
-live labels = place_labels(state.story, @chart)
-live captions = place_captions(state.story, @chart, state.crossings, @labels)
-pub live tints = tint_gates(@chart)
+// These go from 0 to 1, as a fan opens and as the race behind it is dimmed.
+var opening = 0.0
+var dimming = 0.0
 
-fn measure(canvas: HTMLCanvasElement) {
-  @frame = Frame { width: F64(canvas.client_width), height: F64(canvas.client_height) }
+live shown = compose(state.story, state.crossings, @frame)
+
+live open_fan: Fan? =
+  focus.fanned.map(spot => spread(@frame, bundle_at(state.story, @shown.chart, spot)))
+
+live pointed = rider_under(@open_fan, @pointer)
+
+fn rider_under(open: Fan?, point: Point?) -> Size? { (try open).rider_at(try point) }
+
+task animate_fan {
+  restart on focus.fanned
+
+  target = if focus.fanned is none { 0.0 } else { 1.0 }
+  if Window.matches_media("(prefers-reduced-motion: reduce)") {
+    (@opening, @dimming) = (1.0, target)
+    return
+  }
+
+  @opening = 0.0
+  var last_frame = await Window.next_frame()
+  while @opening < 1.0 {
+    now = await Window.next_frame()
+    change = (now - last_frame) / opening_ms
+    last_frame = now
+    @opening = min(@opening + change, 1.0)
+    @dimming += (target - @dimming).clamp(-change, change)
+  }
+}
+
+task keep_painted {
+  restart on @canvas, @pixel_ratio, @shown, @open_fan, @pointed, @opening, @dimming
+
+  element = @canvas else return
+  pen = element.get_context("2d") else return
+  element.width = (@frame.width * @pixel_ratio).round()
+  element.height = (@frame.height * @pixel_ratio).round()
+  pen.scale(@pixel_ratio, @pixel_ratio)
+  paint(pen)
+}
+
+fn paint(pen: Pen) {
+  paint_road(pen, @shown.chart)
+  paint_ribbons(pen, @shown.chart, @shown.tints)
+  paint_labels(pen, @shown.labels)
+  paint_captions(pen, @shown.captions)
+  paint_veil(pen, @frame, 0.8 * @dimming)
+  if @open_fan is some(open) and focus.fanned is some(spot) {
+    tint = @shown.tints[open.bundle.gate]
+    paint_threads(pen, @shown.chart, open.bundle.riders, tint, @opening)
+    paint_spot(pen, @shown.chart, @shown.tints, spot)
+    paint_fan(pen, state.story, @frame, open, tint, @opening, @pointed)
+  }
+}
+
+fn measure(element: HTMLCanvasElement) {
+  if element.client_width == 0 { return }
+  @frame = Frame { width: F64(element.client_width), height: F64(element.client_height) }
   @pixel_ratio = window.device_pixel_ratio
 }
 
-fn repaint(canvas: HTMLCanvasElement) {
-  pen = canvas.get_context("2d") else return
-  canvas.width = (@frame.width * @pixel_ratio).round()
-  canvas.height = (@frame.height * @pixel_ratio).round()
-  pen.scale(@pixel_ratio, @pixel_ratio)
-  paint_road(pen, @chart)
-  paint_ribbons(pen, @chart, @tints)
-  paint_labels(pen, @labels)
-  paint_captions(pen, @captions)
+// A finger has no hover, and its moves are for scrolling.
+fn move_pointer(event: PointerEvent) {
+  if event.touch { return }
+  point = Point { x: event.x, y: event.y }
+  @pointer = if focus.pinned is none { none } else { point }
+  focus.hover(spot_at(@shown.chart, point))
+}
+
+fn leave() {
+  @pointer = none
+  focus.hover(none)
+}
+
+fn press(point: Point) {
+  focus.pin(if focus.pinned is none { spot_at(@shown.chart, point) } else { none })
+}
+
+fn press_key(event: KeyEvent) {
+  (right, down) = match event.key {
+    "ArrowRight" => (1, 0)
+    "ArrowLeft" => (-1, 0)
+    "ArrowDown" => (0, 1)
+    "ArrowUp" => (0, -1)
+    else => return
+  }
+
+  if event.alt or event.meta or event.ctrl { return }
+  event.prevent_default()
+  (along, across) = if @frame.is_upright() { (down, right) } else { (right, down) }
+  focus.pin(step(@shown.chart, focus.fanned, along, across))
 }
 
 pub view Picture() {
-  var canvas: HTMLCanvasElement? = none
-
-  task keep_painted {
-    restart on @canvas, @chart, @labels, @pixel_ratio
-
-    if @canvas is some(canvas) { repaint(canvas) }
-  }
-
   <canvas
-    role="img"
-    aria-label="The race, as ribbons of riders"
+    role="application"
+    tabindex="0"
+    aria-label="The race as ribbons of riders. The arrow keys go from pack to pack."
+    class.pointing={if focus.pinned is none { @open_fan is not none } else { @pointed is not none }}
     on.mount={
       @canvas = element
       ResizeObserver(_ => measure(element)).observe(element)
     }
+    on.pointermove={move_pointer(event)}
+    on.pointerleave={leave()}
+    on.click={press(Point { x: event.x, y: event.y })}
+    on.keydown={press_key(event)}
   ></canvas>
+  <p id="fan" class="sr-only" role="status">
+    if @open_fan is some(open) {
+      riders = open.bundle.riders.map(rider => state.race.riders[rider].name)
+      "{open.bundle.title}. {riders.join(", ")}."
+    }
+  </p>
 }

@@ -1,0 +1,58 @@
+import test_tabs { BrowserTab, css, open_tab, wait }
+
+with test_tabs
+
+// The window is sized so that the canvas is 1200 by 600. The sample's road then runs from 96 to
+// 1136, and the leaders are 96 from the top.
+fn open_sample() -> BrowserTab {
+  tab = open_tab("/")
+  tab.resize(1252, 830)
+  wait(5s)
+  tab
+}
+
+fn point(tab: BrowserTab, x: F64, y: F64) {
+  tab.point_at(css("canvas"), x, y)
+  wait(1s)
+}
+
+fn click(tab: BrowserTab, x: F64, y: F64) {
+  point(tab, x, y)
+  tab.pointer_down()
+  tab.pointer_up()
+  wait(1s)
+}
+
+fn fan_text(tab: BrowserTab) -> Text { tab.texts(css("#fan")).join("") }
+
+test "hovering fans a ribbon into its riders, until the pointer leaves" {
+  tab = open_sample()
+  point(tab, 1136.0, 97.0)
+  expect fan_text(tab) == "Alone in front at Finish: 1 rider. Lotte Verhaegen."
+  point(tab, 160.0, 200.0)
+  expect fan_text(tab).starts_with("From Start to Old Mill: 67 riders.")
+  tab.hover(css("h1"))
+  expect fan_text(tab) == ""
+}
+
+test "a click pins a fan, and another click or Escape closes it" {
+  tab = open_sample()
+  click(tab, 1136.0, 97.0)
+  point(tab, 160.0, 200.0)
+  expect fan_text(tab).starts_with("Alone in front")
+  click(tab, 160.0, 500.0)
+  expect fan_text(tab) == ""
+  click(tab, 1136.0, 97.0)
+  tab.press("escape")
+  expect fan_text(tab) == ""
+}
+
+test "the arrow keys go from pack to pack, and a fan follows a change of gap" {
+  tab = open_sample()
+  tab.focus(css("canvas"))
+  for _ in 0..2 { tab.press("right") }
+  tab.press("up")
+  expect fan_text(tab).starts_with("The lead group at Old Mill: 5 riders.")
+  tab.type("Longest gap within a pack, in seconds", "90")
+  expect fan_text(tab).starts_with("The peloton at Old Mill: 72 riders.")
+}

@@ -1,0 +1,17 @@
+// The whole picture of a race, laid out for one size of canvas.
+import ./captions { Caption, place_captions }
+import ./chart { Chart, lay_out }
+import ./crossings { Crossing }
+import ./geometry { Frame }
+import ./labels { Label, place_labels }
+import ./story { Story }
+import ./tints { tint_gates }
+
+pub data Scene { chart: Chart, tints: List<Text>, labels: List<Label>, captions: List<Caption> }
+
+pub fn compose(story: Story, crossings: [Crossing], frame: Frame) -> Scene {
+  chart = lay_out(story, frame)
+  labels = place_labels(story, chart)
+  captions = place_captions(story, chart, crossings, labels)
+  Scene { tints: tint_gates(chart), chart, labels, captions }
+}
