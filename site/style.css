@@ -38,7 +38,22 @@ canvas:focus-visible { outline-offset: -2px; border-radius: 13px 13px 0 0; }
 .key-missing { width: 10px; height: 10px; border: 1.5px solid #c9d1de; border-radius: 50%; }
 .key-out { color: var(--retired); }
 
-main h3 { margin: 0 0 10px; color: var(--dust); font-size: 0.78rem; letter-spacing: 0.08em; text-transform: uppercase; }
+.search { flex: 0 1 210px; }
+.search input { width: 100%; }
+button.rider { font-weight: 600; color: #f3efe4; text-decoration: underline dotted var(--dust); text-underline-offset: 3px; }
+
+#followed { padding: 8px 18px 12px; border-top: 1px solid #232a35; }
+#followed header { display: flex; flex-wrap: wrap; align-items: baseline; column-gap: 10px; }
+#followed h3 { margin: 0; }
+#followed button { margin-inline-start: auto; }
+#followed ol {
+  display: grid; grid-template-columns: repeat(auto-fit, minmax(96px, 1fr)); gap: 10px;
+  margin: 4px 0 0; padding: 0; list-style: none;
+}
+#followed li { display: grid; align-content: start; margin: 0; }
+#followed li :is(small, span) { color: var(--dust); font-size: 0.78rem; }
+
+.report h3 { margin: 0 0 10px; color: var(--dust); font-size: 0.78rem; letter-spacing: 0.08em; text-transform: uppercase; }
 
 .report { display: grid; grid-template-columns: minmax(0, 2fr) minmax(0, 3fr); gap: 28px 48px; margin-top: 12px; }
 .report :is(ul, ol) { margin: 0; padding: 0; list-style: none; }

@@ -1,12 +1,13 @@
 import icons { Icon }
 import ./focus
+import ./following { Followed, RiderSearch }
 import ./picture { Picture }
 import ./report { Crossings, Ledger }
 import ./state
 import ./words { headline }
 
 view Page() {
-  <div class="page dark" on.keydown.escape={focus.close_fan()}>
+  <div class="page dark" on.keydown.escape={focus.step_back()}>
     <header class="masthead">
       <h1><Icon name={icons.wind}/>"How the Pack Broke"</h1>
     </header>
@@ -17,9 +18,11 @@ view Page() {
           <p id="headline">{headline(state.story)}</p>
         </hgroup>
         <GapSlider/>
+        <RiderSearch/>
       </div>
-      <figure>
+      <figure id="picture">
         <Picture/>
+        if focus.followed is some(rider) { <Followed number={rider}/> }
         <Legend/>
       </figure>
       <div class="report"><Crossings/><Ledger/></div>

@@ -14,7 +14,7 @@ test "the page opens on the sample, and the slider changes its packs" {
 
 test "the report names who crossed alone, and accounts for each split" {
   tab = open_tab("/")
-  expect tab.texts(css("#crossings strong")).size == 5
+  expect tab.texts(css("#crossings button")).size == 5
   expect tab.texts(css("#crossings p"))[0].starts_with(
     "Inès Marchand bridged alone from the peloton at Old Mill (+1:02) to the lead group at Sea Dike"
   )
@@ -26,4 +26,18 @@ test "the report names who crossed alone, and accounts for each split" {
 
   tab.type(gap_slider, "90")
   expect tab.texts(css("#ledger p"))[1] == "No pack split or merged."
+}
+
+test "a rider who's found by name is followed through a missed checkpoint" {
+  tab = open_tab("/")
+  tab.type("Follow a rider", "lucia")
+  tab.press("enter")
+  expect tab.texts(css("#followed h3")) == ["Lucía Prado"]
+  expect tab.texts(css("#followed strong"))[3..6] == ["+1:10", "missing", "+0:04"]
+  expect tab.texts(css("#followed li span"))[3..5] == ["first chase group", "lead group"]
+
+  tab.click("Follow Signe Dahl")
+  expect tab.texts(css("#followed h3")) == ["Signe Dahl"]
+  tab.click("Stop following")
+  expect tab.count(css("#followed")) == 0
 }

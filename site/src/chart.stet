@@ -52,6 +52,9 @@ pub fn Span.distance(self, across: F64) -> F64 {
   max((across - @middle()).abs() - @width / 2.0, 0.0)
 }
 
+// Whether the riders have times at both ends.
+pub fn Ribbon.is_timed(self) -> Bool { @leaving.width > 0.0 and @arriving.width > 0.0 }
+
 pub fn Ribbon.span_at(self, along: F64) -> Span {
   share = ease((along - @start) / (@finish - @start))
   Span {
@@ -85,6 +88,10 @@ pub fn Chart.threads(self, riders: [Size]) -> Map<Size, List<(F64, F64)>> {
   }
 
   threads
+}
+
+pub fn Chart.thread(self, rider: Size) -> List<(F64, F64)> {
+  @threads([rider]).get(rider) else panic("it was asked for")
 }
 
 pub fn lay_out(story: Story, frame: Frame) -> Chart {
@@ -198,7 +205,7 @@ fn join(story: Story, gates: [Gate], reach: F64) -> List<Ribbon> {
         leg,
         from,
         to,
-        riders: stream.riders,
+        riders: stream.riders.sorted_by(rider => future(story, leg + 2, rider)),
         start: gates[from].along + reach,
         finish: gates[to].along - reach,
         leaving: gates[from].lanes(left[from], stream.riders.size),
@@ -211,6 +218,11 @@ fn join(story: Story, gates: [Gate], reach: F64) -> List<Ribbon> {
   }
 
   ribbons
+}
+
+// Riders take their lanes by where they'll be later on, so that their threads seldom cross.
+fn future(story: Story, from: Size, rider: Size) -> List<(Int, Int)> {
+  story.stages[from..].map(stage => stage.places[rider].rank())
 }
 
 fn Gate.lanes(self, first: Int, count: Int) -> Span {

@@ -3,6 +3,7 @@ import ./spots { Spot }
 
 var hovered: Spot? = none
 pub var pinned: Spot? = none
+pub var followed: Size? = none
 
 pub live fanned: Spot? = if @pinned is none { @hovered } else { @pinned }
 
@@ -14,3 +15,15 @@ pub fn pin(spot: Spot?) {
 }
 
 pub fn close_fan() { pin(none) }
+
+pub fn follow(rider: Size) {
+  @followed = rider
+  close_fan()
+}
+
+pub fn stop_following() { @followed = none }
+
+// Undoes one thing at a time, as Escape does.
+pub fn step_back() {
+  if @fanned is none { stop_following() } else { close_fan() }
+}

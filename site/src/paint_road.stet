@@ -45,14 +45,9 @@ pub fn paint_ribbons(pen: Pen, chart: Chart, tints: [Text]) {
 }
 
 fn paint_ribbon(pen: Pen, chart: Chart, tints: [Text], ribbon: Ribbon) {
-  (from, to) = (chart.gates[ribbon.from], chart.gates[ribbon.to])
-  if from.place is not :pack(_) or to.place is not :pack(_) {
-    paint_untimed(
-      pen,
-      chart,
-      ribbon,
-      tints[if to.place is :pack(_) { ribbon.from } else { ribbon.to }],
-    )
+  if not ribbon.is_timed() {
+    on_verge = if ribbon.arriving.width == 0.0 { ribbon.to } else { ribbon.from }
+    paint_untimed(pen, chart, ribbon, tints[on_verge])
     return
   }
 

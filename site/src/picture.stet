@@ -4,6 +4,7 @@ import ./fan { Fan, spread }
 import ./focus
 import ./geometry { Frame, Point }
 import ./paint_fan { paint_fan }
+import ./paint_rider { paint_rider }
 import ./paint_road { paint_ribbons, paint_road, paint_spot, paint_threads, paint_veil }
 import ./paint_words { paint_captions, paint_labels }
 import ./scene { compose }
@@ -27,9 +28,13 @@ live shown = compose(state.story, state.crossings, @frame)
 live open_fan: Fan? =
   focus.fanned.map(spot => spread(@frame, bundle_at(state.story, @shown.chart, spot)))
 
-live pointed = rider_under(@open_fan, @pointer)
+live pointed = @pointer.map(point => rider_at(point)) else none
 
-fn rider_under(open: Fan?, point: Point?) -> Size? { (try open).rider_at(try point) }
+// The rider whose seat or caption is at a point.
+fn rider_at(point: Point) -> Size? {
+  if focus.pinned is not none { return (try @open_fan).rider_at(point) }
+  if focus.followed is none { @shown.captioned_at(point) } else { none }
+}
 
 task animate_fan {
   restart on focus.fanned
@@ -52,7 +57,7 @@ task animate_fan {
 }
 
 task keep_painted {
-  restart on @canvas, @pixel_ratio, @shown, @open_fan, @pointed, @opening, @dimming
+  restart on @canvas, @pixel_ratio, @shown, @open_fan, @pointed, @opening, @dimming, focus.followed
 
   element = @canvas else return
   pen = element.get_context("2d") else return
@@ -65,8 +70,15 @@ task keep_painted {
 fn paint(pen: Pen) {
   paint_road(pen, @shown.chart)
   paint_ribbons(pen, @shown.chart, @shown.tints)
-  paint_labels(pen, @shown.labels)
-  paint_captions(pen, @shown.captions)
+  if focus.followed is some(rider) {
+    paint_veil(pen, @frame, 0.5)
+    paint_labels(pen, @shown.labels.filter(label => label.style is :strong | :quiet))
+    paint_rider(pen, state.story, @shown.chart, rider)
+  } else {
+    paint_labels(pen, @shown.labels)
+    paint_captions(pen, @shown.captions)
+  }
+
   paint_veil(pen, @frame, 0.8 * @dimming)
   if @open_fan is some(open) and focus.fanned is some(spot) {
     tint = @shown.tints[open.bundle.gate]
@@ -86,8 +98,8 @@ fn measure(element: HTMLCanvasElement) {
 fn move_pointer(event: PointerEvent) {
   if event.touch { return }
   point = Point { x: event.x, y: event.y }
-  @pointer = if focus.pinned is none { none } else { point }
-  focus.hover(spot_at(@shown.chart, point))
+  @pointer = point
+  focus.hover(if rider_at(point) is none { spot_at(@shown.chart, point) } else { none })
 }
 
 fn leave() {
@@ -96,7 +108,13 @@ fn leave() {
 }
 
 fn press(point: Point) {
-  focus.pin(if focus.pinned is none { spot_at(@shown.chart, point) } else { none })
+  if rider_at(point) is some(rider) {
+    focus.follow(rider)
+  } else if focus.pinned is none {
+    focus.pin(spot_at(@shown.chart, point))
+  } else {
+    focus.close_fan()
+  }
 }
 
 fn press_key(event: KeyEvent) {
@@ -119,7 +137,7 @@ pub view Picture() {
     role="application"
     tabindex="0"
     aria-label="The race as ribbons of riders. The arrow keys go from pack to pack."
-    class.pointing={if focus.pinned is none { @open_fan is not none } else { @pointed is not none }}
+    class.pointing={@pointed is not none or (focus.pinned is none and @open_fan is not none)}
     on.mount={
       @canvas = element
       ResizeObserver(_ => measure(element)).observe(element)

@@ -56,3 +56,18 @@ test "the arrow keys go from pack to pack, and a fan follows a change of gap" {
   tab.type("Longest gap within a pack, in seconds", "90")
   expect fan_text(tab).starts_with("The peloton at Old Mill: 72 riders.")
 }
+
+fn followed(tab: BrowserTab) -> List<Text> { tab.texts(css("#followed h3")) }
+
+test "a cyclist in a pinned fan can be picked, and Escape then undoes one thing at a time" {
+  tab = open_sample()
+  click(tab, 1136.0, 97.0)
+  click(tab, 950.0, 97.0)
+  expect followed(tab) == ["Lotte Verhaegen"] and fan_text(tab) == ""
+
+  click(tab, 160.0, 200.0)
+  tab.press("escape")
+  expect followed(tab) == ["Lotte Verhaegen"] and fan_text(tab) == ""
+  tab.press("escape")
+  expect followed(tab).is_empty()
+}

@@ -1,5 +1,6 @@
 // The race in words, below the picture.
 import icons { Icon }
+import ./following { RiderButton }
 import ./ledger { events_at }
 import ./state
 import ./words { checkpoint_detail, checkpoint_name, deed, doubt, route }
@@ -19,7 +20,7 @@ pub view Crossings() {
             <Icon name={icons.trending_down}/>
           }
           <p>
-            <strong>{state.race.riders[crossing.rider].name}</strong>
+            <RiderButton rider={crossing.rider} name={state.race.riders[crossing.rider].name}/>
             " {deed(state.story, crossing)} {route(state.story, crossing)}"
             if doubt(state.story, crossing) is some(doubt) { <small>{doubt}</small> }
           </p>

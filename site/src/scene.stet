@@ -2,7 +2,7 @@
 import ./captions { Caption, place_captions }
 import ./chart { Chart, lay_out }
 import ./crossings { Crossing }
-import ./geometry { Frame }
+import ./geometry { Frame, Point }
 import ./labels { Label, place_labels }
 import ./story { Story }
 import ./tints { tint_gates }
@@ -14,4 +14,8 @@ pub fn compose(story: Story, crossings: [Crossing], frame: Frame) -> Scene {
   labels = place_labels(story, chart)
   captions = place_captions(story, chart, crossings, labels)
   Scene { tints: tint_gates(chart), chart, labels, captions }
+}
+
+pub fn Scene.captioned_at(self, point: Point) -> Size? {
+  @captions.first_where(caption => caption.rect.has(point))?.rider
 }

@@ -25,9 +25,12 @@ pub fn spot_at(chart: Chart, point: Point) -> Spot? {
 
   best = try ribbons.min_by(ribbon => {
     span = ribbon.span_at(along)
-    is_dotted = ribbon.leaving.width == 0.0 or ribbon.arriving.width == 0.0
     is_inside = (span.middle() - across).abs() <= max(span.width, slack) / 2.0
-    (is_dotted, not is_inside, if is_inside { span.width } else { span.distance(across) })
+    (
+      not ribbon.is_timed(),
+      not is_inside,
+      if is_inside { span.width } else { span.distance(across) },
+    )
   })
 
   :ribbon(best.leg, best.riders[0])
