@@ -67,6 +67,12 @@ button.rider { font-weight: 600; color: #f3efe4; text-decoration: underline dott
 #ledger li { grid-template-columns: minmax(0, 11em) minmax(0, 1fr); align-items: baseline; }
 #ledger h4 { display: flex; flex-wrap: wrap; align-items: baseline; column-gap: 8px; }
 
+dialog.editor { width: min(920px, 100vw - 20px); max-width: none; --code-min-height: 32vh; --code-max-height: 32vh; }
+dialog.editor form { max-width: none; grid-template-columns: minmax(0, 1fr); }
+dialog.editor p { max-width: none; margin: 0; }
+dialog.editor .sample { margin-inline-end: auto; }
+#verdict { min-height: 1.5em; }
+
 @media (width < 860px) {
   .report, #ledger li { grid-template-columns: minmax(0, 1fr); }
   #ledger li { gap: 2px; }

@@ -1,4 +1,5 @@
 import icons { Icon }
+import ./editor { Editor, open_editor }
 import ./focus
 import ./following { Followed, RiderSearch }
 import ./picture { Picture }
@@ -10,11 +11,19 @@ view Page() {
   <div class="page dark" on.keydown.escape={focus.step_back()}>
     <header class="masthead">
       <h1><Icon name={icons.wind}/>"How the Pack Broke"</h1>
+      <button id="edit" class="primary" on.click={open_editor()}>
+        <Icon name={icons.clipboard_paste}/>
+        if state.is_sample { "Paste your times" } else { "Edit the times" }
+      </button>
     </header>
     <main>
       <div class="heading">
         <hgroup>
-          <h2>"Ronde van de Zeedijk"</h2>
+          <div class="row">
+            <h2>{state.title}</h2> if state.is_sample {
+              <span class="badge">"A made-up sample"</span>
+            }
+          </div>
           <p id="headline">{headline(state.story)}</p>
         </hgroup>
         <GapSlider/>
@@ -25,8 +34,10 @@ view Page() {
         if focus.followed is some(rider) { <Followed number={rider}/> }
         <Legend/>
       </figure>
+      if not state.notes.is_empty() { <p id="notes" class="muted">{state.notes.join(" ")}</p> }
       <div class="report"><Crossings/><Ledger/></div>
     </main>
+    <Editor/>
   </div>
 }
 
@@ -37,7 +48,7 @@ view GapSlider() {
       type="range"
       aria-label="Longest gap within a pack, in seconds"
       min="0"
-      max="90"
+      max={state.longest_gap}
       value={state.gap_seconds}
       on.input={state.set_gap(value)}
     />

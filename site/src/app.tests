@@ -1,8 +1,7 @@
 import test_tabs { css, open_tab }
+import ./pages { gap_slider }
 
 with test_tabs
-
-const gap_slider = "Longest gap within a pack, in seconds"
 
 test "the page opens on the sample, and the slider changes its packs" {
   tab = open_tab("/")

@@ -27,3 +27,8 @@ pub fn stop_following() { @followed = none }
 pub fn step_back() {
   if @fanned is none { stop_following() } else { close_fan() }
 }
+
+pub fn clear() {
+  close_fan()
+  stop_following()
+}

@@ -1,4 +1,5 @@
 import test_tabs { BrowserTab, css, open_tab, wait }
+import ./pages { gap_slider }
 
 with test_tabs
 
@@ -53,7 +54,7 @@ test "the arrow keys go from pack to pack, and a fan follows a change of gap" {
   for _ in 0..2 { tab.press("right") }
   tab.press("up")
   expect fan_text(tab).starts_with("The lead group at Old Mill: 5 riders.")
-  tab.type("Longest gap within a pack, in seconds", "90")
+  tab.type(gap_slider, "90")
   expect fan_text(tab).starts_with("The peloton at Old Mill: 72 riders.")
 }
 

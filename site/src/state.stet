@@ -1,20 +1,53 @@
 // The race that the page shows, and all that follows from it.
+import json { Json }
+import storage
 import ./crossings { find_crossings }
-import ./race { second }
+import ./focus
+import ./race { Race, second }
 import ./sheet { read_sheet }
 import ./story { tell }
 
+pub const longest_gap = 90
+pub type GapSeconds = Int where 0 <= it <= longest_gap
+
+// The times are kept just as they were pasted, so that they can be edited again.
+pub data Entry { title: Text = "", times: Text = "" }
+Entry is Json
+
 const sample_times: Str = embed "sample.csv"
+pub const sample = Entry { title: "Ronde van de Zeedijk", times: sample_times }
 
-pub var gap_seconds = 10
+// Riders are known by their position in the sheet, so another race starts with nothing chosen.
+live saved = storage.slot("race", Entry {}, on.outside_change: focus.clear())
+live saved_gap = storage.slot<GapSeconds>("gap", 10)
 
-pub live race = if read_sheet(sample_times) is :readable(race, _) {
-  race
+pub live entry = @saved.value
+pub live gap_seconds = @saved_gap.value
+
+live reading = read_sheet(@entry.times)
+pub live is_sample = @reading is :faulty(_) or @entry == sample
+pub live notes: List<Text> = if @reading is :readable(_, notes) { notes } else { [] }
+pub live race = if @reading is :readable(race, _) { race } else { sample_race() }
+
+pub live title: Text = if @is_sample {
+  sample.title
+} else if @entry.title.is_blank() {
+  "Your race"
 } else {
-  panic("the sample can be read")
+  @entry.title.trim()
 }
 
 pub live story = tell(@race, @gap_seconds * second)
 pub live crossings = find_crossings(@story)
 
-pub fn set_gap(seconds: Int) { @gap_seconds = seconds }
+fn sample_race() -> Race {
+  :readable(found, _) = read_sheet(sample.times) else panic("the sample can be read")
+  found
+}
+
+pub fn set_gap(seconds: GapSeconds) { @saved_gap.set(seconds) }
+
+pub fn show(entry: Entry) {
+  focus.clear()
+  @saved.set(entry)
+}

@@ -1,0 +1,127 @@
+// The dialog that times are pasted into.
+import icons { Icon }
+import uploads
+import extra/code_view
+import widgets/dialog
+import ./sheet { Problem, Reading, read_sheet }
+import ./state { Entry }
+
+const most_problems = 5
+
+const example = """
+  Rider, Team, Start km 0, Bridge km 40, Finish km 85
+  Ann Lee, Tern, 0:00, 58:12, 2:03:40
+  Bea Roy, Tern, 0:00, , 2:04:55
+  Cy Diaz, Atlas, 0:00, 59:30, DNF
+  """
+
+var is_open = false
+var draft = Entry {}
+var file_trouble = ""
+
+// A slip of Escape shouldn't lose a sheet that's half mended, so only Cancel drops the draft.
+var is_draft_kept = false
+
+pub fn open_editor() {
+  if not @is_draft_kept {
+    @draft = if state.entry == state.sample { Entry {} } else { state.entry }
+  }
+
+  (@is_open, @file_trouble) = (true, "")
+}
+
+fn close(keeps_draft: Bool) { (@is_open, @is_draft_kept) = (false, keeps_draft) }
+
+action read_file(file: File) {
+  restart if running
+
+  times = await Files.read_text(file) else {
+    @file_trouble =
+      "That file isn’t UTF-8 text. Open it in a spreadsheet, and paste its cells here."
+    return
+  }
+
+  (@draft.times, @file_trouble) = (times, "")
+}
+
+fn take_files(files: [File]) {
+  if files.first() is some(file) { read_file(file) }
+}
+
+pub view Editor() {
+  if @is_open {
+    <dialog.Dialog class="editor" aria-label="Your race" on.close={close(true)}>
+      <Form/>
+    </dialog.Dialog>
+  }
+}
+
+view Form() {
+  live reading = read_sheet(@draft.times)
+
+  fn draw_race() {
+    if @reading is :faulty(_) { return }
+    state.show(@draft)
+    close(false)
+  }
+
+  <form on.submit={draw_race()}>
+    <h2>"Your race"</h2>
+    <label>"Name of the race" <input value={edit @draft.title}/></label>
+    <p class="muted">
+      "Paste a row for each rider and a column for each checkpoint, with headings such as "
+      "“Bridge km 40”. Leave a missed time empty, and write DNF for a rider who stopped. "
+      "The times stay in this browser."
+    </p>
+    <uploads.DropZone on.files={take_files(value)}>
+      <code_view.CodeField
+        aria-label="Times"
+        placeholder={example}
+        autofocus
+        indent="\t"
+        marks={marks_for(@draft.times, @reading)}
+        value={edit @draft.times}
+      />
+    </uploads.DropZone>
+    <div id="verdict" role="status">
+      if @file_trouble != "" { <p class="danger">{@file_trouble}</p> }
+      if not @draft.times.is_blank() { <Verdict reading={@reading}/> }
+    </div>
+    <footer>
+      <uploads.FileButton accept=".csv,.tsv,.txt" multiple={false} on.files={take_files(value)}>
+        <Icon name={icons.file_up}/>"Open a file"
+      </uploads.FileButton>
+      <button type="button" class="ghost sample" on.click={@draft = state.sample}>
+        "Fill in the sample"
+      </button>
+      <button type="button" on.click={close(false)}>"Cancel"</button>
+      <button class="primary" disabled={@reading is :faulty(_)}>"Draw the race"</button>
+    </footer>
+  </form>
+}
+
+view Verdict(reading: Reading) {
+  match reading {
+    :readable(race, notes) => {
+      riders = race.riders.size.with_noun("rider", "riders")
+      <p class="success">"Found {riders} and {race.checkpoints.size} checkpoints."</p>
+      for note in notes.first_items(most_problems) { <p class="muted">{note}</p> }
+    }
+    :faulty(problems) => {
+      for problem in problems.first_items(most_problems) key problem.line {
+        <p class="danger">"Line {problem.line}: {problem.message}"</p>
+      }
+      if problems.size > most_problems {
+        <p class="danger">"And {problems.size - most_problems} more."</p>
+      }
+    }
+  }
+}
+
+fn marks_for(times: Str, reading: Reading) -> List<code_view.Mark> {
+  :faulty(problems) = reading else return []
+  lines = times.lines()
+  problems.filter_map(problem => {
+    code_view.Mark { line: problem.line, start: 0, end: (try lines.get(problem.line - 1)).size }
+  })
+}

@@ -1,0 +1,98 @@
+import test_tabs { BrowserTab, css, open_tab, wait }
+import ./pages { club_times, enter_race, gap_slider, paste_times }
+
+with test_tabs
+
+fn heading(tab: BrowserTab) -> List<Text> { tab.texts(css(".heading h2, #headline")) }
+
+const club_headline = "7 riders broke into as many as 2 packs. Ann led at Finish, in a pack of 3."
+
+test "a pasted race is drawn and told, and is still there after a reload" {
+  tab = open_tab("/")
+  expect tab.is_visible("A made-up sample")
+  enter_race(tab, "Club ride", club_times)
+  expect heading(tab) == ["Club ride", club_headline]
+  expect not tab.is_visible("A made-up sample")
+  expect tab.texts(css("#ledger p")) == [
+    "Everyone has a time.",
+    "The peloton of 7 split into 2, 3 and 2 missing.",
+    "No time here for Dee and Fay.",
+    "The peloton of 3 split into 1, 1 and 1 out.",
+    "The peloton of 3 formed from 2 and 1.",
+    "The first chase group of 2 formed from 1 and 1 seen again.",
+    "No time here for Fay.",
+    "Eve left the race.",
+  ]
+
+  tab.type(gap_slider, "2")
+  tab.reload()
+  expect heading(tab)
+    == ["Club ride", "7 riders broke into as many as 3 packs. Ann led at Finish, in a pack of 3."]
+  tab.click("Edit the times")
+  expect tab.value("Times") == club_times
+}
+
+test "a faulty sheet is explained, and can't be drawn until it's mended" {
+  tab = open_tab("/")
+  tab.click("Paste your times")
+  expect tab.is_disabled("Draw the race") and tab.count(css("#verdict p")) == 0
+  paste_times(tab, club_times.replace("30:02", "3:02"))
+  expect tab.texts(css("#verdict p"))
+    == ["Line 3: Bea at Finish km 20: 3:02 isn’t later than 15:04, the time before it."]
+  tab.press_in("Name of the race", "enter")
+  expect tab.is_disabled("Draw the race")
+
+  paste_times(tab, club_times)
+  expect tab.texts(css("#verdict p")) == ["Found 7 riders and 3 checkpoints."]
+  tab.click("Draw the race")
+  expect heading(tab) == ["Your race", club_headline]
+}
+
+test "Escape keeps a half-finished draft, and Cancel drops it" {
+  tab = open_tab("/")
+  tab.click("Paste your times")
+  tab.type("Name of the race", "Half done")
+  tab.press("escape")
+  expect heading(tab)[0] == "Ronde van de Zeedijk"
+  tab.click("Paste your times")
+  expect tab.value("Name of the race") == "Half done"
+  tab.click("Cancel")
+  tab.click("Paste your times")
+  expect tab.value("Name of the race") == ""
+}
+
+test "a dropped file is read, unless it isn't text" {
+  tab = open_tab("/")
+  tab.add_file("race.xlsx", "application/zip", [0x50, 0x4b, 0xff, 0xfe])
+  tab.add_file("race.csv", "text/csv", "\u{feff}{club_times}".bytes)
+  tab.click("Paste your times")
+  tab.drop_files("Times", ["race.xlsx"])
+  wait(1s)
+  expect tab.has_text(css("#verdict"), "isn’t UTF-8 text")
+  tab.drop_files("Times", ["race.csv"])
+  wait(1s)
+  expect tab.texts(css("#verdict p")) == ["Found 7 riders and 3 checkpoints."]
+}
+
+test "a smaller race, drawn here or in another tab, lets go of what was chosen in the last" {
+  (tab, other) = (open_tab("/"), open_tab("/"))
+  for each_tab in [tab, other] {
+    each_tab.click("Follow Nele Wouters")
+    each_tab.focus(css("canvas"))
+    for _ in 0..6 { each_tab.press("right") }
+  }
+
+  enter_race(other, "Club ride", club_times)
+  wait(1s)
+  for each_tab in [tab, other] {
+    expect heading(each_tab) == ["Club ride", club_headline]
+    expect each_tab.count(css("#followed")) == 0 and each_tab.texts(css("#fan")).join("") == ""
+  }
+}
+
+test "a race is drawn even if it can't be saved" {
+  tab = open_tab("/")
+  tab.set_storage_full(true)
+  enter_race(tab, "Club ride", club_times)
+  expect heading(tab) == ["Club ride", club_headline]
+}

@@ -1,0 +1,28 @@
+// Steps that page tests share.
+import test_tabs { BrowserTab, css }
+
+pub const gap_slider = "Longest gap within a pack, in seconds"
+
+// Cy bridges to the leaders. Dee misses the mill, Eve stops, and Fay is never seen after the start.
+pub const club_times = """
+  Rider,Team,Start km 0,Mill km 10,Finish km 20
+  Ann,Tern,0:00,15:00,30:00
+  Bea,Tern,0:00,15:04,30:02
+  Cy,Atlas,0:00,16:00,30:01
+  Dee,Atlas,0:00,,32:00
+  Eve,Atlas,0:00,16:01,DNF
+  Fay,,0:00,,
+  Gus,,0:00,16:02,32:03
+  """
+
+pub fn paste_times(tab: BrowserTab, times: Str) {
+  tab.type("Times", "")
+  tab.paste("Times", times)
+}
+
+pub fn enter_race(tab: BrowserTab, title: Str, times: Str) {
+  tab.click(css("#edit"))
+  tab.type("Name of the race", title)
+  paste_times(tab, times)
+  tab.click("Draw the race")
+}
