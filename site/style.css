@@ -3,9 +3,7 @@
 @palette { color: #f6c945; gray: cool }
 
 /* The canvas is painted in these colors too. See src/tints.stet. */
-:root { --asphalt: #14181f; --dust: #98a2b3; --retired: #f0776c; }
-
-html, body { background: #0c0f14; }
+:root { --background: light-dark(#fff, #0c0f14); --asphalt: #14181f; --dust: #98a2b3; --retired: #f0776c; }
 
 .page { max-width: 1560px; margin: 0 auto; padding: 0 clamp(10px, 2vw, 28px) 48px; background: none; }
 .page main { display: grid; grid-template-columns: minmax(0, 1fr); gap: 16px; }
@@ -53,7 +51,7 @@ button.rider { font-weight: 600; color: #f3efe4; text-decoration: underline dott
 #followed li { display: grid; align-content: start; margin: 0; }
 #followed li :is(small, span) { color: var(--dust); font-size: 0.78rem; }
 
-.report h3 { margin: 0 0 10px; color: var(--dust); font-size: 0.78rem; letter-spacing: 0.08em; text-transform: uppercase; }
+.report h3, #riders h3 { margin: 0 0 10px; color: var(--dust); font-size: 0.78rem; letter-spacing: 0.08em; text-transform: uppercase; }
 
 .report { display: grid; grid-template-columns: minmax(0, 2fr) minmax(0, 3fr); gap: 28px 48px; margin-top: 12px; }
 .report :is(ul, ol) { margin: 0; padding: 0; list-style: none; }
@@ -66,6 +64,9 @@ button.rider { font-weight: 600; color: #f3efe4; text-decoration: underline dott
 #crossings small { display: block; margin-top: 2px; }
 #ledger li { grid-template-columns: minmax(0, 11em) minmax(0, 1fr); align-items: baseline; }
 #ledger h4 { display: flex; flex-wrap: wrap; align-items: baseline; column-gap: 8px; }
+
+#riders { margin-top: 16px; }
+.untimed { color: var(--dust); font-style: italic; }
 
 dialog.editor { width: min(920px, 100vw - 20px); max-width: none; --code-min-height: 32vh; --code-max-height: 32vh; }
 dialog.editor form { max-width: none; grid-template-columns: minmax(0, 1fr); }

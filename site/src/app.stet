@@ -4,6 +4,7 @@ import ./focus
 import ./following { Followed, RiderSearch }
 import ./picture { Picture }
 import ./report { Crossings, Ledger }
+import ./riders { Riders }
 import ./state
 import ./words { headline }
 
@@ -36,6 +37,7 @@ view Page() {
       </figure>
       if not state.notes.is_empty() { <p id="notes" class="muted">{state.notes.join(" ")}</p> }
       <div class="report"><Crossings/><Ledger/></div>
+      <Riders key={state.entry.times}/>
     </main>
     <Editor/>
   </div>

@@ -35,7 +35,7 @@ test "a rider who's found by name is followed through a missed checkpoint" {
   expect tab.texts(css("#followed strong"))[3..6] == ["+1:10", "missing", "+0:04"]
   expect tab.texts(css("#followed li span"))[3..5] == ["first chase group", "lead group"]
 
-  tab.click("Follow Signe Dahl")
+  tab.click(css("#crossings button", text: "Signe Dahl"))
   expect tab.texts(css("#followed h3")) == ["Signe Dahl"]
   tab.click("Stop following")
   expect tab.count(css("#followed")) == 0

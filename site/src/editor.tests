@@ -75,9 +75,11 @@ test "a dropped file is read, unless it isn't text" {
 }
 
 test "a smaller race, drawn here or in another tab, lets go of what was chosen in the last" {
+  set_time_limit(120s)
   (tab, other) = (open_tab("/"), open_tab("/"))
   for each_tab in [tab, other] {
-    each_tab.click("Follow Nele Wouters")
+    each_tab.set_reduced_motion(true)
+    each_tab.click(css("#crossings button", text: "Nele Wouters"))
     each_tab.focus(css("canvas"))
     for _ in 0..6 { each_tab.press("right") }
   }

@@ -1,0 +1,54 @@
+// The table of every rider's time behind the leader.
+import extra/data_table { Column, DataTable }
+import ./following { RiderButton }
+import ./results { Line, results }
+import ./state
+import ./story { Story }
+import ./words { checkpoint_name, standing }
+
+// A checkpoint's column is named by its number.
+fn columns_for(story: Story) -> List<Column> {
+  var columns: List<Column> = [
+    data_table.column("position", "Place", searchable: false),
+    data_table.column("name", "Rider"),
+  ]
+
+  if story.race.riders.any(rider => rider.team != "") {
+    columns.push(data_table.column("team", "Team", filter: true))
+  }
+
+  for at in 0..story.stages.size {
+    columns.push(
+      data_table.column("{at}", checkpoint_name(story, at), numeric: true, has_data: false)
+    )
+  }
+
+  columns
+}
+
+pub view Riders() {
+  live columns = columns_for(state.story)
+  live table = data_table.table(results(state.story), line => "{line.rider}", @columns)
+
+  <section id="riders">
+    <h3>"Every rider, by time behind the leader"</h3>
+    <DataTable table={@table} label="Riders" cards={false}>
+      view cell(line, field) {
+        if field == "name" {
+          <RiderButton rider={line.rider} name={line.name}/>
+        } else if field.to_int() is some(at) {
+          <Standing at={at} rider={line.rider}/>
+        } else {
+          "{@table.cell_text(line, field)}"
+        }
+      }
+    </DataTable>
+  </section>
+}
+
+view Standing(at: Int, rider: Size) {
+  stage = state.story.stages.get(at) else return
+  place = stage.places.get(rider) else return
+
+  <span class.untimed={place is not :pack(_)}>{standing(stage, rider)}</span>
+}
