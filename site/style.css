@@ -15,13 +15,22 @@
 }
 
 .heading { display: flex; flex-wrap: wrap; align-items: end; gap: 12px 28px; }
-.heading hgroup { flex: 1 1 420px; min-width: 0; }
+.heading hgroup { flex: 9 1 420px; min-width: 0; }
 .heading h2 { font-size: clamp(1.5rem, 2.6vw, 2.1rem); line-height: 1.15; overflow-wrap: anywhere; }
-.gap { flex: 0 1 250px; font-weight: 400; }
+.gap { flex: 1 1 230px; max-width: 340px; font-weight: 400; }
 .gap strong { color: #f6c945; font-variant-numeric: tabular-nums; }
 
 figure { margin: 0; border: 1px solid #232a35; border-radius: 14px; background: var(--asphalt); overflow: hidden; }
-canvas { display: block; width: 100%; height: clamp(500px, 100vh - 230px, 820px); }
+
+/* A course with many checkpoints scrolls sideways. Under 640px the road is upright, as in src/geometry.stet. */
+.course { container-type: inline-size; overflow-x: auto; }
+canvas {
+  display: block; width: 100%; min-width: min(160px + var(--legs) * 52px, 5000px);
+  height: clamp(500px, 100vh - 230px, 820px);
+}
+@container (width < 640px) {
+  canvas { min-width: 0; height: clamp(560px, 100px + var(--legs) * 140px, 5000px); }
+}
 canvas.pointing { cursor: pointer; }
 canvas:focus-visible { outline-offset: -2px; border-radius: 13px 13px 0 0; }
 
@@ -30,13 +39,14 @@ canvas:focus-visible { outline-offset: -2px; border-radius: 13px 13px 0 0; }
   border-top: 1px solid #232a35; color: var(--dust); font-size: 0.8rem;
 }
 .legend span { display: inline-flex; align-items: center; gap: 7px; }
+.legend label { display: inline-flex; align-items: center; gap: 7px; color: inherit; font: inherit; }
 .legend .hint { margin-inline-start: auto; color: #f3efe4; }
 .key-width { width: 22px; height: 12px; background: #4f9dde; clip-path: polygon(0 0, 100% 38%, 100% 62%, 0 100%); }
 .key-time { width: 22px; height: 14px; border-top: 2px solid #f6c945; border-bottom: 4px solid #4f9dde; }
 .key-missing { width: 10px; height: 10px; border: 1.5px solid #c9d1de; border-radius: 50%; }
 .key-out { color: var(--retired); }
 
-.search { flex: 0 1 210px; }
+.search { flex: 1 1 150px; max-width: 210px; }
 .search input { width: 100%; }
 button.rider { font-weight: 600; color: #f3efe4; text-decoration: underline dotted var(--dust); text-underline-offset: 3px; }
 

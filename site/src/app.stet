@@ -63,6 +63,15 @@ view Legend() {
     <span><i class="key-time"></i>"Open road is time behind"</span>
     <span><i class="key-missing"></i>"Missing: no time here"</span>
     <span><Icon name={icons.x} class="key-out"/>"Out: marked DNF"</span>
+    <label>
+      <input
+        type="checkbox"
+        role="switch"
+        checked={state.spacing == :magnified}
+        on.change={state.magnify(checked)}
+      />
+      "Magnify the front"
+    </label>
     <span class="hint">
       if focus.pinned is none {
         "Point at a ribbon to see its riders. Click or tap to pin them."

@@ -43,7 +43,11 @@ pub data Chart {
   contours: List<Contour>,
 }
 
-data Scale { near: F64, lane: F64, room: F64, longest: Int }
+// One straggler far behind squeezes an even scale flat. A magnified one goes by the square root of
+// the time, which gives the front of the race more room.
+pub type Spacing = even | magnified
+
+data Scale { spacing: Spacing, near: F64, lane: F64, room: F64, longest: Int }
 
 pub fn Span.across(self, share: F64) -> F64 { @edge + @width * share }
 pub fn Span.middle(self) -> F64 { @across(0.5) }
@@ -94,8 +98,8 @@ pub fn Chart.thread(self, rider: Size) -> List<(F64, F64)> {
   @threads([rider]).get(rider) else panic("it was asked for")
 }
 
-pub fn lay_out(story: Story, frame: Frame) -> Chart {
-  scale = scale_for(story, frame)
+pub fn lay_out(story: Story, frame: Frame, spacing: Spacing = :even) -> Chart {
+  scale = scale_for(story, frame, spacing)
   stations = space_checkpoints(story.race, frame)
   var gates = List<Gate>()
   for at, stage in story.stages {
@@ -112,7 +116,7 @@ pub fn lay_out(story: Story, frame: Frame) -> Chart {
   Chart { frame, lane: scale.lane, reach, stations, gates, ribbons, contours }
 }
 
-fn scale_for(story: Story, frame: Frame) -> Scale {
+fn scale_for(story: Story, frame: Frame, spacing: Spacing) -> Scale {
   road = frame.road()
   riders = F64(story.race.riders.size)
   lane = min((road.far - road.near) * share_for_lanes / riders, widest_lane)
@@ -123,11 +127,12 @@ fn scale_for(story: Story, frame: Frame) -> Scale {
     }
   }
 
-  Scale { near: road.near, lane, room: road.far - road.near - lane * riders, longest }
+  Scale { spacing, near: road.near, lane, room: road.far - road.near - lane * riders, longest }
 }
 
 fn Scale.across(self, behind: Int, riders_ahead: Int) -> F64 {
-  @near + @room * F64(behind) / F64(@longest) + @lane * F64(riders_ahead)
+  share = F64(behind) / F64(@longest)
+  @near + @room * (if @spacing == :even { share } else { share.sqrt() }) + @lane * F64(riders_ahead)
 }
 
 fn Scale.contour(self, stage: Stage, behind: Int) -> F64 {
@@ -152,6 +157,7 @@ const contour_steps: List<Int> = [
 ]
 
 fn contour_times(scale: Scale) -> List<Int> {
+  if scale.spacing == :magnified { return contour_steps.filter(it => it <= scale.longest) }
   step = contour_steps.first_where(it => scale.longest / it <= most_contours)
     else scale.longest.ceil_div(most_contours * hour) * hour
   List.filled_by(scale.longest / step, index => (index + 1) * step)

@@ -61,3 +61,10 @@ fn fills(gate: Gate, spans: [Span]) -> Bool {
 
   not spans.is_empty() and edge.is_near(gate.span.edge + gate.span.width, 1e-6)
 }
+
+test "a magnified scale puts a quarter of the time halfway across" {
+  story = tell(race_of(["A 0 100", "B 0 130", "C 0 220"]), 5 * second)
+  chart = lay_out(story, frame, spacing: :magnified)
+  expect chart.gates[1..].map(gate => gate.span.edge) == [96.0, 96.0 + 9.0 + 196.5, 507.0]
+  expect chart.contours.map(contour => contour.behind / second) == [10, 30, 60, 120]
+}

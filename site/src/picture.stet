@@ -23,7 +23,7 @@ var pointer: Point? = none
 var opening = 0.0
 var dimming = 0.0
 
-live shown = compose(state.story, state.crossings, @frame)
+live shown = compose(state.story, state.crossings, @frame, state.spacing)
 
 live open_fan: Fan? =
   focus.fanned.map(spot => spread(@frame, bundle_at(state.story, @shown.chart, spot)))
@@ -61,9 +61,11 @@ task keep_painted {
 
   element = @canvas else return
   pen = element.get_context("2d") else return
-  element.width = (@frame.width * @pixel_ratio).round()
-  element.height = (@frame.height * @pixel_ratio).round()
-  pen.scale(@pixel_ratio, @pixel_ratio)
+  width = (@frame.width * @pixel_ratio).round()
+  height = (@frame.height * @pixel_ratio).round()
+  if F64(element.width) != width { element.width = width }
+  if F64(element.height) != height { element.height = height }
+  pen.set_transform(width / @frame.width, 0, 0, height / @frame.height, 0, 0)
   paint(pen)
 }
 
@@ -133,20 +135,22 @@ fn press_key(event: KeyEvent) {
 }
 
 pub view Picture() {
-  <canvas
-    role="application"
-    tabindex="0"
-    aria-label="The race as ribbons of riders. The arrow keys go from pack to pack."
-    class.pointing={@pointed is not none or (focus.pinned is none and @open_fan is not none)}
-    on.mount={
-      @canvas = element
-      ResizeObserver(_ => measure(element)).observe(element)
-    }
-    on.pointermove={move_pointer(event)}
-    on.pointerleave={leave()}
-    on.click={press(Point { x: event.x, y: event.y })}
-    on.keydown={press_key(event)}
-  ></canvas>
+  <div class="course" style.--legs={state.story.legs.size}>
+    <canvas
+      role="application"
+      tabindex="0"
+      aria-label="The race as ribbons of riders. The arrow keys go from pack to pack."
+      class.pointing={@pointed is not none or (focus.pinned is none and @open_fan is not none)}
+      on.mount={
+        @canvas = element
+        ResizeObserver(_ => measure(element)).observe(element)
+      }
+      on.pointermove={move_pointer(event)}
+      on.pointerleave={leave()}
+      on.click={press(Point { x: event.x, y: event.y })}
+      on.keydown={press_key(event)}
+    ></canvas>
+  </div>
   <p id="fan" class="sr-only" role="status">
     if @open_fan is some(open) {
       riders = open.bundle.riders.map(rider => state.race.riders[rider].name)

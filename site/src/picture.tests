@@ -1,4 +1,4 @@
-import test_tabs { BrowserTab, css, open_tab, wait }
+import test_tabs { BrowserTab, css, open_blank_tab, open_tab, wait }
 import ./pages { gap_slider }
 
 with test_tabs
@@ -71,4 +71,18 @@ test "a cyclist in a pinned fan can be picked, and Escape then undoes one thing 
   expect followed(tab) == ["Lotte Verhaegen"] and fan_text(tab) == ""
   tab.press("escape")
   expect followed(tab).is_empty()
+}
+
+test "on a phone the road runs down the page, and a tap opens a fan" {
+  tab = open_blank_tab()
+  tab.add_touch_screen()
+  tab.resize(390, 800)
+  tab.set_reduced_motion(true)
+  tab.visit("/")
+  wait(1s)
+  expect not tab.overflows_horizontally(css("html"))
+  tab.finger_down(css("canvas"), 100.0, 56.0)
+  tab.finger_up()
+  wait(1s)
+  expect fan_text(tab).starts_with("The peloton at Start: 72 riders.")
 }

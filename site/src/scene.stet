@@ -1,6 +1,6 @@
 // The whole picture of a race, laid out for one size of canvas.
 import ./captions { Caption, place_captions }
-import ./chart { Chart, lay_out }
+import ./chart { Chart, Spacing, lay_out }
 import ./crossings { Crossing }
 import ./geometry { Frame, Point }
 import ./labels { Label, place_labels }
@@ -9,8 +9,8 @@ import ./tints { tint_gates }
 
 pub data Scene { chart: Chart, tints: List<Text>, labels: List<Label>, captions: List<Caption> }
 
-pub fn compose(story: Story, crossings: [Crossing], frame: Frame) -> Scene {
-  chart = lay_out(story, frame)
+pub fn compose(story: Story, crossings: [Crossing], frame: Frame, spacing: Spacing) -> Scene {
+  chart = lay_out(story, frame, spacing: spacing)
   labels = place_labels(story, chart)
   captions = place_captions(story, chart, crossings, labels)
   Scene { tints: tint_gates(chart), chart, labels, captions }

@@ -1,6 +1,7 @@
 // The race that the page shows, and all that follows from it.
 import json { Json }
 import storage
+import ./chart { Spacing }
 import ./crossings { find_crossings }
 import ./focus
 import ./race { Race, second }
@@ -20,6 +21,8 @@ pub const sample = Entry { title: "Ronde van de Zeedijk", times: sample_times }
 // Riders are known by their position in the sheet, so another race starts with nothing chosen.
 live saved = storage.slot("race", Entry {}, on.outside_change: focus.clear())
 live saved_gap = storage.slot<GapSeconds>("gap", 10)
+
+pub var spacing = Spacing.even
 
 pub live entry = @saved.value
 pub live gap_seconds = @saved_gap.value
@@ -46,6 +49,10 @@ fn sample_race() -> Race {
 }
 
 pub fn set_gap(seconds: GapSeconds) { @saved_gap.set(seconds) }
+
+pub fn magnify(is_on: Bool) {
+  @spacing = if is_on { :magnified } else { :even }
+}
 
 pub fn show(entry: Entry) {
   focus.clear()
