@@ -4,6 +4,7 @@ import ./geometry { Frame }
 import ./helpers { Rolls, race_of, rolled_race }
 import ./labels { place_labels }
 import ./story { tell }
+import ./tints { tint_gates }
 
 test "a caption names the rider, and is tied to the middle of their thread" {
   story = tell(race_of(["A 0 100", "B 0 100", "Cy 60 100", "D 60 160", "E 60 160"]), 5000)
@@ -19,7 +20,7 @@ test "captions cover no label, and no other caption" (rolls: List<Rolls>) {
   if rolls.is_empty() { return }
   story = tell(rolled_race(rolls), 5000)
   chart = lay_out(story, Frame { width: 1000.0, height: 600.0 })
-  labels = place_labels(story, chart)
+  labels = place_labels(story, chart, tint_gates(chart))
   captions = place_captions(story, chart, find_crossings(story), labels)
   for index, caption in captions {
     expect not labels.any(label => label.rect.overlaps(caption.rect))

@@ -15,13 +15,22 @@ const tallest_seat = 32.0
 const margin = 10.0
 const title_height = 34.0
 
+// An upright canvas is taller than the screen, so a fan there is kept this short if it can be.
+const phone_height = 340.0
+
 data Grid { columns: Int, rows: Int, width: F64, height: F64 }
 
 pub fn spread(frame: Frame, bundle: Bundle) -> Fan {
   count = bundle.riders.size
   room = room_beside(frame, bundle)
   bow = if frame.is_upright() { 0.0 } else { min(F64(count - 1) * 3.0, 44.0) }
-  named = named_grid(count, room.width - bow, room.height)
+  short = if frame.is_upright() {
+    named_grid(count, room.width, min(room.height, phone_height))
+  } else {
+    none
+  }
+
+  named = if short is none { named_grid(count, room.width - bow, room.height) } else { short }
   grid = named else crowded_grid(count, room.width - bow, room.height)
 
   // The seats are as near to the ribbon as the room allows.

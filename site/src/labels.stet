@@ -8,13 +8,13 @@ import ./words { checkpoint_detail, checkpoint_name }
 
 pub table Style | size: F64 | weight: Int | color: Str {
   strong        | 13.0      | 600         | chalk
-  plain         | 12.0      | 400         | "#d3d9e3"
+  plain         | 12.0      | 400         | chalk
   quiet         | 11.0      | 400         | dust
   caption       | 12.0      | 600         | chalk
   inset         | 12.0      | 700         | asphalt
 }
 
-pub data Label { text: Text, style: Style, rect: Rect }
+pub data Label { text: Text, style: Style, color: Text, rect: Rect }
 
 // Layout can't ask the browser for a width, so this is a guess. The painter squeezes text to fit.
 pub fn text_width(text: Str, style: Style) -> F64 {
@@ -23,18 +23,27 @@ pub fn text_width(text: Str, style: Style) -> F64 {
 
 pub fn label_at(text: Str, style: Style, center: Point, widest: F64 = 200.0) -> Label {
   width = min(text_width(text, style), widest)
-  Label { text, style, rect: Rect.around(center, width, style.size + 2.0) }
+  rect = Rect.around(center, width, style.size + 2.0)
+  Label { text: shortened(text, style, widest), style, color: style.color, rect }
 }
 
-pub fn place_labels(story: Story, chart: Chart) -> List<Label> {
+// Text that was squeezed further than this couldn't be read.
+const most_squeeze = 1.4
+
+fn shortened(text: Str, style: Style, widest: F64) -> Text {
+  room = (widest * most_squeeze / text_width("n", style)).to_int_clamped(2, 1000)
+  if text.char_count() <= room { text } else { "{text.first_chars(room - 1)}…" }
+}
+
+pub fn place_labels(story: Story, chart: Chart, tints: [Text]) -> List<Label> {
   var labels = List<Label>()
   last = chart.stations.size - 1
   for at in [0, last] + List.filled_by(last - 1, index => index + 1) {
     add_together(edit labels, checkpoint_labels(story, chart, at))
   }
 
-  for gate in chart.gates.sorted_by(it => -it.riders.size) {
-    label_gate(edit labels, story, chart, gate)
+  for index in chart.gates.sorted_indexes((a, b) => a.riders.size > b.riders.size) {
+    label_gate(edit labels, story, chart, chart.gates[index], tints[index])
   }
 
   margin = chart.stations[0] - if chart.frame.is_upright() { 34.0 } else { 46.0 }
@@ -65,7 +74,8 @@ fn checkpoint_labels(story: Story, chart: Chart, at: Size) -> List<Label> {
 }
 
 // The number of riders goes on the ribbon if it fits, and otherwise beside it with the time.
-fn label_gate(edit labels: List<Label>, story: Story, chart: Chart, gate: Gate) {
+// Words beside a pack are in its color, so that they aren't taken for its neighbor's.
+fn label_gate(edit labels: List<Label>, story: Story, chart: Chart, gate: Gate, tint: Str) {
   count = gate.riders.size
   :pack(number) = gate.place else {
     word = if gate.place == :missing { "missing" } else { "out" }
@@ -86,18 +96,21 @@ fn label_gate(edit labels: List<Label>, story: Story, chart: Chart, gate: Gate) 
     parts.push(show_gap(story.stages[gate.at].pack_behind(number)))
   }
 
-  if not parts.is_empty() { label_beside(edit labels, chart, gate, parts.join(" · ")) }
+  if not parts.is_empty() {
+    label_beside(edit labels, chart, gate, parts.join(" · "), tint)
+  }
 }
 
 fn breadth(frame: Frame, rect: Rect) -> F64 {
   if frame.is_upright() { rect.width } else { rect.height }
 }
 
-fn label_beside(edit labels: List<Label>, chart: Chart, gate: Gate, text: Str) {
-  offset =
-    3.0 + breadth(chart.frame, label_at(text, :plain, Point { x: 0.0, y: 0.0 }, 120.0).rect) / 2.0
+fn label_beside(edit labels: List<Label>, chart: Chart, gate: Gate, text: Str, tint: Str) {
+  unplaced = label_at(text, :plain, Point { x: 0.0, y: 0.0 }, 120.0)
+  offset = 3.0 + breadth(chart.frame, unplaced.rect) / 2.0
   for across in [gate.span.edge - offset, gate.span.edge + gate.span.width + offset] {
-    label = label_at(text, :plain, chart.frame.point(gate.along, across), 120.0)
+    center = chart.frame.point(gate.along, across)
+    label = Label { ..unplaced, color: tint, rect: unplaced.rect.shifted(center.x, center.y) }
     covers_gate = chart.gates.any(other => {
       other.at == gate.at and gate_rect(chart, other).overlaps(label.rect)
     })

@@ -1,10 +1,16 @@
 import ./chart { lay_out }
 import ./helpers { Rolls, race_of, rolled_race }
 import ./story { tell }
+import ./tints { tint_gates }
+
+fn labels_of(story: Story, frame: Frame) -> List<Label> {
+  chart = lay_out(story, frame)
+  place_labels(story, chart, tint_gates(chart))
+}
 
 test "each pack is labeled with its riders and its time behind the leader" {
   story = tell(race_of(["Ann 0 100", "B 0 130", "C 0 132", "D 0 175", "E 0 -", "F 0 DNF"]), 5000)
-  labels = place_labels(story, lay_out(story, Frame { width: 1000.0, height: 600.0 }))
+  labels = labels_of(story, Frame { width: 1000.0, height: 600.0 })
   at_finish = labels.filter(label => label.rect.center().x > 900.0 and label.text != "")
   expect at_finish.sorted_by(label => label.rect.y).map(label => label.text)
     == ["B", "Ann", "+0:30", "2", "+1:15", "1 missing", "1 out"]
@@ -14,6 +20,11 @@ test "no label covers another, on a wide screen or a phone" (rolls: List<Rolls>,
   if rolls.is_empty() { return }
   story = tell(rolled_race(rolls), 5000)
   frame = Frame { width: if is_phone { 360.0 } else { 1000.0 }, height: 600.0 }
-  labels = place_labels(story, lay_out(story, frame))
+  labels = labels_of(story, frame)
   for index, label in labels { expect is_clear(labels[..index], label.rect) }
+}
+
+test "a long name is cut short, rather than squeezed until it can't be read" {
+  label = label_at("Kapel van Onze-Lieve-Vrouw", :strong, Point { x: 0.0, y: 0.0 }, 70.0)
+  expect label.text == "Kapel van O…" and label.rect.width == 70.0
 }

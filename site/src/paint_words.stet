@@ -24,7 +24,7 @@ pub fn paint_label(pen: Pen, label: Label) {
     pen.stroke_text(label.text, center.x, center.y + 0.5, label.rect.width)
   }
 
-  pen.fill_style = label.style.color
+  pen.fill_style = label.color
   pen.fill_text(label.text, center.x, center.y + 0.5, label.rect.width)
 }
 

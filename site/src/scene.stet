@@ -11,9 +11,10 @@ pub data Scene { chart: Chart, tints: List<Text>, labels: List<Label>, captions:
 
 pub fn compose(story: Story, crossings: [Crossing], frame: Frame, spacing: Spacing) -> Scene {
   chart = lay_out(story, frame, spacing: spacing)
-  labels = place_labels(story, chart)
+  tints = tint_gates(chart)
+  labels = place_labels(story, chart, tints)
   captions = place_captions(story, chart, crossings, labels)
-  Scene { tints: tint_gates(chart), chart, labels, captions }
+  Scene { chart, tints, labels, captions }
 }
 
 pub fn Scene.captioned_at(self, point: Point) -> Size? {
