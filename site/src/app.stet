@@ -1,8 +1,10 @@
 import icons { Icon }
+import widgets/toasts
 import ./editor { Editor, open_editor }
 import ./focus
 import ./following { Followed, RiderSearch }
 import ./picture { Picture }
+import ./poster
 import ./report { Crossings, Ledger }
 import ./riders { Riders }
 import ./state
@@ -12,6 +14,9 @@ view Page() {
   <div class="page dark" on.keydown.escape={focus.step_back()}>
     <header class="masthead">
       <h1><Icon name={icons.wind}/>"How the Pack Broke"</h1>
+      <button class="ghost" on.click={poster.save_poster()}>
+        <Icon name={icons.image_down}/>"Save picture"
+      </button>
       <button id="edit" class="primary" on.click={open_editor()}>
         <Icon name={icons.clipboard_paste}/>
         if state.is_sample { "Paste your times" } else { "Edit the times" }
@@ -40,6 +45,7 @@ view Page() {
       <Riders key={state.entry.times}/>
     </main>
     <Editor/>
+    <toasts.ToastList/>
   </div>
 }
 

@@ -1,4 +1,4 @@
-import test_tabs { css, open_tab }
+import test_tabs { becomes_true, css, open_tab }
 import ./pages { gap_slider }
 
 with test_tabs
@@ -39,4 +39,15 @@ test "a rider who's found by name is followed through a missed checkpoint" {
   expect tab.texts(css("#followed h3")) == ["Signe Dahl"]
   tab.click("Stop following")
   expect tab.count(css("#followed")) == 0
+}
+
+test "the picture is saved as a poster, under the race's name" {
+  tab = open_tab("/")
+  tab.click("Save picture")
+  expect becomes_true(30s, () => tab.downloads().size == 1)
+  file = tab.downloads()[0]
+  expect file.name == "Ronde van de Zeedijk.png"
+  expect file.body[1..4] == "PNG".bytes
+    and file.body.be32(16) == 3200
+    and file.body.be32(20) == 1800
 }

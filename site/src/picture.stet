@@ -4,9 +4,8 @@ import ./fan { Fan, spread }
 import ./focus
 import ./geometry { Frame, Point }
 import ./paint_fan { paint_fan }
-import ./paint_rider { paint_rider }
-import ./paint_road { paint_ribbons, paint_road, paint_spot, paint_threads, paint_veil }
-import ./paint_words { paint_captions, paint_labels }
+import ./paint_road { paint_spot, paint_threads, paint_veil }
+import ./paint_scene { paint_scene }
 import ./scene { compose }
 import ./shapes { Pen }
 import ./spots { bundle_at, spot_at, step }
@@ -70,17 +69,7 @@ task keep_painted {
 }
 
 fn paint(pen: Pen) {
-  paint_road(pen, @shown.chart)
-  paint_ribbons(pen, @shown.chart, @shown.tints)
-  if focus.followed is some(rider) {
-    paint_veil(pen, @frame, 0.5)
-    paint_labels(pen, @shown.labels.filter(label => label.style is :strong | :quiet))
-    paint_rider(pen, state.story, @shown.chart, rider)
-  } else {
-    paint_labels(pen, @shown.labels)
-    paint_captions(pen, @shown.captions)
-  }
-
+  paint_scene(pen, state.story, @shown, focus.followed)
   paint_veil(pen, @frame, 0.8 * @dimming)
   if @open_fan is some(open) and focus.fanned is some(spot) {
     tint = @shown.tints[open.bundle.gate]
