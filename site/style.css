@@ -88,3 +88,11 @@ dialog.editor .sample { margin-inline-end: auto; }
   .report, #ledger li { grid-template-columns: minmax(0, 1fr); }
   #ledger li { gap: 2px; }
 }
+
+@media (width < 640px) {
+  .masthead { gap: 8px 0; justify-content: space-between; }
+  .masthead h1 { flex-basis: 100%; }
+  .masthead button { padding-inline: 8px; }
+  .gap, .search { max-width: none; }
+  .legend .hint { margin: 0; }
+}

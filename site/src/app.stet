@@ -5,23 +5,18 @@ import ./focus
 import ./following { Followed, RiderSearch }
 import ./picture { Picture }
 import ./poster
+import ./replay
 import ./report { Crossings, Ledger }
 import ./riders { Riders }
 import ./state
 import ./words { headline }
 
 view Page() {
-  <div class="page dark" on.keydown.escape={focus.step_back()}>
-    <header class="masthead">
-      <h1><Icon name={icons.wind}/>"How the Pack Broke"</h1>
-      <button class="ghost" on.click={poster.save_poster()}>
-        <Icon name={icons.image_down}/>"Save picture"
-      </button>
-      <button id="edit" class="primary" on.click={open_editor()}>
-        <Icon name={icons.clipboard_paste}/>
-        if state.is_sample { "Paste your times" } else { "Edit the times" }
-      </button>
-    </header>
+  <div
+    class="page dark"
+    on.keydown.escape={if replay.progress is none { focus.step_back() } else { replay.finish() }}
+  >
+    <Masthead/>
     <main>
       <div class="heading">
         <hgroup>
@@ -47,6 +42,29 @@ view Page() {
     <Editor/>
     <toasts.ToastList/>
   </div>
+}
+
+view Masthead() {
+  <header class="masthead">
+    <h1><Icon name={icons.wind}/>"How the Pack Broke"</h1>
+    <button
+      class="ghost"
+      on.click={if replay.progress is none { replay.play() } else { replay.finish() }}
+    >
+      if replay.progress is none {
+        <Icon name={icons.play}/>"Replay"
+      } else {
+        <Icon name={icons.square}/>"Stop"
+      }
+    </button>
+    <button class="ghost" on.click={poster.save_poster()}>
+      <Icon name={icons.image_down}/>"Save picture"
+    </button>
+    <button id="edit" class="primary" on.click={open_editor()}>
+      <Icon name={icons.clipboard_paste}/>
+      if state.is_sample { "Paste your times" } else { "Edit the times" }
+    </button>
+  </header>
 }
 
 view GapSlider() {

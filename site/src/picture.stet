@@ -4,8 +4,10 @@ import ./fan { Fan, spread }
 import ./focus
 import ./geometry { Frame, Point }
 import ./paint_fan { paint_fan }
+import ./paint_replay { paint_replay }
 import ./paint_road { paint_spot, paint_threads, paint_veil }
 import ./paint_scene { paint_scene }
+import ./replay
 import ./scene { compose }
 import ./shapes { Pen }
 import ./spots { bundle_at, spot_at, step }
@@ -56,7 +58,15 @@ task animate_fan {
 }
 
 task keep_painted {
-  restart on @canvas, @pixel_ratio, @shown, @open_fan, @pointed, @opening, @dimming, focus.followed
+  restart on @canvas,
+    @pixel_ratio,
+    @shown,
+    @open_fan,
+    @pointed,
+    @opening,
+    @dimming,
+    focus.followed,
+    replay.progress
 
   element = @canvas else return
   pen = element.get_context("2d") else return
@@ -69,6 +79,11 @@ task keep_painted {
 }
 
 fn paint(pen: Pen) {
+  if replay.progress is some(progress) {
+    paint_replay(pen, state.story, @shown, focus.followed, progress)
+    return
+  }
+
   paint_scene(pen, state.story, @shown, focus.followed)
   paint_veil(pen, @frame, 0.8 * @dimming)
   if @open_fan is some(open) and focus.fanned is some(spot) {
@@ -87,7 +102,7 @@ fn measure(element: HTMLCanvasElement) {
 
 // A finger has no hover, and its moves are for scrolling.
 fn move_pointer(event: PointerEvent) {
-  if event.touch { return }
+  if event.touch or replay.progress is not none { return }
   point = Point { x: event.x, y: event.y }
   @pointer = point
   focus.hover(if rider_at(point) is none { spot_at(@shown.chart, point) } else { none })
@@ -99,7 +114,9 @@ fn leave() {
 }
 
 fn press(point: Point) {
-  if rider_at(point) is some(rider) {
+  if replay.progress is not none {
+    replay.finish()
+  } else if rider_at(point) is some(rider) {
     focus.follow(rider)
   } else if focus.pinned is none {
     focus.pin(spot_at(@shown.chart, point))
@@ -119,6 +136,7 @@ fn press_key(event: KeyEvent) {
 
   if event.alt or event.meta or event.ctrl { return }
   event.prevent_default()
+  replay.finish()
   (along, across) = if @frame.is_upright() { (down, right) } else { (right, down) }
   focus.pin(step(@shown.chart, focus.fanned, along, across))
 }

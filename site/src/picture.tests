@@ -1,7 +1,11 @@
 import test_tabs { BrowserTab, css, open_blank_tab, open_tab, wait }
-import ./pages { gap_slider }
+import ./pages { club_times, enter_race, gap_slider }
+import ./tints { asphalt, retired_tint }
 
 with test_tabs
+
+const blue = "#4f9dde"
+const yellow = "#f6c945"
 
 // The window is sized so that the canvas is 1200 by 600. The sample's road then runs from 96 to
 // 1136, and the leaders are 96 from the top.
@@ -85,4 +89,45 @@ test "on a phone the road runs down the page, and a tap opens a fan" {
   tab.finger_up()
   wait(1s)
   expect fan_text(tab).starts_with("The peloton at Start: 72 riders.")
+}
+
+fn color(tab: BrowserTab, x: F64, y: F64) -> Text {
+  pixel = tab.color_at(css("canvas"), x, y)
+  "#{pixel.r.hex(2)}{pixel.g.hex(2)}{pixel.b.hex(2)}"
+}
+
+test "a replay uncovers the race, and ends by itself or at a click" {
+  tab = open_sample()
+  tab.set_frame_rate(4)
+  enter_race(tab, "", club_times)
+  tab.click("Replay")
+  wait(1s)
+  expect color(tab, 88.0, 100.0) == blue and color(tab, 1145.0, 100.0) == asphalt
+  wait(3s)
+  expect color(tab, 1145.0, 100.0) != asphalt and tab.is_visible("Replay")
+
+  tab.click("Replay")
+  click(tab, 1136.0, 100.0)
+  expect color(tab, 1145.0, 100.0) != asphalt and fan_text(tab) == ""
+}
+
+// The road is 420 across. Seven lanes of 9 pixels leave 357 for the longest gap, of two minutes.
+test "the canvas shows each pack at its width and its time, and marks those with no time" {
+  tab = open_sample()
+  enter_race(tab, "", club_times)
+  tab.hover(css("h1"))
+  wait(1s)
+  expect tab.attribute(css("canvas"), "width") == "1200"
+
+  // At the mill, two lead. Three more are a minute back, from 96 + 18 + 178.5 to 27 beyond that.
+  expect [94.0, 97.0, 112.0, 115.0].map(y => color(tab, 625.0, y))
+    == [asphalt, yellow, yellow, asphalt]
+  expect [291.0, 294.0, 318.0, 321.0].map(y => color(tab, 625.0, y))
+    == [asphalt, blue, blue, asphalt]
+
+  // Eve's cross is at the finish, and not at the mill, where two are only missing.
+  expect color(tab, 1136.0, 582.0) == retired_tint and color(tab, 616.0, 582.0) == asphalt
+  expect color(tab, 616.0, 554.0) != asphalt
+  point(tab, 616.0, 550.0)
+  expect fan_text(tab) == "Missing at Mill: 2 riders. Dee, Fay."
 }
