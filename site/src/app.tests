@@ -51,3 +51,10 @@ test "the picture is saved as a poster, under the race's name" {
     and file.body.be32(16) == 3200
     and file.body.be32(20) == 1800
 }
+
+test "no jumble of clicks and keys breaks the page" {
+  set_time_limit(180s)
+  tab = open_tab("/")
+  tab.set_frame_rate(2)
+  tab.run_random_steps(60)
+}

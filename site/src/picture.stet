@@ -1,5 +1,6 @@
 // The canvas, and what the pointer and the keys do on it.
 import browser
+import extra/gestures
 import ./fan { Fan, spread }
 import ./focus
 import ./geometry { Frame, Point }
@@ -19,6 +20,7 @@ var canvas: HTMLCanvasElement? = none
 var frame = Frame { width: 1200.0, height: 600.0 }
 var pixel_ratio = 1.0
 var pointer: Point? = none
+var presses = gestures.Pointers.new()
 
 // These go from 0 to 1, as a fan opens and as the race behind it is dimmed.
 var opening = 0.0
@@ -102,6 +104,7 @@ fn measure(element: HTMLCanvasElement) {
 
 // A finger has no hover, and its moves are for scrolling.
 fn move_pointer(event: PointerEvent) {
+  _ = @presses.move(event)
   if event.touch or replay.progress is not none { return }
   point = Point { x: event.x, y: event.y }
   @pointer = point
@@ -113,7 +116,7 @@ fn leave() {
   focus.hover(none)
 }
 
-fn press(point: Point) {
+fn tap(point: Point) {
   if replay.progress is not none {
     replay.finish()
   } else if rider_at(point) is some(rider) {
@@ -152,9 +155,11 @@ pub view Picture() {
         @canvas = element
         ResizeObserver(_ => measure(element)).observe(element)
       }
+      on.pointerdown={@presses.press(event)}
       on.pointermove={move_pointer(event)}
       on.pointerleave={leave()}
-      on.click={press(Point { x: event.x, y: event.y })}
+      on.pointerup={if @presses.lift(event) { tap(Point { x: event.x, y: event.y }) }}
+      on.pointercancel={@presses.cancel(event)}
       on.keydown={press_key(event)}
     ></canvas>
   </div>

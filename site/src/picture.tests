@@ -12,7 +12,7 @@ const yellow = "#f6c945"
 fn open_sample() -> BrowserTab {
   tab = open_tab("/")
   tab.resize(1252, 830)
-  wait(5s)
+  wait(1s)
   tab
 }
 
@@ -130,4 +130,26 @@ test "the canvas shows each pack at its width and its time, and marks those with
   expect color(tab, 616.0, 554.0) != asphalt
   point(tab, 616.0, 550.0)
   expect fan_text(tab) == "Missing at Mill: 2 riders. Dee, Fay."
+}
+
+test "a drag or an interrupted touch pins nothing, and the next click still does" {
+  tab = open_sample()
+  point(tab, 160.0, 200.0)
+  tab.pointer_down()
+  point(tab, 1136.0, 97.0)
+  tab.pointer_up()
+  tab.finger_down(css("canvas"), 160.0, 200.0)
+  tab.cancel_touch()
+  tab.hover(css("h1"))
+  expect fan_text(tab) == ""
+
+  click(tab, 1136.0, 97.0)
+  tab.hover(css("h1"))
+  expect fan_text(tab).starts_with("Alone in front")
+}
+
+test "a click on a caption follows its rider" {
+  tab = open_sample()
+  click(tab, 310.0, 128.0)
+  expect followed(tab) == ["Inès Marchand"]
 }

@@ -49,8 +49,9 @@ pub fn step(chart: Chart, from: Spot?, along: Int, across: Int) -> Spot {
     return :gate((at + along).clamp(0, chart.stations.size - 1), rider)
   }
 
-  next = chart.gates.get(chart.gate_of(at, rider) + across)
-  if next is some(gate) and gate.at == at { spot_of(gate) } else { :gate(at, rider) }
+  next = chart.gate_of(at, rider) + across
+  if chart.gates.get(next) is some(gate) and gate.at == at { return spot_of(gate) }
+  :gate(at, rider)
 }
 
 // The riders at a spot, in the order that they passed checkpoint `at`. `gate` gives their color.
