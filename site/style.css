@@ -64,7 +64,7 @@ button.rider { font-weight: 600; color: #f3efe4; text-decoration: underline dott
 .report h3, #riders h3 { margin: 0 0 10px; color: var(--dust); font-size: 0.78rem; letter-spacing: 0.08em; text-transform: uppercase; }
 
 .report { display: grid; grid-template-columns: minmax(0, 2fr) minmax(0, 3fr); gap: 28px 48px; margin-top: 12px; }
-.report :is(ul, ol) { margin: 0; padding: 0; list-style: none; }
+.report :is(ul, ol) { max-height: 60rem; overflow-y: auto; margin: 0; padding: 0; list-style: none; }
 .report li { display: grid; gap: 12px; margin: 0; padding: 10px 0; border-top: 1px solid #232a35; }
 .report :is(p, h4) { margin: 0; font-size: inherit; }
 .report small { color: var(--dust); font-weight: 400; }

@@ -22,7 +22,7 @@ pub fn read_sheet(text: Str) -> Reading {
 
 // This fails at a problem with the whole sheet, but collects those of the riders.
 fn read_race(text: Str) -> Reading {
-  rows = read_rows(text)
+  rows = without_titles(read_rows(text))
   header = read_header(rows)
   var riders = List<Rider>(), problems = List<Problem>()
   for row in rows[1..] {
@@ -52,6 +52,12 @@ fn read_rows(text: Str) -> List<Row> {
     cells = reader.row.map(cell => "{unicode.trim(cell)}")
     if cells.any(cell => cell != "") { rows.push(Row { line: reader.line, cells }) }
   }
+}
+
+// Published results often have the race's name and date above the headings, each in one cell.
+fn without_titles(rows: [Row]) -> [Row] {
+  first = rows.find_where(row => row.cells.count(cell => cell != "") > 1) else 0
+  rows[first..]
 }
 
 fn read_header(rows: [Row]) -> Header {

@@ -88,3 +88,8 @@ test "any jumble is either read or explained" (pieces: List<Piece>) {
     :faulty(problems) => expect not problems.is_empty()
   }
 }
+
+test "a title above the headings is passed over" {
+  race = race_in("Spring Classic\t\t\n12 April\nRider\tA\tB\nAnn\t1:00\t2:00")
+  expect race.riders.map(rider => rider.name) == ["Ann"]
+}
