@@ -16,10 +16,11 @@ pub type Story {
   claim every stage in @stages { stage.places.size == @race.riders.size }
 
 pub fn tell(race: Race, gap: Millis) -> Story {
-  claim result.stages.size == race.checkpoints.size
+  claim identical(result.race, race)
   claim every at, stage in result.stages {
     stage.marks == race.riders.map(rider => rider.mark_at(at))
       and stage.places == find_places(stage.marks, gap)
+      and lists_match(stage.packs, stage.places)
   }
 
   // Every rider comes out of every leg, in a stream that joins their places at its two ends.
@@ -66,7 +67,19 @@ fn stage_at(race: Race, at: Size, gap: Millis) -> Stage {
   Stage { packs: list_packs(marks, places), marks, places }
 }
 
+// Each pack lists all of the riders whose place it is, and no others.
+spec fn lists_match(packs: [List<Size>], places: [Place]) -> Bool {
+  every number, pack in packs {
+    every rider in pack { places.get(rider) == Place.pack(number) }
+  }
+    and every rider, place in places {
+      if place is :pack(number) { number < packs.size and packs[number].has(rider) }
+    }
+}
+
 fn list_packs(marks: [Mark], places: [Place]) -> List<List<Size>> {
+  claim lists_match(result, places)
+
   var packs = List<List<Size>>()
   for rider, place in places {
     :pack(number) = place else continue
