@@ -55,6 +55,8 @@ pub fn find_places(marks: [Mark], gap: Millis) -> List<Place> {
   }
 
   tails = find_tails(marks, gap)
+
+  // Two times have the same number of packs ahead exactly when no pack ends between them.
   prove every front: Millis {
     every rear: Millis {
       if front <= rear {
@@ -63,8 +65,6 @@ pub fn find_places(marks: [Mark], gap: Millis) -> List<Place> {
             == is_unbroken(front, rear, marks, gap)
       }
     }
-  } by {
-    if front <= rear { tails_divide(tails, front, rear) }
   }
 
   marks.map(mark => match mark {
@@ -98,13 +98,3 @@ fn find_tails(marks: [Mark], gap: Millis) -> List<Millis> {
 }
 
 fn packs_ahead(tails: [Millis], time: Millis) -> Size { tails.count(tail => tail < time) }
-
-// Two times have the same number of packs ahead exactly when no pack ends between them.
-proof fn tails_divide(tails: [Millis], front: Millis, rear: Millis) {
-  require front <= rear
-  claim packs_ahead(tails, front) <= packs_ahead(tails, rear)
-  claim (packs_ahead(tails, front) == packs_ahead(tails, rear))
-    == every tail in tails { not (front <= tail < rear) }
-
-  if tails.size > 0 { tails_divide(tails[..tails.size - 1], front, rear) }
-}

@@ -22,6 +22,9 @@ pub fn Mark.time(self) -> Millis? {
 
 // A blank after a DNF means that the rider is still out. Any other blank stays a blank.
 pub fn Rider.mark_at(self, checkpoint: Size) -> Mark {
+  require checkpoint < @marks.size
+  claim if @marks[checkpoint] != :blank { result == @marks[checkpoint] }
+
   mark = @marks[checkpoint]
   if mark == :blank and @marks[..checkpoint].has(:out) { :out } else { mark }
 }

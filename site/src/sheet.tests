@@ -93,3 +93,6 @@ test "a title above the headings is passed over" {
   race = race_in("Spring Classic\t\t\n12 April\nRider\tA\tB\nAnn\t1:00\t2:00")
   expect race.riders.map(rider => rider.name) == ["Ann"]
 }
+
+expect read_mark(each("DNF", "dns", "DSQ", "Dq", "OTL", "ABD")) == some(Mark.out)
+expect read_mark(each("", "-", "–", "?", "n/a")) == some(Mark.blank)
