@@ -1,6 +1,6 @@
 import test_tabs { BrowserTab, css, open_blank_tab, open_tab, wait }
 import ./pages { club_times, enter_race, gap_slider }
-import ./tints { asphalt, retired_tint }
+import ./tints { asphalt, chalk, retired_tint }
 
 with test_tabs
 
@@ -152,4 +152,36 @@ test "a click on a caption follows its rider" {
   tab = open_sample()
   click(tab, 310.0, 128.0)
   expect followed(tab) == ["Inès Marchand"]
+}
+
+test "ribbons join the packs, and move when the front is magnified" {
+  tab = open_sample()
+  enter_race(tab, "", club_times)
+  tab.hover(css("h1"))
+  wait(1s)
+
+  // The chasers go from 114 to 292.5 across, so halfway to the mill they begin at 203.25.
+  expect [198.0, 207.0, 226.0, 236.0].map(y => color(tab, 356.0, y))
+    == [asphalt, blue, blue, asphalt]
+  expect color(tab, 120.0, 100.0) == blue and color(tab, 590.0, 100.0) == yellow
+
+  // Half of the longest gap is now 0.707 of the way across, at 96 + 18 + 252.4.
+  tab.click("Magnify the front")
+  wait(1s)
+  expect [365.0, 368.0, 392.0, 395.0].map(y => color(tab, 625.0, y))
+    == [asphalt, blue, blue, asphalt]
+}
+
+test "a followed rider is marked in their own lane, and a fan's seats cover the ribbons" {
+  tab = open_sample()
+  enter_race(tab, "", club_times)
+  tab.click("Follow Gus")
+  wait(1s)
+  expect color(tab, 616.0, 306.0) == chalk and color(tab, 616.0, 100.0) != chalk
+
+  // Gus is the middle one of three at the mill. This other point is in Bea's seat, over the
+  // leaders.
+  expect color(tab, 320.0, 101.0) != asphalt
+  point(tab, 96.0, 120.0)
+  expect color(tab, 320.0, 101.0) == asphalt
 }

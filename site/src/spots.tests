@@ -33,3 +33,9 @@ test "steps go from pack to pack, and stop at the edges" {
   expect step(chart, Spot.gate(1, 1), 0, 1) == :gate(1, 3)
   expect step(chart, Spot.gate(1, 0), 0, -1) == :gate(1, 0)
 }
+
+test "a ribbon's riders are shown with their times at its end" {
+  (story, chart) = story_and_chart()
+  bundle = bundle_at(story, chart, :ribbon(0, 1))
+  expect bundle.riders.map(rider => story.stages[bundle.at].behind(rider)) == [60_000, 62_000]
+}
