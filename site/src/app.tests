@@ -14,9 +14,20 @@ test "the page opens on the sample, and the slider changes its packs" {
 test "the report names who crossed alone, and accounts for each split" {
   tab = open_tab("/")
   expect tab.texts(css("#crossings button")).size == 5
-  expect tab.texts(css("#crossings p"))[0].starts_with(
-    "Inès Marchand bridged alone from the peloton at Old Mill (+1:02) to the lead group at Sea Dike"
-  )
+  expect tab.texts(css("#crossings p")) == [
+    "Inès Marchand bridged alone from the peloton at Old Mill (+1:02) "
+      + "to the lead group at Sea Dike (+0:00).",
+    "Signe Dahl bridged alone from the second chase group at Sea Dike (+1:55) "
+      + "to the lead group at Polder Road (+0:00). "
+      + "Lucía Prado missed a checkpoint on the way, and may have come along unseen.",
+    "Sanne Kuiper dropped back alone from the first chase group at Lighthouse (+0:37) "
+      + "to the peloton at Swing Bridge (+2:08).",
+    "Niamh Doyle bridged alone from the first chase group at Swing Bridge (+0:44) "
+      + "to the lead group at Dunes (+0:00).",
+    "Nele Wouters dropped back alone from the third chase group at Cobbles (+3:07) "
+      + "to the fourth chase group at Finish (+4:56).",
+  ]
+
   expect tab.texts(css("#ledger li:nth-child(4) p")) == [
     "The peloton of 66 split into 16, 23, 26 and 1 out.",
     "The lead group of 6 formed from 5 and 1.",

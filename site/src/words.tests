@@ -1,5 +1,7 @@
 import ./crossings { find_crossings }
 import ./helpers { race_of }
+import ./race { second }
+import ./sheet { read_sheet }
 import ./story { tell }
 
 fn story_of(lines: [Str]) -> Story { tell(race_of(lines), 5000) }
@@ -31,6 +33,56 @@ test "a caption gives both groups, and owns up to a rider who may have come too"
   expect route(story, crossing) == "from the peloton at A (+1:00) to the peloton at B (+0:02)."
   expect doubt(story, crossing)
     == "Fay missed a checkpoint on the way, and may have come along unseen."
+}
+
+// Ann and Bea lead through the mill and the bridge, a minute ahead of a peloton of four.
+fn captions_with(eve: Str, ann_finish: Str = "30:00", bea_finish: Str = "30:00") -> List<Text> {
+  times = """
+    Rider,Mill,Bridge,Finish
+    Ann,10:00,20:00,{ann_finish}
+    Bea,10:00,20:00,{bea_finish}
+    Eve,{eve}
+    Cy,11:00,21:00,31:00
+    Dee,11:00,21:00,31:00
+    Fay,11:00,21:00,31:00
+    Gus,11:00,21:00,31:00
+    """
+  :readable(race, _) = read_sheet(times) else panic("the sheet can be read")
+  story = tell(race, 10 * second)
+  find_crossings(story).map(crossing => {
+    "{race.riders[crossing.rider].name} {deed(story, crossing)} {route(story, crossing)}"
+  })
+}
+
+test "a rider who punctures out of the lead and chases onto the peloton hasn't bridged" {
+  expect captions_with("10:00,21:30,31:00")
+    == ["Eve crossed alone from the lead group at Mill (+0:00) to the peloton at Finish (+1:00)."]
+}
+
+test "a rider who attacks and is caught ahead of their old group hasn't dropped back" {
+  expect captions_with("10:00,19:30,31:00", ann_finish: "32:00", bea_finish: "32:00")
+    == ["Eve crossed alone from the lead group at Mill (+0:00) to the peloton at Finish (+0:00)."]
+}
+
+test "a rider who goes straight from one group to the other has dropped back or bridged" {
+  expect captions_with("10:00,20:30,31:00") == [
+    "Eve dropped back alone from the lead group at Mill (+0:00) to the peloton at Finish (+1:00).",
+  ]
+  expect captions_with("11:00,20:30,30:00")
+    == ["Eve bridged alone from the peloton at Mill (+1:00) to the lead group at Finish (+0:00)."]
+}
+
+test "a rider with as many of their old group ahead as behind has only crossed" {
+  expect captions_with("10:00,20:30,31:00", bea_finish: "32:00")
+    == ["Eve crossed alone from the lead group at Mill (+0:00) to the peloton at Finish (+1:00)."]
+}
+
+test "only those of the old group who have a time are counted" {
+  expect captions_with("10:00,20:30,31:00", bea_finish: "") == [
+    "Eve dropped back alone from the lead group at Mill (+0:00) to the peloton at Finish (+1:00).",
+  ]
+  expect captions_with("10:00,20:30,31:00", ann_finish: "DNF", bea_finish: "")
+    == ["Eve crossed alone from the lead group at Mill (+0:00) to the peloton at Finish (+0:00)."]
 }
 
 test "a long list of names is cut short, but still adds up" {
