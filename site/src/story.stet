@@ -14,6 +14,34 @@ pub type Story {
 }
   claim @stages.size == @race.checkpoints.size and @legs.size == max(@stages.size - 1, 0)
   claim every stage in @stages { stage.places.size == @race.riders.size }
+  claim every stage in @stages { places_follow_times(stage) }
+  claim every at, leg in @legs {
+    every stream in leg {
+      every rider in stream.riders {
+        rider < @race.riders.size
+          and @stages[at].places[rider] == stream.from
+          and @stages[at + 1].places[rider] == stream.to
+      }
+    }
+  }
+  claim every leg in @legs {
+    every a in leg {
+      every b in leg {
+        if a.from == b.from and a.to == b.to { a.riders == b.riders }
+      }
+    }
+  }
+
+// The riders in packs are those with a time, and nobody is in a pack behind a slower rider's.
+spec fn places_follow_times(stage: Stage) -> Bool {
+  stage.marks.size == stage.places.size and every a, mark_a in stage.marks {
+    (mark_a is :timed(_)) == (stage.places[a] is :pack(_)) and every b, mark_b in stage.marks {
+      if mark_a is :timed(front) and mark_b is :timed(rear) and front <= rear {
+        stage.places[a] is :pack(ahead) and stage.places[b] is :pack(behind) and ahead <= behind
+      }
+    }
+  }
+}
 
 pub fn tell(race: Race, gap: Millis) -> Story {
   claim identical(result.race, race)
