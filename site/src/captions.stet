@@ -16,17 +16,17 @@ const widest_text = 130.0
 // `anchor` is the point on the rider's thread that the caption is tied to.
 pub data Caption { rider: Size, anchor: Point, rect: Rect, lines: List<Label> }
 
-// Riders who bridged come before those who dropped back, and then those nearer the front.
+// Riders who bridged come before all the others, and then those nearer the front.
 pub fn place_captions(
   story: Story,
   chart: Chart,
   crossings: [Crossing],
   labels: [Label],
 ) -> List<Caption> {
-  ranked = crossings.sorted_by(it => (not it.is_forward(story), it.hosts.to.rank()))
+  ranked = crossings.sorted_by(it => (it.way != :bridged, it.hosts.to.rank()))
   var captions = List<Caption>()
   for crossing in ranked.first_items(most_captions) {
-    (name, what) = (story.race.riders[crossing.rider].name, deed(story, crossing))
+    (name, what) = (story.race.riders[crossing.rider].name, deed(crossing.way))
     width = min(max(text_width(name, :caption), text_width(what, :quiet)), widest_text) + 12.0
     options = anchors(chart, crossing).flat_map(anchor => around(anchor, width)).filter(option => {
       is_on_road(chart, option.rect)

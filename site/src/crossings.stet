@@ -3,9 +3,12 @@ import ./packs { Place }
 import ./story { Stage, Story }
 import ./streams { Stream }
 
+// Which way a rider went. One who neither clearly gained ground nor lost it has only crossed.
+pub type Way = bridged | dropped_back | crossed
+
 // The rider was last with their group at checkpoint `left`, and was with another at `joined`.
 // `hosts` is the largest stream of riders that they found there.
-pub data Crossing { rider: Size, left: Size, joined: Size, hosts: Stream }
+pub data Crossing { rider: Size, left: Size, joined: Size, hosts: Stream, way: Way }
 
 fn are_together(stage: Stage, a: Size, b: Size) -> Bool {
   stage.places[a] is :pack(_) and stage.places[a] == stage.places[b]
@@ -59,10 +62,53 @@ spec fn rode_alone(stages: [Stage], rider: Size, left: Int, joined: Int) -> Bool
 
 spec fn shares(stage: Stage, a: Int, b: Int) -> Bool { stage.places[a] == stage.places[b] }
 
+// The rider came up to the hosts from behind, and was then ahead of most of their old group.
+spec fn gained_ground(stages: [Stage], rider: Size, left: Int, joined: Int, hosts: Stream) -> Bool {
+  mates = timed_mates(stages[left], stages[joined], rider)
+  2 * mates.count(mate => was_faster(stages[joined], rider, mate)) > mates.size
+    and every host in hosts.riders { was_faster(stages[joined - 1], host, rider) }
+}
+
+// The hosts came up to the rider from behind, who was then behind most of their old group.
+spec fn lost_ground(stages: [Stage], rider: Size, left: Int, joined: Int, hosts: Stream) -> Bool {
+  mates = timed_mates(stages[left], stages[joined], rider)
+  2 * mates.count(mate => was_faster(stages[joined], mate, rider)) > mates.size
+    and every host in hosts.riders { was_faster(stages[joined - 1], rider, host) }
+}
+
+// Those who were with the rider at `departure`, and have a time at `arrival`.
+spec fn timed_mates(departure: Stage, arrival: Stage, rider: Int) -> [Int] {
+  range_list(0, departure.places.size).filter(other => {
+    other != rider
+      and shares(departure, rider, other)
+      and arrival.marks.get(other) is some(:timed(_))
+  })
+}
+
+spec fn was_faster(stage: Stage, a: Int, b: Int) -> Bool {
+  stage.marks.get(a) is some(:timed(first))
+    and stage.marks.get(b) is some(:timed(second))
+    and first < second
+}
+
 // The crossings are in the order that they ended along the road, and from the front of the race.
 pub fn find_crossings(story: Story) -> List<Crossing> {
   claim every crossing in result {
     rode_alone(story.stages, crossing.rider, crossing.left, crossing.joined)
+  }
+
+  // The hosts are two or more of the group that the rider joined.
+  claim every crossing in result {
+    crossing.hosts.riders.size >= 2 and every host in crossing.hosts.riders {
+      host < story.race.riders.size and shares(story.stages[crossing.joined], crossing.rider, host)
+    }
+  }
+
+  // A rider has bridged, or dropped back, exactly when the times show it.
+  claim every crossing in result {
+    Crossing { rider, left, joined, hosts, way } = crossing
+    (way == :bridged) == gained_ground(story.stages, rider, left, joined, hosts)
+      and (way == :dropped_back) == lost_ground(story.stages, rider, left, joined, hosts)
   }
 
   var crossings = List<Crossing>()
@@ -72,7 +118,8 @@ pub fn find_crossings(story: Story) -> List<Crossing> {
       left = find_departure(story.stages, rider, at + 1) else continue
       hosts = largest_group(leg, stream.to) else continue
       if rode_on_without(story, rider, left) {
-        crossings.push(Crossing { rider, left, joined: at + 1, hosts })
+        way = find_way(story, rider, left, at + 1, hosts)
+        crossings.push(Crossing { rider, left, joined: at + 1, hosts, way })
       }
     }
   }
@@ -81,6 +128,10 @@ pub fn find_crossings(story: Story) -> List<Crossing> {
 }
 
 fn largest_group(leg: [Stream], to: Place) -> Stream? {
+  claim if result is some(group) {
+    leg.has(group) and group.to == to and group.from is :pack(_) and group.riders.size >= 2
+  }
+
   groups = leg.filter(stream => stream.to == to and stream.from is :pack(_))
   largest = try groups.max_by(stream => stream.riders.size)
   if largest.riders.size >= 2 { largest } else { none }
@@ -92,9 +143,15 @@ fn rode_on_without(story: Story, rider: Size, left: Size) -> Bool {
   story.legs[left].count(stream => stream.from == from and stream.to is :pack(_)) >= 2
 }
 
-// Whether the rider went up the road to the new group, rather than falling back to it.
-pub fn Crossing.is_forward(self, story: Story) -> Bool {
-  @hosts.from.rank() < story.stages[@joined - 1].places[@rider].rank()
+fn find_way(story: Story, rider: Size, left: Size, joined: Size, hosts: Stream) -> Way {
+  proved require rode_alone(story.stages, rider, left, joined)
+  proved require story.legs[joined - 1].has(hosts) and not hosts.riders.is_empty()
+  proved require hosts.from is :pack(_) and hosts.from != story.stages[joined - 1].places[rider]
+  claim (result == :bridged) == gained_ground(story.stages, rider, left, joined, hosts)
+  claim (result == :dropped_back) == lost_ground(story.stages, rider, left, joined, hosts)
+
+  came_from_behind = hosts.from.rank() < story.stages[joined - 1].places[rider].rank()
+  if came_from_behind { :bridged } else { :dropped_back }
 }
 
 // The riders who might have come along unseen. They vanished from the group as the rider left it,

@@ -11,7 +11,12 @@ fn story_with(lines: [Str]) -> Story {
 fn moves(lines: [Str]) -> List<Text> {
   story = story_with(lines)
   find_crossings(story).map(crossing => {
-    way = if crossing.is_forward(story) { "up" } else { "back" }
+    way = match crossing.way {
+      :bridged => "up"
+      :dropped_back => "back"
+      :crossed => "across"
+    }
+
     "{story.race.riders[crossing.rider].name} {way} {crossing.left}-{crossing.joined}"
   })
 }
@@ -75,4 +80,25 @@ test "every crossing is found, and nothing else" (rolls: List<Rolls>) {
       }
     }
   }
+}
+
+// This goes by the riders' times, and not by the packs that they're in.
+fn expected_way(story: Story, crossing: Crossing) -> Way {
+  Crossing { rider, left, joined, hosts, .. } = crossing
+  (own, host) = (time_at(story, joined - 1, rider), time_at(story, joined - 1, hosts.riders[0]))
+  times = mates(story, left, rider).filter_map(mate => story.race.riders[mate].marks[joined].time())
+  ahead = times.count(time => time < time_at(story, joined, rider))
+  behind = times.count(time => time > time_at(story, joined, rider))
+  if host < own and behind > ahead { return :bridged }
+  if host > own and ahead > behind { return :dropped_back }
+  :crossed
+}
+
+fn time_at(story: Story, at: Int, rider: Size) -> Int {
+  story.race.riders[rider].marks[at].time() else panic("the rider has a time there")
+}
+
+test "the way that a rider went agrees with where their old group was" (rolls: List<Rolls>) {
+  story = tell(rolled_race(rolls), 5 * second)
+  for crossing in find_crossings(story) { expect crossing.way == expected_way(story, crossing) }
 }

@@ -14,14 +14,14 @@ pub view Crossings() {
     <ul>
       for index, crossing in state.crossings key index {
         <li>
-          if crossing.is_forward(state.story) {
-            <Icon name={icons.trending_up} class="forward"/>
-          } else {
-            <Icon name={icons.trending_down}/>
+          match crossing.way {
+            :bridged => <Icon name={icons.trending_up} class="forward"/>
+            :dropped_back => <Icon name={icons.trending_down}/>
+            :crossed => <Icon name={icons.move_right}/>
           }
           <p>
             <RiderButton rider={crossing.rider} name={state.race.riders[crossing.rider].name}/>
-            " {deed(state.story, crossing)} {route(state.story, crossing)}"
+            " {deed(crossing.way)} {route(state.story, crossing)}"
             if doubt(state.story, crossing) is some(doubt) { <small>{doubt}</small> }
           </p>
         </li>

@@ -1,6 +1,6 @@
 // Says in words what the times show.
 import ./clock { show_gap, show_time }
-import ./crossings { Crossing }
+import ./crossings { Crossing, Way }
 import ./packs { Place }
 import ./race { Checkpoint }
 import ./story { Stage, Story }
@@ -84,8 +84,10 @@ pub fn headline(story: Story) -> Text {
   "{field} {shape}. {reached}, alone by {show_time(stage.pack_behind(1))}."
 }
 
-pub fn deed(story: Story, crossing: Crossing) -> Text {
-  if crossing.is_forward(story) { "bridged alone" } else { "dropped back alone" }
+pub table deed(way: Way) -> Str {
+  :bridged      => "bridged alone"
+  :dropped_back => "dropped back alone"
+  :crossed      => "crossed alone"
 }
 
 // The rest of the sentence that begins with the rider's name and their deed.

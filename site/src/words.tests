@@ -29,7 +29,7 @@ test "the headline names whoever led at the last checkpoint, and doesn't break a
 test "a caption gives both groups, and owns up to a rider who may have come too" {
   story = story_of(["A 0 100", "B 0 100", "Cy 60 102", "D 60 160", "E 61 160", "Fay 60 -"])
   crossing = find_crossings(story)[0]
-  expect deed(story, crossing) == "bridged alone"
+  expect deed(crossing.way) == "bridged alone"
   expect route(story, crossing) == "from the peloton at A (+1:00) to the peloton at B (+0:02)."
   expect doubt(story, crossing)
     == "Fay missed a checkpoint on the way, and may have come along unseen."
@@ -50,7 +50,7 @@ fn captions_with(eve: Str, ann_finish: Str = "30:00", bea_finish: Str = "30:00")
   :readable(race, _) = read_sheet(times) else panic("the sheet can be read")
   story = tell(race, 10 * second)
   find_crossings(story).map(crossing => {
-    "{race.riders[crossing.rider].name} {deed(story, crossing)} {route(story, crossing)}"
+    "{race.riders[crossing.rider].name} {deed(crossing.way)} {route(story, crossing)}"
   })
 }
 
