@@ -29,6 +29,17 @@ the open road between two ribbons is the time between their first riders. A pack
 over by the width of those ahead, so that none hides another, and the faint lines of equal time
 bend to match. On a phone, the road runs down the page.
 
+**Read the captions.** Each says which way a rider went, in the same words on the picture, on the
+poster and in the list. The rider is compared with the group that they left, at the checkpoint where
+they join the new one. Only those with a time there count.
+
+- *Bridged alone:* they came up to the new group from behind, and more of the old one are behind
+  them than ahead. The list shows a rising arrow.
+- *Dropped back alone:* the new group came up to them from behind, and more of the old one are ahead
+  of them than behind. The list shows a falling arrow.
+- *Crossed alone:* anything else, such as a rider who's passed by a group and then chases onto it.
+  That includes a tie, and an old group of whom nobody has a time. The list shows a level arrow.
+
 **Explore it.** Point at a ribbon to fan it into cyclists, with their times at its end. Click to pin
 the fan, and pick a rider to follow. The arrow keys go from pack to pack, and Escape goes back. The
 slider sets the gap that breaks a pack. Replay rides the race again, and Save picture makes a poster.
@@ -41,14 +52,15 @@ slider sets the gap that breaks a pack. Replay rides the race again, and Save pi
 | Every rider who enters a split comes out in a ribbon, or is marked. | Between two checkpoints, each rider is in exactly one stream, once. It joins their places at the two, each of which is a pack, missing or out. | `streams`, `story` |
 | A missed checkpoint alone never means retirement. | A rider is only out if they have an out mark at that checkpoint or an earlier one. Any other blank is missing. A cell is read as an out mark exactly when it's one of the words above. | `story`, `sheet` |
 | A rider is only said to have crossed alone if the times show it. | They have a time at every checkpoint on the way, and shared a pack at none in between. Nobody from the pack that they left was in the one that they joined. | `crossings` |
+| Nobody is said to have bridged unless they came up to the new group from behind, and are then ahead of most of their old group's timed riders. Dropping back is the reverse. | A crossing counts as bridging, or as dropping back, exactly when the times show that. Who came from behind is judged at the checkpoint before, against two or more riders of the new group. | `crossings` |
 
 The proofs are about calls that return, so they don't rule out a panic.
 
 **The rest is only tested.** That includes reading the sheet and its times, and placing a DNF from a
-column of its own. It includes that every crossing is found, that both its ends are groups, and
-which way it went, and also the layout, the words, and what the page draws and does. Packs and
-crossings are compared with plain models on generated races. Page tests read back the report, the
-table, the fans and pixels of the canvas.
+column of its own. It includes that every crossing is found, that it starts from a group, and which
+riders stand for the new group, and also the layout, the words, and what the page draws and does.
+Packs and crossings are compared with plain models on generated races. Page tests read back the
+report, the table, the fans and pixels of the canvas.
 
 ## Where the brief was silent
 
@@ -57,8 +69,11 @@ table, the fans and pixels of the canvas.
 - A rider who's never seen again stays missing to the end, unless the sheet says that they're out.
 - A group is two riders or more, so catching a lone leader isn't a crossing. If somebody with a
   missed time could have come along, the caption's entry below the picture says so.
-- The picture has room for eight captions at most, and the list has them all. Labels that would
-  overlap are left out, and so are the names in a fan that's too crowded for them.
+- If the new group has just formed from several packs, the one that gave it the most riders decides
+  who came from behind. Of two that gave as many, it's the one in front.
+- The picture has room for eight captions at most, and the list has them all. Riders who bridged get
+  room first, and then the others, from the front of the race. Labels that would overlap are left
+  out, and so are the names in a fan that's too crowded for them.
 - The peloton is a pack with more than half of the timed riders. Riders on one time share a place.
 
 ## The code

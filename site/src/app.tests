@@ -1,5 +1,5 @@
 import test_tabs { becomes_true, css, open_tab }
-import ./pages { gap_slider }
+import ./pages { enter_race, gap_slider }
 
 with test_tabs
 
@@ -36,6 +36,42 @@ test "the report names who crossed alone, and accounts for each split" {
 
   tab.type(gap_slider, "90")
   expect tab.texts(css("#ledger p"))[1] == "No pack split or merged."
+}
+
+const three_ways = """
+  Rider,Mill,Bridge,Finish
+  Ann,10:00,20:00,30:00
+  Bea,10:00,20:00,30:00
+  Cy,11:00,20:30,30:00
+  Dee,11:00,21:00,31:00
+  Eve,10:00,21:30,31:00
+  Fay,11:00,21:00,31:00
+  Gus,11:00,22:00,33:00
+  Hal,13:00,23:00,33:00
+  Ida,13:00,23:00,33:00
+  """
+
+test "the list gives each way of crossing its own words and its own sign" {
+  tab = open_tab("/")
+  enter_race(tab, "", three_ways)
+  expect tab.texts(css("#crossings p")) == [
+    "Cy bridged alone from the first chase group at Mill (+1:00) "
+      + "to the lead group at Finish (+0:00).",
+    "Eve crossed alone from the lead group at Mill (+0:00) "
+      + "to the first chase group at Finish (+1:00).",
+    "Gus dropped back alone from the first chase group at Mill (+1:00) "
+      + "to the second chase group at Finish (+3:00).",
+  ]
+
+  // These are the outlines of a rising arrow, a level one and a falling one.
+  expect [1, 2, 3].map(
+    row => tab.attribute(css("#crossings li:nth-child({row}) path"), "d") else ""
+  )
+    == [
+      "M16 7h6v6M22 7l-8.5 8.5-5-5L2 17",
+      "M18 8L22 12L18 16M2 12H22",
+      "M16 17h6v-6M22 17l-8.5-8.5-5 5L2 7",
+    ]
 }
 
 test "a rider who's found by name is followed through a missed checkpoint" {

@@ -16,6 +16,19 @@ test "a caption names the rider, and is tied to the middle of their thread" {
   expect caption.anchor == Point { x: 516.0, y: (489.0 + 114.0) / 2.0 + 4.5 }
 }
 
+test "those who bridged get room first, and the others by how near the front they are" {
+  groups: [Str] = [
+    "A 0 1000 2000", "B 0 1000 2000", "C 60 1060 2060", "D 60 1060 2060", "E 120 1120 2120",
+    "F 120 1120 2120", "G 180 1180 2180", "H 180 1180 2180", "I 240 1240 2240", "J 240 1240 2240",
+  ]
+  soloists: [Str] = ["Ann 240 1225 2180", "Bea 120 1210 2180", "Cy 60 1105 2120", "Dee 0 1090 2060"]
+  story = tell(race_of(groups + soloists), 5000)
+  chart = lay_out(story, Frame { width: 1000.0, height: 600.0 })
+  captions = place_captions(story, chart, find_crossings(story), [])
+  expect captions.map(caption => caption.lines.map(line => line.text).join(" "))
+    == ["Ann bridged alone", "Dee crossed alone", "Cy dropped back alone", "Bea crossed alone"]
+}
+
 test "captions cover no label, and no other caption" (rolls: List<Rolls>) {
   if rolls.is_empty() { return }
   story = tell(rolled_race(rolls), 5000)

@@ -143,6 +143,8 @@ fn rode_on_without(story: Story, rider: Size, left: Size) -> Bool {
   story.legs[left].count(stream => stream.from == from and stream.to is :pack(_)) >= 2
 }
 
+// The last leg alone can mislead, since a rider may be passed by a group and then chase onto it.
+// So it has to agree with where the rider ended up among the group that they left.
 fn find_way(story: Story, rider: Size, left: Size, joined: Size, hosts: Stream) -> Way {
   proved require rode_alone(story.stages, rider, left, joined)
   proved require story.legs[joined - 1].has(hosts) and not hosts.riders.is_empty()
@@ -150,8 +152,35 @@ fn find_way(story: Story, rider: Size, left: Size, joined: Size, hosts: Stream) 
   claim (result == :bridged) == gained_ground(story.stages, rider, left, joined, hosts)
   claim (result == :dropped_back) == lost_ground(story.stages, rider, left, joined, hosts)
 
-  came_from_behind = hosts.from.rank() < story.stages[joined - 1].places[rider].rank()
-  if came_from_behind { :bridged } else { :dropped_back }
+  (departure, approach, arrival) =
+    (story.stages[left], story.stages[joined - 1], story.stages[joined])
+  var mates = List<Int>()
+  for other, place in arrival.places {
+    if other != rider and place is :pack(_) and are_together(departure, rider, other) {
+      mates.push(other)
+    }
+  }
+
+  ahead = mates.count(mate => arrival.places[mate].rank() < arrival.places[rider].rank())
+  behind = mates.count(mate => arrival.places[mate].rank() > arrival.places[rider].rank())
+  came_from_behind = hosts.from.rank() < approach.places[rider].rank()
+
+  prove mates == timed_mates(departure, arrival, rider)
+  prove ahead == mates.count(mate => was_faster(arrival, mate, rider))
+  prove behind == mates.count(mate => was_faster(arrival, rider, mate))
+
+  // None of them is in the rider's new pack, so none is level.
+  prove ahead + behind == mates.size
+  prove every host in hosts.riders {
+    was_faster(approach, host, rider) == came_from_behind
+      and was_faster(approach, rider, host) != came_from_behind
+  }
+
+  prove was_faster(approach, hosts.riders[0], rider) == came_from_behind
+
+  if came_from_behind and behind > ahead { return :bridged }
+  if not came_from_behind and ahead > behind { return :dropped_back }
+  :crossed
 }
 
 // The riders who might have come along unseen. They vanished from the group as the rider left it,

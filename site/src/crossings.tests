@@ -28,6 +28,27 @@ test "a rider can cross between two checkpoints, or be timed alone on the way" {
   expect moves(["Ann 60 100 260 360"]) == ["Ann up 0-1", "Ann back 1-2"]
 }
 
+test "a rider who's passed by a group and then chases onto it has only crossed" {
+  expect moves(["Ann 0 190 260 360"]) == ["Ann across 0-2"]
+}
+
+test "the old group is counted where the rider joins the new one, whatever it did on the way" {
+  others: [Str] = ["Bea 30 - 290 390", "Cy 30 130 290 390", "Dee 30 130 230 330"]
+  expect moves(others + ["Ann 30 180 260 360"]) == ["Ann up 0-2"]
+}
+
+test "a rider who's caught when their old group has all stopped hasn't dropped back" {
+  expect moves(["Ann 30 145 260 360", "Bea 30 130 DNF -"]) == ["Ann across 0-2"]
+}
+
+test "the largest part of a group that has just formed decides who came from behind" {
+  riders: [Str] = [
+    "Ann 90 170 230 300", "Bea 90 190 290 390", "Cy 0 100 240 300", "Dee 0 100 240 300",
+  ]
+  expect moves(riders) == ["Ann up 0-3"]
+  expect moves(riders + ["Eve 0 100 240 300"]) == ["Ann across 0-3"]
+}
+
 test "two who go together didn't cross alone, even if they part on the way" {
   expect moves(["Ann 60 100 200 300", "Bea 60 100 200 300"]).is_empty()
   expect moves(["Ann 60 120 200 300", "Bea 60 140 200 300"]).is_empty()
