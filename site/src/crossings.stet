@@ -171,6 +171,8 @@ fn find_way(story: Story, rider: Size, left: Size, joined: Size, hosts: Stream) 
 
   // None of them is in the rider's new pack, so none is level.
   prove ahead + behind == mates.size
+
+  // The hosts shared a pack, so they were all on one side of the rider.
   prove every host in hosts.riders {
     was_faster(approach, host, rider) == came_from_behind
       and was_faster(approach, rider, host) != came_from_behind

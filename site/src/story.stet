@@ -15,6 +15,7 @@ pub type Story {
   claim @stages.size == @race.checkpoints.size and @legs.size == max(@stages.size - 1, 0)
   claim every stage in @stages { stage.places.size == @race.riders.size }
   claim every stage in @stages { places_follow_times(stage) }
+  // A stream holds only riders who went from its one end to its other.
   claim every at, leg in @legs {
     every stream in leg {
       every rider in stream.riders {
@@ -24,6 +25,7 @@ pub type Story {
       }
     }
   }
+  // Riders who went the same way are in the same stream.
   claim every leg in @legs {
     every a in leg {
       every b in leg {
