@@ -54,6 +54,13 @@ pub fn find_places(marks: [Mark], gap: Millis) -> List<Place> {
     }
   }
 
+  // No number is skipped, so no pack is empty.
+  claim every place in result {
+    if place is :pack(number) {
+      every ahead in 0..number { result.has(:pack(ahead)) }
+    }
+  }
+
   tails = find_tails(marks, gap)
 
   // Two times have the same number of packs ahead exactly when no pack ends between them.
@@ -67,11 +74,19 @@ pub fn find_places(marks: [Mark], gap: Millis) -> List<Place> {
     }
   }
 
-  marks.map(mark => match mark {
+  places = marks.map(mark => match mark {
     :timed(time) => Place.pack(packs_ahead(tails, time))
     :blank => Place.missing
     :out => Place.retired
   })
+
+  // Each pack has at least its own last rider.
+  prove every number in 0..tails.size { places.has(:pack(number)) } by {
+    tail_is_in_its_pack(tails, number)
+    prove marks.has(:timed(tails[number]))
+  }
+
+  places
 }
 
 // Returns the time of the last rider in each pack.
@@ -82,6 +97,10 @@ fn find_tails(marks: [Mark], gap: Millis) -> List<Millis> {
 
   claim every mark in marks {
     if mark is :timed(time) { is_followed(time, marks, gap) or result.has(time) }
+  }
+
+  claim every j in 0..result.size {
+    every i in 0..j { result[i] < result[j] }
   }
 
   times = marks.filter_map(mark => mark.time()).sorted()
@@ -98,3 +117,15 @@ fn find_tails(marks: [Mark], gap: Millis) -> List<Millis> {
 }
 
 fn packs_ahead(tails: [Millis], time: Millis) -> Size { tails.count(tail => tail < time) }
+
+proof fn tail_is_in_its_pack(tails: [Millis], number: Size) {
+  require number < tails.size
+  require every j in 0..tails.size {
+    every i in 0..j { tails[i] < tails[j] }
+  }
+
+  claim packs_ahead(tails, tails[number]) == number
+
+  prove tails[..number].count(tail => tail < tails[number]) == number
+  prove tails[number..].count(tail => tail < tails[number]) == 0
+}

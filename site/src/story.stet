@@ -1,10 +1,16 @@
 // Works out a whole race: its packs at each checkpoint, and the streams of riders between them.
 import ./packs { Place, find_places }
 import ./race { Mark, Millis, Race }
-import ./streams { Stream, find_streams }
+import ./streams { Stream, find_streams, is_ascending }
 
 // The race as it passed one checkpoint. Each list of riders is in the order that they passed.
-pub data Stage { marks: List<Mark>, places: List<Place>, packs: List<List<Size>> }
+pub type Stage {
+  pub readonly marks: List<Mark>,
+  pub readonly places: List<Place>,
+  pub readonly packs: List<List<Size>>,
+}
+  claim places_follow_times(self) and lists_match(@packs, @places)
+  claim every pack in @packs { not pack.is_empty() and is_in_order(pack, @marks) }
 
 // Leg 0 has the streams from checkpoint 0 to checkpoint 1, and so on.
 pub type Story {
@@ -107,22 +113,63 @@ spec fn lists_match(packs: [List<Size>], places: [Place]) -> Bool {
     }
 }
 
+// Each rider is listed once, behind all who were faster. Those on one time are in the sheet's
+// order.
+spec fn is_in_order(pack: [Size], marks: [Mark]) -> Bool {
+  every j in 0..pack.size {
+    every i in 0..j {
+      marks.get(pack[i]) is some(:timed(first))
+        and marks.get(pack[j]) is some(:timed(second))
+        and (first < second or (first == second and pack[i] < pack[j]))
+    }
+  }
+}
+
 fn list_packs(marks: [Mark], places: [Place]) -> List<List<Size>> {
+  proved require every rider, place in places {
+    if place is :pack(number) {
+      marks.get(rider) is some(:timed(_)) and every ahead in 0..number { places.has(:pack(ahead)) }
+    }
+  }
+
   claim lists_match(result, places)
+  claim every pack in result { not pack.is_empty() and is_in_order(pack, marks) }
 
   var packs = List<List<Size>>()
   for rider, place in places {
+    invariant packs.is_empty() or places.has(:pack(packs.size - 1))
+    invariant lists_match(packs, places[..rider])
+    invariant every pack in packs { is_ascending(pack) }
+
     :pack(number) = place else continue
     packs.grow_to(number + 1, [])
     packs[number].push(rider)
   }
 
-  for edit pack in packs { pack.sort_by(rider => marks[rider].time() else 0) }
-  packs
+  prove every number in 0..packs.size { places.has(:pack(number)) }
+  prove every pack in packs { not pack.is_empty() }
+  packs.map(pack => in_passing_order(pack, marks))
+}
+
+fn in_passing_order(riders: [Size], marks: [Mark]) -> List<Size> {
+  proved require is_ascending(riders)
+  proved require every rider in riders { marks.get(rider) is some(:timed(_)) }
+  claim is_permutation(result, riders) and is_in_order(result, marks)
+
+  riders.sorted_by(rider => marks[rider].time() else 0)
 }
 
 // The riders in a place. Those in a pack are in the order that they passed.
 pub fn Stage.riders_in(self, place: Place) -> List<Size> {
+  claim every rider in result { @places.get(rider) == place }
+  claim every rider, other in @places {
+    if other == place { result.has(rider) }
+  }
+
+  claim every j in 0..result.size {
+    every i in 0..j { result[i] != result[j] }
+  }
+
   if place is :pack(number) { return @packs[number] }
   var riders = List<Size>()
   for rider, other in @places {
@@ -132,13 +179,34 @@ pub fn Stage.riders_in(self, place: Place) -> List<Size> {
   riders
 }
 
+// Somebody passed at this time, and nobody before it.
+spec fn is_fastest(time: Int, marks: [Mark]) -> Bool {
+  (any mark in marks { mark is :timed(other) and other == time }) and every mark in marks {
+    if mark is :timed(other) { time <= other }
+  }
+}
+
 // How long after the leader a rider passed, or none if they have no time here.
 pub fn Stage.behind(self, rider: Size) -> Int? {
+  require rider < @marks.size
+  claim (result is none) == (@marks[rider] is not :timed(_))
+  claim if result is some(behind) {
+    @marks[rider] is :timed(time) and is_fastest(time - behind, @marks)
+  }
+
+  // Nobody is shown as ahead of the leader.
+  claim if result is some(behind) { behind >= 0 }
+
   time = try @marks[rider].time()
   time - (try @marks[@packs[0][0]].time())
 }
 
 // A pack's time is that of its first rider.
 pub fn Stage.pack_behind(self, number: Size) -> Int {
+  require number < @packs.size
+  claim any rider in @packs[number] { @behind(rider) == result }
+  claim every rider in @packs[number] { @behind(rider) is some(behind) and result <= behind }
+  claim (result == 0) == (number == 0)
+
   @behind(@packs[number][0]) else panic("everyone in a pack has a time")
 }

@@ -21,6 +21,17 @@ test "a pack lists its riders as they passed, and is timed by the first" {
   expect stage.behind(3) is none
 }
 
+test "the leader is the fastest rider, wherever they are in the sheet, and a tie keeps its order" {
+  stage = tell(race_of(["Ann -", "Bea 104", "Cy 102", "Dee 104", "Eve 102"]), gap).stages[0]
+  expect stage.packs == [[2, 4, 1, 3]]
+  expect [1, 2, 3, 4].map(rider => stage.behind(rider) else -1) == [2 * second, 0, 2 * second, 0]
+}
+
+test "a checkpoint where nobody has a time has no packs, and nobody is behind" {
+  stage = tell(race_of(["Ann -", "Bea DNF"]), gap).stages[0]
+  expect stage.packs.is_empty() and stage.behind(0) is none and stage.behind(1) is none
+}
+
 test "a rider who is never seen again is missing to the end, and not retired" {
   story = tell(race_of(["Ann 0 - - -", "Bea 0 - DNF -"]), gap)
   expect story.stages.map(stage => stage.places[0]) == [:pack(0), :missing, :missing, :missing]

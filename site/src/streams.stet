@@ -48,7 +48,7 @@ pub fn find_streams(before: [Place], after: [Place]) -> List<Stream> {
   streams
 }
 
-spec fn is_ascending(riders: [Size]) -> Bool {
+pub spec fn is_ascending(riders: [Size]) -> Bool {
   every j in 0..riders.size {
     every i in 0..j { riders[i] < riders[j] }
   }

@@ -63,6 +63,13 @@ pub fn names(story: Story, riders: [Size]) -> Text {
 
 // A rider's time behind the leader, or else why there isn't one.
 pub fn standing(stage: Stage, rider: Size) -> Text {
+  require rider < stage.places.size
+  claim match stage.places[rider] {
+    :pack(_) => stage.behind(rider) is some(behind) and result == show_gap(behind)
+    :missing => result == "missing"
+    :retired => result == "out"
+  }
+
   if stage.behind(rider) is some(behind) { return show_gap(behind) }
   if stage.places[rider] == :retired { "out" } else { "missing" }
 }
