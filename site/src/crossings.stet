@@ -1,7 +1,7 @@
 // Picks out the riders who crossed alone from one group to another. A group is two riders or more.
 import ./packs { Place }
 import ./story { Stage, Story }
-import ./streams { Stream }
+import ./streams { Stream, count_between, is_front_to_back }
 
 // Which way a rider went. One who neither clearly gained ground nor lost it has only crossed.
 pub type Way = bridged | dropped_back | crossed
@@ -27,6 +27,12 @@ fn find_departure(stages: [Stage], rider: Size, joined: Size) -> Size? {
   require joined < stages.size
   require every stage in stages { rider < stage.places.size == stages[joined].places.size }
   claim if result is some(left) { rode_alone(stages, rider, left, joined) }
+  claim every left in 0..joined {
+    if rode_alone(stages, rider, left, joined)
+        and had_mates_ride_on(stages[left], stages[left + 1], rider) {
+      result == left
+    }
+  }
 
   if stages[joined].places[rider] is not :pack(_) { return none }
   for left in reverse 0..joined {
@@ -61,6 +67,47 @@ spec fn rode_alone(stages: [Stage], rider: Size, left: Int, joined: Int) -> Bool
 }
 
 spec fn shares(stage: Stage, a: Int, b: Int) -> Bool { stage.places[a] == stage.places[b] }
+
+// The rider rode alone from one group to another. Somebody from the old one was timed at the next
+// checkpoint, and two or more of the new one had arrived together from one pack.
+spec fn is_crossing(stages: [Stage], rider: Size, left: Int, joined: Int) -> Bool {
+  rode_alone(stages, rider, left, joined)
+    and had_mates_ride_on(stages[left], stages[left + 1], rider)
+    and any from in stages[joined - 1].places {
+      from is :pack(_) and gave(stages[joined - 1], stages[joined], from, rider) >= 2
+    }
+}
+
+spec fn had_mates_ride_on(departure: Stage, next: Stage, rider: Size) -> Bool {
+  any other, place in departure.places {
+    other != rider
+      and departure.places.get(rider) == place
+      and next.places.get(other) is some(:pack(_))
+  }
+}
+
+// How many riders came from a place to the one where this rider arrived.
+spec fn gave(approach: Stage, arrival: Stage, from: Place, rider: Size) -> Int {
+  to = arrival.places.get(rider) else return 0
+  count_between(approach.places, arrival.places, from, to)
+}
+
+// The hosts are all who came from the pack that gave the new group the most riders. Of two packs
+// that gave as many, it's the one in front.
+spec fn are_hosts(hosts: Stream, approach: Stage, arrival: Stage, rider: Size) -> Bool {
+  hosts.from is :pack(own)
+    and arrival.places.get(rider) == hosts.to
+    and every other, place in approach.places {
+      hosts.riders.has(other) == (place == hosts.from and arrival.places.get(other) == hosts.to)
+    }
+    and every from in approach.places {
+      if from is :pack(number) {
+        most = gave(approach, arrival, hosts.from, rider)
+        rival = gave(approach, arrival, from, rider)
+        rival < most or (rival == most and own <= number)
+      }
+    }
+}
 
 // The rider came up to the hosts from behind, and was then ahead of most of their old group.
 spec fn gained_ground(stages: [Stage], rider: Size, left: Int, joined: Int, hosts: Stream) -> Bool {
@@ -97,6 +144,22 @@ pub fn find_crossings(story: Story) -> List<Crossing> {
     rode_alone(story.stages, crossing.rider, crossing.left, crossing.joined)
   }
 
+  // Every crossing is found, once, and nothing else is.
+  claim every crossing in result {
+    is_crossing(story.stages, crossing.rider, crossing.left, crossing.joined)
+  }
+
+  claim every rider in 0..story.race.riders.size {
+    every joined in 0..story.stages.size { misses_none(result, story, rider, joined) }
+  }
+
+  claim are_distinct(result)
+
+  claim every crossing in result {
+    Crossing { rider, joined, hosts, .. } = crossing
+    are_hosts(hosts, story.stages[joined - 1], story.stages[joined], rider)
+  }
+
   // The hosts are two or more of the group that the rider joined.
   claim every crossing in result {
     crossing.hosts.riders.size >= 2 and every host in crossing.hosts.riders {
@@ -112,24 +175,165 @@ pub fn find_crossings(story: Story) -> List<Crossing> {
   }
 
   var crossings = List<Crossing>()
-  for at, leg in story.legs {
-    for stream in leg {
-      [rider] = stream.riders else continue
-      left = find_departure(story.stages, rider, at + 1) else continue
-      hosts = largest_group(leg, stream.to) else continue
-      if rode_on_without(story, rider, left) {
-        way = find_way(story, rider, left, at + 1, hosts)
-        crossings.push(Crossing { rider, left, joined: at + 1, hosts, way })
+  for joined in 1..story.stages.size {
+    invariant every found in crossings { found.joined < joined and is_true(story, found) }
+    invariant are_distinct(crossings)
+    invariant every done in 1..joined {
+      every rider in 0..story.race.riders.size { misses_none(crossings, story, rider, done) }
+    }
+
+    crossings.append(crossings_at(story, joined))
+  }
+
+  crossings
+}
+
+spec fn are_distinct(crossings: [Crossing]) -> Bool {
+  every j in 0..crossings.size {
+    every i in 0..j {
+      crossings[i].rider != crossings[j].rider or crossings[i].joined != crossings[j].joined
+    }
+  }
+}
+
+// If the rider ended a crossing at this checkpoint, it's in the list.
+spec fn misses_none(crossings: [Crossing], story: Story, rider: Size, joined: Int) -> Bool {
+  every left in 0..joined {
+    if is_crossing(story.stages, rider, left, joined) {
+      any found in crossings {
+        found.rider == rider and found.left == left and found.joined == joined
       }
+    }
+  }
+}
+
+fn crossings_at(story: Story, joined: Size) -> List<Crossing> {
+  proved require 0 < joined < story.stages.size
+  claim every found in result { found.joined == joined and is_true(story, found) }
+  claim are_distinct(result)
+  claim every rider in 0..story.race.riders.size { misses_none(result, story, rider, joined) }
+
+  leg = story.legs[joined - 1]
+  var crossings = List<Crossing>()
+  for at, stream in leg {
+    invariant every found in crossings {
+      found.joined == joined
+        and is_true(story, found)
+        and any done in leg[..at] { done.riders.has(found.rider) }
+    }
+
+    invariant are_distinct(crossings)
+    invariant every done in leg[..at] {
+      done.riders.size != 1 or misses_none(crossings, story, done.riders[0], joined)
+    }
+
+    [rider] = stream.riders else continue
+    prove every done in 0..at { not leg[done].riders.has(rider) }
+    prove every found in crossings { found.rider != rider }
+    if crossing_to(story, rider, joined) is some(crossing) { crossings.push(crossing) }
+  }
+
+  // A rider who shared a stream on the last leg didn't cross alone.
+  prove every stream in leg {
+    every rider in stream.riders { misses_none(crossings, story, rider, joined) }
+  } by {
+    if stream.riders.size > 1 {
+      other = if stream.riders[0] == rider { stream.riders[1] } else { stream.riders[0] }
+      prove other != rider
+        and shares(story.stages[joined - 1], rider, other)
+        and shares(story.stages[joined], rider, other)
+      prove every left in 0..joined { not rode_alone(story.stages, rider, left, joined) }
     }
   }
 
   crossings
 }
 
+// The crossing that a rider ended at one checkpoint, if they did.
+fn crossing_to(story: Story, rider: Size, joined: Size) -> Crossing? {
+  proved require rider < story.race.riders.size and 0 < joined < story.stages.size
+  claim if result is some(found) {
+    found.rider == rider and found.joined == joined and is_true(story, found)
+  }
+
+  claim every left in 0..joined {
+    if is_crossing(story.stages, rider, left, joined) {
+      result is some(found) and found.left == left
+    }
+  }
+
+  left = try find_departure(story.stages, rider, joined)
+  hosts = try find_hosts(story, rider, joined)
+  if not rode_on_without(story, rider, left) { return none }
+
+  // At least one of the hosts is somebody else, who wasn't with the rider on the way.
+  spec host = if hosts.riders[0] == rider { hosts.riders[1] } else { hosts.riders[0] }
+  prove host != rider and not shares(story.stages[joined - 1], rider, host)
+
+  Crossing { rider, left, joined, hosts, way: find_way(story, rider, left, joined, hosts) }
+}
+
+// All that's claimed of a single crossing.
+spec fn is_true(story: Story, crossing: Crossing) -> Bool {
+  Crossing { rider, left, joined, hosts, way } = crossing
+  is_crossing(story.stages, rider, left, joined)
+    and are_hosts(hosts, story.stages[joined - 1], story.stages[joined], rider)
+    and hosts.riders.size >= 2
+    and (every host in hosts.riders { host < story.race.riders.size })
+    and (way == :bridged) == gained_ground(story.stages, rider, left, joined, hosts)
+    and (way == :dropped_back) == lost_ground(story.stages, rider, left, joined, hosts)
+}
+
+fn find_hosts(story: Story, rider: Size, joined: Size) -> Stream? {
+  proved require rider < story.race.riders.size and 0 < joined < story.stages.size
+  spec approach = story.stages[joined - 1]
+  spec arrival = story.stages[joined]
+  claim if result is some(hosts) {
+    story.legs[joined - 1].has(hosts)
+      and hosts.riders.size >= 2
+      and are_hosts(hosts, approach, arrival, rider)
+  }
+
+  claim (result is not none) == any from in approach.places {
+    from is :pack(_) and gave(approach, arrival, from, rider) >= 2
+  }
+
+  (leg, to) = (story.legs[joined - 1], story.stages[joined].places[rider])
+
+  // Every place that gave the group a rider has a stream to it.
+  prove every from in approach.places {
+    if gave(approach, arrival, from, rider) > 0 {
+      any stream in leg {
+        stream.from == from
+          and stream.to == to
+          and stream.riders.size == gave(approach, arrival, from, rider)
+      }
+    }
+  } by {
+    prove any other in 0..approach.places.size {
+      approach.places[other] == from and arrival.places[other] == to
+    }
+  }
+
+  hosts = try largest_group(leg, to)
+  prove approach.places[hosts.riders[0]] == hosts.from
+  prove gave(approach, arrival, hosts.from, rider) == hosts.riders.size
+  hosts
+}
+
 fn largest_group(leg: [Stream], to: Place) -> Stream? {
+  proved require is_front_to_back(leg)
   claim if result is some(group) {
     leg.has(group) and group.to == to and group.from is :pack(_) and group.riders.size >= 2
+  }
+
+  claim every rival in leg {
+    if rival.to == to and rival.from is :pack(number) and rival.riders.size >= 2 {
+      result is some(group)
+        and group.from is :pack(own)
+        and (rival.riders.size < group.riders.size
+          or (rival.riders.size == group.riders.size and own <= number))
+    }
   }
 
   groups = leg.filter(stream => stream.to == to and stream.from is :pack(_))
@@ -139,6 +343,16 @@ fn largest_group(leg: [Stream], to: Place) -> Stream? {
 
 // A rider whose companions all vanished didn't leave a group, as far as the times can show.
 fn rode_on_without(story: Story, rider: Size, left: Size) -> Bool {
+  proved require left + 1 < story.stages.size and rider < story.race.riders.size
+  proved require story.stages[left + 1].places[rider] is :pack(_)
+  proved require every other in 0..story.race.riders.size {
+    other == rider
+      or not (shares(story.stages[left], rider, other)
+        and shares(story.stages[left + 1], rider, other))
+  }
+
+  claim result == had_mates_ride_on(story.stages[left], story.stages[left + 1], rider)
+
   from = story.stages[left].places[rider]
   story.legs[left].count(stream => stream.from == from and stream.to is :pack(_)) >= 2
 }
@@ -188,12 +402,28 @@ fn find_way(story: Story, rider: Size, left: Size, joined: Size, hosts: Stream) 
 // The riders who might have come along unseen. They vanished from the group as the rider left it,
 // or they turned up in the new one after missing the checkpoint before.
 pub fn Crossing.unseen(self, story: Story) -> List<Size> {
-  from = story.stages[@left].places[@rider]
-  vanished = story.legs[@left].filter(stream => stream.from == from and stream.to == :missing)
-  appeared =
-    story.legs[@joined - 1].filter(stream => { stream.from == :missing and stream.to == @hosts.to })
+  require @left < @joined < story.stages.size and @rider < story.race.riders.size
+  spec from = story.stages[@left].places[@rider]
+  claim every other in 0..story.race.riders.size {
+    result.has(other)
+      == (went(story, @left, other, from, :missing)
+        or went(story, @joined - 1, other, :missing, @hosts.to))
+  }
 
-  var riders = (vanished + appeared).flat_map(stream => stream.riders).sorted()
-  riders.dedup()
-  riders
+  vanished = riders_going(story, @left, story.stages[@left].places[@rider], :missing)
+  appeared = riders_going(story, @joined - 1, :missing, @hosts.to)
+  (vanished + appeared.filter(rider => not vanished.has(rider))).sorted()
+}
+
+fn riders_going(story: Story, leg: Size, from: Place, to: Place) -> List<Size> {
+  proved require leg < story.legs.size
+  claim every rider in 0..story.race.riders.size {
+    result.has(rider) == went(story, leg, rider, from, to)
+  }
+
+  story.legs[leg].first_where(stream => stream.from == from and stream.to == to)?.riders else []
+}
+
+spec fn went(story: Story, leg: Int, rider: Size, from: Place, to: Place) -> Bool {
+  story.stages[leg].places[rider] == from and story.stages[leg + 1].places[rider] == to
 }

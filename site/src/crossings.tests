@@ -49,6 +49,14 @@ test "the largest part of a group that has just formed decides who came from beh
   expect moves(riders + ["Eve 0 100 240 300"]) == ["Ann across 0-3"]
 }
 
+test "a lone rider who joins as well, or one who was missing, isn't a host" {
+  story = story_with([
+    "Ann 60 130 200 300", "Bea 0 - 200 300", "Cy 0 - 200 300", "Dee 0 - 200 300",
+    "Eve 0 80 200 300",
+  ])
+  expect find_crossings(story).map(crossing => crossing.hosts.riders) == [[5, 6]]
+}
+
 test "two who go together didn't cross alone, even if they part on the way" {
   expect moves(["Ann 60 100 200 300", "Bea 60 100 200 300"]).is_empty()
   expect moves(["Ann 60 120 200 300", "Bea 60 140 200 300"]).is_empty()
@@ -79,7 +87,7 @@ fn mates(story: Story, at: Int, rider: Size) -> List<Size> {
   story.stages[at].riders_in(place).filter(other => other != rider)
 }
 
-fn is_crossing(story: Story, rider: Size, left: Int, joined: Int) -> Bool {
+fn looks_like_crossing(story: Story, rider: Size, left: Int, joined: Int) -> Bool {
   for at in left + 1..joined {
     if story.stages[at].behind(rider) is none or mates(story, at, rider).size > 0 { return false }
   }
@@ -97,7 +105,7 @@ test "every crossing is found, and nothing else" (rolls: List<Rolls>) {
     for joined in 1..4 {
       for left in 0..joined {
         expect found.count(it => it == (rider, left, joined))
-          == Int(is_crossing(story, rider, left, joined))
+          == Int(looks_like_crossing(story, rider, left, joined))
       }
     }
   }

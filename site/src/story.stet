@@ -1,7 +1,7 @@
 // Works out a whole race: its packs at each checkpoint, and the streams of riders between them.
 import ./packs { Place, find_places }
 import ./race { Mark, Millis, Race }
-import ./streams { Stream, find_streams, is_ascending }
+import ./streams { Stream, count_between, find_streams, is_ascending, is_front_to_back }
 
 // The race as it passed one checkpoint. Each list of riders is in the order that they passed.
 pub type Stage {
@@ -37,6 +37,21 @@ pub type Story {
       every b in leg {
         if a.from == b.from and a.to == b.to { a.riders == b.riders }
       }
+    }
+  }
+  // Every rider is in a stream on every leg.
+  claim every leg in @legs {
+    every rider in 0..@race.riders.size {
+      any stream in leg { stream.riders.has(rider) }
+    }
+  }
+  // A stream isn't empty, and is as large as the number who went its way.
+  claim every at, leg in @legs {
+    is_front_to_back(leg) and every stream in leg {
+      is_ascending(stream.riders)
+        and 0
+          < stream.riders.size
+          == count_between(@stages[at].places, @stages[at + 1].places, stream.from, stream.to)
     }
   }
 

@@ -29,17 +29,46 @@ pub fn find_streams(before: [Place], after: [Place]) -> List<Stream> {
   }
 
   claim every stream in result { is_ascending(stream.riders) }
+  claim every stream in result {
+    0 < stream.riders.size == count_between(before, after, stream.from, stream.to)
+  }
+
+  claim is_front_to_back(result)
 
   var streams = List<Stream>()
   for rider in 0..before.size {
+    invariant every stream in streams {
+      0 < stream.riders.size == count_among(rider, before, after, stream.from, stream.to)
+    }
+
+    invariant every earlier in 0..rider {
+      any stream in streams {
+        stream.from == before[earlier] and stream.to == after[earlier]
+      }
+    }
+
+    invariant every j in 0..streams.size {
+      every i in 0..j {
+        streams[i].from != streams[j].from or streams[i].to != streams[j].to
+      }
+    }
+
     invariant every stream in streams {
       is_ascending(stream.riders) and every earlier in stream.riders { earlier < rider }
     }
 
     (from, to) = (before[rider], after[rider])
+    prove every a: Place {
+      every b: Place {
+        count_among(rider + 1, before, after, a, b)
+          == count_among(rider, before, after, a, b) + Int(a == from and b == to)
+      }
+    }
+
     if streams.find_where(stream => stream.from == from and stream.to == to) is some(index) {
       streams[index].riders.push(rider)
     } else {
+      prove count_among(rider, before, after, from, to) == 0
       streams.push(Stream { from, to, riders: [rider] })
     }
   }
@@ -51,5 +80,24 @@ pub fn find_streams(before: [Place], after: [Place]) -> List<Stream> {
 pub spec fn is_ascending(riders: [Size]) -> Bool {
   every j in 0..riders.size {
     every i in 0..j { riders[i] < riders[j] }
+  }
+}
+
+// How many riders went from one place to another.
+pub spec fn count_between(before: [Place], after: [Place], from: Place, to: Place) -> Int {
+  count_among(before.size, before, after, from, to)
+}
+
+// The same, among the first riders of the sheet.
+spec fn count_among(first: Int, before: [Place], after: [Place], from: Place, to: Place) -> Int {
+  range_list(0, first).count(rider => before.get(rider) == from and after.get(rider) == to)
+}
+
+pub spec fn is_front_to_back(streams: [Stream]) -> Bool {
+  every j in 0..streams.size {
+    every i in 0..j {
+      (streams[i].from.rank(), streams[i].to.rank())
+        < (streams[j].from.rank(), streams[j].to.rank())
+    }
   }
 }
