@@ -3,6 +3,10 @@ expect read_time("62:03") == 3_723_000
 expect read_time("0:07.5") == 7500
 expect read_time("0:07,25") == 7250
 expect show_time(3_723_000) == "1:02:03"
+expect read_time("0:07.005") == 7005
+expect show_time(3_600_000) == "1:00:00"
+expect show_time(7500) == "0:07.5"
+expect show_time(7005) == "0:07.005"
 expect show_gap(7050) == "+0:07.05"
 
 test "what isn't plainly a time is refused" {
