@@ -1,4 +1,5 @@
 // Decides what each column of a pasted sheet is for.
+import ./cells { says_out }
 import ./clock { read_time }
 import ./race { Checkpoint }
 
@@ -21,7 +22,7 @@ pub fn find_purposes(headings: [Text], rows: [List<Text>]) -> List<Purpose> {
 
   // With no heading to go by, the names are in the first spare column that is mostly words.
   for at in 0..purposes.size {
-    if purposes[at] == :other and 2 * column(rows, at).count(has_letters) > rows.size {
+    if purposes[at] == :other and could_be_names(column(rows, at)) {
       purposes[at] = :name
       break
     }
@@ -38,6 +39,13 @@ fn purpose_of(heading: Str, cells: [Text]) -> Purpose {
   if team_headings.has(word) { return :team }
   if other_headings.has(word) { return :other }
   if cells.any(cell => read_time(cell) is not none) { :checkpoint } else { :other }
+}
+
+// A column of statuses is mostly words too, but it has a DNF and the same few others.
+fn could_be_names(cells: [Text]) -> Bool {
+  words = cells.filter(cell => has_letters(cell) and not says_out(cell))
+  count = if cells.any(cell => says_out(cell)) { Set.of(words).size } else { words.size }
+  2 * count > cells.size
 }
 
 fn has_letters(cell: Text) -> Bool {

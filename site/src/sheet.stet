@@ -1,6 +1,7 @@
 // Reads the times that an organizer pastes: a line of headings, and then a line for each rider.
 import csv
 import unicode
+import ./cells { read_mark, says_out }
 import ./clock { read_time, show_time }
 import ./columns { Purpose, find_purposes, read_checkpoint }
 import ./race { Checkpoint, Mark, Race, Rider }
@@ -12,9 +13,6 @@ pub type Reading = readable(race: Race, notes: List<Text>) | faulty(problems: Li
 
 data Row { line: Size, cells: List<Text> }
 data Header { headings: List<Text>, purposes: List<Purpose> }
-
-const blank_words: List<Text> = ["", "-", "--", "–", "—", "?", "N/A"]
-const out_words: List<Text> = ["DNF", "DNS", "DSQ", "DQ", "OTL", "ABD"]
 
 pub fn read_sheet(text: Str) -> Reading {
   read_race(text) catch problem { :faulty([problem]) }
@@ -129,16 +127,6 @@ fn read_rider(header: Header, row: Row) -> Rider {
   // Results often have the DNF in a column of its own, such as the position or the status.
   if header.columns(:other).any(column => says_out(row.cell(column))) { retire(edit marks) }
   Rider { name, team: row.joined(header.columns(:team)), marks }
-}
-
-fn says_out(cell: Str) -> Bool { out_words.has(cell.upper_ascii()) }
-
-fn read_mark(cell: Str) -> Mark? {
-  claim (result == some(Mark.out)) == says_out(cell)
-
-  if says_out(cell) { return :out }
-  if blank_words.has(cell.upper_ascii()) { return :blank }
-  :timed(try read_time(cell))
 }
 
 // Says why a mark can't follow a rider's earlier ones.

@@ -40,6 +40,18 @@ test "a DNF in a status column applies after the last time, but one in a name or
   expect race.riders[2].marks == [:timed(60_000), :blank, :blank]
 }
 
+test "a column of places or statuses isn't taken for the names, however many riders are out" {
+  (first, second) = each(("1", "DNF"), ("OK", "OK"))
+  race = race_in("Pos,Coureur,A,B\n{first},Ann,1:00,2:00\n{second},Bea,1:00,2:00\nDNF,Cy,1:00,")
+  expect race.riders.map(rider => rider.name) == ["Ann", "Bea", "Cy"]
+  expect race.riders[2].marks == [:timed(60_000), :out]
+}
+
+test "a rider called Abd doesn't make the names a column of statuses" {
+  race = race_in("Nom,Equipe,A,B\nAnn,Tern,1:00,2:00\nBea,Tern,1:00,2:00\nAbd,Tern,1:00,")
+  expect race.riders[2] == Rider { name: "Abd", marks: [:timed(60_000), :blank] }
+}
+
 test "each faulty rider is reported, by the line as it was pasted" {
   text = """
     Rider,A,B
