@@ -20,6 +20,8 @@ experimental, and it has only been tried in Chromium.
 
 - A time is `h:mm:ss` or `mm:ss`, with up to three decimals, and has to be later than the rider's
   last. The team and the distances are optional. A column with no times in it isn't a checkpoint.
+- Each line is one rider. A quoted cell with both a line break and a separator in it is refused,
+  since that's what two ditto marks look like, and they'd make one rider of two.
 - An empty cell, a dash or `?` is a missed checkpoint. DNF, DNS, DSQ, DQ, OTL or ABD puts a rider
   out from there on. In a column of its own, such as Status, it applies after their last time, so a
   finisher who's disqualified is still shown as they rode.

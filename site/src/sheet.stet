@@ -11,7 +11,8 @@ pub data Problem { line: Size, message: Text }
 // A note tells the organizer of something that the page decided for them.
 pub type Reading = readable(race: Race, notes: List<Text>) | faulty(problems: List<Problem>)
 
-data Row { line: Size, cells: List<Text> }
+// A row `runs_on` if one of its quoted cells seems to hold the cells of another line.
+data Row { line: Size, cells: List<Text>, runs_on: Bool }
 data Header { headings: List<Text>, purposes: List<Purpose> }
 
 pub fn read_sheet(text: Str) -> Reading {
@@ -48,7 +49,8 @@ fn read_rows(text: Str) -> List<Row> {
 
     if not has_row { return rows }
     cells = reader.row.map(cell => "{unicode.trim(cell)}")
-    if cells.any(cell => cell != "") { rows.push(Row { line: reader.line, cells }) }
+    runs_on = reader.row.any(cell => cell.has(separator) and (cell.has('\n') or cell.has('\r')))
+    if cells.any(cell => cell != "") { rows.push(Row { line: reader.line, cells, runs_on }) }
   }
 }
 
@@ -100,6 +102,11 @@ fn Row.joined(self, columns: [Int]) -> Text {
 }
 
 fn read_rider(header: Header, row: Row) -> Rider {
+  if row.runs_on {
+    message = "A quote mark joins this line to the next. Take it out, or keep the cell on one line."
+    fail Problem { line: row.line, message }
+  }
+
   name = row.joined(header.columns(:name))
   if name == "" {
     fail Problem { line: row.line, message: "This rider has no name." }

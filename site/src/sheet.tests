@@ -74,6 +74,18 @@ test "each faulty rider is reported, by the line as it was pasted" {
   ]
 }
 
+test "ditto marks on two lines don't make one rider of them" {
+  text = "Rider|Team|A|B\nAnn|Tern|1:00|2:00\nBea|\"|1:01|2:01\nCy|\"|1:30|2:30"
+  expect problems_in(text.replace("|", each("\t", ",", ";")))
+    == ["3: A quote mark joins this line to the next. Take it out, or keep the cell on one line."]
+}
+
+test "a heading or a remark may still be wrapped onto two lines" {
+  race = race_in("Rider,\"Mill,\nkm 3\",B,Remark\nAnn,1:00,2:00,\"Flat\ntyre\"\nBea,1:00,2:05,")
+  expect race.riders.map(rider => rider.name) == ["Ann", "Bea"]
+  expect race.checkpoints[0] == Checkpoint { name: "Mill", km: 3.0 }
+}
+
 test "a sheet with the wrong shape says what it needs" {
   expect problems_in(" \n") == ["1: There are no times here yet."]
   expect problems_in("Rider,A,B") == ["1: Add a line for each rider below the headings."]
