@@ -1,7 +1,7 @@
 // Reads the times that an organizer pastes: a line of headings, and then a line for each rider.
 import csv
 import unicode
-import ./cells { read_mark, says_out }
+import ./cells { read_mark, says_out, spells }
 import ./clock { read_time, show_time }
 import ./columns { Purpose, find_purposes, read_checkpoint }
 import ./race { Checkpoint, Mark, Race, Rider }
@@ -83,6 +83,8 @@ fn read_header(rows: [Row]) -> Header {
 }
 
 fn Header.columns(self, purpose: Purpose) -> List<Int> {
+  claim result == range_list(0, @purposes.size).filter(at => @purposes[at] == purpose)
+
   List.filled_by(@purposes.size, at => at).filter(at => @purposes[at] == purpose)
 }
 
@@ -95,13 +97,53 @@ fn Header.checkpoints(self) -> List<Checkpoint> {
 }
 
 // A spreadsheet may leave the empty cells off the end of a line.
-fn Row.cell(self, column: Int) -> Text { @cells.get(column) else "" }
+fn Row.cell(self, column: Int) -> Text {
+  claim result == if 0 <= column < @cells.size { @cells[column] } else { "" }
+
+  @cells.get(column) else ""
+}
 
 fn Row.joined(self, columns: [Int]) -> Text {
   columns.map(column => @cell(column)).filter(cell => cell != "").join(" ")
 }
 
+// The rider has the name and the team on their line, and the mark in each checkpoint's cell. The
+// only change is that a word such as DNF in another column puts them out after their last time.
+spec fn is_read_from(rider: Rider, header: Header, row: Row) -> Bool {
+  written = written_marks(header, row)
+  has_status = any column in header.columns(:other) { says_out(row.cell(column)) }
+  rider.name == row.joined(header.columns(:name))
+    and rider.team == row.joined(header.columns(:team))
+    and are_written(written, header, row)
+    and is_ridable(written)
+    and rider.marks.size == written.size
+    and every at, mark in written {
+      rider.marks[at] == if has_status and stops_at(written, at) { :out } else { mark }
+    }
+}
+
+spec fn written_marks(header: Header, row: Row) -> [Mark] {
+  header.columns(:checkpoint).map(column => read_mark(row.cell(column)) else Mark.blank)
+}
+
+// The line has a name and no stray cells, and its marks could have been ridden.
+spec fn is_sound(header: Header, row: Row) -> Bool {
+  not row.runs_on
+    and row.joined(header.columns(:name)) != ""
+    and (every at, cell in row.cells { at < header.headings.size or cell == "" })
+    and are_written(written_marks(header, row), header, row)
+    and is_ridable(written_marks(header, row))
+}
+
 fn read_rider(header: Header, row: Row) -> Rider {
+  claim succeeds == is_sound(header, row)
+  claim if succeeds { is_read_from(result, header, row) }
+
+  // A rider with no word such as DNF on their line is never out.
+  claim if succeeds and result.marks.has(:out) {
+    any cell in row.cells { says_out(cell) }
+  }
+
   if row.runs_on {
     message = "A quote mark joins this line to the next. Take it out, or keep the cell on one line."
     fail Problem { line: row.line, message }
@@ -115,6 +157,18 @@ fn read_rider(header: Header, row: Row) -> Rider {
   if row.cells[min(header.headings.size, row.cells.size)..].any(cell => cell != "") {
     fail Problem { line: row.line, message: "{name} has more cells than there are headings." }
   }
+
+  var marks = read_marks(header, row, name)
+
+  // Results often have the DNF in a column of its own, such as the position or the status.
+  if header.columns(:other).any(column => says_out(row.cell(column))) { retire(edit marks) }
+  Rider { name, team: row.joined(header.columns(:team)), marks }
+}
+
+fn read_marks(header: Header, row: Row, name: Str) -> List<Mark> {
+  spec written = written_marks(header, row)
+  claim succeeds == (are_written(written, header, row) and is_ridable(written))
+  claim if succeeds { result == written }
 
   var marks = List<Mark>()
   for column in header.columns(:checkpoint) {
@@ -131,27 +185,61 @@ fn read_rider(header: Header, row: Row) -> Rider {
     marks.push(mark)
   }
 
-  // Results often have the DNF in a column of its own, such as the position or the status.
-  if header.columns(:other).any(column => says_out(row.cell(column))) { retire(edit marks) }
-  Rider { name, team: row.joined(header.columns(:team)), marks }
+  marks
+}
+
+// There's a mark for each checkpoint's column, and it's what the row has there.
+spec fn are_written(marks: [Mark], header: Header, row: Row) -> Bool {
+  columns = header.columns(:checkpoint)
+  marks.size == columns.size and every at, mark in marks { spells(row.cell(columns[at]), mark) }
+}
+
+// Each time is later than all before it, and none comes after the rider is out.
+spec fn is_ridable(marks: [Mark]) -> Bool {
+  every j in 0..marks.size {
+    every i in 0..j { can_follow(marks[i], marks[j]) }
+  }
+}
+
+spec fn can_follow(earlier: Mark, mark: Mark) -> Bool {
+  match (earlier, mark) {
+    (:timed(before), :timed(time)) => before < time
+    (:out, :timed(_)) => false
+    else => true
+  }
 }
 
 // Says why a mark can't follow a rider's earlier ones.
 fn conflict(earlier: [Mark], mark: Mark) -> Text? {
+  proved require is_ridable(earlier)
+  claim (result is none) == every other in earlier { can_follow(other, mark) }
+
   time = try mark.time()
   if earlier.has(:out) {
     return "there’s a time here, but the rider was already marked out."
   }
 
-  last = try earlier.filter_map(other => other.time()).last()
+  last = try (try earlier.last_where(other => other is :timed(_))).time()
   if time > last { return none }
   "{show_time(time)} isn’t later than {show_time(last)}, the time before it."
 }
 
 // Marks a rider out from just after their last time, unless the marks already say where.
 fn retire(edit marks: List<Mark>) {
+  claim marks.size == old marks.size
+  claim every at, mark in old marks {
+    marks[at] == if stops_at(old marks, at) { :out } else { mark }
+  }
+
   next = (marks.find_last_where(mark => mark is :timed(_)) else -1) + 1
   if next < marks.size and not marks.has(:out) { marks[next] = :out }
+}
+
+// Whether this is the first checkpoint after the rider's last time, and no mark has them out yet.
+spec fn stops_at(marks: [Mark], at: Int) -> Bool {
+  not marks.has(:out)
+    and (at == 0 or marks.get(at - 1) is some(:timed(_)))
+    and every later in max(at, 0)..marks.size { marks[later] == :blank }
 }
 
 fn notes_on(header: Header, race: Race) -> List<Text> {
