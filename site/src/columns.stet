@@ -17,6 +17,15 @@ const other_headings: List<Text> = ["gap", "behind", "diff", "pace", "bonus", "p
 
 // Takes each column's heading, and the rows below them.
 pub fn find_purposes(headings: [Text], rows: [List<Text>]) -> List<Purpose> {
+  claim result.size == headings.size
+
+  // A column is a checkpoint exactly when it has a time in it, unless its heading says otherwise.
+  claim every at, heading in headings {
+    (result[at] == :checkpoint)
+      == (not (name_headings + team_headings + other_headings).has(heading.lower_ascii())
+        and any row in rows { row.get(at) is some(cell) and read_time(cell) is not none })
+  }
+
   var purposes = List.filled_by(headings.size, at => purpose_of(headings[at], column(rows, at)))
   if purposes.has(:name) { return purposes }
 

@@ -16,15 +16,54 @@ data Row { line: Size, cells: List<Text>, runs_on: Bool }
 data Header { headings: List<Text>, purposes: List<Purpose> }
 
 pub fn read_sheet(text: Str) -> Reading {
-  read_race(text) catch problem { :faulty([problem]) }
+  claim if result is :readable(race, _) {
+    read_rows(text) returns rows and is_race_of(race, without_titles(rows))
+  }
+
+  claim if read_rows(text) returns rows and is_sound_sheet(without_titles(rows)) {
+    result is :readable(_, _)
+  }
+
+  read_race(without_titles(read_rows(text))) catch problem { :faulty([problem]) }
+}
+
+// Each line below the headings is one rider, in the same order.
+spec fn is_race_of(race: Race, rows: [Row]) -> Bool {
+  read_header(rows) returns header
+    and race.checkpoints.size == header.columns(:checkpoint).size >= 2
+    and race.riders.size == rows.size - 1 >= 1
+    and every number, rider in race.riders {
+      is_read_from(rider, header, rows[number + 1]) and is_only_out_by_word(rider, rows[number + 1])
+    }
+}
+
+spec fn is_sound_sheet(rows: [Row]) -> Bool {
+  read_header(rows) returns header
+    and every number in 1..rows.size { is_sound(header, rows[number]) }
+}
+
+// However many cells they leave empty, a rider with no word such as DNF on their line isn't out.
+spec fn is_only_out_by_word(rider: Rider, row: Row) -> Bool {
+  not rider.marks.has(:out) or any cell in row.cells { says_out(cell) }
 }
 
 // This fails at a problem with the whole sheet, but collects those of the riders.
-fn read_race(text: Str) -> Reading {
-  rows = without_titles(read_rows(text))
+fn read_race(rows: [Row]) -> Reading {
+  claim (succeeds and result is :readable(_, _)) == is_sound_sheet(rows)
+  claim if succeeds and result is :readable(race, _) { is_race_of(race, rows) }
+
   header = read_header(rows)
   var riders = List<Rider>(), problems = List<Problem>()
-  for row in rows[1..] {
+  for done, row in rows[1..] {
+    invariant problems.is_empty() == every number in 1..done + 1 { is_sound(header, rows[number]) }
+    invariant riders.size + problems.size == done
+    invariant if problems.is_empty() {
+      every number, rider in riders {
+        is_read_from(rider, header, rows[number + 1])
+          and is_only_out_by_word(rider, rows[number + 1])
+      }
+    }
+
     rider = read_rider(header, row) catch problem {
       problems.push(problem)
       continue
@@ -56,11 +95,23 @@ fn read_rows(text: Str) -> List<Row> {
 
 // Published results often have the race's name and date above the headings, each in one cell.
 fn without_titles(rows: [Row]) -> [Row] {
+  claim result.size <= rows.size and result == rows[rows.size - result.size..]
+  claim every title in rows[..rows.size - result.size] {
+    title.cells.count(cell => cell != "") <= 1
+  }
+
   first = rows.find_where(row => row.cells.count(cell => cell != "") > 1) else 0
   rows[first..]
 }
 
 fn read_header(rows: [Row]) -> Header {
+  claim if succeeds {
+    rows.size >= 2
+      and result.headings == rows[0].cells
+      and result.purposes == find_purposes(rows[0].cells, rows[1..].map(row => row.cells))
+      and result.columns(:checkpoint).size >= 2
+  }
+
   first = rows.first() else fail Problem { line: 1, message: "There are no times here yet." }
   header = Header {
     headings: first.cells,

@@ -120,3 +120,66 @@ test "a title above the headings is passed over" {
 
 expect read_mark(each("DNF", "dns", "DSQ", "Dq", "OTL", "ABD")) == some(Mark.out)
 expect read_mark(each("", "-", "–", "?", "n/a")) == some(Mark.blank)
+
+// What an organizer might put in a cell. A time is this many milliseconds after the one before.
+type Entry = time(Stride) | empty | dash | dnf
+type Stride = Int where 1 <= it <= 5_000_000
+type Name = plain | accented | with_comma | with_quotes | like_a_status
+type Separator = tab | comma | semicolon
+
+data Line { name: Name, entries: (Entry, Entry, Entry), has_status: Bool, is_spaced: Bool }
+
+table name_of(name: Name) -> Str {
+  :plain         => "Ann Lee"
+  :accented      => "Zoë Ørsted"
+  :with_comma    => "Lee, Ann; Jr"
+  :with_quotes   => "Ann \"Al\" Lee"
+  :like_a_status => "Abd"
+}
+
+// Returns the line's cells, and the rider that they should be read as.
+fn write_line(line: Line) -> (List<Text>, Rider) {
+  var cells: List<Text> = ["\"{name_of(line.name).replace("\"", "\"\"")}\""]
+  var marks = List<Mark>(), clock = 0, timed = 0
+  for entry in [line.entries.0, line.entries.1, line.entries.2] {
+    (cell, mark): (Text, Mark) = match entry {
+      :time(stride) if not marks.has(:out) => {
+        (clock, timed) = (clock + stride, marks.size + 1)
+        (
+          "{clock / 60_000}:{(clock / 1000 % 60).zero_pad(2)}.{(clock % 1000).zero_pad(3)}",
+          :timed(clock),
+        )
+      }
+      :dnf => ("DNF", :out)
+      :dash => ("-", :blank)
+      else => ("", :blank)
+    }
+
+    cells.push(if line.is_spaced { " {cell} " } else { cell })
+    marks.push(mark)
+  }
+
+  if line.has_status { cells.push("otl") }
+  if line.has_status and timed < 3 and not marks.has(:out) { marks[timed] = :out }
+  (cells, Rider { name: name_of(line.name), marks })
+}
+
+test "each pasted line comes back as its rider" (
+  lines: List<Line>,
+  by: Separator,
+  has_title: Bool,
+) {
+  separator = ["\t", ",", ";"][Int(by)]
+  var text = if has_title { "Spring Classic\r\n" } else { "" }
+  text += "Rider|A|B|C|Status\r\nFirst|0:01|0:02|0:03|\r\n".replace("|", separator)
+  var riders: List<Rider> = [
+    Rider { name: "First", marks: [:timed(1000), :timed(2000), :timed(3000)] },
+  ]
+  for line in lines {
+    (cells, rider) = write_line(line)
+    text += "{cells.join(separator)}\r\n{if line.is_spaced { "\r\n" } else { "" }}"
+    riders.push(rider)
+  }
+
+  expect race_in(text).riders == riders
+}
