@@ -7,6 +7,7 @@ import ./geometry { Frame, ease, mix }
 import ./packs { Place }
 import ./race { Race, hour, minute, second }
 import ./story { Stage, Story }
+import ./streams { Stream }
 
 const longest_reach = 12.0
 const widest_lane = 9.0
@@ -99,24 +100,45 @@ pub fn Chart.thread(self, rider: Size) -> List<(F64, F64)> {
 }
 
 pub fn lay_out(story: Story, frame: Frame, spacing: Spacing = :even) -> Chart {
-  scale = scale_for(story, frame, spacing)
-  stations = space_checkpoints(story.race, frame)
-  var gates = List<Gate>()
-  for at, stage in story.stages {
-    gates.append(gates_at(stage, at, stations[at], scale, frame))
+  claim has_every_gate(result.gates, story)
+  claim every gate in result.gates {
+    gate.at < story.stages.size
+      and identical(gate.along, result.stations[gate.at])
+      and shows_place(gate, story.stages[gate.at], scale_for(story, frame, spacing), frame)
   }
 
+  claim identical(result.lane, scale_for(story, frame, spacing).lane)
+  claim show_streams(result.ribbons, story.legs, result.gates, result.lane, result.reach)
+
+  // Riders with no time are never drawn as if they had one, nor the reverse.
+  claim every ribbon in result.ribbons { is_solid_if_timed(ribbon, result.gates, result.lane) }
+
+  scale = scale_for(story, frame, spacing)
+  stations = space_checkpoints(story.race, frame)
+  gates = place_gates(story, stations, scale, frame)
   contours = contour_times(scale).map(behind => {
     Contour { behind, across: story.stages.map(stage => scale.contour(stage, behind)) }
   })
 
   var reach = longest_reach
   for at in 1..stations.size { reach = min(reach, (stations[at] - stations[at - 1]) / 5.0) }
-  ribbons = join(story, gates, reach)
+  ribbons = join(story, gates, scale.lane, reach)
   Chart { frame, lane: scale.lane, reach, stations, gates, ribbons, contours }
 }
 
 fn scale_for(story: Story, frame: Frame, spacing: Spacing) -> Scale {
+  // The scale reaches the last pack that's furthest behind, and is never under half a minute.
+  claim result.spacing == spacing and result.longest >= 30 * second
+  claim every stage in story.stages {
+    every number in 0..stage.packs.size { stage.pack_behind(number) <= result.longest }
+  }
+
+  // A lane has some width, so a ribbon between two packs is never taken for a dotted line.
+  claim if 1.0 <= frame.road().far - frame.road().near <= 1e6
+      and 0 < story.race.riders.size <= 1_000_000 {
+    1e-7 <= result.lane <= widest_lane
+  }
+
   road = frame.road()
   riders = F64(story.race.riders.size)
   lane = min((road.far - road.near) * share_for_lanes / riders, widest_lane)
@@ -179,48 +201,282 @@ pub fn verge(frame: Frame, place: Place) -> F64 {
   frame.road().far + first + if place == :retired { step } else { 0.0 }
 }
 
+// Every rider's place at every checkpoint has a gate, and no place has two.
+spec fn has_every_gate(gates: [Gate], story: Story) -> Bool {
+  are_distinct(gates) and every at, stage in story.stages {
+    every place in stage.places {
+      any gate in gates { gate.at == at and gate.place == place }
+    }
+  }
+}
+
+spec fn are_distinct(gates: [Gate]) -> Bool {
+  every j in 0..gates.size {
+    every i in 0..j {
+      gates[i].at != gates[j].at or gates[i].place != gates[j].place
+    }
+  }
+}
+
+// A gate has the riders in its place. A pack's is a lane wide for each of them, and is pushed over
+// by its time behind and by the lanes of the packs ahead. The others are marks on the verge.
+spec fn shows_place(gate: Gate, stage: Stage, scale: Scale, frame: Frame) -> Bool {
+  :pack(number) = gate.place else return marks_place(gate, stage, frame)
+  pack = stage.packs.get(number) else return false
+  ahead = scale.lane * F64(stage.packs[..number].sum(other => other.size))
+  gate.riders == pack
+    and identical(gate.span.width, scale.lane * F64(pack.size))
+    and identical(gate.span.edge, scale.near + open_road(scale, stage.pack_behind(number)) + ahead)
+}
+
+spec fn marks_place(gate: Gate, stage: Stage, frame: Frame) -> Bool {
+  identical(gate.span, Span { edge: verge(frame, gate.place), width: 0.0 })
+    and 0 < gate.riders.size == stage.places.count_of(gate.place)
+    and every rider, place in stage.places { gate.riders.has(rider) == (place == gate.place) }
+}
+
+spec fn open_road(scale: Scale, behind: Int) -> F64 {
+  match scale.spacing {
+    :even => scale.room * (F64(behind) / F64(scale.longest))
+    :magnified => scale.room * (F64(behind) / F64(scale.longest)).sqrt()
+  }
+}
+
+fn place_gates(story: Story, stations: [F64], scale: Scale, frame: Frame) -> List<Gate> {
+  require stations.size == story.stages.size
+  claim has_every_gate(result, story)
+  claim every gate in result {
+    gate.at < story.stages.size
+      and identical(gate.along, stations[gate.at])
+      and shows_place(gate, story.stages[gate.at], scale, frame)
+  }
+
+  var gates = List<Gate>()
+  for at, stage in story.stages {
+    invariant are_distinct(gates) and every gate in gates { gate.at < at }
+
+    gates.append(gates_at(stage, at, stations[at], scale, frame))
+  }
+
+  gates
+}
+
 fn gates_at(stage: Stage, at: Size, along: F64, scale: Scale, frame: Frame) -> List<Gate> {
+  claim are_distinct(result)
+  claim every place in stage.places {
+    any gate in result { gate.place == place }
+  }
+
+  claim every gate in result {
+    gate.at == at and identical(gate.along, along) and shows_place(gate, stage, scale, frame)
+  }
+
   var gates = List<Gate>(), riders_ahead = 0
   for number, riders in stage.packs {
+    invariant gates.size == number and riders_ahead == stage.packs[..number].sum(pack => pack.size)
+    invariant every index, gate in gates {
+      gate.place == :pack(index)
+        and gate.at == at
+        and identical(gate.along, along)
+        and shows_place(gate, stage, scale, frame)
+    }
+
     edge = scale.across(stage.pack_behind(number), riders_ahead)
     span = Span { edge, width: scale.lane * F64(riders.size) }
     gates.push(Gate { at, place: :pack(number), riders, along, span })
     riders_ahead += riders.size
   }
 
-  for place in [Place.missing, Place.retired] {
-    riders = stage.riders_in(place)
-    span = Span { edge: verge(frame, place), width: 0.0 }
-    if not riders.is_empty() { gates.push(Gate { at, place, riders, along, span }) }
+  if verge_gate(stage, at, along, :missing, frame) is some(gate) { gates.push(gate) }
+  if verge_gate(stage, at, along, :retired, frame) is some(gate) { gates.push(gate) }
+
+  // The packs' gates come first, and then the two on the verge.
+  prove every place in stage.places {
+    any gate in gates { gate.place == place }
+  } by {
+    index = match place {
+      :pack(number) => number
+      :missing => stage.packs.size
+      :retired => gates.size - 1
+    }
+
+    prove 0 <= index < gates.size and gates[index].place == place
   }
 
   gates
 }
 
-// The streams come in order from front to back, so ribbons that share a gate don't cross there.
-fn join(story: Story, gates: [Gate], reach: F64) -> List<Ribbon> {
-  var index_of = Map<(Size, Place), Size>()
-  for index, gate in gates { index_of[(gate.at, gate.place)] = index }
-  var ribbons = List<Ribbon>()
-  var left = List.filled(gates.size, 0), arrived = List.filled(gates.size, 0)
-  for leg, streams in story.legs {
-    for stream in streams {
-      from = index_of.get((leg, stream.from)) else panic("a stream starts at a gate")
-      to = index_of.get((leg + 1, stream.to)) else panic("a stream ends at a gate")
-      ribbons.push(Ribbon {
-        leg,
-        from,
-        to,
-        riders: stream.riders.sorted_by(rider => future(story, leg + 2, rider)),
-        start: gates[from].along + reach,
-        finish: gates[to].along - reach,
-        leaving: gates[from].lanes(left[from], stream.riders.size),
-        arriving: gates[to].lanes(arrived[to], stream.riders.size),
-      })
+fn verge_gate(stage: Stage, at: Size, along: F64, place: Place, frame: Frame) -> Gate? {
+  proved require place is not :pack(_)
+  claim (result is not none) == stage.places.has(place)
+  claim if result is some(gate) {
+    gate.at == at
+      and gate.place == place
+      and identical(gate.along, along)
+      and marks_place(gate, stage, frame)
+  }
 
-      left[from] += stream.riders.size
-      arrived[to] += stream.riders.size
+  riders = stage.riders_in(place)
+  if riders.is_empty() { return none }
+  Gate { at, place, riders, along, span: Span { edge: verge(frame, place), width: 0.0 } }
+}
+
+// There's one ribbon for each stream, and no other.
+spec fn show_streams(
+  ribbons: [Ribbon],
+  legs: [List<Stream>],
+  gates: [Gate],
+  lane: F64,
+  reach: F64,
+) -> Bool {
+  ribbons.size == legs.sum(streams => streams.size)
+    and (every leg, streams in legs {
+      every index in 0..streams.size {
+        any ribbon in ribbons {
+          ribbon.leg == leg and shows_stream(ribbon, streams, index, gates, lane, reach)
+        }
+      }
+    })
+}
+
+// A ribbon has its stream's riders, and runs between the gates of its two places. At each it takes
+// the lanes that come after those of the streams ahead.
+spec fn shows_stream(
+  ribbon: Ribbon,
+  streams: [Stream],
+  index: Int,
+  gates: [Gate],
+  lane: F64,
+  reach: F64,
+) -> Bool {
+  opaque
+  stream = streams.get(index) else return false
+  from = gates.get(ribbon.from) else return false
+  to = gates.get(ribbon.to) else return false
+  is_permutation(ribbon.riders, stream.riders)
+    and (from.at == ribbon.leg and from.place == stream.from)
+    and (to.at == ribbon.leg + 1 and to.place == stream.to)
+    and identical(ribbon.start, from.along + reach)
+    and identical(ribbon.finish, to.along - reach)
+    and takes_lanes(
+      ribbon.leaving,
+      from,
+      lane,
+      riders_from(streams[..index], stream.from),
+      stream.riders.size,
+    )
+    and takes_lanes(
+      ribbon.arriving,
+      to,
+      lane,
+      riders_to(streams[..index], stream.to),
+      stream.riders.size,
+    )
+}
+
+spec fn takes_lanes(span: Span, gate: Gate, lane: F64, first: Int, count: Int) -> Bool {
+  if gate.place is :pack(_) {
+    identical(span.edge, gate.span.edge + lane * F64(first))
+      and identical(span.width, lane * F64(count))
+  } else {
+    identical(span.edge, gate.span.edge) and span.width == 0.0
+  }
+}
+
+spec fn is_solid_if_timed(ribbon: Ribbon, gates: [Gate], lane: F64) -> Bool {
+  from = gates.get(ribbon.from) else return false
+  to = gates.get(ribbon.to) else return false
+  if 1e-7 <= lane <= widest_lane {
+    ribbon.is_timed() == (from.place is :pack(_) and to.place is :pack(_))
+  } else {
+    true
+  }
+}
+
+spec fn riders_from(streams: [Stream], place: Place) -> Int {
+  streams.sum(stream => if stream.from == place { stream.riders.size } else { 0 })
+}
+
+spec fn riders_to(streams: [Stream], place: Place) -> Int {
+  streams.sum(stream => if stream.to == place { stream.riders.size } else { 0 })
+}
+
+fn join(story: Story, gates: [Gate], lane: F64, reach: F64) -> List<Ribbon> {
+  claim show_streams(result, story.legs, gates, lane, reach)
+  claim every ribbon in result { is_solid_if_timed(ribbon, gates, lane) }
+
+  var index_of = Map<(Size, Place), Size>()
+  for index, gate in gates {
+    invariant finds_gates(index_of, gates)
+
+    index_of[(gate.at, gate.place)] = index
+  }
+
+  var ribbons = List<Ribbon>()
+  for leg in 0..story.legs.size {
+    invariant show_streams(ribbons, story.legs[..leg], gates, lane, reach)
+
+    ribbons.append(join_leg(story, leg, gates, index_of, lane, reach))
+  }
+
+  ribbons
+}
+
+spec fn finds_gates(index_of: Map<(Size, Place), Size>, gates: [Gate]) -> Bool {
+  every key, index in index_of {
+    index < gates.size and gates[index].at == key.0 and gates[index].place == key.1
+  }
+}
+
+// The streams come in order from front to back, so ribbons that share a gate don't cross there.
+fn join_leg(
+  story: Story,
+  leg: Size,
+  gates: [Gate],
+  index_of: Map<(Size, Place), Size>,
+  lane: F64,
+  reach: F64,
+) -> List<Ribbon> {
+  proved require leg < story.legs.size and finds_gates(index_of, gates)
+  claim result.size == story.legs[leg].size
+  claim every ribbon in result { is_solid_if_timed(ribbon, gates, lane) }
+  claim every index, ribbon in result {
+    ribbon.leg == leg and shows_stream(ribbon, story.legs[leg], index, gates, lane, reach)
+  }
+
+  streams = story.legs[leg]
+  var ribbons = List<Ribbon>()
+  var left = Map<Place, Int>(), arrived = Map<Place, Int>()
+  for index, stream in streams {
+    invariant ribbons.size == index
+    invariant every ribbon in ribbons { is_solid_if_timed(ribbon, gates, lane) }
+    invariant every done, ribbon in ribbons {
+      ribbon.leg == leg and shows_stream(ribbon, streams, done, gates, lane, reach)
     }
+
+    invariant every place: Place {
+      (left.get(place) else 0) == riders_from(streams[..index], place)
+    }
+
+    invariant every place: Place {
+      (arrived.get(place) else 0) == riders_to(streams[..index], place)
+    }
+
+    from = index_of.get((leg, stream.from)) else panic("a stream starts at a gate")
+    to = index_of.get((leg + 1, stream.to)) else panic("a stream ends at a gate")
+    ribbons.push(Ribbon {
+      leg,
+      from,
+      to,
+      riders: stream.riders.sorted_by(rider => future(story, leg + 2, rider)),
+      start: gates[from].along + reach,
+      finish: gates[to].along - reach,
+      leaving: gates[from].lanes(lane, left.get(stream.from) else 0, stream.riders.size),
+      arriving: gates[to].lanes(lane, arrived.get(stream.to) else 0, stream.riders.size),
+    })
+
+    left.get_or_insert(stream.from, 0) += stream.riders.size
+    arrived.get_or_insert(stream.to, 0) += stream.riders.size
   }
 
   ribbons
@@ -231,7 +487,12 @@ fn future(story: Story, from: Size, rider: Size) -> List<(Int, Int)> {
   story.stages[from..].map(stage => stage.places[rider].rank())
 }
 
-fn Gate.lanes(self, first: Int, count: Int) -> Span {
-  lane = @span.width / F64(@riders.size)
+fn Gate.lanes(self, lane: F64, first: Int, count: Int) -> Span {
+  claim takes_lanes(result, self, lane, first, count)
+  claim if 1e-7 <= lane <= widest_lane and count >= 1 {
+    (result.width > 0.0) == (@place is :pack(_))
+  }
+
+  if @place is not :pack(_) { return Span { edge: @span.edge, width: 0.0 } }
   Span { edge: @span.edge + lane * F64(first), width: lane * F64(count) }
 }

@@ -68,3 +68,45 @@ test "a magnified scale puts a quarter of the time halfway across" {
   expect chart.gates[1..].map(gate => gate.span.edge) == [96.0, 96.0 + 9.0 + 196.5, 507.0]
   expect chart.contours.map(contour => contour.behind / second) == [10, 30, 60, 120]
 }
+
+// This goes by the riders' times and the size of the canvas, and not by the chart's own scale.
+test "on any screen, each rider's gate is where their times put it" (
+  rolls: List<Rolls>,
+  is_phone: Bool,
+  spacing: Spacing,
+) {
+  if rolls.is_empty() { return }
+  story = tell(rolled_race(rolls), 5 * second)
+  screen = if is_phone { Frame { width: 360.0, height: 560.0 } } else { frame }
+  (near, far) = if is_phone { (84.0, 298.0) } else { (96.0, 516.0) }
+  chart = lay_out(story, screen, spacing: spacing)
+  lane = min(0.36 * (far - near) / F64(rolls.size), 9.0)
+  longest = chart.gates.filter_map(gate => time_behind(story, gate)).max() else 0
+  for gate in chart.gates {
+    behind = time_behind(story, gate) else {
+      expect gate.span.edge > far and gate.span.width == 0.0
+      continue
+    }
+
+    ahead = chart.gates.sum(other => {
+      if other.at == gate.at and time_behind(story, other) is some(time) and time < behind {
+        other.riders.size
+      } else {
+        0
+      }
+    })
+
+    share = F64(behind) / F64(max(longest, 30 * second))
+    open = (far - near - lane * F64(rolls.size))
+      * if spacing == :even { share } else { share.sqrt() }
+    expect gate.span.edge.is_near(near + open + lane * F64(ahead), 1e-6)
+    expect gate.span.width.is_near(lane * F64(gate.riders.size), 1e-6)
+    expect gate.span.edge + gate.span.width <= far + 1e-6
+  }
+}
+
+fn time_behind(story: Story, gate: Gate) -> Int? {
+  times = story.race.riders.map(rider => rider.marks[gate.at].time())
+  first = try gate.riders.filter_map(rider => times[rider]).min()
+  first - (try times.filter_map(time => time).min())
+}

@@ -176,6 +176,7 @@ fn in_passing_order(riders: [Size], marks: [Mark]) -> List<Size> {
 
 // The riders in a place. Those in a pack are in the order that they passed.
 pub fn Stage.riders_in(self, place: Place) -> List<Size> {
+  claim if place is not :pack(_) { result.size == @places.count_of(place) }
   claim every rider in result { @places.get(rider) == place }
   claim every rider, other in @places {
     if other == place { result.has(rider) }
