@@ -37,6 +37,15 @@ pub fn paint_road(pen: Pen, chart: Chart) {
 
 // The widest ribbons go underneath, so that a rider crossing one alone can still be seen.
 pub fn paint_ribbons(pen: Pen, chart: Chart, tints: [Text]) {
+  // No ribbon or gate is left unpainted.
+  claim every ribbon in chart.ribbons {
+    any paint_ribbon(_, _, _, painted) returned _ { identical(painted, ribbon) }
+  }
+
+  claim every gate in chart.gates {
+    any paint_gate(_, _, painted, _) returned _ { identical(painted, gate) }
+  }
+
   for ribbon in chart.ribbons.sorted_by(it => -it.riders.size) {
     paint_ribbon(pen, chart, tints, ribbon)
   }

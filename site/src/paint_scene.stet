@@ -7,6 +7,8 @@ import ./shapes { Pen }
 import ./story { Story }
 
 pub fn paint_scene(pen: Pen, story: Story, scene: Scene, followed: Size?) {
+  claim any paint_ribbons(_, chart, _) returned _ { identical(chart, scene.chart) }
+
   paint_road(pen, scene.chart)
   paint_ribbons(pen, scene.chart, scene.tints)
   if followed is some(rider) {

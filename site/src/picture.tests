@@ -185,3 +185,41 @@ test "a followed rider is marked in their own lane, and a fan's seats cover the 
   point(tab, 96.0, 120.0)
   expect color(tab, 320.0, 101.0) == asphalt
 }
+
+// Whether anything is painted on a line of pixels, which is longer than a dotted line's gaps.
+fn has_paint(tab: BrowserTab, x: F64, y: F64) -> Bool {
+  [0.0, 2.0, 4.0, 6.0].any(right => color(tab, x + right, y) != asphalt)
+}
+
+test "a lone rider has a ribbon, and those with no time have a line to the verge and back" {
+  tab = open_sample()
+  enter_race(tab, "", club_times)
+  tab.hover(css("h1"))
+  wait(1s)
+
+  // Halfway to the finish, Cy is going from 297 across to 118.5.
+  expect color(tab, 876.0, 207.0) != asphalt
+
+  // Dee and Fay go from 150 to the verge at 550. Then Dee comes back to 493.5, and Fay stays.
+  expect [338.0, 350.0, 362.0].map(y => color(tab, 356.0, y) != asphalt) == [false, true, false]
+  expect [512.0, 522.0, 532.0].map(y => color(tab, 876.0, y) != asphalt) == [false, true, false]
+  expect has_paint(tab, 872.0, 550.0) and not has_paint(tab, 872.0, 556.0)
+}
+
+// The canvas is 368 by 560, so the road is 222 across. Seven lanes of 9 leave 159 for two minutes.
+test "a phone shows each pack at its width and its time too, and marks those with no time" {
+  tab = open_tab("/")
+  tab.resize(390, 800)
+  enter_race(tab, "", club_times)
+  tab.hover(css("h1"))
+  wait(1s)
+  expect tab.attribute(css("canvas"), "width") == "368"
+
+  // At the mill, two lead from 84. The three who are a minute back begin at 84 + 18 + 79.5.
+  expect [82.0, 85.0, 100.0, 103.0].map(x => color(tab, x, 296.0))
+    == [asphalt, yellow, yellow, asphalt]
+  expect [180.0, 183.0, 207.0, 210.0].map(x => color(tab, x, 296.0))
+    == [asphalt, blue, blue, asphalt]
+  expect color(tab, 352.0, 516.0) == retired_tint and color(tab, 352.0, 286.0) == asphalt
+  expect color(tab, 330.0, 286.0) != asphalt
+}

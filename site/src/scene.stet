@@ -10,6 +10,8 @@ import ./tints { tint_gates }
 pub data Scene { chart: Chart, tints: List<Text>, labels: List<Label>, captions: List<Caption> }
 
 pub fn compose(story: Story, crossings: [Crossing], frame: Frame, spacing: Spacing) -> Scene {
+  claim identical(result.chart, lay_out(story, frame, spacing: spacing))
+
   chart = lay_out(story, frame, spacing: spacing)
   tints = tint_gates(chart)
   labels = place_labels(story, chart, tints)
