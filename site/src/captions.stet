@@ -11,6 +11,7 @@ import ./words { deed }
 const most_captions = 8
 
 const caption_height = 38.0
+const mark_size = 11.0
 const widest_text = 130.0
 
 // `anchor` is the point on the rider's thread that the caption is tied to.
@@ -23,6 +24,7 @@ pub fn place_captions(
   crossings: [Crossing],
   labels: [Label],
 ) -> List<Caption> {
+  marks = verge_marks(chart)
   ranked = crossings.sorted_by(it => (it.way != :bridged, it.hosts.to.rank()))
   var captions = List<Caption>()
   for crossing in ranked.first_items(most_captions) {
@@ -31,6 +33,7 @@ pub fn place_captions(
     options = anchors(chart, crossing).flat_map(anchor => around(anchor, width)).filter(option => {
       is_on_road(chart, option.rect)
         and is_clear(labels, option.rect)
+        and not marks.any(mark => mark.overlaps(option.rect))
         and not captions.any(other => other.rect.overlaps(option.rect))
     })
 
@@ -44,6 +47,13 @@ pub fn place_captions(
   }
 
   captions
+}
+
+// Where the riders who are missing or out are marked.
+fn verge_marks(chart: Chart) -> List<Rect> {
+  chart.gates.filter(gate => gate.place is not :pack(_)).map(gate => {
+    Rect.around(chart.frame.point(gate.along, gate.span.edge), mark_size, mark_size)
+  })
 }
 
 data Option { anchor: Point, rect: Rect, distance: F64 }

@@ -40,3 +40,44 @@ test "captions cover no label, and no other caption" (rolls: List<Rolls>) {
     expect not captions[..index].any(other => other.rect.overlaps(caption.rect))
   }
 }
+
+fn hides_a_mark(rolls: [Rolls], frame: Frame) -> Bool {
+  story = tell(rolled_race(rolls), 5000)
+  chart = lay_out(story, frame)
+  labels = place_labels(story, chart, tint_gates(chart))
+  captions = place_captions(story, chart, find_crossings(story), labels)
+  covers = labels.map(label => label.rect) + captions.map(caption => caption.rect)
+  chart.gates.any(gate => {
+    gate.place is not :pack(_)
+      and covers.any(rect => rect.has(frame.point(gate.along, gate.span.edge)))
+  })
+}
+
+test "no words hide the mark of a rider who's missing or out" (rolls: List<Rolls>, is_phone: Bool) {
+  if rolls.is_empty() { return }
+  expect not hides_a_mark(rolls, Frame {
+    width: if is_phone { 360.0 } else { 1000.0 },
+    height: 600.0,
+  })
+}
+
+test "on a phone, a caption beside the last pack leaves a missing rider's mark in view" {
+  bunch: Rolls = (0, 0, 0, 0)
+  rolls: List<Rolls> = [
+    bunch,
+    bunch,
+    bunch,
+    (0, 0, 2, 0),
+    bunch,
+    bunch,
+    (0, 0, 0, 2),
+    bunch,
+    (0, 0, 2, 2),
+    (0, 0, 0, 10),
+    (0, 0, 0, 2),
+    bunch,
+    bunch,
+    (0, 0, 4, 0),
+  ]
+  expect not hides_a_mark(rolls, Frame { width: 360.0, height: 600.0 })
+}
