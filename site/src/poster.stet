@@ -4,11 +4,11 @@ import widgets/toasts
 import ./focus
 import ./geometry { Frame }
 import ./paint_scene { paint_scene }
+import ./poster_words { key, subtitle }
 import ./scene { compose }
 import ./shapes { Pen, font }
 import ./state
 import ./tints { asphalt, chalk, dust }
-import ./words { headline }
 
 const width = 1600.0
 const height = 900.0
@@ -38,21 +38,13 @@ fn paint_poster(pen: Pen) {
   pen.fill_style = asphalt
   pen.fill_rect(0, 0, width, height)
   write(pen, state.title, 66.0, font(34.0, weight: 700), chalk)
-  write(pen, subtitle(), 98.0, font(16.0), dust)
-  magnified = if state.spacing == :magnified { ", magnified at the front" } else { "" }
-  key = "Width is riders, and open road is time behind the leader{magnified}. "
-    + "A pack breaks at a gap over {state.gap_seconds} s. Drawn by How the Pack Broke."
-  write(pen, key, height - 24.0, font(13.0), dust)
+  write(pen, subtitle(state.story, focus.followed), 98.0, font(16.0), dust)
+  write(pen, key(state.gap_seconds, state.spacing), height - 24.0, font(13.0), dust)
 
   frame = Frame { width, height: height - heading_height - footing_height }
   pen.translate(0, heading_height)
   scene = compose(state.story, state.crossings, frame, state.spacing)
   paint_scene(pen, state.story, scene, focus.followed)
-}
-
-fn subtitle() -> Text {
-  rider = focus.followed else return headline(state.story)
-  "The race of {state.race.riders[rider].name}"
 }
 
 fn write(pen: Pen, text: Str, baseline: F64, typeface: Str, color: Str) {

@@ -1,0 +1,118 @@
+import test_tabs { BrowserTab, becomes_true, open_tab }
+import ./bitmaps { Bitmap, read_png }
+import ./crossings { find_crossings }
+import ./geometry { Rect }
+import ./pages { club_times, enter_race, gap_slider }
+import ./sheet { read_sheet }
+import ./story { tell }
+import ./tints { missing_tint, retired_tint }
+
+with test_tabs
+
+const blue = "#4f9dde"
+const yellow = "#f6c945"
+
+fn open_club_race() -> BrowserTab {
+  tab = open_tab("/")
+  enter_race(tab, "Club run", club_times)
+  tab
+}
+
+fn save(tab: BrowserTab) -> Bitmap {
+  earlier = tab.downloads().size
+  tab.click("Save picture")
+  expect becomes_true(30s, () => tab.downloads().size > earlier)
+  read_png(tab.downloads()[earlier].body)
+}
+
+// The picture is 1600 by 736, and starts 112 down the poster. The file has two pixels for each.
+fn color(poster: Bitmap, x: Int, y: Int) -> Text { poster.color(2 * x, 2 * (112 + y)) }
+
+// The road runs from 96 to 1536, and is 556 across. Seven lanes of 9 leave 493 for two minutes.
+test "the poster shows each pack at its width and its time, and marks those with no time" {
+  set_time_limit(120s)
+  tab = open_club_race()
+  poster = save(tab)
+
+  // At the mill, two lead. Three more are a minute back, from 96 + 18 + 246.5 to 27 beyond that.
+  // The faint line for one minute is at 360.
+  expect [95, 96, 113, 114].map(y => color(poster, 826, y)) == [asphalt, yellow, yellow, asphalt]
+  expect [359, 361, 387, 388].map(y => color(poster, 826, y)) == [asphalt, blue, blue, asphalt]
+
+  // Their ribbon is halfway there at 237.25.
+  expect [232, 241, 260, 270].map(y => color(poster, 456, y)) == [asphalt, blue, blue, asphalt]
+
+  // Two have a ring at the mill, and Eve has a cross at the finish.
+  expect color(poster, 820, 686) == missing_tint and color(poster, 816, 718) == asphalt
+  expect color(poster, 1536, 718) == retired_tint
+
+  // Half of the longest gap is now 0.707 of the way across, at 96 + 18 + 348.6.
+  tab.click("Magnify the front")
+  magnified = save(tab)
+  expect [461, 463, 488, 490].map(y => color(magnified, 826, y)) == [asphalt, blue, blue, asphalt]
+  expect changed_parts(poster, magnified) == ["picture", "key"]
+}
+
+// No test can tell letters from pixels, so this finds which parts of a poster a change has reached.
+fn changed_parts(before: Bitmap, after: Bitmap) -> List<Text> {
+  parts: List<(Text, Int, Int)> = [
+    ("title", 0, 80), ("subtitle", 80, 112), ("picture", 112, 848), ("key", 848, 900),
+  ]
+  var changed = List<Text>()
+  for (name, top, bottom) in parts {
+    for y in 2 * top..2 * bottom {
+      if before.row(y) != after.row(y) and not changed.has(name) { changed.push(name) }
+    }
+  }
+
+  changed
+}
+
+test "the poster's lines follow the race's name, the gap and the rider who's followed" {
+  set_time_limit(120s)
+  tab = open_club_race()
+  plain = save(tab)
+  enter_race(tab, "Winter run", club_times)
+  renamed = save(tab)
+  expect changed_parts(plain, renamed) == ["title"]
+
+  // The packs are the same with this gap.
+  tab.type(gap_slider, "11")
+  wider = save(tab)
+  expect changed_parts(renamed, wider) == ["key"]
+
+  // Gus is the middle one of three at the mill.
+  tab.click("Follow Gus")
+  following = save(tab)
+  expect changed_parts(wider, following) == ["subtitle", "picture"]
+  expect color(following, 816, 374) == chalk and color(wider, 816, 374) != chalk
+}
+
+test "the poster has each label and each caption, in its place" {
+  set_time_limit(120s)
+  :readable(race, _) = read_sheet(club_times) else panic("the club's times can be read")
+  story = tell(race, 10_000)
+  scene = compose(story, find_crossings(story), Frame { width: 1600.0, height: 736.0 }, :even)
+  [caption] = scene.captions else panic("only Cy crossed")
+  expect caption.lines.map(line => line.text) == ["Cy", "bridged alone"]
+  expect scene.labels
+      .filter(label => label.rect.center().x == 816.0)
+      .sorted_by(label => label.rect.y)
+      .map(label => label.text)
+    == ["Mill", "km 10", "2", "+1:00", "3", "2 missing"]
+
+  poster = save(open_club_race())
+  for label in scene.labels + caption.lines { expect has_color(poster, label.rect, label.color) }
+}
+
+fn has_color(poster: Bitmap, rect: Rect, wanted: Str) -> Bool {
+  for y in pixel(112.0 + rect.y)..pixel(112.0 + rect.y + rect.height) {
+    for x in pixel(rect.x)..pixel(rect.x + rect.width) {
+      if poster.color(x, y) == wanted { return true }
+    }
+  }
+
+  false
+}
+
+fn pixel(position: F64) -> Int { (2.0 * position).to_int_clamped(0, 3200) }
