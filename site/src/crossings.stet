@@ -15,11 +15,18 @@ fn are_together(stage: Stage, a: Size, b: Size) -> Bool {
 }
 
 fn has_company(stage: Stage, rider: Size) -> Bool {
+  proved require stage.places.get(rider) is some(:pack(_))
+  claim result != is_alone(stage, rider)
+
   for other in 0..stage.places.size {
     if other != rider and are_together(stage, rider, other) { return true }
   }
 
   false
+}
+
+spec fn is_alone(stage: Stage, rider: Size) -> Bool {
+  every other, place in stage.places { other == rider or stage.places.get(rider) != place }
 }
 
 // If the rider reached their pack at `joined` by themselves, this is where they left the last one.
@@ -36,10 +43,21 @@ fn find_departure(stages: [Stage], rider: Size, joined: Size) -> Size? {
 
   if stages[joined].places[rider] is not :pack(_) { return none }
   for left in reverse 0..joined {
+    // So far, going back, the rider has had a time and no company.
+    invariant every at in left..joined {
+      stages[at].places[rider] is :pack(_) and is_alone(stages[at], rider)
+    }
+
     // Where a rider has no time, nobody can say that they were alone.
     if stages[left].places[rider] is not :pack(_) { return none }
     if not has_company(stages[left], rider) { continue }
     for other in 0..stages[left].places.size {
+      // Nobody so far was with the rider at both ends.
+      invariant every done in 0..other {
+        done == rider
+          or not (shares(stages[left], rider, done) and shares(stages[joined], rider, done))
+      }
+
       if other == rider { continue }
       if are_together(stages[left], rider, other) and are_together(stages[joined], rider, other) {
         return none
@@ -384,7 +402,7 @@ fn find_way(story: Story, rider: Size, left: Size, joined: Size, hosts: Stream) 
   prove behind == mates.count(mate => was_faster(arrival, rider, mate))
 
   // None of them is in the rider's new pack, so none is level.
-  prove ahead + behind == mates.size
+  prove ahead + behind == mates.size by { sides_add_up(mates, arrival, rider) }
 
   // The hosts shared a pack, so they were all on one side of the rider.
   prove every host in hosts.riders {
@@ -397,6 +415,16 @@ fn find_way(story: Story, rider: Size, left: Size, joined: Size, hosts: Stream) 
   if came_from_behind and behind > ahead { return :bridged }
   if not came_from_behind and ahead > behind { return :dropped_back }
   :crossed
+}
+
+proof fn sides_add_up(mates: [Int], stage: Stage, rider: Size) {
+  require every mate in mates {
+    was_faster(stage, mate, rider) != was_faster(stage, rider, mate)
+  }
+
+  claim mates.count(mate => was_faster(stage, mate, rider))
+      + mates.count(mate => was_faster(stage, rider, mate))
+    == mates.size
 }
 
 // The riders who might have come along unseen. They vanished from the group as the rider left it,
