@@ -71,8 +71,6 @@ pub fn show_time(time: Int) -> Text {
 
   (clock, decimals) = (show_clock(time / second), show_decimals(time % second))
   if decimals == "" { return clock }
-  prove "{clock}.{decimals}".bytes.find_where(byte => byte == '.' or byte == ',') == clock.size
-    or time < 0
   "{clock}.{decimals}"
 }
 

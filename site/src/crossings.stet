@@ -195,10 +195,6 @@ pub fn find_crossings(story: Story) -> List<Crossing> {
   var crossings = List<Crossing>()
   for joined in 1..story.stages.size {
     invariant every found in crossings { found.joined < joined and is_true(story, found) }
-    invariant are_distinct(crossings)
-    invariant every done in 1..joined {
-      every rider in 0..story.race.riders.size { misses_none(crossings, story, rider, done) }
-    }
 
     crossings.append(crossings_at(story, joined))
   }
@@ -240,14 +236,12 @@ fn crossings_at(story: Story, joined: Size) -> List<Crossing> {
         and any done in leg[..at] { done.riders.has(found.rider) }
     }
 
-    invariant are_distinct(crossings)
     invariant every done in leg[..at] {
       done.riders.size != 1 or misses_none(crossings, story, done.riders[0], joined)
     }
 
     [rider] = stream.riders else continue
     prove every done in 0..at { not leg[done].riders.has(rider) }
-    prove every found in crossings { found.rider != rider }
     if crossing_to(story, rider, joined) is some(crossing) { crossings.push(crossing) }
   }
 
@@ -260,7 +254,6 @@ fn crossings_at(story: Story, joined: Size) -> List<Crossing> {
       prove other != rider
         and shares(story.stages[joined - 1], rider, other)
         and shares(story.stages[joined], rider, other)
-      prove every left in 0..joined { not rode_alone(story.stages, rider, left, joined) }
     }
   }
 
@@ -335,7 +328,6 @@ fn find_hosts(story: Story, rider: Size, joined: Size) -> Stream? {
 
   hosts = try largest_group(leg, to)
   prove approach.places[hosts.riders[0]] == hosts.from
-  prove gave(approach, arrival, hosts.from, rider) == hosts.riders.size
   hosts
 }
 

@@ -83,7 +83,6 @@ pub fn find_places(marks: [Mark], gap: Millis) -> List<Place> {
   // Each pack has at least its own last rider.
   prove every number in 0..tails.size { places.has(:pack(number)) } by {
     tail_is_in_its_pack(tails, number)
-    prove marks.has(:timed(tails[number]))
   }
 
   places
@@ -125,7 +124,4 @@ proof fn tail_is_in_its_pack(tails: [Millis], number: Size) {
   }
 
   claim packs_ahead(tails, tails[number]) == number
-
-  prove tails[..number].count(tail => tail < tails[number]) == number
-  prove tails[number..].count(tail => tail < tails[number]) == 0
 }

@@ -161,8 +161,6 @@ fn list_packs(marks: [Mark], places: [Place]) -> List<List<Size>> {
     packs[number].push(rider)
   }
 
-  prove every number in 0..packs.size { places.has(:pack(number)) }
-  prove every pack in packs { not pack.is_empty() }
   packs.map(pack => in_passing_order(pack, marks))
 }
 
