@@ -50,24 +50,40 @@ slider sets the gap that breaks a pack. Replay rides the race again, and Save pi
 
 | Rule | What's proved, for every race | Where |
 |-|-|-|
-| Riders share a pack exactly when no gap between consecutive riders exceeds the chosen seconds. | That, to the millisecond. Nobody is in a pack behind a slower rider's, and each pack lists just its own riders. | `packs`, `story` |
-| Every rider who enters a split comes out in a ribbon, or is marked. | Between two checkpoints, each rider is in exactly one stream, once. It joins their places at the two, each of which is a pack, missing or out. | `streams`, `story` |
-| A missed checkpoint alone never means retirement. | A rider is only out if they have an out mark at that checkpoint or an earlier one. Any other blank is missing. A cell is read as an out mark exactly when it's one of the words above. | `story`, `sheet` |
-| A rider is only said to have crossed alone if the times show it. | They have a time at every checkpoint on the way, and shared a pack at none in between. Nobody from the pack that they left was in the one that they joined. | `crossings` |
-| Nobody is said to have bridged unless they came up to the new group from behind, and are then ahead of most of their old group's timed riders. Dropping back is the reverse. | A crossing counts as bridging, or as dropping back, exactly when the times show that. Who came from behind is judged at the checkpoint before, against two or more riders of the new group. | `crossings` |
+| Each line of the sheet is one rider, with the times that are written on it. | From the rows of cells on: each row below the headings is one rider, in order, and each checkpoint's cell is read as just the time, blank or out mark that it spells. A column is a checkpoint exactly when it has a time, unless its heading is a known one such as Rider or Gap. Once the headings are accepted, so is any sheet whose lines are sound, and no other. | `clock`, `cells`, `columns`, `sheet` |
+| A missed checkpoint alone never means retirement. | A rider with none of the words above on their line is never out. One with such a word is out from its checkpoint on, or from just after their last time if it's in a column of its own. Any other blank is missing, and that's the word for it in place of a time. | `sheet`, `story`, `words` |
+| Riders share a pack exactly when no gap between consecutive riders exceeds the chosen seconds. | That, to the millisecond. Nobody is in a pack behind a slower rider's. No pack is empty, and each lists just its own riders, once each, in the order that they passed. | `packs`, `story` |
+| A time behind is measured from the leader at that checkpoint. | It's the rider's time less the fastest there, and a pack's is the least of its riders'. Its digits stand for just that time. | `story`, `clock`, `words` |
+| Every rider who enters a split comes out in a ribbon, or is marked. | Between two checkpoints, each rider is in exactly one stream, once. It joins their places at the two, each of which is a pack, missing or out. Each place is laid out once, as a pack or as a mark on the verge, and each stream as one ribbon between its two places. Painting a scene hands every one of them to its painter. | `streams`, `story`, `chart`, `scene`, `paint_scene`, `paint_road` |
+| Width is riders, and open road is time. | A pack is one lane wide for each rider, and so is a ribbon where it meets one. Ribbons take a pack's lanes one after another. A pack is laid out at its time behind, on one scale for the whole race, plus the lanes of those ahead. | `chart` |
+| A rider is said to have crossed alone exactly when the times show it. | Every crossing is listed once, and nothing else is. The rider has a time at every checkpoint on the way, and shared a pack at none in between. Somebody from the pack that they left has a time at the next checkpoint, and nobody from it was in the one that they joined. Two or more of that one came from one pack. Those who may have come along unseen are just the ones who went missing as the rider left, or turned up as they joined. | `crossings` |
+| Nobody is said to have bridged unless they came up to the new group from behind, and are then ahead of most of their old group's timed riders. Dropping back is the reverse. | A crossing counts as bridging, or as dropping back, exactly when the times show that. Who came from behind is judged at the checkpoint before, against the riders from the pack that gave the new group the most, or the one in front if two tie. | `crossings` |
 
-The proofs are about calls that return, so they don't rule out a panic.
+The proofs are about calls that return, so they don't rule out a panic. Those about painting also
+assume that the page's runtime behaves as Stet's model of it says. A few conditions are checked at
+run time wherever they aren't proved, such as that each rider has a mark for every checkpoint.
 
-**The rest is only tested.** That includes reading the sheet and its times, and placing a DNF from a
-column of its own. It includes that every crossing is found, that it starts from a group, and which
-riders stand for the new group, and also the layout, the words, and what the page draws and does.
-Packs and crossings are compared with plain models on generated races. Page tests read back the
-report, the table, the fans and pixels of the canvas.
+**The rest is only tested.** This is where the proofs stop.
+
+- *The sheet.* Splitting the text into rows of cells, accepting the headings, choosing and joining
+  the columns of names and teams, and reading a checkpoint's name and distance. Generated sheets are
+  written out and read back.
+- *The layout.* How wide a lane is and how much road the scale gets, where the checkpoints and the
+  verge are, that packs don't overlap, and the labels, captions, colors and fans. Generated races
+  are compared with a plain model of where each pack goes, and no words may hide a mark on the verge.
+- *The paint.* What a painter puts on the canvas. Page tests read its pixels, wide and on a phone.
+- *The poster.* Tests decode the saved file and read its packs and marks. They see that each label
+  and caption has ink in its place, and that the title, the subtitle and the key each change when
+  they should. The words are read before they're painted, since no test reads letters from pixels.
+- *The page.* That it passes the chosen gap and race to the rules, the sentences of the report, the
+  places in the table, and all that the controls do. Page tests read them back.
 
 ## Where the brief was silent
 
 - Only riders with a time count toward a pack. So a missed time in the middle of a thin line of
   riders can break it in two.
+- If no heading says where the names are, they're in the first spare column that's mostly words. One
+  with a DNF in it is passed over, unless most of its cells are other words that all differ.
 - A rider who's never seen again stays missing to the end, unless the sheet says that they're out.
 - A group is two riders or more, so catching a lone leader isn't a crossing. If somebody with a
   missed time could have come along, the caption's entry below the picture says so.
@@ -84,9 +100,9 @@ It's all in site/src, with each file's tests beside it.
 
 | Job | Files |
 |-|-|
-| Reading the sheet | `race`, `clock`, `columns`, `sheet` |
+| Reading the sheet | `race`, `clock`, `cells`, `columns`, `sheet` |
 | The rules | `packs`, `streams`, `story`, `crossings` |
-| Words | `words`, `ledger`, `results` |
+| Words | `words`, `ledger`, `results`, `poster_words` |
 | Layout | `geometry`, `chart`, `tints`, `labels`, `captions`, `scene`, `spots`, `fan` |
 | Painting | `shapes`, `paint_*`, `poster` |
 | State and views | `state`, `focus`, `replay`, `app`, `picture`, `editor`, `following`, `report`, `riders` |
