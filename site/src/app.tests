@@ -1,5 +1,5 @@
-import test_tabs { becomes_true, css, open_tab }
-import ./pages { enter_race, gap_slider }
+import test_tabs { css, open_tab }
+import ./pages { enter_race, gap_slider, save_picture }
 
 with test_tabs
 
@@ -89,10 +89,8 @@ test "a rider who's found by name is followed through a missed checkpoint" {
 }
 
 test "the picture is saved as a poster, under the race's name" {
-  tab = open_tab("/")
-  tab.click("Save picture")
-  expect becomes_true(30s, () => tab.downloads().size == 1)
-  file = tab.downloads()[0]
+  set_time_limit(120s)
+  file = save_picture(open_tab("/"))
   expect file.name == "Ronde van de Zeedijk.png"
   expect file.body[1..4] == "PNG".bytes
     and file.body.be32(16) == 3200

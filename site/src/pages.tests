@@ -1,5 +1,5 @@
 // Steps that page tests share.
-import test_tabs { BrowserTab, css }
+import test_tabs { BrowserTab, TestFile, css, wait }
 
 pub const gap_slider = "Longest gap within a pack, in seconds"
 
@@ -25,4 +25,19 @@ pub fn enter_race(tab: BrowserTab, title: Str, times: Str) {
   tab.type("Name of the race", title)
   paste_times(tab, times)
   tab.click("Draw the race")
+}
+
+// The browser packs a PNG in real time, while a wait on the page's clock is over at once. So this
+// asks again and again, and each question takes a few real milliseconds.
+pub fn save_picture(tab: BrowserTab) -> TestFile {
+  earlier = tab.downloads().size
+  tab.click("Save picture")
+  for _ in 0..10_000 {
+    if tab.downloads().size > earlier { break }
+    wait(100ms)
+  }
+
+  files = tab.downloads()
+  expect files.size == earlier + 1
+  files[earlier]
 }

@@ -1,8 +1,8 @@
-import test_tabs { BrowserTab, becomes_true, open_tab }
+import test_tabs { BrowserTab, open_tab }
 import ./bitmaps { Bitmap, read_png }
 import ./crossings { find_crossings }
 import ./geometry { Rect }
-import ./pages { club_times, enter_race, gap_slider }
+import ./pages { club_times, enter_race, gap_slider, save_picture }
 import ./sheet { read_sheet }
 import ./story { tell }
 import ./tints { missing_tint, retired_tint }
@@ -18,12 +18,7 @@ fn open_club_race() -> BrowserTab {
   tab
 }
 
-fn save(tab: BrowserTab) -> Bitmap {
-  earlier = tab.downloads().size
-  tab.click("Save picture")
-  expect becomes_true(30s, () => tab.downloads().size > earlier)
-  read_png(tab.downloads()[earlier].body)
-}
+fn save(tab: BrowserTab) -> Bitmap { read_png(save_picture(tab).body) }
 
 // The picture is 1600 by 736, and starts 112 down the poster. The file has two pixels for each.
 fn color(poster: Bitmap, x: Int, y: Int) -> Text { poster.color(2 * x, 2 * (112 + y)) }
