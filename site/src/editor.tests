@@ -98,3 +98,12 @@ test "a race is drawn even if it can't be saved" {
   enter_race(tab, "Club ride", club_times)
   expect heading(tab) == ["Club ride", club_headline]
 }
+
+test "Escape and then Tab leave the times, without closing the editor" {
+  tab = open_tab("/")
+  tab.click("Paste your times")
+  paste_times(tab, club_times)
+  tab.press("escape")
+  tab.press("tab")
+  expect tab.count(css("dialog")) == 1 and not tab.is_focused("Times")
+}
