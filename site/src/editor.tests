@@ -107,3 +107,23 @@ test "Escape and then Tab leave the times, without closing the editor" {
   tab.press("tab")
   expect tab.count(css("dialog")) == 1 and not tab.is_focused("Times")
 }
+
+test "the keys alone reach every control of the editor, and draw the race" {
+  tab = open_tab("/")
+  tab.focus("Paste your times")
+  tab.press("enter")
+  paste_times(tab, club_times)
+  controls = tab.count(css("dialog :is(input, textarea, button)"))
+  var reached = Set<Text>()
+  for _ in 0..2 * controls {
+    if tab.count(css("textarea:focus")) == 1 { tab.press("escape") }
+    tab.press("tab")
+    for label in ["Name of the race", "Times", "Open a file", "Cancel", "Draw the race"] {
+      if tab.is_visible(label) and tab.is_focused(label) { reached.add(label) }
+    }
+  }
+
+  expect reached.size == 5
+  tab.press_in("Draw the race", "enter")
+  expect heading(tab) == ["Your race", club_headline]
+}
