@@ -71,7 +71,7 @@ view Form() {
     <p class="muted">
       "Paste a row for each rider and a column for each checkpoint, with headings such as "
       "“Bridge km 40”. Leave a missed time empty, and write DNF for a rider who stopped. "
-      "The times stay in this browser."
+      "The times stay in this browser. To move on from them by keyboard, press Escape and then Tab."
     </p>
     <uploads.DropZone on.files={take_files(value)}>
       <code_view.CodeField
@@ -81,6 +81,8 @@ view Form() {
         indent="\t"
         marks={marks_for(@draft.times, @reading)}
         value={edit @draft.times}
+        // Escape is how the field lets go of Tab, so here it mustn't close the dialog.
+        on.keydown.escape={event.prevent_default()}
       />
     </uploads.DropZone>
     <div id="verdict" role="status">
