@@ -127,3 +127,35 @@ test "the keys alone reach every control of the editor, and draw the race" {
   tab.press_in("Draw the race", "enter")
   expect heading(tab) == ["Your race", club_headline]
 }
+
+test "a draft outlasts a reload" {
+  tab = open_tab("/")
+  tab.click("Paste your times")
+  paste_times(tab, club_times)
+  tab.reload()
+  tab.click("Paste your times")
+  expect tab.value("Times") == club_times
+}
+
+test "a look at the editor doesn't bring an old race back over another tab's" {
+  (tab, other) = (open_tab("/"), open_tab("/"))
+  enter_race(tab, "Old", club_times)
+  tab.click("Edit the times")
+  tab.press_in("Name of the race", "escape")
+  enter_race(other, "New", club_times)
+  wait(1s)
+  tab.click("Edit the times")
+  expect tab.value("Name of the race") == "New"
+}
+
+test "the sample asks before it replaces somebody's times" {
+  tab = open_tab("/")
+  tab.click("Paste your times")
+  paste_times(tab, club_times)
+  tab.click("Fill in the sample")
+  tab.click("Keep mine")
+  expect tab.value("Times") == club_times
+  tab.click("Fill in the sample")
+  tab.click("Replace")
+  expect tab.value("Name of the race") == "Ronde van de Zeedijk"
+}
