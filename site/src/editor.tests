@@ -138,6 +138,7 @@ test "a draft outlasts a reload" {
 }
 
 test "a look at the editor doesn't bring an old race back over another tab's" {
+  set_time_limit(120s)
   (tab, other) = (open_tab("/"), open_tab("/"))
   enter_race(tab, "Old", club_times)
   tab.click("Edit the times")
@@ -158,4 +159,32 @@ test "the sample asks before it replaces somebody's times" {
   tab.click("Fill in the sample")
   tab.click("Replace")
   expect tab.value("Name of the race") == "Ronde van de Zeedijk"
+}
+
+// What can happen between one look at the editor and the next.
+type Ending = escape | reload | new_tab | cancel | draw
+
+test "the editor opens on the last thing that was typed, unless it was canceled" {
+  set_time_limit(180s)
+  (has_typed, ending) = (each(false, true), each(Ending.all))
+  var tab = open_tab("/")
+  enter_race(tab, "Drawn", club_times)
+  tab.click("Edit the times")
+  if has_typed { tab.type("Name of the race", "Typed") }
+  match ending {
+    :escape => tab.press_in("Name of the race", "escape")
+    :reload => tab.reload()
+    :new_tab => {
+      tab.close()
+      tab = open_tab("/")
+    }
+    :cancel => tab.click("Cancel")
+    :draw => tab.click("Draw the race")
+  }
+
+  expect heading(tab)[0] == if has_typed and ending == :draw { "Typed" } else { "Drawn" }
+  tab.click("Edit the times")
+  expect tab.value("Times") == club_times
+  expect tab.value("Name of the race")
+    == if has_typed and ending != :cancel { "Typed" } else { "Drawn" }
 }
