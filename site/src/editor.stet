@@ -1,5 +1,6 @@
 // The dialog that times are pasted into.
 import icons { Icon }
+import storage
 import uploads
 import extra/code_view
 import widgets/dialog
@@ -19,18 +20,41 @@ var is_open = false
 var draft = Entry {}
 var file_trouble = ""
 
-// A slip of Escape shouldn't lose a sheet that's half mended, so only Cancel drops the draft.
-var is_draft_kept = false
+// What the draft would be if nobody had changed it.
+var untouched = Entry {}
+
+// A slip of Escape or a reload shouldn't lose a sheet that's half mended, so a draft with changes
+// is kept until it's drawn or canceled.
+live kept = storage.slot<Entry?>("draft", none)
+
+task keep_draft {
+  run while @is_open
+  restart on @draft
+
+  @kept.set(if @draft == @untouched { none } else { @draft })
+}
 
 pub fn open_editor() {
-  if not @is_draft_kept {
-    @draft = if state.entry == state.sample { Entry {} } else { state.entry }
-  }
-
+  @untouched = if state.entry == state.sample { Entry {} } else { state.entry }
+  @draft = @kept.value else @untouched
   (@is_open, @file_trouble) = (true, "")
 }
 
-fn close(keeps_draft: Bool) { (@is_open, @is_draft_kept) = (false, keeps_draft) }
+fn drop_draft() {
+  @is_open = false
+  @kept.set(none)
+}
+
+action fill_in_sample() {
+  skip if running
+
+  if not @draft.times.is_blank() and @draft != state.sample {
+    question = "Replace your times with the sample?"
+    if not await dialog.confirm(question, accept: "Replace", decline: "Keep mine") { return }
+  }
+
+  @draft = state.sample
+}
 
 action read_file(file: File) {
   restart if running
@@ -50,10 +74,11 @@ fn take_files(files: [File]) {
 
 pub view Editor() {
   if @is_open {
-    <dialog.Dialog class="editor" aria-label="Your race" on.close={close(true)}>
+    <dialog.Dialog class="editor" aria-label="Your race" on.close={@is_open = false}>
       <Form/>
     </dialog.Dialog>
   }
+  <dialog.ConfirmDialog/>
 }
 
 view Form() {
@@ -61,8 +86,8 @@ view Form() {
 
   fn draw_race() {
     if @reading is :faulty(_) { return }
+    drop_draft()
     state.show(@draft)
-    close(false)
   }
 
   <form on.submit={draw_race()}>
@@ -93,10 +118,10 @@ view Form() {
       <uploads.FileButton accept=".csv,.tsv,.txt" multiple={false} on.files={take_files(value)}>
         <Icon name={icons.file_up}/>"Open a file"
       </uploads.FileButton>
-      <button type="button" class="ghost sample" on.click={@draft = state.sample}>
+      <button type="button" class="ghost sample" on.click={fill_in_sample()}>
         "Fill in the sample"
       </button>
-      <button type="button" on.click={close(false)}>"Cancel"</button>
+      <button type="button" on.click={drop_draft()}>"Cancel"</button>
       <button class="primary" disabled={@reading is :faulty(_)}>"Draw the race"</button>
     </footer>
   </form>
