@@ -188,3 +188,31 @@ test "the editor opens on the last thing that was typed, unless it was canceled"
   expect tab.value("Name of the race")
     == if has_typed and ending != :cancel { "Typed" } else { "Drawn" }
 }
+
+test "the complaint about a file goes once the times are pasted instead" {
+  tab = open_tab("/")
+  tab.add_file("race.xlsx", "application/zip", [0x50, 0x4b, 0xff, 0xfe])
+  tab.click("Paste your times")
+  tab.drop_files("Times", ["race.xlsx"])
+  wait(1s)
+  paste_times(tab, club_times)
+  expect tab.texts(css("#verdict p")) == ["Found 7 riders and 3 checkpoints."]
+}
+
+test "a saved sheet that can't be read is owned up to, and can be mended" {
+  tab = open_tab("/")
+  expect tab.count(css("#unreadable")) == 0
+  tab.store(
+    :local,
+    "race",
+    `{"title": "Club ride", "times": "Rider,A,B\nAnn,2:00,1:00\nBea,1:00,2:00"}`,
+  )
+  tab.reload()
+  expect tab.texts(css("#unreadable"))
+    == ["Your saved times can’t be read, so this is the sample. Edit the times to see why."]
+  tab.click("Edit the times")
+  expect tab.has_text(css("#verdict"), "Line 2: Ann at B")
+  paste_times(tab, club_times)
+  tab.click("Draw the race")
+  expect heading(tab) == ["Club ride", club_headline] and tab.count(css("#unreadable")) == 0
+}
