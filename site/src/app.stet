@@ -18,6 +18,11 @@ view Page() {
   >
     <Masthead/>
     <main>
+      if state.is_unreadable {
+        <p id="unreadable" class="danger">
+          "Your saved times can’t be read, so this is the sample. Edit the times to see why."
+        </p>
+      }
       <div class="heading">
         <hgroup>
           <div class="row">
@@ -62,7 +67,7 @@ view Masthead() {
     </button>
     <button id="edit" class="primary" on.click={open_editor()}>
       <Icon name={icons.clipboard_paste}/>
-      if state.is_sample { "Paste your times" } else { "Edit the times" }
+      if state.is_sample and not state.is_unreadable { "Paste your times" } else { "Edit the times" }
     </button>
   </header>
 }

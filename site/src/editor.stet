@@ -106,6 +106,7 @@ view Form() {
         indent="\t"
         marks={marks_for(@draft.times, @reading)}
         value={edit @draft.times}
+        on.input={@file_trouble = ""}
         // Escape is how the field lets go of Tab, so here it mustn't close the dialog.
         on.keydown.escape={event.prevent_default()}
       />

@@ -29,6 +29,10 @@ pub live gap_seconds = @saved_gap.value
 
 live reading = read_sheet(@entry.times)
 pub live is_sample = @reading is :faulty(_) or @entry == sample
+
+// Only a sheet that reads is saved, but it may have been saved under an older version's rules.
+pub live is_unreadable = @reading is :faulty(_) and not @entry.times.is_blank()
+
 pub live notes: List<Text> = if @reading is :readable(_, notes) { notes } else { [] }
 pub live race = if @reading is :readable(race, _) { race } else { sample_race() }
 
