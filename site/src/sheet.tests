@@ -183,3 +183,19 @@ test "each pasted line comes back as its rider" (
 
   expect race_in(text).riders == riders
 }
+
+test "a team or a surname that's spelled like a status retires nobody, under any heading" {
+  text = "Rider,{each("Team name", "Nom")},A,B,C\nAnn,Tern,1:00,2:00,3:00\nBea,ABD,1:00,2:00,"
+  expect race_in(text).riders[1].marks == [:timed(60_000), :timed(120_000), :blank]
+  expect notes_in(text)[1].ends_with(
+    " isn’t read as a status, so “ABD” there puts nobody out. If it is one, head it “Status”."
+  )
+}
+
+test "statuses are known by their heading, or by having no other words among them" {
+  (heading, other) =
+    each(("Remarks", "Flat"), ("Gap", "s.t."), ("Rang", "1"), ("Etat", "OK"), ("", "–"))
+  text = "Rider,A,B,{heading}\nAnn,1:00,2:00,{other}\nBea,1:00,,ABD"
+  expect race_in(text).riders[1].marks == [:timed(60_000), :out]
+  expect not notes_in(text).any(note => note.contains("puts nobody out"))
+}
