@@ -67,7 +67,11 @@ view Masthead() {
     </button>
     <button id="edit" class="primary" on.click={open_editor()}>
       <Icon name={icons.clipboard_paste}/>
-      if state.is_sample and not state.is_unreadable { "Paste your times" } else { "Edit the times" }
+      if state.is_sample and not state.is_unreadable {
+        "Paste your times"
+      } else {
+        "Edit the times"
+      }
     </button>
   </header>
 }
