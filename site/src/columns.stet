@@ -1,9 +1,9 @@
 // Decides what each column of a pasted sheet is for.
-import ./cells { says_out }
+import ./cells { read_mark, says_out }
 import ./clock { read_time }
 import ./race { Checkpoint }
 
-pub type Purpose = name | team | checkpoint | other
+pub type Purpose = name | team | checkpoint | status | other
 
 const name_headings: List<Text> = [
   "rider", "name", "rider name", "full name", "athlete", "cyclist", "first name", "last name",
@@ -15,6 +15,13 @@ const team_headings: List<Text> = ["team", "club"]
 // These columns can hold times, but not the time at which a rider passed somewhere.
 const other_headings: List<Text> = ["gap", "behind", "diff", "pace", "bonus", "penalty"]
 
+const status_headings: List<Text> = [
+  "status", "pos", "pos.", "position", "place", "rank", "result", "remark", "remarks", "note",
+  "notes", "comment", "comments",
+]
+
+const finished_words: List<Text> = ["ok", "fin", "finished"]
+
 // Takes each column's heading, and the rows below them.
 pub fn find_purposes(headings: [Text], rows: [List<Text>]) -> List<Purpose> {
   claim result.size == headings.size
@@ -24,6 +31,16 @@ pub fn find_purposes(headings: [Text], rows: [List<Text>]) -> List<Purpose> {
     (result[at] == :checkpoint)
       == (not (name_headings + team_headings + other_headings).has(heading.lower_ascii())
         and any row in rows { row.get(at) is some(cell) and read_time(cell) is not none })
+  }
+
+  // ABD is also a club, a country and a surname. So a spare column only holds statuses if its
+  // heading is known to have them, or it has no words of its own.
+  claim every at, heading in headings {
+    (result[at] == :status)
+      == (result[at] != :checkpoint
+        and not (name_headings + team_headings).has(heading.lower_ascii())
+        and ((status_headings + other_headings).has(heading.lower_ascii())
+          or not any row in rows { row.get(at) is some(cell) and is_own_word(cell) }))
   }
 
   var purposes = List.filled_by(headings.size, at => purpose_of(headings[at], column(rows, at)))
@@ -55,6 +72,11 @@ fn could_be_names(cells: [Text]) -> Bool {
   words = cells.filter(cell => has_letters(cell) and not says_out(cell))
   count = if cells.any(cell => says_out(cell)) { Set.of(words).size } else { words.size }
   2 * count > cells.size
+}
+
+// A word that doesn't say how a rider's race went.
+fn is_own_word(cell: Text) -> Bool {
+  has_letters(cell) and read_mark(cell) is none and not finished_words.has(cell.lower_ascii())
 }
 
 fn has_letters(cell: Text) -> Bool {

@@ -33,7 +33,8 @@ spec fn is_race_of(race: Race, rows: [Row]) -> Bool {
     and race.checkpoints.size == header.columns(:checkpoint).size >= 2
     and race.riders.size == rows.size - 1 >= 1
     and every number, rider in race.riders {
-      is_read_from(rider, header, rows[number + 1]) and is_only_out_by_word(rider, rows[number + 1])
+      is_read_from(rider, header, rows[number + 1])
+        and is_only_out_by_word(rider, header, rows[number + 1])
     }
 }
 
@@ -42,9 +43,12 @@ spec fn is_sound_sheet(rows: [Row]) -> Bool {
     and every number in 1..rows.size { is_sound(header, rows[number]) }
 }
 
-// However many cells they leave empty, a rider with no word such as DNF on their line isn't out.
-spec fn is_only_out_by_word(rider: Rider, row: Row) -> Bool {
-  not rider.marks.has(:out) or any cell in row.cells { says_out(cell) }
+// However many cells they leave empty, a rider isn't out unless their line has a word such as DNF,
+// at a checkpoint or in a column of statuses.
+spec fn is_only_out_by_word(rider: Rider, header: Header, row: Row) -> Bool {
+  not rider.marks.has(:out)
+    or (any column in header.columns(:checkpoint) { says_out(row.cell(column)) })
+    or (any column in header.columns(:status) { says_out(row.cell(column)) })
 }
 
 // This fails at a problem with the whole sheet, but collects those of the riders.
@@ -60,7 +64,7 @@ fn read_race(rows: [Row]) -> Reading {
     invariant if problems.is_empty() {
       every number, rider in riders {
         is_read_from(rider, header, rows[number + 1])
-          and is_only_out_by_word(rider, rows[number + 1])
+          and is_only_out_by_word(rider, header, rows[number + 1])
       }
     }
 
@@ -189,11 +193,7 @@ spec fn is_sound(header: Header, row: Row) -> Bool {
 fn read_rider(header: Header, row: Row) -> Rider {
   claim succeeds == is_sound(header, row)
   claim if succeeds { is_read_from(result, header, row) }
-
-  // A rider with no word such as DNF on their line is never out.
-  claim if succeeds and result.marks.has(:out) {
-    any cell in row.cells { says_out(cell) }
-  }
+  claim if succeeds { is_only_out_by_word(result, header, row) }
 
   if row.runs_on {
     message = "A quote mark joins this line to the next. Take it out, or keep the cell on one line."
