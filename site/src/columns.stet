@@ -12,7 +12,7 @@ const name_headings: List<Text> = [
 
 const team_headings: List<Text> = ["team", "club"]
 
-// These columns can hold times, but not the time at which a rider passed somewhere.
+// These columns can hold times or a DNF, but not the time at which a rider passed somewhere.
 const other_headings: List<Text> = ["gap", "behind", "diff", "pace", "bonus", "penalty"]
 
 const status_headings: List<Text> = [
@@ -63,8 +63,9 @@ fn purpose_of(heading: Str, cells: [Text]) -> Purpose {
   word = heading.lower_ascii()
   if name_headings.has(word) { return :name }
   if team_headings.has(word) { return :team }
-  if other_headings.has(word) { return :other }
-  if cells.any(cell => read_time(cell) is not none) { :checkpoint } else { :other }
+  if other_headings.has(word) { return :status }
+  if cells.any(cell => read_time(cell) is not none) { return :checkpoint }
+  if status_headings.has(word) or not cells.any(is_own_word) { :status } else { :other }
 }
 
 // A column of statuses is mostly words too, but it has a DNF and the same few others.

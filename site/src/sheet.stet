@@ -78,7 +78,7 @@ fn read_race(rows: [Row]) -> Reading {
 
   if not problems.is_empty() { return :faulty(problems) }
   race = Race { checkpoints: header.checkpoints(), riders }
-  :readable(race, notes_on(header, race))
+  :readable(race, notes_on(header, rows[1..], race))
 }
 
 fn read_rows(text: Str) -> List<Row> {
@@ -163,10 +163,10 @@ fn Row.joined(self, columns: [Int]) -> Text {
 }
 
 // The rider has the name and the team on their line, and the mark in each checkpoint's cell. The
-// only change is that a word such as DNF in another column puts them out after their last time.
+// only change is that a word such as DNF among the statuses puts them out after their last time.
 spec fn is_read_from(rider: Rider, header: Header, row: Row) -> Bool {
   written = written_marks(header, row)
-  has_status = any column in header.columns(:other) { says_out(row.cell(column)) }
+  has_status = any column in header.columns(:status) { says_out(row.cell(column)) }
   rider.name == row.joined(header.columns(:name))
     and rider.team == row.joined(header.columns(:team))
     and are_written(written, header, row)
@@ -212,7 +212,7 @@ fn read_rider(header: Header, row: Row) -> Rider {
   var marks = read_marks(header, row, name)
 
   // Results often have the DNF in a column of its own, such as the position or the status.
-  if header.columns(:other).any(column => says_out(row.cell(column))) { retire(edit marks) }
+  if header.columns(:status).any(column => says_out(row.cell(column))) { retire(edit marks) }
   Rider { name, team: row.joined(header.columns(:team)), marks }
 }
 
@@ -293,12 +293,22 @@ spec fn stops_at(marks: [Mark], at: Int) -> Bool {
     and every later in max(at, 0)..marks.size { marks[later] == :blank }
 }
 
-fn notes_on(header: Header, race: Race) -> List<Text> {
+fn notes_on(header: Header, rows: [Row], race: Race) -> List<Text> {
   var notes = List<Text>()
-  unused = header.columns(:other).filter(column => header.headings[column] != "")
+  unused = (header.columns(:status) + header.columns(:other))
+    .filter(column => header.headings[column] != "")
+    .sorted()
   if not unused.is_empty() {
     notes.push(
       "Not used as checkpoints: {unused.map(column => header.heading(column)).join(", ")}."
+    )
+  }
+
+  for column in header.columns(:other) {
+    word = rows.map(row => row.cell(column)).first_where(cell => says_out(cell)) else continue
+    notes.push(
+      "{header.heading(column)} isn’t read as a status, so “{word}” there puts nobody out. "
+        + "If it is one, head it “Status”."
     )
   }
 
