@@ -199,3 +199,9 @@ test "statuses are known by their heading, or by having no other words among the
   expect race_in(text).riders[1].marks == [:timed(60_000), :out]
   expect not notes_in(text).any(note => note.contains("puts nobody out"))
 }
+
+test "a column of categories isn't taken for the names" {
+  race =
+    race_in("Category,Competitor,A,B\nElite,Ann,1:00,2:00\nElite,Bea,1:00,2:00\nU23,Cy,1:00,2:00")
+  expect race.riders.map(rider => rider.name) == ["Ann", "Bea", "Cy"]
+}
