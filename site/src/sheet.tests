@@ -205,3 +205,16 @@ test "a column of categories isn't taken for the names" {
     race_in("Category,Competitor,A,B\nElite,Ann,1:00,2:00\nElite,Bea,1:00,2:00\nU23,Cy,1:00,2:00")
   expect race.riders.map(rider => rider.name) == ["Ann", "Bea", "Cy"]
 }
+
+type Label = elite | junior | masters | abd | unlabeled
+
+test "the names are found behind any column of labels that riders share" (labels: List<Label>) {
+  if labels.is_empty() { return }
+  var text = "Groupe,Coureur,A,B", names = List<Text>()
+  for label in labels + labels {
+    names.push("Rider {names.size}")
+    text += "\n{if label == :unlabeled { "" } else { label.name }},{names[names.size - 1]},1:00,2:00"
+  }
+
+  expect race_in(text).riders.map(rider => rider.name) == names
+}
