@@ -1,5 +1,5 @@
 // Decides what each column of a pasted sheet is for.
-import ./cells { read_mark, says_out }
+import ./cells { read_mark }
 import ./clock { read_time }
 import ./race { Checkpoint }
 
@@ -46,7 +46,7 @@ pub fn find_purposes(headings: [Text], rows: [List<Text>]) -> List<Purpose> {
   var purposes = List.filled_by(headings.size, at => purpose_of(headings[at], column(rows, at)))
   if purposes.has(:name) { return purposes }
 
-  // With no heading to go by, the names are in the first spare column that is mostly words.
+  // With no heading to go by, the names are in the first spare column that looks like them.
   for at in 0..purposes.size {
     if purposes[at] == :other and could_be_names(column(rows, at)) {
       purposes[at] = :name
@@ -68,11 +68,9 @@ fn purpose_of(heading: Str, cells: [Text]) -> Purpose {
   if status_headings.has(word) or not cells.any(is_own_word) { :status } else { :other }
 }
 
-// A column of statuses is mostly words too, but it has a DNF and the same few others.
+// Teams and categories are words too, but riders share them.
 fn could_be_names(cells: [Text]) -> Bool {
-  words = cells.filter(cell => has_letters(cell) and not says_out(cell))
-  count = if cells.any(cell => says_out(cell)) { Set.of(words).size } else { words.size }
-  2 * count > cells.size
+  2 * cells.count(is_own_word) > cells.size and 4 * Set.of(cells).size > 3 * cells.size
 }
 
 // A word that doesn't say how a rider's race went.
