@@ -218,3 +218,11 @@ test "the names are found behind any column of labels that riders share" (labels
 
   expect race_in(text).riders.map(rider => rider.name) == names
 }
+
+test "a time isn't taken for a team, when a line skips that cell or a checkpoint is called Club" {
+  advice = "is a time. Look for a cell that’s left out, or rename the column if it’s a checkpoint."
+  expect problems_in("Rider,Team,A,B,C\nAnn,Tern,1:00,2:00,3:00\nBea,1:00,2:00,3:00")
+    == ["3: Under Team, “1:00” {advice}"]
+  expect problems_in("Rider,Club,Mill,Finish\nAnn,0:00,2:00,3:00")
+    == ["2: Under Club, “0:00” {advice}"]
+}
