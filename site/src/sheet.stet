@@ -169,12 +169,19 @@ spec fn is_read_from(rider: Rider, header: Header, row: Row) -> Bool {
   has_status = any column in header.columns(:status) { says_out(row.cell(column)) }
   rider.name == row.joined(header.columns(:name))
     and rider.team == row.joined(header.columns(:team))
+    and hides_no_time(header, row)
     and are_written(written, header, row)
     and is_ridable(written)
     and rider.marks.size == written.size
     and every at, mark in written {
       rider.marks[at] == if has_status and stops_at(written, at) { :out } else { mark }
     }
+}
+
+// No time passes for a name or a team, as the first one does if the line has left a cell out.
+spec fn hides_no_time(header: Header, row: Row) -> Bool {
+  (every column in header.columns(:name) { read_time(row.cell(column)) is none })
+    and (every column in header.columns(:team) { read_time(row.cell(column)) is none })
 }
 
 spec fn written_marks(header: Header, row: Row) -> [Mark] {
