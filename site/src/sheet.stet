@@ -188,10 +188,11 @@ spec fn written_marks(header: Header, row: Row) -> [Mark] {
   header.columns(:checkpoint).map(column => read_mark(row.cell(column)) else Mark.blank)
 }
 
-// The line has a name and no stray cells, and its marks could have been ridden.
+// The line has a name and no stray cells or times, and its marks could have been ridden.
 spec fn is_sound(header: Header, row: Row) -> Bool {
   not row.runs_on
     and row.joined(header.columns(:name)) != ""
+    and hides_no_time(header, row)
     and (every at, cell in row.cells { at < header.headings.size or cell == "" })
     and are_written(written_marks(header, row), header, row)
     and is_ridable(written_marks(header, row))
@@ -214,6 +215,13 @@ fn read_rider(header: Header, row: Row) -> Rider {
 
   if row.cells[min(header.headings.size, row.cells.size)..].any(cell => cell != "") {
     fail Problem { line: row.line, message: "{name} has more cells than there are headings." }
+  }
+
+  wordy = header.columns(:name) + header.columns(:team)
+  if wordy.first_where(column => read_time(row.cell(column)) is not none) is some(column) {
+    message = "Under {header.heading(column)}, “{row.cell(column)}” is a time. "
+      + "Look for a cell that’s left out, or rename the column if it’s a checkpoint."
+    fail Problem { line: row.line, message }
   }
 
   var marks = read_marks(header, row, name)
