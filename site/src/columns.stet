@@ -114,3 +114,5 @@ expect read_checkpoint("Lap 2 30km") == Checkpoint { name: "Lap 2", km: 30.0 }
 expect read_checkpoint("KM 7 - Church") == Checkpoint { name: "Church", km: 7.0 }
 expect read_checkpoint("42km") == Checkpoint { name: "", km: 42.0 }
 expect read_checkpoint("Lap 2") == Checkpoint { name: "Lap 2" }
+expect read_checkpoint("Kemmel (west) km 40") == Checkpoint { name: "Kemmel (west)", km: 40.0 }
+expect read_checkpoint("20 km to go") == Checkpoint { name: "20 km to go" }
