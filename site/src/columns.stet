@@ -116,3 +116,15 @@ expect read_checkpoint("42km") == Checkpoint { name: "", km: 42.0 }
 expect read_checkpoint("Lap 2") == Checkpoint { name: "Lap 2" }
 expect read_checkpoint("Kemmel (west) km 40") == Checkpoint { name: "Kemmel (west)", km: 40.0 }
 expect read_checkpoint("20 km to go") == Checkpoint { name: "20 km to go" }
+
+test "a name comes back whole, however its distance is written" {
+  name = each("Mill", "Lap 2", "Kemmel (west)", "(Neutral) start", "Côte [cat. 3]", "Sint-Anna")
+  pattern =
+    each("# km 40", "# (40 km)", "# ( km 40 )", "#, km 40", "# - 40km", "# @ 40 km", "km 40 - #")
+  expect read_checkpoint(pattern.replace("#", name)) == Checkpoint { name, km: 40.0 }
+}
+
+test "a distance to the finish isn't taken for one from the start" {
+  heading = each("20 km to go", "Mill (20km To Go)", "5 km left", "Mill, 5 km remaining")
+  expect read_checkpoint(heading) == Checkpoint { name: heading }
+}
