@@ -83,6 +83,8 @@ fn has_letters(cell: Text) -> Bool {
 }
 
 const brackets = ascii_set("()[]@,-")
+const openers = ascii_set("([@,- ")
+const closers = ascii_set(")]@,- ")
 
 // Reads a heading such as "Bridge km 42", "Bridge (42.5 km)" or "42km".
 pub fn read_checkpoint(heading: Str) -> Checkpoint {
@@ -92,12 +94,24 @@ pub fn read_checkpoint(heading: Str) -> Checkpoint {
   for length in [1, 2] {
     for at in reverse 0..words.size - length + 1 {
       km = read_km(words[at..at + length].map(word => "{word}").join("")) else continue
-      rest = (words[..at] + words[at + length..]).map(word => "{word}").join(" ")
-      return Checkpoint { name: rest.trim_chars(brackets).trim(), km }
+      (before, after) = (words[..at], words[at + length..])
+      if counts_down(after) { return Checkpoint { name: heading } }
+      return Checkpoint { name: "{unjoined(before)} {unjoined(after)}".trim(), km }
     }
   }
 
   Checkpoint { name: heading }
+}
+
+// Whether the words after a distance say that it's measured from the finish.
+fn counts_down(words: [Str]) -> Bool {
+  plain = words.map(word => word.trim_chars(brackets).lower_ascii()).join(" ")
+  plain is "to go" | "left" | "remaining"
+}
+
+// Leaves off the punctuation that joined some words to a distance, but not their own brackets.
+fn unjoined(words: [Str]) -> Text {
+  words.map(word => "{word}").join(" ").trim_start_chars(closers).trim_end_chars(openers)
 }
 
 fn read_km(text: Str) -> F64? {
