@@ -81,6 +81,11 @@ test "riders with no time who may have come along are known" {
   expect find_crossings(story).map(crossing => crossing.unseen(story)) == [[1, 2]]
 }
 
+test "a rider with no time at either end of a crossing may have come along, if they turn up after" {
+  story = story_with(["Ann 60 160 200 300", "Bea 60 - - 300", "Cy 60 - - 360", "Dee - - - -"])
+  expect find_crossings(story).map(crossing => crossing.unseen(story)) == [[1]]
+}
+
 fn mates(story: Story, at: Int, rider: Size) -> List<Size> {
   place = story.stages[at].places[rider]
   if place is not :pack(_) { return [] }
