@@ -420,14 +420,16 @@ proof fn sides_add_up(mates: [Int], stage: Stage, rider: Size) {
 }
 
 // The riders who might have come along unseen. They vanished from the group as the rider left it,
-// or they turned up in the new one after missing the checkpoint before.
+// or turned up in the new one after missing the checkpoint before, or were missing all the way and
+// were next seen with the rider.
 pub fn Crossing.unseen(self, story: Story) -> List<Size> {
   require @left < @joined < story.stages.size and @rider < story.race.riders.size
   spec from = story.stages[@left].places[@rider]
   claim every other in 0..story.race.riders.size {
     result.has(other)
       == (went(story, @left, other, from, :missing)
-        or went(story, @joined - 1, other, :missing, @hosts.to))
+        or went(story, @joined - 1, other, :missing, @hosts.to)
+        or turned_up_later(story.stages, self, other))
   }
 
   vanished = riders_going(story, @left, story.stages[@left].places[@rider], :missing)
@@ -446,4 +448,12 @@ fn riders_going(story: Story, leg: Size, from: Place, to: Place) -> List<Size> {
 
 spec fn went(story: Story, leg: Int, rider: Size, from: Place, to: Place) -> Bool {
   story.stages[leg].places[rider] == from and story.stages[leg + 1].places[rider] == to
+}
+
+spec fn turned_up_later(stages: [Stage], crossing: Crossing, other: Size) -> Bool {
+  any seen in crossing.joined + 1..stages.size {
+    stages[seen].places[other] is :pack(_)
+      and shares(stages[seen], other, crossing.rider)
+      and every at in crossing.left..seen { stages[at].places[other] == :missing }
+  }
 }
