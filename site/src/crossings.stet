@@ -434,7 +434,28 @@ pub fn Crossing.unseen(self, story: Story) -> List<Size> {
 
   vanished = riders_going(story, @left, story.stages[@left].places[@rider], :missing)
   appeared = riders_going(story, @joined - 1, :missing, @hosts.to)
-  (vanished + appeared.filter(rider => not vanished.has(rider))).sorted()
+  var unseen = List<Size>()
+  for other in 0..story.race.riders.size {
+    if vanished.has(other) or appeared.has(other) or @is_next_seen_with(story, other) {
+      unseen.push(other)
+    }
+  }
+
+  unseen
+}
+
+fn Crossing.is_next_seen_with(self, story: Story, other: Size) -> Bool {
+  proved require @left < @joined < story.stages.size
+  proved require @rider < story.race.riders.size and other < story.race.riders.size
+  claim result == turned_up_later(story.stages, self, other)
+
+  for at in @left..story.stages.size {
+    if story.stages[at].places[other] != :missing {
+      return at > @joined and are_together(story.stages[at], other, @rider)
+    }
+  }
+
+  false
 }
 
 fn riders_going(story: Story, leg: Size, from: Place, to: Place) -> List<Size> {
