@@ -62,6 +62,17 @@ test "two who go together didn't cross alone, even if they part on the way" {
   expect moves(["Ann 60 120 200 300", "Bea 60 140 200 300"]).is_empty()
 }
 
+test "a rider who follows another across, alone, has crossed too" {
+  expect moves(["Ann 60 130 200 300", "Bea 60 100 200 300"]) == ["Bea up 0-1", "Ann up 0-2"]
+  expect moves(["Ann 60 140 220 300", "Bea 60 120 200 300"]) == ["Bea up 0-2", "Ann up 0-3"]
+}
+
+test "a rider who gets back to their own group hasn't crossed, though it has joined another" {
+  expect moves([
+    "Ann 30 130 200 300", "Bea 30 100 200 300", "Cy 30 100 200 300", "Dee 30 145 245 345",
+  ]).is_empty()
+}
+
 test "an attack that's caught, or that reaches nobody, isn't a crossing" {
   expect moves(["Ann 60 130 260 360"]).is_empty()
   expect moves(["Ann 60 130 220 280"]).is_empty()
