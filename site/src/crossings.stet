@@ -70,15 +70,16 @@ fn find_departure(stages: [Stage], rider: Size, joined: Size) -> Size? {
   none
 }
 
-// The rider was timed all the way. Nobody was with them at a checkpoint in between, and nobody
-// from the group that they left was in the one that they joined.
+// The rider was timed all the way. Nobody was with them at a checkpoint in between, or if there's
+// no such checkpoint, at both ends.
 spec fn rode_alone(stages: [Stage], rider: Size, left: Int, joined: Int) -> Bool {
   0 <= left < joined < stages.size
     and every stage in stages { rider < stage.places.size == stages[joined].places.size }
     and every at in left..=joined { stages[at].places[rider] is :pack(_) }
     and every other in 0..stages[joined].places.size {
       if other != rider {
-        not (shares(stages[left], rider, other) and shares(stages[joined], rider, other))
+        (left + 1 < joined
+            or not (shares(stages[left], rider, other) and shares(stages[joined], rider, other)))
           and every at in left + 1..joined { not shares(stages[at], rider, other) }
       }
     }
@@ -90,10 +91,33 @@ spec fn shares(stage: Stage, a: Int, b: Int) -> Bool { stage.places[a] == stage.
 // checkpoint, and two or more of the new one had arrived together from one pack.
 spec fn is_crossing(stages: [Stage], rider: Size, left: Int, joined: Int) -> Bool {
   rode_alone(stages, rider, left, joined)
+    and changed_group(stages[left], stages[joined - 1], stages[joined], rider)
     and had_mates_ride_on(stages[left], stages[left + 1], rider)
     and any from in stages[joined - 1].places {
       from is :pack(_) and gave(stages[joined - 1], stages[joined], from, rider) >= 2
     }
+}
+
+// Any of the old group who are in the new one had already crossed by the checkpoint before, and
+// more of the old group are elsewhere. Otherwise the rider only came back, or may have had company.
+spec fn changed_group(departure: Stage, approach: Stage, arrival: Stage, rider: Size) -> Bool {
+  reunited = range_list(0, departure.places.size).filter(other => {
+    other != rider and shares(departure, rider, other) and shares(arrival, rider, other)
+  })
+
+  reunited.is_empty()
+    or (reunited.size < timed_mates(departure, arrival, rider).size
+      and every mate in reunited { was_across(departure, approach, mate) })
+}
+
+// By `approach`, the rider was in a pack with somebody who'd been in another at `departure`.
+spec fn was_across(departure: Stage, approach: Stage, rider: Int) -> Bool {
+  any other, place in departure.places {
+    place is :pack(_)
+      and departure.places.get(rider) != place
+      and approach.places.get(other) is some(:pack(_))
+      and approach.places.get(rider) == approach.places.get(other)
+  }
 }
 
 spec fn had_mates_ride_on(departure: Stage, next: Stage, rider: Size) -> Bool {
@@ -141,12 +165,13 @@ spec fn lost_ground(stages: [Stage], rider: Size, left: Int, joined: Int, hosts:
     and every host in hosts.riders { was_faster(stages[joined - 1], rider, host) }
 }
 
-// Those who were with the rider at `departure`, and have a time at `arrival`.
+// Those who were with the rider at `departure`, and are in another pack at `arrival`.
 spec fn timed_mates(departure: Stage, arrival: Stage, rider: Int) -> [Int] {
   range_list(0, departure.places.size).filter(other => {
     other != rider
       and shares(departure, rider, other)
       and arrival.marks.get(other) is some(:timed(_))
+      and not shares(arrival, rider, other)
   })
 }
 

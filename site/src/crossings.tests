@@ -109,8 +109,16 @@ fn looks_like_crossing(story: Story, rider: Size, left: Int, joined: Int) -> Boo
   }
 
   (before, after) = (mates(story, left, rider), mates(story, joined, rider))
+  reunited = before.filter(other => after.has(other))
+  elsewhere = before.count(other => story.stages[joined].behind(other) is not none) - reunited.size
+  went_first = reunited.all(mate => {
+    mates(story, joined - 1, mate).any(other => {
+      other != rider and not before.has(other) and story.stages[left].behind(other) is not none
+    })
+  })
+
   before.any(other => story.stages[left + 1].behind(other) is not none)
-    and not before.any(other => after.has(other))
+    and (reunited.is_empty() or (went_first and reunited.size < elsewhere))
     and after.any(host => mates(story, joined - 1, host).any(other => after.has(other)))
 }
 
@@ -131,7 +139,9 @@ test "every crossing is found, and nothing else" (rolls: List<Rolls>) {
 fn expected_way(story: Story, crossing: Crossing) -> Way {
   Crossing { rider, left, joined, hosts, .. } = crossing
   (own, host) = (time_at(story, joined - 1, rider), time_at(story, joined - 1, hosts.riders[0]))
-  times = mates(story, left, rider).filter_map(mate => story.race.riders[mate].marks[joined].time())
+  times = mates(story, left, rider)
+    .filter(mate => not mates(story, joined, rider).has(mate))
+    .filter_map(mate => story.race.riders[mate].marks[joined].time())
   ahead = times.count(time => time < time_at(story, joined, rider))
   behind = times.count(time => time > time_at(story, joined, rider))
   if host < own and behind > ahead { return :bridged }
