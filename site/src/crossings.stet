@@ -51,6 +51,7 @@ fn find_departure(stages: [Stage], rider: Size, joined: Size) -> Size? {
     // Where a rider has no time, nobody can say that they were alone.
     if stages[left].places[rider] is not :pack(_) { return none }
     if not has_company(stages[left], rider) { continue }
+    if left + 1 < joined { return left }
     for other in 0..stages[left].places.size {
       // Nobody so far was with the rider at both ends.
       invariant every done in 0..other {
@@ -101,13 +102,16 @@ spec fn is_crossing(stages: [Stage], rider: Size, left: Int, joined: Int) -> Boo
 // Any of the old group who are in the new one had already crossed by the checkpoint before, and
 // more of the old group are elsewhere. Otherwise the rider only came back, or may have had company.
 spec fn changed_group(departure: Stage, approach: Stage, arrival: Stage, rider: Size) -> Bool {
-  reunited = range_list(0, departure.places.size).filter(other => {
-    other != rider and shares(departure, rider, other) and shares(arrival, rider, other)
-  })
-
+  reunited = reunited_mates(departure, arrival, rider)
   reunited.is_empty()
     or (reunited.size < timed_mates(departure, arrival, rider).size
       and every mate in reunited { was_across(departure, approach, mate) })
+}
+
+spec fn reunited_mates(departure: Stage, arrival: Stage, rider: Size) -> [Int] {
+  range_list(0, departure.places.size).filter(other => {
+    other != rider and shares(departure, rider, other) and shares(arrival, rider, other)
+  })
 }
 
 // By `approach`, the rider was in a pack with somebody who'd been in another at `departure`.
@@ -301,6 +305,14 @@ fn crossing_to(story: Story, rider: Size, joined: Size) -> Crossing? {
   left = try find_departure(story.stages, rider, joined)
   hosts = try find_hosts(story, rider, joined)
   if not rode_on_without(story, rider, left) { return none }
+  if not is_another_group(
+    story.stages[left],
+    story.stages[joined - 1],
+    story.stages[joined],
+    rider,
+  ) {
+    return none
+  }
 
   // At least one of the hosts is somebody else, who wasn't with the rider on the way.
   spec host = if hosts.riders[0] == rider { hosts.riders[1] } else { hosts.riders[0] }
@@ -392,6 +404,56 @@ fn rode_on_without(story: Story, rider: Size, left: Size) -> Bool {
   story.legs[left].count(stream => stream.from == from and stream.to is :pack(_)) >= 2
 }
 
+fn is_another_group(departure: Stage, approach: Stage, arrival: Stage, rider: Size) -> Bool {
+  proved require departure.places.size == approach.places.size == arrival.places.size
+  proved require departure.places.get(rider) is some(:pack(_))
+  proved require arrival.places.get(rider) is some(:pack(_))
+  claim result == changed_group(departure, approach, arrival, rider)
+
+  var reunited = List<Int>()
+  for other in 0..departure.places.size {
+    if other != rider
+        and are_together(departure, rider, other)
+        and are_together(arrival, rider, other) {
+      reunited.push(other)
+    }
+  }
+
+  prove reunited == reunited_mates(departure, arrival, rider)
+  if reunited.is_empty() { return true }
+  reunited.size < mates_elsewhere(departure, arrival, rider).size
+    and reunited.all(mate => has_new_company(departure, approach, mate))
+}
+
+fn has_new_company(departure: Stage, approach: Stage, rider: Size) -> Bool {
+  proved require rider < departure.places.size == approach.places.size
+  claim result == was_across(departure, approach, rider)
+
+  for other, place in departure.places {
+    if place is :pack(_)
+        and place != departure.places[rider]
+        and are_together(approach, other, rider) {
+      return true
+    }
+  }
+
+  false
+}
+
+fn mates_elsewhere(departure: Stage, arrival: Stage, rider: Size) -> List<Int> {
+  proved require departure.places.size == arrival.places.size
+  proved require departure.places.get(rider) is some(:pack(_))
+  claim result == timed_mates(departure, arrival, rider)
+
+  var mates = List<Int>()
+  for other, place in arrival.places {
+    is_elsewhere = place is :pack(_) and place != arrival.places[rider]
+    if is_elsewhere and are_together(departure, rider, other) { mates.push(other) }
+  }
+
+  mates
+}
+
 // The last leg alone can mislead, since a rider may be passed by a group and then chase onto it.
 // So it has to agree with where the rider ended up among the group that they left.
 fn find_way(story: Story, rider: Size, left: Size, joined: Size, hosts: Stream) -> Way {
@@ -403,18 +465,11 @@ fn find_way(story: Story, rider: Size, left: Size, joined: Size, hosts: Stream) 
 
   (departure, approach, arrival) =
     (story.stages[left], story.stages[joined - 1], story.stages[joined])
-  var mates = List<Int>()
-  for other, place in arrival.places {
-    if other != rider and place is :pack(_) and are_together(departure, rider, other) {
-      mates.push(other)
-    }
-  }
-
+  mates = mates_elsewhere(departure, arrival, rider)
   ahead = mates.count(mate => arrival.places[mate].rank() < arrival.places[rider].rank())
   behind = mates.count(mate => arrival.places[mate].rank() > arrival.places[rider].rank())
   came_from_behind = hosts.from.rank() < approach.places[rider].rank()
 
-  prove mates == timed_mates(departure, arrival, rider)
   prove ahead == mates.count(mate => was_faster(arrival, mate, rider))
   prove behind == mates.count(mate => was_faster(arrival, rider, mate))
 
