@@ -223,3 +223,35 @@ test "a phone shows each pack at its width and its time too, and marks those wit
   expect color(tab, 352.0, 516.0) == retired_tint and color(tab, 352.0, 286.0) == asphalt
   expect color(tab, 330.0, 286.0) != asphalt
 }
+
+// Two riders do 40 laps together. A window shows 958 of the canvas's 2188, and laps are 52 apart.
+fn open_long_course() -> BrowserTab {
+  tab = open_tab("/")
+  tab.resize(1000, 830)
+  tab.set_reduced_motion(true)
+  times = List.filled_by(40, lap => "{lap}:00").join(",")
+  enter_race(
+    tab,
+    "",
+    "Rider,{List.filled_by(40, lap => "Lap {lap}").join(",")}\nAnn,{times}\nBea,{times}",
+  )
+  wait(1s)
+  tab
+}
+
+test "on a course that scrolls, a fan at the window's edge opens into the window" {
+  tab = open_long_course()
+  click(tab, 928.0, 100.0)
+  expect fan_text(tab).starts_with("The peloton at Lap 16")
+  click(tab, 740.0, 90.0)
+  expect followed(tab) == ["Ann"]
+}
+
+test "on a course that scrolls, the arrow keys can reach the finish" {
+  tab = open_long_course()
+  tab.focus(css("canvas"))
+  for _ in 0..40 { tab.press("right") }
+  wait(1s)
+  expect fan_text(tab).starts_with("The peloton at Lap 39")
+  expect tab.bounding_box(css("canvas")).x + 2124.0 < 979.0
+}
