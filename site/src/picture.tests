@@ -255,3 +255,27 @@ test "on a course that scrolls, the arrow keys can reach the finish" {
   expect fan_text(tab).starts_with("The peloton at Lap 39")
   expect tab.bounding_box(css("canvas")).x + 2124.0 < 979.0
 }
+
+test "wherever the keys go along a course that scrolls, the pack and its fan are in the window" {
+  set_time_limit(120s)
+  tab = open_long_course()
+  tab.focus(css("canvas"))
+  tab.press("right")
+  var lap = 0
+  for goal in [9, 17, 28, 39, 22, 11, 0] {
+    for _ in 0..(goal - lap).abs() {
+      tab.press(if goal > lap { "right" } else { "left" })
+    }
+
+    lap = goal
+    wait(1s)
+    (left, along) = (21.0 - tab.bounding_box(css("canvas")).x, 96.0 + 52.0 * F64(lap))
+    expect left < along < left + 958.0
+
+    // The fan is on the side with more room, and its first seat begins 96 from the pack.
+    click(tab, along + if along < left + 479.0 { 190.0 } else { -190.0 }, 90.0)
+    expect followed(tab) == ["Ann"]
+    tab.click("Stop following")
+    click(tab, along, 100.0)
+  }
+}
