@@ -20,9 +20,10 @@ const phone_height = 340.0
 
 data Grid { columns: Int, rows: Int, width: F64, height: F64 }
 
-pub fn spread(frame: Frame, bundle: Bundle) -> Fan {
+// `in_view` is the stretch of the road that can be seen, if it has to be scrolled.
+pub fn spread(frame: Frame, bundle: Bundle, in_view: (F64, F64)? = none) -> Fan {
   count = bundle.riders.size
-  room = room_beside(frame, bundle)
+  room = room_beside(frame, bundle, in_view)
   bow = if frame.is_upright() { 0.0 } else { min(F64(count - 1) * 3.0, 44.0) }
   short = if frame.is_upright() {
     named_grid(count, room.width, min(room.height, phone_height))
@@ -58,14 +59,15 @@ pub fn spread(frame: Frame, bundle: Bundle) -> Fan {
   Fan { bundle, title_at, seats, has_names: named is not none }
 }
 
-// The longer stretch of the canvas, before the bundle or after it.
-fn room_beside(frame: Frame, bundle: Bundle) -> Rect {
+// The longer stretch of what can be seen, before the bundle or after it.
+fn room_beside(frame: Frame, bundle: Bundle, in_view: (F64, F64)?) -> Rect {
   (length, breadth) = frame.locate(Point { x: frame.width, y: frame.height })
   clearance = if frame.is_upright() { 24.0 } else { 96.0 }
-  (start, finish) = if bundle.along < length / 2.0 {
-    (bundle.along + clearance, length - margin)
+  (first_seen, last_seen) = in_view else (0.0, length)
+  (start, finish) = if bundle.along < (first_seen + last_seen) / 2.0 {
+    (bundle.along + clearance, last_seen - margin)
   } else {
-    (margin, bundle.along - clearance)
+    (first_seen + margin, bundle.along - clearance)
   }
 
   (first, last) = (frame.point(start, margin), frame.point(finish, breadth - margin))

@@ -11,14 +11,19 @@ import ./paint_scene { paint_scene }
 import ./replay
 import ./scene { compose }
 import ./shapes { Pen }
-import ./spots { bundle_at, spot_at, step }
+import ./spots { Spot, bundle_at, spot_at, step }
 import ./state
 
 const opening_ms = 260.0
+const view_margin = 40.0
 
 var canvas: HTMLCanvasElement? = none
 var frame = Frame { width: 1200.0, height: 600.0 }
 var pixel_ratio = 1.0
+
+// The part of a long course that's scrolled into view. It's none if the whole canvas fits.
+var in_view: (F64, F64)? = none
+
 var pointer: Point? = none
 var presses = gestures.Pointers.new()
 
@@ -28,8 +33,9 @@ var dimming = 0.0
 
 live shown = compose(state.story, state.crossings, @frame, state.spacing)
 
-live open_fan: Fan? =
-  focus.fanned.map(spot => spread(@frame, bundle_at(state.story, @shown.chart, spot)))
+live open_fan: Fan? = focus.fanned.map(
+  spot => spread(@frame, bundle_at(state.story, @shown.chart, spot), in_view: @in_view)
+)
 
 live pointed = @pointer.map(point => rider_at(point)) else none
 
@@ -100,6 +106,17 @@ fn measure(element: HTMLCanvasElement) {
   if element.client_width == 0 { return }
   @frame = Frame { width: F64(element.client_width), height: F64(element.client_height) }
   @pixel_ratio = window.device_pixel_ratio
+  course = element.parent_element else return
+  (left, width) = (course.scroll_left, F64(course.client_width))
+  @in_view = if width < @frame.width { (left, left + width) } else { none }
+}
+
+// The arrow keys don't scroll the course by themselves, since they're taken for steps.
+fn bring_into_view(spot: Spot) {
+  (left, right) = @in_view else return
+  along = bundle_at(state.story, @shown.chart, spot).along
+  if left + view_margin <= along <= right - view_margin { return }
+  Window.scroll("course", (along - (right - left) / 2.0).to_int_clamped(0, Int.max_value()), 0)
 }
 
 // A finger has no hover, and its moves are for scrolling.
@@ -141,11 +158,18 @@ fn press_key(event: KeyEvent) {
   event.prevent_default()
   replay.finish()
   (along, across) = if @frame.is_upright() { (down, right) } else { (right, down) }
-  focus.pin(step(@shown.chart, focus.fanned, along, across))
+  spot = step(@shown.chart, focus.fanned, along, across)
+  focus.pin(spot)
+  bring_into_view(spot)
 }
 
 pub view Picture() {
-  <div class="course" style.--legs={state.story.legs.size}>
+  <div
+    id="course"
+    class="course"
+    style.--legs={state.story.legs.size}
+    on.scroll={if @canvas is some(canvas) { measure(canvas) }}
+  >
     <canvas
       role="application"
       tabindex="0"
@@ -153,7 +177,9 @@ pub view Picture() {
       class.pointing={@pointed is not none or (focus.pinned is none and @open_fan is not none)}
       on.mount={
         @canvas = element
-        ResizeObserver(_ => measure(element)).observe(element)
+        observer = ResizeObserver(_ => measure(element))
+        observer.observe(element)
+        if element.parent_element is some(course) { observer.observe(course) }
       }
       on.pointerdown={@presses.press(event)}
       on.pointermove={move_pointer(event)}
