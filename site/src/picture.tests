@@ -279,3 +279,17 @@ test "wherever the keys go along a course that scrolls, the pack and its fan are
     click(tab, along, 100.0)
   }
 }
+
+test "with Shift, the arrow keys stop on the ribbons between two checkpoints" {
+  tab = open_sample()
+  tab.set_reduced_motion(true)
+  enter_race(tab, "", club_times)
+  tab.focus(css("canvas"))
+  tab.press("right")
+  tab.press("shift+right")
+  expect fan_text(tab) == "From Start to Mill: 2 riders. Ann, Bea."
+  tab.press("down")
+  expect fan_text(tab) == "From Start to Mill: 3 riders. Cy, Eve, Gus."
+  tab.press("left")
+  expect fan_text(tab).starts_with("The peloton at Start")
+}
