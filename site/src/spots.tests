@@ -1,6 +1,6 @@
 import ./chart { lay_out }
 import ./geometry { Frame }
-import ./helpers { race_of }
+import ./helpers { Rolls, race_of, rolled_race }
 import ./story { tell }
 
 // At the second checkpoint, Ann is from 96 to 105 across the road, and Cy and Bea from 489 to 507.
@@ -38,4 +38,23 @@ test "a ribbon's riders are shown with their times at its end" {
   (story, chart) = story_and_chart()
   bundle = bundle_at(story, chart, :ribbon(0, 1))
   expect bundle.riders.map(rider => story.stages[bundle.at].behind(rider)) == [60_000, 62_000]
+}
+
+fn steps_from(chart: Chart, spot: Spot) -> List<Spot> {
+  [(1, 0), (-1, 0), (0, 1), (0, -1)].map(((along, across)) => step(chart, spot, along, across))
+}
+
+test "the keys reach every pack, mark and ribbon that the pointer can" (rolls: List<Rolls>) {
+  if rolls.is_empty() { return }
+  story = tell(rolled_race(rolls), 5000)
+  chart = lay_out(story, Frame { width: 1000.0, height: 600.0 })
+  var waiting: List<Spot> = [step(chart, none, 1, 0)], reached = Set<(Text, List<Size>)>()
+  while waiting.pop() is some(spot) {
+    bundle = bundle_at(story, chart, spot)
+    if reached.has((bundle.title, bundle.riders)) { continue }
+    reached.add((bundle.title, bundle.riders))
+    waiting.extend(steps_from(chart, spot))
+  }
+
+  expect reached.size == chart.gates.size + chart.ribbons.size
 }
