@@ -158,7 +158,7 @@ fn press_key(event: KeyEvent) {
   event.prevent_default()
   replay.finish()
   (along, across) = if @frame.is_upright() { (down, right) } else { (right, down) }
-  spot = step(@shown.chart, focus.fanned, along, across)
+  spot = step(@shown.chart, focus.fanned, along, across, stops_between: event.shift)
   focus.pin(spot)
   bring_into_view(spot)
 }
@@ -173,7 +173,7 @@ pub view Picture() {
     <canvas
       role="application"
       tabindex="0"
-      aria-label="The race as ribbons of riders. The arrow keys go from pack to pack."
+      aria-label="The race as ribbons of riders. The arrow keys go from pack to pack, and with Shift they stop on the ribbons."
       class.pointing={@pointed is not none or (focus.pinned is none and @open_fan is not none)}
       on.mount={
         @canvas = element

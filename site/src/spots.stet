@@ -38,20 +38,33 @@ pub fn spot_at(chart: Chart, point: Point) -> Spot? {
 
 fn spot_of(gate: Gate) -> Spot { :gate(gate.at, gate.riders[0]) }
 
-// Moves to another pack, as the arrow keys do. Along the road, it stays with the same rider.
-pub fn step(chart: Chart, from: Spot?, along: Int, across: Int) -> Spot {
-  (at, rider) = match from {
-    some(:gate(at, rider)) | some(:ribbon(at, rider)) => (at, rider)
-    none => return spot_of(chart.gates[0])
+// Moves as the arrow keys do. Along the road, it stays with the same rider, and goes to the next
+// checkpoint unless it `stops_between`. Across it, it goes to the next pack or the next ribbon.
+pub fn step(
+  chart: Chart,
+  from: Spot?,
+  along: Int,
+  across: Int,
+  stops_between: Bool = false,
+) -> Spot {
+  spot = from else return spot_of(chart.gates[0])
+  match spot {
+    :gate(at, rider) if along != 0 => {
+      next = (at + along).clamp(0, chart.stations.size - 1)
+      if stops_between and next != at { :ribbon(min(at, next), rider) } else { :gate(next, rider) }
+    }
+    :gate(at, rider) => {
+      gate = chart.gates.get(chart.gate_of(at, rider) + across) else return spot
+      if gate.at == at { spot_of(gate) } else { spot }
+    }
+    :ribbon(leg, rider) if along != 0 => :gate(if along > 0 { leg + 1 } else { leg }, rider)
+    :ribbon(leg, rider) => {
+      ribbons = chart.ribbons.filter(ribbon => ribbon.leg == leg)
+      index = ribbons.find_where(ribbon => ribbon.riders.has(rider))
+        else panic("every rider is in a ribbon on every leg")
+      :ribbon(leg, (ribbons.get(index + across) else return spot).riders[0])
+    }
   }
-
-  if along != 0 {
-    return :gate((at + along).clamp(0, chart.stations.size - 1), rider)
-  }
-
-  next = chart.gate_of(at, rider) + across
-  if chart.gates.get(next) is some(gate) and gate.at == at { return spot_of(gate) }
-  :gate(at, rider)
 }
 
 // The riders at a spot, in the order that they passed checkpoint `at`. `gate` gives their color.

@@ -42,6 +42,7 @@ test "a ribbon's riders are shown with their times at its end" {
 
 fn steps_from(chart: Chart, spot: Spot) -> List<Spot> {
   [(1, 0), (-1, 0), (0, 1), (0, -1)].map(((along, across)) => step(chart, spot, along, across))
+    + [1, -1].map(along => step(chart, spot, along, 0, stops_between: true))
 }
 
 test "the keys reach every pack, mark and ribbon that the pointer can" (rolls: List<Rolls>) {
