@@ -9,9 +9,32 @@ experimental, and it has only been tried in Chromium.
     stet prove          # proves the claims
     stet release        # writes the site to site/dist
 
+## Questions for the owner
+
+1. **Should a disqualified finisher keep their place?** With DSQ in a Status column and a time at the
+   finish, they're shown as they rode, so they can be first in the table and the headline, unmarked.
+   They could be marked, and left out of the places.
+2. **What if the leaders miss a checkpoint?** Times there are from the first rider who has one, so a
+   peloton five minutes down shows +0:00 and swings to the front. The checkpoint could be flagged.
+3. **Did two riders cross alone if they left one group and reached another over the same legs,** each
+   timed alone between? Neither gets a caption, since they may have met. Nor does a rider who joins
+   a part of their old group that has met nobody else.
+4. **Should a caption on the picture or the poster show its doubt?** Only the list says that somebody
+   may have come along unseen.
+5. **Is a line with a name and no times a rider?** It is now, so a subheading such as "Elite" or a
+   footer counts as one who's missing throughout.
+6. **Is 0:00:00 a missed time?** Some timing systems write that. At the first checkpoint it's taken as
+   a time, and makes that rider the leader there. Later on it's refused.
+7. **Should a two-line remark with a comma in it be accepted in a CSV?** It's refused, with a message.
+   Accepting it risks letting a stray quote mark join two riders.
+8. **How large can a race be?** The layout's time grows with the square of the number of packs. With
+   1,000 riders and 20 checkpoints, it took about a second at 180 packs each, and nine at 840.
+
 ## Using it
 
-**Paste your times** from a spreadsheet, or open a CSV file. They stay in your browser.
+**Paste your times** from a spreadsheet, or open a CSV file. They stay in your browser, and so
+does a half-finished edit until it's drawn or canceled. Tab types a tab among the times, so to leave
+them by keyboard, press Escape and then Tab.
 
     Rider,   Team,  Start km 0, Bridge km 40, Finish km 85
     Ann Lee, Tern,  0:00,       58:12,        2:03:40
@@ -20,11 +43,13 @@ experimental, and it has only been tried in Chromium.
 
 - A time is `h:mm:ss` or `mm:ss`, with up to three decimals, and has to be later than the rider's
   last. The team and the distances are optional. A column with no times in it isn't a checkpoint.
-- Each line is one rider. A quoted cell with both a line break and a separator in it is refused,
-  since that's what two ditto marks look like, and they'd make one rider of two.
+- Each line is one rider. Their line is refused if a quoted cell has both a line break and a
+  separator, since that's what two ditto marks look like, and they'd make one rider of two. It's
+  also refused if it has a time for a name or a team, as when a cell has been left out.
 - An empty cell, a dash or `?` is a missed checkpoint. DNF, DNS, DSQ, DQ, OTL or ABD puts a rider
-  out from there on. In a column of its own, such as Status, it applies after their last time, so a
-  finisher who's disqualified is still shown as they rode.
+  out from there on. In a column of statuses, it applies after their last time. That's a column with
+  a heading such as Status, Pos, Gap or Remarks, or with no other words in it but OK, Fin or Finished.
+  Anywhere else it could be a team or a name, so it puts nobody out, and a note says so.
 
 **Read the picture.** A ribbon's width is its number of riders. The leaders are along one side, and
 the open road between two ribbons is the time between their first riders. A pack is also pushed
@@ -33,7 +58,7 @@ bend to match. On a phone, the road runs down the page.
 
 **Read the captions.** Each says which way a rider went, in the same words on the picture, on the
 poster and in the list. The rider is compared with the group that they left, at the checkpoint where
-they join the new one. Only those with a time there count.
+they join the new one. Only those who are in another pack there count.
 
 - *Bridged alone:* they came up to the new group from behind, and more of the old one are behind
   them than ahead. The list shows a rising arrow.
@@ -43,21 +68,22 @@ they join the new one. Only those with a time there count.
   That includes a tie, and an old group of whom nobody has a time. The list shows a level arrow.
 
 **Explore it.** Point at a ribbon to fan it into cyclists, with their times at its end. Click to pin
-the fan, and pick a rider to follow. The arrow keys go from pack to pack, and Escape goes back. The
-slider sets the gap that breaks a pack. Replay rides the race again, and Save picture makes a poster.
+the fan, and pick a rider to follow. The arrow keys go from pack to pack, with Shift they stop on the
+ribbon between, and Escape goes back. The slider sets the gap that breaks a pack. Replay rides the
+race again, and Save picture makes a poster.
 
 ## The rules
 
 | Rule | What's proved, for every race | Where |
 |-|-|-|
-| Each line of the sheet is one rider, with the times that are written on it. | From the rows of cells on: each row below the headings is one rider, in order, and each checkpoint's cell is read as just the time, blank or out mark that it spells. A column is a checkpoint exactly when it has a time, unless its heading is a known one such as Rider or Gap. Once the headings are accepted, so is any sheet whose lines are sound, and no other. | `clock`, `cells`, `columns`, `sheet` |
-| A missed checkpoint alone never means retirement. | A rider with none of the words above on their line is never out. One with such a word is out from its checkpoint on, or from just after their last time if it's in a column of its own. Any other blank is missing, and that's the word for it in place of a time. | `sheet`, `story`, `words` |
+| Each line of the sheet is one rider, with the times that are written on it. | From the rows of cells on: each row below the headings is one rider, in order, and each checkpoint's cell is read as just the time, blank or out mark that it spells. A column is a checkpoint exactly when it has a time, unless its heading is a known one such as Rider or Gap. No time is taken for a name or a team. Once the headings are accepted, so is any sheet whose lines are sound, and no other. | `clock`, `cells`, `columns`, `sheet` |
+| A missed checkpoint alone never means retirement. | A rider is never out without one of the words above, at a checkpoint or in a column of statuses. They're out from that checkpoint on, or from just after their last time if it's a status. A column holds statuses just as described above. Any other blank is missing, and that's the word for it in place of a time. | `columns`, `sheet`, `story`, `words` |
 | Riders share a pack exactly when no gap between consecutive riders exceeds the chosen seconds. | That, to the millisecond. Nobody is in a pack behind a slower rider's. No pack is empty, and each lists just its own riders, once each, in the order that they passed. | `packs`, `story` |
 | A time behind is measured from the leader at that checkpoint. | It's the rider's time less the fastest there, and a pack's is the least of its riders'. Its digits stand for just that time. | `story`, `clock`, `words` |
 | Every rider who enters a split comes out in a ribbon, or is marked. | Between two checkpoints, each rider is in exactly one stream, once. It joins their places at the two, each of which is a pack, missing or out. Each place is laid out once, as a pack or as a mark on the verge, and each stream as one ribbon between its two places. Painting a scene hands every one of them to its painter. | `streams`, `story`, `chart`, `scene`, `paint_scene`, `paint_road` |
 | Width is riders, and open road is time. | A pack is one lane wide for each rider, and so is a ribbon where it meets one. Ribbons take a pack's lanes one after another. A pack is laid out at its time behind, on one scale for the whole race, plus the lanes of those ahead. | `chart` |
-| A rider is said to have crossed alone exactly when the times show it. | Every crossing is listed once, and nothing else is. The rider has a time at every checkpoint on the way, and shared a pack at none in between. Somebody from the pack that they left has a time at the next checkpoint, and nobody from it was in the one that they joined. Two or more of that one came from one pack. Those who may have come along unseen are just the ones who went missing as the rider left, or turned up as they joined. | `crossings` |
-| Nobody is said to have bridged unless they came up to the new group from behind, and are then ahead of most of their old group's timed riders. Dropping back is the reverse. | A crossing counts as bridging, or as dropping back, exactly when the times show that. Who came from behind is judged at the checkpoint before, against the riders from the pack that gave the new group the most, or the one in front if two tie. | `crossings` |
+| Captions pick out the riders who crossed alone. | Every crossing is listed once, and nothing else is. In a crossing, the rider has a time at every checkpoint on the way, and shared a pack at none in between. Somebody from the pack that they left has a time at the next checkpoint. Any from it who are in the new group were with riders of another by the checkpoint before, and are fewer than those in other packs. Two or more of the new group came from one pack. Those who may have come along unseen are just the ones who went missing as the rider left, turned up as they joined, or were missing all the way and were next seen with them. | `crossings` |
+| Nobody is said to have bridged unless they came up to the new group from behind, and are then ahead of most of their old group's riders in other packs. Dropping back is the reverse. | A crossing counts as bridging, or as dropping back, exactly when the times show that. Who came from behind is judged at the checkpoint before, against the riders from the pack that gave the new group the most, or the one in front if two tie. | `crossings` |
 
 The proofs are about calls that return, so they don't rule out a panic. Those about painting also
 assume that the page's runtime behaves as Stet's model of it says. A few conditions are checked at
@@ -66,8 +92,8 @@ run time wherever they aren't proved, such as that each rider has a mark for eve
 **The rest is only tested.** This is where the proofs stop.
 
 - *The sheet.* Splitting the text into rows of cells, accepting the headings, choosing and joining
-  the columns of names and teams, and reading a checkpoint's name and distance. Generated sheets are
-  written out and read back.
+  the columns of names and teams, telling which cells are words, and reading a checkpoint's name and
+  distance. Generated sheets are written out and read back.
 - *The layout.* How wide a lane is and how much road the scale gets, where the checkpoints and the
   verge are, that packs don't overlap, and the labels, captions, colors and fans. Generated races
   are compared with a plain model of where each pack goes, and no words may hide a mark on the verge.
@@ -82,11 +108,14 @@ run time wherever they aren't proved, such as that each rider has a mark for eve
 
 - Only riders with a time count toward a pack. So a missed time in the middle of a thin line of
   riders can break it in two.
-- If no heading says where the names are, they're in the first spare column that's mostly words. One
-  with a DNF in it is passed over, unless most of its cells are other words that all differ.
+- If no heading says where the names are, they're in the first spare column that's mostly words, and
+  in which over three quarters of the cells differ.
+- A distance such as "20 km to go" stays in the checkpoint's name, and isn't used for spacing.
+- If a saved sheet can no longer be read, the page says so, and shows the sample until it's mended.
+- A replay doesn't scroll a course that's longer than the window.
 - A rider who's never seen again stays missing to the end, unless the sheet says that they're out.
 - A group is two riders or more, so catching a lone leader isn't a crossing. If somebody with a
-  missed time could have come along, the caption's entry below the picture says so.
+  missed time may have come along, as the rules above have it, the caption's entry in the list says so.
 - If the new group has just formed from several packs, the one that gave it the most riders decides
   who came from behind. Of two that gave as many, it's the one in front.
 - The picture has room for eight captions at most, and the list has them all. Riders who bridged get
