@@ -1,5 +1,13 @@
 // Small races for tests, written by hand or generated.
 import ./race { Checkpoint, Mark, Race, Rider, second }
+import ./sheet { read_sheet }
+import ./story { Story, tell }
+
+// The story of a pasted sheet, with a gap of 10 seconds.
+pub fn story_in(text: Str) -> Story {
+  :readable(race, _) = read_sheet(text) else panic("the sheet can be read")
+  tell(race, 10 * second)
+}
 
 // Builds a race from lines such as "Ann 0 60 - DNF", whose times are in seconds.
 pub fn race_of(lines: [Str]) -> Race {
