@@ -11,23 +11,20 @@ experimental, and it has only been tried in Chromium.
 
 ## Questions for the owner
 
-1. **Should a disqualified finisher keep their place?** With DSQ in a Status column and a time at the
-   finish, they're shown as they rode, so they can be first in the table and the headline, unmarked.
-   They could be marked, and left out of the places.
-2. **What if the leaders miss a checkpoint?** Times there are from the first rider who has one, so a
+1. **What if the leaders miss a checkpoint?** Times there are from the first rider who has one, so a
    peloton five minutes down shows +0:00 and swings to the front. The checkpoint could be flagged.
-3. **Did two riders cross alone if they left one group and reached another over the same legs,** each
+2. **Did two riders cross alone if they left one group and reached another over the same legs,** each
    timed alone between? Neither gets a caption, since they may have met. Nor does a rider who joins
    a part of their old group that has met nobody else.
-4. **Should a caption on the picture or the poster show its doubt?** Only the list says that somebody
+3. **Should a caption on the picture or the poster show its doubt?** Only the list says that somebody
    may have come along unseen.
-5. **Is a line with a name and no times a rider?** It is now, so a subheading such as "Elite" or a
+4. **Is a line with a name and no times a rider?** It is now, so a subheading such as "Elite" or a
    footer counts as one who's missing throughout.
-6. **Is 0:00:00 a missed time?** Some timing systems write that. At the first checkpoint it's taken as
+5. **Is 0:00:00 a missed time?** Some timing systems write that. At the first checkpoint it's taken as
    a time, and makes that rider the leader there. Later on it's refused.
-7. **Should a two-line remark with a comma in it be accepted in a CSV?** It's refused, with a message.
+6. **Should a two-line remark with a comma in it be accepted in a CSV?** It's refused, with a message.
    Accepting it risks letting a stray quote mark join two riders.
-8. **How large can a race be?** The layout's time grows with the square of the number of packs. With
+7. **How large can a race be?** The layout's time grows with the square of the number of packs. With
    1,000 riders and 20 checkpoints, it took about a second at 180 packs each, and nine at 840.
 
 ## Using it
@@ -50,6 +47,10 @@ them by keyboard, press Escape and then Tab.
   out from there on. In a column of statuses, it applies after their last time. That's a column with
   a heading such as Status, Pos, Gap or Remarks, or with no other words in it but OK, Fin or Finished.
   Anywhere else it could be a team or a name, so it puts nobody out, and a note says so.
+- A finisher with one of those words in a column of statuses gets no place, and the places count only
+  the others. The table has the word as their Place, and lists them by time after the placed riders.
+  The headline adds it to their name, as in "Ann (DSQ)". Packs, times behind and captions show them
+  as they rode. If a line has several such words, the leftmost is used.
 
 **Read the picture.** A ribbon's width is its number of riders. The leaders are along one side, and
 the open road between two ribbons is the time between their first riders. A pack is also pushed
@@ -80,6 +81,7 @@ race again, and Save picture makes a poster.
 | A missed checkpoint alone never means retirement. | A rider is never out without one of the words above, at a checkpoint or in a column of statuses. They're out from that checkpoint on, or from just after their last time if it's a status. A column holds statuses just as described above. Any other blank is missing, and that's the word for it in place of a time. | `columns`, `sheet`, `story`, `words` |
 | Riders share a pack exactly when no gap between consecutive riders exceeds the chosen seconds. | That, to the millisecond. Nobody is in a pack behind a slower rider's. No pack is empty, and each lists just its own riders, once each, in the order that they passed. | `packs`, `story` |
 | A time behind is measured from the leader at that checkpoint. | It's the rider's time less the fastest there, and a pack's is the least of its riders'. Its digits stand for just that time. | `story`, `clock`, `words` |
+| A rider with a status such as DSQ never has a place, or takes one from anybody else. | A rider has a status exactly when their line has such a word in a column of statuses. They have a place exactly when they have a time at the last checkpoint and no status. It's one more than the number who finished sooner with no status. | `sheet`, `results` |
 | Every rider who enters a split comes out in a ribbon, or is marked. | Between two checkpoints, each rider is in exactly one stream, once. It joins their places at the two, each of which is a pack, missing or out. Each place is laid out once, as a pack or as a mark on the verge, and each stream as one ribbon between its two places. Painting a scene hands every one of them to its painter. | `streams`, `story`, `chart`, `scene`, `paint_scene`, `paint_road` |
 | Width is riders, and open road is time. | A pack is one lane wide for each rider, and so is a ribbon where it meets one. Ribbons take a pack's lanes one after another. A pack is laid out at its time behind, on one scale for the whole race, plus the lanes of those ahead. | `chart` |
 | Captions pick out the riders who crossed alone. | Every crossing is listed once, and nothing else is. In a crossing, the rider has a time at every checkpoint on the way, and shared a pack at none in between. Somebody from the pack that they left has a time at the next checkpoint. Any from it who are in the new group were with riders of another by the checkpoint before, and are fewer than those in other packs. Two or more of the new group came from one pack. Those who may have come along unseen are just the ones who went missing as the rider left, turned up as they joined, or were missing all the way and were next seen with them. | `crossings` |
@@ -101,8 +103,9 @@ run time wherever they aren't proved, such as that each rider has a mark for eve
 - *The poster.* Tests decode the saved file and read its packs and marks. They see that each label
   and caption has ink in its place, and that the title, the subtitle and the key each change when
   they should. The words are read before they're painted, since no test reads letters from pixels.
-- *The page.* That it passes the chosen gap and race to the rules, the sentences of the report, the
-  places in the table, and all that the controls do. Page tests read them back.
+- *The page.* That it passes the chosen gap and race to the rules, the sentences of the headline
+  and the report, the table's order and what it shows, and all that the controls do. Page tests read
+  them back.
 
 ## Where the brief was silent
 

@@ -11,7 +11,9 @@ pub type Millis = Int where 0 <= it < 1000 * hour
 pub type Mark = timed(Millis) | blank | out
 
 pub data Checkpoint { name: Text, km: F64? = none }
-pub data Rider { name: Text, team: Text = "", marks: List<Mark> }
+
+// `status` is a word such as DSQ, in capitals, from a column of statuses. A finisher can have one.
+pub data Rider { name: Text, team: Text = "", status: Text? = none, marks: List<Mark> }
 
 pub data Race { checkpoints: List<Checkpoint>, riders: List<Rider> }
   where riders.all(rider => rider.marks.size == checkpoints.size)

@@ -1,24 +1,86 @@
 // Puts the riders in order, for the table.
 import fields
+import ./race { Millis, Rider }
 import ./story { Story }
 
-// `position` is by the time at the last checkpoint. Riders on the same time share one.
-pub data Line { rider: Size, position: Int?, name: Text, team: Text }
+// `position` is by the time at the last checkpoint. Riders on the same time share one. A finisher
+// with a word such as DSQ has that `status` instead.
+pub data Line { rider: Size, position: Int?, status: Text?, name: Text, team: Text }
 pub Line is fields.Fields
 
-// Riders with no time at the end come last, and those who were seen furthest along lead them.
+spec fn has_finished(rider: Rider) -> Bool { rider.marks.last() is some(:timed(_)) }
+
+// Whether `other` finished sooner than `rider`, and has no status.
+spec fn beats(other: Rider, rider: Rider) -> Bool {
+  other.status is none
+    and other.marks.last() is some(:timed(sooner))
+    and rider.marks.last() is some(:timed(later))
+    and sooner < later
+}
+
+// Finishers with a status follow those with a place. Riders with no time at the end come last, and
+// those who were seen furthest along lead them.
 pub fn results(story: Story) -> List<Line> {
-  last = story.stages[story.stages.size - 1]
-  times = last.marks.filter_map(mark => mark.time()).sorted()
+  spec riders = story.race.riders
+  claim result.size == riders.size
+  claim every line in result {
+    riders.get(line.rider) is some(rider)
+      and (line.position is not none) == (has_finished(rider) and rider.status is none)
+      and line.status == if has_finished(rider) { rider.status } else { none }
+  }
+
+  // Nobody loses a place to a rider with a status.
+  claim every line in result {
+    if line.position is some(position) {
+      position == 1 + riders.count(other => beats(other, riders[line.rider]))
+    }
+  }
+
+  times = story.race.riders.filter_map(placed_time).sorted()
   var lines = List<Line>()
   for number, rider in story.race.riders {
-    position = last.marks[number].time().map(time => times.partition_point(it => it < time) + 1)
-    lines.push(Line { rider: number, position, name: rider.name, team: rider.team })
+    invariant every line in lines {
+      if line.position is some(position) {
+        position == 1 + riders.count(other => beats(other, riders[line.rider]))
+      }
+    }
+
+    proof sooner_times_beat(riders, rider)
+    position = placed_time(rider).map(time => count_sooner(times, time) + 1)
+    status = if rider.marks.last() is some(:timed(_)) { rider.status } else { none }
+    lines.push(Line { rider: number, position, status, name: rider.name, team: rider.team })
   }
 
   lines.sorted_by(line => {
     marks = story.race.riders[line.rider].marks
-    seen = marks.find_last_where(mark => mark is :timed(_)) else return (1, 0)
-    (-seen, Int(marks[seen].time() else panic("that mark is a time")))
+    seen = marks.find_last_where(mark => mark is :timed(_)) else return (1, false, 0)
+    (-seen, line.status is not none, Int(marks[seen].time() else panic("that mark is a time")))
   })
+}
+
+// The time that earns a rider their place, if they get one.
+fn placed_time(rider: Rider) -> Millis? {
+  if rider.status is none { (try rider.marks.last()).time() } else { none }
+}
+
+fn count_sooner(times: [Millis], time: Millis) -> Int {
+  proved require every j in 0..times.size {
+    every i in 0..j { times[i] <= times[j] }
+  }
+
+  claim result == times.count(it => it < time)
+
+  ahead = times.partition_point(it => it < time)
+  prove times[..ahead].count(it => it < time) == ahead
+  prove times[ahead..].count(it => it < time) == 0
+  ahead
+}
+
+proof fn sooner_times_beat(riders: [Rider], rider: Rider) {
+  claim if placed_time(rider) is some(time) {
+    riders.filter_map(placed_time).count(it => it < time)
+      == riders.count(other => beats(other, rider))
+  }
+
+  if riders.size > 0 { sooner_times_beat(riders[..riders.size - 1], rider) }
 }

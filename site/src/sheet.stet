@@ -158,17 +158,30 @@ fn Row.cell(self, column: Int) -> Text {
   @cells.get(column) else ""
 }
 
+// Results often have the DNF in a column of its own, such as the position or the status.
+fn Row.status(self, header: Header) -> Text? {
+  claim (result is none) == every column in header.columns(:status) { not says_out(@cell(column)) }
+  claim if result is some(word) {
+    any column in header.columns(:status) {
+      says_out(@cell(column)) and word == @cell(column).upper_ascii()
+    }
+  }
+
+  @cell(try header.columns(:status).first_where(column => says_out(@cell(column)))).upper_ascii()
+}
+
 fn Row.joined(self, columns: [Int]) -> Text {
   columns.map(column => @cell(column)).filter(cell => cell != "").join(" ")
 }
 
-// The rider has the name and the team on their line, and the mark in each checkpoint's cell. The
-// only change is that a word such as DNF among the statuses puts them out after their last time.
+// The rider has the name, the team and the status on their line, and the mark in each checkpoint's
+// cell. The only change is that a status such as DNF puts them out after their last time.
 spec fn is_read_from(rider: Rider, header: Header, row: Row) -> Bool {
   written = written_marks(header, row)
   has_status = any column in header.columns(:status) { says_out(row.cell(column)) }
   rider.name == row.joined(header.columns(:name))
     and rider.team == row.joined(header.columns(:team))
+    and rider.status == row.status(header)
     and hides_no_time(header, row)
     and are_written(written, header, row)
     and is_ridable(written)
@@ -225,10 +238,9 @@ fn read_rider(header: Header, row: Row) -> Rider {
   }
 
   var marks = read_marks(header, row, name)
-
-  // Results often have the DNF in a column of its own, such as the position or the status.
-  if header.columns(:status).any(column => says_out(row.cell(column))) { retire(edit marks) }
-  Rider { name, team: row.joined(header.columns(:team)), marks }
+  status = row.status(header)
+  if status is not none { retire(edit marks) }
+  Rider { name, team: row.joined(header.columns(:team)), status, marks }
 }
 
 fn read_marks(header: Header, row: Row, name: Str) -> List<Mark> {

@@ -161,7 +161,8 @@ fn write_line(line: Line) -> (List<Text>, Rider) {
 
   if line.has_status { cells.push("otl") }
   if line.has_status and timed < 3 and not marks.has(:out) { marks[timed] = :out }
-  (cells, Rider { name: name_of(line.name), marks })
+  status: Text? = if line.has_status { "OTL" } else { none }
+  (cells, Rider { name: name_of(line.name), status, marks })
 }
 
 test "each pasted line comes back as its rider" (

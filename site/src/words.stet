@@ -2,7 +2,7 @@
 import ./clock { show_gap, show_time }
 import ./crossings { Crossing, Way }
 import ./packs { Place }
-import ./race { Checkpoint }
+import ./race { Checkpoint, Rider }
 import ./story { Stage, Story }
 
 const ordinals: List<Text> = ["first", "second", "third", "fourth", "fifth", "sixth", "seventh"]
@@ -56,9 +56,16 @@ pub fn listed(items: [Text]) -> Text {
 const most_named = 6
 
 pub fn names(story: Story, riders: [Size]) -> Text {
-  all = riders.map(rider => story.race.riders[rider].name)
+  listed_briefly(riders.map(rider => story.race.riders[rider].name))
+}
+
+fn listed_briefly(all: [Text]) -> Text {
   if all.size <= most_named { return listed(all) }
   "{all[..most_named - 1].join(", ")} and {all.size - most_named + 1} others"
+}
+
+fn name_with_status(rider: Rider) -> Text {
+  if rider.status is some(word) { "{rider.name} ({word})" } else { rider.name }
 }
 
 // A rider's time behind the leader, or else why there isn't one.
@@ -81,8 +88,10 @@ pub fn headline(story: Story) -> Text {
   field = story.race.riders.size.with_noun("rider", "riders")
   shape = if most > 1 { "broke into as many as {most} packs" } else { "stayed in one pack" }
   front = stage.packs.first() else return "{field} {shape}."
-  leaders = front.filter(rider => stage.behind(rider) == 0)
-  reached = "{names(story, leaders)} led at {checkpoint_name(story, last)}"
+  leaders = front
+    .filter(rider => stage.behind(rider) == 0)
+    .map(rider => name_with_status(story.race.riders[rider]))
+  reached = "{listed_briefly(leaders)} led at {checkpoint_name(story, last)}"
   if front.size > 1 {
     return "{field} {shape}. {reached}, in a pack of {front.size}."
   }

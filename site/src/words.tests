@@ -1,5 +1,5 @@
 import ./crossings { find_crossings }
-import ./helpers { race_of }
+import ./helpers { race_of, story_in }
 import ./race { second }
 import ./sheet { read_sheet }
 import ./story { tell }
@@ -93,3 +93,12 @@ test "a long list of names is cut short, but still adds up" {
 
 expect distance(Checkpoint { name: "", km: 100.0 }) == "km 100"
 expect distance(Checkpoint { name: "", km: 42.5 }) == "km 42.5"
+
+test "only the rider with a status is marked in a tie, and a caption shows them as they rode" {
+  story = story_in(
+    "Rider,Pos,Status,A,B\nAnn,,,1:00,9:00\nBea,,,1:00,9:00\nCy,dq,DNF,2:00,9:00\n"
+      + "Dee,,,2:00,9:30\nEve,,,2:00,9:30"
+  )
+  expect headline(story).ends_with(" Ann, Bea and Cy (DQ) led at B, in a pack of 3.")
+  expect find_crossings(story).map(crossing => (crossing.rider, crossing.way)) == [(2, :bridged)]
+}
