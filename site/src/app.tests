@@ -1,5 +1,5 @@
 import test_tabs { css, open_tab }
-import ./pages { enter_race, gap_slider, save_picture }
+import ./pages { enter_race, gap_slider, save_picture, untimed_leader }
 
 with test_tabs
 
@@ -36,6 +36,23 @@ test "the report names who crossed alone, and accounts for each split" {
 
   tab.type(gap_slider, "90")
   expect tab.texts(css("#ledger p"))[1] == "No pack split or merged."
+}
+
+test "the table and the report say where the leader wasn't timed, and guess no time" {
+  tab = open_tab("/")
+  enter_race(tab, "", untimed_leader)
+  expect tab.texts(css("#riders th"))[2..]
+    == ["Mill", "Bridge (leader not timed)", "Dike (leader not timed)", "Finish"]
+  expect tab.texts(css("#riders td"))[..12] == [
+    "1", "Ann", "+0:00", "missing", "missing", "+0:00",
+    "2", "Bea", "+5:00", "+0:00", "+0:00", "+5:00",
+  ]
+
+  expect tab.texts(css("#ledger li:nth-child(3) p"))
+    == ["Ann led at Mill, but has no time at Dike.", "No time here for Ann."]
+
+  enter_race(tab, "", untimed_leader.replace("20:00,,,1:20:00", "20:00,DNF,,"))
+  expect tab.texts(css("#riders th"))[2..] == ["Mill", "Bridge", "Dike", "Finish"]
 }
 
 const three_ways = """

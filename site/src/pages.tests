@@ -15,6 +15,14 @@ pub const club_times = """
   Gus,,0:00,16:02,32:03
   """
 
+// Ann leads by five minutes, but isn't timed at the bridge or the dike.
+pub const untimed_leader = """
+  Rider,Mill,Bridge,Dike,Finish
+  Ann,20:00,,,1:20:00
+  Bea,25:00,45:00,1:05:00,1:25:00
+  Cy,25:00,45:00,1:05:00,1:25:00
+  """
+
 pub fn paste_times(tab: BrowserTab, times: Str) {
   tab.type("Times", "")
   tab.paste("Times", times)

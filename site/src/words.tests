@@ -102,3 +102,13 @@ test "only the rider with a status is marked in a tie, and a caption shows them 
   expect headline(story).ends_with(" Ann, Bea and Cy (DQ) led at B, in a pack of 3.")
   expect find_crossings(story).map(crossing => (crossing.rider, crossing.way)) == [(2, :bridged)]
 }
+
+test "the headline ends by naming the missing leaders, if none was timed at the last checkpoint" {
+  times =
+    "Rider,Mill,Finish\nAnn,20:00,\nBea,20:02,\nCy,20:04,DNF\nDee,25:00,45:00\nEve,25:00,45:00"
+  expect headline(story_in(times))
+    == "5 riders broke into as many as 2 packs. Dee and Eve led at Finish, in a pack of 2. "
+      + "Ann and Bea led at Mill, but have no time at Finish."
+  expect headline(story_in(times.replace("20:02,", "20:02,40:00")))
+    == "5 riders broke into as many as 2 packs. Bea led at Finish, alone by 5:00."
+}
