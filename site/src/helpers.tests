@@ -53,3 +53,28 @@ fn rolled(roll: Roll, at: Int) -> Mark {
     else => :timed((600 * at + 8 * (roll / 2) + 2 * (roll % 2)) * second)
   }
 }
+
+// Riders go unseen so often here that whole packs do. `close` is in a pack with `front`.
+pub type Sighting = front | close | back | unseen | stopped
+pub type Sightings = (Sighting, Sighting, Sighting, Sighting)
+
+pub fn patchy_story(riders: [Sightings]) -> Story {
+  rolls: List<Roll> = [0, 1, 8, 10, 11]
+  race = rolled_race(
+    riders.map(((a, b, c, d)) => (rolls[Int(a)], rolls[Int(b)], rolls[Int(c)], rolls[Int(d)]))
+  )
+
+  tell(race, 5 * second)
+}
+
+// A slow model. If a checkpoint should be flagged, it returns the one where its leaders led.
+pub fn model_flag(story: Story, at: Int) -> Int? {
+  for before in reverse 0..at {
+    if model_flag(story, before) is not none { continue }
+    leaders = story.stages[before].packs.first() else return none
+    marks = leaders.map(rider => story.race.riders[rider].mark_at(at))
+    return if marks.all(mark => mark.time() is none) and marks.has(:blank) { before } else { none }
+  }
+
+  none
+}

@@ -1,5 +1,5 @@
 import ./chart { lay_out }
-import ./helpers { Rolls, race_of, rolled_race }
+import ./helpers { Rolls, Sightings, model_flag, patchy_story, race_of, rolled_race }
 import ./story { tell }
 import ./tints { tint_gates }
 
@@ -27,4 +27,30 @@ test "no label covers another, on a wide screen or a phone" (rolls: List<Rolls>,
 test "a long name is cut short, rather than squeezed until it can't be read" {
   label = label_at("Kapel van Onze-Lieve-Vrouw", :strong, Point { x: 0.0, y: 0.0 }, 70.0)
   expect label.text == "Kapel van O…" and label.rect.width == 70.0
+}
+
+// The labels that are at a checkpoint, and clear of the road.
+fn heading_at(story: Story, frame: Frame, at: Size) -> List<Text> {
+  along = lay_out(story, frame).stations[at]
+  labels_of(story, frame)
+    .filter(label => {
+      (its_along, across) = frame.locate(label.rect.center())
+      (its_along - along).abs() <= 25.0 and across < 70.0 and label.text != ""
+    })
+    .map(label => label.text)
+    .sorted()
+}
+
+test "just the flagged checkpoints have a warning by their name" (
+  riders: List<Sightings>,
+  is_phone: Bool,
+) {
+  if riders.is_empty() { return }
+  story = patchy_story(riders)
+  frame = Frame { width: if is_phone { 360.0 } else { 1000.0 }, height: 600.0 }
+  for at, checkpoint in story.race.checkpoints {
+    var expected: List<Text> = [checkpoint.name]
+    if model_flag(story, at) is not none { expected.push("leader not timed") }
+    expect heading_at(story, frame, at) == expected
+  }
 }
