@@ -11,20 +11,18 @@ experimental, and it has only been tried in Chromium.
 
 ## Questions for the owner
 
-1. **What if the leaders miss a checkpoint?** Times there are from the first rider who has one, so a
-   peloton five minutes down shows +0:00 and swings to the front. The checkpoint could be flagged.
-2. **Did two riders cross alone if they left one group and reached another over the same legs,** each
+1. **Did two riders cross alone if they left one group and reached another over the same legs,** each
    timed alone between? Neither gets a caption, since they may have met. Nor does a rider who joins
    a part of their old group that has met nobody else.
-3. **Should a caption on the picture or the poster show its doubt?** Only the list says that somebody
+2. **Should a caption on the picture or the poster show its doubt?** Only the list says that somebody
    may have come along unseen.
-4. **Is a line with a name and no times a rider?** It is now, so a subheading such as "Elite" or a
+3. **Is a line with a name and no times a rider?** It is now, so a subheading such as "Elite" or a
    footer counts as one who's missing throughout.
-5. **Is 0:00:00 a missed time?** Some timing systems write that. At the first checkpoint it's taken as
+4. **Is 0:00:00 a missed time?** Some timing systems write that. At the first checkpoint it's taken as
    a time, and makes that rider the leader there. Later on it's refused.
-6. **Should a two-line remark with a comma in it be accepted in a CSV?** It's refused, with a message.
+5. **Should a two-line remark with a comma in it be accepted in a CSV?** It's refused, with a message.
    Accepting it risks letting a stray quote mark join two riders.
-7. **How large can a race be?** The layout's time grows with the square of the number of packs. With
+6. **How large can a race be?** The layout's time grows with the square of the number of packs. With
    1,000 riders and 20 checkpoints, it took about a second at 180 packs each, and nine at 840.
 
 ## Using it
@@ -57,6 +55,13 @@ the open road between two ribbons is the time between their first riders. A pack
 over by the width of those ahead, so that none hides another, and the faint lines of equal time
 bend to match. On a phone, the road runs down the page.
 
+**Mind the flags.** A checkpoint is flagged when none of the leaders has a time there, and at least
+one of them is missing rather than out. The leaders are the front pack at the last unflagged
+checkpoint before it, so the first is never flagged. No time is guessed, so the times behind there
+are from the first rider who has one. "leader not timed" is shown by its name on the picture, the
+poster and the table. Its entry in "Checkpoint by checkpoint" begins by naming the missing leaders,
+and if it's the last checkpoint, the headline ends with that sentence too.
+
 **Read the captions.** Each says which way a rider went, in the same words on the picture, on the
 poster and in the list. The rider is compared with the group that they left, at the checkpoint where
 they join the new one. Only those who are in another pack there count.
@@ -81,6 +86,7 @@ race again, and Save picture makes a poster.
 | A missed checkpoint alone never means retirement. | A rider is never out without one of the words above, at a checkpoint or in a column of statuses. They're out from that checkpoint on, or from just after their last time if it's a status. A column holds statuses just as described above. Any other blank is missing, and that's the word for it in place of a time. | `columns`, `sheet`, `story`, `words` |
 | Riders share a pack exactly when no gap between consecutive riders exceeds the chosen seconds. | That, to the millisecond. Nobody is in a pack behind a slower rider's. No pack is empty, and each lists just its own riders, once each, in the order that they passed. | `packs`, `story` |
 | A time behind is measured from the leader at that checkpoint. | It's the rider's time less the fastest there, and a pack's is the least of its riders'. Its digits stand for just that time. | `story`, `clock`, `words` |
+| A checkpoint is flagged exactly when its leaders weren't timed, and a flag changes no pack or time. | That, as described above. A flag lists just the missing leaders, and where they led. The packs and times at a checkpoint follow from its own marks and the gap alone. | `flags`, `story` |
 | A rider with a status such as DSQ never has a place, or takes one from anybody else. | A rider has a status exactly when their line has such a word in a column of statuses. They have a place exactly when they have a time at the last checkpoint and no status. It's one more than the number who finished sooner with no status. | `sheet`, `results` |
 | Every rider who enters a split comes out in a ribbon, or is marked. | Between two checkpoints, each rider is in exactly one stream, once. It joins their places at the two, each of which is a pack, missing or out. Each place is laid out once, as a pack or as a mark on the verge, and each stream as one ribbon between its two places. Painting a scene hands every one of them to its painter. | `streams`, `story`, `chart`, `scene`, `paint_scene`, `paint_road` |
 | Width is riders, and open road is time. | A pack is one lane wide for each rider, and so is a ribbon where it meets one. Ribbons take a pack's lanes one after another. A pack is laid out at its time behind, on one scale for the whole race, plus the lanes of those ahead. | `chart` |
@@ -133,7 +139,7 @@ It's all in site/src, with each file's tests beside it.
 | Job | Files |
 |-|-|
 | Reading the sheet | `race`, `clock`, `cells`, `columns`, `sheet` |
-| The rules | `packs`, `streams`, `story`, `crossings` |
+| The rules | `packs`, `streams`, `story`, `flags`, `crossings` |
 | Words | `words`, `ledger`, `results`, `poster_words` |
 | Layout | `geometry`, `chart`, `tints`, `labels`, `captions`, `scene`, `spots`, `fan` |
 | Painting | `shapes`, `paint_*`, `poster` |

@@ -2,12 +2,13 @@
 import ./packs { Place }
 import ./story { Story }
 import ./streams { Stream }
-import ./words { capitalized, listed, names, place_name }
+import ./words { capitalized, flag_reason, listed, names, place_name }
 
 pub fn events_at(story: Story, at: Size) -> List<Text> {
   stage = story.stages[at]
   var events = List<Text>()
-  if at > 0 { events = splits(story, at - 1) + merges(story, at - 1) }
+  if flag_reason(story, at) is some(reason) { events.push(reason) }
+  if at > 0 { events += splits(story, at - 1) + merges(story, at - 1) }
 
   missing = stage.riders_in(:missing)
   if not missing.is_empty() { events.push("No time here for {names(story, missing)}.") }

@@ -4,7 +4,7 @@ import ./following { RiderButton }
 import ./results { Line, results }
 import ./state
 import ./story { Story }
-import ./words { checkpoint_name, standing }
+import ./words { checkpoint_name, flag_label, standing }
 
 // A checkpoint's column is named by its number.
 fn columns_for(story: Story) -> List<Column> {
@@ -18,9 +18,9 @@ fn columns_for(story: Story) -> List<Column> {
   }
 
   for at in 0..story.stages.size {
-    columns.push(
-      data_table.column("{at}", checkpoint_name(story, at), numeric: true, has_data: false)
-    )
+    name = checkpoint_name(story, at)
+    label = if story.flags[at] is none { name } else { "{name} ({flag_label})" }
+    columns.push(data_table.column("{at}", label, numeric: true, has_data: false))
   }
 
   columns

@@ -1,4 +1,5 @@
 // Works out a whole race: its packs at each checkpoint, and the streams of riders between them.
+import ./flags { Flag, are_flags_of, find_flags }
 import ./packs { Place, find_places }
 import ./race { Mark, Millis, Race }
 import ./streams { Stream, count_between, find_streams, is_ascending, is_front_to_back }
@@ -12,11 +13,13 @@ pub type Stage {
   claim places_follow_times(self) and lists_match(@packs, @places)
   claim every pack in @packs { not pack.is_empty() and is_in_order(pack, @marks) }
 
-// Leg 0 has the streams from checkpoint 0 to checkpoint 1, and so on.
+// Leg 0 has the streams from checkpoint 0 to checkpoint 1, and so on. There may be a flag for each
+// checkpoint.
 pub type Story {
   pub readonly race: Race,
   pub readonly stages: List<Stage>,
   pub readonly legs: List<List<Stream>>,
+  pub readonly flags: List<Flag?>,
 }
   claim @stages.size == @race.checkpoints.size and @legs.size == max(@stages.size - 1, 0)
   claim every stage in @stages { stage.places.size == @race.riders.size }
@@ -92,12 +95,14 @@ pub fn tell(race: Race, gap: Millis) -> Story {
     }
   }
 
+  claim result.flags.size == result.stages.size and are_flags_of(result.flags, result.stages)
+
   stages = List.filled_by(race.checkpoints.size, at => stage_at(race, at, gap))
   legs = List.filled_by(max(stages.size - 1, 0), at => {
     find_streams(stages[at].places, stages[at + 1].places)
   })
 
-  Story { race, stages, legs }
+  Story { race, flags: find_flags(stages), stages, legs }
 }
 
 fn stage_at(race: Race, at: Size, gap: Millis) -> Stage {

@@ -81,7 +81,22 @@ pub fn standing(stage: Stage, rider: Size) -> Text {
   if stage.places[rider] == :retired { "out" } else { "missing" }
 }
 
+pub const flag_label = "leader not timed"
+
+// Why a checkpoint is flagged, or none if it isn't.
+pub fn flag_reason(story: Story, at: Size) -> Text? {
+  flag = try story.flags[at]
+  led = "{names(story, flag.missing)} led at {checkpoint_name(story, flag.led_at)}"
+  verb = if flag.missing.size == 1 { "has" } else { "have" }
+  "{led}, but {verb} no time at {checkpoint_name(story, at)}."
+}
+
 pub fn headline(story: Story) -> Text {
+  reason = flag_reason(story, story.stages.size - 1) else return outcome(story)
+  "{outcome(story)} {reason}"
+}
+
+fn outcome(story: Story) -> Text {
   last = story.stages.size - 1
   stage = story.stages[last]
   most = story.stages.map(it => it.packs.size).max() else 0
