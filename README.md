@@ -129,7 +129,8 @@ run time wherever they aren't proved, such as that each rider has a mark for eve
   who came from behind. Of two that gave as many, it's the one in front.
 - The picture has room for eight captions at most, and the list has them all. Riders who bridged get
   room first, and then the others, from the front of the race. Labels that would overlap are left
-  out, and so are the names in a fan that's too crowded for them.
+  out, and so are the names in a fan that's too crowded for them. Flagged checkpoints get room first,
+  and one whose flag doesn't fit between its neighbors' flags isn't named either.
 - The peloton is a pack with more than half of the timed riders. Riders on one time share a place.
 
 ## The code

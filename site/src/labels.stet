@@ -3,13 +3,14 @@ import ./chart { Chart, Gate }
 import ./clock { show_gap }
 import ./geometry { Frame, Point, Rect }
 import ./story { Story }
-import ./tints { asphalt, chalk, dust }
-import ./words { checkpoint_detail, checkpoint_name }
+import ./tints { amber, asphalt, chalk, dust }
+import ./words { checkpoint_detail, checkpoint_name, flag_label }
 
 pub table Style | size: F64 | weight: Int | color: Str {
   strong        | 13.0      | 600         | chalk
   plain         | 12.0      | 400         | chalk
   quiet         | 11.0      | 400         | dust
+  flag          | 11.0      | 400         | amber
   caption       | 12.0      | 600         | chalk
   inset         | 12.0      | 700         | asphalt
 }
@@ -38,8 +39,20 @@ fn shortened(text: Str, style: Style, widest: F64) -> Text {
 pub fn place_labels(story: Story, chart: Chart, tints: [Text]) -> List<Label> {
   var labels = List<Label>()
   last = chart.stations.size - 1
-  for at in [0, last] + List.filled_by(last - 1, index => index + 1) {
+
+  // Flagged checkpoints get room first, and none is named without its flag. They go in turn along
+  // the road, so that a run of flags alternates between the two rows.
+  for at in reverse 0..=last {
+    if story.flags[at] is none { continue }
+    flag = flag_options(chart, at).first_where(label => is_clear(labels, label.rect)) else continue
+    labels.push(flag)
     add_together(edit labels, checkpoint_labels(story, chart, at))
+  }
+
+  for at in [0, last] + List.filled_by(last - 1, index => index + 1) {
+    if story.flags[at] is none {
+      add_together(edit labels, checkpoint_labels(story, chart, at))
+    }
   }
 
   for index in chart.gates.sorted_indexes((a, b) => a.riders.size > b.riders.size) {
@@ -63,14 +76,29 @@ pub fn is_clear(labels: [Label], rect: Rect) -> Bool {
   not labels.any(label => label.rect.overlaps(rect))
 }
 
+fn heading_center(chart: Chart, at: Size) -> Point {
+  chart.frame.point(chart.stations[at], if chart.frame.is_upright() { 38.0 } else { 40.0 })
+}
+
 fn checkpoint_labels(story: Story, chart: Chart, at: Size) -> List<Label> {
-  is_upright = chart.frame.is_upright()
-  center = chart.frame.point(chart.stations[at], if is_upright { 38.0 } else { 40.0 })
-  widest = if is_upright { 70.0 } else { 120.0 }
+  center = heading_center(chart, at)
+  widest = if chart.frame.is_upright() { 70.0 } else { 120.0 }
   [
     label_at(checkpoint_name(story, at), :strong, Point { ..center, y: center.y - 8.0 }, widest),
     label_at(checkpoint_detail(story, at), :quiet, Point { ..center, y: center.y + 9.0 }, widest),
   ]
+}
+
+// This is as narrow as a flag can be without being cut short, and just fits the margin on a phone.
+const flag_width = 76.0
+
+// A flag goes above the name, or else below the distance.
+fn flag_options(chart: Chart, at: Size) -> List<Label> {
+  center = heading_center(chart, at)
+  x = max(center.x, flag_width / 2.0 + 4.0)
+  [-24.0, 24.0].map(
+    down => label_at(flag_label, :flag, Point { x, y: center.y + down }, flag_width)
+  )
 }
 
 // The number of riders goes on the ribbon if it fits, and otherwise beside it with the time.

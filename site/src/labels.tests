@@ -54,3 +54,27 @@ test "just the flagged checkpoints have a warning by their name" (
     expect heading_at(story, frame, at) == expected
   }
 }
+
+// The leader is only seen at the start, so every other checkpoint is flagged.
+fn flagged_course(legs: Int) -> Story {
+  bea = List.filled_by(legs + 1, at => "{60 + 100 * at}").join(" ")
+  tell(race_of(["Ann 0{" -".repeat(legs)}", "Bea {bea}"]), 5000)
+}
+
+test "every flag of a run has room, on the shortest even legs that the page draws" {
+  frame = each(
+    Frame { width: 160.0 + 20.0 * 52.0, height: 500.0 },
+    Frame { width: 340.0, height: 2900.0 },
+  )
+  story = flagged_course(20)
+  for at in 1..=20 {
+    expect heading_at(story, frame, at) == [story.race.checkpoints[at].name, "leader not timed"]
+  }
+}
+
+test "where the flags are too crowded to show, a flagged checkpoint isn't named either" {
+  (story, frame) = (flagged_course(20), Frame { width: 700.0, height: 500.0 })
+  headings = List.filled_by(20, leg => heading_at(story, frame, leg + 1))
+  expect headings.count(heading => heading.size == 2) >= 10
+  expect headings.all(heading => heading.is_empty() or heading.has("leader not timed"))
+}

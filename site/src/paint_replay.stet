@@ -17,7 +17,7 @@ pub fn paint_replay(pen: Pen, story: Story, scene: Scene, followed: Size?, progr
   frame = scene.chart.frame
   head = mix(frame.road().start, frame.road().finish, progress)
   paint_road(pen, scene.chart)
-  paint_labels(pen, scene.labels.filter(label => label.style == :strong))
+  paint_labels(pen, scene.labels.filter(label => label.style is :strong | :flag))
 
   corner = frame.point(head, max(frame.width, frame.height))
   pen.save()

@@ -13,7 +13,7 @@ pub fn paint_scene(pen: Pen, story: Story, scene: Scene, followed: Size?) {
   paint_ribbons(pen, scene.chart, scene.tints)
   if followed is some(rider) {
     paint_veil(pen, scene.chart.frame, 0.5)
-    paint_labels(pen, scene.labels.filter(label => label.style is :strong | :quiet))
+    paint_labels(pen, scene.labels.filter(label => label.style is :strong | :quiet | :flag))
     paint_rider(pen, story, scene.chart, rider)
   } else {
     paint_labels(pen, scene.labels)

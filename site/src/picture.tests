@@ -1,5 +1,5 @@
 import test_tabs { BrowserTab, css, open_blank_tab, open_tab, wait }
-import ./pages { club_times, enter_race, gap_slider }
+import ./pages { club_times, enter_race, gap_slider, untimed_leader }
 import ./tints { asphalt, chalk, retired_tint }
 
 with test_tabs
@@ -292,4 +292,25 @@ test "with Shift, the arrow keys stop on the ribbons between two checkpoints" {
   expect fan_text(tab) == "From Start to Mill: 3 riders. Cy, Eve, Gus."
   tab.press("left")
   expect fan_text(tab).starts_with("The peloton at Start")
+}
+
+// A flag is the only thing above the checkpoints' names, and the only amber there.
+fn has_flag(tab: BrowserTab, x: F64) -> Bool {
+  List
+    .filled_by(6, right => tab.color_at(css("canvas"), x + F64(right), 17.0))
+    .any(pixel => Int(pixel.r) - Int(pixel.b) > 30)
+}
+
+test "the canvas and the table flag a checkpoint, until a wider gap makes more riders leaders" {
+  set_time_limit(120s)
+  tab = open_sample()
+  enter_race(tab, "", untimed_leader.replace("Ann,20:00", "Ann,24:45"))
+  tab.hover(css("h1"))
+  wait(1s)
+  expect [96.0, 442.0, 789.0, 1136.0].map(x => has_flag(tab, x)) == [false, true, true, false]
+  expect tab.texts(css("#riders th"))[3] == "Bridge (leader not timed)"
+
+  tab.type(gap_slider, "15")
+  wait(1s)
+  expect not has_flag(tab, 442.0) and tab.texts(css("#riders th"))[3] == "Bridge"
 }

@@ -2,10 +2,10 @@ import test_tabs { BrowserTab, open_tab }
 import ./bitmaps { Bitmap, read_png }
 import ./crossings { find_crossings }
 import ./geometry { Rect }
-import ./pages { club_times, enter_race, gap_slider, save_picture }
+import ./pages { club_times, enter_race, gap_slider, save_picture, untimed_leader }
 import ./sheet { read_sheet }
 import ./story { tell }
-import ./tints { missing_tint, retired_tint }
+import ./tints { amber, missing_tint, retired_tint }
 
 with test_tabs
 
@@ -98,6 +98,17 @@ test "the poster has each label and each caption, in its place" {
 
   poster = save(open_club_race())
   for label in scene.labels + caption.lines { expect has_color(poster, label.rect, label.color) }
+}
+
+test "the poster shows the flags, even if a rider is followed" {
+  set_time_limit(120s)
+  tab = open_tab("/")
+  enter_race(tab, "", untimed_leader)
+  if each(false, true) { tab.click("Follow Bea") }
+  poster = save(tab)
+  expect [96.0, 576.0, 1056.0, 1536.0].map(x => {
+    has_color(poster, Rect { x: x - 38.0, y: 9.0, width: 76.0, height: 14.0 }, amber)
+  }) == [false, true, true, false]
 }
 
 fn has_color(poster: Bitmap, rect: Rect, wanted: Str) -> Bool {
