@@ -216,3 +216,12 @@ test "a saved sheet that can't be read is owned up to, and can be mended" {
   tab.click("Draw the race")
   expect heading(tab) == ["Club ride", club_headline] and tab.count(css("#unreadable")) == 0
 }
+
+test "a saved sheet with a two-line remark opens again" {
+  tab = open_tab("/")
+  times = `Rider,A,B,Remark\nAnn,10:00,20:00,\"Puncture, km 40\nchanged bike\"\nBea,10:00,20:00,`
+  tab.store(:local, "race", `{"title": "Club ride", "times": "` + times + `"}`)
+  tab.reload()
+  expect heading(tab)
+    == ["Club ride", "2 riders stayed in one pack. Ann and Bea led at B, in a pack of 2."]
+}

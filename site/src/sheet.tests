@@ -86,6 +86,26 @@ test "a heading or a remark may still be wrapped onto two lines" {
   expect race.checkpoints[0] == Checkpoint { name: "Mill", km: 3.0 }
 }
 
+const quote_message =
+  "A quote mark joins this line to the next. Take it out, or keep the cell on one line."
+
+test "a remark or a heading may have both a line break and a separator" {
+  text = "Rider|A|B|Remark\nAnn|10:00|20:00|\"Puncture| km 40\nchanged bike\"\nBea|10:00|20:00|"
+  expect race_in(text.replace("|", each(",", "\t", ";"))).riders.map(rider => rider.name)
+    == ["Ann", "Bea"]
+  expect race_in("Rider,\"Mill,\nkm 20\",\"Finish,\nkm 40\"\nAnn,10:00,20:00").checkpoints
+    == [Checkpoint { name: "Mill", km: 20.0 }, Checkpoint { name: "Finish", km: 40.0 }]
+}
+
+test "stray quote marks are refused, among the headings as among the riders" {
+  (text, line) = each(
+    ("Rider|A|B|\"\nAnn|10:00|20:00|\"\nBea|10:01|20:01|", 1),
+    ("Rider|Team|A|B\nAnn|Tern|10:00|20:00\nBea|\"||\nCy|\"|10:01|20:00", 3),
+    ("Rider|A|B\n\"Ann|10:00|20:00\nBea\"|10:01|20:01", 2),
+  )
+  expect problems_in(text.replace("|", each(",", "\t", ";"))) == ["{line}: {quote_message}"]
+}
+
 test "a sheet with the wrong shape says what it needs" {
   expect problems_in(" \n") == ["1: There are no times here yet."]
   expect problems_in("Rider,A,B") == ["1: Add a line for each rider below the headings."]
