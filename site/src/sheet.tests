@@ -106,6 +106,67 @@ test "stray quote marks are refused, among the headings as among the riders" {
   expect problems_in(text.replace("|", each(",", "\t", ";"))) == ["{line}: {quote_message}"]
 }
 
+type Scrap = separator | line_feed | crlf | space | word | time
+
+// A slow model of which quoted cells are refused.
+fn looks_like_lines(scraps: [Scrap]) -> Bool {
+  solid = scraps.filter(scrap => scrap != :space)
+  if not solid.has(:separator) or not solid.any(scrap => scrap is :line_feed | :crlf) {
+    return false
+  }
+
+  if solid[0] == :separator or solid[solid.size - 1] == :separator { return true }
+  var is_time = false, size = 0
+  for scrap in solid + [Scrap.separator] {
+    if scrap is :word | :time {
+      (is_time, size) = (scrap == :time, size + 1)
+    } else if is_time and size == 1 {
+      return true
+    } else {
+      size = 0
+    }
+  }
+
+  false
+}
+
+test "a quoted cell is refused exactly when it looks like the end of one line and more" (
+  scraps: List<Scrap>,
+  by: Separator,
+  is_heading: Bool,
+) {
+  separator = ["\t", ",", ";"][Int(by)]
+  texts: List<Text> = [separator, "\n", "\r\n", " ", "flat", "10:00"]
+  cell = scraps.map(scrap => texts[Int(scrap)]).join("")
+  (heading, remark) = if is_heading { (cell, "") } else { ("Remark", cell) }
+  text =
+    "Rider|A|B|\"{heading}\"\nAnn|1:00|2:00|\"{remark}\"\nBea|1:00|2:00|".replace("|", separator)
+  if looks_like_lines(scraps) {
+    expect problems_in(text) == ["{if is_heading { 1 } else { 2 }}: {quote_message}"]
+  } else if read_time(cell.trim()) is none {
+    expect race_in(text).riders.map(rider => rider.name) == ["Ann", "Bea"]
+  }
+}
+
+test "no pair of stray quote marks loses a rider who has times" {
+  var cells = "Rider,A,B,Remark,Ann,1:00,2:00,,Bea,1:01,2:01,ok,Cy,1:02,2:02,".split(',')
+    .list()
+    .map(cell => "{cell}")
+  first = each(0..cells.size)
+  last = each(first..cells.size)
+  cells[first] = "\"{cells[first]}"
+  cells[last] += "\""
+  separator = each(",", "\t", ";")
+  text = cells.chunks(4).list().map(line => line.join(separator)).join("\n")
+  if read_sheet(text) is :readable(race, _) { expect race.riders.size == 3 }
+}
+
+test "headings that a quote mark has made one cell aren't passed over as a title" {
+  text = "\"Rider,A,B\nAnn,1:00,2:00\"\n{each("Bea,1:00,2:00", "Bea,DNS,")}\nCy,1:00,2:00"
+  expect problems_in(text) == ["1: {quote_message}"]
+  expect race_in("\"Spring Classic, 12 April\n10:00\"\nRider,A,B\nAnn,1:00,2:00").riders.size == 1
+}
+
 test "a sheet with the wrong shape says what it needs" {
   expect problems_in(" \n") == ["1: There are no times here yet."]
   expect problems_in("Rider,A,B") == ["1: Add a line for each rider below the headings."]
