@@ -20,9 +20,7 @@ experimental, and it has only been tried in Chromium.
    footer counts as one who's missing throughout.
 4. **Is 0:00:00 a missed time?** Some timing systems write that. At the first checkpoint it's taken as
    a time, and makes that rider the leader there. Later on it's refused.
-5. **Should a two-line remark with a comma in it be accepted in a CSV?** It's refused, with a message.
-   Accepting it risks letting a stray quote mark join two riders.
-6. **How large can a race be?** The layout's time grows with the square of the number of packs. With
+5. **How large can a race be?** The layout's time grows with the square of the number of packs. With
    1,000 riders and 20 checkpoints, it took about a second at 180 packs each, and nine at 840.
 
 ## Using it
@@ -38,9 +36,14 @@ them by keyboard, press Escape and then Tab.
 
 - A time is `h:mm:ss` or `mm:ss`, with up to three decimals, and has to be later than the rider's
   last. The team and the distances are optional. A column with no times in it isn't a checkpoint.
-- Each line is one rider. Their line is refused if a quoted cell has both a line break and a
-  separator, since that's what two ditto marks look like, and they'd make one rider of two. It's
-  also refused if it has a time for a name or a team, as when a cell has been left out.
+- Each line is one rider. It's refused if it has a time for a name or a team, as when a cell has been
+  left out.
+- A quoted cell, in the headings or a rider's line, can have both a line break and a separator. It's
+  refused only if it then begins or ends with the separator, spaces aside, or if a whole piece
+  between its separators and line breaks is a time. That's what stray quote marks look like, and
+  they'd make one line of two. This has a limit on each side, where a slash stands for a line break.
+  A real remark such as `"Puncture, 41:10` / `new bike"` is refused. And stray quotes that take in no
+  time, with a word at each end, go unnoticed: `Ann,"Tern,,` / `Bea,Tern",10:01,20:00` is one rider.
 - An empty cell, a dash or `?` is a missed checkpoint. DNF, DNS, DSQ, DQ, OTL or ABD puts a rider
   out from there on. In a column of statuses, it applies after their last time. That's a column with
   a heading such as Status, Pos, Gap or Remarks, or with no other words in it but OK, Fin or Finished.

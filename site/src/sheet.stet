@@ -15,6 +15,9 @@ pub type Reading = readable(race: Race, notes: List<Text>) | faulty(problems: Li
 data Row { line: Size, cells: List<Text>, runs_on: Bool }
 data Header { headings: List<Text>, purposes: List<Purpose> }
 
+const stray_quote =
+  "A quote mark joins this line to the next. Take it out, or keep the cell on one line."
+
 pub fn read_sheet(text: Str) -> Reading {
   claim if result is :readable(race, _) {
     read_rows(text) returns rows and is_race_of(race, without_titles(rows))
@@ -92,9 +95,27 @@ fn read_rows(text: Str) -> List<Row> {
 
     if not has_row { return rows }
     cells = reader.row.map(cell => "{unicode.trim(cell)}")
-    runs_on = reader.row.any(cell => cell.has(separator) and (cell.has('\n') or cell.has('\r')))
+    runs_on = reader.row.any(cell => joins_lines(cell, separator))
     if cells.any(cell => cell != "") { rows.push(Row { line: reader.line, cells, runs_on }) }
   }
+}
+
+const line_breaks = ascii_set("\r\n")
+
+// A remark can have a line break and a separator too. What gives stray quote marks away is a
+// separator that they're up against, or a time that was meant to be a cell.
+fn joins_lines(cell: Str, separator: csv.Separator) -> Bool {
+  if not cell.has(separator) or cell.find_in(line_breaks) is none { return false }
+  pieces = cell.split(separator).list()
+  is_spaces(pieces[0]) or is_spaces(pieces[pieces.size - 1]) or pieces.any(has_line_of_time)
+}
+
+fn is_spaces(text: Str) -> Bool {
+  unicode.trim(text) == "" and text.find_in(line_breaks) is none
+}
+
+fn has_line_of_time(text: Str) -> Bool {
+  text.split_in(line_breaks).any(line => read_time(unicode.trim(line)) is not none)
 }
 
 // Published results often have the race's name and date above the headings, each in one cell.
@@ -105,12 +126,19 @@ fn without_titles(rows: [Row]) -> [Row] {
   }
 
   first = rows.find_where(row => row.cells.count(cell => cell != "") > 1) else 0
+
+  // Stray quote marks can make one cell of the headings and a rider. It looks like a title, but
+  // then another rider's line comes where the headings should be.
+  is_rider =
+    rows.get(first) is some(row) and row.cells.count(cell => read_mark(cell) is not none) > 1
+  if is_rider and rows[..first].find_where(title => title.runs_on) is some(at) { return rows[at..] }
   rows[first..]
 }
 
 fn read_header(rows: [Row]) -> Header {
   claim if succeeds {
     rows.size >= 2
+      and not rows[0].runs_on
       and result.headings == rows[0].cells
       and result.purposes == find_purposes(rows[0].cells, rows[1..].map(row => row.cells))
       and result.columns(:checkpoint).size >= 2
@@ -122,7 +150,9 @@ fn read_header(rows: [Row]) -> Header {
     purposes: find_purposes(first.cells, rows[1..].map(row => row.cells)),
   }
 
-  message = if first.cells.any(cell => read_time(cell) is not none) {
+  message = if first.runs_on {
+    stray_quote
+  } else if first.cells.any(cell => read_time(cell) is not none) {
     "The first line should name the columns, as in “Rider, Start, Bridge km 40, Finish”."
   } else if rows.size == 1 {
     "Add a line for each rider below the headings."
@@ -216,10 +246,7 @@ fn read_rider(header: Header, row: Row) -> Rider {
   claim if succeeds { is_read_from(result, header, row) }
   claim if succeeds { is_only_out_by_word(result, header, row) }
 
-  if row.runs_on {
-    message = "A quote mark joins this line to the next. Take it out, or keep the cell on one line."
-    fail Problem { line: row.line, message }
-  }
+  if row.runs_on { fail Problem { line: row.line, message: stray_quote } }
 
   name = row.joined(header.columns(:name))
   if name == "" {

@@ -161,6 +161,12 @@ test "no pair of stray quote marks loses a rider who has times" {
   if read_sheet(text) is :readable(race, _) { expect race.riders.size == 3 }
 }
 
+test "the limits of the rule for quoted cells are as README.md gives them" {
+  expect problems_in("Rider,A,B,Remark\nAnn,1:00,2:00,\"Puncture, 41:10\nnew bike\"")
+    == ["2: {quote_message}"]
+  expect race_in("Rider,Team,A,B\nAnn,\"Tern,,\nBea,Tern\",10:01,20:00").riders.size == 1
+}
+
 test "headings that a quote mark has made one cell aren't passed over as a title" {
   text = "\"Rider,A,B\nAnn,1:00,2:00\"\n{each("Bea,1:00,2:00", "Bea,DNS,")}\nCy,1:00,2:00"
   expect problems_in(text) == ["1: {quote_message}"]
