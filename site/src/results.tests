@@ -48,3 +48,12 @@ test "the headline never names a rider without their status" (entrants: List<Ent
     expect said.contains("Rider {number} {mark else "("}") == (mark is not none)
   }
 }
+
+test "a rider with a zero on the way shares a place, and one with a zero at the end has none" {
+  story = story_in(
+    "Rider,Start,Mill,Dike,Finish\nAnn,0:00,20:00,0:00,40:00\nBea,0:00,00:00:00,0:00,40:00\n"
+      + "Cy,0:00,20:00,0:00,0:00"
+  )
+  expect results(story).map(line => line.position) == [1, 1, none]
+  expect story.stages[1].places[1] == :missing and story.stages[2].places[2] == :missing
+}

@@ -314,3 +314,19 @@ test "a time isn't taken for a team, when a line skips that cell or a checkpoint
   expect problems_in("Rider,Club,Mill,Finish\nAnn,0:00,2:00,3:00")
     == ["2: Under Club, “0:00” {advice}"]
 }
+
+test "after the first checkpoint a zero is a missed time, and a column of them isn't used" {
+  text = "Rider,Start,Mill,Dike,Finish\nAnn,0:00,20:00,0:00,40:00\nBea,0:00,00:00:00,0:00,40:00"
+  race = race_in(text)
+  expect race.checkpoints.map(checkpoint => checkpoint.name) == ["Start", "Mill", "Finish"]
+  expect race.riders[1].marks == [:timed(0), :blank, :timed(2_400_000)]
+  expect notes_in(text) == ["Not used as checkpoints: Dike."]
+}
+
+test "a zero at the first checkpoint is a time, with a note if fewer than half are" {
+  text = "Rider,Mill km 9,B km 20\nAnn,20:00,40:00\nBea,0:00:00,40:00\nCy,,40:00"
+  expect race_in(text).riders[1].marks[0] == :timed(0)
+  expect notes_in(text).is_empty()
+  expect notes_in("{text}\nDee,20:01,40:00")
+    == ["At Mill km 9, zero is taken as the time of Bea. Empty the cell if the time was missed."]
+}
