@@ -330,3 +330,49 @@ test "a zero at the first checkpoint is a time, with a note if fewer than half a
   expect notes_in("{text}\nDee,20:01,40:00")
     == ["At Mill km 9, zero is taken as the time of Bea. Empty the cell if the time was missed."]
 }
+
+type Read = good | zero | long_zero | nothing | stopped
+
+// Returns a sheet of four columns, with its zeros left out from one column on.
+fn sheet_of_reads(lines: [(Read, Read, Read, Read)], emptied_from: Int = 4) -> Text {
+  var text = "Rider,A,B,C,D"
+  for number, (a, b, c, d) in lines {
+    text += "\nRider {number}"
+    for at, read in [a, b, c, d] {
+      cells: List<Text> = ["{at + 1}:00", "0:00", "00:00:00.0", "", "DNF"]
+      text += ",{if read is :zero | :long_zero and at >= emptied_from { "" } else { cells[Int(read)] }}"
+    }
+  }
+
+  text
+}
+
+test "a zero after the first column of times reads just as an empty cell does" (
+  lines: List<(Read, Read, Read, Read)>,
+) {
+  first = lines
+      .filter_map(((a, b, c, d)) => {
+        [a, b, c, d].find_where(read => read is :good | :zero | :long_zero)
+      })
+      .min()
+    else 0
+  expect read_sheet(sheet_of_reads(lines))
+    == read_sheet(sheet_of_reads(lines, emptied_from: first + 1))
+}
+
+test "a note names each zero at the first checkpoint, just if they're under half of its times" (
+  firsts: List<Read>,
+) {
+  lines = ([Read.good] + firsts)
+    .filter(read => read != :stopped)
+    .map(read => (read, Read.good, Read.good, Read.good))
+  zeros = lines.count(line => line.0 is :zero | :long_zero)
+  notes = notes_in(sheet_of_reads(lines))
+  expect notes.size == if 0 < zeros < lines.count(line => line.0 == :good) { 1 } else { 0 }
+  for note in notes {
+    words = note.replace(",", " ").replace(".", " ")
+    for number, line in lines {
+      expect words.contains("Rider {number} ") == (line.0 is :zero | :long_zero)
+    }
+  }
+}
