@@ -18,9 +18,7 @@ experimental, and it has only been tried in Chromium.
    may have come along unseen.
 3. **Is a line with a name and no times a rider?** It is now, so a subheading such as "Elite" or a
    footer counts as one who's missing throughout.
-4. **Is 0:00:00 a missed time?** Some timing systems write that. At the first checkpoint it's taken as
-   a time, and makes that rider the leader there. Later on it's refused.
-5. **How large can a race be?** The layout's time grows with the square of the number of packs. With
+4. **How large can a race be?** The layout's time grows with the square of the number of packs. With
    1,000 riders and 20 checkpoints, it took about a second at 180 packs each, and nine at 840.
 
 ## Using it
@@ -36,6 +34,9 @@ them by keyboard, press Escape and then Tab.
 
 - A time is `h:mm:ss` or `mm:ss`, with up to three decimals, and has to be later than the rider's
   last. The team and the distances are optional. A column with no times in it isn't a checkpoint.
+- After the first checkpoint, a time of zero is a missed time, and a column with no other times isn't
+  a checkpoint. At the first, zero is a time, since it may be the start. If fewer than half of the
+  times there are zero, a note names those riders, and says to empty the cell if the time was missed.
 - Each line is one rider. It's refused if it has a time for a name or a team, as when a cell has been
   left out.
 - A quoted cell, in the headings or a rider's line, can have both a line break and a separator. It's
@@ -85,8 +86,8 @@ race again, and Save picture makes a poster.
 
 | Rule | What's proved, for every race | Where |
 |-|-|-|
-| Each line of the sheet is one rider, with the times that are written on it. | From the rows of cells on: each row below the headings is one rider, in order, and each checkpoint's cell is read as just the time, blank or out mark that it spells. A column is a checkpoint exactly when it has a time, unless its heading is a known one such as Rider or Gap. No time is taken for a name or a team. Once the headings are accepted, so is any sheet whose lines are sound, and no other. | `clock`, `cells`, `columns`, `sheet` |
-| A missed checkpoint alone never means retirement. | A rider is never out without one of the words above, at a checkpoint or in a column of statuses. They're out from that checkpoint on, or from just after their last time if it's a status. A column holds statuses just as described above. Any other blank is missing, and that's the word for it in place of a time. | `columns`, `sheet`, `story`, `words` |
+| Each line of the sheet is one rider, with the times that are written on it. | From the rows of cells on: each row below the headings is one rider, in order, and each checkpoint's cell is read as just the time, blank or out mark that it spells, except that a zero after the first checkpoint is a blank. A column is a checkpoint exactly when it has a time other than such a zero, unless its heading is a known one such as Rider or Gap. No time is taken for a name or a team. Once the headings are accepted, so is any sheet whose lines are sound, and no other. | `clock`, `cells`, `columns`, `sheet` |
+| A missed checkpoint alone never means retirement, and a zero alone never puts a rider out. | A rider is never out without one of the words above, at a checkpoint or in a column of statuses. They're out from that checkpoint on, or from just after their last time if it's a status. A column holds statuses just as described above. Any other blank is missing, and that's the word for it in place of a time. | `cells`, `columns`, `sheet`, `story`, `words` |
 | Riders share a pack exactly when no gap between consecutive riders exceeds the chosen seconds. | That, to the millisecond. Nobody is in a pack behind a slower rider's. No pack is empty, and each lists just its own riders, once each, in the order that they passed. | `packs`, `story` |
 | A time behind is measured from the leader at that checkpoint. | It's the rider's time less the fastest there, and a pack's is the least of its riders'. Its digits stand for just that time. | `story`, `clock`, `words` |
 | A checkpoint is flagged exactly when its leaders weren't timed, and a flag changes no pack or time. | That, as described above. A flag lists just the missing leaders, and where they led. The packs and times at a checkpoint follow from its own marks and the gap alone. | `flags`, `story` |

@@ -28,3 +28,20 @@ pub fn read_mark(cell: Str) -> Mark? {
   if blank_words.has(cell.upper_ascii()) { return :blank }
   :timed(try read_time(cell))
 }
+
+// Whether a cell stands for a mark at checkpoint `at`. Timing systems write zero for a missed read,
+// but at the first checkpoint it may be the start.
+pub spec fn stands_for(cell: Str, at: Int, mark: Mark) -> Bool {
+  if at > 0 and written_time(cell) == 0 { mark == :blank } else { spells(cell, mark) }
+}
+
+pub fn read_mark_at(cell: Str, at: Int) -> Mark? {
+  claim every mark: Mark { (result == some(mark)) == stands_for(cell, at, mark) }
+
+  // A zero never puts a rider out, and only leads the race at the first checkpoint.
+  claim (result == some(Mark.out)) == says_out(cell)
+  claim at <= 0 or result != some(Mark.timed(0))
+
+  mark = try read_mark(cell)
+  if at > 0 and mark == :timed(0) { :blank } else { mark }
+}

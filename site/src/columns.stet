@@ -27,10 +27,15 @@ pub fn find_purposes(headings: [Text], rows: [List<Text>]) -> List<Purpose> {
   claim result.size == headings.size
 
   // A column is a checkpoint exactly when it has a time in it, unless its heading says otherwise.
+  // After the first checkpoint, a zero doesn't count.
   claim every at, heading in headings {
     (result[at] == :checkpoint)
       == (not (name_headings + team_headings + other_headings).has(heading.lower_ascii())
-        and any row in rows { row.get(at) is some(cell) and read_time(cell) is not none })
+        and any row in rows {
+          row.get(at) is some(cell)
+            and read_time(cell) is some(time)
+            and (time > 0 or not result[..at].has(:checkpoint))
+        })
   }
 
   // ABD is also a club, a country and a surname. So a spare column only holds statuses if its
@@ -43,7 +48,11 @@ pub fn find_purposes(headings: [Text], rows: [List<Text>]) -> List<Purpose> {
           or not any row in rows { row.get(at) is some(cell) and is_own_word(cell) }))
   }
 
-  var purposes = List.filled_by(headings.size, at => purpose_of(headings[at], column(rows, at)))
+  var purposes = List<Purpose>()
+  for at, heading in headings {
+    purposes.push(purpose_of(heading, column(rows, at), purposes.has(:checkpoint)))
+  }
+
   if purposes.has(:name) { return purposes }
 
   // With no heading to go by, the names are in the first spare column that looks like them.
@@ -59,12 +68,15 @@ pub fn find_purposes(headings: [Text], rows: [List<Text>]) -> List<Purpose> {
 
 fn column(rows: [List<Text>], at: Int) -> List<Text> { rows.map(row => row.get(at) else "") }
 
-fn purpose_of(heading: Str, cells: [Text]) -> Purpose {
+fn purpose_of(heading: Str, cells: [Text], follows_checkpoint: Bool) -> Purpose {
   word = heading.lower_ascii()
   if name_headings.has(word) { return :name }
   if team_headings.has(word) { return :team }
   if other_headings.has(word) { return :status }
-  if cells.any(cell => read_time(cell) is not none) { return :checkpoint }
+  if cells.any(cell => read_time(cell) is some(time) and (time > 0 or not follows_checkpoint)) {
+    return :checkpoint
+  }
+
   if status_headings.has(word) or not cells.any(is_own_word) { :status } else { :other }
 }
 

@@ -1,10 +1,11 @@
 // Reads the times that an organizer pastes: a line of headings, and then a line for each rider.
 import csv
 import unicode
-import ./cells { read_mark, says_out, spells }
+import ./cells { read_mark, read_mark_at, says_out, stands_for }
 import ./clock { read_time, show_time }
 import ./columns { Purpose, find_purposes, read_checkpoint }
 import ./race { Checkpoint, Mark, Race, Rider }
+import ./words { listed }
 
 pub data Problem { line: Size, message: Text }
 
@@ -228,7 +229,8 @@ spec fn hides_no_time(header: Header, row: Row) -> Bool {
 }
 
 spec fn written_marks(header: Header, row: Row) -> [Mark] {
-  header.columns(:checkpoint).map(column => read_mark(row.cell(column)) else Mark.blank)
+  columns = header.columns(:checkpoint)
+  range_list(0, columns.size).map(at => read_mark_at(row.cell(columns[at]), at) else Mark.blank)
 }
 
 // The line has a name and no stray cells or times, and its marks could have been ridden.
@@ -276,9 +278,9 @@ fn read_marks(header: Header, row: Row, name: Str) -> List<Mark> {
   claim if succeeds { result == written }
 
   var marks = List<Mark>()
-  for column in header.columns(:checkpoint) {
+  for at, column in header.columns(:checkpoint) {
     place = "{name} at {header.heading(column)}"
-    mark = read_mark(row.cell(column)) else fail Problem {
+    mark = read_mark_at(row.cell(column), at) else fail Problem {
       line: row.line,
       message: "{place}: “{row.cell(column)}” isn’t a time. Write one like 1:02:03, or DNF, or nothing.",
     }
@@ -296,7 +298,8 @@ fn read_marks(header: Header, row: Row, name: Str) -> List<Mark> {
 // There's a mark for each checkpoint's column, and it's what the row has there.
 spec fn are_written(marks: [Mark], header: Header, row: Row) -> Bool {
   columns = header.columns(:checkpoint)
-  marks.size == columns.size and every at, mark in marks { spells(row.cell(columns[at]), mark) }
+  marks.size == columns.size
+    and every at, mark in marks { stands_for(row.cell(columns[at]), at, mark) }
 }
 
 // Each time is later than all before it, and none comes after the rider is out.
@@ -363,6 +366,14 @@ fn notes_on(header: Header, rows: [Row], race: Race) -> List<Text> {
     notes.push(
       "{header.heading(column)} isn’t read as a status, so “{word}” there puts nobody out. "
         + "If it is one, head it “Status”."
+    )
+  }
+
+  zeros = race.riders.filter(rider => rider.marks[0] == :timed(0)).map(rider => rider.name)
+  if 0 < 2 * zeros.size < race.riders.count(rider => rider.marks[0] is :timed(_)) {
+    notes.push(
+      "At {header.heading(header.columns(:checkpoint)[0])}, zero is taken as the time of "
+        + "{listed(zeros)}. Empty the cell if the time was missed."
     )
   }
 
