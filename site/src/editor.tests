@@ -225,3 +225,23 @@ test "a saved sheet with a two-line remark opens again" {
   expect heading(tab)
     == ["Club ride", "2 riders stayed in one pack. Ann and Bea led at B, in a pack of 2."]
 }
+
+test "the notes on a zero and on lines with no times are in the editor, and below the picture" {
+  tab = open_tab("/")
+  tab.click("Paste your times")
+  paste_times(
+    tab,
+    "Rider,Mill,Finish\nElite,,\nAnn,20:00,40:00\nBea,0:00:00,40:00\nCy,20:01,40:00\nDee,DNS,\n"
+      + "Timed by Acme",
+  )
+  notes: List<Text> = [
+    "At Mill, zero is taken as the time of Bea. Empty the cell if the time was missed.",
+    "Elite and Timed by Acme have no time and no word such as DNS, so they count as missing riders.",
+  ]
+
+  expect tab.texts(css("#verdict p")) == ["Found 6 riders and 2 checkpoints."] + notes
+  tab.click("Draw the race")
+  expect tab.texts(css("#notes")) == [notes.join(" ")]
+  expect tab.texts(css("#riders td")).chunks(4).list().map(row => row.join("|"))[..2]
+    == ["1|Ann|+20:00|+0:00", "1|Bea|+0:00|+0:00"]
+}

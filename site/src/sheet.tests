@@ -376,3 +376,14 @@ test "a note names each zero at the first checkpoint, just if they're under half
     }
   }
 }
+
+test "a subheading or a footer stays a rider, and a note says so" {
+  text = "Rider,Mill,Finish\nElite{each(",,", "")}\nAnn,20:00,40:00\nBea,0:00:00,40:00\n"
+    + "Cy,20:01,40:00\nDee,DNS,\nTimed by Acme"
+  sheet = text.replace(",", each(",", "\t", ";"))
+  expect race_in(sheet).riders.size == 6
+  expect notes_in(sheet) == [
+    "At Mill, zero is taken as the time of Bea. Empty the cell if the time was missed.",
+    "Elite and Timed by Acme have no time and no word such as DNS, so they count as missing riders.",
+  ]
+}
