@@ -387,3 +387,15 @@ test "a subheading or a footer stays a rider, and a note says so" {
     "Elite and Timed by Acme have no time and no word such as DNS, so they count as missing riders.",
   ]
 }
+
+test "a note names just the lines with no time and no word such as DNS" (
+  lines: List<(Read, Read, Read, Read)>,
+) {
+  all = [(Read.good, Read.good, Read.nothing, Read.nothing)] + lines
+  :readable(_, notes) = read_sheet(sheet_of_reads(all)) else return
+  words = notes.filter(note => note.contains("missing rider")).join(" ").replace(",", " ")
+  for number, (a, b, c, d) in all {
+    is_bare = a == :nothing and [b, c, d].all(read => read is :nothing | :zero | :long_zero)
+    expect words.contains("Rider {number} ") == is_bare
+  }
+}
