@@ -16,9 +16,7 @@ experimental, and it has only been tried in Chromium.
    a part of their old group that has met nobody else.
 2. **Should a caption on the picture or the poster show its doubt?** Only the list says that somebody
    may have come along unseen.
-3. **Is a line with a name and no times a rider?** It is now, so a subheading such as "Elite" or a
-   footer counts as one who's missing throughout.
-4. **How large can a race be?** The layout's time grows with the square of the number of packs. With
+3. **How large can a race be?** The layout's time grows with the square of the number of packs. With
    1,000 riders and 20 checkpoints, it took about a second at 180 packs each, and nine at 840.
 
 ## Using it
@@ -38,7 +36,8 @@ them by keyboard, press Escape and then Tab.
   a checkpoint. At the first, zero is a time, since it may be the start. If fewer than half of the
   times there are zero, a note names those riders, and says to empty the cell if the time was missed.
 - Each line is one rider. It's refused if it has a time for a name or a team, as when a cell has been
-  left out.
+  left out. A subheading or a footer is a rider too, since one whose chip failed looks the same. A
+  note names the lines with no time and no word such as DNS, and says that they count as missing.
 - A quoted cell, in the headings or a rider's line, can have both a line break and a separator. It's
   refused only if it then begins or ends with the separator, spaces aside, or if a whole piece
   between its separators and line breaks is a time. That's what stray quote marks look like, and

@@ -377,6 +377,19 @@ fn notes_on(header: Header, rows: [Row], race: Race) -> List<Text> {
     )
   }
 
+  // A subheading or a footer looks just like a rider whose chip failed.
+  unseen = race.riders.filter(rider => rider.marks.all(mark => mark == :blank))
+  if not unseen.is_empty() {
+    (have, outcome) = if unseen.size == 1 {
+      ("has", "that line counts as a missing rider")
+    } else {
+      ("have", "they count as missing riders")
+    }
+
+    names = listed(unseen.map(rider => rider.name))
+    notes.push("{names} {have} no time and no word such as DNS, so {outcome}.")
+  }
+
   if race.checkpoints.any(checkpoint => checkpoint.km is not none) and race.distances() is none {
     notes.push(
       "The checkpoints are evenly spaced, since their distances are incomplete or out of order."

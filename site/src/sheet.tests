@@ -399,3 +399,8 @@ test "a note names just the lines with no time and no word such as DNS" (
     expect words.contains("Rider {number} ") == is_bare
   }
 }
+
+test "a status keeps a line out of that note, but a team that's spelled like one doesn't" {
+  expect notes_in("Pos,Rider,Team,A,B\n1,Ann,,1:00,2:00\nDNS,Bea,,,\n,Cy,ABD,-,")[1..]
+    == ["Cy has no time and no word such as DNS, so that line counts as a missing rider."]
+}
