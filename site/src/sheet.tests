@@ -280,6 +280,20 @@ test "a team or a surname that's spelled like a status retires nobody, under any
   )
 }
 
+fn marks_beside_code(code: Str) -> List<Mark> {
+  race_in("Rider,Code,Mill,Finish\nAnn,{code},20:00,40:00\nBea,ABD,20:00,").riders[1].marks
+}
+
+test "ABD retires nobody among codes in capitals, in small letters or in another script" {
+  expect marks_beside_code(each("TRN", "trn", "Луч")) == [:timed(1_200_000), :blank]
+}
+
+test "any one letter makes a word, and a number or a sign doesn't" {
+  letter = each("ABCDEFGHIJKLMNOPQRSTUVWXYZabcdefghijklmnopqrstuvwxyzÀÿЛ東𐐀".chars.list())
+  expect marks_beside_code("{letter}") == [:timed(1_200_000), :blank]
+  expect marks_beside_code(each("12", "@[`\{~")) == [:timed(1_200_000), :out]
+}
+
 test "statuses are known by their heading, or by having no other words among them" {
   (heading, other) =
     each(("Remarks", "Flat"), ("Gap", "s.t."), ("Rang", "1"), ("Etat", "OK"), ("", "–"))
