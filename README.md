@@ -9,16 +9,6 @@ experimental, and it has only been tried in Chromium.
     stet prove          # proves the claims
     stet release        # writes the site to site/dist
 
-## Questions for the owner
-
-1. **Did two riders cross alone if they left one group and reached another over the same legs,** each
-   timed alone between? Neither gets a caption, since they may have met. Nor does a rider who joins
-   a part of their old group that has met nobody else.
-2. **Should a caption on the picture or the poster show its doubt?** Only the list says that somebody
-   may have come along unseen.
-3. **How large can a race be?** The layout's time grows with the square of the number of packs. With
-   1,000 riders and 20 checkpoints, it took about a second at 180 packs each, and nine at 840.
-
 ## Using it
 
 **Paste your times** from a spreadsheet, or open a CSV file. They stay in your browser, and so
@@ -47,11 +37,14 @@ them by keyboard, press Escape and then Tab.
 - An empty cell, a dash or `?` is a missed checkpoint. DNF, DNS, DSQ, DQ, OTL or ABD puts a rider
   out from there on. In a column of statuses, it applies after their last time. That's a column with
   a heading such as Status, Pos, Gap or Remarks, or with no other words in it but OK, Fin or Finished.
-  Anywhere else it could be a team or a name, so it puts nobody out, and a note says so.
+  So a spare column whose only word is ABD holds statuses. Anywhere else such a word could be a team
+  or a name, so it puts nobody out, and a note says so.
 - A finisher with one of those words in a column of statuses gets no place, and the places count only
   the others. The table has the word as their Place, and lists them by time after the placed riders.
   The headline adds it to their name, as in "Ann (DSQ)". Packs, times behind and captions show them
   as they rode. If a line has several such words, the leftmost is used.
+- No race is refused for its size. The layout's time grows with the square of the number of packs.
+  With 1,000 riders and 20 checkpoints, it took about a second at 180 packs each, and nine at 840.
 
 **Read the picture.** A ribbon's width is its number of riders. The leaders are along one side, and
 the open road between two ribbons is the time between their first riders. A pack is also pushed
@@ -75,6 +68,10 @@ they join the new one. Only those who are in another pack there count.
   of them than behind. The list shows a falling arrow.
 - *Crossed alone:* anything else, such as a rider who's passed by a group and then chases onto it.
   That includes a tie, and an old group of whom nobody has a time. The list shows a level arrow.
+
+The second rider to bridge a gap gets a caption too. Two who cross over the same legs get none, since
+they may have met on the way. Nor does a rider who joins a part of their old group that has met
+nobody else. If somebody with a missed time may have come along, only the list says so.
 
 **Explore it.** Point at a ribbon to fan it into cyclists, with their times at its end. Click to pin
 the fan, and pick a rider to follow. The arrow keys go from pack to pack, with Shift they stop on the
@@ -102,12 +99,14 @@ run time wherever they aren't proved, such as that each rider has a mark for eve
 
 **The rest is only tested.** This is where the proofs stop.
 
-- *The sheet.* Splitting the text into rows of cells, accepting the headings, choosing and joining
-  the columns of names and teams, telling which cells are words, and reading a checkpoint's name and
-  distance. Generated sheets are written out and read back.
+- *The sheet.* Splitting the text into rows of cells, telling stray quote marks from a remark,
+  accepting the headings, choosing and joining the columns of names and teams, telling which cells
+  are words, reading a checkpoint's name and distance, and the notes. Generated sheets are written
+  out and read back.
 - *The layout.* How wide a lane is and how much road the scale gets, where the checkpoints and the
   verge are, that packs don't overlap, and the labels, captions, colors and fans. Generated races
-  are compared with a plain model of where each pack goes, and no words may hide a mark on the verge.
+  are compared with plain models of where each pack goes and which names have a flag, and no words
+  may hide a mark on the verge.
 - *The paint.* What a painter puts on the canvas. Page tests read its pixels, wide and on a phone.
 - *The poster.* Tests decode the saved file and read its packs and marks. They see that each label
   and caption has ink in its place, and that the title, the subtitle and the key each change when
@@ -124,10 +123,11 @@ run time wherever they aren't proved, such as that each rider has a mark for eve
   in which over three quarters of the cells differ.
 - A distance such as "20 km to go" stays in the checkpoint's name, and isn't used for spacing.
 - If a saved sheet can no longer be read, the page says so, and shows the sample until it's mended.
+- A note names all of its riders. The sentence for a flag names six at most, and counts the rest, as
+  the rest of the report does.
 - A replay doesn't scroll a course that's longer than the window.
 - A rider who's never seen again stays missing to the end, unless the sheet says that they're out.
-- A group is two riders or more, so catching a lone leader isn't a crossing. If somebody with a
-  missed time may have come along, as the rules above have it, the caption's entry in the list says so.
+- A group is two riders or more, so catching a lone leader isn't a crossing.
 - If the new group has just formed from several packs, the one that gave it the most riders decides
   who came from behind. Of two that gave as many, it's the one in front.
 - The picture has room for eight captions at most, and the list has them all. Riders who bridged get
