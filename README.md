@@ -87,7 +87,7 @@ race again, and Save picture makes a poster.
 | Riders share a pack exactly when no gap between consecutive riders exceeds the chosen seconds. | That, to the millisecond. Nobody is in a pack behind a slower rider's. No pack is empty, and each lists just its own riders, once each, in the order that they passed. | `packs`, `story` |
 | A time behind is measured from the leader at that checkpoint. | It's the rider's time less the fastest there, and a pack's is the least of its riders'. Its digits stand for just that time. | `story`, `clock`, `words` |
 | A checkpoint is flagged exactly when its leaders weren't timed, and a flag changes no pack or time. | That, as described above. A flag lists just the missing leaders, and where they led. The packs and times at a checkpoint follow from its own marks and the gap alone. | `flags`, `story` |
-| A rider with a status such as DSQ never has a place, or takes one from anybody else. | A rider has a status exactly when their line has such a word in a column of statuses. They have a place exactly when they have a time at the last checkpoint and no status. It's one more than the number who finished sooner with no status. | `sheet`, `results` |
+| A rider with a status such as DSQ never has a place, or takes one from anybody else. | A rider has a status exactly when their line has such a word in a column of statuses. Each rider has one line of the results, and a place exactly when they have a time at the last checkpoint and no status. It's one more than the number who finished sooner with no status. | `sheet`, `results` |
 | Every rider who enters a split comes out in a ribbon, or is marked. | Between two checkpoints, each rider is in exactly one stream, once. It joins their places at the two, each of which is a pack, missing or out. Each place is laid out once, as a pack or as a mark on the verge, and each stream as one ribbon between its two places. Painting a scene hands every one of them to its painter. | `streams`, `story`, `chart`, `scene`, `paint_scene`, `paint_road` |
 | Width is riders, and open road is time. | A pack is one lane wide for each rider, and so is a ribbon where it meets one. Ribbons take a pack's lanes one after another. A pack is laid out at its time behind, on one scale for the whole race, plus the lanes of those ahead. | `chart` |
 | Captions pick out the riders who crossed alone. | Every crossing is listed once, and nothing else is. In a crossing, the rider has a time at every checkpoint on the way, and shared a pack at none in between. Somebody from the pack that they left has a time at the next checkpoint. Any from it who are in the new group were with riders of another by the checkpoint before, and are fewer than those in other packs. Two or more of the new group came from one pack. Those who may have come along unseen are just the ones who went missing as the rider left, turned up as they joined, or were missing all the way and were next seen with them. | `crossings` |

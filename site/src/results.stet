@@ -23,6 +23,10 @@ spec fn beats(other: Rider, rider: Rider) -> Bool {
 pub fn results(story: Story) -> List<Line> {
   spec riders = story.race.riders
   claim result.size == riders.size
+  claim every number in 0..riders.size {
+    any line in result { line.rider == number }
+  }
+
   claim every line in result {
     riders.get(line.rider) is some(rider)
       and (line.position is not none) == (has_finished(rider) and rider.status is none)
@@ -76,6 +80,7 @@ fn count_sooner(times: [Millis], time: Millis) -> Int {
   ahead
 }
 
+// Counting the sooner times is counting the riders who beat this one.
 proof fn sooner_times_beat(riders: [Rider], rider: Rider) {
   claim if placed_time(rider) is some(time) {
     riders.filter_map(placed_time).count(it => it < time)
