@@ -44,7 +44,6 @@ pub fn find_flags(stages: [Stage]) -> List<Flag?> {
   for at in 0..stages.size {
     invariant flags.size == at
       and (at == 0 or (0 <= led_at < at and is_last_unflagged(flags, led_at, at)))
-    invariant are_flags_of(flags, stages)
 
     flag = if at == 0 { none } else { flag_for(stages, led_at, at) }
     if flag is none { led_at = at }

@@ -74,10 +74,7 @@ fn count_sooner(times: [Millis], time: Millis) -> Int {
 
   claim result == times.count(it => it < time)
 
-  ahead = times.partition_point(it => it < time)
-  prove times[..ahead].count(it => it < time) == ahead
-  prove times[ahead..].count(it => it < time) == 0
-  ahead
+  times.partition_point(it => it < time)
 }
 
 // Counting the sooner times is counting the riders who beat this one.
