@@ -121,6 +121,8 @@ run time wherever they aren't proved, such as that each rider has a mark for eve
   riders can break it in two.
 - If no heading says where the names are, they're in the first spare column that's mostly words, and
   in which over three quarters of the cells differ.
+- A title above the headings is passed over, even if it looks like joined lines. It's refused for its
+  quote mark only if the line below could be a rider's, with two cells that are times, blanks or DNFs.
 - A distance such as "20 km to go" stays in the checkpoint's name, and isn't used for spacing.
 - If a saved sheet can no longer be read, the page says so, and shows the sample until it's mended.
 - A note names all of its riders. The sentence for a flag names six at most, and counts the rest, as
