@@ -21,7 +21,8 @@ them by keyboard, press Escape and then Tab.
     Cy Diaz, Atlas, 0:00,       59:30,        DNF
 
 - A time is `h:mm:ss` or `mm:ss`, with up to three decimals, and has to be later than the rider's
-  last. The team and the distances are optional. A column with no times in it isn't a checkpoint.
+  last. The team and the distances are optional. A column with no times in it isn't a checkpoint,
+  unless you choose so.
 - After the first checkpoint, a time of zero is a missed time, and a column with no other times isn't
   a checkpoint. At the first, zero is a time, since it may be the start. If fewer than half of the
   times there are zero, a note names those riders, and says to empty the cell if the time was missed.
@@ -45,6 +46,40 @@ them by keyboard, press Escape and then Tab.
   as they rode. If a line has several such words, the leftmost is used.
 - No race is refused for its size. The layout's time grows with the square of the number of packs.
   With 1,000 riders and 20 checkpoints, it took about a second at 180 packs each, and nine at 840.
+
+**Choose the columns.** Below the times, each column is listed with a choice of Name, Team,
+Checkpoint, Finish time, Status or Ignore, even if the sheet is refused.
+
+- Until it's chosen, a column is read as above, whatever is chosen for the others. It shows Ignore in
+  place of Status if it has no word such as DNF.
+- A choice overrules the heading and the contents. Bibs can be names, and several Name columns are
+  joined from left to right. A chosen checkpoint with no times stays, with everybody missing or out.
+  No time, name or status comes from an ignored column.
+- Finish time is the last checkpoint, wherever its column is. It's named Finish, and keeps its
+  heading's distance. Two are refused.
+- Choices are saved with the race and the draft. A column keeps its choice while its heading and its
+  position stay the same. Emptying the times, or filling in the sample, resets all of them, and goes
+  back to Race times.
+
+**Choose Lap times** if each Checkpoint cell is the time since the checkpoint before. The page never
+switches by itself, but suggests it if two checkpoints' headings begin with "Lap", in any case.
+
+- A rider's time is the exact sum of their laps so far. Finish time is always a race time.
+- A zero is a missed lap, except at a first checkpoint whose times are all zero.
+- After a missed lap the sum is unknown, so the rider is missing until a Finish time, or until
+  they're out. A note names those whose later laps went unused.
+- A status puts a rider out only after their last written lap, used or not. A lap after a DNF is
+  refused.
+
+**Gaps** can stand for race times, at a checkpoint or under Finish time.
+
+- `+0:45` is that long after the topmost full time in its column that isn't zero. **A gap that was
+  measured from anybody else is misread,** and the page can't tell. `+0:00` is a time, and not a miss.
+- `s.t.`, in any case, is the time of the rider on the line just above, however that's written.
+- Either is refused if it has no such time to go by, or stands for a lap. Neither makes a column a
+  checkpoint by itself.
+
+All the other rules apply to the times that laps and gaps work out to.
 
 **Read the picture.** A ribbon's width is its number of riders. The leaders are along one side, and
 the open road between two ribbons is the time between their first riders. A pack is also pushed
