@@ -1,9 +1,9 @@
-// Decides what each column of a pasted sheet is for.
+// Decides what each column of a pasted sheet is for, until the organizer chooses.
 import ./cells { read_mark }
 import ./clock { read_time }
 import ./race { Checkpoint }
 
-pub type Purpose = name | team | checkpoint | status | other
+pub type Purpose = name | team | checkpoint | finish | status | ignored
 
 const name_headings: List<Text> = [
   "rider", "name", "rider name", "full name", "athlete", "cyclist", "first name", "last name",
@@ -24,7 +24,7 @@ const finished_words: List<Text> = ["ok", "fin", "finished"]
 
 // Takes each column's heading, and the rows below them.
 pub fn find_purposes(headings: [Text], rows: [List<Text>]) -> List<Purpose> {
-  claim result.size == headings.size
+  claim result.size == headings.size and not result.has(:finish)
 
   // A column is a checkpoint exactly when it has a time in it, unless its heading says otherwise.
   // After the first checkpoint, a zero doesn't count.
@@ -57,7 +57,7 @@ pub fn find_purposes(headings: [Text], rows: [List<Text>]) -> List<Purpose> {
 
   // With no heading to go by, the names are in the first spare column that looks like them.
   for at in 0..purposes.size {
-    if purposes[at] == :other and could_be_names(column(rows, at)) {
+    if purposes[at] == :ignored and could_be_names(column(rows, at)) {
       purposes[at] = :name
       break
     }
@@ -77,7 +77,7 @@ fn purpose_of(heading: Str, cells: [Text], follows_checkpoint: Bool) -> Purpose 
     return :checkpoint
   }
 
-  if status_headings.has(word) or not cells.any(is_own_word) { :status } else { :other }
+  if status_headings.has(word) or not cells.any(is_own_word) { :status } else { :ignored }
 }
 
 // Teams and categories are words too, but riders share them.

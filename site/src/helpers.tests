@@ -1,11 +1,12 @@
 // Small races for tests, written by hand or generated.
+import ./choices { Choices }
 import ./race { Checkpoint, Mark, Race, Rider, second }
 import ./sheet { read_sheet }
 import ./story { Story, tell }
 
 // The story of a pasted sheet, with a gap of 10 seconds.
-pub fn story_in(text: Str) -> Story {
-  :readable(race, _) = read_sheet(text) else panic("the sheet can be read")
+pub fn story_in(text: Str, choices: Choices = Choices {}) -> Story {
+  :readable(race, _) = read_sheet(text, choices: choices) else panic("the sheet can be read")
   tell(race, 10 * second)
 }
 

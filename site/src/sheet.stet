@@ -2,6 +2,7 @@
 import csv
 import unicode
 import ./cells { read_mark, read_mark_at, says_out, stands_for }
+import ./choices { Choices }
 import ./clock { read_time, show_time }
 import ./columns { Purpose, find_purposes, read_checkpoint }
 import ./race { Checkpoint, Mark, Race, Rider }
@@ -14,27 +15,27 @@ pub type Reading = readable(race: Race, notes: List<Text>) | faulty(problems: Li
 
 // A row `runs_on` if one of its quoted cells seems to hold the cells of another line.
 data Row { line: Size, cells: List<Text>, runs_on: Bool }
-data Header { headings: List<Text>, purposes: List<Purpose> }
+data Header { headings: List<Text>, purposes: List<Purpose>, choices: Choices }
 
 const stray_quote =
   "A quote mark joins this line to the next. Take it out, or keep the cell on one line."
 
-pub fn read_sheet(text: Str) -> Reading {
+pub fn read_sheet(text: Str, choices: Choices = Choices {}) -> Reading {
   claim if result is :readable(race, _) {
-    read_rows(text) returns rows and is_race_of(race, without_titles(rows))
+    read_rows(text) returns rows and is_race_of(race, without_titles(rows), choices)
   }
 
-  claim if read_rows(text) returns rows and is_sound_sheet(without_titles(rows)) {
+  claim if read_rows(text) returns rows and is_sound_sheet(without_titles(rows), choices) {
     result is :readable(_, _)
   }
 
-  read_race(without_titles(read_rows(text))) catch problem { :faulty([problem]) }
+  read_race(without_titles(read_rows(text)), choices) catch problem { :faulty([problem]) }
 }
 
 // Each line below the headings is one rider, in the same order.
-spec fn is_race_of(race: Race, rows: [Row]) -> Bool {
-  read_header(rows) returns header
-    and race.checkpoints.size == header.columns(:checkpoint).size >= 2
+spec fn is_race_of(race: Race, rows: [Row], choices: Choices) -> Bool {
+  read_header(rows, choices) returns header
+    and race.checkpoints.size == header.course().size >= 2
     and race.riders.size == rows.size - 1 >= 1
     and every number, rider in race.riders {
       is_read_from(rider, header, rows[number + 1])
@@ -42,8 +43,8 @@ spec fn is_race_of(race: Race, rows: [Row]) -> Bool {
     }
 }
 
-spec fn is_sound_sheet(rows: [Row]) -> Bool {
-  read_header(rows) returns header
+spec fn is_sound_sheet(rows: [Row], choices: Choices) -> Bool {
+  read_header(rows, choices) returns header
     and every number in 1..rows.size { is_sound(header, rows[number]) }
 }
 
@@ -51,16 +52,16 @@ spec fn is_sound_sheet(rows: [Row]) -> Bool {
 // at a checkpoint or in a column of statuses.
 spec fn is_only_out_by_word(rider: Rider, header: Header, row: Row) -> Bool {
   not rider.marks.has(:out)
-    or (any column in header.columns(:checkpoint) { says_out(row.cell(column)) })
+    or (any column in header.course() { says_out(row.cell(column)) })
     or (any column in header.columns(:status) { says_out(row.cell(column)) })
 }
 
 // This fails at a problem with the whole sheet, but collects those of the riders.
-fn read_race(rows: [Row]) -> Reading {
-  claim (succeeds and result is :readable(_, _)) == is_sound_sheet(rows)
-  claim if succeeds and result is :readable(race, _) { is_race_of(race, rows) }
+fn read_race(rows: [Row], choices: Choices) -> Reading {
+  claim (succeeds and result is :readable(_, _)) == is_sound_sheet(rows, choices)
+  claim if succeeds and result is :readable(race, _) { is_race_of(race, rows, choices) }
 
-  header = read_header(rows)
+  header = read_header(rows, choices)
   var riders = List<Rider>(), problems = List<Problem>()
   for done, row in rows[1..] {
     invariant problems.is_empty() == every number in 1..done + 1 { is_sound(header, rows[number]) }
@@ -136,36 +137,45 @@ fn without_titles(rows: [Row]) -> [Row] {
   rows[first..]
 }
 
-fn read_header(rows: [Row]) -> Header {
+fn read_header(rows: [Row], choices: Choices) -> Header {
   claim if succeeds {
     rows.size >= 2
       and not rows[0].runs_on
       and result.headings == rows[0].cells
-      and result.purposes == find_purposes(rows[0].cells, rows[1..].map(row => row.cells))
-      and result.columns(:checkpoint).size >= 2
+      and result.purposes == choices.overrule(
+        rows[0].cells,
+        find_purposes(rows[0].cells, rows[1..].map(row => row.cells)),
+      )
+      and result.choices == choices
+      and result.columns(:finish).size <= 1
+      and result.course().size >= 2
   }
 
   first = rows.first() else fail Problem { line: 1, message: "There are no times here yet." }
-  header = Header {
-    headings: first.cells,
-    purposes: find_purposes(first.cells, rows[1..].map(row => row.cells)),
-  }
-
+  header = header_of(first.cells, rows[1..], choices)
   message = if first.runs_on {
     stray_quote
   } else if first.cells.any(cell => read_time(cell) is not none) {
     "The first line should name the columns, as in “Rider, Start, Bridge km 40, Finish”."
   } else if rows.size == 1 {
     "Add a line for each rider below the headings."
-  } else if header.columns(:checkpoint).size < 2 {
+  } else if header.columns(:finish).size > 1 {
+    headings = listed(header.columns(:finish).map(column => header.heading(column)))
+    "Only one column can be the Finish time, but it’s chosen for {headings}."
+  } else if header.course().size < 2 {
     "It takes at least two columns of times, written like 1:02:03 or 62:03."
   } else if header.columns(:name).is_empty() {
-    "No column has the riders’ names. Add one with the heading “Rider”."
+    "No column has the riders’ names. Choose Name for one, or add one with the heading “Rider”."
   } else {
     return header
   }
 
   fail Problem { line: first.line, message }
+}
+
+fn header_of(headings: [Text], rows: [Row], choices: Choices) -> Header {
+  found = find_purposes(headings, rows.map(row => row.cells))
+  Header { headings, purposes: choices.overrule(headings, found), choices }
 }
 
 fn Header.columns(self, purpose: Purpose) -> List<Int> {
@@ -174,12 +184,26 @@ fn Header.columns(self, purpose: Purpose) -> List<Int> {
   List.filled_by(@purposes.size, at => at).filter(at => @purposes[at] == purpose)
 }
 
+// The checkpoints' columns, in the order that they're ridden.
+fn Header.course(self) -> List<Int> {
+  claim result == @columns(:checkpoint) + @columns(:finish)
+
+  @columns(:checkpoint) + @columns(:finish)
+}
+
 fn Header.heading(self, column: Int) -> Text {
   if @headings[column] == "" { "Column {column + 1}" } else { @headings[column] }
 }
 
 fn Header.checkpoints(self) -> List<Checkpoint> {
-  @columns(:checkpoint).map(column => read_checkpoint(@heading(column)))
+  @course().map(column => {
+    checkpoint = read_checkpoint(@heading(column))
+    if @purposes[column] == :finish {
+      Checkpoint { ..checkpoint, name: "Finish" }
+    } else {
+      checkpoint
+    }
+  })
 }
 
 // A spreadsheet may leave the empty cells off the end of a line.
@@ -229,7 +253,7 @@ spec fn hides_no_time(header: Header, row: Row) -> Bool {
 }
 
 spec fn written_marks(header: Header, row: Row) -> [Mark] {
-  columns = header.columns(:checkpoint)
+  columns = header.course()
   range_list(0, columns.size).map(at => read_mark_at(row.cell(columns[at]), at) else Mark.blank)
 }
 
@@ -278,7 +302,7 @@ fn read_marks(header: Header, row: Row, name: Str) -> List<Mark> {
   claim if succeeds { result == written }
 
   var marks = List<Mark>()
-  for at, column in header.columns(:checkpoint) {
+  for at, column in header.course() {
     place = "{name} at {header.heading(column)}"
     mark = read_mark_at(row.cell(column), at) else fail Problem {
       line: row.line,
@@ -297,7 +321,7 @@ fn read_marks(header: Header, row: Row, name: Str) -> List<Mark> {
 
 // There's a mark for each checkpoint's column, and it's what the row has there.
 spec fn are_written(marks: [Mark], header: Header, row: Row) -> Bool {
-  columns = header.columns(:checkpoint)
+  columns = header.course()
   marks.size == columns.size
     and every at, mark in marks { stands_for(row.cell(columns[at]), at, mark) }
 }
@@ -352,7 +376,7 @@ spec fn stops_at(marks: [Mark], at: Int) -> Bool {
 
 fn notes_on(header: Header, rows: [Row], race: Race) -> List<Text> {
   var notes = List<Text>()
-  unused = (header.columns(:status) + header.columns(:other))
+  unused = (header.columns(:status) + header.columns(:ignored))
     .filter(column => header.headings[column] != "")
     .sorted()
   if not unused.is_empty() {
@@ -361,7 +385,8 @@ fn notes_on(header: Header, rows: [Row], race: Race) -> List<Text> {
     )
   }
 
-  for column in header.columns(:other) {
+  for column in header.columns(:ignored) {
+    if header.choices.chosen(column, header.headings[column]) is not none { continue }
     word = rows.map(row => row.cell(column)).first_where(cell => says_out(cell)) else continue
     notes.push(
       "{header.heading(column)} isn’t read as a status, so “{word}” there puts nobody out. "
@@ -372,7 +397,7 @@ fn notes_on(header: Header, rows: [Row], race: Race) -> List<Text> {
   zeros = race.riders.filter(rider => rider.marks[0] == :timed(0)).map(rider => rider.name)
   if 0 < 2 * zeros.size < race.riders.count(rider => rider.marks[0] is :timed(_)) {
     notes.push(
-      "At {header.heading(header.columns(:checkpoint)[0])}, zero is taken as the time of "
+      "At {header.heading(header.course()[0])}, zero is taken as the time of "
         + "{listed(zeros)}. Empty the cell if the time was missed."
     )
   }

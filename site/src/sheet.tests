@@ -1,16 +1,4 @@
-fn race_in(text: Str) -> Race {
-  :readable(race, _) = read_sheet(text) else panic("{problems_in(text).join("\n")}")
-  race
-}
-
-fn notes_in(text: Str) -> List<Text> {
-  if read_sheet(text) is :readable(_, notes) { notes } else { ["faulty"] }
-}
-
-fn problems_in(text: Str) -> List<Text> {
-  :faulty(problems) = read_sheet(text) else return []
-  problems.map(problem => "{problem.line}: {problem.message}")
-}
+import ./exports { notes_in, problems_in, race_in }
 
 test "a sheet may be separated by tabs, commas or semicolons" {
   text = "Bib|Rider|Team|Mill km 20|Finish km 50\r\n7| Zoë Li |Tern|30:00|1:15:00\r\n"

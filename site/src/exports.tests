@@ -1,0 +1,58 @@
+// Sheets as timers export them, and ways to read them back, which tests share.
+import ./choices { Choice, Choices }
+import ./columns { Purpose }
+import ./helpers { story_in }
+import ./race { Race }
+import ./results { results }
+import ./sheet { read_sheet }
+import ./words { standing }
+
+pub const finish_first = """
+  Pos,Bib,First,Last,Time,Gap,Mill,Club
+  1,11,Ann,Lee,2:00:00,,40:00,1:20:00
+  2,12,Ann,Roy,2:00:30,+0:30,40:01,1:20:11
+  DNF,13,Cy,Diaz,,,40:02,
+  """
+
+pub const dead_mat = "Bib,Start,Mill,Dike,Finish\n11,0:00,20:00,,1:00:00\n12,0:00,,DNF,"
+
+// Makes choices by their headings, which are on the first line, between commas.
+pub fn choosing(text: Str, purposes: [(Str, Purpose)]) -> Choices {
+  headings = text.lines()[0].split(',').list()
+  columns = purposes.map(((heading, purpose)) => {
+    Choice { column: headings.find(heading) else panic("no column is headed {heading}"), heading, purpose }
+  })
+
+  Choices { columns }
+}
+
+pub fn race_in(text: Str, choices: Choices = Choices {}) -> Race {
+  :readable(race, _) = read_sheet(text, choices) else panic("{problems_in(text, choices).join("\n")}")
+  race
+}
+
+pub fn notes_in(text: Str, choices: Choices = Choices {}) -> List<Text> {
+  if read_sheet(text, choices) is :readable(_, notes) { notes } else { ["faulty"] }
+}
+
+pub fn problems_in(text: Str, choices: Choices = Choices {}) -> List<Text> {
+  :faulty(problems) = read_sheet(text, choices) else return []
+  problems.map(problem => "{problem.line}: {problem.message}")
+}
+
+// The checkpoints' names, with a star on those that are flagged. Then each rider's place, name and
+// standings, in the sheet's order.
+pub fn table_in(text: Str, choices: Choices = Choices {}) -> List<Text> {
+  story = story_in(text, choices)
+  names = List.filled_by(story.stages.size, at => {
+    "{story.race.checkpoints[at].name}{if story.flags[at] is none { "" } else { "*" }}"
+  })
+
+  var table: List<Text> = [names.join("|")]
+  for line in results(story).sorted_by(it => it.rider) {
+    place: Text = if line.position is some(position) { "{position}" } else { line.status else "" }
+    table.push("{place}|{line.name}|{story.stages.map(stage => standing(stage, line.rider)).join("|")}")
+  }
+
+  table
+}
