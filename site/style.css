@@ -78,10 +78,13 @@ button.rider { font-weight: 600; color: #f3efe4; text-decoration: underline dott
 #riders { margin-top: 16px; }
 .untimed { color: var(--dust); font-style: italic; }
 
-dialog.editor { width: min(920px, 100vw - 20px); max-width: none; --code-min-height: 32vh; --code-max-height: 32vh; }
+dialog.editor { width: min(920px, 100vw - 20px); max-width: none; --code-min-height: 26vh; --code-max-height: 26vh; }
 dialog.editor form { max-width: none; grid-template-columns: minmax(0, 1fr); }
 dialog.editor p { max-width: none; margin: 0; }
 dialog.editor .sample { margin-inline-end: auto; }
+#columns { display: grid; grid-template-columns: repeat(auto-fill, minmax(8.25rem, 1fr)); align-items: end; gap: 8px 10px; }
+#columns label { min-width: 0; overflow-wrap: anywhere; }
+#columns select { width: 100%; min-width: 0; }
 #verdict { min-height: 1.5em; }
 
 @media (width < 860px) {

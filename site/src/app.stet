@@ -42,7 +42,7 @@ view Page() {
       </figure>
       if not state.notes.is_empty() { <p id="notes" class="muted">{state.notes.join(" ")}</p> }
       <div class="report"><Crossings/><Ledger/></div>
-      <Riders key={state.entry.times}/>
+      <Riders key={(state.entry.times, state.entry.choices)}/>
     </main>
     <Editor/>
     <toasts.ToastList/>

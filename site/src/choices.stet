@@ -1,9 +1,13 @@
 // What the organizer has chosen about how their sheet is read.
+import json { Json }
 import ./columns { Purpose }
 
 // A choice is for the column that has both this position and this heading.
 pub data Choice { column: Size, heading: Text, purpose: Purpose }
+Choice is Json
+
 pub data Choices { columns: List<Choice> = [] }
+Choices is Json
 
 pub fn Choices.chosen(self, column: Int, heading: Str) -> Purpose? {
   claim (result is none)
@@ -24,4 +28,23 @@ pub fn Choices.overrule(self, headings: [Text], found: [Purpose]) -> List<Purpos
   claim every at, heading in headings { result[at] == (@chosen(at, heading) else found[at]) }
 
   List.filled_by(headings.size, at => @chosen(at, headings[at]) else found[at])
+}
+
+pub fn Choices.choose(edit self, choice: Choice) {
+  claim @chosen(choice.column, choice.heading) == choice.purpose
+  claim every other in old @columns { other.column == choice.column or @columns.has(other) }
+  claim every other in @columns { other == choice or (old @columns).has(other) }
+
+  @columns.retain(other => other.column != choice.column)
+  @columns.push(choice)
+}
+
+// Forgets the choice for each column that has been renamed or moved.
+pub fn Choices.keep_for(edit self, headings: [Text]) {
+  claim every choice: Choice {
+    @columns.has(choice)
+      == ((old @columns).has(choice) and headings.get(choice.column) == choice.heading)
+  }
+
+  @columns.retain(choice => headings.get(choice.column) == choice.heading)
 }

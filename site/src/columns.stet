@@ -1,9 +1,19 @@
 // Decides what each column of a pasted sheet is for, until the organizer chooses.
+import json { Json }
 import ./cells { read_mark }
 import ./clock { read_time }
 import ./race { Checkpoint }
 
-pub type Purpose = name | team | checkpoint | finish | status | ignored
+pub table Purpose | label: Str {
+  name | "Name"
+  team | "Team"
+  checkpoint | "Checkpoint"
+  finish | "Finish time"
+  status | "Status"
+  ignored | "Ignore"
+}
+
+Purpose is Json
 
 const name_headings: List<Text> = [
   "rider", "name", "rider name", "full name", "athlete", "cyclist", "first name", "last name",

@@ -4,7 +4,9 @@ import storage
 import uploads
 import extra/code_view
 import widgets/dialog
-import ./sheet { Problem, Reading, read_sheet }
+import ./choices { Choice }
+import ./columns { Purpose }
+import ./sheet { Column, Problem, Reading, lasting_choices, list_columns, read_sheet }
 import ./state { Entry }
 
 const most_problems = 5
@@ -65,6 +67,11 @@ action read_file(file: File) {
     return
   }
 
+  set_times(times)
+}
+
+fn set_times(times: Str) {
+  @draft.choices = lasting_choices(times, @draft.choices)
   (@draft.times, @file_trouble) = (times, "")
 }
 
@@ -82,7 +89,8 @@ pub view Editor() {
 }
 
 view Form() {
-  live reading = read_sheet(@draft.times)
+  live reading = read_sheet(@draft.times, @draft.choices)
+  live columns = list_columns(@draft.times, @draft.choices)
 
   fn draw_race() {
     if @reading is :faulty(_) { return }
@@ -106,11 +114,12 @@ view Form() {
         indent="\t"
         marks={marks_for(@draft.times, @reading)}
         value={edit @draft.times}
-        on.input={@file_trouble = ""}
+        on.input={set_times(value)}
         // Escape is how the field lets go of Tab, so here it mustn't close the dialog.
         on.keydown.escape={event.prevent_default()}
       />
     </uploads.DropZone>
+    if not @columns.is_empty() { <ColumnList columns={@columns}/> }
     <div id="verdict" role="status">
       if @file_trouble != "" { <p class="danger">{@file_trouble}</p> }
       if not @draft.times.is_blank() { <Verdict reading={@reading}/> }
@@ -126,6 +135,27 @@ view Form() {
       <button class="primary" disabled={@reading is :faulty(_)}>"Draw the race"</button>
     </footer>
   </form>
+}
+
+view ColumnList(columns: [Column]) {
+  <fieldset id="columns">
+    <legend>"What each column holds"</legend>
+    for at, column in columns key at {
+      <label>
+        <span>{column.label}</span>
+        <select
+          value={column.purpose}
+          on.change={@draft.choices.choose(Choice {
+            column: at,
+            heading: column.heading,
+            purpose: value,
+          })}
+        >
+          for purpose in Purpose.all { <option value={purpose.name}>{purpose.label}</option> }
+        </select>
+      </label>
+    }
+  </fieldset>
 }
 
 view Verdict(reading: Reading) {

@@ -49,3 +49,8 @@ pub fn save_picture(tab: BrowserTab) -> TestFile {
   expect files.size == earlier + 1
   files[earlier]
 }
+
+// Each row of the table of riders, with a bar between its cells.
+pub fn table_rows(tab: BrowserTab) -> List<Text> {
+  tab.texts(css("#riders td")).chunks(tab.count(css("#riders th"))).list().map(row => row.join("|"))
+}

@@ -32,6 +32,36 @@ pub fn read_sheet(text: Str, choices: Choices = Choices {}) -> Reading {
   read_race(without_titles(read_rows(text)), choices) catch problem { :faulty([problem]) }
 }
 
+// A column as the editor lists it. Its `label` is its heading, or its number if it has none.
+pub data Column { heading: Text, label: Text, purpose: Purpose }
+
+// A sheet that's refused has columns too. They go by as many of its lines as can be split.
+pub fn list_columns(text: Str, choices: Choices) -> List<Column> {
+  var split = List<Row>()
+  split_rows(text, edit split) catch _ {}
+  rows = without_titles(split)
+  first = rows.first() else return []
+  header = header_of(first.cells, rows[1..], choices)
+  List.filled_by(first.cells.size, at => {
+    is_idle = header.purposes[at] == :status
+      and not header.is_chosen(at)
+      and not rows[1..].any(row => says_out(row.cell(at)))
+    purpose = if is_idle { Purpose.ignored } else { header.purposes[at] }
+    Column { heading: first.cells[at], label: header.heading(at), purpose }
+  })
+}
+
+// The choices that are left once the sheet has been edited to this text.
+pub fn lasting_choices(text: Str, take choices: Choices) -> Choices {
+  if text.is_blank() { return Choices {} }
+  if choices.columns.is_empty() { return choices }
+
+  // A quote mark that isn't closed yet shouldn't cost any choices.
+  rows = read_rows(text) catch _ { return choices }
+  choices.keep_for(without_titles(rows).first()?.cells else [])
+  choices
+}
+
 // Each line below the headings is one rider, in the same order.
 spec fn is_race_of(race: Race, rows: [Row], choices: Choices) -> Bool {
   read_header(rows, choices) returns header
@@ -87,15 +117,22 @@ fn read_race(rows: [Row], choices: Choices) -> Reading {
 }
 
 fn read_rows(text: Str) -> List<Row> {
+  var rows = List<Row>()
+  split_rows(text, edit rows)
+  rows
+}
+
+// If this fails, it has still added the rows above the faulty line.
+fn split_rows(text: Str, edit rows: List<Row>) {
   separator = csv.guess_separator(text)
   repaired = csv.repair(text, separator, csv.Leniency { quotes: :allow_bare })
-  var reader = csv.reader(repaired, separator), rows = List<Row>()
+  var reader = csv.reader(repaired, separator)
   loop {
     has_row = reader.next() catch error {
       fail Problem { line: error.line, message: "This line can’t be read: {error.kind.message()}." }
     }
 
-    if not has_row { return rows }
+    if not has_row { return }
     cells = reader.row.map(cell => "{unicode.trim(cell)}")
     runs_on = reader.row.any(cell => joins_lines(cell, separator))
     if cells.any(cell => cell != "") { rows.push(Row { line: reader.line, cells, runs_on }) }
@@ -189,6 +226,10 @@ fn Header.course(self) -> List<Int> {
   claim result == @columns(:checkpoint) + @columns(:finish)
 
   @columns(:checkpoint) + @columns(:finish)
+}
+
+fn Header.is_chosen(self, column: Int) -> Bool {
+  @choices.chosen(column, @headings[column]) is not none
 }
 
 fn Header.heading(self, column: Int) -> Text {
@@ -386,7 +427,7 @@ fn notes_on(header: Header, rows: [Row], race: Race) -> List<Text> {
   }
 
   for column in header.columns(:ignored) {
-    if header.choices.chosen(column, header.headings[column]) is not none { continue }
+    if header.is_chosen(column) { continue }
     word = rows.map(row => row.cell(column)).first_where(cell => says_out(cell)) else continue
     notes.push(
       "{header.heading(column)} isn’t read as a status, so “{word}” there puts nobody out. "

@@ -2,6 +2,7 @@
 import json { Json }
 import storage
 import ./chart { Spacing }
+import ./choices { Choices }
 import ./crossings { find_crossings }
 import ./focus
 import ./race { Race, second }
@@ -12,7 +13,7 @@ pub const longest_gap = 90
 pub type GapSeconds = Int where 0 <= it <= longest_gap
 
 // The times are kept just as they were pasted, so that they can be edited again.
-pub data Entry { title: Text = "", times: Text = "" }
+pub data Entry { title: Text = "", times: Text = "", choices: Choices = Choices {} }
 Entry is Json
 
 const sample_times: Str = embed "sample.csv"
@@ -27,7 +28,7 @@ pub var spacing = Spacing.even
 pub live entry = @saved.value
 pub live gap_seconds = @saved_gap.value
 
-live reading = read_sheet(@entry.times)
+live reading = read_sheet(@entry.times, @entry.choices)
 pub live is_sample = @reading is :faulty(_) or @entry == sample
 
 // Only a sheet that reads is saved, but it may have been saved under an older version's rules.

@@ -1,0 +1,155 @@
+// The editor's choices, as they're made on the page.
+import test_tabs { BrowserTab, css, open_tab, wait }
+import ./exports { finish_first }
+import ./pages { paste_times, table_rows }
+
+with test_tabs
+
+fn shown(tab: BrowserTab) -> Text {
+  List
+    .filled_by(
+      tab.count(css("#columns select")),
+      at => tab.value(css("#columns label:nth-of-type({at + 1}) select")),
+    )
+    .join(" ")
+}
+
+const as_found = "status ignored ignored name checkpoint ignored checkpoint team"
+const as_chosen = "status ignored name name finish ignored checkpoint checkpoint"
+
+const chosen_rows: List<Text> = [
+  "1|Ann Lee|+0:00|+0:00|+0:00",
+  "2|Ann Roy|+0:01|+0:11|+0:30",
+  "|Cy Diaz|+0:02|out|out",
+]
+
+fn open_with(times: Str) -> BrowserTab {
+  tab = open_tab("/")
+  tab.click("Paste your times")
+  paste_times(tab, times)
+  tab
+}
+
+// This replaces the times in one edit, so they're never empty on the way.
+fn paste_over(tab: BrowserTab, times: Str) {
+  tab.press_in("Times", "ctrl+a")
+  tab.paste("Times", times)
+}
+
+fn choose_three(tab: BrowserTab) {
+  tab.type("First", "Name")
+  tab.type("Time", "Finish time")
+  tab.type("Club", "Checkpoint")
+}
+
+test "a refused sheet's columns are listed, and it's drawn once they're chosen" {
+  tab = open_with(finish_first)
+  expect tab.is_disabled("Draw the race") and shown(tab) == as_found
+  expect tab.texts(css("#columns span")).join(",") == finish_first.lines()[0]
+  choose_three(tab)
+  tab.click("Draw the race")
+  expect tab.texts(css("#riders th")) == ["Place", "Rider", "Mill", "Club", "Finish"]
+  expect table_rows(tab) == chosen_rows
+
+  tab.click("Edit the times")
+  tab.type("Pos", "Ignore")
+  tab.click("Draw the race")
+  expect table_rows(tab)[2] == "|Cy Diaz|+0:02|missing|missing"
+}
+
+test "choices outlast a reload and an edit, but not a new heading, and Cancel brings them back" {
+  set_time_limit(120s)
+  tab = open_with(finish_first)
+  choose_three(tab)
+  tab.click("Draw the race")
+  tab.reload()
+  expect table_rows(tab) == chosen_rows
+  tab.click("Edit the times")
+  expect shown(tab) == as_chosen
+
+  edited = finish_first.replace("40:01", "40:05").replace("Mill", "Mill km 30")
+  paste_over(tab, edited)
+  expect shown(tab) == as_chosen and not tab.is_disabled("Draw the race")
+  paste_over(tab, edited.replace("Time", "Total"))
+  expect shown(tab) == as_chosen.replace("finish", "checkpoint")
+    and tab.is_disabled("Draw the race")
+  paste_over(tab, edited)
+  expect shown(tab) == as_chosen.replace("finish", "checkpoint")
+
+  tab.click("Cancel")
+  expect table_rows(tab) == chosen_rows
+  tab.click("Edit the times")
+  expect shown(tab) == as_chosen and tab.value("Times") == finish_first
+}
+
+test "any key that renames a column drops its choice" {
+  tab = open_with(finish_first)
+  choose_three(tab)
+  tab.press_in("Times", "ctrl+home")
+  for key in ["end", "left", each("s", "tab", "enter")] { tab.press(key) }
+  paste_over(tab, finish_first)
+  expect shown(tab) == as_chosen.replace("checkpoint checkpoint", "checkpoint team")
+}
+
+test "a draft keeps its choices, until its times are emptied" {
+  tab = open_with(finish_first)
+  choose_three(tab)
+  tab.reload()
+  tab.click("Paste your times")
+  expect shown(tab) == as_chosen
+  tab.type("Times", "")
+  expect tab.count(css("#columns")) == 0
+  tab.paste("Times", finish_first)
+  expect shown(tab) == as_found
+}
+
+test "a file keeps the choices for the columns that it shares" {
+  tab = open_with(finish_first)
+  choose_three(tab)
+  tab.add_file("race.csv", "text/csv", finish_first.replace("First", "Given").bytes)
+  tab.drop_files("Times", ["race.csv"])
+  wait(1s)
+  paste_over(tab, finish_first)
+  expect shown(tab) == as_chosen.replace("name name", "ignored name")
+}
+
+test "the sample is filled in with nothing chosen, even for a column that it shares" {
+  tab = open_with("Rider,Team,A,B\nAnn,Tern,1:00,2:00")
+  tab.type(css("#columns label:nth-of-type(2) select"), "Ignore")
+  expect shown(tab).starts_with("name ignored")
+  tab.click("Fill in the sample")
+  tab.click("Replace")
+  expect shown(tab).starts_with("name team")
+}
+
+test "a race and a draft that were saved before there were choices still open" {
+  tab = open_tab("/")
+  tab.store(
+    :local,
+    "race",
+    `{"title": "Old", "times": "Rider,Lap 1,Lap 2\nAnn,1:00,2:00\nBea,1:30,2:30"}`,
+  )
+  tab.store(:local, "draft", `{"title": "Draft", "times": "Rider,Team,A,B\nCy,,1:00,2:00"}`)
+  tab.reload()
+  expect table_rows(tab) == ["1|Ann|+0:00|+0:00", "2|Bea|+0:30|+0:30"]
+  tab.click("Edit the times")
+  expect tab.value("Name of the race") == "Draft"
+    and shown(tab) == "name team checkpoint checkpoint"
+}
+
+test "the list fits a phone, and the keys go through it and choose" {
+  tab = open_with(finish_first.replace("Bib", "Rückennummerdesfahrersoderderfahrerin"))
+  tab.resize(360, 740)
+  expect not tab.overflows_horizontally(css("dialog"))
+    and not tab.overflows_horizontally(css("#columns"))
+  tab.press_in("Times", "escape")
+  for _ in 0..3 { tab.press("tab") }
+  expect tab.is_focused("First")
+  for _ in 0..5 { tab.press("up") }
+  expect tab.is_focused("First")
+  for _ in 0..2 { tab.press("tab") }
+  tab.press("down")
+  for _ in 0..3 { tab.press("tab") }
+  tab.press("down")
+  expect shown(tab) == as_chosen
+}
