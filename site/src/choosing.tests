@@ -1,7 +1,7 @@
 // The editor's choices, as they're made on the page.
 import test_tabs { BrowserTab, css, open_tab, wait }
-import ./exports { finish_first }
-import ./pages { paste_times, table_rows }
+import ./exports { dead_mat, finish_first }
+import ./pages { paste_times, save_picture, table_rows }
 
 with test_tabs
 
@@ -152,4 +152,39 @@ test "the list fits a phone, and the keys go through it and choose" {
   for _ in 0..3 { tab.press("tab") }
   tab.press("down")
   expect shown(tab) == as_chosen
+}
+
+// Replays the race, follows rider 11 and saves the poster. A panic would fail the test.
+fn explore(tab: BrowserTab) {
+  tab.set_frame_rate(4)
+  tab.click("Replay")
+  expect tab.is_visible("Stop")
+  wait(5s)
+  expect tab.is_visible("Replay")
+  tab.click("Follow 11")
+  expect save_picture(tab).body.be32(16) == 3200
+}
+
+test "a checkpoint with no times can be drawn, fanned, replayed and saved" {
+  set_time_limit(120s)
+  tab = open_with(dead_mat)
+  tab.type("Bib", "Name")
+  tab.type("Dike", "Checkpoint")
+  tab.click("Draw the race")
+  expect tab.texts(css("#riders th"))[2..] == ["Start", "Mill", "Dike (leader not timed)", "Finish"]
+  expect table_rows(tab) == ["1|11|+0:00|+0:00|missing|+0:00", "|12|+0:00|missing|out|out"]
+  tab.focus(css("canvas"))
+  for _ in 0..3 { tab.press("right") }
+  expect tab.texts(css("#fan")) == ["Missing at Dike: 1 rider. 11."]
+  explore(tab)
+}
+
+test "a race with no times at all isn't said to have stayed in one pack" {
+  set_time_limit(120s)
+  tab = open_with("Rider,A,B\n11,,\n12,,DNF")
+  for heading in ["A", "B"] { tab.type(heading, "Checkpoint") }
+  tab.click("Draw the race")
+  expect tab.texts(css("#headline")) == ["2 riders had no time at any checkpoint."]
+  expect table_rows(tab) == ["|11|missing|missing", "|12|missing|out"]
+  explore(tab)
 }
