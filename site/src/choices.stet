@@ -6,7 +6,15 @@ import ./columns { Purpose }
 pub data Choice { column: Size, heading: Text, purpose: Purpose }
 Choice is Json
 
-pub data Choices { columns: List<Choice> = [] }
+// What the cells of a Checkpoint column are measured from: the start, or the checkpoint before.
+pub table Timing | label: Str {
+  race_times     | "Race times"
+  lap_times      | "Lap times"
+}
+
+Timing is Json
+
+pub data Choices { columns: List<Choice> = [], timing: Timing = :race_times }
 Choices is Json
 
 pub fn Choices.chosen(self, column: Int, heading: Str) -> Purpose? {

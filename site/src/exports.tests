@@ -1,5 +1,5 @@
 // Sheets as timers export them, and ways to read them back, which tests share.
-import ./choices { Choice, Choices }
+import ./choices { Choice, Choices, Timing }
 import ./columns { Purpose }
 import ./helpers { story_in }
 import ./race { Race }
@@ -16,14 +16,23 @@ pub const finish_first = """
 
 pub const dead_mat = "Bib,Start,Mill,Dike,Finish\n11,0:00,20:00,,1:00:00\n12,0:00,,DNF,"
 
+pub const rising_laps = """
+  Rider,Lap 1,Lap 2,Lap 3
+  Ann,20:00,20:30,21:00
+  Bea,20:40,20:45,21:00
+  Cy,20:00,21:25,21:30
+  """
+
+pub const as_laps = Choices { timing: :lap_times }
+
 // Makes choices by their headings, which are on the first line, between commas.
-pub fn choosing(text: Str, purposes: [(Str, Purpose)]) -> Choices {
+pub fn choosing(text: Str, purposes: [(Str, Purpose)], timing: Timing = :race_times) -> Choices {
   headings = text.lines()[0].split(',').list()
   columns = purposes.map(((heading, purpose)) => {
     Choice { column: headings.find(heading) else panic("no column is headed {heading}"), heading, purpose }
   })
 
-  Choices { columns }
+  Choices { columns, timing }
 }
 
 pub fn race_in(text: Str, choices: Choices = Choices {}) -> Race {

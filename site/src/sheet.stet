@@ -1,10 +1,11 @@
 // Reads the times that an organizer pastes: a line of headings, and then a line for each rider.
 import csv
 import unicode
-import ./cells { read_mark, read_mark_at, says_out, stands_for }
+import ./cells { Cell, read_column, read_mark, says_out }
 import ./choices { Choices }
 import ./clock { read_time, show_time }
 import ./columns { Purpose, find_purposes, read_checkpoint }
+import ./laps { race_mark }
 import ./race { Checkpoint, Mark, Race, Rider }
 import ./words { listed }
 
@@ -68,14 +69,15 @@ spec fn is_race_of(race: Race, rows: [Row], choices: Choices) -> Bool {
     and race.checkpoints.size == header.course().size >= 2
     and race.riders.size == rows.size - 1 >= 1
     and every number, rider in race.riders {
-      is_read_from(rider, header, rows[number + 1])
+      is_read_from(rider, header, rows[number + 1], read_cells(header, rows[1..])[number])
         and is_only_out_by_word(rider, header, rows[number + 1])
     }
 }
 
 spec fn is_sound_sheet(rows: [Row], choices: Choices) -> Bool {
-  read_header(rows, choices) returns header
-    and every number in 1..rows.size { is_sound(header, rows[number]) }
+  read_header(rows, choices) returns header and every number in 1..rows.size {
+    is_sound(header, rows[number], read_cells(header, rows[1..])[number - 1])
+  }
 }
 
 // However many cells they leave empty, a rider isn't out unless their line has a word such as DNF,
@@ -92,18 +94,20 @@ fn read_race(rows: [Row], choices: Choices) -> Reading {
   claim if succeeds and result is :readable(race, _) { is_race_of(race, rows, choices) }
 
   header = read_header(rows, choices)
+  cells = read_cells(header, rows[1..])
   var riders = List<Rider>(), problems = List<Problem>()
   for done, row in rows[1..] {
-    invariant problems.is_empty() == every number in 1..done + 1 { is_sound(header, rows[number]) }
+    invariant problems.is_empty()
+      == every number in 1..done + 1 { is_sound(header, rows[number], cells[number - 1]) }
     invariant riders.size + problems.size == done
     invariant if problems.is_empty() {
       every number, rider in riders {
-        is_read_from(rider, header, rows[number + 1])
+        is_read_from(rider, header, rows[number + 1], cells[number])
           and is_only_out_by_word(rider, header, rows[number + 1])
       }
     }
 
-    rider = read_rider(header, row) catch problem {
+    rider = read_rider(header, row, cells[done]) catch problem {
       problems.push(problem)
       continue
     }
@@ -113,7 +117,7 @@ fn read_race(rows: [Row], choices: Choices) -> Reading {
 
   if not problems.is_empty() { return :faulty(problems) }
   race = Race { checkpoints: header.checkpoints(), riders }
-  :readable(race, notes_on(header, rows[1..], race))
+  :readable(race, notes_on(header, rows[1..], cells, race))
 }
 
 fn read_rows(text: Str) -> List<Row> {
@@ -228,6 +232,14 @@ fn Header.course(self) -> List<Int> {
   @columns(:checkpoint) + @columns(:finish)
 }
 
+// How many checkpoints have laps. They come first, since a finish time is always a race time.
+fn Header.laps(self) -> Size {
+  claim result
+    == if @choices.timing == :race_times { 0 } else { @course().size - @columns(:finish).size }
+
+  if @choices.timing == :lap_times { @columns(:checkpoint).size } else { 0 }
+}
+
 fn Header.is_chosen(self, column: Int) -> Bool {
   @choices.chosen(column, @headings[column]) is not none
 }
@@ -270,20 +282,55 @@ fn Row.joined(self, columns: [Int]) -> Text {
   columns.map(column => @cell(column)).filter(cell => cell != "").join(" ")
 }
 
-// The rider has the name, the team and the status on their line, and the mark in each checkpoint's
-// cell. The only change is that a status such as DNF puts them out after their last time.
-spec fn is_read_from(rider: Rider, header: Header, row: Row) -> Bool {
-  written = written_marks(header, row)
+// Reads each line's cell at each checkpoint. What one means can depend on the rest of its column.
+fn read_cells(header: Header, rows: [Row]) -> List<List<Cell>> {
+  claim result.size == rows.size
+  claim every line, row in rows { are_out_by_word(result[line], header, row) }
+  claim every line in 0..rows.size {
+    every at, column in header.course() {
+      result[line][at]
+        == read_column(rows.map(row => row.cell(column)), at, at < header.laps())[line]
+    }
+  }
+
+  (course, laps) = (header.course(), header.laps())
+  columns = List.filled_by(course.size, at => {
+    read_column(rows.map(row => row.cell(course[at])), at, at < laps)
+  })
+
+  List.filled_by(rows.size, line => columns.map(column => column[line]))
+}
+
+// There's a cell for each checkpoint, and it's out just if the row has a word such as DNF there.
+spec fn are_out_by_word(cells: [Cell], header: Header, row: Row) -> Bool {
+  cells.size == header.course().size and every at, column in header.course() {
+    (cells[at] == :marked(:out)) == says_out(row.cell(column))
+  }
+}
+
+// The marks before any laps are added up. A refused cell's is never used, since its line is
+// refused.
+fn written_marks(cells: [Cell]) -> List<Mark> {
+  claim result.size == cells.size
+  claim every at, cell in cells {
+    if cell is :marked(mark) { result[at] == mark }
+  }
+
+  cells.map(cell => if cell is :marked(mark) { mark } else { Mark.blank })
+}
+
+// The rider has the name, the team and the status on their line, and the mark that each cell works
+// out to. The only change is that a status such as DNF puts them out after their last written time.
+spec fn is_read_from(rider: Rider, header: Header, row: Row, cells: [Cell]) -> Bool {
   has_status = any column in header.columns(:status) { says_out(row.cell(column)) }
   rider.name == row.joined(header.columns(:name))
     and rider.team == row.joined(header.columns(:team))
     and rider.status == row.status(header)
     and hides_no_time(header, row)
-    and are_written(written, header, row)
-    and is_ridable(written)
-    and rider.marks.size == written.size
-    and every at, mark in written {
-      rider.marks[at] == if has_status and stops_at(written, at) { :out } else { mark }
+    and are_sound(cells, header.laps())
+    and rider.marks.size == cells.size
+    and every at, mark in race_marks(cells, header.laps()) {
+      rider.marks[at] == if has_status and stops_at(written_marks(cells), at) { :out } else { mark }
     }
 }
 
@@ -293,24 +340,23 @@ spec fn hides_no_time(header: Header, row: Row) -> Bool {
     and (every column in header.columns(:team) { read_time(row.cell(column)) is none })
 }
 
-spec fn written_marks(header: Header, row: Row) -> [Mark] {
-  columns = header.course()
-  range_list(0, columns.size).map(at => read_mark_at(row.cell(columns[at]), at) else Mark.blank)
+spec fn race_marks(cells: [Cell], laps: Size) -> [Mark] {
+  range_list(0, cells.size).map(at => race_mark(written_marks(cells), laps, at) else Mark.blank)
 }
 
 // The line has a name and no stray cells or times, and its marks could have been ridden.
-spec fn is_sound(header: Header, row: Row) -> Bool {
+spec fn is_sound(header: Header, row: Row, cells: [Cell]) -> Bool {
   not row.runs_on
     and row.joined(header.columns(:name)) != ""
     and hides_no_time(header, row)
     and (every at, cell in row.cells { at < header.headings.size or cell == "" })
-    and are_written(written_marks(header, row), header, row)
-    and is_ridable(written_marks(header, row))
+    and are_sound(cells, header.laps())
 }
 
-fn read_rider(header: Header, row: Row) -> Rider {
-  claim succeeds == is_sound(header, row)
-  claim if succeeds { is_read_from(result, header, row) }
+fn read_rider(header: Header, row: Row, cells: [Cell]) -> Rider {
+  proved require are_out_by_word(cells, header, row)
+  claim succeeds == is_sound(header, row, cells)
+  claim if succeeds { is_read_from(result, header, row, cells) }
   claim if succeeds { is_only_out_by_word(result, header, row) }
 
   if row.runs_on { fail Problem { line: row.line, message: stray_quote } }
@@ -331,23 +377,33 @@ fn read_rider(header: Header, row: Row) -> Rider {
     fail Problem { line: row.line, message }
   }
 
-  var marks = read_marks(header, row, name)
+  var marks = read_marks(header, row, cells, name)
   status = row.status(header)
-  if status is not none { retire(edit marks) }
+  if status is not none { retire(edit marks, written_marks(cells)) }
   Rider { name, team: row.joined(header.columns(:team)), status, marks }
 }
 
-fn read_marks(header: Header, row: Row, name: Str) -> List<Mark> {
-  spec written = written_marks(header, row)
-  claim succeeds == (are_written(written, header, row) and is_ridable(written))
-  claim if succeeds { result == written }
+fn read_marks(header: Header, row: Row, cells: [Cell], name: Str) -> List<Mark> {
+  proved require cells.size == header.course().size
+  claim succeeds == are_sound(cells, header.laps())
+  claim if succeeds { result == race_marks(cells, header.laps()) }
 
+  (written, laps) = (written_marks(cells), header.laps())
   var marks = List<Mark>()
   for at, column in header.course() {
     place = "{name} at {header.heading(column)}"
-    mark = read_mark_at(row.cell(column), at) else fail Problem {
+    if cells[at] is :refused(why) {
+      fail Problem { line: row.line, message: "{place}: “{row.cell(column)}” {why}" }
+    }
+
+    if written[at] is :timed(_) and written[..at].has(:out) {
+      message = "{place}: there’s a time here, but the rider was already marked out."
+      fail Problem { line: row.line, message }
+    }
+
+    mark = race_mark(written, laps, at) else fail Problem {
       line: row.line,
-      message: "{place}: “{row.cell(column)}” isn’t a time. Write one like 1:02:03, or DNF, or nothing.",
+      message: "{place}: the laps come to 1,000 hours or more.",
     }
 
     if conflict(marks, mark) is some(why) {
@@ -360,15 +416,19 @@ fn read_marks(header: Header, row: Row, name: Str) -> List<Mark> {
   marks
 }
 
-// There's a mark for each checkpoint's column, and it's what the row has there.
-spec fn are_written(marks: [Mark], header: Header, row: Row) -> Bool {
-  columns = header.course()
-  marks.size == columns.size
-    and every at, mark in marks { stands_for(row.cell(columns[at]), at, mark) }
+// Each cell works out to a mark, and the race times rise. No time comes after the rider is out, not
+// even a lap that goes unused.
+spec fn are_sound(cells: [Cell], laps: Size) -> Bool {
+  written = written_marks(cells)
+  is_rising(race_marks(cells, laps)) and every at, cell in cells {
+    cell is :marked(_)
+      and race_mark(written, laps, at) is not none
+      and not (written[at] is :timed(_) and written[..at].has(:out))
+  }
 }
 
-// Each time is later than all before it, and none comes after the rider is out.
-spec fn is_ridable(marks: [Mark]) -> Bool {
+// Each time is later than all before it.
+spec fn is_rising(marks: [Mark]) -> Bool {
   every j in 0..marks.size {
     every i in 0..j { can_follow(marks[i], marks[j]) }
   }
@@ -377,35 +437,32 @@ spec fn is_ridable(marks: [Mark]) -> Bool {
 spec fn can_follow(earlier: Mark, mark: Mark) -> Bool {
   match (earlier, mark) {
     (:timed(before), :timed(time)) => before < time
-    (:out, :timed(_)) => false
     else => true
   }
 }
 
 // Says why a mark can't follow a rider's earlier ones.
 fn conflict(earlier: [Mark], mark: Mark) -> Text? {
-  proved require is_ridable(earlier)
+  proved require is_rising(earlier)
   claim (result is none) == every other in earlier { can_follow(other, mark) }
 
   time = try mark.time()
-  if earlier.has(:out) {
-    return "there’s a time here, but the rider was already marked out."
-  }
-
   last = try (try earlier.last_where(other => other is :timed(_))).time()
   if time > last { return none }
   "{show_time(time)} isn’t later than {show_time(last)}, the time before it."
 }
 
-// Marks a rider out from just after their last time, unless the marks already say where.
-fn retire(edit marks: List<Mark>) {
+// Marks a rider out from just after their last written time, used or not, unless the marks already
+// say where.
+fn retire(edit marks: List<Mark>, written: [Mark]) {
+  proved require written.size == marks.size
   claim marks.size == old marks.size
   claim every at, mark in old marks {
-    marks[at] == if stops_at(old marks, at) { :out } else { mark }
+    marks[at] == if stops_at(written, at) { :out } else { mark }
   }
 
-  next = (marks.find_last_where(mark => mark is :timed(_)) else -1) + 1
-  if next < marks.size and not marks.has(:out) { marks[next] = :out }
+  next = (written.find_last_where(mark => mark is :timed(_)) else -1) + 1
+  if next < marks.size and not written.has(:out) { marks[next] = :out }
 }
 
 // Whether this is the first checkpoint after the rider's last time, and no mark has them out yet.
@@ -415,7 +472,7 @@ spec fn stops_at(marks: [Mark], at: Int) -> Bool {
     and every later in max(at, 0)..marks.size { marks[later] == :blank }
 }
 
-fn notes_on(header: Header, rows: [Row], race: Race) -> List<Text> {
+fn notes_on(header: Header, rows: [Row], cells: [List<Cell>], race: Race) -> List<Text> {
   var notes = List<Text>()
   unused = (header.columns(:status) + header.columns(:ignored))
     .filter(column => header.headings[column] != "")
@@ -423,6 +480,22 @@ fn notes_on(header: Header, rows: [Row], race: Race) -> List<Text> {
   if not unused.is_empty() {
     notes.push(
       "Not used as checkpoints: {unused.map(column => header.heading(column)).join(", ")}."
+    )
+  }
+
+  var cut_short = List<Text>(), unseen = List<Text>()
+  for number, rider in race.riders {
+    if written_marks(cells[number]).count(mark => mark is :timed(_))
+        > rider.marks.count(mark => mark is :timed(_)) {
+      cut_short.push(rider.name)
+    } else if rider.marks.all(mark => mark == :blank) {
+      unseen.push(rider.name)
+    }
+  }
+
+  if not cut_short.is_empty() {
+    notes.push(
+      "After a missed lap the sum is unknown, so the later laps of {listed(cut_short)} went unused."
     )
   }
 
@@ -444,7 +517,6 @@ fn notes_on(header: Header, rows: [Row], race: Race) -> List<Text> {
   }
 
   // A subheading or a footer looks just like a rider whose chip failed.
-  unseen = race.riders.filter(rider => rider.marks.all(mark => mark == :blank))
   if not unseen.is_empty() {
     (have, outcome) = if unseen.size == 1 {
       ("has", "that line counts as a missing rider")
@@ -452,8 +524,7 @@ fn notes_on(header: Header, rows: [Row], race: Race) -> List<Text> {
       ("have", "they count as missing riders")
     }
 
-    names = listed(unseen.map(rider => rider.name))
-    notes.push("{names} {have} no time and no word such as DNS, so {outcome}.")
+    notes.push("{listed(unseen)} {have} no time and no word such as DNS, so {outcome}.")
   }
 
   if race.checkpoints.any(checkpoint => checkpoint.km is not none) and race.distances() is none {

@@ -1,0 +1,27 @@
+// Adds a rider's laps up into race times.
+import ./race { Mark, Millis }
+
+fn duration(lap: Mark) -> Int {
+  if lap is :timed(time) { time } else { 0 }
+}
+
+// A rider's mark at a checkpoint, where the first `laps` of their written marks are laps, and any
+// others are race times. It's none if the sum is too long to be a time.
+pub fn race_mark(written: [Mark], laps: Size, at: Size) -> Mark? {
+  require at < written.size
+  spec is_lap = at < laps and written[at] is :timed(_)
+  spec is_known = every before in 0..at { written[before] is :timed(_) }
+  spec sum = written[..at + 1].sum(lap => if lap is :timed(time) { Int(time) } else { 0 })
+  claim if not is_lap { result == written[at] }
+  claim if is_lap and is_known {
+    if sum < 3_600_000_000 { result is some(:timed(time)) and time == sum } else { result is none }
+  }
+
+  // No time is guessed after a missed lap, and a missed lap puts nobody out.
+  claim if is_lap and not is_known { result == some(Mark.blank) }
+  claim (result == some(Mark.out)) == (written[at] == :out)
+
+  if at >= laps or written[at] is not :timed(_) { return written[at] }
+  if written[..at].any(lap => lap is not :timed(_)) { return :blank }
+  :timed(try Millis.of(written[..at + 1].sum(duration)))
+}

@@ -1,0 +1,87 @@
+import ./clock { read_time }
+import ./exports { as_laps, choosing, notes_in, problems_in, race_in, rising_laps, table_in }
+import ./helpers { story_in }
+
+test "laps are only added up when that's chosen" {
+  expect table_in(rising_laps)[1..]
+    == ["1|Ann|+0:00|+0:00|+0:00", "1|Bea|+0:40|+0:15|+0:00", "3|Cy|+0:00|+0:55|+0:30"]
+  expect table_in(rising_laps, as_laps)[1..]
+    == ["1|Ann|+0:00|+0:00|+0:00", "2|Bea|+0:40|+0:55|+0:55", "3|Cy|+0:00|+0:55|+1:25"]
+  story = story_in(rising_laps, as_laps)
+  expect story.stages[1].packs[1] == [1, 2]
+  expect story.race.riders[0].marks[2].time() == read_time("1:01:30")
+}
+
+test "laps needn't rise" {
+  expect table_in(rising_laps.replace("21:30", "19:00"), as_laps)[1..]
+    == ["2|Ann|+0:00|+0:00|+1:05", "3|Bea|+0:40|+0:55|+2:00", "1|Cy|+0:00|+0:55|+0:00"]
+}
+
+test "a start of zeros changes no sum, but an empty cell there is a missed lap" {
+  text = """
+    Rider,Start,Lap 1,Lap 2,Lap 3
+    Ann,0:00,20:00,20:30,21:00
+    Bea,0:00:00,20:40,20:45,21:00
+    Cy,0:00,20:00,21:25,21:30
+    Dee,DNS
+    Eve,,20:00
+    """
+  riders = race_in(text, as_laps).riders
+  for number, plain in race_in(rising_laps, as_laps).riders {
+    expect riders[number].marks == [Mark.timed(0)] + plain.marks
+  }
+
+  expect riders[4].marks == [:blank, :blank, :blank, :blank]
+}
+
+const missed_laps = """
+  Rider,Status,Total,Lap 1,Lap 2,Lap 3,Lap 4
+  Ann,,1:19:00,19:00,0:00,20:00,20:00
+  Bea,,+1:00,20:00,20:00,20:00,20:00
+  Dee,,s.t.,0:00,20:00,20:00,20:00
+  Cy,DNF,,20:00,,20:00,
+  """
+
+test "after a missed lap a rider is missing, and only out after their last written one" {
+  choices = choosing(missed_laps, [("Total", :ignored)], :lap_times)
+  expect table_in(missed_laps, choices) == [
+    "Lap 1|Lap 2*|Lap 3*|Lap 4*",
+    "|Ann|+0:00|missing|missing|missing",
+    "1|Bea|+1:00|+0:00|+0:00|+0:00",
+    "|Dee|missing|missing|missing|missing",
+    "|Cy|+1:00|missing|missing|out",
+  ]
+
+  expect notes_in(missed_laps, choices) == [
+    "Not used as checkpoints: Status, Total.",
+    "After a missed lap the sum is unknown, so the later laps of Ann, Dee and Cy went unused.",
+  ]
+}
+
+test "a finish time is a race time, and has to be later than the sum before it" {
+  text = "Rider,Total,A,B\nAnn,50:00,20:00,20:00\nBea,51:00,,20:00"
+  choices = choosing(text, [("Total", :finish)], :lap_times)
+  expect table_in(text, choices)[1..] == ["1|Ann|+0:00|+0:00|+0:00", "2|Bea|missing|missing|+1:00"]
+  expect problems_in(text.replace("50:00", "40:00"), choices)
+    == ["2: Ann at Total: 40:00 isn’t later than 40:00, the time before it."]
+}
+
+test "a lap after a DNF is refused, even one that would go unused" {
+  expect problems_in(rising_laps.replace("Bea,20:40,20:45", "Bea,,DNF"), as_laps)
+    == ["3: Bea at Lap 3: there’s a time here, but the rider was already marked out."]
+}
+
+test "a sum is exact, up to the longest time that can be written" {
+  expect race_in("Rider,A,B\nAnn,500:00:00.1,499:59:59.899", as_laps).riders[0].marks[1]
+    == :timed(3_599_999_999)
+  expect problems_in("Rider,A,B\nAnn,500:00:00.1,499:59:59.9", as_laps)
+    == ["2: Ann at B: the laps come to 1,000 hours or more."]
+}
+
+test "a lap that nobody has a time for only counts as missed once it's chosen" {
+  text = "Rider,A,B,C\nAnn,20:00,0:00,20:00"
+  expect race_in(text, as_laps).riders[0].marks == [:timed(1_200_000), :timed(2_400_000)]
+  expect notes_in(text, as_laps) == ["Not used as checkpoints: B."]
+  expect table_in(text, choosing(text, [("B", :checkpoint)], :lap_times))[1]
+    == "|Ann|+0:00|missing|missing"
+}
