@@ -85,6 +85,7 @@ dialog.editor .sample { margin-inline-end: auto; }
 #columns { display: grid; grid-template-columns: repeat(auto-fill, minmax(8.25rem, 1fr)); align-items: end; gap: 8px 10px; }
 #columns label { min-width: 0; overflow-wrap: anywhere; }
 #columns select { width: 100%; min-width: 0; }
+#timing { display: flex; flex-wrap: wrap; align-items: center; gap: 4px 20px; }
 #verdict { min-height: 1.5em; }
 
 @media (width < 860px) {

@@ -1,6 +1,6 @@
 import ./exports { choosing, dead_mat, finish_first, notes_in, problems_in, race_in, table_in }
 import ./race { Checkpoint }
-import ./sheet { lasting_choices, list_columns }
+import ./sheet { lasting_choices, list_columns, look_like_laps }
 
 test "an export with its finish before its splits is read once three columns are chosen" {
   expect not problems_in(finish_first).is_empty()
@@ -89,4 +89,11 @@ test "a choice lasts just while its column has the same heading and position" {
   changed =
     dead_mat.replace("Mill,Dike,Finish", each("Dike,Mill,Finish", "Mill,dike,Finish", "Mill"))
   expect lasting_choices(changed, choices) == choosing(dead_mat, [("Bib", :name)])
+}
+
+test "it takes two checkpoints whose headings begin with Lap to look like laps" {
+  (headings, expected) =
+    each(("LAP 1,lap2,C", true), ("Lap 1,Last lap,C", false), ("Lap 1,B,Laps", false))
+  text = "Rider,{headings}\nAnn,1:00,2:00,2"
+  expect look_like_laps(list_columns(text, Choices {})) == expected
 }

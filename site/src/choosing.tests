@@ -1,6 +1,6 @@
 // The editor's choices, as they're made on the page.
 import test_tabs { BrowserTab, css, open_tab, wait }
-import ./exports { dead_mat, finish_first }
+import ./exports { dead_mat, finish_first, rising_laps }
 import ./pages { paste_times, save_picture, table_rows }
 
 with test_tabs
@@ -187,4 +187,49 @@ test "a race with no times at all isn't said to have stayed in one pack" {
   expect tab.texts(css("#headline")) == ["2 riders had no time at any checkpoint."]
   expect table_rows(tab) == ["|11|missing|missing", "|12|missing|out"]
   explore(tab)
+}
+
+const suggestion = "These look like laps. If each cell is one lap’s time, choose Lap times."
+
+fn verdict(tab: BrowserTab) -> List<Text> { tab.texts(css("#verdict p")) }
+
+test "lap times are suggested, and are added up and saved once they're chosen" {
+  tab = open_with(rising_laps)
+  expect tab.is_checked("Race times")
+  expect verdict(tab) == [suggestion, "Found 3 riders and 3 checkpoints."]
+  tab.press_in("Race times", "right")
+  expect verdict(tab) == ["Found 3 riders and 3 checkpoints. The laps were added up."]
+  tab.click("Draw the race")
+  tab.reload()
+  expect table_rows(tab)
+    == ["1|Ann|+0:00|+0:00|+0:00", "2|Bea|+0:40|+0:55|+0:55", "3|Cy|+0:00|+0:55|+1:25"]
+  tab.click("Edit the times")
+  expect tab.is_checked("Lap times")
+}
+
+test "lap times are suggested for a refused sheet too, while two laps are checkpoints" {
+  tab = open_with(rising_laps.replace("21:30", "19:00"))
+  expect tab.is_disabled("Draw the race") and verdict(tab)[0] == suggestion
+  tab.type("Lap 1", "Ignore")
+  expect verdict(tab).has(suggestion)
+  tab.type("Lap 2", "Ignore")
+  expect not verdict(tab).has(suggestion)
+}
+
+test "a draft stays on lap times, until it's emptied or the sample is filled in" {
+  set_time_limit(120s)
+  tab = open_with(rising_laps)
+  tab.click("Lap times")
+  paste_over(tab, dead_mat)
+  tab.reload()
+  tab.click("Paste your times")
+  expect tab.is_checked("Lap times")
+  if each(false, true) {
+    tab.click("Fill in the sample")
+    tab.click("Replace")
+  } else {
+    tab.type("Times", "")
+  }
+
+  expect tab.is_checked("Race times")
 }

@@ -4,9 +4,11 @@ import storage
 import uploads
 import extra/code_view
 import widgets/dialog
-import ./choices { Choice }
+import ./choices { Choice, Timing }
 import ./columns { Purpose }
-import ./sheet { Column, Problem, Reading, lasting_choices, list_columns, read_sheet }
+import ./sheet {
+  Column, Problem, Reading, lasting_choices, list_columns, look_like_laps, read_sheet,
+}
 import ./state { Entry }
 
 const most_problems = 5
@@ -120,9 +122,17 @@ view Form() {
       />
     </uploads.DropZone>
     if not @columns.is_empty() { <ColumnList columns={@columns}/> }
+    <TimingChoice/>
     <div id="verdict" role="status">
       if @file_trouble != "" { <p class="danger">{@file_trouble}</p> }
-      if not @draft.times.is_blank() { <Verdict reading={@reading}/> }
+      if @draft.choices.timing == :race_times and look_like_laps(@columns) {
+        <p class="warning">
+          "These look like laps. If each cell is one lap’s time, choose Lap times."
+        </p>
+      }
+      if not @draft.times.is_blank() {
+        <Verdict reading={@reading} timing={@draft.choices.timing}/>
+      }
     </div>
     <footer>
       <uploads.FileButton accept=".csv,.tsv,.txt" multiple={false} on.files={take_files(value)}>
@@ -158,11 +168,37 @@ view ColumnList(columns: [Column]) {
   </fieldset>
 }
 
-view Verdict(reading: Reading) {
+view TimingChoice() {
+  <fieldset id="timing">
+    <legend class="sr-only">"What the checkpoints’ cells hold"</legend>
+    for timing in Timing.all {
+      <label>
+        <input
+          type="radio"
+          name="timing"
+          checked={@draft.choices.timing == timing}
+          on.change={@draft.choices.timing = timing}
+        />
+        {timing.label}
+      </label>
+    }
+    <span class="muted">
+      match @draft.choices.timing {
+        :race_times => "Each is the time since the start."
+        :lap_times => "Each is the time since the checkpoint before, apart from a Finish time."
+      }
+    </span>
+  </fieldset>
+}
+
+view Verdict(reading: Reading, timing: Timing) {
   match reading {
     :readable(race, notes) => {
       riders = race.riders.size.with_noun("rider", "riders")
-      <p class="success">"Found {riders} and {race.checkpoints.size} checkpoints."</p>
+      <p class="success">
+        "Found {riders} and {race.checkpoints.size} checkpoints."
+        if timing == :lap_times { " The laps were added up." }
+      </p>
       for note in notes.first_items(most_problems) { <p class="muted">{note}</p> }
     }
     :faulty(problems) => {

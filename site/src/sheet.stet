@@ -52,6 +52,12 @@ pub fn list_columns(text: Str, choices: Choices) -> List<Column> {
   })
 }
 
+pub fn look_like_laps(columns: [Column]) -> Bool {
+  columns.count(column => {
+    column.purpose is :checkpoint | :finish and column.heading.lower_ascii().starts_with("lap")
+  }) >= 2
+}
+
 // The choices that are left once the sheet has been edited to this text.
 pub fn lasting_choices(text: Str, take choices: Choices) -> Choices {
   if text.is_blank() { return Choices {} }
