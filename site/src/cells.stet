@@ -38,17 +38,49 @@ pub spec fn is_zero_a_time(column: [Text], at: Int, are_laps: Bool) -> Bool {
   at == 0 and not (are_laps and any cell in column { read_time(cell) is some(time) and time > 0 })
 }
 
-pub spec fn stands_for(cell: Str, keeps_zero: Bool, mark: Mark) -> Bool {
-  if not keeps_zero and written_time(cell) == 0 { mark == :blank } else { spells(cell, mark) }
+// The length of a gap such as "+0:45".
+pub fn read_gap(cell: Str) -> Millis? {
+  claim result == if cell.strip_prefix("+") is some(rest) { read_time(rest.trim()) } else { none }
+
+  read_time((try cell.strip_prefix("+")).trim())
+}
+
+fn says_same_time(cell: Str) -> Bool {
+  claim result == (cell.upper_ascii() == "S.T.")
+
+  cell.size == 4 and cell.upper_ascii() == "S.T."
+}
+
+// What a cell's meaning takes from its column. Gaps are measured from `base`.
+data Context { are_laps: Bool, keeps_zero: Bool, base: Millis? }
+
+spec fn stands_for(cell: Str, context: Context, above: Cell?, mark: Mark) -> Bool {
+  if says_same_time(cell) {
+    not context.are_laps and mark is :timed(_) and above == Cell.marked(mark)
+  } else if read_gap(cell) is some(gap) {
+    not context.are_laps
+      and context.base is some(base)
+      and mark is :timed(time)
+      and time == base + gap
+  } else if not context.keeps_zero and written_time(cell) == 0 {
+    mark == :blank
+  } else {
+    spells(cell, mark)
+  }
 }
 
 // Reads the cells of checkpoint `at`, from the first rider's down.
 pub fn read_column(column: [Text], at: Int, are_laps: Bool) -> List<Cell> {
+  spec its_context = Context {
+    are_laps,
+    keeps_zero: is_zero_a_time(column, at, are_laps),
+    base: topmost_time(column),
+  }
+
   claim result.size == column.size
   claim every line, cell in column {
     every mark: Mark {
-      (result[line] == :marked(mark))
-        == stands_for(cell, is_zero_a_time(column, at, are_laps), mark)
+      (result[line] == :marked(mark)) == stands_for(cell, its_context, result.get(line - 1), mark)
     }
   }
 
@@ -56,21 +88,49 @@ pub fn read_column(column: [Text], at: Int, are_laps: Bool) -> List<Cell> {
   claim every line, cell in column { (result[line] == :marked(:out)) == says_out(cell) }
   claim at == 0 or not result.has(:marked(:timed(0)))
 
-  keeps_zero = at == 0 and not (are_laps and topmost_time(column) is not none)
-  column.map(cell => read_cell(cell, keeps_zero))
+  base = topmost_time(column)
+  context = Context { are_laps, keeps_zero: at == 0 and not (are_laps and base is not none), base }
+  var cells = List<Cell>()
+  for cell in column { cells.push(read_cell(cell, context, cells.last())) }
+  cells
 }
 
 // The first full time that isn't zero.
 fn topmost_time(column: [Text]) -> Millis? {
+  claim (result is none) == every cell in column { (read_time(cell) else 0) == 0 }
+  claim if result is some(time) {
+    time > 0 and any line, cell in column {
+      read_time(cell) == time and every above in 0..line { (read_time(column[above]) else 0) == 0 }
+    }
+  }
+
   read_time(try column.first_where(cell => read_time(cell) is some(time) and time > 0))
 }
 
-fn read_cell(cell: Str, keeps_zero: Bool) -> Cell {
+fn read_cell(cell: Str, context: Context, above: Cell?) -> Cell {
   claim every mark: Mark {
-    (result == :marked(mark)) == stands_for(cell, keeps_zero, mark)
+    (result == :marked(mark)) == stands_for(cell, context, above, mark)
   }
 
-  mark = read_mark(cell)
-    else return :refused("isn’t a time. Write one like 1:02:03, or DNF, or nothing.")
-  :marked(if not keeps_zero and mark == :timed(0) { :blank } else { mark })
+  gap = read_gap(cell)
+  if gap is none and not says_same_time(cell) {
+    mark = read_mark(cell)
+      else return :refused("isn’t a time. Write one like 1:02:03, or DNF, or nothing.")
+    return :marked(if not context.keeps_zero and mark == :timed(0) { :blank } else { mark })
+  }
+
+  if context.are_laps {
+    return :refused("can’t stand for a lap. Write the lap’s own time.")
+  }
+
+  if gap is some(length) {
+    base = context.base
+      else return :refused("has nothing to go by. Its column needs a full time that isn’t zero.")
+    return :marked(
+      :timed(Millis.of(base + length) else return :refused("comes to 1,000 hours or more."))
+    )
+  }
+
+  if above is some(:marked(:timed(time))) { return :marked(:timed(time)) }
+  :refused("has nothing to go by. The line above has no time there.")
 }

@@ -58,6 +58,17 @@ test "after a missed lap a rider is missing, and only out after their last writt
   ]
 }
 
+test "a finish time, which may be a gap, places riders who missed a lap" {
+  choices = choosing(missed_laps, [("Total", :finish), ("Lap 4", :ignored)], :lap_times)
+  expect table_in(missed_laps, choices) == [
+    "Lap 1|Lap 2*|Lap 3*|Finish",
+    "1|Ann|+0:00|missing|missing|+0:00",
+    "2|Bea|+1:00|+0:00|+0:00|+1:00",
+    "2|Dee|missing|missing|missing|+1:00",
+    "|Cy|+1:00|missing|missing|out",
+  ]
+}
+
 test "a finish time is a race time, and has to be later than the sum before it" {
   text = "Rider,Total,A,B\nAnn,50:00,20:00,20:00\nBea,51:00,,20:00"
   choices = choosing(text, [("Total", :finish)], :lap_times)

@@ -1,7 +1,7 @@
 // Reads the times that an organizer pastes: a line of headings, and then a line for each rider.
 import csv
 import unicode
-import ./cells { Cell, read_column, read_mark, says_out }
+import ./cells { Cell, read_column, read_gap, read_mark, says_out }
 import ./choices { Choices }
 import ./clock { read_time, show_time }
 import ./columns { Purpose, find_purposes, read_checkpoint }
@@ -511,6 +511,15 @@ fn notes_on(header: Header, rows: [Row], cells: [List<Cell>], race: Race) -> Lis
     notes.push(
       "{header.heading(column)} isn’t read as a status, so “{word}” there puts nobody out. "
         + "If it is one, head it “Status”."
+    )
+  }
+
+  // A full time here is refused. A gap can't be, since sheets that have one there already open.
+  for column in header.columns(:name) + header.columns(:team) {
+    row = rows.first_where(it => read_gap(it.cell(column)) is not none) else continue
+    notes.push(
+      "Under {header.heading(column)}, “{row.cell(column)}” on line {row.line} isn’t read as a gap. "
+        + "Look for a cell that’s left out."
     )
   }
 
