@@ -1,0 +1,159 @@
+// Generated sheets, with chosen columns, laps and gaps.
+import ./choices { Choices, Timing }
+import ./clock { show_gap, show_time }
+import ./columns { Purpose }
+import ./exports { as_laps, choosing, race_in }
+import ./race { Mark, minute }
+import ./sheet { read_sheet }
+
+type Stride = Int where 1 <= it <= 4
+type Strides = (Stride, Stride, Stride)
+
+fn sheet_of(headings: Str, lines: [List<Text>]) -> Text {
+  var text = "Rider,{headings}"
+  for number, cells in lines { text += "\nRider {number},{cells.join(",")}" }
+  text
+}
+
+// The packs, the places and the captions all follow from the race alone.
+test "a race is the same as race times, as laps and as gaps" (
+  first: Strides,
+  others: List<Strides>,
+) {
+  laps = ([first] + others).map(((a, b, c)) => [a, b, c].map(stride => 600_000 + 7_001 * stride))
+  times = laps.map(line => List.filled_by(3, at => line[..at + 1].sum()))
+  gaps = List.filled_by(times.size, number => List.filled_by(3, at => {
+    time = times[number][at]
+    if number == 0 or time < times[0][at] { return show_time(time) }
+    if time == times[number - 1][at] { "s.t." } else { show_gap(time - times[0][at]) }
+  }))
+
+  race = race_in(sheet_of("A,B,C", times.map(line => line.map(show_time))))
+  expect race_in(sheet_of("A,B,C", laps.map(line => line.map(show_time))), as_laps) == race
+  expect race_in(sheet_of("A,B,C", gaps)) == race
+}
+
+type Entry = early | late | zero | empty | dnf | gap | same
+data Line { has_status: Bool, entries: (Entry, Entry, Entry, Entry) }
+
+fn Line.entry(self, at: Int) -> Entry { [@entries.0, @entries.1, @entries.2, @entries.3][at] }
+
+// A late time is too late for an early one to follow it.
+fn full_time(entry: Entry, at: Int) -> Int? {
+  match entry {
+    :early => [10, 20, 40, 80][at] * minute
+    :late => [20, 40, 80, 160][at] * minute
+    else => none
+  }
+}
+
+fn cell_of(entry: Entry, at: Int) -> Text {
+  match entry {
+    :early | :late | :zero => show_time(full_time(entry, at) else 0)
+    :empty => ""
+    :dnf => "DNF"
+    :gap => "+1:00"
+    :same => "s.t."
+  }
+}
+
+// A slow model of what one cell says, or none if it's refused. The last checkpoint is a finish
+// time.
+fn model_cell(lines: [Line], number: Int, at: Int, timing: Timing) -> Mark? {
+  is_lap = timing == :lap_times and at < 3
+  full_times = lines.filter_map(line => full_time(line.entry(at), at))
+  match lines[number].entry(at) {
+    :early | :late => :timed(try full_time(lines[number].entry(at), at))
+    :zero if at == 0 and (not is_lap or full_times.is_empty()) => :timed(0)
+    :zero | :empty => :blank
+    :dnf => :out
+    :gap | :same if is_lap => none
+    :gap => :timed((try full_times.first()) + minute)
+    :same if number == 0 => none
+    :same => :timed(try (try model_cell(lines, number - 1, at, timing)).time())
+  }
+}
+
+// A slow model of a rider's marks, and of whether any laps went unused.
+fn model_rider(lines: [Line], number: Int, timing: Timing) -> (List<Mark>, Bool)? {
+  var marks = List<Mark>(), latest = -1, reached = 0, has_unused = false
+  for at in 0..4 {
+    cell = try model_cell(lines, number, at, timing)
+    :timed(written) = cell else {
+      marks.push(cell)
+      continue
+    }
+
+    if marks.has(:out) { return none }
+    reached = at + 1
+    is_lap = timing == :lap_times and at < 3
+    if is_lap and marks.has(:blank) {
+      has_unused = true
+      marks.push(:blank)
+      continue
+    }
+
+    time = if is_lap and at > 0 { latest + written } else { written }
+    if time <= latest { return none }
+    latest = time
+    marks.push(:timed(time))
+  }
+
+  if lines[number].has_status and reached < 4 and not marks.has(:out) { marks[reached] = :out }
+  (marks, has_unused)
+}
+
+// Checks a sheet against the model, and returns the lines that weren't refused.
+fn compare(lines: [Line], timing: Timing) -> List<Line> {
+  text = sheet_of("Total,A,B,C,Status", lines.map(line => {
+    [3, 0, 1, 2].map(at => cell_of(line.entry(at), at))
+      + [cell_of(if line.has_status { :dnf } else { :empty }, 0)]
+  }))
+
+  purposes: List<(Str, Purpose)> = [
+    ("Total", :finish), ("A", :checkpoint), ("B", :checkpoint), ("C", :checkpoint),
+  ]
+  expected = List.filled_by(lines.size, number => model_rider(lines, number, timing))
+  numbers = List.filled_by(lines.size, number => number)
+  match read_sheet(text, choosing(text, purposes, timing)) {
+    :faulty(problems) => expect problems.map(problem => problem.line - 2)
+      == numbers.filter(number => expected[number] is none)
+    :readable(race, notes) => {
+      note = notes.filter(it => it.contains("went unused")).join("").replace(",", " ")
+      expect race.riders.size == lines.size
+      for number, rider in race.riders {
+        expect expected[number] == some((rider.marks, note.contains("Rider {number} ")))
+      }
+    }
+  }
+
+  numbers.filter(number => expected[number] is not none).map(number => lines[number])
+}
+
+test "a sheet is refused at just the model's lines, and read as it says once they're gone" (
+  drawn: List<Line>,
+  timing: Timing,
+) {
+  var lines = drawn
+  while not lines.is_empty() {
+    sound = compare(lines, timing)
+    if sound.size == lines.size { break }
+    lines = sound
+  }
+}
+
+test "an ignored column changes nothing, whatever its heading and its cells" (
+  entries: List<Entry>,
+  timing: Timing,
+) {
+  lines = [Entry.early] + entries
+  plain: List<List<Text>> = lines.map(entry => ["1:00", if entry == :early { "2:00" } else { "" }])
+  for heading in ["Name", "Team", "Status", "Gap", "Mill"] {
+    text = sheet_of(
+      "{heading},A,B",
+      List.filled_by(lines.size, at => [cell_of(lines[at], 0)] + plain[at]),
+    )
+    expect race_in(text, choosing(text, [(heading, :ignored)], timing))
+      == race_in(sheet_of("A,B", plain), Choices { timing })
+  }
+}
