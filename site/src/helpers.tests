@@ -10,6 +10,15 @@ pub fn story_in(text: Str, choices: Choices = Choices {}) -> Story {
   tell(race, 10 * second)
 }
 
+// A sheet of 120 riders, of whom three are dropped.
+pub fn big_field() -> Text {
+  lines = List.filled_by(120, number => {
+    "R{number},0:00,{if number < 117 { "20:00,40:00" } else { "21:30,42:00" }}"
+  })
+
+  "Rider,Start,Mill,Finish\n{lines.join("\n")}"
+}
+
 // Builds a race from lines such as "Ann 0 60 - DNF", whose times are in seconds.
 pub fn race_of(lines: [Str]) -> Race {
   riders = lines.map(line => {

@@ -55,8 +55,10 @@ pub fn place_labels(story: Story, chart: Chart, tints: [Text]) -> List<Label> {
     }
   }
 
+  var longer = List<Wording>()
   for index in chart.gates.sorted_indexes((a, b) => a.riders.size > b.riders.size) {
-    label_gate(edit labels, story, chart, chart.gates[index], tints[index])
+    text = label_gate(edit labels, story, chart, chart.gates[index], tints[index]) else continue
+    longer.push(Wording { label: labels.size - 1, gate: index, text })
   }
 
   margin = chart.stations[0] - if chart.frame.is_upright() { 34.0 } else { 46.0 }
@@ -65,7 +67,35 @@ pub fn place_labels(story: Story, chart: Chart, tints: [Text]) -> List<Label> {
     add_together(edit labels, [label_at(show_gap(contour.behind), :quiet, center)])
   }
 
+  // These come last, so that no label loses its place to another's longer wording.
+  for wording in longer { spell_out(edit labels, chart, wording) }
   labels
+}
+
+// A plainer way to word a pack's label, if there's room for it. `label` and `gate` are indexes.
+data Wording { label: Size, gate: Size, text: Text }
+
+// A label hides what's behind it, so this takes the side of the pack that fewer ribbons cross.
+fn spell_out(edit labels: List<Label>, chart: Chart, wording: Wording) {
+  brief = labels.remove(wording.label)
+  best = options_beside(labels, chart, chart.gates[wording.gate], wording.text, brief.color)
+    .filter(label => label.text == wording.text and is_on_canvas(chart.frame, label.rect))
+    .min_by(label => ribbons_behind(chart, label.rect))
+  labels.insert(wording.label, best else brief)
+}
+
+fn is_on_canvas(frame: Frame, rect: Rect) -> Bool {
+  rect.x >= 0.0 and rect.x + rect.width <= frame.width
+}
+
+fn ribbons_behind(chart: Chart, rect: Rect) -> Int {
+  (start, near) = chart.frame.locate(Point { x: rect.x, y: rect.y })
+  (finish, far) = chart.frame.locate(Point { x: rect.x + rect.width, y: rect.y + rect.height })
+  chart.ribbons.count(ribbon => {
+    if ribbon.finish < start or finish < ribbon.start { return false }
+    (a, b) = (ribbon.span_at(start), ribbon.span_at(finish))
+    min(a.edge, b.edge) < far and near < max(a.across(1.0), b.across(1.0))
+  })
 }
 
 fn add_together(edit labels: List<Label>, more: [Label]) {
@@ -103,14 +133,22 @@ fn flag_options(chart: Chart, at: Size) -> List<Label> {
 
 // The number of riders goes on the ribbon if it fits, and otherwise beside it with the time.
 // Words beside a pack are in its color, so that they aren't taken for its neighbor's.
-fn label_gate(edit labels: List<Label>, story: Story, chart: Chart, gate: Gate, tint: Str) {
+// If it adds a label with a bare number beside the pack, that's the last, and this returns its
+// longer wording.
+fn label_gate(
+  edit labels: List<Label>,
+  story: Story,
+  chart: Chart,
+  gate: Gate,
+  tint: Str,
+) -> Text? {
   count = gate.riders.size
   :pack(number) = gate.place else {
     word = if gate.place == :missing { "missing" } else { "out" }
     text = if chart.frame.is_upright() { "{count}" } else { "{count} {word}" }
     marker = chart.frame.point(gate.along, gate.span.edge)
     add_together(edit labels, [label_at(text, :quiet, Point { ..marker, y: marker.y - 14.0 })])
-    return
+    return none
   }
 
   inset = label_at("{count}", :inset, chart.frame.point(gate.along, gate.span.middle()))
@@ -124,30 +162,33 @@ fn label_gate(edit labels: List<Label>, story: Story, chart: Chart, gate: Gate, 
     parts.push(show_gap(story.stages[gate.at].pack_behind(number)))
   }
 
-  if not parts.is_empty() {
-    label_beside(edit labels, chart, gate, parts.join(" · "), tint)
-  }
+  if parts.is_empty() { return none }
+  options = options_beside(labels, chart, gate, parts.join(" · "), tint)
+  labels.push(try options.first())
+  if count == 1 or fits { return none }
+  parts[0] = "{count} riders"
+  parts.join(" ")
 }
 
 fn breadth(frame: Frame, rect: Rect) -> F64 {
   if frame.is_upright() { rect.width } else { rect.height }
 }
 
-fn label_beside(edit labels: List<Label>, chart: Chart, gate: Gate, text: Str, tint: Str) {
+// The label on each side of a pack where it would cover no other, and no pack or mark.
+fn options_beside(labels: [Label], chart: Chart, gate: Gate, text: Str, tint: Str) -> List<Label> {
   unplaced = label_at(text, :plain, Point { x: 0.0, y: 0.0 }, 120.0)
   offset = 3.0 + breadth(chart.frame, unplaced.rect) / 2.0
+  var options = List<Label>()
   for across in [gate.span.edge - offset, gate.span.edge + gate.span.width + offset] {
     center = chart.frame.point(gate.along, across)
-    label = Label { ..unplaced, color: tint, rect: unplaced.rect.shifted(center.x, center.y) }
-    covers_gate = chart.gates.any(other => {
-      other.at == gate.at and gate_rect(chart, other).overlaps(label.rect)
-    })
-
-    if not covers_gate and is_clear(labels, label.rect) {
-      labels.push(label)
-      return
+    rect = unplaced.rect.shifted(center.x, center.y)
+    if is_clear(labels, rect)
+        and not chart.gates.any(other => gate_rect(chart, other).overlaps(rect)) {
+      options.push(Label { ..unplaced, color: tint, rect })
     }
   }
+
+  options
 }
 
 fn gate_rect(chart: Chart, gate: Gate) -> Rect {

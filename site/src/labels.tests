@@ -1,5 +1,7 @@
 import ./chart { lay_out }
-import ./helpers { Rolls, Sightings, model_flag, patchy_story, race_of, rolled_race }
+import ./helpers {
+  Rolls, Sightings, big_field, model_flag, patchy_story, race_of, rolled_race, story_in,
+}
 import ./story { tell }
 import ./tints { tint_gates }
 
@@ -14,6 +16,24 @@ test "each pack is labeled with its riders and its time behind the leader" {
   at_finish = labels.filter(label => label.rect.center().x > 900.0 and label.text != "")
   expect at_finish.sorted_by(label => label.rect.y).map(label => label.text)
     == ["B", "Ann", "+0:30", "2", "+1:15", "1 missing", "1 out"]
+}
+
+fn beside_packs(story: Story, frame: Frame) -> List<Text> {
+  labels_of(story, frame).filter(label => label.style == :plain).map(label => label.text)
+}
+
+test "a thin ribbon's label is spelled out, on a side that no ribbon crosses" {
+  frame = each(Frame { width: 1342.0, height: 570.0 }, Frame { width: 1600.0, height: 736.0 })
+  story = story_in(big_field())
+  expect beside_packs(story, frame) == ["3 riders +1:30", "3 riders +2:00"]
+  for label in labels_of(story, frame).filter(it => it.style == :plain) {
+    expect ribbons_behind(lay_out(story, frame), label.rect) == 0
+  }
+}
+
+test "where there's no room to spell it out, the label stays brief" {
+  expect beside_packs(story_in(big_field()), Frame { width: 320.0, height: 560.0 })
+    == ["3 · +1:30", "3 riders +2:00"]
 }
 
 test "no label covers another, on a wide screen or a phone" (rolls: List<Rolls>, is_phone: Bool) {
