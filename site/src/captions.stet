@@ -3,7 +3,7 @@ import math { tau }
 import ./chart { Chart }
 import ./crossings { Crossing }
 import ./geometry { Point, Rect, mix }
-import ./labels { Label, is_clear, label_at, text_width }
+import ./labels { Label, is_clear, label_at, mark_size, text_width }
 import ./story { Story }
 import ./words { deed }
 
@@ -11,7 +11,6 @@ import ./words { deed }
 const most_captions = 8
 
 const caption_height = 38.0
-const mark_size = 11.0
 const widest_text = 130.0
 
 // `anchor` is the point on the rider's thread that the caption is tied to.

@@ -15,7 +15,11 @@ pub table Style | size: F64 | weight: Int | color: Str {
   inset         | 12.0      | 700         | asphalt
 }
 
-pub data Label { text: Text, style: Style, color: Text, rect: Rect }
+// `ground` is the color behind the letters.
+pub data Label { text: Text, style: Style, color: Text, rect: Rect, ground: Text = asphalt }
+
+// The room that a mark on the verge takes, each way.
+pub const mark_size = 11.0
 
 // Layout can't ask the browser for a width, so this is a guess. The painter squeezes text to fit.
 pub fn text_width(text: Str, style: Style) -> F64 {
@@ -153,7 +157,7 @@ fn label_gate(
 
   inset = label_at("{count}", :inset, chart.frame.point(gate.along, gate.span.middle()))
   fits = breadth(chart.frame, inset.rect) <= gate.span.width and is_clear(labels, inset.rect)
-  if fits { labels.push(inset) }
+  if fits { labels.push(Label { ..inset, ground: tint }) }
 
   var parts = List<Text>()
   if count == 1 and number == 0 { parts.push(story.race.riders[gate.riders[0]].name) }
@@ -192,6 +196,11 @@ fn options_beside(labels: [Label], chart: Chart, gate: Gate, text: Str, tint: St
 }
 
 fn gate_rect(chart: Chart, gate: Gate) -> Rect {
-  size = chart.frame.point(2.0 * chart.reach, gate.span.width)
+  size = if gate.place is :pack(_) {
+    chart.frame.point(2.0 * chart.reach, gate.span.width)
+  } else {
+    Point { x: mark_size, y: mark_size }
+  }
+
   Rect.around(chart.frame.point(gate.along, gate.span.middle()), size.x, size.y)
 }

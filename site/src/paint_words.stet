@@ -1,12 +1,24 @@
 // Paints the labels and the captions.
 import browser
 import ./captions { Caption }
+import ./geometry { Rect }
 import ./labels { Label }
 import ./shapes { Pen, circle, fill, font, line_to, move_to, stroke }
 import ./tints { asphalt, chalk }
 
 pub fn paint_labels(pen: Pen, labels: [Label]) {
+  for label in labels { paint_ground(pen, label) }
   for label in labels { paint_label(pen, label) }
+}
+
+// Hides the ribbons and lines behind a label's letters, and no more of them than it has to.
+fn paint_ground(pen: Pen, label: Label) {
+  pen.font = font(label.style.size, weight: label.style.weight)
+  width = min(pen.measure_text(label.text).width + 4.0, label.rect.width)
+  plate = Rect.around(label.rect.center(), width, label.rect.height)
+  pen.begin_path()
+  pen.round_rect(plate.x, plate.y, plate.width, plate.height, 3)
+  fill(pen, label.ground)
 }
 
 pub fn paint_label(pen: Pen, label: Label) {
@@ -14,16 +26,6 @@ pub fn paint_label(pen: Pen, label: Label) {
   pen.font = font(label.style.size, weight: label.style.weight)
   pen.text_align = :center
   pen.text_baseline = :middle
-
-  // A dark edge keeps light text readable where a ribbon passes behind it.
-  if label.style != :inset {
-    pen.set_line_dash([0.0])
-    pen.line_join = :round
-    pen.line_width = 3
-    pen.stroke_style = asphalt
-    pen.stroke_text(label.text, center.x, center.y + 0.5, label.rect.width)
-  }
-
   pen.fill_style = label.color
   pen.fill_text(label.text, center.x, center.y + 0.5, label.rect.width)
 }
@@ -42,7 +44,7 @@ pub fn paint_captions(pen: Pen, captions: [Caption]) {
   for caption in captions {
     pen.begin_path()
     pen.round_rect(caption.rect.x, caption.rect.y, caption.rect.width, caption.rect.height, 6)
-    fill(pen, "{asphalt}ee")
+    fill(pen, asphalt)
     stroke(pen, "{chalk}66", 1.0)
     paint_labels(pen, caption.lines)
   }

@@ -2,6 +2,7 @@ import test_tabs { BrowserTab, open_tab }
 import ./bitmaps { Bitmap, read_png }
 import ./crossings { find_crossings }
 import ./geometry { Rect }
+import ./helpers { story_in }
 import ./pages { club_times, enter_race, gap_slider, save_picture, untimed_leader }
 import ./sheet { read_sheet }
 import ./story { tell }
@@ -109,6 +110,43 @@ test "the poster shows the flags, even if a rider is followed" {
   expect [96.0, 576.0, 1056.0, 1536.0].map(x => {
     has_color(poster, Rect { x: x - 38.0, y: 9.0, width: 76.0, height: 14.0 }, amber)
   }) == [false, true, true, false]
+}
+
+// Whether a pixel is a blend of a label's ink and its ground, with no third color.
+fn is_blend(found: Str, ink: Str, ground: Str) -> Bool {
+  shares = [1, 3, 5].map(at => {
+    [seen, full, bare] = [found, ink, ground].map(
+      hex => F64(hex[at..at + 2].parse_digits(16) else panic("it's a color"))
+    ) else panic("there are three")
+    (seen - bare) / (full - bare)
+  })
+
+  shares.all(share => (share - shares[0]).abs() < 0.06)
+}
+
+// The leaders and the chasers swap places on each leg, so their ribbons cross the label between.
+test "no ribbon shows through a label" {
+  set_time_limit(120s)
+  var times = "Rider,{List.filled_by(18, at => "C{at}").join(",")}"
+  for number in 0..63 {
+    seconds = if number < 30 { [10, 50] } else if number < 60 { [50, 10] } else { [30, 30] }
+    times += "\nR{number},{List.filled_by(18, at => "{at}:{seconds[at % 2]}").join(",")}"
+  }
+
+  tab = open_tab("/")
+  enter_race(tab, "", times)
+  poster = save(tab)
+  scene = compose(story_in(times), [], Frame { width: 1600.0, height: 736.0 }, :even)
+  labels = scene.labels.filter(label => label.text == "3 riders +0:20")
+  expect labels.size >= 2
+  for label in labels {
+    letters = Rect.around(label.rect.center(), 84.0, 10.0)
+    for y in pixel(112.0 + letters.y)..pixel(112.0 + letters.y + letters.height) {
+      for x in pixel(letters.x)..pixel(letters.x + letters.width) {
+        expect is_blend(poster.color(x, y), label.color, asphalt)
+      }
+    }
+  }
 }
 
 fn has_color(poster: Bitmap, rect: Rect, wanted: Str) -> Bool {
