@@ -4,6 +4,7 @@
 // is pushed sideways by its time behind the leader, and by the lanes of the riders ahead of it. So
 // packs never overlap, and the open road between two of them is the time between them.
 import ./geometry { Frame, ease, mix }
+import ./labels { count_width }
 import ./packs { Place }
 import ./race { Race, hour, minute, second }
 import ./story { Stage, Story }
@@ -38,6 +39,7 @@ pub data Chart {
   frame: Frame,
   lane: F64,
   reach: F64,           // How far a pack runs straight on each side of its checkpoint.
+  overhang: F64,        // The same, before the first checkpoint and after the last.
   stations: List<F64>,  // How far along the road each checkpoint is.
   gates: List<Gate>,
   ribbons: List<Ribbon>,
@@ -66,6 +68,13 @@ pub fn Ribbon.span_at(self, along: F64) -> Span {
     edge: mix(@leaving.edge, @arriving.edge, share),
     width: mix(@leaving.width, @arriving.width, share),
   }
+}
+
+// Where along the road a gate begins and ends.
+pub fn Chart.ends_of(self, gate: Gate) -> (F64, F64) {
+  before = if gate.at == 0 { @overhang } else { @reach }
+  after = if gate.at == @stations.size - 1 { @overhang } else { @reach }
+  (gate.along - before, gate.along + after)
 }
 
 pub fn Chart.gate_of(self, at: Size, rider: Size) -> Size {
@@ -123,7 +132,13 @@ pub fn lay_out(story: Story, frame: Frame, spacing: Spacing = :even) -> Chart {
   var reach = longest_reach
   for at in 1..stations.size { reach = min(reach, (stations[at] - stations[at - 1]) / 5.0) }
   ribbons = join(story, gates, scale.lane, reach)
-  Chart { frame, lane: scale.lane, reach, stations, gates, ribbons, contours }
+  overhang = if frame.is_upright() {
+    reach
+  } else {
+    max(reach, count_width(story.race.riders.size) / 2.0)
+  }
+
+  Chart { frame, lane: scale.lane, reach, overhang, stations, gates, ribbons, contours }
 }
 
 fn scale_for(story: Story, frame: Frame, spacing: Spacing) -> Scale {

@@ -26,6 +26,12 @@ pub fn text_width(text: Str, style: Style) -> F64 {
   F64(text.char_count()) * style.size * if style == :inset { 0.7 } else { 0.6 }
 }
 
+// The room that a count takes on its ribbon. One of three digits is as long as a pack's straight
+// run, so it needs a margin of its own.
+pub fn count_width(count: Size) -> F64 {
+  text_width("{count}", :inset) + if count >= 100 { 12.0 } else { 0.0 }
+}
+
 pub fn label_at(text: Str, style: Style, center: Point, widest: F64 = 200.0) -> Label {
   width = min(text_width(text, style), widest)
   rect = Rect.around(center, width, style.size + 2.0)
@@ -155,9 +161,16 @@ fn label_gate(
     return none
   }
 
-  inset = label_at("{count}", :inset, chart.frame.point(gate.along, gate.span.middle()))
+  middle = chart.frame.point(gate.along, gate.span.middle())
+  digits = label_at("{count}", :inset, middle)
+  inset = Label {
+    ..digits,
+    rect: Rect.around(middle, count_width(count), digits.rect.height),
+    ground: tint,
+  }
+
   fits = breadth(chart.frame, inset.rect) <= gate.span.width and is_clear(labels, inset.rect)
-  if fits { labels.push(Label { ..inset, ground: tint }) }
+  if fits { labels.push(inset) }
 
   var parts = List<Text>()
   if count == 1 and number == 0 { parts.push(story.race.riders[gate.riders[0]].name) }

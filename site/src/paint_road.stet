@@ -124,9 +124,10 @@ fn paint_gate(pen: Pen, chart: Chart, gate: Gate, tint: Str) {
     :retired => paint_cross(pen, center, tint)
     :pack(_) => {
       // It overlaps its ribbons a little, or a seam would show between them.
+      (start, finish) = chart.ends_of(gate)
       pen.begin_path()
-      move_to(pen, chart.frame.point(gate.along - chart.reach - 0.5, gate.span.middle()))
-      line_to(pen, chart.frame.point(gate.along + chart.reach + 0.5, gate.span.middle()))
+      move_to(pen, chart.frame.point(start - 0.5, gate.span.middle()))
+      line_to(pen, chart.frame.point(finish + 0.5, gate.span.middle()))
       stroke(pen, tint, max(gate.span.width, thinnest_ribbon))
     }
   }

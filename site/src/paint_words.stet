@@ -14,7 +14,8 @@ pub fn paint_labels(pen: Pen, labels: [Label]) {
 // Hides the ribbons and lines behind a label's letters, and no more of them than it has to.
 fn paint_ground(pen: Pen, label: Label) {
   pen.font = font(label.style.size, weight: label.style.weight)
-  width = min(pen.measure_text(label.text).width + 4.0, label.rect.width)
+  margins = if label.style == :inset { 12.0 } else { 4.0 }
+  width = min(pen.measure_text(label.text).width + margins, label.rect.width)
   plate = Rect.around(label.rect.center(), width, label.rect.height)
   pen.begin_path()
   pen.round_rect(plate.x, plate.y, plate.width, plate.height, 3)

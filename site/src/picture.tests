@@ -1,4 +1,5 @@
 import test_tabs { BrowserTab, css, open_blank_tab, open_tab, wait }
+import ./helpers { big_field }
 import ./pages { club_times, enter_race, gap_slider, untimed_leader }
 import ./tints { asphalt, chalk, retired_tint }
 
@@ -313,4 +314,22 @@ test "the canvas and the table flag a checkpoint, until a wider gap makes more r
   tab.type(gap_slider, "15")
   wait(1s)
   expect not has_flag(tab, 442.0) and tab.texts(css("#riders th"))[3] == "Bridge"
+}
+
+// The canvas is 1342 wide, so the road runs from 96 to 1278. Three digits take 13 on each side.
+test "a count of three digits has ribbon to spare on both sides, which can be pointed at" {
+  tab = open_tab("/")
+  tab.resize(1400, 830)
+  enter_race(tab, "", big_field())
+  tab.hover(css("h1"))
+  wait(1s)
+  expect tab.attribute(css("canvas"), "width") == "1342"
+  for along in [96.0, 1278.0] {
+    expect [-18.0, -15.0, 14.0, 17.0].all(offset => color(tab, along + offset, 170.0) == blue)
+  }
+
+  expect [75.0, 77.0, 1296.0, 1298.0].map(x => color(tab, x, 110.0))
+    == [asphalt, blue, blue, asphalt]
+  point(tab, 1294.0, 110.0)
+  expect fan_text(tab).starts_with("The peloton at Finish: 117 riders.")
 }

@@ -13,7 +13,8 @@ const slack = 6.0
 pub fn spot_at(chart: Chart, point: Point) -> Spot? {
   (along, across) = chart.frame.locate(point)
   gates = chart.gates.filter(gate => {
-    (gate.along - along).abs() <= chart.reach and gate.span.distance(across) <= slack
+    (start, finish) = chart.ends_of(gate)
+    start <= along <= finish and gate.span.distance(across) <= slack
   })
 
   if gates.min_by(gate => gate.span.distance(across)) is some(gate) { return spot_of(gate) }
