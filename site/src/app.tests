@@ -13,6 +13,7 @@ test "the page opens on the sample, and the slider changes its packs" {
 
 test "the report names who crossed alone, and accounts for each split" {
   tab = open_tab("/")
+  expect tab.texts(css("#crossings h3")) == ["Solo moves"]
   expect tab.texts(css("#crossings button")).size == 5
   expect tab.texts(css("#crossings p")) == [
     "Inès Marchand bridged alone from the peloton at Old Mill (+1:02) "

@@ -7,7 +7,7 @@ import ./words { checkpoint_detail, checkpoint_name, deed, doubt, route }
 
 pub view Crossings() {
   <section id="crossings">
-    <h3>"Crossed alone"</h3>
+    <h3>"Solo moves"</h3>
     if state.crossings.is_empty() {
       <p class="muted">"With this gap, nobody was seen to cross alone between two groups."</p>
     }
