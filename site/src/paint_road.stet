@@ -116,11 +116,7 @@ fn strand(pen: Pen, chart: Chart, ribbon: Ribbon, share: F64) {
 fn paint_gate(pen: Pen, chart: Chart, gate: Gate, tint: Str) {
   center = chart.frame.point(gate.along, gate.span.middle())
   match gate.place {
-    :missing => {
-      circle(pen, center, 4.5)
-      fill(pen, asphalt)
-      stroke(pen, tint, 1.5)
-    }
+    :missing => paint_ring(pen, center, tint)
     :retired => paint_cross(pen, center, tint)
     :pack(_) => {
       // It overlaps its ribbons a little, or a seam would show between them.
@@ -133,7 +129,13 @@ fn paint_gate(pen: Pen, chart: Chart, gate: Gate, tint: Str) {
   }
 }
 
-fn paint_cross(pen: Pen, center: Point, tint: Str) {
+pub fn paint_ring(pen: Pen, center: Point, tint: Str) {
+  circle(pen, center, 4.5)
+  fill(pen, asphalt)
+  stroke(pen, tint, 1.5)
+}
+
+pub fn paint_cross(pen: Pen, center: Point, tint: Str) {
   pen.begin_path()
   for slope in [-4.0, 4.0] {
     pen.move_to(center.x - 4.0, center.y - slope)

@@ -2,13 +2,14 @@
 import browser
 import widgets/toasts
 import ./focus
-import ./geometry { Frame }
+import ./geometry { Frame, Point }
+import ./paint_road { paint_cross, paint_ring }
 import ./paint_scene { paint_scene }
-import ./poster_words { key, subtitle }
+import ./poster_words { Sign, key, subtitle }
 import ./scene { compose }
-import ./shapes { Pen, font }
+import ./shapes { Pen, font, stroke }
 import ./state
-import ./tints { asphalt, chalk, dust }
+import ./tints { asphalt, chalk, dust, missing_tint, retired_tint }
 
 const width = 1600.0
 const height = 900.0
@@ -39,7 +40,8 @@ fn paint_poster(pen: Pen) {
   pen.fill_rect(0, 0, width, height)
   write(pen, state.title, 66.0, font(34.0, weight: 700), chalk)
   write(pen, subtitle(state.story, focus.followed), 98.0, font(16.0), dust)
-  write(pen, key(state.gap_seconds, state.spacing), height - 24.0, font(13.0), dust)
+  write(pen, key(state.gap_seconds, state.spacing), height - 36.0, font(13.0), dust)
+  paint_signs(pen, height - 16.0)
 
   frame = Frame { width, height: height - heading_height - footing_height }
   pen.translate(0, heading_height)
@@ -51,4 +53,28 @@ fn write(pen: Pen, text: Str, baseline: F64, typeface: Str, color: Str) {
   pen.font = typeface
   pen.fill_style = color
   pen.fill_text(text, margin, baseline, width - 2.0 * margin)
+}
+
+fn paint_signs(pen: Pen, baseline: F64) {
+  pen.font = font(13.0)
+  var left = margin
+  for sign in Sign.all {
+    size = if sign == :dashes { 28.0 } else { 11.0 }
+    center = Point { x: left + size / 2.0, y: baseline - 4.5 }
+    match sign {
+      :ring => paint_ring(pen, center, missing_tint)
+      :cross => paint_cross(pen, center, retired_tint)
+      :dashes => {
+        pen.begin_path()
+        pen.move_to(left, center.y)
+        pen.line_to(left + size, center.y)
+        stroke(pen, missing_tint, 1.0, dash: 2.5)
+      }
+    }
+
+    left += size + 7.0
+    pen.fill_style = dust
+    pen.fill_text(sign.meaning, left, baseline)
+    left += pen.measure_text(sign.meaning).width + 28.0
+  }
 }

@@ -112,6 +112,21 @@ test "the poster shows the flags, even if a rider is followed" {
   }) == [false, true, true, false]
 }
 
+test "the key has a ring, a cross and a dashed line, each followed by its meaning" {
+  set_time_limit(120s)
+  poster = save(open_club_race())
+  var inks = List<Text>()
+  for x in 0..poster.width {
+    ink = poster.color(x, pixel(879.5))
+    is_solid = ink == missing_tint or ink == retired_tint or ink == dust
+    if is_solid and inks.last() != ink { inks.push(ink) }
+  }
+
+  expect inks == [missing_tint, dust, retired_tint, dust, missing_tint, dust]
+  expect [Sign.ring, :cross, :dashes].map(sign => "{sign.meaning.cut(':').0}")
+    == ["Missing", "Out of the race", "Dashed line"]
+}
+
 // Whether a pixel is a blend of a label's ink and its ground, with no third color.
 fn is_blend(found: Str, ink: Str, ground: Str) -> Bool {
   shares = [1, 3, 5].map(at => {

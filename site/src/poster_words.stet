@@ -13,3 +13,10 @@ pub fn key(gap_seconds: Int, spacing: Spacing) -> Text {
   "Width is riders, and open road is time behind the leader{magnified}. "
     + "A pack breaks at a gap over {gap_seconds} s. Drawn by How the Pack Broke."
 }
+
+// The second line of the key has each of these, and then its meaning.
+pub table Sign | meaning: Str {
+  ring | "Missing: no time at this checkpoint"
+  cross | "Out of the race: marked DNF or the like"
+  dashes | "Dashed line: riders who are missing or out at either end of it"
+}
