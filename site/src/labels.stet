@@ -199,13 +199,26 @@ fn options_beside(labels: [Label], chart: Chart, gate: Gate, text: Str, tint: St
   for across in [gate.span.edge - offset, gate.span.edge + gate.span.width + offset] {
     center = chart.frame.point(gate.along, across)
     rect = unplaced.rect.shifted(center.x, center.y)
-    if is_clear(labels, rect)
-        and not chart.gates.any(other => gate_rect(chart, other).overlaps(rect)) {
+    if is_clear(labels, rect) and not covers_gate(chart, rect) {
       options.push(Label { ..unplaced, color: tint, rect })
     }
   }
 
   options
+}
+
+// A race can have thousands of gates. They're in order along the road, so only those near are
+// tried.
+fn covers_gate(chart: Chart, rect: Rect) -> Bool {
+  (along, _) = chart.frame.locate(rect.center())
+  furthest = max(rect.width, rect.height) / 2.0 + max(chart.reach, mark_size)
+  (from, to) = (along - furthest, along + furthest)
+  near = chart.gates[
+    chart.gates.partition_point(gate => gate.along < from)..chart.gates.partition_point(
+      gate => gate.along <= to
+    )
+  ]
+  near.any(gate => gate_rect(chart, gate).overlaps(rect))
 }
 
 fn gate_rect(chart: Chart, gate: Gate) -> Rect {
