@@ -134,3 +134,24 @@ fn read_cell(cell: Str, context: Context, above: Cell?) -> Cell {
   if above is some(:marked(:timed(time))) { return :marked(:timed(time)) }
   :refused("has nothing to go by. The line above has no time there.")
 }
+
+// Writing any of a column's race times as gaps, or as "s.t.", changes none of them.
+pub proof fn gaps_read_back(times: [Millis], column: [Text], at: Int, line: Size) {
+  require line < column.size == times.size
+  require every index, cell in column {
+    if says_same_time(cell) {
+      times.get(index - 1) == times[index]
+    } else if read_gap(cell) is some(gap) {
+      topmost_time(column) is some(base) and times[index] == base + gap
+    } else {
+      written_time(cell) == times[index] and (times[index] > 0 or at == 0)
+    }
+  }
+
+  claim read_column(column, at, false)[line] == :marked(:timed(times[line]))
+
+  if line > 0 { gaps_read_back(times, column, at, line - 1) }
+  context = Context { are_laps: false, keeps_zero: at == 0, base: topmost_time(column) }
+  above = read_column(column, at, false).get(line - 1)
+  prove stands_for(column[line], context, above, :timed(times[line]))
+}

@@ -5,12 +5,12 @@ import ./clock { read_time }
 import ./race { Checkpoint }
 
 pub table Purpose | label: Str {
-  name | "Name"
-  team | "Team"
-  checkpoint | "Checkpoint"
-  finish | "Finish time"
-  status | "Status"
-  ignored | "Ignore"
+  name            | "Name"
+  team            | "Team"
+  checkpoint      | "Checkpoint"
+  finish          | "Finish time"
+  status          | "Status"
+  ignored         | "Ignore"
 }
 
 Purpose is Json

@@ -29,14 +29,19 @@ pub const as_laps = Choices { timing: :lap_times }
 pub fn choosing(text: Str, purposes: [(Str, Purpose)], timing: Timing = :race_times) -> Choices {
   headings = text.lines()[0].split(',').list()
   columns = purposes.map(((heading, purpose)) => {
-    Choice { column: headings.find(heading) else panic("no column is headed {heading}"), heading, purpose }
+    Choice {
+      column: headings.find(heading) else panic("no column is headed {heading}"),
+      heading,
+      purpose,
+    }
   })
 
   Choices { columns, timing }
 }
 
 pub fn race_in(text: Str, choices: Choices = Choices {}) -> Race {
-  :readable(race, _) = read_sheet(text, choices) else panic("{problems_in(text, choices).join("\n")}")
+  :readable(race, _) =
+    read_sheet(text, choices) else panic("{problems_in(text, choices).join("\n")}")
   race
 }
 
@@ -60,7 +65,9 @@ pub fn table_in(text: Str, choices: Choices = Choices {}) -> List<Text> {
   var table: List<Text> = [names.join("|")]
   for line in results(story).sorted_by(it => it.rider) {
     place: Text = if line.position is some(position) { "{position}" } else { line.status else "" }
-    table.push("{place}|{line.name}|{story.stages.map(stage => standing(stage, line.rider)).join("|")}")
+    table.push(
+      "{place}|{line.name}|{story.stages.map(stage => standing(stage, line.rider)).join("|")}"
+    )
   }
 
   table

@@ -1,7 +1,7 @@
 // Adds a rider's laps up into race times.
 import ./race { Mark, Millis }
 
-fn duration(lap: Mark) -> Int {
+spec fn duration(lap: Mark) -> Int {
   if lap is :timed(time) { time } else { 0 }
 }
 
@@ -11,7 +11,7 @@ pub fn race_mark(written: [Mark], laps: Size, at: Size) -> Mark? {
   require at < written.size
   spec is_lap = at < laps and written[at] is :timed(_)
   spec is_known = every before in 0..at { written[before] is :timed(_) }
-  spec sum = written[..at + 1].sum(lap => if lap is :timed(time) { Int(time) } else { 0 })
+  spec sum = written[..at + 1].sum(duration)
   claim if not is_lap { result == written[at] }
   claim if is_lap and is_known {
     if sum < 3_600_000_000 { result is some(:timed(time)) and time == sum } else { result is none }
@@ -23,5 +23,26 @@ pub fn race_mark(written: [Mark], laps: Size, at: Size) -> Mark? {
 
   if at >= laps or written[at] is not :timed(_) { return written[at] }
   if written[..at].any(lap => lap is not :timed(_)) { return :blank }
-  :timed(try Millis.of(written[..at + 1].sum(duration)))
+  var total: Millis = 0
+  for done, lap in written[..at + 1] {
+    invariant total == written[..done].sum(duration)
+
+    prove written[..done + 1].sum(duration) <= sum
+    if lap is :timed(time) { total = try Millis.of(total + time) }
+  }
+
+  :timed(total)
+}
+
+// If no time was missed, writing a rider's race times as laps changes none of them.
+pub proof fn laps_read_back(times: [Millis], laps: [Mark], at: Size) {
+  require at < laps.size == times.size
+  require every index, lap in laps {
+    lap is :timed(length) and length == times[index] - (times.get(index - 1) else 0)
+  }
+
+  claim laps[..at + 1].sum(duration) == times[at]
+  claim race_mark(laps, laps.size, at) == Mark.timed(times[at])
+
+  if at > 0 { laps_read_back(times, laps, at - 1) }
 }

@@ -16,7 +16,7 @@ pub fn key(gap_seconds: Int, spacing: Spacing) -> Text {
 
 // The second line of the key has each of these, and then its meaning.
 pub table Sign | meaning: Str {
-  ring | "Missing: no time at this checkpoint"
-  cross | "Out of the race: marked DNF or the like"
-  dashes | "Dashed line: riders who are missing or out at either end of it"
+  ring         | "Missing: no time at this checkpoint"
+  cross        | "Out of the race: marked DNF or the like"
+  dashes       | "Dashed line: riders who are missing or out at either end of it"
 }

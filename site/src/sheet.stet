@@ -71,6 +71,7 @@ pub fn lasting_choices(text: Str, take choices: Choices) -> Choices {
 
 // Each line below the headings is one rider, in the same order.
 spec fn is_race_of(race: Race, rows: [Row], choices: Choices) -> Bool {
+  opaque
   read_header(rows, choices) returns header
     and race.checkpoints.size == header.course().size >= 2
     and race.riders.size == rows.size - 1 >= 1
@@ -81,6 +82,7 @@ spec fn is_race_of(race: Race, rows: [Row], choices: Choices) -> Bool {
 }
 
 spec fn is_sound_sheet(rows: [Row], choices: Choices) -> Bool {
+  opaque
   read_header(rows, choices) returns header and every number in 1..rows.size {
     is_sound(header, rows[number], read_cells(header, rows[1..])[number - 1])
   }
@@ -365,6 +367,15 @@ fn read_rider(header: Header, row: Row, cells: [Cell]) -> Rider {
   claim if succeeds { is_read_from(result, header, row, cells) }
   claim if succeeds { is_only_out_by_word(result, header, row) }
 
+  // Whatever they missed on the way, a rider is still in the race at every lap that's written.
+  claim if succeeds {
+    every at, cell in cells {
+      if cell is :marked(:timed(_)) {
+        every before in 0..at + 1 { result.marks[before] != :out }
+      }
+    }
+  }
+
   if row.runs_on { fail Problem { line: row.line, message: stray_quote } }
 
   name = row.joined(header.columns(:name))
@@ -397,6 +408,11 @@ fn read_marks(header: Header, row: Row, cells: [Cell], name: Str) -> List<Mark> 
   (written, laps) = (written_marks(cells), header.laps())
   var marks = List<Mark>()
   for at, column in header.course() {
+    invariant marks.size == at and is_rising(marks)
+    invariant every done, mark in marks {
+      is_usable(cells, done) and race_mark(written, laps, done) == mark
+    }
+
     place = "{name} at {header.heading(column)}"
     if cells[at] is :refused(why) {
       fail Problem { line: row.line, message: "{place}: “{row.cell(column)}” {why}" }
@@ -413,6 +429,9 @@ fn read_marks(header: Header, row: Row, cells: [Cell], name: Str) -> List<Mark> 
     }
 
     if conflict(marks, mark) is some(why) {
+      prove race_marks(cells, laps)[at] == mark
+      prove every done, earlier in marks { race_marks(cells, laps)[done] == earlier }
+      prove not is_rising(race_marks(cells, laps))
       fail Problem { line: row.line, message: "{place}: {why}" }
     }
 
@@ -422,15 +441,17 @@ fn read_marks(header: Header, row: Row, cells: [Cell], name: Str) -> List<Mark> 
   marks
 }
 
-// Each cell works out to a mark, and the race times rise. No time comes after the rider is out, not
-// even a lap that goes unused.
+// Each cell works out to a mark, and the race times rise.
 spec fn are_sound(cells: [Cell], laps: Size) -> Bool {
-  written = written_marks(cells)
-  is_rising(race_marks(cells, laps)) and every at, cell in cells {
-    cell is :marked(_)
-      and race_mark(written, laps, at) is not none
-      and not (written[at] is :timed(_) and written[..at].has(:out))
+  is_rising(race_marks(cells, laps)) and every at in 0..cells.size {
+    is_usable(cells, at) and race_mark(written_marks(cells), laps, at) is not none
   }
+}
+
+// The cell was read, and isn't a time after the rider is out, not even a lap that goes unused.
+spec fn is_usable(cells: [Cell], at: Int) -> Bool {
+  cells[at] is :marked(mark)
+    and (mark is not :timed(_) or every before in 0..at { cells[before] != :marked(:out) })
 }
 
 // Each time is later than all before it.
