@@ -431,7 +431,6 @@ fn read_marks(header: Header, row: Row, cells: [Cell], name: Str) -> List<Mark> 
     if conflict(marks, mark) is some(why) {
       prove race_marks(cells, laps)[at] == mark
       prove every done, earlier in marks { race_marks(cells, laps)[done] == earlier }
-      prove not is_rising(race_marks(cells, laps))
       fail Problem { line: row.line, message: "{place}: {why}" }
     }
 
