@@ -117,8 +117,11 @@ race again, and Save picture makes a poster.
 
 | Rule | What's proved, for every race | Where |
 |-|-|-|
-| Each line of the sheet is one rider, with the times that are written on it. | From the rows of cells on: each row below the headings is one rider, in order, and each checkpoint's cell is read as just the time, blank or out mark that it spells, except that a zero after the first checkpoint is a blank. A column is a checkpoint exactly when it has a time other than such a zero, unless its heading is a known one such as Rider or Gap. No time is taken for a name or a team. Once the headings are accepted, so is any sheet whose lines are sound, and no other. | `clock`, `cells`, `columns`, `sheet` |
-| A missed checkpoint alone never means retirement, and a zero alone never puts a rider out. | A rider is never out without one of the words above, at a checkpoint or in a column of statuses. They're out from that checkpoint on, or from just after their last time if it's a status. A column holds statuses just as described above. Any other blank is missing, and that's the word for it in place of a time. | `cells`, `columns`, `sheet`, `story`, `words` |
+| Each line of the sheet is one rider, with the times that are written on it. | From the rows of cells on: each row below the headings is one rider, in order, and each checkpoint's cell is read as just the time, gap, blank or out mark that it spells, except that a zero is a blank where the rules above call it missed. Until it's chosen, a column is a checkpoint exactly when it has a full time, other than a zero after the first such column, unless its heading is a known one such as Rider or Gap. No full time is taken for a name or a team. Once the headings are accepted, so is any sheet whose lines are sound, and no other. | `clock`, `cells`, `columns`, `sheet` |
+| A choice overrules its own column alone, and no time, name or status comes from an ignored one. | A column's purpose is the one chosen for its heading and position, or else the one that it has with nothing chosen. A rider's name, team, status and marks come only from the columns with those purposes. A finish time comes last, and a sheet with two is refused. | `choices`, `sheet` |
+| A race with no missed times is the same as race times, laps or gaps. | A rider's laps add up to just the race times that they were taken from. A column's gaps and "s.t." read as just the times that they stand for, and are refused as described above. That whole pasted sheets then give the same race is only tested. | `laps`, `cells` |
+| No time is guessed, and a missed lap alone never puts a rider out, or out sooner. | A lap gives a time only if all those before it have one, and that's their exact sum. Otherwise it's a blank. A finish time is never added to. No rider is out at or before a lap of theirs that's written, used or not. | `laps`, `sheet` |
+| A missed checkpoint alone never means retirement, and a zero alone never puts a rider out. | A rider is never out without one of the words above, at a checkpoint or in a column of statuses. They're out from that checkpoint on, or from just after their last written time or lap if it's a status. Until it's chosen, a column holds statuses just as described above. Any other blank is missing, and that's the word for it in place of a time. | `cells`, `columns`, `sheet`, `story`, `words` |
 | Riders share a pack exactly when no gap between consecutive riders exceeds the chosen seconds. | That, to the millisecond. Nobody is in a pack behind a slower rider's. No pack is empty, and each lists just its own riders, once each, in the order that they passed. | `packs`, `story` |
 | A time behind is measured from the leader at that checkpoint. | It's the rider's time less the fastest there, and a pack's is the least of its riders'. Its digits stand for just that time. | `story`, `clock`, `words` |
 | A checkpoint is flagged exactly when its leaders weren't timed, and a flag changes no pack or time. | That, as described above. A flag lists just the missing leaders, and where they led. The packs and times at a checkpoint follow from its own marks and the gap alone. | `flags`, `story` |
@@ -135,9 +138,11 @@ run time wherever they aren't proved, such as that each rider has a mark for eve
 **The rest is only tested.** This is where the proofs stop.
 
 - *The sheet.* Splitting the text into rows of cells, telling stray quote marks from a remark,
-  accepting the headings, choosing and joining the columns of names and teams, telling which cells
+  accepting the headings, finding and joining the columns of names and teams, telling which cells
   are words, reading a checkpoint's name and distance, and the notes. Generated sheets are written
-  out and read back.
+  out and read back, and those with laps and gaps are compared with a slow model.
+- *The choices.* What the list shows, when Lap times is suggested, and when choices are saved, kept
+  or reset.
 - *The layout.* How wide a lane is and how much road the scale gets, where the checkpoints and the
   verge are, that packs don't overlap, and the labels, captions, colors and fans. Generated races
   are compared with plain models of where each pack goes and which names have a flag, and no words
@@ -152,6 +157,19 @@ run time wherever they aren't proved, such as that each rider has a mark for eve
 
 ## Where the brief was silent
 
+- A lap that nobody has a time for isn't a checkpoint until it's chosen. Until then it's left out of
+  the sums, as an ignored lap is, and the note on unused columns names it.
+- With Lap times, an empty cell in a Start column of zeros is a missed lap. So is a zero among
+  staggered start times, so such a race has to be written as race times.
+- A Finish time has to be later than the sum before it. If the last lap ends there, ignore that lap.
+- The first checkpoint, where zero is a time, is the first after the choices are made.
+- A full time under Name or Team is refused even if that column was chosen. A gap there only gets a
+  note, since such sheets opened before. A column that's ignored by choice gets no note about DNFs.
+- A choice doesn't come back when its heading does. A quote mark that isn't closed yet drops none.
+- There can be spaces after the `+` of a gap, and `s.t.` looks past empty lines.
+- A sum or a gap is refused if it comes to 1,000 hours, as a written time is.
+- A rider whose laps all went unused is in that note, and not in the one on lines with no time.
+- Where "3 riders +1:30" doesn't fit, it's still "3 · +1:30". A thin front pack is "3 riders", or "3".
 - Only riders with a time count toward a pack. So a missed time in the middle of a thin line of
   riders can break it in two.
 - If no heading says where the names are, they're in the first spare column that's mostly words, and
@@ -179,7 +197,7 @@ It's all in site/src, with each file's tests beside it.
 
 | Job | Files |
 |-|-|
-| Reading the sheet | `race`, `clock`, `cells`, `columns`, `sheet` |
+| Reading the sheet | `race`, `clock`, `cells`, `columns`, `choices`, `laps`, `sheet` |
 | The rules | `packs`, `streams`, `story`, `flags`, `crossings` |
 | Words | `words`, `ledger`, `results`, `poster_words` |
 | Layout | `geometry`, `chart`, `tints`, `labels`, `captions`, `scene`, `spots`, `fan` |
@@ -189,4 +207,5 @@ It's all in site/src, with each file's tests beside it.
 The page uses Stet's look, icons, dialog, toasts, combobox, uploads, data_table, code_view and
 gestures. It leaves out extra/zoomable, which magnifies a finished picture, where this one is laid
 out again for each size and can magnify time alone. It leaves out widgets/tooltips too, since those
-belong to elements, and a ribbon is only paint.
+belong to elements, and a ribbon is only paint. A column's purpose is a plain select, and not a
+combobox, since six choices need no search and a phone has its own picker.
