@@ -184,7 +184,7 @@ test "a race with no times at all isn't said to have stayed in one pack" {
   tab = open_with("Rider,A,B\n11,,\n12,,DNF")
   for heading in ["A", "B"] { tab.type(heading, "Checkpoint") }
   tab.click("Draw the race")
-  expect tab.texts(css("#headline")) == ["2 riders had no time at any checkpoint."]
+  expect tab.texts(css("#headline")) == ["2 riders went untimed at every checkpoint."]
   expect table_rows(tab) == ["|11|missing|missing", "|12|missing|out"]
   explore(tab)
 }

@@ -101,7 +101,7 @@ fn outcome(story: Story) -> Text {
   stage = story.stages[last]
   most = story.stages.map(it => it.packs.size).max() else 0
   field = story.race.riders.size.with_noun("rider", "riders")
-  if most == 0 { return "{field} had no time at any checkpoint." }
+  if most == 0 { return "{field} went untimed at every checkpoint." }
   shape = if most > 1 { "broke into as many as {most} packs" } else { "stayed in one pack" }
   front = stage.packs.first() else return "{field} {shape}."
   leaders = front
