@@ -9,6 +9,13 @@ experimental, and it has only been tried in Chromium.
     stet prove          # proves the claims
     stet release        # writes the site to site/dist
 
+## A question for the owner
+
+**Should a rider with no time at the finish, and no word such as DNF, be called DNF?** The ticket on
+who didn't finish says so. But the brief says that a missed checkpoint alone never means retirement,
+and a finisher whose chip failed looks just the same. So the brief's rule is kept: their Place is
+"missing", and the tally counts them apart. Writing DNF on their line makes them a DNF.
+
 ## Using it
 
 **Paste your times** from a spreadsheet, or open a CSV file. They stay in your browser, and so
@@ -48,7 +55,8 @@ them by keyboard, press Escape and then Tab.
   With 1,000 riders and 20 checkpoints, it took about a second at 180 packs each, and nine at 840.
 
 **Choose the columns.** Below the times, each column is listed with a choice of Name, Team,
-Checkpoint, Finish time, Status or Ignore, even if the sheet is refused.
+Checkpoint, Finish time, Status or Ignore, even if the sheet is refused. However many there are,
+Cancel and Draw the race stay in view, and the rest of the editor scrolls.
 
 - Until it's chosen, a column is read as above, whatever is chosen for the others. It shows Ignore in
   place of Status if it has no word such as DNF.
@@ -70,6 +78,8 @@ switches by itself, but suggests it if two checkpoints' headings begin with "Lap
   they're out. A note names those whose later laps went unused.
 - A status puts a rider out only after their last written lap, used or not. A lap after a DNF is
   refused.
+- A Finish time has to be later than the sum before it. If any line is refused for that, the editor
+  says once, above the problems, "If the last lap ends at the finish, choose Ignore for that lap."
 
 **Gaps** can stand for race times, at a checkpoint or under Finish time.
 
@@ -80,6 +90,18 @@ switches by itself, but suggests it if two checkpoints' headings begin with "Lap
   checkpoint by itself.
 
 All the other rules apply to the times that laps and gaps work out to.
+
+**See who finished.** No Place in the table is empty. A rider with no number has the word on their
+line, such as DNF or OTL, in capitals. One from a column of statuses goes before one at a checkpoint,
+and among checkpoints it's the first that's ridden. With no such word, their Place is "missing".
+
+The tally under the headline counts the Places, as in "64 finished, 5 DNF, 2 DNS, 1 DSQ". It's on the
+poster too, even while a rider is followed.
+
+- "Finished" counts the riders with a number, and comes first, even at 0. A finisher with a status
+  is counted under that word alone.
+- DNF, DNS, DSQ, OTL and missing follow in that order, and are left out at 0. ABD is counted as DNF,
+  and DQ as DSQ.
 
 **Read the picture.** A ribbon's width is its number of riders. The leaders are along one side, and
 the open road between two ribbons is the time between their first riders. A pack is also pushed
@@ -161,7 +183,6 @@ run time wherever they aren't proved, such as that each rider has a mark for eve
   the sums, as an ignored lap is, and the note on unused columns names it.
 - With Lap times, an empty cell in a Start column of zeros is a missed lap. So is a zero among
   staggered start times, so such a race has to be written as race times.
-- A Finish time has to be later than the sum before it. If the last lap ends there, ignore that lap.
 - The first checkpoint, where zero is a time, is the first after the choices are made.
 - A full time under Name or Team is refused even if that column was chosen. A gap there only gets a
   note, since such sheets opened before. A column that's ignored by choice gets no note about DNFs.
