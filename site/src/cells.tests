@@ -69,7 +69,7 @@ test "the time that a gap comes to is held to the rules for any other" {
     (",+1 lap", "“+1 lap” isn’t a time. Write one like 1:02:03, or DNF, or nothing."),
   )
   expect problems_in("Rider,A,B\nAnn,20:00,40:00\nBea,{cells}") == ["3: Bea at B: {problem}"]
-  expect table_in("Pos,Rider,A,B\n1,Ann,20:00,40:00\nDNF,Bea,+ 0:05,")[2] == "|Bea|+0:05|out"
+  expect table_in("Pos,Rider,A,B\n1,Ann,20:00,40:00\nDNF,Bea,+ 0:05,")[2] == "DNF|Bea|+0:05|out"
 }
 
 test "a gap that has slipped under Team still opens, with a note" {

@@ -9,18 +9,18 @@ test "an export with its finish before its splits is read once three columns are
     "Mill|Club|Finish",
     "1|Ann Lee|+0:00|+0:00|+0:00",
     "2|Ann Roy|+0:01|+0:11|+0:30",
-    "|Cy Diaz|+0:02|out|out",
+    "DNF|Cy Diaz|+0:02|out|out",
   ]
 
   purposes.push(("Pos", :ignored))
   choices = choosing(finish_first, purposes)
-  expect table_in(finish_first, choices)[3] == "|Cy Diaz|+0:02|missing|missing"
+  expect table_in(finish_first, choices)[3] == "missing|Cy Diaz|+0:02|missing|missing"
   expect notes_in(finish_first, choices) == ["Not used as checkpoints: Pos, Bib, Gap."]
 }
 
 test "bibs can be names, and a chosen checkpoint stays though it has no times" {
   expect table_in(dead_mat, choosing(dead_mat, [("Bib", :name), ("Dike", :checkpoint)]))
-    == ["Start|Mill|Dike*|Finish", "1|11|+0:00|+0:00|missing|+0:00", "|12|+0:00|missing|out|out"]
+    == ["Start|Mill|Dike*|Finish", "1|11|+0:00|+0:00|missing|+0:00", "DNF|12|+0:00|missing|out|out"]
 }
 
 test "a finish time is named Finish, and keeps its heading's distance" {
@@ -45,12 +45,12 @@ test "a choice for one column doesn't change what another is taken for" {
 test "a zero is a time at the checkpoint that's ridden first, and not in the leftmost column" {
   text = "Rider,Time,Start\nAnn,40:00,0:00\nBea,0:00,0:00"
   expect table_in(text, choosing(text, [("Time", :finish), ("Start", :checkpoint)]))
-    == ["Start|Finish", "1|Ann|+0:00|+0:00", "|Bea|+0:00|missing"]
+    == ["Start|Finish", "1|Ann|+0:00|+0:00", "missing|Bea|+0:00|missing"]
 }
 
 test "a column of words can be chosen for the statuses or the teams" {
   text = "Rider,Code,A,B\nAnn,TRN,1:00,2:00\nBea,ABD,1:00,"
-  expect table_in(text, choosing(text, [("Code", :status)]))[2] == "|Bea|+0:00|out"
+  expect table_in(text, choosing(text, [("Code", :status)]))[2] == "ABD|Bea|+0:00|out"
   bea = race_in(text, choosing(text, [("Code", :team)])).riders[1]
   expect bea.team == "ABD" and bea.marks[1] == :blank
 }

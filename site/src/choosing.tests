@@ -20,7 +20,7 @@ const as_chosen = "status ignored name name finish ignored checkpoint checkpoint
 const chosen_rows: List<Text> = [
   "1|Ann Lee|+0:00|+0:00|+0:00",
   "2|Ann Roy|+0:01|+0:11|+0:30",
-  "|Cy Diaz|+0:02|out|out",
+  "DNF|Cy Diaz|+0:02|out|out",
 ]
 
 fn open_with(times: Str) -> BrowserTab {
@@ -54,7 +54,7 @@ test "a refused sheet's columns are listed, and it's drawn once they're chosen" 
   tab.click("Edit the times")
   tab.type("Pos", "Ignore")
   tab.click("Draw the race")
-  expect table_rows(tab)[2] == "|Cy Diaz|+0:02|missing|missing"
+  expect table_rows(tab)[2] == "missing|Cy Diaz|+0:02|missing|missing"
 }
 
 test "choices outlast a reload and an edit, but not a new heading, and Cancel brings them back" {
@@ -172,7 +172,7 @@ test "a checkpoint with no times can be drawn, fanned, replayed and saved" {
   tab.type("Dike", "Checkpoint")
   tab.click("Draw the race")
   expect tab.texts(css("#riders th"))[2..] == ["Start", "Mill", "Dike (leader not timed)", "Finish"]
-  expect table_rows(tab) == ["1|11|+0:00|+0:00|missing|+0:00", "|12|+0:00|missing|out|out"]
+  expect table_rows(tab) == ["1|11|+0:00|+0:00|missing|+0:00", "DNF|12|+0:00|missing|out|out"]
   tab.focus(css("canvas"))
   for _ in 0..3 { tab.press("right") }
   expect tab.texts(css("#fan")) == ["Missing at Dike: 1 rider. 11."]
@@ -185,7 +185,7 @@ test "a race with no times at all isn't said to have stayed in one pack" {
   for heading in ["A", "B"] { tab.type(heading, "Checkpoint") }
   tab.click("Draw the race")
   expect tab.texts(css("#headline")) == ["2 riders went untimed at every checkpoint."]
-  expect table_rows(tab) == ["|11|missing|missing", "|12|missing|out"]
+  expect table_rows(tab) == ["missing|11|missing|missing", "DNF|12|missing|out"]
   explore(tab)
 }
 

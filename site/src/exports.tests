@@ -23,6 +23,17 @@ pub const rising_laps = """
   Cy,20:00,21:25,21:30
   """
 
+pub const windy_day = """
+  Rider,Status,Mill,Bridge,Finish
+  Ann,,20:00,40:00,1:00:00
+  Bea,,20:00,40:00,1:00:30
+  Cy,DSQ,20:00,40:00,59:00
+  Dee,,20:00,40:05,otl
+  Eve,DNF,20:00,,
+  Fay,,20:01,DNF,
+  Gus,DNS,,,
+  """
+
 pub const as_laps = Choices { timing: :lap_times }
 
 // Makes choices by their headings, which are on the first line, between commas.
@@ -64,7 +75,7 @@ pub fn table_in(text: Str, choices: Choices = Choices {}) -> List<Text> {
 
   var table: List<Text> = [names.join("|")]
   for line in results(story).sorted_by(it => it.rider) {
-    place: Text = if line.position is some(position) { "{position}" } else { line.status else "" }
+    place: Text = if line.position is some(position) { "{position}" } else { line.word else "" }
     table.push(
       "{place}|{line.name}|{story.stages.map(stage => standing(stage, line.rider)).join("|")}"
     )

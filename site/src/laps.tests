@@ -46,10 +46,10 @@ test "after a missed lap a rider is missing, and only out after their last writt
   choices = choosing(missed_laps, [("Total", :ignored)], :lap_times)
   expect table_in(missed_laps, choices) == [
     "Lap 1|Lap 2*|Lap 3*|Lap 4*",
-    "|Ann|+0:00|missing|missing|missing",
+    "missing|Ann|+0:00|missing|missing|missing",
     "1|Bea|+1:00|+0:00|+0:00|+0:00",
-    "|Dee|missing|missing|missing|missing",
-    "|Cy|+1:00|missing|missing|out",
+    "missing|Dee|missing|missing|missing|missing",
+    "DNF|Cy|+1:00|missing|missing|out",
   ]
 
   expect notes_in(missed_laps, choices) == [
@@ -65,7 +65,7 @@ test "a finish time, which may be a gap, places riders who missed a lap" {
     "1|Ann|+0:00|missing|missing|+0:00",
     "2|Bea|+1:00|+0:00|+0:00|+1:00",
     "2|Dee|missing|missing|missing|+1:00",
-    "|Cy|+1:00|missing|missing|out",
+    "DNF|Cy|+1:00|missing|missing|out",
   ]
 }
 
@@ -94,5 +94,5 @@ test "a lap that nobody has a time for only counts as missed once it's chosen" {
   expect race_in(text, as_laps).riders[0].marks == [:timed(1_200_000), :timed(2_400_000)]
   expect notes_in(text, as_laps) == ["Not used as checkpoints: B."]
   expect table_in(text, choosing(text, [("B", :checkpoint)], :lap_times))[1]
-    == "|Ann|+0:00|missing|missing"
+    == "missing|Ann|+0:00|missing|missing"
 }

@@ -13,7 +13,14 @@ pub type Mark = timed(Millis) | blank | out
 pub data Checkpoint { name: Text, km: F64? = none }
 
 // `status` is a word such as DSQ, in capitals, from a column of statuses. A finisher can have one.
-pub data Rider { name: Text, team: Text = "", status: Text? = none, marks: List<Mark> }
+// `out_word` is such a word from the first checkpoint that has one.
+pub data Rider {
+  name: Text,
+  team: Text = "",
+  status: Text? = none,
+  out_word: Text? = none,
+  marks: List<Mark>,
+}
 
 pub data Race { checkpoints: List<Checkpoint>, riders: List<Rider> }
   where riders.all(rider => rider.marks.size == checkpoints.size)

@@ -3,9 +3,9 @@ import fields
 import ./race { Millis, Rider }
 import ./story { Story }
 
-// `position` is by the time at the last checkpoint. Riders on the same time share one. A finisher
-// with a word such as DSQ has that `status` instead.
-pub data Line { rider: Size, position: Int?, status: Text?, name: Text, team: Text }
+// `position` is by the time at the last checkpoint. Riders on the same time share one. Anybody else
+// has a `word` for their Place instead, such as DNF, DSQ or "missing".
+pub data Line { rider: Size, position: Int?, word: Text?, name: Text, team: Text }
 pub Line is fields.Fields
 
 spec fn has_finished(rider: Rider) -> Bool { rider.marks.last() is some(:timed(_)) }
@@ -30,7 +30,7 @@ pub fn results(story: Story) -> List<Line> {
   claim every line in result {
     riders.get(line.rider) is some(rider)
       and (line.position is not none) == (has_finished(rider) and rider.status is none)
-      and line.status == if has_finished(rider) { rider.status } else { none }
+      and line.word == if line.position is none { word_for(rider) } else { none }
   }
 
   // Nobody loses a place to a rider with a status.
@@ -51,20 +51,33 @@ pub fn results(story: Story) -> List<Line> {
 
     proof sooner_times_beat(riders, rider)
     position = placed_time(rider).map(time => count_sooner(times, time) + 1)
-    status = if rider.marks.last() is some(:timed(_)) { rider.status } else { none }
-    lines.push(Line { rider: number, position, status, name: rider.name, team: rider.team })
+    word: Text? = if position is none { word_for(rider) } else { none }
+    lines.push(Line { rider: number, position, word, name: rider.name, team: rider.team })
   }
 
   lines.sorted_by(line => {
     marks = story.race.riders[line.rider].marks
     seen = marks.find_last_where(mark => mark is :timed(_)) else return (1, false, 0)
-    (-seen, line.status is not none, Int(marks[seen].time() else panic("that mark is a time")))
+    is_unplaced_finisher = seen == marks.size - 1 and line.position is none
+    (-seen, is_unplaced_finisher, Int(marks[seen].time() else panic("that mark is a time")))
   })
 }
 
 // The time that earns a rider their place, if they get one.
 fn placed_time(rider: Rider) -> Millis? {
   if rider.status is none { (try rider.marks.last()).time() } else { none }
+}
+
+// A missed checkpoint alone never means retirement, even if it's the finish. So a rider is only a
+// DNF if their line says so.
+fn word_for(rider: Rider) -> Text {
+  claim result == match (rider.status, rider.out_word) {
+    (some(word), _) => word
+    (none, some(word)) => word
+    (none, none) => "missing"
+  }
+
+  rider.status else rider.out_word else "missing"
 }
 
 fn count_sooner(times: [Millis], time: Millis) -> Int {

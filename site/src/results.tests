@@ -1,3 +1,5 @@
+import ./choices { Choices }
+import ./exports { choosing, windy_day }
 import ./helpers { story_in }
 import ./words { headline }
 
@@ -56,4 +58,51 @@ test "a rider with a zero on the way shares a place, and one with a zero at the 
   )
   expect results(story).map(line => line.position) == [1, 1, none]
   expect story.stages[1].places[1] == :missing and story.stages[2].places[2] == :missing
+}
+
+// The Place column, from the top of the table down.
+fn places_in(text: Str, choices: Choices = Choices {}) -> Text {
+  results(story_in(text, choices))
+    .map(line => "{line.position.map(position => "{position}") else ""}{line.word else ""}")
+    .join(" ")
+}
+
+test "a rider with no number has the word on their line, in capitals" {
+  expect results(story_in(windy_day)).map(line => line.rider) == [0, 1, 2, 3, 4, 5, 6]
+  expect places_in(windy_day) == "1 2 DSQ OTL DNF DNF DNS"
+}
+
+test "ABD and DQ are shown as they're written" {
+  text = "Rider,Mill,Finish\nAnn,20:00,40:00\nBea,20:00,abd\nCy,20:01,DNF\nDee,20:02,DQ"
+  expect places_in(text) == "1 ABD DNF DQ"
+}
+
+test "a status goes before a checkpoint's word, and an earlier checkpoint's before a later one's" {
+  text = "Rider,Mill,Bridge,Finish,Remarks\nAnn,20:00,40:00,1:00:00,\nBea,20:00,DNF,,DSQ\n"
+    + "Cy,DNS,DNF,DNF,"
+  expect places_in(text) == "1 DSQ DNS"
+  ignoring = choosing(text, [("Remarks", :ignored)])
+  expect places_in(text, ignoring) == "1 DNF DNS"
+}
+
+test "a finish time's word is the last, wherever its column is" {
+  text = "Rider,Total,Mill,Dike\nAnn,59:00,20:00,40:00\nBea,OTL,20:00,40:00\nCy,DSQ,20:00,DNF"
+  expect places_in(text, choosing(text, [("Total", :finish)])) == "1 OTL DNF"
+}
+
+test "a race may have no finishers" {
+  text = "Rider,Start,Mill,Finish\nAnn,0:00,20:00,DNF\nBea,0:00,DNF,"
+  choices = choosing(text, [("Finish", :checkpoint)])
+  expect places_in(text, choices) == "DNF DNF"
+}
+
+test "a missed finish alone doesn't make a rider a DNF" {
+  text = "Rider,Team,Mill,Finish\nAnn,,20:00,40:00\nBea,ABD,20:00,{each("", "-", "?", "0:00")}\n"
+    + "Cy,,20:01,DNF"
+  expect places_in(text) == "1 missing DNF"
+}
+
+test "a status is the Place of a rider whose last lap went unused" {
+  text = "Rider,Status,A,B\nAnn,,20:00,20:00\nBea,otl,,20:00\nCy,,,20:00"
+  expect places_in(text, Choices { timing: :lap_times }) == "1 OTL missing"
 }

@@ -36,7 +36,7 @@ pub view Riders() {
       view cell(line, field) {
         if field == "name" {
           <RiderButton rider={line.rider} name={line.name}/>
-        } else if field == "position" and line.status is some(word) {
+        } else if field == "position" and line.word is some(word) {
           {word}
         } else if field.to_int() is some(at) {
           <Standing at={at} rider={line.rider}/>

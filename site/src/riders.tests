@@ -12,8 +12,8 @@ test "the table has each rider's gaps, shares a tied place, and tells missing fr
     "2|Cy|Atlas|+0:00|+1:00|+0:01",
     "4|Dee|Atlas|+0:00|missing|+2:00",
     "5|Gus||+0:00|+1:02|+2:03",
-    "|Eve|Atlas|+0:00|+1:01|out",
-    "|Fay||+0:00|missing|missing",
+    "DNF|Eve|Atlas|+0:00|+1:01|out",
+    "missing|Fay||+0:00|missing|missing",
   ]
 
   tab.click("Follow Gus")
@@ -37,12 +37,12 @@ test "a finisher with a status has that word for a place, and is marked in the h
     "2|Cy|+0:00|+0:31",
     "DSQ|Ann|+0:00|+0:00",
     "OTL|Dee|+0:00|+15:00",
-    "|Eve|+0:00|out",
+    "DNF|Eve|+0:00|out",
   ]
 
   expect tab.texts(css("#headline"))
     == ["5 riders broke into as many as 3 packs. Ann (DSQ) led at Finish, alone by 0:30."]
 
   tab.click(css("#riders th button", text: "Place"))
-  expect tab.texts(css("#riders td:first-child")) == ["1", "2", "DSQ", "OTL", ""]
+  expect tab.texts(css("#riders td:first-child")) == ["1", "2", "DSQ", "OTL", "DNF"]
 }

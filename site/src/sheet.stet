@@ -274,16 +274,18 @@ fn Row.cell(self, column: Int) -> Text {
   @cells.get(column) else ""
 }
 
-// Results often have the DNF in a column of its own, such as the position or the status.
-fn Row.status(self, header: Header) -> Text? {
-  claim (result is none) == every column in header.columns(:status) { not says_out(@cell(column)) }
+// The first word such as DNF in these columns, in capitals.
+fn Row.first_word(self, columns: [Int]) -> Text? {
+  claim (result is none) == every column in columns { not says_out(@cell(column)) }
   claim if result is some(word) {
-    any column in header.columns(:status) {
-      says_out(@cell(column)) and word == @cell(column).upper_ascii()
+    any at, column in columns {
+      says_out(@cell(column))
+        and word == @cell(column).upper_ascii()
+        and every before in 0..at { not says_out(@cell(columns[before])) }
     }
   }
 
-  @cell(try header.columns(:status).first_where(column => says_out(@cell(column)))).upper_ascii()
+  @cell(try columns.first_where(column => says_out(@cell(column)))).upper_ascii()
 }
 
 fn Row.joined(self, columns: [Int]) -> Text {
@@ -327,13 +329,14 @@ fn written_marks(cells: [Cell]) -> List<Mark> {
   cells.map(cell => if cell is :marked(mark) { mark } else { Mark.blank })
 }
 
-// The rider has the name, the team and the status on their line, and the mark that each cell works
+// The rider has the name, the team and the words on their line, and the mark that each cell works
 // out to. The only change is that a status such as DNF puts them out after their last written time.
 spec fn is_read_from(rider: Rider, header: Header, row: Row, cells: [Cell]) -> Bool {
   has_status = any column in header.columns(:status) { says_out(row.cell(column)) }
   rider.name == row.joined(header.columns(:name))
     and rider.team == row.joined(header.columns(:team))
-    and rider.status == row.status(header)
+    and rider.status == row.first_word(header.columns(:status))
+    and rider.out_word == row.first_word(header.course())
     and hides_no_time(header, row)
     and are_sound(cells, header.laps())
     and rider.marks.size == cells.size
@@ -395,9 +398,12 @@ fn read_rider(header: Header, row: Row, cells: [Cell]) -> Rider {
   }
 
   var marks = read_marks(header, row, cells, name)
-  status = row.status(header)
+
+  // Results often have the DNF in a column of its own, such as the position or the status.
+  status = row.first_word(header.columns(:status))
   if status is not none { retire(edit marks, written_marks(cells)) }
-  Rider { name, team: row.joined(header.columns(:team)), status, marks }
+  out_word = row.first_word(header.course())
+  Rider { name, team: row.joined(header.columns(:team)), status, out_word, marks }
 }
 
 fn read_marks(header: Header, row: Row, cells: [Cell], name: Str) -> List<Mark> {

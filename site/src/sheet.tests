@@ -237,7 +237,9 @@ fn write_line(line: Line) -> (List<Text>, Rider) {
   if line.has_status { cells.push("otl") }
   if line.has_status and timed < 3 and not marks.has(:out) { marks[timed] = :out }
   status: Text? = if line.has_status { "OTL" } else { none }
-  (cells, Rider { name: name_of(line.name), status, marks })
+  has_dnf = [line.entries.0, line.entries.1, line.entries.2].has(:dnf)
+  out_word: Text? = if has_dnf { "DNF" } else { none }
+  (cells, Rider { name: name_of(line.name), status, out_word, marks })
 }
 
 test "each pasted line comes back as its rider" (
