@@ -17,6 +17,7 @@
 .heading { display: flex; flex-wrap: wrap; align-items: end; gap: 12px 28px; }
 .heading hgroup { flex: 9 1 420px; min-width: 0; }
 .heading h2 { font-size: clamp(1.5rem, 2.6vw, 2.1rem); line-height: 1.15; overflow-wrap: anywhere; }
+#tally { color: #f3efe4; font-weight: 600; }
 .gap { flex: 1 1 230px; max-width: 340px; font-weight: 400; }
 .gap strong { color: #f6c945; font-variant-numeric: tabular-nums; }
 

@@ -9,6 +9,7 @@ import ./replay
 import ./report { Crossings, Ledger }
 import ./riders { Riders }
 import ./state
+import ./tally { tally }
 import ./words { headline }
 
 view Page() {
@@ -31,6 +32,7 @@ view Page() {
             }
           </div>
           <p id="headline">{headline(state.story)}</p>
+          <p id="tally">{tally(state.lines)}</p>
         </hgroup>
         <GapSlider/>
         <RiderSearch/>

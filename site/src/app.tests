@@ -1,4 +1,5 @@
-import test_tabs { css, open_tab }
+import test_tabs { css, open_tab, wait }
+import ./exports { windy_day }
 import ./pages { enter_race, gap_slider, save_picture, untimed_leader }
 
 with test_tabs
@@ -9,6 +10,40 @@ test "the page opens on the sample, and the slider changes its packs" {
     == ["72 riders broke into as many as 6 packs. Lotte Verhaegen led at Finish, alone by 0:21."]
   tab.type(gap_slider, "21")
   expect tab.has_text(css("#headline"), "Lotte Verhaegen led at Finish, in a pack of 8.")
+}
+
+test "the tally counts the whole field, whatever the table is showing" {
+  tab = open_tab("/")
+  expect tab.texts(css("#tally")) == ["68 finished, 3 DNF, 1 missing"]
+  tab.type(css("#riders input"), "Pien Mulder")
+  wait(1s)
+  expect tab.texts(css("#riders td:first-child")) == ["DNF"]
+  expect tab.texts(css("#tally")) == ["68 finished, 3 DNF, 1 missing"]
+}
+
+test "the tally agrees with the Places, whatever the gap" {
+  tab = open_tab("/")
+  enter_race(tab, "", windy_day)
+  for gap in ["10", "0", "90"] {
+    tab.type(gap_slider, gap)
+    expect tab.texts(css("#riders td:first-child")).join(" ") == "1 2 DSQ OTL DNF DNF DNS"
+    expect tab.texts(css("#riders td:nth-child(2)")).join(" ") == "Ann Bea Cy Dee Eve Fay Gus"
+    expect tab.texts(css("#tally")) == ["2 finished, 2 DNF, 1 DNS, 1 DSQ, 1 OTL"]
+  }
+}
+
+test "on a phone, the tally is whole and under the headline, and overlaps nothing" {
+  set_time_limit(120s)
+  tab = open_tab("/")
+  tab.resize(390, 800)
+  enter_race(tab, "", windy_day)
+  if each(false, true) { tab.click("Follow Ann") }
+  (line, above) = (tab.bounding_box(css("#tally")), tab.bounding_box(css("#headline")))
+  expect line.x >= 0.0 and line.x + line.width <= 390.0 and line.y >= above.y + above.height
+  expect not tab.overflows_horizontally(css("html, #tally"))
+  for other in tab.bounding_boxes(css(".heading h2, .gap, .search, #picture")) {
+    expect not line.overlaps(other)
+  }
 }
 
 test "the report names who crossed alone, and accounts for each split" {

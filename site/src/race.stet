@@ -10,6 +10,8 @@ pub type Millis = Int where 0 <= it < 1000 * hour
 // What the sheet says about one rider at one checkpoint. Only a word such as DNF makes it `out`.
 pub type Mark = timed(Millis) | blank | out
 
+pub type OutWord = Text where it is "DNF" | "DNS" | "DSQ" | "DQ" | "OTL" | "ABD"
+
 pub data Checkpoint { name: Text, km: F64? = none }
 
 // `status` is a word such as DSQ, in capitals, from a column of statuses. A finisher can have one.
@@ -17,8 +19,8 @@ pub data Checkpoint { name: Text, km: F64? = none }
 pub data Rider {
   name: Text,
   team: Text = "",
-  status: Text? = none,
-  out_word: Text? = none,
+  status: OutWord? = none,
+  out_word: OutWord? = none,
   marks: List<Mark>,
 }
 

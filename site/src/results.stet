@@ -6,6 +6,9 @@ import ./story { Story }
 // `position` is by the time at the last checkpoint. Riders on the same time share one. Anybody else
 // has a `word` for their Place instead, such as DNF, DSQ or "missing".
 pub data Line { rider: Size, position: Int?, word: Text?, name: Text, team: Text }
+  where (position is none) != (word is none)
+    and word is none | some("DNF" | "DNS" | "DSQ" | "DQ" | "OTL" | "ABD" | "missing")
+
 pub Line is fields.Fields
 
 spec fn has_finished(rider: Rider) -> Bool { rider.marks.last() is some(:timed(_)) }

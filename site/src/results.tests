@@ -1,6 +1,7 @@
 import ./choices { Choices }
 import ./exports { choosing, windy_day }
 import ./helpers { story_in }
+import ./tally { tally }
 import ./words { headline }
 
 type Word = dsq | dq | otl | dnf | dns | abd
@@ -67,22 +68,30 @@ fn places_in(text: Str, choices: Choices = Choices {}) -> Text {
     .join(" ")
 }
 
+fn tally_in(text: Str, choices: Choices = Choices {}) -> Text {
+  tally(results(story_in(text, choices)))
+}
+
 test "a rider with no number has the word on their line, in capitals" {
   expect results(story_in(windy_day)).map(line => line.rider) == [0, 1, 2, 3, 4, 5, 6]
   expect places_in(windy_day) == "1 2 DSQ OTL DNF DNF DNS"
+  expect tally_in(windy_day) == "2 finished, 2 DNF, 1 DNS, 1 DSQ, 1 OTL"
 }
 
-test "ABD and DQ are shown as they're written" {
+test "ABD and DQ are shown as they're written, and counted as DNF and DSQ" {
   text = "Rider,Mill,Finish\nAnn,20:00,40:00\nBea,20:00,abd\nCy,20:01,DNF\nDee,20:02,DQ"
   expect places_in(text) == "1 ABD DNF DQ"
+  expect tally_in(text) == "1 finished, 2 DNF, 1 DSQ"
 }
 
 test "a status goes before a checkpoint's word, and an earlier checkpoint's before a later one's" {
   text = "Rider,Mill,Bridge,Finish,Remarks\nAnn,20:00,40:00,1:00:00,\nBea,20:00,DNF,,DSQ\n"
     + "Cy,DNS,DNF,DNF,"
   expect places_in(text) == "1 DSQ DNS"
+  expect tally_in(text) == "1 finished, 1 DNS, 1 DSQ"
   ignoring = choosing(text, [("Remarks", :ignored)])
   expect places_in(text, ignoring) == "1 DNF DNS"
+  expect tally_in(text, ignoring) == "1 finished, 1 DNF, 1 DNS"
 }
 
 test "a finish time's word is the last, wherever its column is" {
@@ -94,12 +103,14 @@ test "a race may have no finishers" {
   text = "Rider,Start,Mill,Finish\nAnn,0:00,20:00,DNF\nBea,0:00,DNF,"
   choices = choosing(text, [("Finish", :checkpoint)])
   expect places_in(text, choices) == "DNF DNF"
+  expect tally_in(text, choices) == "0 finished, 2 DNF"
 }
 
 test "a missed finish alone doesn't make a rider a DNF" {
   text = "Rider,Team,Mill,Finish\nAnn,,20:00,40:00\nBea,ABD,20:00,{each("", "-", "?", "0:00")}\n"
     + "Cy,,20:01,DNF"
   expect places_in(text) == "1 missing DNF"
+  expect tally_in(text) == "1 finished, 1 DNF, 1 missing"
 }
 
 test "a status is the Place of a rider whose last lap went unused" {

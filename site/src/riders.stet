@@ -1,7 +1,6 @@
 // The table of every rider's time behind the leader.
 import extra/data_table { Column, DataTable }
 import ./following { RiderButton }
-import ./results { Line, results }
 import ./state
 import ./story { Story }
 import ./words { checkpoint_name, flag_label, standing }
@@ -28,7 +27,7 @@ fn columns_for(story: Story) -> List<Column> {
 
 pub view Riders() {
   live columns = columns_for(state.story)
-  live table = data_table.table(results(state.story), line => "{line.rider}", @columns)
+  live table = data_table.table(state.lines, line => "{line.rider}", @columns)
 
   <section id="riders">
     <h3>"Every rider, by time behind the leader"</h3>

@@ -6,7 +6,7 @@ import ./choices { Choices }
 import ./clock { read_time, show_time }
 import ./columns { Purpose, find_purposes, read_checkpoint }
 import ./laps { race_mark }
-import ./race { Checkpoint, Mark, Race, Rider }
+import ./race { Checkpoint, Mark, OutWord, Race, Rider }
 import ./words { listed }
 
 pub data Problem { line: Size, message: Text }
@@ -275,7 +275,7 @@ fn Row.cell(self, column: Int) -> Text {
 }
 
 // The first word such as DNF in these columns, in capitals.
-fn Row.first_word(self, columns: [Int]) -> Text? {
+fn Row.first_word(self, columns: [Int]) -> OutWord? {
   claim (result is none) == every column in columns { not says_out(@cell(column)) }
   claim if result is some(word) {
     any at, column in columns {

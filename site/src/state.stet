@@ -6,6 +6,7 @@ import ./choices { Choices }
 import ./crossings { find_crossings }
 import ./focus
 import ./race { Race, second }
+import ./results { results }
 import ./sheet { read_sheet }
 import ./story { tell }
 
@@ -47,6 +48,7 @@ pub live title: Text = if @is_sample {
 
 pub live story = tell(@race, @gap_seconds * second)
 pub live crossings = find_crossings(@story)
+pub live lines = results(@story)
 
 fn sample_race() -> Race {
   :readable(found, _) = read_sheet(sample.times) else panic("the sample can be read")
