@@ -9,6 +9,7 @@ import ./poster_words { Sign, key, subtitle }
 import ./scene { compose }
 import ./shapes { Pen, font, stroke }
 import ./state
+import ./tally { tally }
 import ./tints { asphalt, chalk, dust, missing_tint, retired_tint }
 
 const width = 1600.0
@@ -38,8 +39,9 @@ fn paint_poster(pen: Pen) {
   pen.scale(sharpness, sharpness)
   pen.fill_style = asphalt
   pen.fill_rect(0, 0, width, height)
-  write(pen, state.title, 66.0, font(34.0, weight: 700), chalk)
-  write(pen, subtitle(state.story, focus.followed), 98.0, font(16.0), dust)
+  write(pen, state.title, 54.0, font(34.0, weight: 700), chalk)
+  write(pen, subtitle(state.story, focus.followed), 81.0, font(16.0), dust)
+  write(pen, tally(state.lines), 103.0, font(16.0, weight: 600), chalk)
   write(pen, key(state.gap_seconds, state.spacing), height - 36.0, font(13.0), dust)
   paint_signs(pen, height - 16.0)
 

@@ -1,6 +1,7 @@
 import test_tabs { BrowserTab, open_tab }
 import ./bitmaps { Bitmap, read_png }
 import ./crossings { find_crossings }
+import ./exports { windy_day }
 import ./geometry { Rect }
 import ./helpers { story_in }
 import ./pages { club_times, enter_race, gap_slider, save_picture, untimed_leader }
@@ -52,7 +53,8 @@ test "the poster shows each pack at its width and its time, and marks those with
 // No test can tell letters from pixels, so this finds which parts of a poster a change has reached.
 fn changed_parts(before: Bitmap, after: Bitmap) -> List<Text> {
   parts: List<(Text, Int, Int)> = [
-    ("title", 0, 80), ("subtitle", 80, 112), ("picture", 112, 848), ("key", 848, 900),
+    ("title", 0, 65), ("subtitle", 65, 88), ("tally", 88, 112), ("picture", 112, 848),
+    ("key", 848, 900),
   ]
   var changed = List<Text>()
   for (name, top, bottom) in parts {
@@ -82,6 +84,34 @@ test "the poster's lines follow the race's name, the gap and the rider who's fol
   following = save(tab)
   expect changed_parts(wider, following) == ["subtitle", "picture"]
   expect color(following, 816, 374) == chalk and color(wider, 816, 374) != chalk
+}
+
+test "the poster's tally follows the riders' words" {
+  set_time_limit(120s)
+  tab = open_club_race()
+  before = save(tab)
+  enter_race(tab, "Club run", club_times.replace("DNF", "OTL"))
+  expect changed_parts(before, save(tab)) == ["tally"]
+}
+
+test "the poster's tally has clear ground all around it, and stays while a rider is followed" {
+  set_time_limit(120s)
+  tab = open_tab("/")
+  enter_race(tab, "Windy jaunt", windy_day)
+  plain = save(tab)
+  tab.click("Follow Ann")
+  following = save(tab)
+  expect changed_parts(plain, following) == ["subtitle", "picture"]
+
+  // These are measured from the top of the picture, which is just below the tally.
+  expect has_color(plain, Rect { x: 56.0, y: -24.0, width: 400.0, height: 24.0 }, chalk)
+  for poster in [plain, following] {
+    for x in 0..1600 {
+      expect [-47, -24, -1].all(y => color(poster, x, y) == asphalt)
+    }
+
+    for y in -24..0 { expect [54, 1544].all(x => color(poster, x, y) == asphalt) }
+  }
 }
 
 test "the poster has each label and each caption, in its place" {
