@@ -233,3 +233,37 @@ test "a draft stays on lap times, until it's emptied or the sample is filled in"
 
   expect tab.is_checked("Race times")
 }
+
+const last_lap_advice = "If the last lap ends at the finish, choose Ignore for that lap."
+
+fn open_with_total(lines: Str) -> BrowserTab {
+  tab = open_with("Rider,Total,Lap 1,Lap 2\n{lines}")
+  tab.click("Lap times")
+  tab.type("Total", "Finish time")
+  tab
+}
+
+test "totals that end with the last lap are refused, with one sentence on what to do" {
+  tab = open_with_total("Ann,40:00,20:00,20:00\nBea,40:30,20:00,20:30")
+  expect tab.is_disabled("Draw the race")
+  expect verdict(tab) == [
+    last_lap_advice,
+    "Line 2: Ann at Total: 40:00 isn’t later than 40:00, the time before it.",
+    "Line 3: Bea at Total: 40:30 isn’t later than 40:30, the time before it.",
+  ]
+
+  tab.type("Lap 2", "Ignore")
+  expect not verdict(tab).has(last_lap_advice)
+  tab.click("Draw the race")
+  expect tab.texts(css("#tally")) == ["2 finished"]
+}
+
+test "that sentence is for a total among lap times alone, even one that's past the listed problems" {
+  others = "Bea,50:00,20:00,oops\n".repeat(5) + "Cy,50:00,20:00,20:00"
+  tab = open_with_total(others)
+  expect tab.is_disabled("Draw the race") and not verdict(tab).has(last_lap_advice)
+  paste_over(tab, "Rider,Total,Lap 1,Lap 2\n{others}\nAnn,20:30,20:00,21:00")
+  expect verdict(tab)[0] == last_lap_advice and verdict(tab).last() == "And 1 more."
+  tab.click("Race times")
+  expect verdict(tab).last() == "And 2 more." and not verdict(tab).has(last_lap_advice)
+}

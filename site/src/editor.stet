@@ -202,6 +202,9 @@ view Verdict(reading: Reading, timing: Timing) {
       for note in notes.first_items(most_problems) { <p class="muted">{note}</p> }
     }
     :faulty(problems) => {
+      if problems.any(problem => problem.is_early_finish) {
+        <p class="warning">"If the last lap ends at the finish, choose Ignore for that lap."</p>
+      }
       for problem in problems.first_items(most_problems) key problem.line {
         <p class="danger">"Line {problem.line}: {problem.message}"</p>
       }

@@ -9,7 +9,8 @@ import ./laps { race_mark }
 import ./race { Checkpoint, Mark, OutWord, Race, Rider }
 import ./words { listed }
 
-pub data Problem { line: Size, message: Text }
+// `is_early_finish` if a finish time isn't later than the sum of the laps before it.
+pub data Problem { line: Size, message: Text, is_early_finish: Bool = false }
 
 // A note tells the organizer of something that the page decided for them.
 pub type Reading = readable(race: Race, notes: List<Text>) | faulty(problems: List<Problem>)
@@ -437,7 +438,8 @@ fn read_marks(header: Header, row: Row, cells: [Cell], name: Str) -> List<Mark> 
     if conflict(marks, mark) is some(why) {
       prove race_marks(cells, laps)[at] == mark
       prove every done, earlier in marks { race_marks(cells, laps)[done] == earlier }
-      fail Problem { line: row.line, message: "{place}: {why}" }
+      is_early_finish = header.choices.timing == :lap_times and header.purposes[column] == :finish
+      fail Problem { line: row.line, message: "{place}: {why}", is_early_finish }
     }
 
     marks.push(mark)

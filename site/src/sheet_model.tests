@@ -103,6 +103,17 @@ fn model_rider(lines: [Line], number: Int, timing: Timing) -> (List<Mark>, Bool)
   (marks, has_unused)
 }
 
+// Whether a line is only refused because its finish time isn't later than its laps.
+fn model_early_finish(lines: [Line], number: Int, timing: Timing) -> Bool {
+  var without: List<Line> = lines
+  without[number].entries.3 = :empty
+  (marks, _) = model_rider(without, number, timing) else return false
+  some(:timed(finish)) = model_cell(lines, number, 3, timing) else return false
+  timing == :lap_times
+    and not [0, 1, 2].any(at => lines[number].entry(at) == :dnf)
+    and marks.any(mark => mark is :timed(sum) and finish <= sum)
+}
+
 // Checks a sheet against the model, and returns the lines that weren't refused.
 fn compare(lines: [Line], timing: Timing) -> List<Line> {
   text = sheet_of("Total,A,B,C,Status", lines.map(line => {
@@ -116,8 +127,12 @@ fn compare(lines: [Line], timing: Timing) -> List<Line> {
   expected = List.filled_by(lines.size, number => model_rider(lines, number, timing))
   numbers = List.filled_by(lines.size, number => number)
   match read_sheet(text, choosing(text, purposes, timing)) {
-    :faulty(problems) => expect problems.map(problem => problem.line - 2)
-      == numbers.filter(number => expected[number] is none)
+    :faulty(problems) => {
+      expect problems.map(problem => problem.line - 2)
+        == numbers.filter(number => expected[number] is none)
+      expect problems.filter(problem => problem.is_early_finish).map(problem => problem.line - 2)
+        == numbers.filter(number => model_early_finish(lines, number, timing))
+    }
     :readable(race, notes) => {
       note = notes.filter(it => it.contains("went unused")).join("").replace(",", " ")
       expect race.riders.size == lines.size
