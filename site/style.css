@@ -79,8 +79,16 @@ button.rider { font-weight: 600; color: #f3efe4; text-decoration: underline dott
 #riders { margin-top: 16px; }
 .untimed { color: var(--dust); font-style: italic; }
 
-dialog.editor { width: min(920px, 100vw - 20px); max-width: none; --code-min-height: 26vh; --code-max-height: 26vh; }
-dialog.editor form { max-width: none; grid-template-columns: minmax(0, 1fr); }
+dialog.editor { width: min(1080px, 100vw - 20px); max-width: none; --code-min-height: 26vh; --code-max-height: 26vh; }
+
+/* Only the middle scrolls, so the buttons stay in view and cover nothing. Its padding is room for focus rings. */
+dialog.editor[open], dialog.editor form { display: flex; flex-direction: column; }
+dialog.editor form { max-width: none; min-height: 0; gap: 0; }
+dialog.editor .scroller {
+  display: grid; grid-template-columns: minmax(0, 1fr); grid-auto-rows: max-content; gap: 12px;
+  position: relative; margin-inline: -8px; padding: 12px 8px; overflow-y: auto; scroll-padding: 12px;
+}
+dialog.editor form > :is(h2, footer) { margin-block: 0; }
 dialog.editor p { max-width: none; margin: 0; }
 dialog.editor .sample { margin-inline-end: auto; }
 #columns { display: grid; grid-template-columns: repeat(auto-fill, minmax(8.25rem, 1fr)); align-items: end; gap: 8px 10px; }

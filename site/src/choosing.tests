@@ -1,5 +1,5 @@
 // The editor's choices, as they're made on the page.
-import test_tabs { BrowserTab, css, open_tab, wait }
+import test_tabs { BoundingBox, BrowserTab, becomes_true, css, open_tab, wait }
 import ./exports { dead_mat, finish_first, rising_laps }
 import ./pages { paste_times, save_picture, table_rows }
 
@@ -140,7 +140,7 @@ test "a race and a draft that were saved before there were choices still open" {
 test "the list fits a phone, and the keys go through it and choose" {
   tab = open_with(finish_first.replace("Bib", "Rückennummerdesfahrersoderderfahrerin"))
   tab.resize(360, 740)
-  expect not tab.overflows_horizontally(css("dialog"))
+  expect not tab.overflows_horizontally(css("dialog, .scroller"))
     and not tab.overflows_horizontally(css("#columns"))
   tab.press_in("Times", "escape")
   for _ in 0..3 { tab.press("tab") }
@@ -266,4 +266,47 @@ test "that sentence is for a total among lap times alone, even one that's past t
   expect verdict(tab)[0] == last_lap_advice and verdict(tab).last() == "And 1 more."
   tab.click("Race times")
   expect verdict(tab).last() == "And 2 more." and not verdict(tab).has(last_lap_advice)
+}
+
+fn is_within(inner: BoundingBox, outer: BoundingBox) -> Bool {
+  outer.x <= inner.x
+    and inner.x + inner.width <= outer.x + outer.width
+    and outer.y <= inner.y
+    and inner.y + inner.height <= outer.y + outer.height
+}
+
+fn shows_buttons(tab: BrowserTab, window: BoundingBox) -> Bool {
+  (dialog, scroller) = (tab.bounding_box(css("dialog")), tab.bounding_box(css(".scroller")))
+  is_within(dialog, window)
+    and is_within(scroller, dialog)
+    and ["Cancel", "Draw the race"]
+      .map(label => tab.bounding_box(label))
+      .all(button => is_within(button, dialog) and not button.overlaps(scroller))
+}
+
+test "with 13 columns the buttons stay in view, and each choice and the verdict can be reached" {
+  set_time_limit(180s)
+  (width, height) = each((1366, 768), (390, 800))
+  is_refused = each(false, true)
+  laps = List.filled_by(8, at => "Lap {at + 1}").join(",")
+  total = if is_refused { "8:00" } else { "8:30" }
+  lines = List.filled_by(7, at => "{at + 1},1{at},Rider {at},Tern,{total}{",1:00".repeat(8)}")
+  tab = open_with("Pos,Bib,Name,Team,Total,{laps}\n{lines.join("\n")}")
+  tab.resize(width, height)
+  window = BoundingBox { x: 0.0, y: 0.0, width: F64(width), height: F64(height) }
+  expect shows_buttons(tab, window)
+  tab.click("Lap times")
+  tab.type("Total", "Finish time")
+  expect tab.is_disabled("Draw the race") == is_refused and shows_buttons(tab, window)
+
+  scroller = tab.bounding_box(css(".scroller"))
+  tab.press_in("Times", "escape")
+  for _ in 0..13 {
+    tab.press("tab")
+    expect is_within(tab.bounding_box(css("#columns select:focus")), scroller)
+  }
+
+  tab.scroll_by("Lap 8", 0.0, 2000.0)
+  expect becomes_true(5s, () => is_within(tab.bounding_box(css("#verdict")), scroller))
+  expect not tab.overflows_horizontally(css(".scroller")) and shows_buttons(tab, window)
 }

@@ -102,37 +102,39 @@ view Form() {
 
   <form on.submit={draw_race()}>
     <h2>"Your race"</h2>
-    <label>"Name of the race" <input value={edit @draft.title}/></label>
-    <p class="muted">
-      "Paste a row for each rider and a column for each checkpoint, with headings such as "
-      "“Bridge km 40”. Leave a missed time empty, and write DNF for a rider who stopped. "
-      "The times stay in this browser. To move on from them by keyboard, press Escape and then Tab."
-    </p>
-    <uploads.DropZone on.files={take_files(value)}>
-      <code_view.CodeField
-        aria-label="Times"
-        placeholder={example}
-        autofocus
-        indent="\t"
-        marks={marks_for(@draft.times, @reading)}
-        value={edit @draft.times}
-        on.input={set_times(value)}
-        // Escape is how the field lets go of Tab, so here it mustn't close the dialog.
-        on.keydown.escape={event.prevent_default()}
-      />
-    </uploads.DropZone>
-    if not @columns.is_empty() { <ColumnList columns={@columns}/> }
-    <TimingChoice/>
-    <div id="verdict" role="status">
-      if @file_trouble != "" { <p class="danger">{@file_trouble}</p> }
-      if @draft.choices.timing == :race_times and look_like_laps(@columns) {
-        <p class="warning">
-          "These look like laps. If each cell is one lap’s time, choose Lap times."
-        </p>
-      }
-      if not @draft.times.is_blank() {
-        <Verdict reading={@reading} timing={@draft.choices.timing}/>
-      }
+    <div class="scroller">
+      <label>"Name of the race" <input value={edit @draft.title}/></label>
+      <p class="muted">
+        "Paste a row for each rider and a column for each checkpoint, with headings such as "
+        "“Bridge km 40”. Leave a missed time empty, and write DNF for a rider who stopped. "
+        "The times stay in this browser. To move on from them by keyboard, press Escape and then Tab."
+      </p>
+      <uploads.DropZone on.files={take_files(value)}>
+        <code_view.CodeField
+          aria-label="Times"
+          placeholder={example}
+          autofocus
+          indent="\t"
+          marks={marks_for(@draft.times, @reading)}
+          value={edit @draft.times}
+          on.input={set_times(value)}
+          // Escape is how the field lets go of Tab, so here it mustn't close the dialog.
+          on.keydown.escape={event.prevent_default()}
+        />
+      </uploads.DropZone>
+      if not @columns.is_empty() { <ColumnList columns={@columns}/> }
+      <TimingChoice/>
+      <div id="verdict" role="status">
+        if @file_trouble != "" { <p class="danger">{@file_trouble}</p> }
+        if @draft.choices.timing == :race_times and look_like_laps(@columns) {
+          <p class="warning">
+            "These look like laps. If each cell is one lap’s time, choose Lap times."
+          </p>
+        }
+        if not @draft.times.is_blank() {
+          <Verdict reading={@reading} timing={@draft.choices.timing}/>
+        }
+      </div>
     </div>
     <footer>
       <uploads.FileButton accept=".csv,.tsv,.txt" multiple={false} on.files={take_files(value)}>
