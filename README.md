@@ -148,6 +148,8 @@ race again, and Save picture makes a poster.
 | A time behind is measured from the leader at that checkpoint. | It's the rider's time less the fastest there, and a pack's is the least of its riders'. Its digits stand for just that time. | `story`, `clock`, `words` |
 | A checkpoint is flagged exactly when its leaders weren't timed, and a flag changes no pack or time. | That, as described above. A flag lists just the missing leaders, and where they led. The packs and times at a checkpoint follow from its own marks and the gap alone. | `flags`, `story` |
 | A rider with a status such as DSQ never has a place, or takes one from anybody else. | A rider has a status exactly when their line has such a word in a column of statuses. Each rider has one line of the results, and a place exactly when they have a time at the last checkpoint and no status. It's one more than the number who finished sooner with no status. | `sheet`, `results` |
+| No Place is empty, and nobody is called a DNF or the like unless their line says so. | Each line of the results has a number or a word, and never both. The word is the leftmost in a column of statuses, or else the one at the first checkpoint that has one, in capitals, or else "missing". | `sheet`, `results` |
+| The tally agrees with the Places, and adds up to the number of riders. | Each count is the number of lines with that Place, with ABD as DNF and DQ as DSQ, and together they count every line once. Writing the counts as a sentence is only tested. | `results`, `tally` |
 | Every rider who enters a split comes out in a ribbon, or is marked. | Between two checkpoints, each rider is in exactly one stream, once. It joins their places at the two, each of which is a pack, missing or out. Each place is laid out once, as a pack or as a mark on the verge, and each stream as one ribbon between its two places. Painting a scene hands every one of them to its painter. | `streams`, `story`, `chart`, `scene`, `paint_scene`, `paint_road` |
 | Width is riders, and open road is time. | A pack is one lane wide for each rider, and so is a ribbon where it meets one. Ribbons take a pack's lanes one after another. A pack is laid out at its time behind, on one scale for the whole race, plus the lanes of those ahead. | `chart` |
 | Captions pick out the riders who crossed alone. | Every crossing is listed once, and nothing else is. In a crossing, the rider has a time at every checkpoint on the way, and shared a pack at none in between. Somebody from the pack that they left has a time at the next checkpoint. Any from it who are in the new group were with riders of another by the checkpoint before, and are fewer than those in other packs. Two or more of the new group came from one pack. Those who may have come along unseen are just the ones who went missing as the rider left, turned up as they joined, or were missing all the way and were next seen with them. | `crossings` |
@@ -163,19 +165,20 @@ run time wherever they aren't proved, such as that each rider has a mark for eve
   accepting the headings, finding and joining the columns of names and teams, telling which cells
   are words, reading a checkpoint's name and distance, and the notes. Generated sheets are written
   out and read back, and those with laps and gaps are compared with a slow model.
-- *The choices.* What the list shows, when Lap times is suggested, and when choices are saved, kept
-  or reset.
+- *The choices.* What the list shows, when Lap times or ignoring the last lap is suggested, and when
+  choices are saved, kept or reset.
 - *The layout.* How wide a lane is and how much road the scale gets, where the checkpoints and the
   verge are, that packs don't overlap, and the labels, captions, colors and fans. Generated races
   are compared with plain models of where each pack goes and which names have a flag, and no words
   may hide a mark on the verge.
 - *The paint.* What a painter puts on the canvas. Page tests read its pixels, wide and on a phone.
 - *The poster.* Tests decode the saved file and read its packs and marks. They see that each label
-  and caption has ink in its place, and that the title, the subtitle and the key each change when
-  they should. The words are read before they're painted, since no test reads letters from pixels.
-- *The page.* That it passes the chosen gap and race to the rules, the sentences of the headline
-  and the report, the table's order and what it shows, and all that the controls do. Page tests read
-  them back.
+  and caption has ink in its place, and that the title, the subtitle, the tally and the key each
+  change when they should. The words are read before they're painted, since no test reads letters
+  from pixels.
+- *The page.* That it passes the chosen gap and race to the rules, the sentences of the headline,
+  the tally and the report, the table's order and what it shows, and all that the controls do. Page
+  tests read them back, and measure that the editor's buttons are in view.
 
 ## Where the brief was silent
 
@@ -201,6 +204,9 @@ run time wherever they aren't proved, such as that each rider has a mark for eve
 - If a saved sheet can no longer be read, the page says so, and shows the sample until it's mended.
 - A note names all of its riders. The sentence for a flag names six at most, and counts the rest, as
   the rest of the report does.
+- A subheading or a footer is a rider, so the tally counts it as missing.
+- The sentence about the last lap is shown even if the line that calls for it is past the five
+  problems that are listed.
 - A replay doesn't scroll a course that's longer than the window.
 - A rider who's never seen again stays missing to the end, unless the sheet says that they're out.
 - A group is two riders or more, so catching a lone leader isn't a crossing.
@@ -220,7 +226,7 @@ It's all in site/src, with each file's tests beside it.
 |-|-|
 | Reading the sheet | `race`, `clock`, `cells`, `columns`, `choices`, `laps`, `sheet` |
 | The rules | `packs`, `streams`, `story`, `flags`, `crossings` |
-| Words | `words`, `ledger`, `results`, `poster_words` |
+| Words | `words`, `ledger`, `results`, `tally`, `poster_words` |
 | Layout | `geometry`, `chart`, `tints`, `labels`, `captions`, `scene`, `spots`, `fan` |
 | Painting | `shapes`, `paint_*`, `poster` |
 | State and views | `state`, `focus`, `replay`, `app`, `picture`, `editor`, `following`, `report`, `riders` |

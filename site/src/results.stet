@@ -36,6 +36,13 @@ pub fn results(story: Story) -> List<Line> {
       and line.word == if line.position is none { word_for(rider) } else { none }
   }
 
+  // Nobody is called a DNF, or anything like it, unless their own line has that word.
+  claim every line in result {
+    if line.word is some(word) and word != "missing" {
+      riders[line.rider].status == word or riders[line.rider].out_word == word
+    }
+  }
+
   // Nobody loses a place to a rider with a status.
   claim every line in result {
     if line.position is some(position) {

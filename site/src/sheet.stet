@@ -371,6 +371,13 @@ fn read_rider(header: Header, row: Row, cells: [Cell]) -> Rider {
   claim if succeeds { is_read_from(result, header, row, cells) }
   claim if succeeds { is_only_out_by_word(result, header, row) }
 
+  // A rider who's out has a word for their Place, and no finisher has a checkpoint's word.
+  claim if succeeds and result.marks.has(:out) {
+    result.status is not none or result.out_word is not none
+  }
+
+  claim if succeeds and result.out_word is not none { result.marks.last() is not some(:timed(_)) }
+
   // Whatever they missed on the way, a rider is still in the race at every lap that's written.
   claim if succeeds {
     every at, cell in cells {
