@@ -21,9 +21,9 @@ pub fn tally(lines: [Line]) -> Text {
     (counts.missing, "missing"),
   ]
 
-  var text = "{counts.finished} finished"
+  var text = "{counts.finished.with_commas()} finished"
   for (count, word) in others {
-    if count > 0 { text += ", {count} {word}" }
+    if count > 0 { text += ", {count.with_commas()} {word}" }
   }
 
   text

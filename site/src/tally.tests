@@ -41,3 +41,8 @@ test "the Places and the tally are those of a slow model" (first: Entrant, other
 
   expect tally(lines) == parts.join(", ")
 }
+
+test "a thousand has a comma, as it does in the headline" {
+  text = "Rider,A,B{"\nAnn,1:00,2:00\nBea,1:00,DNF".repeat(1000)}"
+  expect tally(results(story_in(text))) == "1,000 finished, 1,000 DNF"
+}
