@@ -137,23 +137,45 @@ race again, and Save picture makes a poster.
 
 ## The rules
 
+The proofs begin once the text has been split into rows of cells, and end before anything is shown.
+Two limits apply to several of the rules.
+
+- **A word such as DNF or DSQ counts only if it's the whole cell,** and is one of the six above. So
+  a finisher with "DSQ (drafting)" or "Disqualified" under Status still gets a place. REVIEWS.md
+  lists that as a bug.
+- **To finish is to have a time at the last checkpoint,** whichever column that is. Nothing checks
+  that it's the real finish, or that the rider rode every lap.
+
 | Rule | What's proved, for every race | Where |
 |-|-|-|
-| Each line of the sheet is one rider, with the times that are written on it. | From the rows of cells on: each row below the headings is one rider, in order, and each checkpoint's cell is read as just the time, gap, blank or out mark that it spells, except that a zero is a blank where the rules above call it missed. Until it's chosen, a column is a checkpoint exactly when it has a full time, other than a zero after the first such column, unless its heading is a known one such as Rider or Gap. No full time is taken for a name or a team. Once the headings are accepted, so is any sheet whose lines are sound, and no other. | `clock`, `cells`, `columns`, `sheet` |
-| A choice overrules its own column alone, and no time, name or status comes from an ignored one. | A column's purpose is the one chosen for its heading and position, or else the one that it has with nothing chosen. A rider's name, team, status and marks come only from the columns with those purposes. A finish time comes last, and a sheet with two is refused. | `choices`, `sheet` |
-| A race with no missed times is the same as race times, laps or gaps. | A rider's laps add up to just the race times that they were taken from. A column's gaps and "s.t." read as just the times that they stand for, and are refused as described above. That whole pasted sheets then give the same race is only tested. | `laps`, `cells` |
-| No time is guessed, and a missed lap alone never puts a rider out, or out sooner. | A lap gives a time only if all those before it have one, and that's their exact sum. Otherwise it's a blank. A finish time is never added to. No rider is out at or before a lap of theirs that's written, used or not. | `laps`, `sheet` |
-| A missed checkpoint alone never means retirement, and a zero alone never puts a rider out. | A rider is never out without one of the words above, at a checkpoint or in a column of statuses. They're out from that checkpoint on, or from just after their last written time or lap if it's a status. Until it's chosen, a column holds statuses just as described above. Any other blank is missing, and that's the word for it in place of a time. | `cells`, `columns`, `sheet`, `story`, `words` |
-| Riders share a pack exactly when no gap between consecutive riders exceeds the chosen seconds. | That, to the millisecond. Nobody is in a pack behind a slower rider's. No pack is empty, and each lists just its own riders, once each, in the order that they passed. | `packs`, `story` |
-| A time behind is measured from the leader at that checkpoint. | It's the rider's time less the fastest there, and a pack's is the least of its riders'. Its digits stand for just that time. | `story`, `clock`, `words` |
-| A checkpoint is flagged exactly when its leaders weren't timed, and a flag changes no pack or time. | That, as described above. A flag lists just the missing leaders, and where they led. The packs and times at a checkpoint follow from its own marks and the gap alone. | `flags`, `story` |
-| A rider with a status such as DSQ never has a place, or takes one from anybody else. | A rider has a status exactly when their line has such a word in a column of statuses. Each rider has one line of the results, and a place exactly when they have a time at the last checkpoint and no status. It's one more than the number who finished sooner with no status. | `sheet`, `results` |
-| No Place is empty, and nobody is called a DNF or the like unless their line says so. | Each line of the results has a number or a word, and never both. The word is the leftmost in a column of statuses, or else the one at the first checkpoint that has one, in capitals, or else "missing". | `sheet`, `results` |
+| Each line of the sheet is one rider, with the times that are written on it. | Each row below the headings is one rider, in order. Each checkpoint's cell is read as the time, gap, miss or word that's written, and zeros as described above. Until it's chosen, a column is a checkpoint exactly when it has a full time that isn't a missed zero, unless it has a known heading such as Rider or Gap. Once the headings are accepted, a sheet is refused exactly when it has a faulty line, such as one with no name, a time for a name or a team, or times that don't rise. | `clock`, `cells`, `columns`, `sheet` |
+| A choice overrules its own column alone, and no time, name or status comes from an ignored one. | A column is read as chosen, or else as it would be with nothing chosen. Times and statuses come only from the columns that are read as such. For names and teams, that's only tested. A Finish time comes last, and a sheet with two is refused. | `choices`, `sheet` |
+| A race with no missed times is the same as race times, laps or gaps. | Laps add up to the race times that they were taken from. Gaps from the column's topmost time, and "s.t.", work out to theirs. That whole pasted sheets then give the same race is only tested. | `laps`, `cells` |
+| No time is guessed, and a missed lap alone never puts a rider out, or out sooner. | A lap gives a time only if all those before it have one, and that's their exact sum. Nothing is added to a column that's chosen as Finish time. No rider is out at or before a lap of theirs that's written, used or not. | `laps`, `sheet` |
+| A missed checkpoint alone never means retirement, and a zero alone never puts a rider out. | A rider is out only if they have a word such as DNF. At a checkpoint, it applies from there on. In a column of statuses, it applies after their last written time or lap. Anywhere else that they have no time, they're "missing". The columns of statuses are found as described above, but spotting other words in a spare column is only tested. | `cells`, `columns`, `sheet`, `story`, `words` |
+| Riders share a pack exactly when no gap between consecutive riders exceeds the chosen seconds. | That, to the millisecond, among the riders who have a time there. Nobody is in a pack behind a slower rider's. No pack is empty, and each lists its own riders once, in the order that they passed. | `packs`, `story` |
+| A time behind is measured from the leader at that checkpoint. | It's the rider's time less the fastest that was recorded there, and it's written without rounding. A pack's is that of its first rider. | `story`, `clock`, `words` |
+| A checkpoint is flagged exactly when its leaders weren't timed, and a flag changes no pack or time. | That, with the leaders as described above: the front pack at the last unflagged checkpoint. A flag lists just those who are missing, and where they led. | `flags`, `story` |
+| A rider with a status such as DSQ never has a place, or takes one from anybody else. | A rider has a status exactly when a column of statuses has such a word for them. Each rider has one line of the results, and a place exactly when they finished with no status. It's one more than the number who finished sooner with no status. | `sheet`, `results` |
+| No Place is empty, and nobody is called a DNF or the like unless their line says so. | Each line of the results has a number or a word, and never both. The word is the leftmost in a column of statuses, or else the one at the earliest checkpoint, or else "missing". | `sheet`, `results` |
 | The tally agrees with the Places, and adds up to the number of riders. | Each count is the number of lines with that Place, with ABD as DNF and DQ as DSQ, and together they count every line once. Writing the counts as a sentence is only tested. | `results`, `tally` |
-| Every rider who enters a split comes out in a ribbon, or is marked. | Between two checkpoints, each rider is in exactly one stream, once. It joins their places at the two, each of which is a pack, missing or out. Each place is laid out once, as a pack or as a mark on the verge, and each stream as one ribbon between its two places. Painting a scene hands every one of them to its painter. | `streams`, `story`, `chart`, `scene`, `paint_scene`, `paint_road` |
-| Width is riders, and open road is time. | A pack is one lane wide for each rider, and so is a ribbon where it meets one. Ribbons take a pack's lanes one after another. A pack is laid out at its time behind, on one scale for the whole race, plus the lanes of those ahead. | `chart` |
-| Captions pick out the riders who crossed alone. | Every crossing is listed once, and nothing else is. In a crossing, the rider has a time at every checkpoint on the way, and shared a pack at none in between. Somebody from the pack that they left has a time at the next checkpoint. Any from it who are in the new group were with riders of another by the checkpoint before, and are fewer than those in other packs. Two or more of the new group came from one pack. Those who may have come along unseen are just the ones who went missing as the rider left, turned up as they joined, or were missing all the way and were next seen with them. | `crossings` |
+| Every rider who enters a split comes out in a ribbon, or is marked. | Between two checkpoints, each rider is in exactly one ribbon. It joins where they were at the two: in a pack, missing or out. Each pack, mark on the verge and ribbon is laid out once, and is passed to the code that paints it. | `streams`, `story`, `chart`, `scene`, `paint_scene`, `paint_road` |
+| Width is riders, and open road is time. | A pack is laid out one lane wide for each rider, and so is a ribbon where it meets one. It's moved over by its time behind, on one scale for the whole race, and by the lanes of those ahead. "Magnify the front" uses the square root of that time. This is only the layout: nothing is painted thinner than 1.6 pixels, so in a large field, one rider can look as wide as several. | `chart` |
+| Captions pick out the riders who crossed alone. | "Solo moves" has every crossing once, and nothing else. What counts as one is given below. Which of them get a caption on the picture is only tested. | `crossings` |
 | Nobody is said to have bridged unless they came up to the new group from behind, and are then ahead of most of their old group's riders in other packs. Dropping back is the reverse. | A crossing counts as bridging, or as dropping back, exactly when the times show that. Who came from behind is judged at the checkpoint before, against the riders from the pack that gave the new group the most, or the one in front if two tie. | `crossings` |
+
+A crossing is a rider's move from one group to another in which all of these hold.
+
+- The rider has a time at every checkpoint on the way, and is alone at those in between. If there's
+  none in between, nobody else is seen to make the same move.
+- Somebody else from the old group has a time at the next checkpoint.
+- Two or more of the new group came to it from one pack.
+- Any of the old group who are in the new one had already met other riders by the checkpoint before,
+  and are fewer than those of it who are in other packs.
+
+"Alone" goes by the recorded times. It's also proved who may have come along unseen: those who went
+missing as the rider left, turned up as they joined, or were missing all the way and were next seen
+with them.
 
 The proofs are about calls that return, so they don't rule out a panic. Those about painting also
 assume that the page's runtime behaves as Stet's model of it says. A few conditions are checked at
@@ -163,8 +185,8 @@ run time wherever they aren't proved, such as that each rider has a mark for eve
 
 - *The sheet.* Splitting the text into rows of cells, telling stray quote marks from a remark,
   accepting the headings, finding and joining the columns of names and teams, telling which cells
-  are words, reading a checkpoint's name and distance, and the notes. Generated sheets are written
-  out and read back, and those with laps and gaps are compared with a slow model.
+  are words, giving each checkpoint its name and distance, and the notes. Generated sheets are
+  written out and read back, and those with laps and gaps are compared with a slow model.
 - *The choices.* What the list shows, when Lap times or ignoring the last lap is suggested, and when
   choices are saved, kept or reset.
 - *The layout.* How wide a lane is and how much road the scale gets, where the checkpoints and the
