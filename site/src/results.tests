@@ -1,5 +1,6 @@
 import ./choices { Choices }
-import ./exports { choosing, windy_day }
+import ./columns { Purpose }
+import ./exports { choosing, notes_in, problems_in, table_in, windy_day }
 import ./helpers { story_in }
 import ./tally { tally }
 import ./words { headline }
@@ -116,4 +117,53 @@ test "a missed finish alone doesn't make a rider a DNF" {
 test "a status is the Place of a rider whose last lap went unused" {
   text = "Rider,Status,A,B\nAnn,,20:00,20:00\nBea,otl,,20:00\nCy,,,20:00"
   expect places_in(text, Choices { timing: :lap_times }) == "1 OTL missing"
+}
+
+const with_reasons = """
+  Rider,Mill,Finish,Remarks
+  Ann,20:00,40:00,DSQ (drafting)
+  Bea,20:00,40:30,
+  Cy,20:00,,DNF - crash
+  Di,20:00,40:40,(dq)
+  Ed,20:00,40:50,Waited after the DNF
+  Fay,20:00,,Abdominal pain
+  """
+
+test "a status may come with a reason, and the Place is its word alone" {
+  (text, purposes): (Text, List<(Str, Purpose)>) =
+    each((with_reasons, []), (with_reasons.replace("Remarks", "Jury"), [("Jury", :status)]))
+  choices = choosing(text, purposes)
+  expect table_in(text, choices)[1..] == [
+    "DSQ|Ann|+0:00|+0:00",
+    "1|Bea|+0:00|+0:30",
+    "DNF|Cy|+0:00|out",
+    "DQ|Di|+0:00|+0:40",
+    "2|Ed|+0:00|+0:50",
+    "missing|Fay|+0:00|missing",
+  ]
+
+  expect tally_in(text, choices) == "2 finished, 1 DNF, 2 DSQ, 1 missing"
+  expect headline(story_in(text, choices)).contains("Ann (DSQ) led")
+  expect notes_in(text, choices).size == 1
+}
+
+test "outside a column of statuses it gets a note, and at a checkpoint it's refused" {
+  text = with_reasons.replace("Remarks", "Jury")
+  expect tally_in(text) == "4 finished, 2 missing"
+  expect notes_in(text)[1..] == [
+    "Jury isn’t read as a status, so “DSQ (drafting)” there puts nobody out. "
+      + "If it is one, head it “Status”.",
+  ]
+
+  expect problems_in("Rider,Mill,Finish\nAnn,20:00,40:00\nCy,20:00,DNF - crash")[0]
+    .starts_with("3: Cy at Finish: “DNF - crash” isn’t a time.")
+}
+
+test "another word under Status puts nobody out, and a note says so" {
+  text = "Rider,Mill,Finish,Status\nAnn,20:00,40:00,OK\nBea,20:00,40:30,Disqualified"
+  expect tally_in(text) == "2 finished"
+  expect notes_in(text)[1..] == [
+    "Under Status, “Disqualified” puts nobody out. "
+      + "To do that, begin it with DNF, DNS, DSQ, DQ, OTL or ABD.",
+  ]
 }
