@@ -1,7 +1,9 @@
+import unicode
 import ./choices { Choices }
 import ./columns { Purpose }
 import ./exports { choosing, notes_in, problems_in, table_in, windy_day }
 import ./helpers { story_in }
+import ./sheet { list_columns }
 import ./tally { tally }
 import ./words { headline }
 
@@ -166,4 +168,63 @@ test "another word under Status puts nobody out, and a note says so" {
     "Under Status, “Disqualified” puts nobody out. "
       + "To do that, begin it with DNF, DNS, DSQ, DQ, OTL or ABD.",
   ]
+}
+
+// What a jury's remark is made of.
+table Scrap | text: Str | has_letters: Bool {
+  dsq       | "DSQ"     | true
+  dq        | "dq"      | true
+  dnf       | "Dnf"     | true
+  dns       | "DNS"     | true
+  otl       | "otl"     | true
+  abd       | "Abd"     | true
+  ok        | "OK"      | true
+  fin       | "Fin"     | true
+  crash     | "crash"   | true
+  accent    | "ó"       | true
+  space     | " "       | false
+  hard_gap  | "\u{a0}"  | false
+  bracket   | "("       | false
+  dash      | "–"       | false
+  stop      | "."       | false
+  digit     | "2"       | false
+}
+
+// A slow model of a remark's runs of letters, in capitals.
+fn model_words(scraps: [Scrap]) -> List<Text> {
+  spaced = scraps.map(scrap => if scrap.has_letters { scrap.text.upper_ascii() } else { " " })
+  spaced.join("").words().list().map(word => "{word}")
+}
+
+type Holder = status | remarks | chosen | spare
+
+test "a remark takes away a place just if its first word says so, and else a note may quote it" (
+  scraps: List<Scrap>,
+  holder: Holder,
+) {
+  remark = unicode.trim(scraps.map(scrap => scrap.text).join(""))
+  heading = ["Status", "Remarks", "Jury", "Jury"][Int(holder)]
+
+  // Bea's word is what keeps Jury from holding statuses by its contents.
+  text = "Rider,Mill,Finish,{heading}\nAnn,20:00,40:00,{remark}\nBea,20:00,40:30,Fin (flat)"
+  choices = choosing(text, if holder == :chosen { [("Jury", :status)] } else { [] })
+  words = model_words(scraps)
+  first = words.first() else ""
+  is_status = first is "DNF" | "DNS" | "DSQ" | "DQ" | "OTL" | "ABD"
+  expect places_in(text, choices)
+    == if is_status and holder != :spare { "1 {first}" } else { "1 2" }
+
+  is_other = not is_status and words.any(word => word is not "OK" | "FIN")
+  quoted: List<Text> = match holder {
+    :status => [if is_other { remark } else { "Fin (flat)" }]
+    :spare if is_status => [remark]
+    else => []
+  }
+
+  notes = notes_in(text, choices).filter(note => note.contains("puts nobody out"))
+  expect notes.size == quoted.size and quoted.all(cell => notes[0].contains("“{cell}”"))
+
+  // The editor lists the column as Status once it has one.
+  expect (list_columns(text, choices)[3].purpose == :status)
+    == (holder == :chosen or (is_status and holder != :spare))
 }
