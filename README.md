@@ -9,13 +9,6 @@ experimental, and it has only been tried in Chromium.
     stet prove          # proves the claims
     stet release        # writes the site to site/dist
 
-## A question for the owner
-
-**Should a rider with no time at the finish, and no word such as DNF, be called DNF?** The ticket on
-who didn't finish says so. But the brief says that a missed checkpoint alone never means retirement,
-and a finisher whose chip failed looks just the same. So the brief's rule is kept: their Place is
-"missing", and the tally counts them apart. Writing DNF on their line makes them a DNF.
-
 ## Using it
 
 **Paste your times** from a spreadsheet, or open a CSV file. They stay in your browser, and so
@@ -47,6 +40,10 @@ them by keyboard, press Escape and then Tab.
   a heading such as Status, Pos, Gap or Remarks, or with no other words in it but OK, Fin or Finished.
   So a spare column whose only word is ABD holds statuses. Anywhere else such a word could be a team
   or a name, so it puts nobody out, and a note says so.
+- In a column of statuses, a cell counts if its first run of letters is one of those six words, in
+  any case. So "DSQ (drafting)" is a DSQ, and "Abdominal pain" is nothing. Such a cell doesn't make a
+  spare column hold statuses, and at a checkpoint it's refused. Under the heading Status, a note
+  quotes the first cell with any other word but OK, Fin or Finished, and says that it puts nobody out.
 - A finisher with one of those words in a column of statuses gets no place, and the places count only
   the others. The table has the word as their Place, and lists them by time after the placed riders.
   The headline adds it to their name, as in "Ann (DSQ)". Packs, times behind and captions show them
@@ -140,9 +137,9 @@ race again, and Save picture makes a poster.
 The proofs begin once the text has been split into rows of cells, and end before anything is shown.
 Two limits apply to several of the rules.
 
-- **A word such as DNF or DSQ counts only if it's the whole cell,** and is one of the six above. So
-  a finisher with "DSQ (drafting)" or "Disqualified" under Status still gets a place. REVIEWS.md
-  lists that as a bug.
+- **A status has to be one of the six words above, and the first in its cell.** So a finisher with
+  "Disqualified" or "Drafting, DSQ" still gets a place, and only under the heading Status does a note
+  say so. Finding a cell's runs of letters is only tested.
 - **To finish is to have a time at the last checkpoint,** whichever column that is. Nothing checks
   that it's the real finish, or that the rider rode every lap.
 
@@ -156,7 +153,7 @@ Two limits apply to several of the rules.
 | Riders share a pack exactly when no gap between consecutive riders exceeds the chosen seconds. | That, to the millisecond, among the riders who have a time there. Nobody is in a pack behind a slower rider's. No pack is empty, and each lists its own riders once, in the order that they passed. | `packs`, `story` |
 | A time behind is measured from the leader at that checkpoint. | It's the rider's time less the fastest that was recorded there, and it's written without rounding. A pack's is that of its first rider. | `story`, `clock`, `words` |
 | A checkpoint is flagged exactly when its leaders weren't timed, and a flag changes no pack or time. | That, with the leaders as described above: the front pack at the last unflagged checkpoint. A flag lists just those who are missing, and where they led. | `flags`, `story` |
-| A rider with a status such as DSQ never has a place, or takes one from anybody else. | A rider has a status exactly when a column of statuses has such a word for them. Each rider has one line of the results, and a place exactly when they finished with no status. It's one more than the number who finished sooner with no status. | `sheet`, `results` |
+| A rider with a status such as DSQ never has a place, or takes one from anybody else. | A rider has a status exactly when their cell in a column of statuses begins with such a word. Each rider has one line of the results, and a place exactly when they finished with no status. It's one more than the number who finished sooner with no status. | `sheet`, `results` |
 | No Place is empty, and nobody is called a DNF or the like unless their line says so. | Each line of the results has a number or a word, and never both. The word is the leftmost in a column of statuses, or else the one at the earliest checkpoint, or else "missing". | `sheet`, `results` |
 | The tally agrees with the Places, and adds up to the number of riders. | Each count is the number of lines with that Place, with ABD as DNF and DQ as DSQ, and together they count every line once. Writing the counts as a sentence is only tested. | `results`, `tally` |
 | Every rider who enters a split comes out in a ribbon, or is marked. | Between two checkpoints, each rider is in exactly one ribbon. It joins where they were at the two: in a pack, missing or out. Each pack, mark on the verge and ribbon is laid out once, and is passed to the code that paints it. | `streams`, `story`, `chart`, `scene`, `paint_scene`, `paint_road` |

@@ -1,6 +1,6 @@
 // Decides what each column of a pasted sheet is for, until the organizer chooses.
 import json { Json }
-import ./cells { read_mark }
+import ./cells { read_mark, read_status, words_in }
 import ./clock { read_time }
 import ./race { Checkpoint }
 
@@ -98,6 +98,13 @@ fn could_be_names(cells: [Text]) -> Bool {
 // A word that doesn't say how a rider's race went.
 fn is_own_word(cell: Text) -> Bool {
   has_letters(cell) and read_mark(cell) is none and not finished_words.has(cell.lower_ascii())
+}
+
+// Whether a cell has a word that may have been meant as a status, but isn't read as one.
+pub fn is_unknown_status(cell: Str) -> Bool {
+  read_mark(cell) is none
+    and read_status(cell) is none
+    and words_in(cell).any(word => not finished_words.has(word.lower_ascii()))
 }
 
 fn has_letters(cell: Text) -> Bool {

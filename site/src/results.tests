@@ -168,6 +168,9 @@ test "another word under Status puts nobody out, and a note says so" {
     "Under Status, “Disqualified” puts nobody out. "
       + "To do that, begin it with DNF, DNS, DSQ, DQ, OTL or ABD.",
   ]
+
+  expect notes_in(text.replace("OK", each("Finished", "fin.", "n/a", "12"))) == notes_in(text)
+  expect notes_in(text, choosing(text, [("Status", :ignored)])).size == 1
 }
 
 // What a jury's remark is made of.

@@ -1,10 +1,10 @@
 // Reads the times that an organizer pastes: a line of headings, and then a line for each rider.
 import csv
 import unicode
-import ./cells { Cell, read_column, read_gap, read_mark, says_out }
+import ./cells { Cell, read_column, read_gap, read_mark, read_status, says_out }
 import ./choices { Choices }
 import ./clock { read_time, show_time }
-import ./columns { Purpose, find_purposes, read_checkpoint }
+import ./columns { Purpose, find_purposes, is_unknown_status, read_checkpoint }
 import ./laps { race_mark }
 import ./race { Checkpoint, Mark, OutWord, Race, Rider }
 import ./words { listed }
@@ -47,7 +47,7 @@ pub fn list_columns(text: Str, choices: Choices) -> List<Column> {
   List.filled_by(first.cells.size, at => {
     is_idle = header.purposes[at] == :status
       and not header.is_chosen(at)
-      and not rows[1..].any(row => says_out(row.cell(at)))
+      and rows[1..].all(row => read_status(row.cell(at)) is none)
     purpose = if is_idle { Purpose.ignored } else { header.purposes[at] }
     Column { heading: first.cells[at], label: header.heading(at), purpose }
   })
@@ -94,7 +94,7 @@ spec fn is_sound_sheet(rows: [Row], choices: Choices) -> Bool {
 spec fn is_only_out_by_word(rider: Rider, header: Header, row: Row) -> Bool {
   not rider.marks.has(:out)
     or (any column in header.course() { says_out(row.cell(column)) })
-    or (any column in header.columns(:status) { says_out(row.cell(column)) })
+    or (any column in header.columns(:status) { read_status(row.cell(column)) is not none })
 }
 
 // This fails at a problem with the whole sheet, but collects those of the riders.
@@ -275,7 +275,7 @@ fn Row.cell(self, column: Int) -> Text {
   @cells.get(column) else ""
 }
 
-// The first word such as DNF in these columns, in capitals.
+// The first word such as DNF that's a whole cell in these columns, in capitals.
 fn Row.first_word(self, columns: [Int]) -> OutWord? {
   claim (result is none) == every column in columns { not says_out(@cell(column)) }
   claim if result is some(word) {
@@ -287,6 +287,17 @@ fn Row.first_word(self, columns: [Int]) -> OutWord? {
   }
 
   @cell(try columns.first_where(column => says_out(@cell(column)))).upper_ascii()
+}
+
+// The leftmost status in these columns.
+fn Row.status(self, columns: [Int]) -> OutWord? {
+  claim (result is none) == every column in columns { read_status(@cell(column)) is none }
+  claim result is none or any at, column in columns {
+    result == read_status(@cell(column))
+      and every before in 0..at { read_status(@cell(columns[before])) is none }
+  }
+
+  read_status(@cell(try columns.first_where(column => read_status(@cell(column)) is not none)))
 }
 
 fn Row.joined(self, columns: [Int]) -> Text {
@@ -333,10 +344,10 @@ fn written_marks(cells: [Cell]) -> List<Mark> {
 // The rider has the name, the team and the words on their line, and the mark that each cell works
 // out to. The only change is that a status such as DNF puts them out after their last written time.
 spec fn is_read_from(rider: Rider, header: Header, row: Row, cells: [Cell]) -> Bool {
-  has_status = any column in header.columns(:status) { says_out(row.cell(column)) }
+  has_status = row.status(header.columns(:status)) is not none
   rider.name == row.joined(header.columns(:name))
     and rider.team == row.joined(header.columns(:team))
-    and rider.status == row.first_word(header.columns(:status))
+    and rider.status == row.status(header.columns(:status))
     and rider.out_word == row.first_word(header.course())
     and hides_no_time(header, row)
     and are_sound(cells, header.laps())
@@ -408,7 +419,7 @@ fn read_rider(header: Header, row: Row, cells: [Cell]) -> Rider {
   var marks = read_marks(header, row, cells, name)
 
   // Results often have the DNF in a column of its own, such as the position or the status.
-  status = row.first_word(header.columns(:status))
+  status = row.status(header.columns(:status))
   if status is not none { retire(edit marks, written_marks(cells)) }
   out_word = row.first_word(header.course())
   Rider { name, team: row.joined(header.columns(:team)), status, out_word, marks }
@@ -542,10 +553,19 @@ fn notes_on(header: Header, rows: [Row], cells: [List<Cell>], race: Race) -> Lis
 
   for column in header.columns(:ignored) {
     if header.is_chosen(column) { continue }
-    word = rows.map(row => row.cell(column)).first_where(cell => says_out(cell)) else continue
+    row = rows.first_where(it => read_status(it.cell(column)) is not none) else continue
     notes.push(
-      "{header.heading(column)} isn’t read as a status, so “{word}” there puts nobody out. "
-        + "If it is one, head it “Status”."
+      "{header.heading(column)} isn’t read as a status, so “{row.cell(column)}” there puts nobody "
+        + "out. If it is one, head it “Status”."
+    )
+  }
+
+  for column in header.columns(:status) {
+    if header.headings[column].lower_ascii() != "status" { continue }
+    row = rows.first_where(it => is_unknown_status(it.cell(column))) else continue
+    notes.push(
+      "Under {header.heading(column)}, “{row.cell(column)}” puts nobody out. "
+        + "To do that, begin it with DNF, DNS, DSQ, DQ, OTL or ABD."
     )
   }
 
