@@ -1,6 +1,9 @@
+import ./choices { Choices }
 import ./clock { read_time }
 import ./exports { as_laps, choosing, notes_in, problems_in, race_in, rising_laps, table_in }
 import ./helpers { story_in }
+import ./results { results }
+import ./tally { tally }
 
 test "laps are only added up when that's chosen" {
   expect table_in(rising_laps)[1..]
@@ -95,4 +98,61 @@ test "a lap that nobody has a time for only counts as missed once it's chosen" {
   expect notes_in(text, as_laps) == ["Not used as checkpoints: B."]
   expect table_in(text, choosing(text, [("B", :checkpoint)], :lap_times))[1]
     == "missing|Ann|+0:00|missing|missing"
+}
+
+const short_rides = """
+  Pos,Rider,Total,Lap 1,Lap 2,Lap 3
+  1,Ann,1:00:00,20:00,20:00,20:00
+  2,Bea,1:00:30,20:00,20:00,20:30
+  3,Cy,50:00,25:00,25:00,
+  4,Di,52:05,26:00,26:00,
+  DNF,Ed,21:00,21:00,,
+  """
+
+const stopped_note = "For Cy, Di and Ed, the Finish time is within 5 seconds of the sum of their "
+  + "laps. It only says when they stopped, so it counts as missed."
+
+fn without_last_lap() -> Choices {
+  choosing(short_rides, [("Total", :finish), ("Lap 3", :ignored)], :lap_times)
+}
+
+test "a total that only says when a rider stopped earns no place, and isn't refused" {
+  (from, to) = each(("50:00", "50:00"), ("50:00", "50:01"), ("52:05", "51:55"))
+  (text, choices) = (short_rides.replace(from, to), without_last_lap())
+  expect table_in(text, choices) == [
+    "Lap 1|Lap 2|Finish",
+    "1|Ann|+0:00|+0:00|+0:00",
+    "2|Bea|+0:00|+0:00|+0:30",
+    "missing|Cy|+5:00|+10:00|missing",
+    "missing|Di|+6:00|+12:00|missing",
+    "DNF|Ed|+1:00|out|out",
+  ]
+
+  expect tally(results(story_in(text, choices))) == "2 finished, 1 DNF, 2 missing"
+  expect notes_in(text, choices) == ["Not used as checkpoints: Pos, Lap 3.", stopped_note]
+}
+
+test "a total that's further below the laps' sum is still refused" {
+  expect problems_in(short_rides.replace("52:05", "51:54"), without_last_lap())
+    == ["5: Di at Total: 51:54 isn’t later than 52:00, the time before it."]
+}
+
+test "if the last lap ends at the finish, the riders with every lap keep their totals" {
+  choices = choosing(short_rides, [("Total", :finish)], :lap_times)
+  expect problems_in(short_rides, choices) == [
+    "2: Ann at Total: 1:00:00 isn’t later than 1:00:00, the time before it.",
+    "3: Bea at Total: 1:00:30 isn’t later than 1:00:30, the time before it.",
+  ]
+
+  text = short_rides.replace("1:00:00", "1:00:02").replace("1:00:30", "1:00:32")
+  expect table_in(text, choices) == [
+    "Lap 1|Lap 2|Lap 3|Finish",
+    "1|Ann|+0:00|+0:00|+0:00|+0:00",
+    "2|Bea|+0:00|+0:00|+0:30|+0:30",
+    "missing|Cy|+5:00|+10:00|missing|missing",
+    "missing|Di|+6:00|+12:00|missing|missing",
+    "DNF|Ed|+1:00|out|out|out",
+  ]
+
+  expect notes_in(text, choices) == ["Not used as checkpoints: Pos.", stopped_note]
 }
