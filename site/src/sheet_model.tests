@@ -3,7 +3,9 @@ import ./choices { Choices, Timing }
 import ./clock { show_gap, show_time }
 import ./columns { Purpose }
 import ./exports { as_laps, choosing, race_in }
+import ./helpers { story_in }
 import ./race { Mark, minute }
+import ./results { results }
 import ./sheet { read_sheet }
 
 type Stride = Int where 1 <= it <= 4
@@ -74,11 +76,35 @@ fn model_cell(lines: [Line], number: Int, at: Int, timing: Timing) -> Mark? {
   }
 }
 
+fn model_time(lines: [Line], number: Int, at: Int) -> Int? {
+  Int(try (try model_cell(lines, number, at, :lap_times)).time())
+}
+
+fn model_laps(lines: [Line], number: Int) -> List<Int> {
+  [0, 1, 2].filter_map(at => model_time(lines, number, at))
+}
+
+fn model_is_close(lines: [Line], number: Int) -> Bool {
+  model_time(lines, number, 3) is some(finish)
+    and -5000 <= finish - model_laps(lines, number).sum() <= 5000
+}
+
+// A slow model of whether a finish time only says when its rider stopped.
+fn model_stopped(lines: [Line], number: Int, timing: Timing) -> Bool {
+  if timing == :race_times or not model_is_close(lines, number) { return false }
+  whole = List
+    .filled_by(lines.size, other => other)
+    .filter(other => model_laps(lines, other).size == 3 and model_time(lines, other, 3) is not none)
+    .sorted_by(other => (model_laps(lines, other).sum(), other))
+  not (whole.has(number) and model_is_close(lines, whole[0]))
+}
+
 // A slow model of a rider's marks, and of whether any laps went unused.
 fn model_rider(lines: [Line], number: Int, timing: Timing) -> (List<Mark>, Bool)? {
   var marks = List<Mark>(), latest = -1, reached = 0, has_unused = false
   for at in 0..4 {
-    cell = try model_cell(lines, number, at, timing)
+    is_stop = at == 3 and model_stopped(lines, number, timing)
+    cell = if is_stop { Mark.blank } else { try model_cell(lines, number, at, timing) }
     :timed(written) = cell else {
       marks.push(cell)
       continue
@@ -110,6 +136,7 @@ fn model_early_finish(lines: [Line], number: Int, timing: Timing) -> Bool {
   (marks, _) = model_rider(without, number, timing) else return false
   some(:timed(finish)) = model_cell(lines, number, 3, timing) else return false
   timing == :lap_times
+    and not model_stopped(lines, number, timing)
     and not [0, 1, 2].any(at => lines[number].entry(at) == :dnf)
     and marks.any(mark => mark is :timed(sum) and finish <= sum)
 }
@@ -135,9 +162,11 @@ fn compare(lines: [Line], timing: Timing) -> List<Line> {
     }
     :readable(race, notes) => {
       note = notes.filter(it => it.contains("went unused")).join("").replace(",", " ")
+      stops = notes.filter(it => it.contains("when they stopped")).join("").replace(",", " ")
       expect race.riders.size == lines.size
       for number, rider in race.riders {
         expect expected[number] == some((rider.marks, note.contains("Rider {number} ")))
+        expect stops.contains("Rider {number} ") == model_stopped(lines, number, timing)
       }
     }
   }
@@ -170,5 +199,35 @@ test "an ignored column changes nothing, whatever its heading and its cells" (
     )
     expect race_in(text, choosing(text, [(heading, :ignored)], timing))
       == race_in(sheet_of("A,B", plain), Choices { timing })
+  }
+}
+
+// A rider on a circuit of four laps. If they stop early, their Total is off their laps by `drift`.
+type Ridden = Int where 1 <= it <= 4
+type Drift = Int where -5000 <= it <= 5000
+type Told = nowhere | under_status | at_next_lap
+data Ride { pace: Stride, laps: Ridden, drift: Drift, dnf: Told }
+
+fn Ride.cells(self) -> List<Text> {
+  (lap, has_stopped) = (600_000 + 7_001 * @pace, @laps < 4)
+  var cells = List.filled_by(4, at => if at < @laps { show_time(lap) } else { "" })
+  if has_stopped and @dnf == :at_next_lap { cells[@laps] = "DNF" }
+  cells.push(show_time(@laps * lap + if has_stopped { @drift } else { 2000 }))
+  cells.push(if has_stopped and @dnf == :under_status { "DNF" } else { "" })
+  cells
+}
+
+test "whatever Total a timer gives the others, just those who rode every lap are placed" (
+  others: List<Ride>,
+  last_lap_is_ignored: Bool,
+) {
+  rides = [Ride { pace: 1, laps: 4, drift: 0, dnf: :nowhere }] + others
+  text = sheet_of("A,B,C,D,Total,Status", rides.map(ride => ride.cells()))
+  last_lap = if last_lap_is_ignored { Purpose.ignored } else { Purpose.checkpoint }
+  choices = choosing(text, [("D", last_lap), ("Total", :finish)], :lap_times)
+  for line in results(story_in(text, choices)) {
+    ride = rides[line.rider]
+    ahead = rides.count(other => other.laps == 4 and other.pace < ride.pace)
+    expect line.position == if ride.laps == 4 { some(ahead + 1) } else { none }
   }
 }
