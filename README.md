@@ -9,6 +9,14 @@ experimental, and it has only been tried in Chromium.
     stet prove          # proves the claims
     stet release        # writes the site to site/dist
 
+## A question for the owner
+
+**What if the fastest rider so far abandons on an ignored last lap?** Take Lap times, with Lap 3
+ignored: `Rider,Total,Lap 1,Lap 2,Lap 3` / `Ann,1:00:00,20:00,20:00,20:00` / `Cy,38:01,19:00,19:00,`.
+Cy has every lap that's read, and the lowest sum. So by the ticket's exception, the last lap is taken
+to end at the finish, and Cy wins with no note. With a Total of 38:00, his line is refused. Emptying
+his Total mends both. Should an ignored lap to the right of the others turn the exception off?
+
 ## Using it
 
 **Paste your times** from a spreadsheet, or open a CSV file. They stay in your browser, and so
@@ -75,8 +83,16 @@ switches by itself, but suggests it if two checkpoints' headings begin with "Lap
   they're out. A note names those whose later laps went unused.
 - A status puts a rider out only after their last written lap, used or not. A lap after a DNF is
   refused.
-- A Finish time has to be later than the sum before it. If any line is refused for that, the editor
-  says once, above the problems, "If the last lap ends at the finish, choose Ignore for that lap."
+- Timers give lapped riders and abandons a Total too. So a Finish time within 5 seconds either way of
+  the sum of the rider's written laps, used or not, only says when they stopped. It counts as missed,
+  and one note names those riders. Gaps and `s.t.` are worked out first. **A short ride whose Total is
+  further off can still get a place.**
+- There's one exception. Among riders with every lap and a Finish time, take the lowest sum, the
+  topmost if tied. If that rider's Finish time is within those 5 seconds, the last lap ends at the
+  finish, and riders with every lap keep their Finish times.
+- A Finish time that counts has to be later than the sum before it. If any line is refused for that,
+  the editor says once, above the problems, "If the last lap ends at the finish, choose Ignore for
+  that lap."
 
 **Gaps** can stand for race times, at a checkpoint or under Finish time.
 
@@ -141,14 +157,15 @@ Two limits apply to several of the rules.
   "Disqualified" or "Drafting, DSQ" still gets a place, and only under the heading Status does a note
   say so. Finding a cell's runs of letters is only tested.
 - **To finish is to have a time at the last checkpoint,** whichever column that is. Nothing checks
-  that it's the real finish, or that the rider rode every lap.
+  that it's the real finish. A short ride is only found by a Finish time that's near its laps' sum.
 
 | Rule | What's proved, for every race | Where |
 |-|-|-|
 | Each line of the sheet is one rider, with the times that are written on it. | Each row below the headings is one rider, in order. Each checkpoint's cell is read as the time, gap, miss or word that's written, and zeros as described above. Until it's chosen, a column is a checkpoint exactly when it has a full time that isn't a missed zero, unless it has a known heading such as Rider or Gap. Once the headings are accepted, a sheet is refused exactly when it has a faulty line, such as one with no name, a time for a name or a team, or times that don't rise. | `clock`, `cells`, `columns`, `sheet` |
 | A choice overrules its own column alone, and no time, name or status comes from an ignored one. | A column is read as chosen, or else as it would be with nothing chosen. Times and statuses come only from the columns that are read as such. For names and teams, that's only tested. A Finish time comes last, and a sheet with two is refused. | `choices`, `sheet` |
-| A race with no missed times is the same as race times, laps or gaps. | Laps add up to the race times that they were taken from. Gaps from the column's topmost time, and "s.t.", work out to theirs. That whole pasted sheets then give the same race is only tested. | `laps`, `cells` |
+| A race with no missed times is the same as race times, laps or gaps, unless a Finish time only says when a rider stopped. | Laps add up to the race times that they were taken from. Gaps from the column's topmost time, and "s.t.", work out to theirs. That whole pasted sheets then give the same race is only tested. | `laps`, `cells` |
 | No time is guessed, and a missed lap alone never puts a rider out, or out sooner. | A lap gives a time only if all those before it have one, and that's their exact sum. Nothing is added to a column that's chosen as Finish time. No rider is out at or before a lap of theirs that's written, used or not. | `laps`, `sheet` |
+| Nobody gets a place from a Finish time that only says when they stopped. | With Lap times, a Finish time counts as missed exactly when it's within 5 seconds of the rider's written laps, and the exception above doesn't cover them. No other cell changes. A rider with no time at the finish has no place. | `laps`, `sheet`, `results` |
 | A missed checkpoint alone never means retirement, and a zero alone never puts a rider out. | A rider is out only if they have a word such as DNF. At a checkpoint, it applies from there on. In a column of statuses, it applies after their last written time or lap. Anywhere else that they have no time, they're "missing". The columns of statuses are found as described above, but spotting other words in a spare column is only tested. | `cells`, `columns`, `sheet`, `story`, `words` |
 | Riders share a pack exactly when no gap between consecutive riders exceeds the chosen seconds. | That, to the millisecond, among the riders who have a time there. Nobody is in a pack behind a slower rider's. No pack is empty, and each lists its own riders once, in the order that they passed. | `packs`, `story` |
 | A time behind is measured from the leader at that checkpoint. | It's the rider's time less the fastest that was recorded there, and it's written without rounding. A pack's is that of its first rider. | `story`, `clock`, `words` |

@@ -1,6 +1,6 @@
 // The editor's choices, as they're made on the page.
 import test_tabs { BoundingBox, BrowserTab, becomes_true, css, open_tab, wait }
-import ./exports { dead_mat, finish_first, rising_laps }
+import ./exports { dead_mat, finish_first, rising_laps, short_rides }
 import ./pages { paste_times, save_picture, table_rows }
 
 with test_tabs
@@ -266,6 +266,19 @@ test "that sentence is for a total among lap times alone, even one that's past t
   expect verdict(tab)[0] == last_lap_advice and verdict(tab).last() == "And 1 more."
   tab.click("Race times")
   expect verdict(tab).last() == "And 2 more." and not verdict(tab).has(last_lap_advice)
+}
+
+test "short rides don't hold a sheet up, and their riders are named in the editor and on the page" {
+  tab = open_with(short_rides)
+  tab.click("Lap times")
+  tab.type("Total", "Finish time")
+  expect verdict(tab).map(line => "{line.first_chars(11)}")
+    == ["If the last", "Line 2: Ann", "Line 3: Bea"]
+  tab.type("Lap 3", "Ignore")
+  expect verdict(tab)[2].starts_with("For Cy, Di and Ed, the Finish time")
+  tab.click("Draw the race")
+  expect tab.texts(css("#tally")) == ["2 finished, 1 DNF, 2 missing"]
+  expect tab.has_text(css("#notes"), "For Cy, Di and Ed, the Finish time")
 }
 
 fn is_within(inner: BoundingBox, outer: BoundingBox) -> Bool {

@@ -23,6 +23,15 @@ pub const rising_laps = """
   Cy,20:00,21:25,21:30
   """
 
+pub const short_rides = """
+  Pos,Rider,Total,Lap 1,Lap 2,Lap 3
+  1,Ann,1:00:00,20:00,20:00,20:00
+  2,Bea,1:00:30,20:00,20:00,20:30
+  3,Cy,50:00,25:00,25:00,
+  4,Di,52:05,26:00,26:00,
+  DNF,Ed,21:00,21:00,,
+  """
+
 pub const windy_day = """
   Rider,Status,Mill,Bridge,Finish
   Ann,,20:00,40:00,1:00:00

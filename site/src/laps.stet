@@ -1,7 +1,9 @@
 // Adds a rider's laps up into race times.
-import ./race { Mark, Millis }
+import ./race { Mark, Millis, second }
 
-spec fn duration(lap: Mark) -> Int {
+pub const stop_seconds = 5
+
+fn duration(lap: Mark) -> Int {
   if lap is :timed(time) { time } else { 0 }
 }
 
@@ -43,3 +45,46 @@ pub proof fn laps_read_back(times: [Millis], laps: [Mark], at: Size) {
 
   if at > 0 { laps_read_back(times, laps, at - 1) }
 }
+
+// Timers give lapped riders and abandons a total too. For each rider's written marks, this finds
+// whether the finish time that follows their laps only says when they stopped.
+pub fn find_stops(lines: [List<Mark>], laps: Size) -> List<Bool> {
+  claim result.size == lines.size
+  claim every line, written in lines {
+    result[line]
+      == (ends_with_laps(written, laps)
+        and not (is_whole(written) and last_lap_ends_at_finish(lines, laps)))
+  }
+
+  keeps_whole = last_lap_ends_at_finish(lines, laps)
+  lines.map(written => ends_with_laps(written, laps) and not (keeps_whole and is_whole(written)))
+}
+
+// This goes by the fastest rider with every lap and a finish time, or the topmost if they tie.
+fn last_lap_ends_at_finish(lines: [List<Mark>], laps: Size) -> Bool {
+  claim result == any line, fastest in lines {
+    is_whole(fastest) and ends_with_laps(fastest, laps) and every other, written in lines {
+      not is_whole(written) or (lap_sum(fastest, laps), line) <= (lap_sum(written, laps), other)
+    }
+  }
+
+  fastest =
+    lines.min_by(written => (not is_whole(written), lap_sum(written, laps))) else return false
+  is_whole(fastest) and ends_with_laps(fastest, laps)
+}
+
+fn is_whole(written: [Mark]) -> Bool { written.all(mark => mark is :timed(_)) }
+
+// Whether there are laps and then a finish time, which is all but the same as their sum.
+fn ends_with_laps(written: [Mark], laps: Size) -> Bool {
+  claim result
+    == (0 < laps < written.size
+      and written[laps] is :timed(finish)
+      and -5000 <= finish - written[..laps].sum(duration) <= 5000)
+
+  some(:timed(finish)) = written.get(laps) else return false
+  laps > 0 and (finish - lap_sum(written, laps)).abs() <= stop_seconds * second
+}
+
+// The laps after a missed one count too.
+fn lap_sum(written: [Mark], laps: Size) -> Int { written.first_items(laps).sum(duration) }

@@ -1,6 +1,8 @@
 import ./choices { Choices }
 import ./clock { read_time }
-import ./exports { as_laps, choosing, notes_in, problems_in, race_in, rising_laps, table_in }
+import ./exports {
+  as_laps, choosing, notes_in, problems_in, race_in, rising_laps, short_rides, table_in,
+}
 import ./helpers { story_in }
 import ./results { results }
 import ./tally { tally }
@@ -100,15 +102,6 @@ test "a lap that nobody has a time for only counts as missed once it's chosen" {
     == "missing|Ann|+0:00|missing|missing"
 }
 
-const short_rides = """
-  Pos,Rider,Total,Lap 1,Lap 2,Lap 3
-  1,Ann,1:00:00,20:00,20:00,20:00
-  2,Bea,1:00:30,20:00,20:00,20:30
-  3,Cy,50:00,25:00,25:00,
-  4,Di,52:05,26:00,26:00,
-  DNF,Ed,21:00,21:00,,
-  """
-
 const stopped_note = "For Cy, Di and Ed, the Finish time is within 5 seconds of the sum of their "
   + "laps. It only says when they stopped, so it counts as missed."
 
@@ -155,4 +148,36 @@ test "if the last lap ends at the finish, the riders with every lap keep their t
   ]
 
   expect notes_in(text, choices) == ["Not used as checkpoints: Pos.", stopped_note]
+}
+
+// The Places of riders whose lines have a Total and two laps, from the top of the sheet down.
+fn places_with_totals(lines: Str) -> Text {
+  text = "Rider,Total,A,B\n{lines}"
+  table = table_in(text, choosing(text, [("Total", :finish)], :lap_times))
+  table[1..].map(row => "{row.cut('|').0}").join(" ")
+}
+
+test "a total that's more than 5 seconds after a short ride still gets a place" {
+  expect places_with_totals("Ann,1:00:00,20:00,20:00\nCy,25:05,25:00,") == "1 missing"
+  expect places_with_totals("Ann,1:00:00,20:00,20:00\nCy,25:05.001,25:00,") == "2 1"
+}
+
+test "gaps and s.t. are worked out before a total is found to be a stop" {
+  expect places_with_totals(
+    "Cy,50:00,25:00,25:00\nAnn,+10:00,20:00,20:00\nDi,+2:00,26:00,26:00\nBea,s.t.,20:00,20:01"
+  ) == "missing 2 missing 1"
+}
+
+test "the lowest sum decides whether the last lap ends at the finish, and the topmost if tied" {
+  (close, far) = ("Ann,40:01,20:00,20:00", "Bea,1:00:00,20:00,20:00")
+  expect places_with_totals("{close}\n{far}") == "1 2"
+  expect places_with_totals("{far}\n{close}") == "1 missing"
+  expect places_with_totals("{far}\nAnn,40:01,20:00,19:59") == "2 1"
+  expect places_with_totals("Cy,,19:00,19:00\nDi,1:01:00,,19:00\n{close}") == "missing 2 1"
+}
+
+test "with race times, no finish time is taken for a stop" {
+  text = "Rider,Total,A\nAnn,40:00,19:00\nBea,20:01,20:00\nCy,0:03,"
+  expect table_in(text, choosing(text, [("Total", :finish)]))[2..]
+    == ["2|Bea|+1:00|+19:58", "1|Cy|missing|+0:00"]
 }

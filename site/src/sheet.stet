@@ -5,7 +5,7 @@ import ./cells { Cell, read_column, read_gap, read_mark, read_status, says_out }
 import ./choices { Choices }
 import ./clock { read_time, show_time }
 import ./columns { Purpose, find_purposes, is_unknown_status, read_checkpoint }
-import ./laps { race_mark }
+import ./laps { find_stops, race_mark, stop_seconds }
 import ./race { Checkpoint, Mark, OutWord, Race, Rider }
 import ./words { listed }
 
@@ -77,7 +77,7 @@ spec fn is_race_of(race: Race, rows: [Row], choices: Choices) -> Bool {
     and race.checkpoints.size == header.course().size >= 2
     and race.riders.size == rows.size - 1 >= 1
     and every number, rider in race.riders {
-      is_read_from(rider, header, rows[number + 1], read_cells(header, rows[1..])[number])
+      is_read_from(rider, header, rows[number + 1], counted_cells(header, rows[1..])[number])
         and is_only_out_by_word(rider, header, rows[number + 1])
     }
 }
@@ -85,8 +85,12 @@ spec fn is_race_of(race: Race, rows: [Row], choices: Choices) -> Bool {
 spec fn is_sound_sheet(rows: [Row], choices: Choices) -> Bool {
   opaque
   read_header(rows, choices) returns header and every number in 1..rows.size {
-    is_sound(header, rows[number], read_cells(header, rows[1..])[number - 1])
+    is_sound(header, rows[number], counted_cells(header, rows[1..])[number - 1])
   }
+}
+
+spec fn counted_cells(header: Header, rows: [Row]) -> [List<Cell>] {
+  without_stops(read_cells(header, rows), header.laps())
 }
 
 // However many cells they leave empty, a rider isn't out unless their line has a word such as DNF,
@@ -103,7 +107,8 @@ fn read_race(rows: [Row], choices: Choices) -> Reading {
   claim if succeeds and result is :readable(race, _) { is_race_of(race, rows, choices) }
 
   header = read_header(rows, choices)
-  cells = read_cells(header, rows[1..])
+  written = read_cells(header, rows[1..])
+  cells = without_stops(written, header.laps())
   var riders = List<Rider>(), problems = List<Problem>()
   for done, row in rows[1..] {
     invariant problems.is_empty()
@@ -126,7 +131,7 @@ fn read_race(rows: [Row], choices: Choices) -> Reading {
 
   if not problems.is_empty() { return :faulty(problems) }
   race = Race { checkpoints: header.checkpoints(), riders }
-  :readable(race, notes_on(header, rows[1..], cells, race))
+  :readable(race, notes_on(header, rows[1..], written, cells, race))
 }
 
 fn read_rows(text: Str) -> List<Row> {
@@ -321,6 +326,24 @@ fn read_cells(header: Header, rows: [Row]) -> List<List<Cell>> {
   })
 
   List.filled_by(rows.size, line => columns.map(column => column[line]))
+}
+
+// A finish time that only says when its rider stopped counts as missed.
+fn without_stops(lines: [List<Cell>], laps: Size) -> List<List<Cell>> {
+  spec is_stop = find_stops(lines.map(cells => written_marks(cells)), laps)
+  claim result.size == lines.size
+  claim every line, cells in lines {
+    result[line].size == cells.size and every at, cell in cells {
+      result[line][at] == if at == laps and is_stop[line] { :marked(:blank) } else { cell }
+    }
+  }
+
+  stops = find_stops(lines.map(cells => written_marks(cells)), laps)
+  List.filled_by(lines.size, line => {
+    var cells = lines[line]
+    if stops[line] { cells[laps] = :marked(:blank) }
+    cells
+  })
 }
 
 // There's a cell for each checkpoint, and it's out just if the row has a word such as DNF there.
@@ -524,7 +547,14 @@ spec fn stops_at(marks: [Mark], at: Int) -> Bool {
     and every later in max(at, 0)..marks.size { marks[later] == :blank }
 }
 
-fn notes_on(header: Header, rows: [Row], cells: [List<Cell>], race: Race) -> List<Text> {
+// `cells` are the `written` ones, without the finish times that only say when a rider stopped.
+fn notes_on(
+  header: Header,
+  rows: [Row],
+  written: [List<Cell>],
+  cells: [List<Cell>],
+  race: Race,
+) -> List<Text> {
   var notes = List<Text>()
   unused = (header.columns(:status) + header.columns(:ignored))
     .filter(column => header.headings[column] != "")
@@ -535,14 +565,22 @@ fn notes_on(header: Header, rows: [Row], cells: [List<Cell>], race: Race) -> Lis
     )
   }
 
-  var cut_short = List<Text>(), unseen = List<Text>()
+  var stopped = List<Text>(), cut_short = List<Text>(), unseen = List<Text>()
   for number, rider in race.riders {
+    if cells[number] != written[number] { stopped.push(rider.name) }
     if written_marks(cells[number]).count(mark => mark is :timed(_))
         > rider.marks.count(mark => mark is :timed(_)) {
       cut_short.push(rider.name)
     } else if rider.marks.all(mark => mark == :blank) {
       unseen.push(rider.name)
     }
+  }
+
+  if not stopped.is_empty() {
+    notes.push(
+      "For {listed(stopped)}, the Finish time is within {stop_seconds} seconds of the sum of their "
+        + "laps. It only says when they stopped, so it counts as missed."
+    )
   }
 
   if not cut_short.is_empty() {
