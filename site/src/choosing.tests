@@ -91,6 +91,28 @@ test "any key that renames a column drops its choice" {
   expect shown(tab) == as_chosen.replace("checkpoint checkpoint", "checkpoint team")
 }
 
+test "a rider can be typed in key by key, and no column loses its choice" {
+  set_time_limit(120s)
+  tab = open_with(
+    "Rider\tMill\tFinish\tGC\nLee, Ann\t20:00\t40:00\t5:10:00\nRoy, Bea\t20:00\t40:30\t5:02:00"
+  )
+  tab.type("GC", "Ignore")
+  tab.click("Draw the race")
+  tab.click("Edit the times")
+  tab.press_in("Times", "ctrl+home")
+  for key in ["down", "end", "enter"] { tab.press(key) }
+  for char in "Fox, Di\t20:00\t40:10\t5:20:00".chars {
+    tab.press(if char == '\t' { "tab" } else if char == ' ' { "space" } else { "{char}" })
+    expect shown(tab) == "name checkpoint checkpoint ignored"
+  }
+
+  rows: List<Text> = ["1|Lee, Ann|+0:00|+0:00", "2|Fox, Di|+0:00|+0:10", "3|Roy, Bea|+0:00|+0:30"]
+  tab.click("Draw the race")
+  expect table_rows(tab) == rows
+  tab.reload()
+  expect table_rows(tab) == rows
+}
+
 test "a draft keeps its choices, until its times are emptied" {
   tab = open_with(finish_first)
   choose_three(tab)

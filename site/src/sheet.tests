@@ -1,4 +1,7 @@
 import ./exports { notes_in, problems_in, race_in }
+import ./helpers { story_in }
+import ./results { results }
+import ./tally { tally }
 
 test "a sheet may be separated by tabs, commas or semicolons" {
   text = "Bib|Rider|Team|Mill km 20|Finish km 50\r\n7| Zoë Li |Tern|30:00|1:15:00\r\n"
@@ -407,4 +410,16 @@ test "a note names just the lines with no time and no word such as DNS" (
 test "a status keeps a line out of that note, but a team that's spelled like one doesn't" {
   expect notes_in("Pos,Rider,Team,A,B\n1,Ann,,1:00,2:00\nDNS,Bea,,,\n,Cy,ABD,-,")[1..]
     == ["Cy has no time and no word such as DNS, so that line counts as a missing rider."]
+}
+
+test "a line with a comma and no times doesn't upset a sheet of “Last, First” names" {
+  line = each("Fox, Di", "Women, 40+")
+  text = "Rider|Mill|Finish\nLee, Ann|20:00|40:00\n{line}\nRoy, Bea|20:00|40:30".replace(
+    "|",
+    each("\t", ";"),
+  )
+  expect race_in(text).riders.map(rider => rider.name) == ["Lee, Ann", line, "Roy, Bea"]
+  expect tally(results(story_in(text))) == "2 finished, 1 missing"
+  expect notes_in(text)
+    == ["{line} has no time and no word such as DNS, so that line counts as a missing rider."]
 }
