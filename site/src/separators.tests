@@ -1,0 +1,97 @@
+// Generated sheets, with one more line that's typed into them.
+import ./choices { Choice, Choices }
+import ./exports { race_in }
+import ./sheet { lasting_choices, list_columns, read_sheet }
+
+table Between | text: Str {
+  tab         | "\t"
+  semicolon   | ";"
+  bar         | "|"
+  comma       | ","
+}
+
+type Title = untitled | plain | dated | placed | timed
+type Passed = Int where 0 <= it <= 3
+
+// Each rider has this many times. `has_list` if their lines end with a cell that lists their laps.
+data Sheet {
+  between: Between,
+  title: Title,
+  riders: List<Passed>,
+  has_tenths: Bool,
+  has_list: Bool,
+}
+
+fn Sheet.line(self, cells: [Text]) -> Text {
+  cells
+    .map(cell => if cell.contains(@between.text) { "\"{cell}\"" } else { cell })
+    .join(@between.text)
+}
+
+fn Sheet.rider_line(self, name: Text, passed: Passed) -> Text {
+  times = List.filled_by(passed, at => "{at + 1}0:00{if @has_tenths { ",5" } else { "" }}")
+  laps: List<Text> = if @has_list and passed == 3 { ["9:00, 9:01, 9:02, 9:03, 9:04"] } else { [] }
+  @line([name] + times + laps)
+}
+
+const headings: List<Text> = ["Rider", "Mill", "Finish", "GC", "Laps"]
+
+const titles: List<Text> = [
+  "",
+  "Spring Classic",
+  "Spring Classic, 12 April",
+  "Spring Classic, Ghent, 12 April",
+  "Spring Classic, 10:00",
+]
+
+fn Sheet.lines(self) -> List<Text> {
+  [@line([titles[Int(@title)]]), @line(headings)]
+    + List.filled_by(@riders.size, at => @rider_line("Lee, Ann {at}", @riders[at]))
+}
+
+const chosen = Choices {
+  columns: [
+    Choice { column: 1, heading: "Mill", purpose: :checkpoint },
+    Choice { column: 2, heading: "Finish", purpose: :checkpoint },
+    Choice { column: 3, heading: "GC", purpose: :ignored },
+  ],
+}
+
+type Typed = rider | subheading | other_marks | quoted
+
+test "a line that's typed anywhere costs no choice, and leaves the other lines as they were" (
+  sheet: Sheet,
+  typed: Typed,
+  place: u8,
+) {
+  lines = sheet.lines()
+  at = Int(place) % (lines.size + 1)
+  line: Text = match typed {
+    :rider => sheet.rider_line("Fox, Di", 3)
+    :subheading => "Women, 40+, 10:00"
+    :other_marks => "Women; 40+ | Elite"
+    :quoted => "\"Fox, Di\""
+  }
+
+  for length in 0..=line.size {
+    text = (lines[..at] + ["{line[..length]}"] + lines[at..]).join("\n")
+    expect lasting_choices(text, chosen) == chosen
+
+    // Above the headings, a line of two cells is taken for them.
+    if at < 2 { continue }
+    expect list_columns(text, chosen).map(column => column.heading) == headings
+    if sheet.riders.is_empty() { continue }
+    match read_sheet(text, chosen) {
+      :readable(race, _) => {
+        expect race.riders.filter(rider => rider.name.starts_with("Lee"))
+          == race_in(lines.join("\n"), chosen).riders
+      }
+
+      // A quote mark that isn't closed runs on, so a later line may be blamed for it.
+      :faulty(problems) => {
+        expect line[..length].count("\"") % 2 == 1
+          or problems.map(problem => problem.line) == [at + 1]
+      }
+    }
+  }
+}
