@@ -37,6 +37,9 @@ them by keyboard, press Escape and then Tab.
 - Each line is one rider. It's refused if it has a time for a name or a team, as when a cell has been
   left out. A subheading or a footer is a rider too, since one whose chip failed looks the same. A
   note names the lines with no time and no word such as DNS, and says that they count as missing.
+- Tabs, semicolons, bars or commas separate the cells. The headings and the lines with two times
+  decide which. So a line with only a name, a subheading or a half-typed line doesn't change how the
+  others are split.
 - A quoted cell, in the headings or a rider's line, can have both a line break and a separator. It's
   refused only if it then begins or ends with the separator, spaces aside, or if a whole piece
   between its separators and line breaks is a time. That's what stray quote marks look like, and
@@ -197,7 +200,7 @@ run time wherever they aren't proved, such as that each rider has a mark for eve
 
 **The rest is only tested.** This is where the proofs stop.
 
-- *The sheet.* Splitting the text into rows of cells, telling stray quote marks from a remark,
+- *The sheet.* Finding the separator, splitting the text into rows of cells, telling stray quote marks from a remark,
   accepting the headings, finding and joining the columns of names and teams, telling which cells
   are words, giving each checkpoint its name and distance, and the notes. Generated sheets are
   written out and read back, and those with laps and gaps are compared with a slow model.
@@ -225,7 +228,10 @@ run time wherever they aren't proved, such as that each rider has a mark for eve
 - The first checkpoint, where zero is a time, is the first after the choices are made.
 - A full time under Name or Team is refused even if that column was chosen. A gap there only gets a
   note, since such sheets opened before. A column that's ignored by choice gets no note about DNFs.
-- A choice doesn't come back when its heading does. A quote mark that isn't closed yet drops none.
+- A choice doesn't come back when its heading does. A quote mark that isn't closed yet drops none,
+  and nor does a line above the headings, even while it's taken for them.
+- Until a line has two times, the separator is the first of tab, semicolon, bar and comma that splits
+  some line into three cells, two of them filled.
 - There can be spaces after the `+` of a gap, and `s.t.` looks past empty lines.
 - A sum or a gap is refused if it comes to 1,000 hours, as a written time is.
 - A rider whose laps all went unused is in that note, and not in the one on lines with no time.
@@ -260,7 +266,7 @@ It's all in site/src, with each file's tests beside it.
 
 | Job | Files |
 |-|-|
-| Reading the sheet | `race`, `clock`, `cells`, `columns`, `choices`, `laps`, `sheet` |
+| Reading the sheet | `race`, `clock`, `cells`, `columns`, `choices`, `laps`, `separators`, `sheet` |
 | The rules | `packs`, `streams`, `story`, `flags`, `crossings` |
 | Words | `words`, `ledger`, `results`, `tally`, `poster_words` |
 | Layout | `geometry`, `chart`, `tints`, `labels`, `captions`, `scene`, `spots`, `fan` |

@@ -1,6 +1,6 @@
 // Generated sheets, with one more line that's typed into them.
 import ./choices { Choice, Choices }
-import ./exports { race_in }
+import ./exports { problems_in, race_in }
 import ./sheet { lasting_choices, list_columns, read_sheet }
 
 table Between | text: Str {
@@ -54,6 +54,7 @@ const chosen = Choices {
     Choice { column: 1, heading: "Mill", purpose: :checkpoint },
     Choice { column: 2, heading: "Finish", purpose: :checkpoint },
     Choice { column: 3, heading: "GC", purpose: :ignored },
+    Choice { column: 4, heading: "Laps", purpose: :ignored },
   ],
 }
 
@@ -94,4 +95,22 @@ test "a line that's typed anywhere costs no choice, and leaves the other lines a
       }
     }
   }
+}
+
+test "wrapped headings are found below a title that has other separators" {
+  title = each("Spring Classic, Ghent, 12 April", "Spring Classic | Ghent | 12 April")
+  text = "{title}\nRider#\"Mill\nkm 20\"#\"Finish\nkm 40\"\nLee, Ann#20:00#40:00"
+  expect race_in(text.replace("#", each("\t", ";"))).riders[0].name == "Lee, Ann"
+}
+
+test "a cell that lists times doesn't decide how the sheet is split" {
+  laps = "9:00#9:01#9:02#9:03#9:04".replace("#", each(";", "|"))
+  text = "Rider,Mill,Finish,Laps\nAnn,20:00,40:00,{laps}\nBea,20:00,DNF,{laps}"
+  expect race_in(text).riders.map(rider => rider.name) == ["Ann", "Bea"]
+}
+
+test "a sheet with too few columns, or no headings, is still split so as to say so" {
+  between = each(Between.all).text
+  expect list_columns("Rider{between}Time\nAnn{between}1:00", Choices {}).size == 2
+  expect problems_in("Lee, Ann{between}1:00{between}2:00")[0].contains("should name the columns")
 }

@@ -7,6 +7,7 @@ import ./clock { read_time, show_time }
 import ./columns { Purpose, find_purposes, is_unknown_status, read_checkpoint }
 import ./laps { find_stops, race_mark, stop_seconds }
 import ./race { Checkpoint, Mark, OutWord, Race, Rider }
+import ./separators { find_separator, line_breaks }
 import ./words { listed }
 
 // `is_early_finish` if a finish time isn't later than the sum of the laps before it.
@@ -66,8 +67,16 @@ pub fn lasting_choices(text: Str, take choices: Choices) -> Choices {
 
   // A quote mark that isn't closed yet shouldn't cost any choices.
   rows = read_rows(text) catch _ { return choices }
+
+  // Nor should a line that's being typed above the headings, though it may pass for them.
+  if rows.any(row => has_chosen_headings(row, choices)) { return choices }
   choices.keep_for(without_titles(rows).first()?.cells else [])
   choices
+}
+
+fn has_chosen_headings(row: Row, choices: Choices) -> Bool {
+  choices.columns.all(choice => row.cells.get(choice.column) == choice.heading)
+    and row.cells.all(cell => read_time(cell) is none)
 }
 
 // Each line below the headings is one rider, in the same order.
@@ -142,7 +151,7 @@ fn read_rows(text: Str) -> List<Row> {
 
 // If this fails, it has still added the rows above the faulty line.
 fn split_rows(text: Str, edit rows: List<Row>) {
-  separator = csv.guess_separator(text)
+  separator = find_separator(text)
   repaired = csv.repair(text, separator, csv.Leniency { quotes: :allow_bare })
   var reader = csv.reader(repaired, separator)
   loop {
@@ -156,8 +165,6 @@ fn split_rows(text: Str, edit rows: List<Row>) {
     if cells.any(cell => cell != "") { rows.push(Row { line: reader.line, cells, runs_on }) }
   }
 }
-
-const line_breaks = ascii_set("\r\n")
 
 // A remark can have a line break and a separator too. What gives stray quote marks away is a
 // separator that they're up against, or a time that was meant to be a cell.
