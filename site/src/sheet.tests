@@ -1,4 +1,4 @@
-import ./exports { notes_in, problems_in, race_in }
+import ./exports { notes_in, problems_in, race_in, table_in }
 import ./helpers { story_in }
 import ./results { results }
 import ./tally { tally }
@@ -422,4 +422,23 @@ test "a line with a comma and no times doesn't upset a sheet of â€œLast, Firstâ€
   expect tally(results(story_in(text))) == "2 finished, 1 missing"
   expect notes_in(text)
     == ["{line} has no time and no word such as DNS, so that line counts as a missing rider."]
+}
+
+const failed_mat = """
+  Rider,Mill,Bridge,Dike,Finish
+  Ann,20:00,40:00,,1:20:00
+  Bea,20:00,,DNF,
+  Cy,20:00,40:00,DSQ,1:19:00
+  """
+
+test "a DNF at a mat that failed doesn't retire a rider at the checkpoint that she missed before it" {
+  expect table_in(failed_mat) == [
+    "Mill|Bridge|Finish",
+    "1|Ann|+0:00|+0:00|+1:00",
+    "DNF|Bea|+0:00|missing|out",
+    "DSQ|Cy|+0:00|+0:00|+0:00",
+  ]
+
+  expect notes_in(failed_mat) == ["Not used as checkpoints: Dike."]
+  expect table_in(failed_mat.replace("Dike", "Status"))[2] == "DNF|Bea|+0:00|out|out"
 }
