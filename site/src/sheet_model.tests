@@ -231,3 +231,52 @@ test "whatever Total a timer gives the others, just those who rode every lap are
     expect line.position == if ride.laps == 4 { some(ahead + 1) } else { none }
   }
 }
+
+type Passing = passed | missed | retired
+type Mat = failed | headed | chosen
+
+// The columns are Pos, A, X, B, Y, C and Z. `words` says which of Pos, X, Y and Z have a DNF.
+data Outing { at: (Passing, Passing, Passing), words: (Bool, Bool, Bool, Bool) }
+
+// A slow model of the checkpoint that a rider is out from, which is 3 if there's none.
+fn model_out_from(outing: Outing, x: Mat) -> Int {
+  passings = [outing.at.0, outing.at.1, outing.at.2]
+  if passings.find(:retired) is some(at) { return at }
+  reached = (passings.find_last_where(passing => passing == :passed) else -1) + 1
+  if outing.words.1 and x == :failed { return max(reached, 1) }
+  if outing.words.2 { return max(reached, 2) }
+  if outing.words.0 or outing.words.1 or outing.words.3 { reached } else { 3 }
+}
+
+test "a rider is out from just where their line says, and never sooner for a missed time" (
+  outing: Outing,
+  x: Mat,
+  timing: Timing,
+) {
+  passings = [outing.at.0, outing.at.1, outing.at.2]
+  [a, b, c] = List.filled_by(3, at => {
+    cell_of([Entry.early, :empty, :dnf][Int(passings[at])], at)
+  }) else panic("there are three")
+
+  (pos, at_x, at_y, at_z) = outing.words
+  [p, q, r, s] = [pos, at_x, at_y, at_z].map(
+    has_word => cell_of(if has_word { :dnf } else { :empty }, 0)
+  ) else panic("there are four")
+  text = sheet_of("Pos,A,{if x == :headed { "Gap" } else { "X" }},B,Y,C,Z", [
+    ["", "1:00", "", "2:00", "", "3:00", ""],
+    [p, a, q, b, r, c, s],
+  ])
+
+  choices = choosing(text, if x == :chosen { [("X", :status)] } else { [] }, timing)
+  out_from = model_out_from(outing, x)
+  if passings[out_from..].has(:passed) {
+    expect read_sheet(text, choices) is :faulty(_)
+    return
+  }
+
+  race = race_in(text, choices)
+  expect race.checkpoints.map(checkpoint => checkpoint.name) == ["A", "B", "C"]
+  for at in 0..3 {
+    expect (race.riders[1].mark_at(at) == :out) == (at >= out_from)
+  }
+}
