@@ -55,6 +55,9 @@ them by keyboard, press Escape and then Tab.
   any case. So "DSQ (drafting)" is a DSQ, and "Abdominal pain" is nothing. Such a cell doesn't make a
   spare column hold statuses, and at a checkpoint it's refused. Under the heading Status, a note
   quotes the first cell with any other word but OK, Fin or Finished, and says that it puts nobody out.
+- A column between two Checkpoint columns may be a mat that failed. If it holds statuses only by its
+  contents, and not by its heading or a choice, its word puts a rider out at the next checkpoint to
+  its right, or after their last time if that's later. A word at a checkpoint still decides first.
 - A finisher with one of those words in a column of statuses gets no place, and the places count only
   the others. The table has the word as their Place, and lists them by time after the placed riders.
   The headline adds it to their name, as in "Ann (DSQ)". Packs, times behind and captions show them
@@ -169,7 +172,7 @@ Two limits apply to several of the rules.
 | A race with no missed times is the same as race times, laps or gaps, unless a Finish time only says when a rider stopped. | Laps add up to the race times that they were taken from. Gaps from the column's topmost time, and "s.t.", work out to theirs. That whole pasted sheets then give the same race is only tested. | `laps`, `cells` |
 | No time is guessed, and a missed lap alone never puts a rider out, or out sooner. | A lap gives a time only if all those before it have one, and that's their exact sum. Nothing is added to a column that's chosen as Finish time. No rider is out at or before a lap of theirs that's written, used or not. | `laps`, `sheet` |
 | Nobody gets a place from a Finish time that only says when they stopped. | With Lap times, a Finish time counts as missed exactly when it's within 5 seconds of the rider's written laps, and the exception above doesn't cover them. No other cell changes. A rider with no time at the finish has no place. | `laps`, `sheet`, `results` |
-| A missed checkpoint alone never means retirement, and a zero alone never puts a rider out. | A rider is out only if they have a word such as DNF. At a checkpoint, it applies from there on. In a column of statuses, it applies after their last written time or lap. Anywhere else that they have no time, they're "missing". The columns of statuses are found as described above, but spotting other words in a spare column is only tested. | `cells`, `columns`, `sheet`, `story`, `words` |
+| A missed checkpoint alone never means retirement, and a zero alone never puts a rider out. | A rider is out only if they have a word such as DNF. At a checkpoint, it applies from there on. In a column of statuses, it applies after their last written time or lap, and at a failed mat, no sooner than the next checkpoint to its right. Anywhere else that they have no time, they're "missing". The columns of statuses are found as described above, but spotting other words in a spare column is only tested. | `cells`, `columns`, `sheet`, `story`, `words` |
 | Riders share a pack exactly when no gap between consecutive riders exceeds the chosen seconds. | That, to the millisecond, among the riders who have a time there. Nobody is in a pack behind a slower rider's. No pack is empty, and each lists its own riders once, in the order that they passed. | `packs`, `story` |
 | A time behind is measured from the leader at that checkpoint. | It's the rider's time less the fastest that was recorded there, and it's written without rounding. A pack's is that of its first rider. | `story`, `clock`, `words` |
 | A checkpoint is flagged exactly when its leaders weren't timed, and a flag changes no pack or time. | That, with the leaders as described above: the front pack at the last unflagged checkpoint. A flag lists just those who are missing, and where they led. | `flags`, `story` |
@@ -225,6 +228,9 @@ run time wherever they aren't proved, such as that each rider has a mark for eve
   the sums, as an ignored lap is, and the note on unused columns names it.
 - With Lap times, an empty cell in a Start column of zeros is a missed lap. So is a zero among
   staggered start times, so such a race has to be written as race times.
+- A word at a failed mat decides where a rider is out, even if they have one under Pos or Status too.
+  Of two such mats, it's the leftmost. A Finish time isn't a Checkpoint column, so a column between
+  the last checkpoint and a Finish time isn't taken for one.
 - The first checkpoint, where zero is a time, is the first after the choices are made.
 - A full time under Name or Team is refused even if that column was chosen. A gap there only gets a
   note, since such sheets opened before. A column that's ignored by choice gets no note about DNFs.

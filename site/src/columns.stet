@@ -90,6 +90,13 @@ fn purpose_of(heading: Str, cells: [Text], follows_checkpoint: Bool) -> Purpose 
   if status_headings.has(word) or not cells.any(is_own_word) { :status } else { :ignored }
 }
 
+pub fn is_status_heading(heading: Str) -> Bool {
+  claim result == (status_headings + other_headings).has(heading.lower_ascii())
+
+  word = heading.lower_ascii()
+  status_headings.has(word) or other_headings.has(word)
+}
+
 // Teams and categories are words too, but riders share them.
 fn could_be_names(cells: [Text]) -> Bool {
   2 * cells.count(is_own_word) > cells.size and 4 * Set.of(cells).size > 3 * cells.size

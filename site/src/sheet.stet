@@ -4,7 +4,7 @@ import unicode
 import ./cells { Cell, read_column, read_gap, read_mark, read_status, says_out }
 import ./choices { Choices }
 import ./clock { read_time, show_time }
-import ./columns { Purpose, find_purposes, is_unknown_status, read_checkpoint }
+import ./columns { Purpose, find_purposes, is_status_heading, is_unknown_status, read_checkpoint }
 import ./laps { find_stops, race_mark, stop_seconds }
 import ./race { Checkpoint, Mark, OutWord, Race, Rider }
 import ./separators { find_separator, line_breaks }
@@ -265,6 +265,36 @@ fn Header.is_chosen(self, column: Int) -> Bool {
   @choices.chosen(column, @headings[column]) is not none
 }
 
+// A checkpoint whose mat failed has no times, so the DNFs there make it a column of statuses.
+fn Header.is_failed_mat(self, column: Int) -> Bool {
+  @purposes[column] == :status
+    and not @is_chosen(column)
+    and not is_status_heading(@headings[column])
+    and @purposes[..column].has(:checkpoint)
+    and @purposes[column..].has(:checkpoint)
+}
+
+// The first checkpoint that a status can put this row's rider out at. A word at a failed mat says
+// nothing of the checkpoints before it.
+fn Header.earliest_out(self, row: Row) -> Size {
+  spec mat = @columns(:status).first_where(column => @is_out_at_mat(row, column))
+  claim if mat is some(column) {
+    @columns(:checkpoint).get(result) is some(next)
+      and next > column
+      and every before in @columns(:checkpoint)[..result] { before < column }
+  } else {
+    result == 0
+  }
+
+  column = @columns(:status).first_where(it => @is_out_at_mat(row, it)) else return 0
+  @columns(:checkpoint).find_where(it => it > column)
+    else panic("a failed mat has a checkpoint to its right")
+}
+
+fn Header.is_out_at_mat(self, row: Row, column: Int) -> Bool {
+  read_status(row.cell(column)) is not none and @is_failed_mat(column)
+}
+
 fn Header.heading(self, column: Int) -> Text {
   if @headings[column] == "" { "Column {column + 1}" } else { @headings[column] }
 }
@@ -372,7 +402,8 @@ fn written_marks(cells: [Cell]) -> List<Mark> {
 }
 
 // The rider has the name, the team and the words on their line, and the mark that each cell works
-// out to. The only change is that a status such as DNF puts them out after their last written time.
+// out to. The only change is that a status such as DNF puts them out after their last written time,
+// or after the failed mat that it's written at.
 spec fn is_read_from(rider: Rider, header: Header, row: Row, cells: [Cell]) -> Bool {
   has_status = row.status(header.columns(:status)) is not none
   rider.name == row.joined(header.columns(:name))
@@ -383,7 +414,8 @@ spec fn is_read_from(rider: Rider, header: Header, row: Row, cells: [Cell]) -> B
     and are_sound(cells, header.laps())
     and rider.marks.size == cells.size
     and every at, mark in race_marks(cells, header.laps()) {
-      rider.marks[at] == if has_status and stops_at(written_marks(cells), at) { :out } else { mark }
+      is_stop = has_status and stops_at(written_marks(cells), header.earliest_out(row), at)
+      rider.marks[at] == if is_stop { :out } else { mark }
     }
 }
 
@@ -428,6 +460,11 @@ fn read_rider(header: Header, row: Row, cells: [Cell]) -> Rider {
     }
   }
 
+  // A status at a failed mat puts nobody out at a checkpoint before it.
+  claim if succeeds and result.out_word is none {
+    every at, mark in result.marks { mark != :out or at >= header.earliest_out(row) }
+  }
+
   if row.runs_on { fail Problem { line: row.line, message: stray_quote } }
 
   name = row.joined(header.columns(:name))
@@ -450,7 +487,10 @@ fn read_rider(header: Header, row: Row, cells: [Cell]) -> Rider {
 
   // Results often have the DNF in a column of its own, such as the position or the status.
   status = row.status(header.columns(:status))
-  if status is not none { retire(edit marks, written_marks(cells)) }
+  if status is not none {
+    retire(edit marks, written_marks(cells), header.earliest_out(row))
+  }
+
   out_word = row.first_word(header.course())
   Rider { name, team: row.joined(header.columns(:team)), status, out_word, marks }
 }
@@ -534,23 +574,25 @@ fn conflict(earlier: [Mark], mark: Mark) -> Text? {
   "{show_time(time)} isn’t later than {show_time(last)}, the time before it."
 }
 
-// Marks a rider out from just after their last written time, used or not, unless the marks already
-// say where.
-fn retire(edit marks: List<Mark>, written: [Mark]) {
+// Marks a rider out from just after their last written time, used or not, or from `earliest` if
+// that's later, unless the marks already say where.
+fn retire(edit marks: List<Mark>, written: [Mark], earliest: Size) {
   proved require written.size == marks.size
   claim marks.size == old marks.size
   claim every at, mark in old marks {
-    marks[at] == if stops_at(written, at) { :out } else { mark }
+    marks[at] == if stops_at(written, earliest, at) { :out } else { mark }
   }
 
-  next = (written.find_last_where(mark => mark is :timed(_)) else -1) + 1
+  next = max((written.find_last_where(mark => mark is :timed(_)) else -1) + 1, earliest)
   if next < marks.size and not written.has(:out) { marks[next] = :out }
 }
 
-// Whether this is the first checkpoint after the rider's last time, and no mark has them out yet.
-spec fn stops_at(marks: [Mark], at: Int) -> Bool {
+// Whether this is the first checkpoint from `earliest` on that's after the rider's last time, and
+// no mark has them out yet.
+spec fn stops_at(marks: [Mark], earliest: Int, at: Int) -> Bool {
   not marks.has(:out)
-    and (at == 0 or marks.get(at - 1) is some(:timed(_)))
+    and at >= earliest
+    and (at == earliest or marks.get(at - 1) is some(:timed(_)))
     and every later in max(at, 0)..marks.size { marks[later] == :blank }
 }
 

@@ -1,4 +1,4 @@
-import ./exports { notes_in, problems_in, race_in, table_in }
+import ./exports { choosing, notes_in, problems_in, race_in, table_in }
 import ./helpers { story_in }
 import ./results { results }
 import ./tally { tally }
@@ -441,4 +441,8 @@ test "a DNF at a mat that failed doesn't retire a rider at the checkpoint that s
 
   expect notes_in(failed_mat) == ["Not used as checkpoints: Dike."]
   expect table_in(failed_mat.replace("Dike", "Status"))[2] == "DNF|Bea|+0:00|out|out"
+
+  // A Finish time isn't a Checkpoint column, so Dike is no longer between two.
+  expect table_in(failed_mat, choosing(failed_mat, [("Finish", :finish)]))[2]
+    == "DNF|Bea|+0:00|out|out"
 }
