@@ -92,3 +92,9 @@ pub fn table_in(text: Str, choices: Choices = Choices {}) -> List<Text> {
 
   table
 }
+
+// Ann rides 1:30 on every lap, and so does Bea after her first.
+pub fn many_laps(laps: Int, beas_first: Str) -> Text {
+  headings = List.filled_by(laps, lap => "Lap {lap + 1}").join(",")
+  "Rider,{headings}\nAnn{",1:30".repeat(laps)}\nBea,{beas_first}{",1:30".repeat(laps - 1)}"
+}

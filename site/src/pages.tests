@@ -35,6 +35,13 @@ pub fn enter_race(tab: BrowserTab, title: Str, times: Str) {
   tab.click("Draw the race")
 }
 
+pub fn enter_laps(tab: BrowserTab, times: Str) {
+  tab.click(css("#edit"))
+  paste_times(tab, times)
+  tab.click("Lap times")
+  tab.click("Draw the race")
+}
+
 // The browser packs a PNG in real time, while a wait on the page's clock is over at once. So this
 // asks again and again, and each question takes a few real milliseconds.
 pub fn save_picture(tab: BrowserTab) -> TestFile {

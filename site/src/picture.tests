@@ -1,6 +1,7 @@
 import test_tabs { BrowserTab, css, open_blank_tab, open_tab, wait }
+import ./exports { many_laps }
 import ./helpers { big_field }
-import ./pages { club_times, enter_race, gap_slider, untimed_leader }
+import ./pages { club_times, enter_laps, enter_race, gap_slider, untimed_leader }
 import ./tints { asphalt, chalk, retired_tint }
 
 with test_tabs
@@ -332,4 +333,25 @@ test "a count of three digits has ribbon to spare on both sides, which can be po
     == [asphalt, blue, blue, asphalt]
   point(tab, 1294.0, 110.0)
   expect fan_text(tab).starts_with("The peloton at Finish: 117 riders.")
+}
+
+// The laps are 52 apart in a wide window, which has room for every other time, and 140 on a phone.
+test "a followed rider's times are left out just where they'd overlap, and the last is kept" {
+  set_time_limit(120s)
+  is_phone = each(false, true)
+  tab = open_tab("/")
+  tab.resize(if is_phone { 390 } else { 1366 }, 830)
+  enter_laps(tab, many_laps(24, "2:42.345"))
+  tab.click("Follow Bea")
+  wait(1s)
+  expect tab.texts(css("#followed strong")) == List.filled(24, "+1:12.345")
+  for lap in 0..24 {
+    (x, y) = if is_phone {
+      (301.0, 31.0 + 140.0 * F64(lap))
+    } else {
+      (96.0 + 52.0 * F64(lap), 486.0)
+    }
+
+    expect (color(tab, x, y) == chalk) == (is_phone or lap % 2 == 1)
+  }
 }

@@ -1,10 +1,10 @@
-import test_tabs { BrowserTab, open_tab }
+import test_tabs { BrowserTab, css, open_tab }
 import ./bitmaps { Bitmap, read_png }
 import ./crossings { find_crossings }
-import ./exports { windy_day }
+import ./exports { many_laps, windy_day }
 import ./geometry { Rect }
 import ./helpers { story_in }
-import ./pages { club_times, enter_race, gap_slider, save_picture, untimed_leader }
+import ./pages { club_times, enter_laps, enter_race, gap_slider, save_picture, untimed_leader }
 import ./sheet { read_sheet }
 import ./story { tell }
 import ./tints { amber, missing_tint, retired_tint }
@@ -192,6 +192,33 @@ test "no ribbon shows through a label" {
       }
     }
   }
+}
+
+// Where each stretch of chalk begins and ends, along one line of the picture.
+fn chalk_stretches(poster: Bitmap, y: Int) -> List<(Int, Int)> {
+  var stretches = List<(Int, Int)>(), start = 0
+  for x in 0..1600 {
+    if color(poster, x, y) == chalk { continue }
+    if start < x { stretches.push((start, x)) }
+    start = x + 1
+  }
+
+  stretches
+}
+
+// Bea's line is 647.5 across, so her times' plates begin at 620.5, and their letters below 623.
+test "in a race of many laps, each of a followed rider's times has a whole plate to itself" {
+  set_time_limit(120s)
+  (laps, first, time, plate) = each((50, "2:42", "+1:12", 48), (24, "2:42.345", "+1:12.345", 81))
+  tab = open_tab("/")
+  enter_laps(tab, many_laps(laps, first))
+  tab.click("Follow Bea")
+  expect tab.texts(css("#followed strong")) == List.filled(laps, "{time}")
+
+  plates = chalk_stretches(save(tab), 623)
+  expect plates.size == laps / 2
+  expect plates.all(((start, end)) => (end - start - plate).abs() <= 2)
+  expect plates.last() is some((start, end)) and start < 1536 < end
 }
 
 fn has_color(poster: Bitmap, rect: Rect, wanted: Str) -> Bool {
