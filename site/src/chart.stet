@@ -108,6 +108,16 @@ pub fn Chart.thread(self, rider: Size) -> List<(F64, F64)> {
   @threads([rider]).get(rider) else panic("it was asked for")
 }
 
+// Where a rider is at each checkpoint, along and across the road. They may leave a pack in another
+// lane than they came in by, so their stop is between the two.
+pub fn Chart.stops(self, rider: Size) -> List<(F64, F64)> {
+  thread = @thread(rider)
+  List.filled_by(@stations.size, at => {
+    (arriving, leaving) = (thread[max(2 * at - 1, 0)], thread[min(2 * at, thread.size - 1)])
+    (@stations[at], mix(arriving.1, leaving.1, 0.5))
+  })
+}
+
 pub fn lay_out(story: Story, frame: Frame, spacing: Spacing = :even) -> Chart {
   claim has_every_gate(result.gates, story)
   claim every gate in result.gates {
