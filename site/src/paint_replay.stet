@@ -13,7 +13,7 @@ import ./story { Story }
 const cyclist_height = 22.0
 const cyclist_spacing = 17.0
 
-pub fn paint_replay(pen: Pen, story: Story, scene: Scene, followed: Size?, progress: F64) {
+pub fn paint_replay(pen: Pen, story: Story, scene: Scene, followed: Size?, in_view: (F64, F64)?, progress: F64) {
   frame = scene.chart.frame
   head = mix(frame.road().start, frame.road().finish, progress)
   paint_road(pen, scene.chart)
@@ -24,7 +24,7 @@ pub fn paint_replay(pen: Pen, story: Story, scene: Scene, followed: Size?, progr
   pen.begin_path()
   pen.rect(0, 0, corner.x, corner.y)
   pen.clip()
-  paint_scene(pen, story, scene, followed)
+  paint_scene(pen, story, scene, followed, in_view)
   pen.restore()
 
   leg = max(scene.chart.stations.partition_point(along => along <= head) - 1, 0)

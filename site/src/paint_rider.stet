@@ -8,7 +8,7 @@ import ./story { Story }
 import ./tags { place_tags }
 import ./tints { asphalt, chalk }
 
-pub fn paint_rider(pen: Pen, story: Story, chart: Chart, rider: Size) {
+pub fn paint_rider(pen: Pen, story: Story, chart: Chart, rider: Size, in_view: (F64, F64)?) {
   thread = chart.thread(rider)
   stops = chart.stops(rider)
   for leg in 0..story.legs.size {
@@ -30,7 +30,7 @@ pub fn paint_rider(pen: Pen, story: Story, chart: Chart, rider: Size) {
     stroke(pen, chalk, 1.5)
   }
 
-  for tag in place_tags(story, chart, rider) {
+  for tag in place_tags(story, chart, rider, in_view) {
     pen.begin_path()
     pen.round_rect(tag.plate.x, tag.plate.y, tag.plate.width, tag.plate.height, 4)
     fill(pen, chalk)

@@ -6,7 +6,7 @@ import ./scene { Scene }
 import ./shapes { Pen }
 import ./story { Story }
 
-pub fn paint_scene(pen: Pen, story: Story, scene: Scene, followed: Size?) {
+pub fn paint_scene(pen: Pen, story: Story, scene: Scene, followed: Size?, in_view: (F64, F64)? = none) {
   claim any paint_ribbons(_, chart, _) returned _ { identical(chart, scene.chart) }
 
   paint_road(pen, scene.chart)
@@ -14,7 +14,7 @@ pub fn paint_scene(pen: Pen, story: Story, scene: Scene, followed: Size?) {
   if followed is some(rider) {
     paint_veil(pen, scene.chart.frame, 0.5)
     paint_labels(pen, scene.labels.filter(label => label.style is :strong | :quiet | :flag))
-    paint_rider(pen, story, scene.chart, rider)
+    paint_rider(pen, story, scene.chart, rider, in_view)
   } else {
     paint_labels(pen, scene.labels)
     paint_captions(pen, scene.captions)

@@ -37,6 +37,9 @@ live open_fan: Fan? = focus.fanned.map(
   spot => spread(@frame, bundle_at(state.story, @shown.chart, spot), in_view: @in_view)
 )
 
+// A followed rider's times keep clear of the view's edges. With none, scrolling paints nothing.
+live followed_in: (F64, F64)? = if focus.followed is none { none } else { @in_view }
+
 live pointed = @pointer.map(point => rider_at(point)) else none
 
 // The rider whose seat or caption is at a point.
@@ -74,6 +77,7 @@ task keep_painted {
     @opening,
     @dimming,
     focus.followed,
+    @followed_in,
     replay.progress
 
   element = @canvas else return
@@ -88,11 +92,11 @@ task keep_painted {
 
 fn paint(pen: Pen) {
   if replay.progress is some(progress) {
-    paint_replay(pen, state.story, @shown, focus.followed, progress)
+    paint_replay(pen, state.story, @shown, focus.followed, @followed_in, progress)
     return
   }
 
-  paint_scene(pen, state.story, @shown, focus.followed)
+  paint_scene(pen, state.story, @shown, focus.followed, @followed_in)
   paint_veil(pen, @frame, 0.8 * @dimming)
   if @open_fan is some(open) and focus.fanned is some(spot) {
     tint = @shown.tints[open.bundle.gate]

@@ -1,4 +1,4 @@
-import test_tabs { BrowserTab, css, open_blank_tab, open_tab, wait }
+import test_tabs { BrowserTab, becomes_true, css, open_blank_tab, open_tab, wait }
 import ./exports { many_laps }
 import ./helpers { big_field }
 import ./pages { club_times, enter_laps, enter_race, gap_slider, untimed_leader }
@@ -335,23 +335,40 @@ test "a count of three digits has ribbon to spare on both sides, which can be po
   expect fan_text(tab).starts_with("The peloton at Finish: 117 riders.")
 }
 
-// The laps are 52 apart in a wide window, which has room for every other time, and 140 on a phone.
-test "a followed rider's times are left out just where they'd overlap, and the last is kept" {
-  set_time_limit(120s)
-  is_phone = each(false, true)
+fn follow_over_24_laps(window_width: Int) -> BrowserTab {
   tab = open_tab("/")
-  tab.resize(if is_phone { 390 } else { 1366 }, 830)
+  tab.resize(window_width, 830)
   enter_laps(tab, many_laps(24, "2:42.345"))
   tab.click("Follow Bea")
   wait(1s)
   expect tab.texts(css("#followed strong")) == List.filled(24, "+1:12.345")
-  for lap in 0..24 {
-    (x, y) = if is_phone {
-      (301.0, 31.0 + 140.0 * F64(lap))
-    } else {
-      (96.0 + 52.0 * F64(lap), 486.0)
-    }
+  tab
+}
 
-    expect (color(tab, x, y) == chalk) == (is_phone or lap % 2 == 1)
-  }
+// The laps with a plate above them, where they're 52 apart.
+fn tagged_laps(tab: BrowserTab) -> List<Int> {
+  List
+    .filled_by(24, lap => lap + 1)
+    .filter(lap => color(tab, 44.0 + 52.0 * F64(lap), 486.0) == chalk)
+}
+
+// The window shows 1310 of the canvas's 1356. The last lap is at 1292, and a plate is 82 wide.
+test "a followed rider's times are left out where they'd overlap, and the window cuts none" {
+  set_time_limit(120s)
+  tab = follow_over_24_laps(1366)
+
+  // The last plate has slid back from the edge, as far as Lap 23.
+  expect tagged_laps(tab) == [1, 3, 5, 7, 9, 11, 13, 15, 17, 19, 21, 23, 24]
+  expect [1226.0, 1232.0, 1306.0, 1312.0].map(x => color(tab, x, 486.0) == chalk)
+    == [false, true, true, false]
+
+  tab.scroll_by(css("#course"), 100.0, 0.0)
+  expect becomes_true(5s, () => color(tab, 1328.0, 486.0) == chalk)
+  expect tagged_laps(tab) == [2, 4, 6, 8, 10, 12, 14, 16, 18, 20, 22, 24]
+}
+
+test "on a phone, where the laps are 140 apart, each has its time" {
+  set_time_limit(120s)
+  tab = follow_over_24_laps(390)
+  for lap in 0..24 { expect color(tab, 301.0, 31.0 + 140.0 * F64(lap)) == chalk }
 }

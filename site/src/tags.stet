@@ -1,7 +1,7 @@
 // Finds room for a followed rider's times, along their line.
 import ./chart { Chart }
 import ./geometry { Point, Rect }
-import ./labels { Label, label_at }
+import ./labels { Label, label_at, text_width }
 import ./story { Story }
 import ./words { standing }
 
@@ -10,7 +10,8 @@ pub data Tag { at: Size, label: Label, plate: Rect }
 
 // Those that would overlap are left out. This works back from the finish, so the last is always
 // kept.
-pub fn place_tags(story: Story, chart: Chart, rider: Size) -> List<Tag> {
+// `in_view` is the part of a long course that's scrolled into view.
+pub fn place_tags(story: Story, chart: Chart, rider: Size, in_view: (F64, F64)?) -> List<Tag> {
   claim every j in 0..result.size {
     every i in 0..j { not result[i].plate.overlaps(result[j].plate) }
   }
@@ -19,15 +20,25 @@ pub fn place_tags(story: Story, chart: Chart, rider: Size) -> List<Tag> {
 
   var tags = List<Tag>()
   for at, (along, across) in reverse chart.stops(rider) {
-    tag = tag_at(story, at, rider, chart.frame.point(along, across))
+    tag = tag_at(story, at, rider, chart.frame.point(along, across), in_view)
     if not tags.any(later => later.plate.overlaps(tag.plate)) { tags.push(tag) }
   }
 
   tags
 }
 
-fn tag_at(story: Story, at: Size, rider: Size, stop: Point) -> Tag {
-  center = Point { ..stop, y: stop.y - 18.0 }
-  label = label_at(standing(story.stages[at], rider), :inset, center)
-  Tag { at, label, plate: Rect.around(center, label.rect.width + 6.0, 18.0) }
+fn tag_at(story: Story, at: Size, rider: Size, stop: Point, in_view: (F64, F64)?) -> Tag {
+  text = standing(story.stages[at], rider)
+  width = text_width(text, :inset) + 6.0
+  var center = Point { ..stop, y: stop.y - 18.0 }
+  if in_view is some((left, right)) {
+    for edge in [left, right] { center.x = clear_of(edge, center.x, width) }
+  }
+
+  Tag { at, label: label_at(text, :inset, center), plate: Rect.around(center, width, 18.0) }
+}
+
+// Slides a plate's center over to its own side of an edge, so that the edge doesn't cut it.
+fn clear_of(edge: F64, x: F64, width: F64) -> F64 {
+  if x < edge { min(x, edge - width / 2.0) } else { max(x, edge + width / 2.0) }
 }

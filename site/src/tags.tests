@@ -16,6 +16,7 @@ type Canvas = poster | laptop | narrowest | phone
 test "each time that's shown is whole, and one is only left out for another that it would cover" (
   lags: List<Lag?>,
   canvas: Canvas,
+  scrolled: u8?,
 ) {
   // Each lag lasts several laps, so that the course is long enough to be crowded.
   laps = ([some(Lag.near)] + lags.first_items(12)).flat_map(lag => [lag, lag, lag, lag])
@@ -25,16 +26,26 @@ test "each time that's shown is whole, and one is only left out for another that
   (width, height) = [(1600.0, 736.0), (1310.0, 538.0), (640.0, 500.0), (300.0, 560.0)][Int(canvas)]
   chart = lay_out(story, Frame { width, height })
 
-  tags = place_tags(story, chart, 1)
+  // An upright road never scrolls sideways.
+  in_view = if canvas == :phone {
+    none
+  } else {
+    scrolled.map(left => (F64(left), F64(left) + width - 255.0))
+  }
+
+  tags = place_tags(story, chart, 1, in_view)
   for tag in tags {
     expect tag.label.text == standing(story.stages[tag.at], 1)
     expect tags.all(other => other.at == tag.at or not other.plate.overlaps(tag.plate))
-    expect 0.0 <= tag.plate.x <= width - tag.plate.width
+    (left, right) = in_view else (0.0, width)
+    (start, end) = (tag.plate.x + 0.001, tag.plate.x + tag.plate.width - 0.001)
+    is_seen = left <= chart.frame.point(chart.stations[tag.at], left).x < right
+    expect if is_seen { left <= start and end <= right } else { end <= left or right <= start }
     expect 0.0 <= tag.plate.y <= height - tag.plate.height
   }
 
   for at, (along, across) in chart.stops(1) {
-    wanted = tag_at(story, at, 1, chart.frame.point(along, across))
+    wanted = tag_at(story, at, 1, chart.frame.point(along, across), in_view)
     expect tags.any(tag => tag.at >= at and tag.plate.overlaps(wanted.plate))
   }
 }
