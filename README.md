@@ -173,8 +173,8 @@ Two limits apply to several of the rules.
 | A choice overrules its own column alone, and no time, name or status comes from an ignored one. | A column is read as chosen, or else as it would be with nothing chosen. Times and statuses come only from the columns that are read as such. For names and teams, that's only tested. A Finish time comes last, and a sheet with two is refused. | `choices`, `sheet` |
 | A race with no missed times is the same as race times, laps or gaps, unless a Finish time only says when a rider stopped. | Laps add up to the race times that they were taken from. Gaps from the column's topmost time, and "s.t.", work out to theirs. That whole pasted sheets then give the same race is only tested. | `laps`, `cells` |
 | No time is guessed, and a missed lap alone never puts a rider out, or out sooner. | A lap gives a time only if all those before it have one, and that's their exact sum. Nothing is added to a column that's chosen as Finish time. No rider is out at or before a lap of theirs that's written, used or not. | `laps`, `sheet` |
-| Nobody gets a place from a Finish time that only says when they stopped. | With Lap times, a Finish time counts as missed exactly when it's within 5 seconds of the rider's written laps, and the exception above doesn't cover them. No other cell changes. A rider with no time at the finish has no place. | `laps`, `sheet`, `results` |
-| A missed checkpoint alone never means retirement, and a zero alone never puts a rider out. | A rider is out only if they have a word such as DNF. At a checkpoint, it applies from there on. In a column of statuses, it applies after their last written time or lap, and at a failed mat, no sooner than the next checkpoint to its right. Anywhere else that they have no time, they're "missing". The columns of statuses are found as described above, but spotting other words in a spare column is only tested. | `cells`, `columns`, `sheet`, `story`, `words` |
+| Nobody gets a place from a Finish time that only says when they stopped. | With Lap times, a Finish time counts as missed exactly when it's within 5 seconds of the rider's written laps, and the exception above doesn't cover them. So nobody who lacks a lap keeps such a time. No other cell changes, and a rider whose last cell doesn't count as a time has no place. | `laps`, `sheet`, `results` |
+| A missed checkpoint alone never means retirement, and a zero alone never puts a rider out. | A rider is out only if they have a word such as DNF. At a checkpoint, it applies from there on. In a column of statuses, it applies after their last written time or lap, and at a failed mat, no sooner than the next checkpoint to its right. Anywhere else that they have no time, they're "missing". The columns of statuses are found as described above, but spotting other words in a spare column, and telling which columns are failed mats, is only tested. | `cells`, `columns`, `sheet`, `story`, `words` |
 | Riders share a pack exactly when no gap between consecutive riders exceeds the chosen seconds. | That, to the millisecond, among the riders who have a time there. Nobody is in a pack behind a slower rider's. No pack is empty, and each lists its own riders once, in the order that they passed. | `packs`, `story` |
 | A time behind is measured from the leader at that checkpoint. | It's the rider's time less the fastest that was recorded there, and it's written without rounding. A pack's is that of its first rider. | `story`, `clock`, `words` |
 | A checkpoint is flagged exactly when its leaders weren't timed, and a flag changes no pack or time. | That, with the leaders as described above: the front pack at the last unflagged checkpoint. A flag lists just those who are missing, and where they led. | `flags`, `story` |

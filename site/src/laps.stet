@@ -73,10 +73,10 @@ fn last_lap_ends_at_finish(lines: [List<Mark>], laps: Size) -> Bool {
   is_whole(fastest) and ends_with_laps(fastest, laps)
 }
 
-fn is_whole(written: [Mark]) -> Bool { written.all(mark => mark is :timed(_)) }
+pub fn is_whole(written: [Mark]) -> Bool { written.all(mark => mark is :timed(_)) }
 
 // Whether there are laps and then a finish time, which is all but the same as their sum.
-fn ends_with_laps(written: [Mark], laps: Size) -> Bool {
+pub fn ends_with_laps(written: [Mark], laps: Size) -> Bool {
   claim result
     == (0 < laps < written.size
       and written[laps] is :timed(finish)

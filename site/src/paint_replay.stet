@@ -13,7 +13,14 @@ import ./story { Story }
 const cyclist_height = 22.0
 const cyclist_spacing = 17.0
 
-pub fn paint_replay(pen: Pen, story: Story, scene: Scene, followed: Size?, in_view: (F64, F64)?, progress: F64) {
+pub fn paint_replay(
+  pen: Pen,
+  story: Story,
+  scene: Scene,
+  followed: Size?,
+  in_view: (F64, F64)?,
+  progress: F64,
+) {
   frame = scene.chart.frame
   head = mix(frame.road().start, frame.road().finish, progress)
   paint_road(pen, scene.chart)

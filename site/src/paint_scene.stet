@@ -6,7 +6,13 @@ import ./scene { Scene }
 import ./shapes { Pen }
 import ./story { Story }
 
-pub fn paint_scene(pen: Pen, story: Story, scene: Scene, followed: Size?, in_view: (F64, F64)? = none) {
+pub fn paint_scene(
+  pen: Pen,
+  story: Story,
+  scene: Scene,
+  followed: Size?,
+  in_view: (F64, F64)? = none,
+) {
   claim any paint_ribbons(_, chart, _) returned _ { identical(chart, scene.chart) }
 
   paint_road(pen, scene.chart)

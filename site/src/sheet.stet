@@ -5,7 +5,7 @@ import ./cells { Cell, read_column, read_gap, read_mark, read_status, says_out }
 import ./choices { Choices }
 import ./clock { read_time, show_time }
 import ./columns { Purpose, find_purposes, is_status_heading, is_unknown_status, read_checkpoint }
-import ./laps { find_stops, race_mark, stop_seconds }
+import ./laps { ends_with_laps, find_stops, is_whole, race_mark, stop_seconds }
 import ./race { Checkpoint, Mark, OutWord, Race, Rider }
 import ./separators { find_separator, line_breaks }
 import ./words { listed }
@@ -85,21 +85,20 @@ spec fn is_race_of(race: Race, rows: [Row], choices: Choices) -> Bool {
   read_header(rows, choices) returns header
     and race.checkpoints.size == header.course().size >= 2
     and race.riders.size == rows.size - 1 >= 1
+    and count_cells(header, rows[1..]) returns _
     and every number, rider in race.riders {
-      is_read_from(rider, header, rows[number + 1], counted_cells(header, rows[1..])[number])
+      is_read_from(rider, header, rows[number + 1], count_cells(header, rows[1..]).cells[number])
         and is_only_out_by_word(rider, header, rows[number + 1])
     }
 }
 
 spec fn is_sound_sheet(rows: [Row], choices: Choices) -> Bool {
   opaque
-  read_header(rows, choices) returns header and every number in 1..rows.size {
-    is_sound(header, rows[number], counted_cells(header, rows[1..])[number - 1])
-  }
-}
-
-spec fn counted_cells(header: Header, rows: [Row]) -> [List<Cell>] {
-  without_stops(read_cells(header, rows), header.laps())
+  read_header(rows, choices) returns header
+    and count_cells(header, rows[1..]) returns _
+    and every number in 1..rows.size {
+      is_sound(header, rows[number], count_cells(header, rows[1..]).cells[number - 1])
+    }
 }
 
 // However many cells they leave empty, a rider isn't out unless their line has a word such as DNF,
@@ -116,8 +115,7 @@ fn read_race(rows: [Row], choices: Choices) -> Reading {
   claim if succeeds and result is :readable(race, _) { is_race_of(race, rows, choices) }
 
   header = read_header(rows, choices)
-  written = read_cells(header, rows[1..])
-  cells = without_stops(written, header.laps())
+  Counted { cells, stops } = count_cells(header, rows[1..])
   var riders = List<Rider>(), problems = List<Problem>()
   for done, row in rows[1..] {
     invariant problems.is_empty()
@@ -140,7 +138,7 @@ fn read_race(rows: [Row], choices: Choices) -> Reading {
 
   if not problems.is_empty() { return :faulty(problems) }
   race = Race { checkpoints: header.checkpoints(), riders }
-  :readable(race, notes_on(header, rows[1..], written, cells, race))
+  :readable(race, notes_on(header, rows[1..], cells, stops, race))
 }
 
 fn read_rows(text: Str) -> List<Row> {
@@ -270,8 +268,8 @@ fn Header.is_failed_mat(self, column: Int) -> Bool {
   @purposes[column] == :status
     and not @is_chosen(column)
     and not is_status_heading(@headings[column])
-    and @purposes[..column].has(:checkpoint)
-    and @purposes[column..].has(:checkpoint)
+    and @columns(:checkpoint).any(it => it < column)
+    and @columns(:checkpoint).any(it => it > column)
 }
 
 // The first checkpoint that a status can put this row's rider out at. A word at a failed mat says
@@ -365,22 +363,34 @@ fn read_cells(header: Header, rows: [Row]) -> List<List<Cell>> {
   List.filled_by(rows.size, line => columns.map(column => column[line]))
 }
 
-// A finish time that only says when its rider stopped counts as missed.
-fn without_stops(lines: [List<Cell>], laps: Size) -> List<List<Cell>> {
-  spec is_stop = find_stops(lines.map(cells => written_marks(cells)), laps)
-  claim result.size == lines.size
+// A finish time that only says when its rider stopped counts as missed. `stops` says whose do.
+data Counted { cells: List<List<Cell>>, stops: List<Bool> }
+
+fn count_cells(header: Header, rows: [Row]) -> Counted {
+  spec lines = read_cells(header, rows)
+  claim result.stops == find_stops(lines.map(cells => written_marks(cells)), header.laps())
+  claim result.cells.size == rows.size
+  claim every line, row in rows { are_out_by_word(result.cells[line], header, row) }
   claim every line, cells in lines {
-    result[line].size == cells.size and every at, cell in cells {
-      result[line][at] == if at == laps and is_stop[line] { :marked(:blank) } else { cell }
+    every at, cell in cells {
+      result.cells[line][at]
+        == if result.stops[line] and at == header.laps() { :marked(:blank) } else { cell }
     }
   }
 
-  stops = find_stops(lines.map(cells => written_marks(cells)), laps)
-  List.filled_by(lines.size, line => {
-    var cells = lines[line]
-    if stops[line] { cells[laps] = :marked(:blank) }
-    cells
-  })
+  // Nobody who lacks a lap is left with a finish time that's within 5 seconds of their laps.
+  claim every cells in result.cells {
+    is_whole(written_marks(cells)) or not ends_with_laps(written_marks(cells), header.laps())
+  }
+
+  var cells = read_cells(header, rows)
+  laps = header.laps()
+  stops = find_stops(cells.map(line => written_marks(line)), laps)
+  for line, is_stop in stops {
+    if is_stop { cells[line][laps] = :marked(:blank) }
+  }
+
+  Counted { cells, stops }
 }
 
 // There's a cell for each checkpoint, and it's out just if the row has a word such as DNF there.
@@ -458,6 +468,11 @@ fn read_rider(header: Header, row: Row, cells: [Cell]) -> Rider {
         every before in 0..at + 1 { result.marks[before] != :out }
       }
     }
+  }
+
+  // A rider only finishes on a cell that counts as a time.
+  claim if succeeds and result.marks.last() is some(:timed(_)) {
+    cells.last() is some(:marked(:timed(_)))
   }
 
   // A status at a failed mat puts nobody out at a checkpoint before it.
@@ -596,12 +611,11 @@ spec fn stops_at(marks: [Mark], earliest: Int, at: Int) -> Bool {
     and every later in max(at, 0)..marks.size { marks[later] == :blank }
 }
 
-// `cells` are the `written` ones, without the finish times that only say when a rider stopped.
 fn notes_on(
   header: Header,
   rows: [Row],
-  written: [List<Cell>],
   cells: [List<Cell>],
+  stops: [Bool],
   race: Race,
 ) -> List<Text> {
   var notes = List<Text>()
@@ -616,7 +630,7 @@ fn notes_on(
 
   var stopped = List<Text>(), cut_short = List<Text>(), unseen = List<Text>()
   for number, rider in race.riders {
-    if cells[number] != written[number] { stopped.push(rider.name) }
+    if stops[number] { stopped.push(rider.name) }
     if written_marks(cells[number]).count(mark => mark is :timed(_))
         > rider.marks.count(mark => mark is :timed(_)) {
       cut_short.push(rider.name)

@@ -9,8 +9,7 @@ import ./words { standing }
 pub data Tag { at: Size, label: Label, plate: Rect }
 
 // Those that would overlap are left out. This works back from the finish, so the last is always
-// kept.
-// `in_view` is the part of a long course that's scrolled into view.
+// kept. `in_view` is the part of a long course that's scrolled into view.
 pub fn place_tags(story: Story, chart: Chart, rider: Size, in_view: (F64, F64)?) -> List<Tag> {
   claim every j in 0..result.size {
     every i in 0..j { not result[i].plate.overlaps(result[j].plate) }
@@ -20,6 +19,8 @@ pub fn place_tags(story: Story, chart: Chart, rider: Size, in_view: (F64, F64)?)
 
   var tags = List<Tag>()
   for at, (along, across) in reverse chart.stops(rider) {
+    invariant at == chart.stations.size or tags.first()?.at == chart.stations.size - 1
+
     tag = tag_at(story, at, rider, chart.frame.point(along, across), in_view)
     if not tags.any(later => later.plate.overlaps(tag.plate)) { tags.push(tag) }
   }
