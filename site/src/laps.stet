@@ -3,7 +3,7 @@ import ./race { Mark, Millis, second }
 
 pub const stop_seconds = 5
 
-fn duration(lap: Mark) -> Int {
+spec fn duration(lap: Mark) -> Int {
   if lap is :timed(time) { time } else { 0 }
 }
 
@@ -73,6 +73,7 @@ fn last_lap_ends_at_finish(lines: [List<Mark>], laps: Size) -> Bool {
   is_whole(fastest) and ends_with_laps(fastest, laps)
 }
 
+// Whether a rider has every lap, and a finish time if there's a column for one.
 pub fn is_whole(written: [Mark]) -> Bool { written.all(mark => mark is :timed(_)) }
 
 // Whether there are laps and then a finish time, which is all but the same as their sum.
@@ -87,4 +88,13 @@ pub fn ends_with_laps(written: [Mark], laps: Size) -> Bool {
 }
 
 // The laps after a missed one count too.
-fn lap_sum(written: [Mark], laps: Size) -> Int { written.first_items(laps).sum(duration) }
+fn lap_sum(written: [Mark], laps: Size) -> Int {
+  claim result == written[..min(laps, written.size)].sum(duration)
+
+  var sum = 0
+  for lap in written.first_items(laps) {
+    if lap is :timed(time) { sum += time }
+  }
+
+  sum
+}
