@@ -183,7 +183,7 @@ Two limits apply to several of the rules.
 | The tally agrees with the Places, and adds up to the number of riders. | Each count is the number of lines with that Place, with ABD as DNF and DQ as DSQ, and together they count every line once. Writing the counts as a sentence is only tested. | `results`, `tally` |
 | Every rider who enters a split comes out in a ribbon, or is marked. | Between two checkpoints, each rider is in exactly one ribbon. It joins where they were at the two: in a pack, missing or out. Each pack, mark on the verge and ribbon is laid out once, and is passed to the code that paints it. | `streams`, `story`, `chart`, `scene`, `paint_scene`, `paint_road` |
 | Width is riders, and open road is time. | A pack is laid out one lane wide for each rider, and so is a ribbon where it meets one. It's moved over by its time behind, on one scale for the whole race, and by the lanes of those ahead. "Magnify the front" uses the square root of that time. This is only the layout: nothing is painted thinner than 1.6 pixels, so in a large field, one rider can look as wide as several. | `chart` |
-| Every time that's shown on a followed rider's line can be read whole. | No two of them overlap, and the last checkpoint has one. That no edge cuts one, that none is shortened, and that one is only left out for another, is only tested. | `tags` |
+| Every time that's shown on a followed rider's line can be read whole. | As they're laid out, no two overlap, and the last checkpoint has one. It's only tested that each has the right text, that no edge cuts one, and that one is only left out for another. | `tags` |
 | Captions pick out the riders who crossed alone. | "Solo moves" has every crossing once, and nothing else. What counts as one is given below. Which of them get a caption on the picture is only tested. | `crossings` |
 | Nobody is said to have bridged unless they came up to the new group from behind, and are then ahead of most of their old group's riders in other packs. Dropping back is the reverse. | A crossing counts as bridging, or as dropping back, exactly when the times show that. Who came from behind is judged at the checkpoint before, against the riders from the pack that gave the new group the most, or the one in front if two tie. | `crossings` |
 
@@ -206,10 +206,11 @@ run time wherever they aren't proved, such as that each rider has a mark for eve
 
 **The rest is only tested.** This is where the proofs stop.
 
-- *The sheet.* Finding the separator, splitting the text into rows of cells, telling stray quote marks from a remark,
-  accepting the headings, finding and joining the columns of names and teams, telling which cells
-  are words, giving each checkpoint its name and distance, and the notes. Generated sheets are
-  written out and read back, and those with laps and gaps are compared with a slow model.
+- *The sheet.* Finding the separator, splitting the text into rows of cells, telling stray quote
+  marks from a remark, accepting the headings, finding and joining the columns of names and teams,
+  telling which cells are words, giving each checkpoint its name and distance, and the notes.
+  Generated sheets are written out and read back, and have a line typed into them a letter at a time.
+  Those with laps, gaps, remarks and failed mats are compared with slow models.
 - *The choices.* What the list shows, when Lap times or ignoring the last lap is suggested, and when
   choices are saved, kept or reset.
 - *The layout.* How wide a lane is and how much road the scale gets, where the checkpoints and the

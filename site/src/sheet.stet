@@ -424,8 +424,8 @@ spec fn is_read_from(rider: Rider, header: Header, row: Row, cells: [Cell]) -> B
     and are_sound(cells, header.laps())
     and rider.marks.size == cells.size
     and every at, mark in race_marks(cells, header.laps()) {
-      is_stop = has_status and stops_at(written_marks(cells), header.earliest_out(row), at)
-      rider.marks[at] == if is_stop { :out } else { mark }
+      retires = has_status and stops_at(written_marks(cells), header.earliest_out(row), at)
+      rider.marks[at] == if retires { :out } else { mark }
     }
 }
 
