@@ -9,18 +9,10 @@ experimental, and it has only been tried in Chromium.
     stet prove          # proves the claims
     stet release        # writes the site to site/dist
 
-## A question for the owner
-
-**What if the fastest rider so far abandons on an ignored last lap?** Take Lap times, with Lap 3
-ignored: `Rider,Total,Lap 1,Lap 2,Lap 3` / `Ann,1:00:00,20:00,20:00,20:00` / `Cy,38:01,19:00,19:00,`.
-Cy has every lap that's read, and the lowest sum. So by the ticket's exception, the last lap is taken
-to end at the finish, and Cy wins with no note. With a Total of 38:00, his line is refused. Emptying
-his Total mends both. Should an ignored lap to the right of the others turn the exception off?
-
 ## Using it
 
 **Paste your times** from a spreadsheet, or open a CSV file. They stay in your browser, and so
-does a half-finished edit until it's drawn or canceled. Tab types a tab among the times, so to leave
+does one half-finished edit, which all of its tabs share. Tab types a tab among the times, so to leave
 them by keyboard, press Escape and then Tab.
 
     Rider,   Team,  Start km 0, Bridge km 40, Finish km 85
@@ -62,8 +54,6 @@ them by keyboard, press Escape and then Tab.
   the others. The table has the word as their Place, and lists them by time after the placed riders.
   The headline adds it to their name, as in "Ann (DSQ)". Packs, times behind and captions show them
   as they rode. If a line has several such words, the leftmost is used.
-- No race is refused for its size. The layout's time grows with the square of the number of packs.
-  With 1,000 riders and 20 checkpoints, it took about a second at 180 packs each, and nine at 840.
 
 **Choose the columns.** Below the times, each column is listed with a choice of Name, Team,
 Checkpoint, Finish time, Status or Ignore, even if the sheet is refused. However many there are,
@@ -156,6 +146,29 @@ race again, and Save picture makes a poster. On the page and the poster, a follo
 are left out where they'd overlap, but the last is always kept. The panel lists them all. On a course
 that scrolls, a time slides aside so that the window's edge doesn't cut it.
 
+## Limits to watch for
+
+- **Tabs share one draft.** Cancel in one tab loses another's edit, and drawing from an editor that
+  was left open can undo a correction. Edit in one tab at a time.
+- **The last checkpoint decides the Places,** even if it's a column such as GC, Best lap or an
+  unchosen Total. Choose Ignore for it, or Finish time if it's the race time. With no finish times,
+  the checkpoint before decides, unless you choose Finish time for the empty column.
+- **With the last lap ignored, a leader who abandons on it can win,** with no note. They have every
+  lap that's read and the lowest sum, so a Total just over that sum counts. Empty their Total.
+- **Ignoring a lap drops the DNFs in it.** Write them under Status.
+- **A DNF with a race time under Finish can lead the picture.** Empty that cell.
+- **Undo doesn't bring choices back,** so look them over after you use it.
+- **Opening a file replaces an edit without asking, and leaves Lap times on.** Copy out any edit that
+  you want to keep, and check that setting before you draw.
+- **Some exports are refused.** Turn one line per passing into one per rider. Write times of day that
+  pass midnight as 24:10:00 and so on. Empty a cell such as "-1 lap", put a title in one cell, and
+  take out any space between a comma and a quoted cell.
+- **The picture leaves some things unsaid.** Only "Solo moves" says that a crosser may have had unseen
+  company, and a followed DSQ's poster doesn't say that they're the DSQ. Add that when you share it.
+- **Thousands of riders are slow at a small gap,** so widen the gap before you paste them. No race is
+  refused for its size, but the layout's time grows with the square of the number of packs. With
+  1,000 riders and 20 checkpoints, it took about a second at 180 packs each, and nine at 840.
+
 ## The rules
 
 The proofs begin once the text has been split into rows of cells, and end before anything is shown.
@@ -173,7 +186,7 @@ Two limits apply to several of the rules.
 | A choice overrules its own column alone, and no time, name or status comes from an ignored one. | A column is read as chosen, or else as it would be with nothing chosen. Times and statuses come only from the columns that are read as such. For names and teams, that's only tested. A Finish time comes last, and a sheet with two is refused. | `choices`, `sheet` |
 | A race with no missed times is the same as race times, laps or gaps, unless a Finish time only says when a rider stopped. | Laps add up to the race times that they were taken from. Gaps from the column's topmost time, and "s.t.", work out to theirs. That whole pasted sheets then give the same race is only tested. | `laps`, `cells` |
 | No time is guessed, and a missed lap alone never puts a rider out, or out sooner. | A lap gives a time only if all those before it have one, and that's their exact sum. Nothing is added to a column that's chosen as Finish time. No rider is out at or before a lap of theirs that's written, used or not. | `laps`, `sheet` |
-| Nobody gets a place from a Finish time that only says when they stopped. | With Lap times, a Finish time counts as missed exactly when it's within 5 seconds of the rider's written laps, and the exception above doesn't cover them. So nobody who lacks a lap keeps such a time. No other cell changes, and a rider whose last cell doesn't count as a time has no place. | `laps`, `sheet`, `results` |
+| Nobody gets a place from a Finish time that only says when they stopped, unless they have every lap that's read and the exception covers them. | With Lap times, a Finish time counts as missed exactly when it's within 5 seconds of the rider's written laps, and the exception above doesn't cover them. So nobody who lacks a lap keeps such a time. No other cell changes, and a rider whose last cell doesn't count as a time has no place. | `laps`, `sheet`, `results` |
 | A missed checkpoint alone never means retirement, and a zero alone never puts a rider out. | A rider is out only if they have a word such as DNF. At a checkpoint, it applies from there on. In a column of statuses, it applies after their last written time or lap, and at a failed mat, no sooner than the next checkpoint to its right. Anywhere else that they have no time, they're "missing". The columns of statuses are found as described above, but spotting other words in a spare column, and telling which columns are failed mats, is only tested. | `cells`, `columns`, `sheet`, `story`, `words` |
 | Riders share a pack exactly when no gap between consecutive riders exceeds the chosen seconds. | That, to the millisecond, among the riders who have a time there. Nobody is in a pack behind a slower rider's. No pack is empty, and each lists its own riders once, in the order that they passed. | `packs`, `story` |
 | A time behind is measured from the leader at that checkpoint. | It's the rider's time less the fastest that was recorded there, and it's written without rounding. A pack's is that of its first rider. | `story`, `clock`, `words` |
