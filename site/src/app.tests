@@ -1,6 +1,6 @@
 import test_tabs { css, open_tab, wait }
-import ./exports { windy_day }
-import ./pages { enter_race, gap_slider, save_picture, untimed_leader }
+import ./helpers/pages { enter_race, gap_slider, save_picture }
+import ./helpers/sheets { untimed_leader, windy_day }
 
 with test_tabs
 

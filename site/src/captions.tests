@@ -1,7 +1,7 @@
 import ./chart { lay_out }
 import ./crossings { find_crossings }
 import ./geometry { Frame }
-import ./helpers { Rolls, race_of, rolled_race }
+import ./helpers/races { Rolls, race_of, rolled_race }
 import ./labels { place_labels }
 import ./story { tell }
 import ./tints { tint_gates }

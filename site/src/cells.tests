@@ -1,5 +1,7 @@
-import ./exports { as_laps, choosing, notes_in, problems_in, race_in, rising_laps, table_in }
-import ./helpers { story_in }
+import ./helpers/reading {
+  as_laps, choices_for, notes_in, problems_in, race_in, story_in, table_in,
+}
+import ./helpers/sheets { rising_laps }
 
 test "a gap goes by the topmost full time, and s.t. by the line above" {
   text = """
@@ -46,7 +48,7 @@ test "a gap is refused in a column whose only full times are zero" {
   expect problems_in(text) == [
     "3: Bea at Deficit: “+0:30” has nothing to go by. Its column needs a full time that isn’t zero.",
   ]
-  expect table_in(text, choosing(text, [("Deficit", :ignored)]))[2] == "2|Bea|+0:00|+0:30"
+  expect table_in(text, choices_for(text, [("Deficit", :ignored)]))[2] == "2|Bea|+0:00|+0:30"
 }
 
 test "neither can stand for a lap" {

@@ -6,9 +6,7 @@ import extra/code_view
 import widgets/dialog
 import ./choices { Choice, Timing }
 import ./columns { Purpose }
-import ./sheet {
-  Column, Problem, Reading, lasting_choices, list_columns, look_like_laps, read_sheet,
-}
+import ./sheet { Column, Reading, lasting_choices, list_columns, look_like_laps, read_sheet }
 import ./state { Entry }
 
 const most_problems = 5

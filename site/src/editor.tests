@@ -1,5 +1,6 @@
 import test_tabs { BrowserTab, css, open_tab, wait }
-import ./pages { club_times, enter_race, gap_slider, paste_times }
+import ./helpers/pages { enter_race, gap_slider, paste_times, table_rows }
+import ./helpers/sheets { club_times }
 
 with test_tabs
 
@@ -242,6 +243,5 @@ test "the notes on a zero and on lines with no times are in the editor, and belo
   expect tab.texts(css("#verdict p")) == ["Found 6 riders and 2 checkpoints."] + notes
   tab.click("Draw the race")
   expect tab.texts(css("#notes")) == [notes.join(" ")]
-  expect tab.texts(css("#riders td")).chunks(4).list().map(row => row.join("|"))[..2]
-    == ["1|Ann|+20:00|+0:00", "1|Bea|+0:00|+0:00"]
+  expect table_rows(tab)[..2] == ["1|Ann|+20:00|+0:00", "1|Bea|+0:00|+0:00"]
 }

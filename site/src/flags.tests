@@ -1,4 +1,4 @@
-import ./helpers { race_of }
+import ./helpers/races { race_of }
 import ./race { second }
 import ./story { tell }
 

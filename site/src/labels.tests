@@ -1,7 +1,7 @@
 import ./chart { lay_out }
-import ./helpers {
-  Rolls, Sightings, big_field, model_flag, patchy_story, race_of, rolled_race, story_in,
-}
+import ./helpers/races { Rolls, Sightings, model_flag, patchy_story, race_of, rolled_race }
+import ./helpers/reading { story_in }
+import ./helpers/sheets { big_field }
 import ./story { tell }
 import ./tints { tint_gates }
 

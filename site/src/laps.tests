@@ -1,11 +1,9 @@
 import ./choices { Choices }
 import ./clock { read_time }
-import ./exports {
-  as_laps, choosing, notes_in, problems_in, race_in, rising_laps, short_rides, table_in,
+import ./helpers/reading {
+  as_laps, choices_for, notes_in, problems_in, race_in, story_in, table_in, tally_in,
 }
-import ./helpers { story_in }
-import ./results { results }
-import ./tally { tally }
+import ./helpers/sheets { rising_laps, short_rides }
 
 test "laps are only added up when that's chosen" {
   expect table_in(rising_laps)[1..]
@@ -48,7 +46,7 @@ const missed_laps = """
   """
 
 test "after a missed lap a rider is missing, and only out after their last written one" {
-  choices = choosing(missed_laps, [("Total", :ignored)], :lap_times)
+  choices = choices_for(missed_laps, [("Total", :ignored)], :lap_times)
   expect table_in(missed_laps, choices) == [
     "Lap 1|Lap 2*|Lap 3*|Lap 4*",
     "missing|Ann|+0:00|missing|missing|missing",
@@ -64,7 +62,7 @@ test "after a missed lap a rider is missing, and only out after their last writt
 }
 
 test "a finish time, which may be a gap, places riders who missed a lap" {
-  choices = choosing(missed_laps, [("Total", :finish), ("Lap 4", :ignored)], :lap_times)
+  choices = choices_for(missed_laps, [("Total", :finish), ("Lap 4", :ignored)], :lap_times)
   expect table_in(missed_laps, choices) == [
     "Lap 1|Lap 2*|Lap 3*|Finish",
     "1|Ann|+0:00|missing|missing|+0:00",
@@ -76,7 +74,7 @@ test "a finish time, which may be a gap, places riders who missed a lap" {
 
 test "a finish time is a race time, and has to be later than the sum before it" {
   text = "Rider,Total,A,B\nAnn,50:00,20:00,20:00\nBea,51:00,,20:00"
-  choices = choosing(text, [("Total", :finish)], :lap_times)
+  choices = choices_for(text, [("Total", :finish)], :lap_times)
   expect table_in(text, choices)[1..] == ["1|Ann|+0:00|+0:00|+0:00", "2|Bea|missing|missing|+1:00"]
   expect problems_in(text.replace("50:00", "40:00"), choices)
     == ["2: Ann at Total: 40:00 isn’t later than 40:00, the time before it."]
@@ -98,7 +96,7 @@ test "a lap that nobody has a time for only counts as missed once it's chosen" {
   text = "Rider,A,B,C\nAnn,20:00,0:00,20:00"
   expect race_in(text, as_laps).riders[0].marks == [:timed(1_200_000), :timed(2_400_000)]
   expect notes_in(text, as_laps) == ["Not used as checkpoints: B."]
-  expect table_in(text, choosing(text, [("B", :checkpoint)], :lap_times))[1]
+  expect table_in(text, choices_for(text, [("B", :checkpoint)], :lap_times))[1]
     == "missing|Ann|+0:00|missing|missing"
 }
 
@@ -106,7 +104,7 @@ const stopped_note = "For Cy, Di and Ed, the Finish time is within 5 seconds of 
   + "laps. It only says when they stopped, so it counts as missed."
 
 fn without_last_lap() -> Choices {
-  choosing(short_rides, [("Total", :finish), ("Lap 3", :ignored)], :lap_times)
+  choices_for(short_rides, [("Total", :finish), ("Lap 3", :ignored)], :lap_times)
 }
 
 test "a total that only says when a rider stopped earns no place, and isn't refused" {
@@ -121,7 +119,7 @@ test "a total that only says when a rider stopped earns no place, and isn't refu
     "DNF|Ed|+1:00|out|out",
   ]
 
-  expect tally(results(story_in(text, choices))) == "2 finished, 1 DNF, 2 missing"
+  expect tally_in(text, choices) == "2 finished, 1 DNF, 2 missing"
   expect notes_in(text, choices) == ["Not used as checkpoints: Pos, Lap 3.", stopped_note]
 }
 
@@ -131,7 +129,7 @@ test "a total that's further below the laps' sum is still refused" {
 }
 
 test "if the last lap ends at the finish, the riders with every lap keep their totals" {
-  choices = choosing(short_rides, [("Total", :finish)], :lap_times)
+  choices = choices_for(short_rides, [("Total", :finish)], :lap_times)
   expect problems_in(short_rides, choices) == [
     "2: Ann at Total: 1:00:00 isn’t later than 1:00:00, the time before it.",
     "3: Bea at Total: 1:00:30 isn’t later than 1:00:30, the time before it.",
@@ -153,7 +151,7 @@ test "if the last lap ends at the finish, the riders with every lap keep their t
 // The Places of riders whose lines have a Total and two laps, from the top of the sheet down.
 fn places_with_totals(lines: Str) -> Text {
   text = "Rider,Total,A,B\n{lines}"
-  table = table_in(text, choosing(text, [("Total", :finish)], :lap_times))
+  table = table_in(text, choices_for(text, [("Total", :finish)], :lap_times))
   table[1..].map(row => "{row.cut('|').0}").join(" ")
 }
 
@@ -178,6 +176,6 @@ test "the lowest sum decides whether the last lap ends at the finish, and the to
 
 test "with race times, no finish time is taken for a stop" {
   text = "Rider,Total,A\nAnn,40:00,19:00\nBea,20:01,20:00\nCy,0:03,"
-  expect table_in(text, choosing(text, [("Total", :finish)]))[2..]
+  expect table_in(text, choices_for(text, [("Total", :finish)]))[2..]
     == ["2|Bea|+1:00|+19:58", "1|Cy|missing|+0:00"]
 }

@@ -1,4 +1,4 @@
-import ./helpers { Sightings, model_flag, patchy_story, race_of }
+import ./helpers/races { Sightings, model_flag, patchy_story, race_of }
 import ./story { tell }
 import ./words { headline }
 

@@ -1,13 +1,9 @@
 import test_tabs { BrowserTab, becomes_true, css, open_blank_tab, open_tab, wait }
-import ./exports { many_laps }
-import ./helpers { big_field }
-import ./pages { club_times, enter_laps, enter_race, gap_slider, untimed_leader }
+import ./helpers/pages { blue, enter_laps, enter_race, gap_slider, yellow }
+import ./helpers/sheets { big_field, club_times, many_laps, untimed_leader }
 import ./tints { asphalt, chalk, retired_tint }
 
 with test_tabs
-
-const blue = "#4f9dde"
-const yellow = "#f6c945"
 
 // The window is sized so that the canvas is 1200 by 600. The sample's road then runs from 96 to
 // 1136, and the leaders are 96 from the top.

@@ -1,18 +1,13 @@
 import test_tabs { BrowserTab, css, open_tab }
-import ./bitmaps { Bitmap, read_png }
 import ./crossings { find_crossings }
-import ./exports { many_laps, windy_day }
 import ./geometry { Rect }
-import ./helpers { story_in }
-import ./pages { club_times, enter_laps, enter_race, gap_slider, save_picture, untimed_leader }
-import ./sheet { read_sheet }
-import ./story { tell }
-import ./tints { amber, missing_tint, retired_tint }
+import ./helpers/bitmaps { Bitmap, read_png }
+import ./helpers/pages { blue, enter_laps, enter_race, gap_slider, save_picture, yellow }
+import ./helpers/reading { story_in }
+import ./helpers/sheets { club_times, many_laps, untimed_leader, windy_day }
+import ./tints { amber }
 
 with test_tabs
-
-const blue = "#4f9dde"
-const yellow = "#f6c945"
 
 fn open_club_race() -> BrowserTab {
   tab = open_tab("/")
@@ -116,8 +111,7 @@ test "the poster's tally has clear ground all around it, and stays while a rider
 
 test "the poster has each label and each caption, in its place" {
   set_time_limit(120s)
-  :readable(race, _) = read_sheet(club_times) else panic("the club's times can be read")
-  story = tell(race, 10_000)
+  story = story_in(club_times)
   scene = compose(story, find_crossings(story), Frame { width: 1600.0, height: 736.0 }, :even)
   [caption] = scene.captions else panic("only Cy crossed")
   expect caption.lines.map(line => line.text) == ["Cy", "bridged alone"]

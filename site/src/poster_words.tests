@@ -1,4 +1,4 @@
-import ./helpers { race_of }
+import ./helpers/races { race_of }
 import ./story { tell }
 
 test "the subtitle sums up the race, or names the rider who's followed" {

@@ -1,13 +1,12 @@
 import unicode
 import ./choices { Choices }
 import ./columns { Purpose }
-import ./exports { choosing, notes_in, problems_in, table_in, windy_day }
-import ./helpers { story_in }
+import ./helpers/reading {
+  choices_for, notes_in, places_in, problems_in, story_in, table_in, tally_in,
+}
+import ./helpers/sheets { Word, windy_day }
 import ./sheet { list_columns }
-import ./tally { tally }
 import ./words { headline }
-
-type Word = dsq | dq | otl | dnf | dns | abd
 
 // There are few times to choose from, so that riders often tie.
 type Seconds = Int where 0 <= it <= 3
@@ -64,17 +63,6 @@ test "a rider with a zero on the way shares a place, and one with a zero at the 
   expect story.stages[1].places[1] == :missing and story.stages[2].places[2] == :missing
 }
 
-// The Place column, from the top of the table down.
-fn places_in(text: Str, choices: Choices = Choices {}) -> Text {
-  results(story_in(text, choices))
-    .map(line => "{line.position.map(position => "{position}") else ""}{line.word else ""}")
-    .join(" ")
-}
-
-fn tally_in(text: Str, choices: Choices = Choices {}) -> Text {
-  tally(results(story_in(text, choices)))
-}
-
 test "a rider with no number has the word on their line, in capitals" {
   expect results(story_in(windy_day)).map(line => line.rider) == [0, 1, 2, 3, 4, 5, 6]
   expect places_in(windy_day) == "1 2 DSQ OTL DNF DNF DNS"
@@ -92,19 +80,19 @@ test "a status goes before a checkpoint's word, and an earlier checkpoint's befo
     + "Cy,DNS,DNF,DNF,"
   expect places_in(text) == "1 DSQ DNS"
   expect tally_in(text) == "1 finished, 1 DNS, 1 DSQ"
-  ignoring = choosing(text, [("Remarks", :ignored)])
+  ignoring = choices_for(text, [("Remarks", :ignored)])
   expect places_in(text, ignoring) == "1 DNF DNS"
   expect tally_in(text, ignoring) == "1 finished, 1 DNF, 1 DNS"
 }
 
 test "a finish time's word is the last, wherever its column is" {
   text = "Rider,Total,Mill,Dike\nAnn,59:00,20:00,40:00\nBea,OTL,20:00,40:00\nCy,DSQ,20:00,DNF"
-  expect places_in(text, choosing(text, [("Total", :finish)])) == "1 OTL DNF"
+  expect places_in(text, choices_for(text, [("Total", :finish)])) == "1 OTL DNF"
 }
 
 test "a race may have no finishers" {
   text = "Rider,Start,Mill,Finish\nAnn,0:00,20:00,DNF\nBea,0:00,DNF,"
-  choices = choosing(text, [("Finish", :checkpoint)])
+  choices = choices_for(text, [("Finish", :checkpoint)])
   expect places_in(text, choices) == "DNF DNF"
   expect tally_in(text, choices) == "0 finished, 2 DNF"
 }
@@ -134,7 +122,7 @@ const with_reasons = """
 test "a status may come with a reason, and the Place is its word alone" {
   (text, purposes): (Text, List<(Str, Purpose)>) =
     each((with_reasons, []), (with_reasons.replace("Remarks", "Jury"), [("Jury", :status)]))
-  choices = choosing(text, purposes)
+  choices = choices_for(text, purposes)
   expect table_in(text, choices)[1..] == [
     "DSQ|Ann|+0:00|+0:00",
     "1|Bea|+0:00|+0:30",
@@ -170,7 +158,7 @@ test "another word under Status puts nobody out, and a note says so" {
   ]
 
   expect notes_in(text.replace("OK", each("Finished", "fin.", "n/a", "12"))) == notes_in(text)
-  expect notes_in(text, choosing(text, [("Status", :ignored)])).size == 1
+  expect notes_in(text, choices_for(text, [("Status", :ignored)])).size == 1
 }
 
 // What a jury's remark is made of.
@@ -210,7 +198,7 @@ test "a remark takes away a place just if its first word says so, and else a not
 
   // Bea's word is what keeps Jury from holding statuses by its contents.
   text = "Rider,Mill,Finish,{heading}\nAnn,20:00,40:00,{remark}\nBea,20:00,40:30,Fin (flat)"
-  choices = choosing(text, if holder == :chosen { [("Jury", :status)] } else { [] })
+  choices = choices_for(text, if holder == :chosen { [("Jury", :status)] } else { [] })
   words = model_words(scraps)
   first = words.first() else ""
   is_status = first is "DNF" | "DNS" | "DSQ" | "DQ" | "OTL" | "ABD"

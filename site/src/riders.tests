@@ -1,12 +1,13 @@
 import test_tabs { css, open_tab }
-import ./pages { club_times, enter_race }
+import ./helpers/pages { enter_race, table_rows }
+import ./helpers/sheets { club_times }
 
 with test_tabs
 
 test "the table has each rider's gaps, shares a tied place, and tells missing from out" {
   tab = open_tab("/")
   enter_race(tab, "", club_times.replace("30:02", "30:01"))
-  expect tab.texts(css("#riders td")).chunks(6).list().map(row => row.join("|")) == [
+  expect table_rows(tab) == [
     "1|Ann|Tern|+0:00|+0:00|+0:00",
     "2|Bea|Tern|+0:00|+0:04|+0:01",
     "2|Cy|Atlas|+0:00|+1:00|+0:01",
@@ -32,7 +33,7 @@ const with_statuses = """
 test "a finisher with a status has that word for a place, and is marked in the headline" {
   tab = open_tab("/")
   enter_race(tab, "", with_statuses)
-  expect tab.texts(css("#riders td")).chunks(4).list().map(row => row.join("|")) == [
+  expect table_rows(tab) == [
     "1|Bea|+0:00|+0:30",
     "2|Cy|+0:00|+0:31",
     "DSQ|Ann|+0:00|+0:00",

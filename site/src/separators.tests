@@ -1,6 +1,6 @@
 // Generated sheets, with one more line that's typed into them.
 import ./choices { Choice, Choices }
-import ./exports { problems_in, race_in }
+import ./helpers/reading { problems_in, race_in }
 import ./sheet { lasting_choices, list_columns, read_sheet }
 
 table Between | text: Str {

@@ -1,7 +1,4 @@
-import ./exports { choosing, notes_in, problems_in, race_in, table_in }
-import ./helpers { story_in }
-import ./results { results }
-import ./tally { tally }
+import ./helpers/reading { choices_for, notes_in, problems_in, race_in, table_in, tally_in }
 
 test "a sheet may be separated by tabs, commas or semicolons" {
   text = "Bib|Rider|Team|Mill km 20|Finish km 50\r\n7| Zoë Li |Tern|30:00|1:15:00\r\n"
@@ -419,7 +416,7 @@ test "a line with a comma and no times doesn't upset a sheet of “Last, First�
     each("\t", ";"),
   )
   expect race_in(text).riders.map(rider => rider.name) == ["Lee, Ann", line, "Roy, Bea"]
-  expect tally(results(story_in(text))) == "2 finished, 1 missing"
+  expect tally_in(text) == "2 finished, 1 missing"
   expect notes_in(text)
     == ["{line} has no time and no word such as DNS, so that line counts as a missing rider."]
 }
@@ -443,6 +440,6 @@ test "a DNF at a mat that failed doesn't retire a rider at the checkpoint that s
   expect table_in(failed_mat.replace("Dike", "Status"))[2] == "DNF|Bea|+0:00|out|out"
 
   // A Finish time isn't a Checkpoint column, so Dike is no longer between two.
-  expect table_in(failed_mat, choosing(failed_mat, [("Finish", :finish)]))[2]
+  expect table_in(failed_mat, choices_for(failed_mat, [("Finish", :finish)]))[2]
     == "DNF|Bea|+0:00|out|out"
 }

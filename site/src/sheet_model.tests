@@ -2,8 +2,7 @@
 import ./choices { Choices, Timing }
 import ./clock { show_gap, show_time }
 import ./columns { Purpose }
-import ./exports { as_laps, choosing, race_in }
-import ./helpers { story_in }
+import ./helpers/reading { as_laps, choices_for, race_in, story_in }
 import ./race { Mark, minute }
 import ./results { results }
 import ./sheet { read_sheet }
@@ -153,7 +152,7 @@ fn compare(lines: [Line], timing: Timing) -> List<Line> {
   ]
   expected = List.filled_by(lines.size, number => model_rider(lines, number, timing))
   numbers = List.filled_by(lines.size, number => number)
-  match read_sheet(text, choosing(text, purposes, timing)) {
+  match read_sheet(text, choices_for(text, purposes, timing)) {
     :faulty(problems) => {
       expect problems.map(problem => problem.line - 2)
         == numbers.filter(number => expected[number] is none)
@@ -197,7 +196,7 @@ test "an ignored column changes nothing, whatever its heading and its cells" (
       "{heading},A,B",
       List.filled_by(lines.size, at => [cell_of(lines[at], 0)] + plain[at]),
     )
-    expect race_in(text, choosing(text, [(heading, :ignored)], timing))
+    expect race_in(text, choices_for(text, [(heading, :ignored)], timing))
       == race_in(sheet_of("A,B", plain), Choices { timing })
   }
 }
@@ -224,7 +223,7 @@ test "whatever Total a timer gives the others, just those who rode every lap are
   rides = [Ride { pace: 1, laps: 4, drift: 0, dnf: :nowhere }] + others
   text = sheet_of("A,B,C,D,Total,Status", rides.map(ride => ride.cells()))
   last_lap = if last_lap_is_ignored { Purpose.ignored } else { Purpose.checkpoint }
-  choices = choosing(text, [("D", last_lap), ("Total", :finish)], :lap_times)
+  choices = choices_for(text, [("D", last_lap), ("Total", :finish)], :lap_times)
   for line in results(story_in(text, choices)) {
     ride = rides[line.rider]
     ahead = rides.count(other => other.laps == 4 and other.pace < ride.pace)
@@ -267,7 +266,7 @@ test "a rider is out from just where their line says, and never sooner for a mis
     [p, a, q, b, r, c, s],
   ])
 
-  choices = choosing(text, if x == :chosen { [("X", :status)] } else { [] }, timing)
+  choices = choices_for(text, if x == :chosen { [("X", :status)] } else { [] }, timing)
   out_from = model_out_from(outing, x)
   if passings[out_from..].has(:passed) {
     expect read_sheet(text, choices) is :faulty(_)

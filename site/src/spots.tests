@@ -1,6 +1,6 @@
 import ./chart { lay_out }
 import ./geometry { Frame }
-import ./helpers { Rolls, race_of, rolled_race }
+import ./helpers/races { Rolls, race_of, rolled_race }
 import ./story { tell }
 
 // At the second checkpoint, Ann is from 96 to 105 across the road, and Cy and Bea from 489 to 507.

@@ -1,4 +1,4 @@
-import ./helpers { Rolls, race_of, rolled_race }
+import ./helpers/races { Rolls, race_of, rolled_race }
 import ./race { second }
 
 const gap = 5 * second

@@ -1,6 +1,6 @@
 import ./chart { lay_out }
 import ./geometry { Frame }
-import ./helpers { race_of }
+import ./helpers/races { race_of }
 import ./story { tell }
 
 // How far behind Bea is. The last is as long as a time behind can be written.

@@ -1,8 +1,6 @@
-import ./exports { choosing }
-import ./helpers { story_in }
+import ./helpers/reading { choices_for, story_in, tally_in }
+import ./helpers/sheets { Word }
 import ./results { results }
-
-type Word = dnf | abd | dns | dsq | dq | otl
 
 // A rider passes this many of the three checkpoints. Any words are in the cells after that.
 type Passed = Int where 0 <= it <= 3
@@ -28,7 +26,7 @@ test "the Places and the tally are those of a slow model" (first: Entrant, other
     text += "\nRider {number},{(times + words).join(",")}"
   }
 
-  choices = choosing(text, [("A", :checkpoint), ("B", :checkpoint), ("C", :checkpoint)])
+  choices = choices_for(text, [("A", :checkpoint), ("B", :checkpoint), ("C", :checkpoint)])
   lines = results(story_in(text, choices))
   places = entrants.map(model_place)
   expect places == lines.sorted_by(line => line.rider).map(line => "{line.word else "1"}")
@@ -44,5 +42,5 @@ test "the Places and the tally are those of a slow model" (first: Entrant, other
 
 test "a thousand has a comma, as it does in the headline" {
   text = "Rider,A,B{"\nAnn,1:00,2:00\nBea,1:00,DNF".repeat(1000)}"
-  expect tally(results(story_in(text))) == "1,000 finished, 1,000 DNF"
+  expect tally_in(text) == "1,000 finished, 1,000 DNF"
 }

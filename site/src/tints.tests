@@ -1,6 +1,6 @@
 import ./chart { lay_out }
 import ./geometry { Frame }
-import ./helpers { race_of }
+import ./helpers/races { race_of }
 import ./story { tell }
 
 test "the larger part of a split keeps its color, and the larger part of a merge gives its own" {

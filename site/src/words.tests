@@ -1,7 +1,6 @@
 import ./crossings { find_crossings }
-import ./helpers { race_of, story_in }
-import ./race { second }
-import ./sheet { read_sheet }
+import ./helpers/races { race_of }
+import ./helpers/reading { story_in }
 import ./story { tell }
 
 fn story_of(lines: [Str]) -> Story { tell(race_of(lines), 5000) }
@@ -47,10 +46,9 @@ fn captions_with(eve: Str, ann_finish: Str = "30:00", bea_finish: Str = "30:00")
     Fay,11:00,21:00,31:00
     Gus,11:00,21:00,31:00
     """
-  :readable(race, _) = read_sheet(times) else panic("the sheet can be read")
-  story = tell(race, 10 * second)
+  story = story_in(times)
   find_crossings(story).map(crossing => {
-    "{race.riders[crossing.rider].name} {deed(crossing.way)} {route(story, crossing)}"
+    "{story.race.riders[crossing.rider].name} {deed(crossing.way)} {route(story, crossing)}"
   })
 }
 

@@ -1,7 +1,7 @@
 // The editor's choices, as they're made on the page.
 import test_tabs { BoundingBox, BrowserTab, becomes_true, css, open_tab, wait }
-import ./exports { dead_mat, finish_first, rising_laps, short_rides }
-import ./pages { paste_times, save_picture, table_rows }
+import ./helpers/pages { paste_times, save_picture, table_rows }
+import ./helpers/sheets { dead_mat, finish_first, rising_laps, short_rides }
 
 with test_tabs
 

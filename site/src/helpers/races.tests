@@ -1,23 +1,6 @@
-// Small races for tests, written by hand or generated.
-import ./choices { Choices }
-import ./race { Checkpoint, Mark, Race, Rider, second }
-import ./sheet { read_sheet }
-import ./story { Story, tell }
-
-// The story of a pasted sheet, with a gap of 10 seconds.
-pub fn story_in(text: Str, choices: Choices = Choices {}) -> Story {
-  :readable(race, _) = read_sheet(text, choices: choices) else panic("the sheet can be read")
-  tell(race, 10 * second)
-}
-
-// A sheet of 120 riders, of whom three are dropped.
-pub fn big_field() -> Text {
-  lines = List.filled_by(120, number => {
-    "R{number},0:00,{if number < 117 { "20:00,40:00" } else { "21:30,42:00" }}"
-  })
-
-  "Rider,Start,Mill,Finish\n{lines.join("\n")}"
-}
+// Small races that need no sheet, written by hand or generated, and a model of their flags.
+import ../race { Checkpoint, Mark, Race, Rider, second }
+import ../story { Story, tell }
 
 // Builds a race from lines such as "Ann 0 60 - DNF", whose times are in seconds.
 pub fn race_of(lines: [Str]) -> Race {

@@ -1,27 +1,11 @@
-// Steps that page tests share.
+// Steps to take on the page, and ways to read it back.
 import test_tabs { BrowserTab, TestFile, css, wait }
 
 pub const gap_slider = "Longest gap within a pack, in seconds"
 
-// Cy bridges to the leaders. Dee misses the mill, Eve stops, and Fay is never seen after the start.
-pub const club_times = """
-  Rider,Team,Start km 0,Mill km 10,Finish km 20
-  Ann,Tern,0:00,15:00,30:00
-  Bea,Tern,0:00,15:04,30:02
-  Cy,Atlas,0:00,16:00,30:01
-  Dee,Atlas,0:00,,32:00
-  Eve,Atlas,0:00,16:01,DNF
-  Fay,,0:00,,
-  Gus,,0:00,16:02,32:03
-  """
-
-// Ann leads by five minutes, but isn't timed at the bridge or the dike.
-pub const untimed_leader = """
-  Rider,Mill,Bridge,Dike,Finish
-  Ann,20:00,,,1:20:00
-  Bea,25:00,45:00,1:05:00,1:25:00
-  Cy,25:00,45:00,1:05:00,1:25:00
-  """
+// The colors of a race's first two packs.
+pub const blue = "#4f9dde"
+pub const yellow = "#f6c945"
 
 pub fn paste_times(tab: BrowserTab, times: Str) {
   tab.type("Times", "")
