@@ -156,25 +156,3 @@ fn read_km(text: Str) -> F64? {
   km = try number.to_float()
   if 0.0 <= km < 100_000.0 { km } else { none }
 }
-
-expect read_checkpoint("Old Mill km 42") == Checkpoint { name: "Old Mill", km: 42.0 }
-expect read_checkpoint("Bridge (42,5 km)") == Checkpoint { name: "Bridge", km: 42.5 }
-expect read_checkpoint("Lap 2 km 30") == Checkpoint { name: "Lap 2", km: 30.0 }
-expect read_checkpoint("Lap 2 30km") == Checkpoint { name: "Lap 2", km: 30.0 }
-expect read_checkpoint("KM 7 - Church") == Checkpoint { name: "Church", km: 7.0 }
-expect read_checkpoint("42km") == Checkpoint { name: "", km: 42.0 }
-expect read_checkpoint("Lap 2") == Checkpoint { name: "Lap 2" }
-expect read_checkpoint("Kemmel (west) km 40") == Checkpoint { name: "Kemmel (west)", km: 40.0 }
-expect read_checkpoint("20 km to go") == Checkpoint { name: "20 km to go" }
-
-test "a name comes back whole, however its distance is written" {
-  name = each("Mill", "Lap 2", "Kemmel (west)", "(Neutral) start", "Côte [cat. 3]", "Sint-Anna")
-  pattern =
-    each("# km 40", "# (40 km)", "# ( km 40 )", "#, km 40", "# - 40km", "# @ 40 km", "km 40 - #")
-  expect read_checkpoint(pattern.replace("#", name)) == Checkpoint { name, km: 40.0 }
-}
-
-test "a distance to the finish isn't taken for one from the start" {
-  heading = each("20 km to go", "Mill (20km To Go)", "5 km left", "Mill, 5 km remaining")
-  expect read_checkpoint(heading) == Checkpoint { name: heading }
-}

@@ -1,5 +1,6 @@
 import test_tabs { BrowserTab, css, open_tab, wait }
 import ./helpers/pages { enter_race, gap_slider, paste_times, table_rows }
+import ./helpers/reading { notes_in }
 import ./helpers/sheets { club_times }
 
 with test_tabs
@@ -244,4 +245,55 @@ test "the notes on a zero and on lines with no times are in the editor, and belo
   tab.click("Draw the race")
   expect tab.texts(css("#notes")) == [notes.join(" ")]
   expect table_rows(tab)[..2] == ["1|Ann|+20:00|+0:00", "1|Bea|+0:00|+0:00"]
+}
+
+test "the editor shows the first five notes, and the page shows them all in the same order" {
+  times = """
+    Rider,Team,Code,Status,Mill km 30,Dike,Finish
+    Ann,Tern,TRN,HD,20:00,30:00,40:00
+    Ann,+0:10,ABD,,20:00,30:00,40:30
+    Bea,Tern,,,0:00,30:00,41:00
+    Cy,Tern,,,,,
+    """
+  beginnings: List<Text> = [
+    "Not used as checkpoints: Code, Status",
+    "Code isn’t read as a status",
+    "Under Status, “HD”",
+    "Under Team, “+0:10” on line 3",
+    "At Mill km 30, zero",
+    "Cy has no time",
+    "The checkpoints are evenly spaced",
+    "Ann is on 2 lines",
+  ]
+
+  notes = notes_in(times)
+  expect notes.size == beginnings.size
+  for at, note in notes { expect note.starts_with(beginnings[at]) }
+
+  tab = open_tab("/")
+  tab.click("Paste your times")
+  paste_times(tab, times)
+  expect tab.texts(css("#verdict p"))[1..] == notes[..5]
+  tab.click("Draw the race")
+  expect tab.texts(css("#notes")) == [notes.join(" ")]
+  expect tab.texts(css("#tally")) == ["3 finished, 1 missing"]
+}
+
+test "README.md's example is drawn as it says there" {
+  times = """
+    Rider,   Team,  Start km 0, Bridge km 40, Finish km 85
+    Ann Lee, Tern,  0:00,       58:12,        2:03:40
+    Bea Roy, Tern,  0:00,       ,             2:04:55
+    Cy Diaz, Atlas, 0:00,       59:30,        DNF
+    """
+  tab = open_tab("/")
+  enter_race(tab, "", times)
+  expect tab.texts(css("#headline"))
+    == ["3 riders broke into as many as 2 packs. Ann Lee led at Finish, alone by 1:15."]
+  expect tab.texts(css("#tally")) == ["2 finished, 1 DNF"] and tab.count(css("#notes")) == 0
+  expect table_rows(tab) == [
+    "1|Ann Lee|Tern|+0:00|+0:00|+0:00",
+    "2|Bea Roy|Tern|+0:00|missing|+1:15",
+    "DNF|Cy Diaz|Atlas|+0:00|+1:18|out",
+  ]
 }

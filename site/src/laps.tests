@@ -4,6 +4,7 @@ import ./helpers/reading {
   as_laps, choices_for, notes_in, problems_in, race_in, story_in, table_in, tally_in,
 }
 import ./helpers/sheets { rising_laps, short_rides }
+import ./words { headline }
 
 test "laps are only added up when that's chosen" {
   expect table_in(rising_laps)[1..]
@@ -172,6 +173,18 @@ test "the lowest sum decides whether the last lap ends at the finish, and the to
   expect places_with_totals("{far}\n{close}") == "1 missing"
   expect places_with_totals("{far}\nAnn,40:01,20:00,19:59") == "2 1"
   expect places_with_totals("Cy,,19:00,19:00\nDi,1:01:00,,19:00\n{close}") == "missing 2 1"
+}
+
+test "a leader who abandons on an ignored last lap wins, until their total is emptied" {
+  text = "Rider,Total,Lap 1,Lap 2,Lap 3\nAnn,1:00:00,20:00,20:00,20:00\nCy,38:01,19:00,19:00,"
+  choices = choices_for(text, [("Total", :finish), ("Lap 3", :ignored)], :lap_times)
+  expect table_in(text, choices)[1..] == ["2|Ann|+1:00|+2:00|+21:59", "1|Cy|+0:00|+0:00|+0:00"]
+
+  emptied = text.replace("38:01", "")
+  expect table_in(emptied, choices)[1..]
+    == ["1|Ann|+1:00|+2:00|+0:00", "missing|Cy|+0:00|+0:00|missing"]
+  expect headline(story_in(emptied, choices))
+    .ends_with(" Cy led at Lap 2, but has no time at Finish.")
 }
 
 test "with race times, no finish time is taken for a stop" {

@@ -219,3 +219,28 @@ test "a remark takes away a place just if its first word says so, and else a not
   expect (list_columns(text, choices)[3].purpose == :status)
     == (holder == :chosen or (is_status and holder != :spare))
 }
+
+test "under Status, a star is no word, and doesn't hide the one after it" {
+  text = "Rider,Mill,Finish,Status\nAnn,20:00,40:00,★\nBea,20:00,40:30,DSQ"
+  expect table_in(text)[1..] == ["1|Ann|+0:00|+0:00", "DSQ|Bea|+0:00|+0:30"]
+  expect notes_in(text) == ["Not used as checkpoints: Status."]
+  starred = text.replace("★", "★DQ")
+  expect places_in(starred) == "DQ DSQ" and tally_in(starred) == "0 finished, 2 DSQ"
+}
+
+test "one line can have words under Pos, at a failed mat and at a checkpoint" {
+  text = """
+    Pos|Rider|Mill|Dike|Bridge|Dunes|Finish
+    1|Lee, Ann|20:00,5||40:00||1:20:00
+    OTL|Roy, Bea|20:01|||DNF|
+    |Fox, Di|20:30|DNS||DSQ|
+    """
+  expect table_in(text) == [
+    "Mill|Bridge|Finish",
+    "1|Lee, Ann|+0:00|+0:00|+0:00",
+    "OTL|Roy, Bea|+0:00.5|missing|out",
+    "DNS|Fox, Di|+0:29.5|out|out",
+  ]
+
+  expect tally_in(text) == "1 finished, 1 DNS, 1 OTL"
+}

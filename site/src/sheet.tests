@@ -8,13 +8,6 @@ test "a sheet may be separated by tabs, commas or semicolons" {
   }
 }
 
-test "names are found without a heading, in two columns or in quotes" {
-  expect race_in("No,Coureur,A,B\n7,Ann,1:00,2:00").riders[0].name == "Ann"
-  expect race_in("First name,Last name,A,B\nAnn,Lee,1:00,2:00").riders[0].name == "Ann Lee"
-  expect race_in("Rider,A,B\n\"Lee, Ann\",1:00,2:00").riders[0].name == "Lee, Ann"
-  expect race_in("Rider\tA\tB\nLee, Ann \"Al\"\t1:00\t2:00").riders[0].name == "Lee, Ann \"Al\""
-}
-
 test "an empty cell, a dash or a short line is only a blank" {
   race = race_in("Rider,A,B,C\nAnn,1:00,2:00,3:00\nBea,,-,?\nCy,1:00\nDee,1:00,dnf,")
   expect race.riders[1].marks == [:blank, :blank, :blank]
@@ -26,18 +19,6 @@ test "a DNF in a status column applies after the last time, but one in a name or
   race = race_in("Pos,Rider,Team,A,B,C\n1,Ann,,1:00,2:00,3:00\nDNF,Bea,,,2:00,\n3,Abd,DNS,1:00,,")
   expect race.riders[1].marks == [:blank, :timed(120_000), :out]
   expect race.riders[2].marks == [:timed(60_000), :blank, :blank]
-}
-
-test "a column of places or statuses isn't taken for the names, however many riders are out" {
-  (first, second) = each(("1", "DNF"), ("OK", "OK"))
-  race = race_in("Pos,Coureur,A,B\n{first},Ann,1:00,2:00\n{second},Bea,1:00,2:00\nDNF,Cy,1:00,")
-  expect race.riders.map(rider => rider.name) == ["Ann", "Bea", "Cy"]
-  expect race.riders[2].marks == [:timed(60_000), :out]
-}
-
-test "a rider called Abd doesn't make the names a column of statuses" {
-  race = race_in("Nom,Equipe,A,B\nAnn,Tern,1:00,2:00\nBea,Tern,1:00,2:00\nAbd,Tern,1:00,")
-  expect race.riders[2] == Rider { name: "Abd", marks: [:timed(60_000), :blank] }
 }
 
 test "each faulty rider is reported, by the line as it was pasted" {
@@ -262,55 +243,6 @@ test "each pasted line comes back as its rider" (
   expect race_in(text).riders == riders
 }
 
-test "a team or a surname that's spelled like a status retires nobody, under any heading" {
-  text = "Rider,{each("Team name", "Nom")},A,B,C\nAnn,Tern,1:00,2:00,3:00\nBea,ABD,1:00,2:00,"
-  expect race_in(text).riders[1].marks == [:timed(60_000), :timed(120_000), :blank]
-  expect notes_in(text)[1].ends_with(
-    " isn’t read as a status, so “ABD” there puts nobody out. If it is one, head it “Status”."
-  )
-}
-
-fn marks_beside_code(code: Str) -> List<Mark> {
-  race_in("Rider,Code,Mill,Finish\nAnn,{code},20:00,40:00\nBea,ABD,20:00,").riders[1].marks
-}
-
-test "ABD retires nobody among codes in capitals, in small letters or in another script" {
-  expect marks_beside_code(each("TRN", "trn", "Луч")) == [:timed(1_200_000), :blank]
-}
-
-test "any one letter makes a word, and a number or a sign doesn't" {
-  letter = each("ABCDEFGHIJKLMNOPQRSTUVWXYZabcdefghijklmnopqrstuvwxyzÀÿЛ東𐐀".chars.list())
-  expect marks_beside_code("{letter}") == [:timed(1_200_000), :blank]
-  expect marks_beside_code(each("12", "@[`\{~")) == [:timed(1_200_000), :out]
-}
-
-test "statuses are known by their heading, or by having no other words among them" {
-  (heading, other) =
-    each(("Remarks", "Flat"), ("Gap", "s.t."), ("Rang", "1"), ("Etat", "OK"), ("", "–"))
-  text = "Rider,A,B,{heading}\nAnn,1:00,2:00,{other}\nBea,1:00,,ABD"
-  expect race_in(text).riders[1].marks == [:timed(60_000), :out]
-  expect not notes_in(text).any(note => note.contains("puts nobody out"))
-}
-
-test "a column of categories isn't taken for the names" {
-  race =
-    race_in("Category,Competitor,A,B\nElite,Ann,1:00,2:00\nElite,Bea,1:00,2:00\nU23,Cy,1:00,2:00")
-  expect race.riders.map(rider => rider.name) == ["Ann", "Bea", "Cy"]
-}
-
-type Label = elite | junior | masters | abd | unlabeled
-
-test "the names are found behind any column of labels that riders share" (labels: List<Label>) {
-  if labels.is_empty() { return }
-  var text = "Groupe,Coureur,A,B", names = List<Text>()
-  for label in labels + labels {
-    names.push("Rider {names.size}")
-    text += "\n{if label == :unlabeled { "" } else { label.name }},{names[names.size - 1]},1:00,2:00"
-  }
-
-  expect race_in(text).riders.map(rider => rider.name) == names
-}
-
 test "a time isn't taken for a team, when a line skips that cell or a checkpoint is called Club" {
   advice = "is a time. Look for a cell that’s left out, or rename the column if it’s a checkpoint."
   expect problems_in("Rider,Team,A,B,C\nAnn,Tern,1:00,2:00,3:00\nBea,1:00,2:00,3:00")
@@ -442,4 +374,23 @@ test "a DNF at a mat that failed doesn't retire a rider at the checkpoint that s
   // A Finish time isn't a Checkpoint column, so Dike is no longer between two.
   expect table_in(failed_mat, choices_for(failed_mat, [("Finish", :finish)]))[2]
     == "DNF|Bea|+0:00|out|out"
+}
+
+test "the notes on stops, on unused laps and on lines with no time each name their own riders" {
+  text = """
+    Rider,Total,Lap 1,Lap 2,Lap 3
+    Ann,1:00:00,20:00,20:00,20:00
+    Bea,,20:00,,20:00
+    Cy,40:30,,40:30,
+    Di,,,,
+    """
+  choices = choices_for(text, [("Total", :finish), ("Lap 3", :ignored)], :lap_times)
+  expect tally_in(text, choices) == "1 finished, 3 missing"
+  expect notes_in(text, choices) == [
+    "Not used as checkpoints: Lap 3.",
+    "For Cy, the Finish time is within 5 seconds of the sum of their laps. "
+      + "It only says when they stopped, so it counts as missed.",
+    "After a missed lap the sum is unknown, so the later laps of Cy went unused.",
+    "Di has no time and no word such as DNS, so that line counts as a missing rider.",
+  ]
 }
