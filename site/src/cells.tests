@@ -80,3 +80,6 @@ test "a gap that has slipped under Team still opens, with a note" {
   expect notes_in(text)
     == ["Under Team, “+0:30” on line 3 isn’t read as a gap. Look for a cell that’s left out."]
 }
+
+expect read_mark(each("DNF", "dns", "DSQ", "Dq", "OTL", "ABD")) == some(Mark.out)
+expect read_mark(each("", "-", "–", "?", "n/a")) == some(Mark.blank)

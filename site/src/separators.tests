@@ -1,14 +1,9 @@
 // Generated sheets, with one more line that's typed into them.
 import ./choices { Choice, Choices }
-import ./helpers/reading { problems_in, race_in }
+import ./helpers/reading { notes_in, problems_in, race_in, tally_in }
+import ./helpers/sheets { Between }
+import ./race { Checkpoint, Race, Rider }
 import ./sheet { lasting_choices, list_columns, read_sheet }
-
-table Between | text: Str {
-  tab         | "\t"
-  semicolon   | ";"
-  bar         | "|"
-  comma       | ","
-}
 
 type Title = untitled | plain | dated | placed | timed
 type Passed = Int where 0 <= it <= 3
@@ -113,4 +108,24 @@ test "a sheet with too few columns, or no headings, is still split so as to say 
   between = each(Between.all).text
   expect list_columns("Rider{between}Time\nAnn{between}1:00", Choices {}).size == 2
   expect problems_in("Lee, Ann{between}1:00{between}2:00")[0].contains("should name the columns")
+}
+
+test "a sheet may be separated by tabs, commas or semicolons" {
+  text = "Bib|Rider|Team|Mill km 20|Finish km 50\r\n7| Zoë Li |Tern|30:00|1:15:00\r\n"
+  expect race_in(text.replace("|", each("\t", ",", ";"))) == Race {
+    checkpoints: [Checkpoint { name: "Mill", km: 20.0 }, Checkpoint { name: "Finish", km: 50.0 }],
+    riders: [Rider { name: "Zoë Li", team: "Tern", marks: [:timed(1_800_000), :timed(4_500_000)] }],
+  }
+}
+
+test "a line with a comma and no times doesn't upset a sheet of “Last, First” names" {
+  line = each("Fox, Di", "Women, 40+")
+  text = "Rider|Mill|Finish\nLee, Ann|20:00|40:00\n{line}\nRoy, Bea|20:00|40:30".replace(
+    "|",
+    each("\t", ";"),
+  )
+  expect race_in(text).riders.map(rider => rider.name) == ["Lee, Ann", line, "Roy, Bea"]
+  expect tally_in(text) == "2 finished, 1 missing"
+  expect notes_in(text)
+    == ["{line} has no time and no word such as DNS, so that line counts as a missing rider."]
 }

@@ -1,27 +1,16 @@
 // Reads the times that an organizer pastes: a line of headings, and then a line for each rider.
-import csv
-import unicode
-import ./cells { Cell, read_column, read_gap, read_mark, read_status, says_out }
+import ./cells { Cell, read_column, read_gap, read_status, says_out }
 import ./choices { Choices }
 import ./clock { read_time, show_time }
-import ./columns { Purpose, find_purposes, is_status_heading, is_unknown_status, read_checkpoint }
+import ./columns { Purpose, is_unknown_status }
+import ./header { Header, header_of, read_header }
 import ./laps { ends_with_laps, find_stops, is_whole, race_mark, stop_seconds }
-import ./race { Checkpoint, Mark, OutWord, Race, Rider }
-import ./separators { find_separator, line_breaks }
+import ./race { Mark, Race, Rider }
+import ./rows { Problem, Row, read_rows, split_rows, stray_quote, without_titles }
 import ./words { listed }
-
-// `is_early_finish` if a finish time isn't later than the sum of the laps before it.
-pub data Problem { line: Size, message: Text, is_early_finish: Bool = false }
 
 // A note tells the organizer of something that the page decided for them.
 pub type Reading = readable(race: Race, notes: List<Text>) | faulty(problems: List<Problem>)
-
-// A row `runs_on` if one of its quoted cells seems to hold the cells of another line.
-data Row { line: Size, cells: List<Text>, runs_on: Bool }
-data Header { headings: List<Text>, purposes: List<Purpose>, choices: Choices }
-
-const stray_quote =
-  "A quote mark joins this line to the next. Take it out, or keep the cell on one line."
 
 pub fn read_sheet(text: Str, choices: Choices = Choices {}) -> Reading {
   claim if result is :readable(race, _) {
@@ -139,209 +128,6 @@ fn read_race(rows: [Row], choices: Choices) -> Reading {
   if not problems.is_empty() { return :faulty(problems) }
   race = Race { checkpoints: header.checkpoints(), riders }
   :readable(race, notes_on(header, rows[1..], cells, stops, race))
-}
-
-fn read_rows(text: Str) -> List<Row> {
-  var rows = List<Row>()
-  split_rows(text, edit rows)
-  rows
-}
-
-// If this fails, it has still added the rows above the faulty line.
-fn split_rows(text: Str, edit rows: List<Row>) {
-  separator = find_separator(text)
-  repaired = csv.repair(text, separator, csv.Leniency { quotes: :allow_bare })
-  var reader = csv.reader(repaired, separator)
-  loop {
-    has_row = reader.next() catch error {
-      fail Problem { line: error.line, message: "This line can’t be read: {error.kind.message()}." }
-    }
-
-    if not has_row { return }
-    cells = reader.row.map(cell => "{unicode.trim(cell)}")
-    runs_on = reader.row.any(cell => joins_lines(cell, separator))
-    if cells.any(cell => cell != "") { rows.push(Row { line: reader.line, cells, runs_on }) }
-  }
-}
-
-// A remark can have a line break and a separator too. What gives stray quote marks away is a
-// separator that they're up against, or a time that was meant to be a cell.
-fn joins_lines(cell: Str, separator: csv.Separator) -> Bool {
-  if not cell.has(separator) or cell.find_in(line_breaks) is none { return false }
-  pieces = cell.split(separator).list()
-  is_spaces(pieces[0]) or is_spaces(pieces[pieces.size - 1]) or pieces.any(has_line_of_time)
-}
-
-fn is_spaces(text: Str) -> Bool {
-  unicode.trim(text) == "" and text.find_in(line_breaks) is none
-}
-
-fn has_line_of_time(text: Str) -> Bool {
-  text.split_in(line_breaks).any(line => read_time(unicode.trim(line)) is not none)
-}
-
-// Published results often have the race's name and date above the headings, each in one cell.
-fn without_titles(rows: [Row]) -> [Row] {
-  claim result.size <= rows.size and result == rows[rows.size - result.size..]
-  claim every title in rows[..rows.size - result.size] {
-    title.cells.count(cell => cell != "") <= 1
-  }
-
-  first = rows.find_where(row => row.cells.count(cell => cell != "") > 1) else 0
-
-  // Stray quote marks can make one cell of the headings and a rider. It looks like a title, but
-  // then another rider's line comes where the headings should be.
-  is_rider =
-    rows.get(first) is some(row) and row.cells.count(cell => read_mark(cell) is not none) > 1
-  if is_rider and rows[..first].find_where(title => title.runs_on) is some(at) { return rows[at..] }
-  rows[first..]
-}
-
-fn read_header(rows: [Row], choices: Choices) -> Header {
-  claim if succeeds {
-    rows.size >= 2
-      and not rows[0].runs_on
-      and result.headings == rows[0].cells
-      and result.purposes == choices.overrule(
-        rows[0].cells,
-        find_purposes(rows[0].cells, rows[1..].map(row => row.cells)),
-      )
-      and result.choices == choices
-      and result.columns(:finish).size <= 1
-      and result.course().size >= 2
-  }
-
-  first = rows.first() else fail Problem { line: 1, message: "There are no times here yet." }
-  header = header_of(first.cells, rows[1..], choices)
-  message = if first.runs_on {
-    stray_quote
-  } else if first.cells.any(cell => read_time(cell) is not none) {
-    "The first line should name the columns, as in “Rider, Start, Bridge km 40, Finish”."
-  } else if rows.size == 1 {
-    "Add a line for each rider below the headings."
-  } else if header.columns(:finish).size > 1 {
-    headings = listed(header.columns(:finish).map(column => header.heading(column)))
-    "Only one column can be the Finish time, but it’s chosen for {headings}."
-  } else if header.course().size < 2 {
-    "It takes at least two columns of times, written like 1:02:03 or 62:03."
-  } else if header.columns(:name).is_empty() {
-    "No column has the riders’ names. Choose Name for one, or add one with the heading “Rider”."
-  } else {
-    return header
-  }
-
-  fail Problem { line: first.line, message }
-}
-
-fn header_of(headings: [Text], rows: [Row], choices: Choices) -> Header {
-  found = find_purposes(headings, rows.map(row => row.cells))
-  Header { headings, purposes: choices.overrule(headings, found), choices }
-}
-
-fn Header.columns(self, purpose: Purpose) -> List<Int> {
-  claim result == range_list(0, @purposes.size).filter(at => @purposes[at] == purpose)
-
-  List.filled_by(@purposes.size, at => at).filter(at => @purposes[at] == purpose)
-}
-
-// The checkpoints' columns, in the order that they're ridden.
-fn Header.course(self) -> List<Int> {
-  claim result == @columns(:checkpoint) + @columns(:finish)
-
-  @columns(:checkpoint) + @columns(:finish)
-}
-
-// How many checkpoints have laps. They come first, since a finish time is always a race time.
-fn Header.laps(self) -> Size {
-  claim result
-    == if @choices.timing == :race_times { 0 } else { @course().size - @columns(:finish).size }
-
-  if @choices.timing == :lap_times { @columns(:checkpoint).size } else { 0 }
-}
-
-fn Header.is_chosen(self, column: Int) -> Bool {
-  @choices.chosen(column, @headings[column]) is not none
-}
-
-// A checkpoint whose mat failed has no times, so the DNFs there make it a column of statuses.
-fn Header.is_failed_mat(self, column: Int) -> Bool {
-  @purposes[column] == :status
-    and not @is_chosen(column)
-    and not is_status_heading(@headings[column])
-    and @columns(:checkpoint).any(it => it < column)
-    and @columns(:checkpoint).any(it => it > column)
-}
-
-// The first checkpoint that a status can put this row's rider out at. A word at a failed mat says
-// nothing of the checkpoints before it.
-fn Header.earliest_out(self, row: Row) -> Size {
-  spec mat = @columns(:status).first_where(column => @is_out_at_mat(row, column))
-  claim if mat is some(column) {
-    @columns(:checkpoint).get(result) is some(next)
-      and next > column
-      and every before in @columns(:checkpoint)[..result] { before < column }
-  } else {
-    result == 0
-  }
-
-  column = @columns(:status).first_where(it => @is_out_at_mat(row, it)) else return 0
-  @columns(:checkpoint).find_where(it => it > column)
-    else panic("a failed mat has a checkpoint to its right")
-}
-
-fn Header.is_out_at_mat(self, row: Row, column: Int) -> Bool {
-  read_status(row.cell(column)) is not none and @is_failed_mat(column)
-}
-
-fn Header.heading(self, column: Int) -> Text {
-  if @headings[column] == "" { "Column {column + 1}" } else { @headings[column] }
-}
-
-fn Header.checkpoints(self) -> List<Checkpoint> {
-  @course().map(column => {
-    checkpoint = read_checkpoint(@heading(column))
-    if @purposes[column] == :finish {
-      Checkpoint { ..checkpoint, name: "Finish" }
-    } else {
-      checkpoint
-    }
-  })
-}
-
-// A spreadsheet may leave the empty cells off the end of a line.
-fn Row.cell(self, column: Int) -> Text {
-  claim result == if 0 <= column < @cells.size { @cells[column] } else { "" }
-
-  @cells.get(column) else ""
-}
-
-// The first word such as DNF that's a whole cell in these columns, in capitals.
-fn Row.first_word(self, columns: [Int]) -> OutWord? {
-  claim (result is none) == every column in columns { not says_out(@cell(column)) }
-  claim if result is some(word) {
-    any at, column in columns {
-      says_out(@cell(column))
-        and word == @cell(column).upper_ascii()
-        and every before in 0..at { not says_out(@cell(columns[before])) }
-    }
-  }
-
-  @cell(try columns.first_where(column => says_out(@cell(column)))).upper_ascii()
-}
-
-// The leftmost status in these columns.
-fn Row.status(self, columns: [Int]) -> OutWord? {
-  claim (result is none) == every column in columns { read_status(@cell(column)) is none }
-  claim result is none or any at, column in columns {
-    result == read_status(@cell(column))
-      and every before in 0..at { read_status(@cell(columns[before])) is none }
-  }
-
-  read_status(@cell(try columns.first_where(column => read_status(@cell(column)) is not none)))
-}
-
-fn Row.joined(self, columns: [Int]) -> Text {
-  columns.map(column => @cell(column)).filter(cell => cell != "").join(" ")
 }
 
 // Reads each line's cell at each checkpoint. What one means can depend on the rest of its column.

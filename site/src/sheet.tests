@@ -1,12 +1,5 @@
 import ./helpers/reading { choices_for, notes_in, problems_in, race_in, table_in, tally_in }
-
-test "a sheet may be separated by tabs, commas or semicolons" {
-  text = "Bib|Rider|Team|Mill km 20|Finish km 50\r\n7| Zoë Li |Tern|30:00|1:15:00\r\n"
-  expect race_in(text.replace("|", each("\t", ",", ";"))) == Race {
-    checkpoints: [Checkpoint { name: "Mill", km: 20.0 }, Checkpoint { name: "Finish", km: 50.0 }],
-    riders: [Rider { name: "Zoë Li", team: "Tern", marks: [:timed(1_800_000), :timed(4_500_000)] }],
-  }
-}
+import ./helpers/sheets { Between }
 
 test "an empty cell, a dash or a short line is only a blank" {
   race = race_in("Rider,A,B,C\nAnn,1:00,2:00,3:00\nBea,,-,?\nCy,1:00\nDee,1:00,dnf,")
@@ -43,105 +36,6 @@ test "each faulty rider is reported, by the line as it was pasted" {
   ]
 }
 
-test "ditto marks on two lines don't make one rider of them" {
-  text = "Rider|Team|A|B\nAnn|Tern|1:00|2:00\nBea|\"|1:01|2:01\nCy|\"|1:30|2:30"
-  expect problems_in(text.replace("|", each("\t", ",", ";")))
-    == ["3: A quote mark joins this line to the next. Take it out, or keep the cell on one line."]
-}
-
-test "a heading or a remark may still be wrapped onto two lines" {
-  race = race_in("Rider,\"Mill,\nkm 3\",B,Remark\nAnn,1:00,2:00,\"Flat\ntyre\"\nBea,1:00,2:05,")
-  expect race.riders.map(rider => rider.name) == ["Ann", "Bea"]
-  expect race.checkpoints[0] == Checkpoint { name: "Mill", km: 3.0 }
-}
-
-const quote_message =
-  "A quote mark joins this line to the next. Take it out, or keep the cell on one line."
-
-test "a remark or a heading may have both a line break and a separator" {
-  text = "Rider|A|B|Remark\nAnn|10:00|20:00|\"Puncture| km 40\nchanged bike\"\nBea|10:00|20:00|"
-  expect race_in(text.replace("|", each(",", "\t", ";"))).riders.map(rider => rider.name)
-    == ["Ann", "Bea"]
-  expect race_in("Rider,\"Mill,\nkm 20\",\"Finish,\nkm 40\"\nAnn,10:00,20:00").checkpoints
-    == [Checkpoint { name: "Mill", km: 20.0 }, Checkpoint { name: "Finish", km: 40.0 }]
-}
-
-test "stray quote marks are refused, among the headings as among the riders" {
-  (text, line) = each(
-    ("Rider|A|B|\"\nAnn|10:00|20:00|\"\nBea|10:01|20:01|", 1),
-    ("Rider|Team|A|B\nAnn|Tern|10:00|20:00\nBea|\"||\nCy|\"|10:01|20:00", 3),
-    ("Rider|A|B\n\"Ann|10:00|20:00\nBea\"|10:01|20:01", 2),
-  )
-  expect problems_in(text.replace("|", each(",", "\t", ";"))) == ["{line}: {quote_message}"]
-}
-
-type Scrap = separator | line_feed | crlf | space | word | time
-
-// A slow model of which quoted cells are refused.
-fn looks_like_lines(scraps: [Scrap]) -> Bool {
-  solid = scraps.filter(scrap => scrap != :space)
-  if not solid.has(:separator) or not solid.any(scrap => scrap is :line_feed | :crlf) {
-    return false
-  }
-
-  if solid[0] == :separator or solid[solid.size - 1] == :separator { return true }
-  var is_time = false, size = 0
-  for scrap in solid + [Scrap.separator] {
-    if scrap is :word | :time {
-      (is_time, size) = (scrap == :time, size + 1)
-    } else if is_time and size == 1 {
-      return true
-    } else {
-      size = 0
-    }
-  }
-
-  false
-}
-
-test "a quoted cell is refused exactly when it looks like the end of one line and more" (
-  scraps: List<Scrap>,
-  by: Separator,
-  is_heading: Bool,
-) {
-  separator = ["\t", ",", ";"][Int(by)]
-  texts: List<Text> = [separator, "\n", "\r\n", " ", "flat", "10:00"]
-  cell = scraps.map(scrap => texts[Int(scrap)]).join("")
-  (heading, remark) = if is_heading { (cell, "") } else { ("Remark", cell) }
-  text =
-    "Rider|A|B|\"{heading}\"\nAnn|1:00|2:00|\"{remark}\"\nBea|1:00|2:00|".replace("|", separator)
-  if looks_like_lines(scraps) {
-    expect problems_in(text) == ["{if is_heading { 1 } else { 2 }}: {quote_message}"]
-  } else if read_time(cell.trim()) is none {
-    expect race_in(text).riders.map(rider => rider.name) == ["Ann", "Bea"]
-  }
-}
-
-test "no pair of stray quote marks loses a rider who has times" {
-  var cells = "Rider,A,B,Remark,Ann,1:00,2:00,,Bea,1:01,2:01,ok,Cy,1:02,2:02,".split(',')
-    .list()
-    .map(cell => "{cell}")
-  first = each(0..cells.size)
-  last = each(first..cells.size)
-  cells[first] = "\"{cells[first]}"
-  cells[last] += "\""
-  separator = each(",", "\t", ";")
-  text = cells.chunks(4).list().map(line => line.join(separator)).join("\n")
-  if read_sheet(text) is :readable(race, _) { expect race.riders.size == 3 }
-}
-
-test "the limits of the rule for quoted cells are as README.md gives them" {
-  expect problems_in("Rider,A,B,Remark\nAnn,1:00,2:00,\"Puncture, 41:10\nnew bike\"")
-    == ["2: {quote_message}"]
-  expect race_in("Rider,Team,A,B\nAnn,\"Tern,,\nBea,Tern\",10:01,20:00").riders.size == 1
-}
-
-test "headings that a quote mark has made one cell aren't passed over as a title" {
-  text = "\"Rider,A,B\nAnn,1:00,2:00\"\n{each("Bea,1:00,2:00", "Bea,DNS,")}\nCy,1:00,2:00"
-  expect problems_in(text) == ["1: {quote_message}"]
-  expect race_in("\"Spring Classic, 12 April\n10:00\"\nRider,A,B\nAnn,1:00,2:00").riders.size == 1
-}
-
 test "a sheet with the wrong shape says what it needs" {
   expect problems_in(" \n") == ["1: There are no times here yet."]
   expect problems_in("Rider,A,B") == ["1: Add a line for each rider below the headings."]
@@ -169,20 +63,10 @@ test "any jumble is either read or explained" (pieces: List<Piece>) {
   }
 }
 
-test "a title above the headings is passed over" {
-  race = race_in("Spring Classic\t\t\n12 April\nRider\tA\tB\nAnn\t1:00\t2:00")
-  expect race.riders.map(rider => rider.name) == ["Ann"]
-}
-
-expect read_mark(each("DNF", "dns", "DSQ", "Dq", "OTL", "ABD")) == some(Mark.out)
-expect read_mark(each("", "-", "–", "?", "n/a")) == some(Mark.blank)
-
 // What an organizer might put in a cell. A time is this many milliseconds after the one before.
 type Entry = time(Stride) | empty | dash | dnf
 type Stride = Int where 1 <= it <= 5_000_000
 type Name = plain | accented | with_comma | with_quotes | like_a_status
-type Separator = tab | comma | semicolon
-
 data Line { name: Name, entries: (Entry, Entry, Entry), has_status: Bool, is_spaced: Bool }
 
 table name_of(name: Name) -> Str {
@@ -225,10 +109,10 @@ fn write_line(line: Line) -> (List<Text>, Rider) {
 
 test "each pasted line comes back as its rider" (
   lines: List<Line>,
-  by: Separator,
+  between: Between,
   has_title: Bool,
 ) {
-  separator = ["\t", ",", ";"][Int(by)]
+  separator = "{between.text}"
   var text = if has_title { "Spring Classic\r\n" } else { "" }
   text += "Rider|A|B|C|Status\r\nFirst|0:01|0:02|0:03|\r\n".replace("|", separator)
   var riders: List<Rider> = [
@@ -339,18 +223,6 @@ test "a note names just the lines with no time and no word such as DNS" (
 test "a status keeps a line out of that note, but a team that's spelled like one doesn't" {
   expect notes_in("Pos,Rider,Team,A,B\n1,Ann,,1:00,2:00\nDNS,Bea,,,\n,Cy,ABD,-,")[1..]
     == ["Cy has no time and no word such as DNS, so that line counts as a missing rider."]
-}
-
-test "a line with a comma and no times doesn't upset a sheet of “Last, First” names" {
-  line = each("Fox, Di", "Women, 40+")
-  text = "Rider|Mill|Finish\nLee, Ann|20:00|40:00\n{line}\nRoy, Bea|20:00|40:30".replace(
-    "|",
-    each("\t", ";"),
-  )
-  expect race_in(text).riders.map(rider => rider.name) == ["Lee, Ann", line, "Roy, Bea"]
-  expect tally_in(text) == "2 finished, 1 missing"
-  expect notes_in(text)
-    == ["{line} has no time and no word such as DNS, so that line counts as a missing rider."]
 }
 
 const failed_mat = """

@@ -73,3 +73,11 @@ pub fn big_field() -> Text {
 
 // What a generated sheet can put a rider out with. The tests spell these for themselves.
 pub type Word = dnf | dns | dsq | dq | otl | abd
+
+// What a generated sheet has between its cells.
+pub table Between | text: Str {
+  tab             | "\t"
+  semicolon       | ";"
+  bar             | "|"
+  comma           | ","
+}
