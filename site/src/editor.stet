@@ -6,7 +6,8 @@ import extra/code_view
 import widgets/dialog
 import ./choices { Choice, Timing }
 import ./columns { Purpose }
-import ./sheet { Column, Reading, lasting_choices, list_columns, look_like_laps, read_sheet }
+import ./editing { Column, lasting_choices, list_columns, look_like_laps }
+import ./sheet { Reading, read_sheet }
 import ./state { Entry }
 
 const most_problems = 5

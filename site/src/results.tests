@@ -1,11 +1,9 @@
 import unicode
 import ./choices { Choices }
 import ./columns { Purpose }
-import ./helpers/reading {
-  choices_for, notes_in, places_in, problems_in, story_in, table_in, tally_in,
-}
+import ./editing { list_columns }
+import ./helpers/reading { choices_for, notes_in, places_in, problems_in, story_in, table_in, tally_in }
 import ./helpers/sheets { Word, windy_day }
-import ./sheet { list_columns }
 import ./words { headline }
 
 // There are few times to choose from, so that riders often tie.

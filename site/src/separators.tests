@@ -1,9 +1,10 @@
 // Generated sheets, with one more line that's typed into them.
 import ./choices { Choice, Choices }
+import ./editing { lasting_choices, list_columns }
 import ./helpers/reading { notes_in, problems_in, race_in, tally_in }
 import ./helpers/sheets { Between }
 import ./race { Checkpoint, Race, Rider }
-import ./sheet { lasting_choices, list_columns, read_sheet }
+import ./sheet { read_sheet }
 
 type Title = untitled | plain | dated | placed | timed
 type Passed = Int where 0 <= it <= 3

@@ -1,5 +1,6 @@
 import ./helpers/reading { choices_for, notes_in, problems_in, race_in, table_in, tally_in }
 import ./helpers/sheets { Between }
+import ./race { Mark }
 
 test "an empty cell, a dash or a short line is only a blank" {
   race = race_in("Rider,A,B,C\nAnn,1:00,2:00,3:00\nBea,,-,?\nCy,1:00\nDee,1:00,dnf,")
