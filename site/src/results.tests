@@ -2,7 +2,9 @@ import unicode
 import ./choices { Choices }
 import ./columns { Purpose }
 import ./editing { list_columns }
-import ./helpers/reading { choices_for, notes_in, places_in, problems_in, story_in, table_in, tally_in }
+import ./helpers/reading {
+  choices_for, notes_in, places_in, problems_in, story_in, table_in, tally_in,
+}
 import ./helpers/sheets { Word, windy_day }
 import ./words { headline }
 

@@ -81,3 +81,20 @@ pub table Between | text: Str {
   bar             | "|"
   comma           | ","
 }
+
+// What a timing mat made of a rider.
+pub type Read = good | zero | long_zero | nothing | stopped
+
+// Returns a sheet of four columns, with its zeros left out from one column on.
+pub fn sheet_of_reads(lines: [(Read, Read, Read, Read)], emptied_from: Int = 4) -> Text {
+  var text = "Rider,A,B,C,D"
+  for number, (a, b, c, d) in lines {
+    text += "\nRider {number}"
+    for at, read in [a, b, c, d] {
+      cells: List<Text> = ["{at + 1}:00", "0:00", "00:00:00.0", "", "DNF"]
+      text += ",{if read is :zero | :long_zero and at >= emptied_from { "" } else { cells[Int(read)] }}"
+    }
+  }
+
+  text
+}
