@@ -1,29 +1,9 @@
 // Reads what the cells of the sheet say about each rider.
-import unicode
 import ./clock { read_time, written_time }
-import ./race { Mark, Millis, OutWord }
+import ./race { Mark, Millis }
+import ./statuses { says_out }
 
 const blank_words: List<Text> = ["", "-", "--", "–", "—", "?", "N/A"]
-const out_words: List<Text> = ["DNF", "DNS", "DSQ", "DQ", "OTL", "ABD"]
-
-pub fn says_out(cell: Str) -> Bool {
-  claim result == (cell.upper_ascii() is "DNF" | "DNS" | "DSQ" | "DQ" | "OTL" | "ABD")
-
-  out_words.has(cell.upper_ascii())
-}
-
-// A cell's runs of letters, in any script. Those from a to z are put in capitals.
-pub fn words_in(cell: Str) -> List<Text> {
-  letters = cell.char_list().map(char => if unicode.is_letter(char) { char } else { ' ' })
-  Text.from_chars(letters).words().list().map(word => word.upper_ascii())
-}
-
-// In a column of statuses, a word such as DSQ may have a reason after it.
-pub fn read_status(cell: Str) -> OutWord? {
-  claim result == if words_in(cell).first() is some(word) and says_out(word) { word } else { none }
-
-  OutWord.of(try words_in(cell).first())
-}
 
 // Whether a cell is written as a mark.
 pub spec fn spells(cell: Str, mark: Mark) -> Bool {

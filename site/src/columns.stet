@@ -1,8 +1,9 @@
 // Decides what each column of a pasted sheet is for, until the organizer chooses.
 import json { Json }
-import ./cells { read_mark, read_status, words_in }
+import ./cells { read_mark }
 import ./clock { read_time }
 import ./race { Checkpoint }
+import ./statuses { may_be_a_word, says_finished }
 
 pub table Purpose | label: Str {
   name            | "Name"
@@ -29,8 +30,6 @@ const status_headings: List<Text> = [
   "status", "pos", "pos.", "position", "place", "rank", "result", "remark", "remarks", "note",
   "notes", "comment", "comments",
 ]
-
-const finished_words: List<Text> = ["ok", "fin", "finished"]
 
 // Takes each column's heading, and the rows below them.
 pub fn find_purposes(headings: [Text], rows: [List<Text>]) -> List<Purpose> {
@@ -104,18 +103,7 @@ fn could_be_names(cells: [Text]) -> Bool {
 
 // A word that doesn't say how a rider's race went.
 fn is_own_word(cell: Text) -> Bool {
-  has_letters(cell) and read_mark(cell) is none and not finished_words.has(cell.lower_ascii())
-}
-
-// Whether a cell has a word that may have been meant as a status, but isn't read as one.
-pub fn is_unknown_status(cell: Str) -> Bool {
-  read_mark(cell) is none
-    and read_status(cell) is none
-    and words_in(cell).any(word => not finished_words.has(word.lower_ascii()))
-}
-
-fn has_letters(cell: Text) -> Bool {
-  cell.bytes.any(byte => byte is 'a'..='z' | 'A'..='Z' | 128..=255)
+  may_be_a_word(cell) and read_mark(cell) is none and not says_finished(cell)
 }
 
 const brackets = ascii_set("()[]@,-")

@@ -1,9 +1,10 @@
 // Reads every rider's cells at the checkpoints, since what one means can depend on the other lines.
-import ./cells { Cell, read_column, says_out }
+import ./cells { Cell, read_column }
 import ./header { Header }
 import ./laps { ends_with_laps, find_stops, is_whole }
 import ./race { Mark }
 import ./rows { Row }
+import ./statuses { says_out }
 
 // Each line's cells, in the order that they're ridden. `stops` says whose finish time was blanked.
 pub data CourseCells { cells: List<List<Cell>>, stops: List<Bool> }

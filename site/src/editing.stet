@@ -1,10 +1,10 @@
 // Answers the editor's questions about a sheet that's being edited, even one that's refused.
-import ./cells { read_status }
 import ./choices { Choices }
 import ./clock { read_time }
 import ./columns { Purpose }
 import ./header { header_of }
 import ./rows { Row, read_rows, split_rows, without_titles }
+import ./statuses { read_status }
 
 // A column as the editor lists it. Its `label` is its heading, or its number if it has none.
 pub data Column { heading: Text, label: Text, purpose: Purpose }

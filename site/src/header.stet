@@ -1,10 +1,10 @@
 // Reads a sheet's headings, which say what each column is for.
-import ./cells { read_status }
 import ./choices { Choices }
 import ./clock { read_time }
 import ./columns { Purpose, find_purposes, is_status_heading, read_checkpoint }
 import ./race { Checkpoint }
 import ./rows { Problem, Row, stray_quote }
+import ./statuses { read_status }
 import ./words { listed }
 
 pub data Header { headings: List<Text>, purposes: List<Purpose>, choices: Choices }

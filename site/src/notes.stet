@@ -1,10 +1,10 @@
 // A note tells the organizer of something that the page decided for them.
-import ./cells { Cell, read_gap, read_status }
-import ./columns { is_unknown_status }
+import ./cells { Cell, read_gap, read_mark }
 import ./header { Header }
 import ./laps { stop_seconds }
 import ./race { Race, Rider }
 import ./rows { Row }
+import ./statuses { out_words, read_status, says_finished, words_in }
 import ./words { listed }
 
 // Takes the riders' rows and cells, and whose finish times only said when they stopped.
@@ -64,8 +64,15 @@ fn unknown_statuses(header: Header, rows: [Row]) -> List<Text> {
     if header.headings[column].lower_ascii() != "status" { return none }
     row = try rows.first_where(it => is_unknown_status(it.cell(column)))
     "Under {header.heading(column)}, “{row.cell(column)}” puts nobody out. "
-      + "To do that, begin it with DNF, DNS, DSQ, DQ, OTL or ABD."
+      + "To do that, begin it with {listed(out_words, joint: "or")}."
   })
+}
+
+// Whether a cell has a word that may have been meant as a status, but isn't read as one.
+fn is_unknown_status(cell: Str) -> Bool {
+  read_mark(cell) is none
+    and read_status(cell) is none
+    and words_in(cell).any(word => not says_finished(word))
 }
 
 // A full time under Name or Team is refused. A gap can't be, since sheets that have one there

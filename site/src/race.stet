@@ -1,4 +1,5 @@
 // A race as the organizer wrote it down, before any packs have been found in it.
+import ./statuses { OutWord }
 
 pub const second = 1000
 pub const minute = 60 * second
@@ -10,17 +11,16 @@ pub type Millis = Int where 0 <= it < 1000 * hour
 // What the sheet says about one rider at one checkpoint. Only a word such as DNF makes it `out`.
 pub type Mark = timed(Millis) | blank | out
 
-pub type OutWord = Text where it is "DNF" | "DNS" | "DSQ" | "DQ" | "OTL" | "ABD"
-
 pub data Checkpoint { name: Text, km: F64? = none }
 
-// `status` is a word such as DSQ, in capitals, from a column of statuses. A finisher can have one.
-// `out_word` is such a word from the first checkpoint that has one.
+// The two words are such as DSQ, in capitals. `status_word` is from a column of statuses, and a
+// finisher can have one. `checkpoint_word` is from the first checkpoint that has one, so a finisher
+// can't.
 pub data Rider {
   name: Text,
   team: Text = "",
-  status: OutWord? = none,
-  out_word: OutWord? = none,
+  status_word: OutWord? = none,
+  checkpoint_word: OutWord? = none,
   marks: List<Mark>,
 }
 

@@ -1,13 +1,14 @@
 // Puts the riders in order, for the table.
 import fields
 import ./race { Millis, Rider }
+import ./statuses { out_words }
 import ./story { Story }
 
 // `position` is by the time at the last checkpoint. Riders on the same time share one. Anybody else
 // has a `word` for their Place instead, such as DNF, DSQ or "missing".
 pub data Line { rider: Size, position: Int?, word: Text?, name: Text, team: Text }
   where (position is none) != (word is none)
-    and word is none | some("DNF" | "DNS" | "DSQ" | "DQ" | "OTL" | "ABD" | "missing")
+    and (word is not some(it) or out_words.has(it) or it == "missing")
 
 pub Line is fields.Fields
 
@@ -15,7 +16,7 @@ spec fn has_finished(rider: Rider) -> Bool { rider.marks.last() is some(:timed(_
 
 // Whether `other` finished sooner than `rider`, and has no status.
 spec fn beats(other: Rider, rider: Rider) -> Bool {
-  other.status is none
+  other.status_word is none
     and other.marks.last() is some(:timed(sooner))
     and rider.marks.last() is some(:timed(later))
     and sooner < later
@@ -32,14 +33,14 @@ pub fn results(story: Story) -> List<Line> {
 
   claim every line in result {
     riders.get(line.rider) is some(rider)
-      and (line.position is not none) == (has_finished(rider) and rider.status is none)
+      and (line.position is not none) == (has_finished(rider) and rider.status_word is none)
       and line.word == if line.position is none { word_for(rider) } else { none }
   }
 
   // Nobody is called a DNF, or anything like it, unless their own line has that word.
   claim every line in result {
     if line.word is some(word) and word != "missing" {
-      riders[line.rider].status == word or riders[line.rider].out_word == word
+      riders[line.rider].status_word == word or riders[line.rider].checkpoint_word == word
     }
   }
 
@@ -75,19 +76,19 @@ pub fn results(story: Story) -> List<Line> {
 
 // The time that earns a rider their place, if they get one.
 fn placed_time(rider: Rider) -> Millis? {
-  if rider.status is none { (try rider.marks.last()).time() } else { none }
+  if rider.status_word is none { (try rider.marks.last()).time() } else { none }
 }
 
 // A missed checkpoint alone never means retirement, even if it's the finish. So a rider is only a
 // DNF if their line says so.
 fn word_for(rider: Rider) -> Text {
-  claim result == match (rider.status, rider.out_word) {
+  claim result == match (rider.status_word, rider.checkpoint_word) {
     (some(word), _) => word
     (none, some(word)) => word
     (none, none) => "missing"
   }
 
-  rider.status else rider.out_word else "missing"
+  rider.status_word else rider.checkpoint_word else "missing"
 }
 
 fn count_sooner(times: [Millis], time: Millis) -> Int {

@@ -1,11 +1,12 @@
 // Reads one line of the sheet as a rider, or says why it's refused.
-import ./cells { Cell, read_status, says_out }
+import ./cells { Cell }
 import ./clock { read_time, show_time }
 import ./course_cells { are_out_by_word, written_marks }
 import ./header { Header }
 import ./laps { race_mark }
 import ./race { Mark, Rider }
 import ./rows { Problem, Row, stray_quote }
+import ./statuses { read_out_word, read_status, says_out }
 
 pub fn read_rider(header: Header, row: Row, cells: [Cell]) -> Rider {
   proved require are_out_by_word(cells, header, row)
@@ -15,10 +16,12 @@ pub fn read_rider(header: Header, row: Row, cells: [Cell]) -> Rider {
 
   // A rider who's out has a word for their Place, and no finisher has a checkpoint's word.
   claim if succeeds and result.marks.has(:out) {
-    result.status is not none or result.out_word is not none
+    result.status_word is not none or result.checkpoint_word is not none
   }
 
-  claim if succeeds and result.out_word is not none { result.marks.last() is not some(:timed(_)) }
+  claim if succeeds and result.checkpoint_word is not none {
+    result.marks.last() is not some(:timed(_))
+  }
 
   // Whatever they missed on the way, a rider is still in the race at every lap that's written.
   claim if succeeds {
@@ -35,7 +38,7 @@ pub fn read_rider(header: Header, row: Row, cells: [Cell]) -> Rider {
   }
 
   // A status at a failed mat puts nobody out at a checkpoint before it.
-  claim if succeeds and result.out_word is none {
+  claim if succeeds and result.checkpoint_word is none {
     every at, mark in result.marks { mark != :out or at >= header.earliest_out(row) }
   }
 
@@ -60,13 +63,13 @@ pub fn read_rider(header: Header, row: Row, cells: [Cell]) -> Rider {
   var marks = read_marks(header, row, cells, name)
 
   // Results often have the DNF in a column of its own, such as the position or the status.
-  status = row.status(header.columns(:status))
-  if status is not none {
+  status_word = row.first_word(header.columns(:status), read_status)
+  if status_word is not none {
     retire(edit marks, written_marks(cells), header.earliest_out(row))
   }
 
-  out_word = row.first_word(header.course())
-  Rider { name, team: row.joined(header.columns(:team)), status, out_word, marks }
+  checkpoint_word = row.first_word(header.course(), read_out_word)
+  Rider { name, team: row.joined(header.columns(:team)), status_word, checkpoint_word, marks }
 }
 
 fn read_marks(header: Header, row: Row, cells: [Cell], name: Str) -> List<Mark> {
@@ -186,11 +189,11 @@ spec fn race_marks(cells: [Cell], laps: Size) -> [Mark] {
 // out to. The only change is that a status such as DNF puts them out after their last written time,
 // or after the failed mat that it's written at.
 pub spec fn is_read_from(rider: Rider, header: Header, row: Row, cells: [Cell]) -> Bool {
-  has_status = row.status(header.columns(:status)) is not none
+  has_status = row.first_word(header.columns(:status), read_status) is not none
   rider.name == row.joined(header.columns(:name))
     and rider.team == row.joined(header.columns(:team))
-    and rider.status == row.status(header.columns(:status))
-    and rider.out_word == row.first_word(header.course())
+    and rider.status_word == row.first_word(header.columns(:status), read_status)
+    and rider.checkpoint_word == row.first_word(header.course(), read_out_word)
     and hides_no_time(header, row)
     and are_sound(cells, header.laps())
     and rider.marks.size == cells.size

@@ -1,10 +1,10 @@
 // Splits a pasted sheet into rows of cells, and passes over its titles.
 import csv
 import unicode
-import ./cells { read_mark, read_status, says_out }
+import ./cells { read_mark }
 import ./clock { read_time }
-import ./race { OutWord }
 import ./separators { find_separator, line_breaks }
+import ./statuses { OutWord }
 
 // `is_early_finish` if a finish time isn't later than the sum of the laps before it.
 pub data Problem { line: Size, message: Text, is_early_finish: Bool = false }
@@ -26,29 +26,15 @@ pub fn Row.joined(self, columns: [Int]) -> Text {
   columns.map(column => @cell(column)).filter(cell => cell != "").join(" ")
 }
 
-// The first word such as DNF that's a whole cell in these columns, in capitals.
-pub fn Row.first_word(self, columns: [Int]) -> OutWord? {
-  claim (result is none) == every column in columns { not says_out(@cell(column)) }
-  claim if result is some(word) {
-    any at, column in columns {
-      says_out(@cell(column))
-        and word == @cell(column).upper_ascii()
-        and every before in 0..at { not says_out(@cell(columns[before])) }
-    }
-  }
-
-  @cell(try columns.first_where(column => says_out(@cell(column)))).upper_ascii()
-}
-
-// The leftmost status in these columns.
-pub fn Row.status(self, columns: [Int]) -> OutWord? {
-  claim (result is none) == every column in columns { read_status(@cell(column)) is none }
+// The first word such as DNF that `word_in` finds, going through these columns in order.
+pub fn Row.first_word(self, columns: [Int], word_in: fn(Str) -> OutWord?) -> OutWord? {
+  claim (result is none) == every column in columns { word_in(@cell(column)) is none }
   claim result is none or any at, column in columns {
-    result == read_status(@cell(column))
-      and every before in 0..at { read_status(@cell(columns[before])) is none }
+    result == word_in(@cell(column))
+      and every before in 0..at { word_in(@cell(columns[before])) is none }
   }
 
-  read_status(@cell(try columns.first_where(column => read_status(@cell(column)) is not none)))
+  word_in(@cell(try columns.first_where(column => word_in(@cell(column)) is not none)))
 }
 
 pub fn read_rows(text: Str) -> List<Row> {

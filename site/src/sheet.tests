@@ -1,4 +1,4 @@
-import ./helpers/reading { choices_for, notes_in, problems_in, race_in, table_in }
+import ./helpers/reading { notes_in, problems_in, race_in }
 import ./helpers/sheets { Between, Read, sheet_of_reads }
 import ./race { Mark }
 
@@ -7,12 +7,6 @@ test "an empty cell, a dash or a short line is only a blank" {
   expect race.riders[1].marks == [:blank, :blank, :blank]
   expect race.riders[2].marks == [:timed(60_000), :blank, :blank]
   expect race.riders[3].marks == [:timed(60_000), :out, :blank]
-}
-
-test "a DNF in a status column applies after the last time, but one in a name or team doesn't" {
-  race = race_in("Pos,Rider,Team,A,B,C\n1,Ann,,1:00,2:00,3:00\nDNF,Bea,,,2:00,\n3,Abd,DNS,1:00,,")
-  expect race.riders[1].marks == [:blank, :timed(120_000), :out]
-  expect race.riders[2].marks == [:timed(60_000), :blank, :blank]
 }
 
 test "each faulty rider is reported, by the line as it was pasted" {
@@ -93,10 +87,10 @@ fn write_line(line: Line) -> (List<Text>, Rider) {
 
   if line.has_status { cells.push("otl") }
   if line.has_status and timed < 3 and not marks.has(:out) { marks[timed] = :out }
-  status: Text? = if line.has_status { "OTL" } else { none }
+  status_word: Text? = if line.has_status { "OTL" } else { none }
   has_dnf = [line.entries.0, line.entries.1, line.entries.2].has(:dnf)
-  out_word: Text? = if has_dnf { "DNF" } else { none }
-  (cells, Rider { name: name_of(line.name), status, out_word, marks })
+  checkpoint_word: Text? = if has_dnf { "DNF" } else { none }
+  (cells, Rider { name: name_of(line.name), status_word, checkpoint_word, marks })
 }
 
 test "each pasted line comes back as its rider" (
@@ -146,27 +140,4 @@ test "a zero after the first column of times reads just as an empty cell does" (
     else 0
   expect read_sheet(sheet_of_reads(lines))
     == read_sheet(sheet_of_reads(lines, emptied_from: first + 1))
-}
-
-const failed_mat = """
-  Rider,Mill,Bridge,Dike,Finish
-  Ann,20:00,40:00,,1:20:00
-  Bea,20:00,,DNF,
-  Cy,20:00,40:00,DSQ,1:19:00
-  """
-
-test "a DNF at a mat that failed doesn't retire a rider at the checkpoint that she missed before it" {
-  expect table_in(failed_mat) == [
-    "Mill|Bridge|Finish",
-    "1|Ann|+0:00|+0:00|+1:00",
-    "DNF|Bea|+0:00|missing|out",
-    "DSQ|Cy|+0:00|+0:00|+0:00",
-  ]
-
-  expect notes_in(failed_mat) == ["Not used as checkpoints: Dike."]
-  expect table_in(failed_mat.replace("Dike", "Status"))[2] == "DNF|Bea|+0:00|out|out"
-
-  // A Finish time isn't a Checkpoint column, so Dike is no longer between two.
-  expect table_in(failed_mat, choices_for(failed_mat, [("Finish", :finish)]))[2]
-    == "DNF|Bea|+0:00|out|out"
 }

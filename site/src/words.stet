@@ -48,9 +48,9 @@ pub fn capitalized(text: Str) -> Text {
 }
 
 // Writes "a", "a and b" or "a, b and c".
-pub fn listed(items: [Text]) -> Text {
+pub fn listed(items: [Text], joint: Str = "and") -> Text {
   last = items.last() else return ""
-  if items.size == 1 { last } else { "{items[..items.size - 1].join(", ")} and {last}" }
+  if items.size == 1 { last } else { "{items[..items.size - 1].join(", ")} {joint} {last}" }
 }
 
 const most_named = 6
@@ -65,7 +65,7 @@ fn listed_briefly(all: [Text]) -> Text {
 }
 
 fn name_with_status(rider: Rider) -> Text {
-  if rider.status is some(word) { "{rider.name} ({word})" } else { rider.name }
+  if rider.status_word is some(word) { "{rider.name} ({word})" } else { rider.name }
 }
 
 // A rider's time behind the leader, or else why there isn't one.
