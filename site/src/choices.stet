@@ -1,6 +1,6 @@
 // What the organizer has chosen about how their sheet is read.
 import json { Json }
-import ./columns { Purpose }
+import ./columns { Purpose, Role }
 
 // A choice is for the column that has both this position and this heading.
 pub data Choice { column: Size, heading: Text, purpose: Purpose }
@@ -29,13 +29,21 @@ pub fn Choices.chosen(self, column: Int, heading: Str) -> Purpose? {
   @columns.first_where(choice => choice.column == column and choice.heading == heading)?.purpose
 }
 
-// Takes the purposes that the columns would have if nothing were chosen.
-pub fn Choices.overrule(self, headings: [Text], found: [Purpose]) -> List<Purpose> {
+// Takes the roles that the columns would have if nothing were chosen.
+pub fn Choices.overrule(self, headings: [Text], found: [Role]) -> List<Role> {
   require found.size == headings.size
   claim result.size == headings.size
-  claim every at, heading in headings { result[at] == (@chosen(at, heading) else found[at]) }
+  claim every at, heading in headings {
+    match @chosen(at, heading) {
+      some(purpose) => result[at].purpose == purpose and result[at].grounds == :choice
+      none => result[at] == found[at]
+    }
+  }
 
-  List.filled_by(headings.size, at => @chosen(at, headings[at]) else found[at])
+  List.filled_by(headings.size, at => {
+    purpose = @chosen(at, headings[at]) else return found[at]
+    Role { purpose, grounds: :choice }
+  })
 }
 
 pub fn Choices.choose(edit self, choice: Choice) {

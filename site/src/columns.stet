@@ -16,6 +16,10 @@ pub table Purpose | label: Str {
 
 Purpose is Json
 
+// What a column is for, and what settled that.
+pub data Role { purpose: Purpose, grounds: Grounds }
+pub type Grounds = heading | contents | choice
+
 const name_headings: List<Text> = [
   "rider", "name", "rider name", "full name", "athlete", "cyclist", "first name", "last name",
   "surname",
@@ -32,69 +36,74 @@ const status_headings: List<Text> = [
 ]
 
 // Takes each column's heading, and the rows below them.
-pub fn find_purposes(headings: [Text], rows: [List<Text>]) -> List<Purpose> {
-  claim result.size == headings.size and not result.has(:finish)
+pub fn find_roles(headings: [Text], rows: [List<Text>]) -> List<Role> {
+  claim result.size == headings.size
+  claim every role in result { role.purpose != :finish and role.grounds != :choice }
 
   // A column is a checkpoint exactly when it has a time in it, unless its heading says otherwise.
   // After the first checkpoint, a zero doesn't count.
   claim every at, heading in headings {
-    (result[at] == :checkpoint)
+    (result[at].purpose == :checkpoint)
       == (not (name_headings + team_headings + other_headings).has(heading.lower_ascii())
         and any row in rows {
           row.get(at) is some(cell)
             and read_time(cell) is some(time)
-            and (time > 0 or not result[..at].has(:checkpoint))
+            and (time > 0 or every before in 0..at { result[before].purpose != :checkpoint })
         })
   }
 
   // ABD is also a club, a country and a surname. So a spare column only holds statuses if its
   // heading is known to have them, or it has no words of its own.
   claim every at, heading in headings {
-    (result[at] == :status)
-      == (result[at] != :checkpoint
+    (result[at].purpose == :status)
+      == (result[at].purpose != :checkpoint
         and not (name_headings + team_headings).has(heading.lower_ascii())
         and ((status_headings + other_headings).has(heading.lower_ascii())
           or not any row in rows { row.get(at) is some(cell) and is_own_word(cell) }))
   }
 
-  var purposes = List<Purpose>()
-  for at, heading in headings {
-    purposes.push(purpose_of(heading, column(rows, at), purposes.has(:checkpoint)))
+  claim every at, heading in headings {
+    if result[at].purpose == :status {
+      (result[at].grounds == :heading)
+        == (status_headings + other_headings).has(heading.lower_ascii())
+    }
   }
 
-  if purposes.has(:name) { return purposes }
+  var roles = List<Role>()
+  for at, heading in headings {
+    roles.push(role_of(heading, column(rows, at), roles.any(role => role.purpose == :checkpoint)))
+  }
+
+  if roles.any(role => role.purpose == :name) { return roles }
 
   // With no heading to go by, the names are in the first spare column that looks like them.
-  for at in 0..purposes.size {
-    if purposes[at] == :ignored and could_be_names(column(rows, at)) {
-      purposes[at] = :name
+  for at in 0..roles.size {
+    if roles[at].purpose == :ignored and could_be_names(column(rows, at)) {
+      roles[at] = by_contents(:name)
       break
     }
   }
 
-  purposes
+  roles
 }
 
 fn column(rows: [List<Text>], at: Int) -> List<Text> { rows.map(row => row.get(at) else "") }
 
-fn purpose_of(heading: Str, cells: [Text], follows_checkpoint: Bool) -> Purpose {
+fn role_of(heading: Str, cells: [Text], follows_checkpoint: Bool) -> Role {
   word = heading.lower_ascii()
-  if name_headings.has(word) { return :name }
-  if team_headings.has(word) { return :team }
-  if other_headings.has(word) { return :status }
+  if name_headings.has(word) { return by_heading(:name) }
+  if team_headings.has(word) { return by_heading(:team) }
+  if other_headings.has(word) { return by_heading(:status) }
   if cells.any(cell => read_time(cell) is some(time) and (time > 0 or not follows_checkpoint)) {
-    return :checkpoint
+    return by_contents(:checkpoint)
   }
 
-  if status_headings.has(word) or not cells.any(is_own_word) { :status } else { :ignored }
+  if status_headings.has(word) { return by_heading(:status) }
+  by_contents(if cells.any(is_own_word) { :ignored } else { :status })
 }
 
-pub fn is_status_heading(heading: Str) -> Bool {
-  claim result == (status_headings + other_headings).has(heading.lower_ascii())
-
-  word = heading.lower_ascii()
-  status_headings.has(word) or other_headings.has(word)
-}
+fn by_heading(purpose: Purpose) -> Role { Role { purpose, grounds: :heading } }
+fn by_contents(purpose: Purpose) -> Role { Role { purpose, grounds: :contents } }
 
 // Teams and categories are words too, but riders share them.
 fn could_be_names(cells: [Text]) -> Bool {

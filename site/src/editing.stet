@@ -17,10 +17,11 @@ pub fn list_columns(text: Str, choices: Choices) -> List<Column> {
   first = rows.first() else return []
   header = header_of(first.cells, rows[1..], choices)
   List.filled_by(first.cells.size, at => {
-    is_idle = header.purposes[at] == :status
-      and not header.is_chosen(at)
+    role = header.roles[at]
+    is_idle = role.purpose == :status
+      and role.grounds != :choice
       and rows[1..].all(row => read_status(row.cell(at)) is none)
-    purpose = if is_idle { Purpose.ignored } else { header.purposes[at] }
+    purpose = if is_idle { Purpose.ignored } else { role.purpose }
     Column { heading: first.cells[at], label: header.heading(at), purpose }
   })
 }

@@ -1,24 +1,24 @@
 // Reads a sheet's headings, which say what each column is for.
-import ./choices { Choices }
+import ./choices { Choices, Timing }
 import ./clock { read_time }
-import ./columns { Purpose, find_purposes, is_status_heading, read_checkpoint }
+import ./columns { Purpose, Role, find_roles, read_checkpoint }
 import ./race { Checkpoint }
 import ./rows { Problem, Row, stray_quote }
 import ./statuses { read_status }
 import ./words { listed }
 
-pub data Header { headings: List<Text>, purposes: List<Purpose>, choices: Choices }
+pub data Header { headings: List<Text>, roles: List<Role>, timing: Timing }
 
 pub fn read_header(rows: [Row], choices: Choices) -> Header {
   claim if succeeds {
     rows.size >= 2
       and not rows[0].runs_on
       and result.headings == rows[0].cells
-      and result.purposes == choices.overrule(
+      and result.roles == choices.overrule(
         rows[0].cells,
-        find_purposes(rows[0].cells, rows[1..].map(row => row.cells)),
+        find_roles(rows[0].cells, rows[1..].map(row => row.cells)),
       )
-      and result.choices == choices
+      and result.timing == choices.timing
       and result.columns(:finish).size <= 1
       and result.course().size >= 2
   }
@@ -46,14 +46,14 @@ pub fn read_header(rows: [Row], choices: Choices) -> Header {
 }
 
 pub fn header_of(headings: [Text], rows: [Row], choices: Choices) -> Header {
-  found = find_purposes(headings, rows.map(row => row.cells))
-  Header { headings, purposes: choices.overrule(headings, found), choices }
+  found = find_roles(headings, rows.map(row => row.cells))
+  Header { headings, roles: choices.overrule(headings, found), timing: choices.timing }
 }
 
 pub fn Header.columns(self, purpose: Purpose) -> List<Int> {
-  claim result == range_list(0, @purposes.size).filter(at => @purposes[at] == purpose)
+  claim result == range_list(0, @roles.size).filter(at => @roles[at].purpose == purpose)
 
-  List.filled_by(@purposes.size, at => at).filter(at => @purposes[at] == purpose)
+  List.filled_by(@roles.size, at => at).filter(at => @roles[at].purpose == purpose)
 }
 
 // The checkpoints' columns, in the order that they're ridden.
@@ -66,9 +66,9 @@ pub fn Header.course(self) -> List<Int> {
 // How many checkpoints have laps. They come first, since a finish time is always a race time.
 pub fn Header.laps(self) -> Size {
   claim result
-    == if @choices.timing == :race_times { 0 } else { @course().size - @columns(:finish).size }
+    == if @timing == :race_times { 0 } else { @course().size - @columns(:finish).size }
 
-  if @choices.timing == :lap_times { @columns(:checkpoint).size } else { 0 }
+  if @timing == :lap_times { @columns(:checkpoint).size } else { 0 }
 }
 
 pub fn Header.heading(self, column: Int) -> Text {
@@ -78,16 +78,12 @@ pub fn Header.heading(self, column: Int) -> Text {
 pub fn Header.checkpoints(self) -> List<Checkpoint> {
   @course().map(column => {
     checkpoint = read_checkpoint(@heading(column))
-    if @purposes[column] == :finish {
+    if @roles[column].purpose == :finish {
       Checkpoint { ..checkpoint, name: "Finish" }
     } else {
       checkpoint
     }
   })
-}
-
-pub fn Header.is_chosen(self, column: Int) -> Bool {
-  @choices.chosen(column, @headings[column]) is not none
 }
 
 // The first checkpoint that a status can put this row's rider out at. A word at a failed mat says
@@ -113,9 +109,7 @@ fn Header.is_out_at_mat(self, row: Row, column: Int) -> Bool {
 
 // A checkpoint whose mat failed has no times, so the DNFs there make it a column of statuses.
 fn Header.is_failed_mat(self, column: Int) -> Bool {
-  @purposes[column] == :status
-    and not @is_chosen(column)
-    and not is_status_heading(@headings[column])
+  @roles[column] == Role { purpose: :status, grounds: :contents }
     and @columns(:checkpoint).any(it => it < column)
     and @columns(:checkpoint).any(it => it > column)
 }

@@ -52,7 +52,7 @@ fn unused_laps(race: Race, cells: [List<Cell>]) -> List<Text> {
 
 fn unread_statuses(header: Header, rows: [Row]) -> List<Text> {
   header.columns(:ignored).filter_map(column => {
-    if header.is_chosen(column) { return none }
+    if header.roles[column].grounds == :choice { return none }
     row = try rows.first_where(it => read_status(it.cell(column)) is not none)
     "{header.heading(column)} isn’t read as a status, so “{row.cell(column)}” there puts nobody "
       + "out. If it is one, head it “Status”."

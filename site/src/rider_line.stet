@@ -103,7 +103,7 @@ fn read_marks(header: Header, row: Row, cells: [Cell], name: Str) -> List<Mark> 
     if conflict(marks, mark) is some(why) {
       prove race_marks(cells, laps)[at] == mark
       prove every done, earlier in marks { race_marks(cells, laps)[done] == earlier }
-      is_early_finish = header.choices.timing == :lap_times and header.purposes[column] == :finish
+      is_early_finish = header.timing == :lap_times and header.roles[column].purpose == :finish
       fail Problem { line: row.line, message: "{place}: {why}", is_early_finish }
     }
 
