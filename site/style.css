@@ -3,7 +3,7 @@
 @palette { color: #f6c945; gray: cool }
 
 /* The canvas is painted in these colors too. See src/tints.stet. */
-:root { --background: light-dark(#fff, #0c0f14); --asphalt: #14181f; --dust: #98a2b3; --retired: #f0776c; }
+:root { --background: light-dark(#fff, #0c0f14); --asphalt: #14181f; --dust: #98a2b3; --out: #f0776c; }
 
 .page { max-width: 1560px; margin: 0 auto; padding: 0 clamp(10px, 2vw, 28px) 48px; background: none; }
 .page main { display: grid; grid-template-columns: minmax(0, 1fr); gap: 16px; }
@@ -45,7 +45,7 @@ canvas:focus-visible { outline-offset: -2px; border-radius: 13px 13px 0 0; }
 .key-width { width: 22px; height: 12px; background: #4f9dde; clip-path: polygon(0 0, 100% 38%, 100% 62%, 0 100%); }
 .key-time { width: 22px; height: 14px; border-top: 2px solid #f6c945; border-bottom: 4px solid #4f9dde; }
 .key-missing { width: 10px; height: 10px; border: 1.5px solid #c9d1de; border-radius: 50%; }
-.key-out { color: var(--retired); }
+.key-out { color: var(--out); }
 
 .search { flex: 1 1 150px; max-width: 210px; }
 .search input { width: 100%; }

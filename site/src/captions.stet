@@ -50,7 +50,7 @@ pub fn place_captions(
 
 // Where the riders who are missing or out are marked.
 fn verge_marks(chart: Chart) -> List<Rect> {
-  chart.gates.filter(gate => gate.place is not :pack(_)).map(gate => {
+  chart.gates.filter(gate => gate.situation is not :pack(_)).map(gate => {
     Rect.around(chart.frame.point(gate.along, gate.span.edge), mark_size, mark_size)
   })
 }

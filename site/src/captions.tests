@@ -48,7 +48,7 @@ fn hides_a_mark(rolls: [Rolls], frame: Frame) -> Bool {
   captions = place_captions(story, chart, find_crossings(story), labels)
   covers = labels.map(label => label.rect) + captions.map(caption => caption.rect)
   chart.gates.any(gate => {
-    gate.place is not :pack(_)
+    gate.situation is not :pack(_)
       and covers.any(rect => rect.has(frame.point(gate.along, gate.span.edge)))
   })
 }

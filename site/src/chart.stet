@@ -5,7 +5,7 @@
 // packs never overlap, and the open road between two of them is the time between them.
 import ./geometry { Frame, ease, mix }
 import ./labels { count_width }
-import ./packs { Place }
+import ./packs { Situation }
 import ./race { Race, hour, minute, second }
 import ./story { Stage, Story }
 import ./streams { Stream }
@@ -17,8 +17,8 @@ const share_for_lanes = 0.36
 // A stretch across the road. It has no width on the verge, where riders with no time are marked.
 pub data Span { edge: F64, width: F64 }
 
-// The riders in one place at one checkpoint.
-pub data Gate { at: Size, place: Place, riders: List<Size>, along: F64, span: Span }
+// The riders in one situation at one checkpoint.
+pub data Gate { at: Size, situation: Situation, riders: List<Size>, along: F64, span: Span }
 
 // A stream of riders. `from` and `to` are indexes of the chart's gates.
 pub data Ribbon {
@@ -123,7 +123,7 @@ pub fn lay_out(story: Story, frame: Frame, spacing: Spacing = :even) -> Chart {
   claim every gate in result.gates {
     gate.at < story.stages.size
       and identical(gate.along, result.stations[gate.at])
-      and shows_place(gate, story.stages[gate.at], scale_for(story, frame, spacing), frame)
+      and shows_situation(gate, story.stages[gate.at], scale_for(story, frame, spacing), frame)
   }
 
   claim identical(result.lane, scale_for(story, frame, spacing).lane)
@@ -221,16 +221,16 @@ fn space_checkpoints(race: Race, frame: Frame) -> List<F64> {
   })
 }
 
-pub fn verge(frame: Frame, place: Place) -> F64 {
+pub fn verge(frame: Frame, situation: Situation) -> F64 {
   (first, step) = if frame.is_upright() { (20.0, 26.0) } else { (34.0, 32.0) }
-  frame.road().far + first + if place == :retired { step } else { 0.0 }
+  frame.road().far + first + if situation == :out { step } else { 0.0 }
 }
 
-// Every rider's place at every checkpoint has a gate, and no place has two.
+// Every rider's situation at every checkpoint has a gate, and no situation has two.
 spec fn has_every_gate(gates: [Gate], story: Story) -> Bool {
   are_distinct(gates) and every at, stage in story.stages {
-    every place in stage.places {
-      any gate in gates { gate.at == at and gate.place == place }
+    every situation in stage.situations {
+      any gate in gates { gate.at == at and gate.situation == situation }
     }
   }
 }
@@ -238,15 +238,15 @@ spec fn has_every_gate(gates: [Gate], story: Story) -> Bool {
 spec fn are_distinct(gates: [Gate]) -> Bool {
   every j in 0..gates.size {
     every i in 0..j {
-      gates[i].at != gates[j].at or gates[i].place != gates[j].place
+      gates[i].at != gates[j].at or gates[i].situation != gates[j].situation
     }
   }
 }
 
-// A gate has the riders in its place. A pack's is a lane wide for each of them, and is pushed over
-// by its time behind and by the lanes of the packs ahead. The others are marks on the verge.
-spec fn shows_place(gate: Gate, stage: Stage, scale: Scale, frame: Frame) -> Bool {
-  :pack(number) = gate.place else return marks_place(gate, stage, frame)
+// A gate has the riders in its situation. A pack's is a lane wide for each of them, and is pushed
+// over by its time behind and by the lanes of the packs ahead. The others are marks on the verge.
+spec fn shows_situation(gate: Gate, stage: Stage, scale: Scale, frame: Frame) -> Bool {
+  :pack(number) = gate.situation else return marks_situation(gate, stage, frame)
   pack = stage.packs.get(number) else return false
   ahead = scale.lane * F64(stage.packs[..number].sum(other => other.size))
   gate.riders == pack
@@ -254,10 +254,12 @@ spec fn shows_place(gate: Gate, stage: Stage, scale: Scale, frame: Frame) -> Boo
     and identical(gate.span.edge, scale.near + open_road(scale, stage.pack_behind(number)) + ahead)
 }
 
-spec fn marks_place(gate: Gate, stage: Stage, frame: Frame) -> Bool {
-  identical(gate.span, Span { edge: verge(frame, gate.place), width: 0.0 })
-    and 0 < gate.riders.size == stage.places.count_of(gate.place)
-    and every rider, place in stage.places { gate.riders.has(rider) == (place == gate.place) }
+spec fn marks_situation(gate: Gate, stage: Stage, frame: Frame) -> Bool {
+  identical(gate.span, Span { edge: verge(frame, gate.situation), width: 0.0 })
+    and 0 < gate.riders.size == stage.situations.count_of(gate.situation)
+    and every rider, situation in stage.situations {
+      gate.riders.has(rider) == (situation == gate.situation)
+    }
 }
 
 spec fn open_road(scale: Scale, behind: Int) -> F64 {
@@ -273,7 +275,7 @@ fn place_gates(story: Story, stations: [F64], scale: Scale, frame: Frame) -> Lis
   claim every gate in result {
     gate.at < story.stages.size
       and identical(gate.along, stations[gate.at])
-      and shows_place(gate, story.stages[gate.at], scale, frame)
+      and shows_situation(gate, story.stages[gate.at], scale, frame)
   }
 
   var gates = List<Gate>()
@@ -288,62 +290,62 @@ fn place_gates(story: Story, stations: [F64], scale: Scale, frame: Frame) -> Lis
 
 fn gates_at(stage: Stage, at: Size, along: F64, scale: Scale, frame: Frame) -> List<Gate> {
   claim are_distinct(result)
-  claim every place in stage.places {
-    any gate in result { gate.place == place }
+  claim every situation in stage.situations {
+    any gate in result { gate.situation == situation }
   }
 
   claim every gate in result {
-    gate.at == at and identical(gate.along, along) and shows_place(gate, stage, scale, frame)
+    gate.at == at and identical(gate.along, along) and shows_situation(gate, stage, scale, frame)
   }
 
   var gates = List<Gate>(), riders_ahead = 0
   for number, riders in stage.packs {
     invariant gates.size == number and riders_ahead == stage.packs[..number].sum(pack => pack.size)
     invariant every index, gate in gates {
-      gate.place == :pack(index)
+      gate.situation == :pack(index)
         and gate.at == at
         and identical(gate.along, along)
-        and shows_place(gate, stage, scale, frame)
+        and shows_situation(gate, stage, scale, frame)
     }
 
     edge = scale.across(stage.pack_behind(number), riders_ahead)
     span = Span { edge, width: scale.lane * F64(riders.size) }
-    gates.push(Gate { at, place: :pack(number), riders, along, span })
+    gates.push(Gate { at, situation: :pack(number), riders, along, span })
     riders_ahead += riders.size
   }
 
   if verge_gate(stage, at, along, :missing, frame) is some(gate) { gates.push(gate) }
-  if verge_gate(stage, at, along, :retired, frame) is some(gate) { gates.push(gate) }
+  if verge_gate(stage, at, along, :out, frame) is some(gate) { gates.push(gate) }
 
   // The packs' gates come first, and then the two on the verge.
-  prove every place in stage.places {
-    any gate in gates { gate.place == place }
+  prove every situation in stage.situations {
+    any gate in gates { gate.situation == situation }
   } by {
-    index = match place {
+    index = match situation {
       :pack(number) => number
       :missing => stage.packs.size
-      :retired => gates.size - 1
+      :out => gates.size - 1
     }
 
-    prove 0 <= index < gates.size and gates[index].place == place
+    prove 0 <= index < gates.size and gates[index].situation == situation
   }
 
   gates
 }
 
-fn verge_gate(stage: Stage, at: Size, along: F64, place: Place, frame: Frame) -> Gate? {
-  proved require place is not :pack(_)
-  claim (result is not none) == stage.places.has(place)
+fn verge_gate(stage: Stage, at: Size, along: F64, situation: Situation, frame: Frame) -> Gate? {
+  proved require situation is not :pack(_)
+  claim (result is not none) == stage.situations.has(situation)
   claim if result is some(gate) {
     gate.at == at
-      and gate.place == place
+      and gate.situation == situation
       and identical(gate.along, along)
-      and marks_place(gate, stage, frame)
+      and marks_situation(gate, stage, frame)
   }
 
-  riders = stage.riders_in(place)
+  riders = stage.riders_in(situation)
   if riders.is_empty() { return none }
-  Gate { at, place, riders, along, span: Span { edge: verge(frame, place), width: 0.0 } }
+  Gate { at, situation, riders, along, span: Span { edge: verge(frame, situation), width: 0.0 } }
 }
 
 // There's one ribbon for each stream, and no other.
@@ -364,8 +366,8 @@ spec fn show_streams(
     })
 }
 
-// A ribbon has its stream's riders, and runs between the gates of its two places. At each it takes
-// the lanes that come after those of the streams ahead.
+// A ribbon has its stream's riders, and runs between the gates of its two situations. At each it
+// takes the lanes that come after those of the streams ahead.
 spec fn shows_stream(
   ribbon: Ribbon,
   streams: [Stream],
@@ -379,8 +381,8 @@ spec fn shows_stream(
   from = gates.get(ribbon.from) else return false
   to = gates.get(ribbon.to) else return false
   is_permutation(ribbon.riders, stream.riders)
-    and (from.at == ribbon.leg and from.place == stream.from)
-    and (to.at == ribbon.leg + 1 and to.place == stream.to)
+    and (from.at == ribbon.leg and from.situation == stream.from)
+    and (to.at == ribbon.leg + 1 and to.situation == stream.to)
     and identical(ribbon.start, from.along + reach)
     and identical(ribbon.finish, to.along - reach)
     and takes_lanes(
@@ -400,7 +402,7 @@ spec fn shows_stream(
 }
 
 spec fn takes_lanes(span: Span, gate: Gate, lane: F64, first: Int, count: Int) -> Bool {
-  if gate.place is :pack(_) {
+  if gate.situation is :pack(_) {
     identical(span.edge, gate.span.edge + lane * F64(first))
       and identical(span.width, lane * F64(count))
   } else {
@@ -412,29 +414,29 @@ spec fn is_solid_if_timed(ribbon: Ribbon, gates: [Gate], lane: F64) -> Bool {
   from = gates.get(ribbon.from) else return false
   to = gates.get(ribbon.to) else return false
   if 1e-7 <= lane <= widest_lane {
-    ribbon.is_timed() == (from.place is :pack(_) and to.place is :pack(_))
+    ribbon.is_timed() == (from.situation is :pack(_) and to.situation is :pack(_))
   } else {
     true
   }
 }
 
-spec fn riders_from(streams: [Stream], place: Place) -> Int {
-  streams.sum(stream => if stream.from == place { stream.riders.size } else { 0 })
+spec fn riders_from(streams: [Stream], situation: Situation) -> Int {
+  streams.sum(stream => if stream.from == situation { stream.riders.size } else { 0 })
 }
 
-spec fn riders_to(streams: [Stream], place: Place) -> Int {
-  streams.sum(stream => if stream.to == place { stream.riders.size } else { 0 })
+spec fn riders_to(streams: [Stream], situation: Situation) -> Int {
+  streams.sum(stream => if stream.to == situation { stream.riders.size } else { 0 })
 }
 
 fn join(story: Story, gates: [Gate], lane: F64, reach: F64) -> List<Ribbon> {
   claim show_streams(result, story.legs, gates, lane, reach)
   claim every ribbon in result { is_solid_if_timed(ribbon, gates, lane) }
 
-  var index_of = Map<(Size, Place), Size>()
+  var index_of = Map<(Size, Situation), Size>()
   for index, gate in gates {
     invariant finds_gates(index_of, gates)
 
-    index_of[(gate.at, gate.place)] = index
+    index_of[(gate.at, gate.situation)] = index
   }
 
   var ribbons = List<Ribbon>()
@@ -447,9 +449,9 @@ fn join(story: Story, gates: [Gate], lane: F64, reach: F64) -> List<Ribbon> {
   ribbons
 }
 
-spec fn finds_gates(index_of: Map<(Size, Place), Size>, gates: [Gate]) -> Bool {
+spec fn finds_gates(index_of: Map<(Size, Situation), Size>, gates: [Gate]) -> Bool {
   every key, index in index_of {
-    index < gates.size and gates[index].at == key.0 and gates[index].place == key.1
+    index < gates.size and gates[index].at == key.0 and gates[index].situation == key.1
   }
 }
 
@@ -458,7 +460,7 @@ fn join_leg(
   story: Story,
   leg: Size,
   gates: [Gate],
-  index_of: Map<(Size, Place), Size>,
+  index_of: Map<(Size, Situation), Size>,
   lane: F64,
   reach: F64,
 ) -> List<Ribbon> {
@@ -471,7 +473,7 @@ fn join_leg(
 
   streams = story.legs[leg]
   var ribbons = List<Ribbon>()
-  var left = Map<Place, Int>(), arrived = Map<Place, Int>()
+  var left = Map<Situation, Int>(), arrived = Map<Situation, Int>()
   for index, stream in streams {
     invariant ribbons.size == index
     invariant every ribbon in ribbons { is_solid_if_timed(ribbon, gates, lane) }
@@ -479,12 +481,12 @@ fn join_leg(
       ribbon.leg == leg and shows_stream(ribbon, streams, done, gates, lane, reach)
     }
 
-    invariant every place: Place {
-      (left.get(place) else 0) == riders_from(streams[..index], place)
+    invariant every situation: Situation {
+      (left.get(situation) else 0) == riders_from(streams[..index], situation)
     }
 
-    invariant every place: Place {
-      (arrived.get(place) else 0) == riders_to(streams[..index], place)
+    invariant every situation: Situation {
+      (arrived.get(situation) else 0) == riders_to(streams[..index], situation)
     }
 
     from = index_of.get((leg, stream.from)) else panic("a stream starts at a gate")
@@ -509,15 +511,15 @@ fn join_leg(
 
 // Riders take their lanes by where they'll be later on, so that their threads seldom cross.
 fn future(story: Story, from: Size, rider: Size) -> List<(Int, Int)> {
-  story.stages[from..].map(stage => stage.places[rider].rank())
+  story.stages[from..].map(stage => stage.situations[rider].rank())
 }
 
 fn Gate.lanes(self, lane: F64, first: Int, count: Int) -> Span {
   claim takes_lanes(result, self, lane, first, count)
   claim if 1e-7 <= lane <= widest_lane and count >= 1 {
-    (result.width > 0.0) == (@place is :pack(_))
+    (result.width > 0.0) == (@situation is :pack(_))
   }
 
-  if @place is not :pack(_) { return Span { edge: @span.edge, width: 0.0 } }
+  if @situation is not :pack(_) { return Span { edge: @span.edge, width: 0.0 } }
   Span { edge: @span.edge + lane * F64(first), width: lane * F64(count) }
 }

@@ -1,5 +1,5 @@
 // Picks out the riders who crossed alone from one group to another. A group is two riders or more.
-import ./packs { Place }
+import ./packs { Situation }
 import ./story { Stage, Story }
 import ./streams { Stream, count_between, is_front_to_back }
 
@@ -11,14 +11,14 @@ pub type Way = bridged | dropped_back | crossed
 pub data Crossing { rider: Size, left: Size, joined: Size, hosts: Stream, way: Way }
 
 fn are_together(stage: Stage, a: Size, b: Size) -> Bool {
-  stage.places[a] is :pack(_) and stage.places[a] == stage.places[b]
+  stage.situations[a] is :pack(_) and stage.situations[a] == stage.situations[b]
 }
 
 fn has_company(stage: Stage, rider: Size) -> Bool {
-  proved require stage.places.get(rider) is some(:pack(_))
+  proved require stage.situations.get(rider) is some(:pack(_))
   claim result != is_alone(stage, rider)
 
-  for other in 0..stage.places.size {
+  for other in 0..stage.situations.size {
     if other != rider and are_together(stage, rider, other) { return true }
   }
 
@@ -26,13 +26,18 @@ fn has_company(stage: Stage, rider: Size) -> Bool {
 }
 
 spec fn is_alone(stage: Stage, rider: Size) -> Bool {
-  every other, place in stage.places { other == rider or stage.places.get(rider) != place }
+  every other, situation in stage.situations {
+    other == rider or stage.situations.get(rider) != situation
+  }
 }
 
 // If the rider reached their pack at `joined` by themselves, this is where they left the last one.
 fn find_departure(stages: [Stage], rider: Size, joined: Size) -> Size? {
   require joined < stages.size
-  require every stage in stages { rider < stage.places.size == stages[joined].places.size }
+  require every stage in stages {
+    rider < stage.situations.size == stages[joined].situations.size
+  }
+
   claim if result is some(left) { rode_alone(stages, rider, left, joined) }
   claim every left in 0..joined {
     if rode_alone(stages, rider, left, joined)
@@ -41,18 +46,18 @@ fn find_departure(stages: [Stage], rider: Size, joined: Size) -> Size? {
     }
   }
 
-  if stages[joined].places[rider] is not :pack(_) { return none }
+  if stages[joined].situations[rider] is not :pack(_) { return none }
   for left in reverse 0..joined {
     // So far, going back, the rider has had a time and no company.
     invariant every at in left..joined {
-      stages[at].places[rider] is :pack(_) and is_alone(stages[at], rider)
+      stages[at].situations[rider] is :pack(_) and is_alone(stages[at], rider)
     }
 
     // Where a rider has no time, nobody can say that they were alone.
-    if stages[left].places[rider] is not :pack(_) { return none }
+    if stages[left].situations[rider] is not :pack(_) { return none }
     if not has_company(stages[left], rider) { continue }
     if left + 1 < joined { return left }
-    for other in 0..stages[left].places.size {
+    for other in 0..stages[left].situations.size {
       // Nobody so far was with the rider at both ends.
       invariant every done in 0..other {
         done == rider
@@ -75,9 +80,11 @@ fn find_departure(stages: [Stage], rider: Size, joined: Size) -> Size? {
 // no such checkpoint, at both ends.
 spec fn rode_alone(stages: [Stage], rider: Size, left: Int, joined: Int) -> Bool {
   0 <= left < joined < stages.size
-    and every stage in stages { rider < stage.places.size == stages[joined].places.size }
-    and every at in left..=joined { stages[at].places[rider] is :pack(_) }
-    and every other in 0..stages[joined].places.size {
+    and every stage in stages {
+      rider < stage.situations.size == stages[joined].situations.size
+    }
+    and every at in left..=joined { stages[at].situations[rider] is :pack(_) }
+    and every other in 0..stages[joined].situations.size {
       if other != rider {
         (left + 1 < joined
             or not (shares(stages[left], rider, other) and shares(stages[joined], rider, other)))
@@ -86,7 +93,7 @@ spec fn rode_alone(stages: [Stage], rider: Size, left: Int, joined: Int) -> Bool
     }
 }
 
-spec fn shares(stage: Stage, a: Int, b: Int) -> Bool { stage.places[a] == stage.places[b] }
+spec fn shares(stage: Stage, a: Int, b: Int) -> Bool { stage.situations[a] == stage.situations[b] }
 
 // The rider rode alone from one group to another. Somebody from the old one was timed at the next
 // checkpoint, and two or more of the new one had arrived together from one pack.
@@ -94,7 +101,7 @@ spec fn is_crossing(stages: [Stage], rider: Size, left: Int, joined: Int) -> Boo
   rode_alone(stages, rider, left, joined)
     and changed_group(stages[left], stages[joined - 1], stages[joined], rider)
     and had_mates_ride_on(stages[left], stages[left + 1], rider)
-    and any from in stages[joined - 1].places {
+    and any from in stages[joined - 1].situations {
       from is :pack(_) and gave(stages[joined - 1], stages[joined], from, rider) >= 2
     }
 }
@@ -109,44 +116,45 @@ spec fn changed_group(departure: Stage, approach: Stage, arrival: Stage, rider: 
 }
 
 spec fn reunited_mates(departure: Stage, arrival: Stage, rider: Size) -> [Int] {
-  range_list(0, departure.places.size).filter(other => {
+  range_list(0, departure.situations.size).filter(other => {
     other != rider and shares(departure, rider, other) and shares(arrival, rider, other)
   })
 }
 
 // By `approach`, the rider was in a pack with somebody who'd been in another at `departure`.
 spec fn was_across(departure: Stage, approach: Stage, rider: Int) -> Bool {
-  any other, place in departure.places {
-    place is :pack(_)
-      and departure.places.get(rider) != place
-      and approach.places.get(other) is some(:pack(_))
-      and approach.places.get(rider) == approach.places.get(other)
+  any other, situation in departure.situations {
+    situation is :pack(_)
+      and departure.situations.get(rider) != situation
+      and approach.situations.get(other) is some(:pack(_))
+      and approach.situations.get(rider) == approach.situations.get(other)
   }
 }
 
 spec fn had_mates_ride_on(departure: Stage, next: Stage, rider: Size) -> Bool {
-  any other, place in departure.places {
+  any other, situation in departure.situations {
     other != rider
-      and departure.places.get(rider) == place
-      and next.places.get(other) is some(:pack(_))
+      and departure.situations.get(rider) == situation
+      and next.situations.get(other) is some(:pack(_))
   }
 }
 
-// How many riders came from a place to the one where this rider arrived.
-spec fn gave(approach: Stage, arrival: Stage, from: Place, rider: Size) -> Int {
-  to = arrival.places.get(rider) else return 0
-  count_between(approach.places, arrival.places, from, to)
+// How many riders came from a situation to the one where this rider arrived.
+spec fn gave(approach: Stage, arrival: Stage, from: Situation, rider: Size) -> Int {
+  to = arrival.situations.get(rider) else return 0
+  count_between(approach.situations, arrival.situations, from, to)
 }
 
 // The hosts are all who came from the pack that gave the new group the most riders. Of two packs
 // that gave as many, it's the one in front.
 spec fn are_hosts(hosts: Stream, approach: Stage, arrival: Stage, rider: Size) -> Bool {
   hosts.from is :pack(own)
-    and arrival.places.get(rider) == hosts.to
-    and every other, place in approach.places {
-      hosts.riders.has(other) == (place == hosts.from and arrival.places.get(other) == hosts.to)
+    and arrival.situations.get(rider) == hosts.to
+    and every other, situation in approach.situations {
+      hosts.riders.has(other)
+        == (situation == hosts.from and arrival.situations.get(other) == hosts.to)
     }
-    and every from in approach.places {
+    and every from in approach.situations {
       if from is :pack(number) {
         most = gave(approach, arrival, hosts.from, rider)
         rival = gave(approach, arrival, from, rider)
@@ -171,7 +179,7 @@ spec fn lost_ground(stages: [Stage], rider: Size, left: Int, joined: Int, hosts:
 
 // Those who were with the rider at `departure`, and are in another pack at `arrival`.
 spec fn timed_mates(departure: Stage, arrival: Stage, rider: Int) -> [Int] {
-  range_list(0, departure.places.size).filter(other => {
+  range_list(0, departure.situations.size).filter(other => {
     other != rider
       and shares(departure, rider, other)
       and arrival.marks.get(other) is some(:timed(_))
@@ -342,14 +350,14 @@ fn find_hosts(story: Story, rider: Size, joined: Size) -> Stream? {
       and are_hosts(hosts, approach, arrival, rider)
   }
 
-  claim (result is not none) == any from in approach.places {
+  claim (result is not none) == any from in approach.situations {
     from is :pack(_) and gave(approach, arrival, from, rider) >= 2
   }
 
-  (leg, to) = (story.legs[joined - 1], story.stages[joined].places[rider])
+  (leg, to) = (story.legs[joined - 1], story.stages[joined].situations[rider])
 
-  // Every place that gave the group a rider has a stream to it.
-  prove every from in approach.places {
+  // Every situation that gave the group a rider has a stream to it.
+  prove every from in approach.situations {
     if gave(approach, arrival, from, rider) > 0 {
       any stream in leg {
         stream.from == from
@@ -358,17 +366,17 @@ fn find_hosts(story: Story, rider: Size, joined: Size) -> Stream? {
       }
     }
   } by {
-    prove any other in 0..approach.places.size {
-      approach.places[other] == from and arrival.places[other] == to
+    prove any other in 0..approach.situations.size {
+      approach.situations[other] == from and arrival.situations[other] == to
     }
   }
 
   hosts = try largest_group(leg, to)
-  prove approach.places[hosts.riders[0]] == hosts.from
+  prove approach.situations[hosts.riders[0]] == hosts.from
   hosts
 }
 
-fn largest_group(leg: [Stream], to: Place) -> Stream? {
+fn largest_group(leg: [Stream], to: Situation) -> Stream? {
   proved require is_front_to_back(leg)
   claim if result is some(group) {
     leg.has(group) and group.to == to and group.from is :pack(_) and group.riders.size >= 2
@@ -391,7 +399,7 @@ fn largest_group(leg: [Stream], to: Place) -> Stream? {
 // A rider whose companions all vanished didn't leave a group, as far as the times can show.
 fn rode_on_without(story: Story, rider: Size, left: Size) -> Bool {
   proved require left + 1 < story.stages.size and rider < story.race.riders.size
-  proved require story.stages[left + 1].places[rider] is :pack(_)
+  proved require story.stages[left + 1].situations[rider] is :pack(_)
   proved require every other in 0..story.race.riders.size {
     other == rider
       or not (shares(story.stages[left], rider, other)
@@ -400,18 +408,18 @@ fn rode_on_without(story: Story, rider: Size, left: Size) -> Bool {
 
   claim result == had_mates_ride_on(story.stages[left], story.stages[left + 1], rider)
 
-  from = story.stages[left].places[rider]
+  from = story.stages[left].situations[rider]
   story.legs[left].count(stream => stream.from == from and stream.to is :pack(_)) >= 2
 }
 
 fn is_another_group(departure: Stage, approach: Stage, arrival: Stage, rider: Size) -> Bool {
-  proved require departure.places.size == approach.places.size == arrival.places.size
-  proved require departure.places.get(rider) is some(:pack(_))
-  proved require arrival.places.get(rider) is some(:pack(_))
+  proved require departure.situations.size == approach.situations.size == arrival.situations.size
+  proved require departure.situations.get(rider) is some(:pack(_))
+  proved require arrival.situations.get(rider) is some(:pack(_))
   claim result == changed_group(departure, approach, arrival, rider)
 
   var reunited = List<Int>()
-  for other in 0..departure.places.size {
+  for other in 0..departure.situations.size {
     if other != rider
         and are_together(departure, rider, other)
         and are_together(arrival, rider, other) {
@@ -426,12 +434,12 @@ fn is_another_group(departure: Stage, approach: Stage, arrival: Stage, rider: Si
 }
 
 fn has_new_company(departure: Stage, approach: Stage, rider: Size) -> Bool {
-  proved require rider < departure.places.size == approach.places.size
+  proved require rider < departure.situations.size == approach.situations.size
   claim result == was_across(departure, approach, rider)
 
-  for other, place in departure.places {
-    if place is :pack(_)
-        and place != departure.places[rider]
+  for other, situation in departure.situations {
+    if situation is :pack(_)
+        and situation != departure.situations[rider]
         and are_together(approach, other, rider) {
       return true
     }
@@ -441,13 +449,13 @@ fn has_new_company(departure: Stage, approach: Stage, rider: Size) -> Bool {
 }
 
 fn mates_elsewhere(departure: Stage, arrival: Stage, rider: Size) -> List<Int> {
-  proved require departure.places.size == arrival.places.size
-  proved require departure.places.get(rider) is some(:pack(_))
+  proved require departure.situations.size == arrival.situations.size
+  proved require departure.situations.get(rider) is some(:pack(_))
   claim result == timed_mates(departure, arrival, rider)
 
   var mates = List<Int>()
-  for other, place in arrival.places {
-    is_elsewhere = place is :pack(_) and place != arrival.places[rider]
+  for other, situation in arrival.situations {
+    is_elsewhere = situation is :pack(_) and situation != arrival.situations[rider]
     if is_elsewhere and are_together(departure, rider, other) { mates.push(other) }
   }
 
@@ -459,16 +467,16 @@ fn mates_elsewhere(departure: Stage, arrival: Stage, rider: Size) -> List<Int> {
 fn find_way(story: Story, rider: Size, left: Size, joined: Size, hosts: Stream) -> Way {
   proved require rode_alone(story.stages, rider, left, joined)
   proved require story.legs[joined - 1].has(hosts) and not hosts.riders.is_empty()
-  proved require hosts.from is :pack(_) and hosts.from != story.stages[joined - 1].places[rider]
+  proved require hosts.from is :pack(_) and hosts.from != story.stages[joined - 1].situations[rider]
   claim (result == :bridged) == gained_ground(story.stages, rider, left, joined, hosts)
   claim (result == :dropped_back) == lost_ground(story.stages, rider, left, joined, hosts)
 
   (departure, approach, arrival) =
     (story.stages[left], story.stages[joined - 1], story.stages[joined])
   mates = mates_elsewhere(departure, arrival, rider)
-  ahead = mates.count(mate => arrival.places[mate].rank() < arrival.places[rider].rank())
-  behind = mates.count(mate => arrival.places[mate].rank() > arrival.places[rider].rank())
-  came_from_behind = hosts.from.rank() < approach.places[rider].rank()
+  ahead = mates.count(mate => arrival.situations[mate].rank() < arrival.situations[rider].rank())
+  behind = mates.count(mate => arrival.situations[mate].rank() > arrival.situations[rider].rank())
+  came_from_behind = hosts.from.rank() < approach.situations[rider].rank()
 
   prove ahead == mates.count(mate => was_faster(arrival, mate, rider))
   prove behind == mates.count(mate => was_faster(arrival, rider, mate))
@@ -504,7 +512,7 @@ proof fn sides_add_up(mates: [Int], stage: Stage, rider: Size) {
 // were next seen with the rider.
 pub fn Crossing.unseen(self, story: Story) -> List<Size> {
   require @left < @joined < story.stages.size and @rider < story.race.riders.size
-  spec from = story.stages[@left].places[@rider]
+  spec from = story.stages[@left].situations[@rider]
   claim every other in 0..story.race.riders.size {
     result.has(other)
       == (went(story, @left, other, from, :missing)
@@ -512,7 +520,7 @@ pub fn Crossing.unseen(self, story: Story) -> List<Size> {
         or turned_up_later(story.stages, self, other))
   }
 
-  vanished = riders_going(story, @left, story.stages[@left].places[@rider], :missing)
+  vanished = riders_going(story, @left, story.stages[@left].situations[@rider], :missing)
   appeared = riders_going(story, @joined - 1, :missing, @hosts.to)
   var unseen = List<Size>()
   for other in 0..story.race.riders.size {
@@ -530,7 +538,7 @@ fn Crossing.is_next_seen_with(self, story: Story, other: Size) -> Bool {
   claim result == turned_up_later(story.stages, self, other)
 
   for at in @left..story.stages.size {
-    if story.stages[at].places[other] != :missing {
+    if story.stages[at].situations[other] != :missing {
       return at > @joined and are_together(story.stages[at], other, @rider)
     }
   }
@@ -538,7 +546,7 @@ fn Crossing.is_next_seen_with(self, story: Story, other: Size) -> Bool {
   false
 }
 
-fn riders_going(story: Story, leg: Size, from: Place, to: Place) -> List<Size> {
+fn riders_going(story: Story, leg: Size, from: Situation, to: Situation) -> List<Size> {
   proved require leg < story.legs.size
   claim every rider in 0..story.race.riders.size {
     result.has(rider) == went(story, leg, rider, from, to)
@@ -547,14 +555,14 @@ fn riders_going(story: Story, leg: Size, from: Place, to: Place) -> List<Size> {
   story.legs[leg].first_where(stream => stream.from == from and stream.to == to)?.riders else []
 }
 
-spec fn went(story: Story, leg: Int, rider: Size, from: Place, to: Place) -> Bool {
-  story.stages[leg].places[rider] == from and story.stages[leg + 1].places[rider] == to
+spec fn went(story: Story, leg: Int, rider: Size, from: Situation, to: Situation) -> Bool {
+  story.stages[leg].situations[rider] == from and story.stages[leg + 1].situations[rider] == to
 }
 
 spec fn turned_up_later(stages: [Stage], crossing: Crossing, other: Size) -> Bool {
   any seen in crossing.joined + 1..stages.size {
-    stages[seen].places[other] is :pack(_)
+    stages[seen].situations[other] is :pack(_)
       and shares(stages[seen], other, crossing.rider)
-      and every at in crossing.left..seen { stages[at].places[other] == :missing }
+      and every at in crossing.left..seen { stages[at].situations[other] == :missing }
   }
 }

@@ -98,9 +98,9 @@ test "a rider with no time at either end of a crossing may have come along, if t
 }
 
 fn mates(story: Story, at: Int, rider: Size) -> List<Size> {
-  place = story.stages[at].places[rider]
-  if place is not :pack(_) { return [] }
-  story.stages[at].riders_in(place).filter(other => other != rider)
+  situation = story.stages[at].situations[rider]
+  if situation is not :pack(_) { return [] }
+  story.stages[at].riders_in(situation).filter(other => other != rider)
 }
 
 fn looks_like_crossing(story: Story, rider: Size, left: Int, joined: Int) -> Bool {

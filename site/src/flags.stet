@@ -10,11 +10,11 @@ spec fn is_last_unflagged(flags: [Flag?], before: Int, at: Int) -> Bool {
 
 // Nobody from the front pack of `earlier` has a time at `stage`, and at least one is missing.
 spec fn are_leaders_untimed(earlier: Stage, stage: Stage) -> Bool {
-  (every rider, place in earlier.places {
-    if place == :pack(0) { stage.marks[rider] is not :timed(_) }
+  (every rider, situation in earlier.situations {
+    if situation == :pack(0) { stage.marks[rider] is not :timed(_) }
   })
-    and (any rider, place in earlier.places {
-      place == :pack(0) and stage.places[rider] == :missing
+    and (any rider, situation in earlier.situations {
+      situation == :pack(0) and stage.situations[rider] == :missing
     })
 }
 
@@ -24,7 +24,7 @@ spec fn is_flag_for(flag: Flag?, stages: [Stage], led_at: Int, at: Int) -> Bool 
     and if flag is some(it) {
       it.led_at == led_at
         and it.missing
-          == stages[led_at].packs[0].filter(rider => stages[at].places[rider] == :missing)
+          == stages[led_at].packs[0].filter(rider => stages[at].situations[rider] == :missing)
     }
 }
 
@@ -37,7 +37,7 @@ pub spec fn are_flags_of(flags: [Flag?], stages: [Stage]) -> Bool {
 }
 
 pub fn find_flags(stages: [Stage]) -> List<Flag?> {
-  proved require every stage in stages { stage.places.size == stages[0].places.size }
+  proved require every stage in stages { stage.situations.size == stages[0].situations.size }
   claim result.size == stages.size and are_flags_of(result, stages)
 
   var flags = List<Flag?>(), led_at = 0
@@ -54,11 +54,12 @@ pub fn find_flags(stages: [Stage]) -> List<Flag?> {
 }
 
 fn flag_for(stages: [Stage], led_at: Size, at: Size) -> Flag? {
-  proved require led_at < at < stages.size and stages[led_at].places.size == stages[at].places.size
+  proved require led_at < at < stages.size
+    and stages[led_at].situations.size == stages[at].situations.size
   claim is_flag_for(result, stages, led_at, at)
 
-  (leaders, places) = (try stages[led_at].packs.first(), stages[at].places)
-  if leaders.any(rider => places[rider] is :pack(_)) { return none }
-  missing = leaders.filter(rider => places[rider] == :missing)
+  (leaders, situations) = (try stages[led_at].packs.first(), stages[at].situations)
+  if leaders.any(rider => situations[rider] is :pack(_)) { return none }
+  missing = leaders.filter(rider => situations[rider] == :missing)
   if missing.is_empty() { none } else { Flag { led_at, missing } }
 }

@@ -4,7 +4,7 @@ import text_search
 import widgets/combobox
 import ./focus
 import ./state
-import ./words { checkpoint_name, place_name, standing }
+import ./words { checkpoint_name, situation_name, standing }
 
 const most_suggestions = 12
 
@@ -74,8 +74,8 @@ pub view Followed(number: Size) {
         <li>
           <small>{checkpoint_name(state.story, at)}</small>
           <strong>{standing(stage, number)}</strong>
-          if stage.places[number] is :pack(_) {
-            <span>{place_name(stage, stage.places[number]).trim_prefix("the ")}</span>
+          if stage.situations[number] is :pack(_) {
+            <span>{situation_name(stage, stage.situations[number]).trim_prefix("the ")}</span>
           }
         </li>
       }

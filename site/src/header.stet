@@ -65,8 +65,7 @@ pub fn Header.course(self) -> List<Int> {
 
 // How many checkpoints have laps. They come first, since a finish time is always a race time.
 pub fn Header.laps(self) -> Size {
-  claim result
-    == if @timing == :race_times { 0 } else { @course().size - @columns(:finish).size }
+  claim result == if @timing == :race_times { 0 } else { @course().size - @columns(:finish).size }
 
   if @timing == :lap_times { @columns(:checkpoint).size } else { 0 }
 }

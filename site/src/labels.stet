@@ -77,7 +77,7 @@ pub fn place_labels(story: Story, chart: Chart, tints: [Text]) -> List<Label> {
     add_together(edit labels, [label_at(show_gap(contour.behind), :quiet, center)])
   }
 
-  // These come last, so that no label loses its place to another's longer wording.
+  // These come last, so that no label is left out for another's longer wording.
   for wording in longer { spell_out(edit labels, chart, wording) }
   labels
 }
@@ -153,8 +153,8 @@ fn label_gate(
   tint: Str,
 ) -> Text? {
   count = gate.riders.size
-  :pack(number) = gate.place else {
-    word = if gate.place == :missing { "missing" } else { "out" }
+  :pack(number) = gate.situation else {
+    word = if gate.situation == :missing { "missing" } else { "out" }
     text = if chart.frame.is_upright() { "{count}" } else { "{count} {word}" }
     marker = chart.frame.point(gate.along, gate.span.edge)
     add_together(edit labels, [label_at(text, :quiet, Point { ..marker, y: marker.y - 14.0 })])
@@ -222,7 +222,7 @@ fn covers_gate(chart: Chart, rect: Rect) -> Bool {
 }
 
 fn gate_rect(chart: Chart, gate: Gate) -> Rect {
-  size = if gate.place is :pack(_) {
+  size = if gate.situation is :pack(_) {
     chart.frame.point(2.0 * chart.reach, gate.span.width)
   } else {
     Point { x: mark_size, y: mark_size }

@@ -1,8 +1,8 @@
 // Accounts for what happened to the riders on the way to each checkpoint.
-import ./packs { Place }
+import ./packs { Situation }
 import ./story { Story }
 import ./streams { Stream }
-import ./words { capitalized, flag_reason, listed, names, place_name }
+import ./words { capitalized, flag_reason, listed, names, situation_name }
 
 pub fn events_at(story: Story, at: Size) -> List<Text> {
   stage = story.stages[at]
@@ -12,9 +12,9 @@ pub fn events_at(story: Story, at: Size) -> List<Text> {
 
   missing = stage.riders_in(:missing)
   if not missing.is_empty() { events.push("No time here for {names(story, missing)}.") }
-  retired = stage.riders_in(:retired)
-    .filter(rider => { at == 0 or story.stages[at - 1].places[rider] != :retired })
-  if not retired.is_empty() { events.push("{names(story, retired)} left the race.") }
+  leavers = stage.riders_in(:out)
+    .filter(rider => { at == 0 or story.stages[at - 1].situations[rider] != :out })
+  if not leavers.is_empty() { events.push("{names(story, leavers)} left the race.") }
 
   events
 }
@@ -28,7 +28,7 @@ fn splits(story: Story, leg: Size) -> List<Text> {
     if streams.size < 2 { continue }
     verb = if streams.count(stream => stream.to is :pack(_)) > 1 { "split into" } else { "became" }
     parts = streams.map(stream => share(stream, stream.to, "missing"))
-    name = capitalized(place_name(stage, :pack(number)))
+    name = capitalized(situation_name(stage, :pack(number)))
     events.push("{name} of {pack.size} {verb} {listed(parts)}.")
   }
 
@@ -42,17 +42,17 @@ fn merges(story: Story, leg: Size) -> List<Text> {
     streams = story.legs[leg].filter(stream => stream.to == :pack(number))
     if streams.size < 2 { continue }
     parts = streams.map(stream => share(stream, stream.from, "seen again"))
-    name = capitalized(place_name(stage, :pack(number)))
+    name = capitalized(situation_name(stage, :pack(number)))
     events.push("{name} of {pack.size} formed from {listed(parts)}.")
   }
 
   events
 }
 
-fn share(stream: Stream, other_end: Place, if_missing: Str) -> Text {
+fn share(stream: Stream, other_end: Situation, if_missing: Str) -> Text {
   match other_end {
     :pack(_) => "{stream.riders.size}"
     :missing => "{stream.riders.size} {if_missing}"
-    :retired => "{stream.riders.size} out"
+    :out => "{stream.riders.size} out"
   }
 }

@@ -33,7 +33,7 @@ test "an entry begins with the missing leaders exactly when none was timed" (
       continue
     }
 
-    missing = story.stages[before].packs[0].filter(rider => stage.places[rider] == :missing)
+    missing = story.stages[before].packs[0].filter(rider => stage.situations[rider] == :missing)
     (from, to) = (story.race.checkpoints[before].name, story.race.checkpoints[at].name)
     verb = if missing.size > 1 { "have" } else { "has" }
     expect events[0] == "{names(story, missing)} led at {from}, but {verb} no time at {to}."

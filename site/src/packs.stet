@@ -2,14 +2,14 @@
 import ./race { Mark, Millis }
 
 // Packs are numbered from 0, at the front of the race.
-pub type Place = pack(Size) | missing | retired
+pub type Situation = pack(Size) | missing | out
 
-// A key that sorts places from the front of the race to the back.
-pub fn Place.rank(self) -> (Int, Int) {
+// A key that sorts situations from the front of the race to the back.
+pub fn Situation.rank(self) -> (Int, Int) {
   match self {
     :pack(number) => (0, number)
     :missing => (1, 0)
-    :retired => (2, 0)
+    :out => (2, 0)
   }
 }
 
@@ -25,14 +25,14 @@ spec fn is_unbroken(front: Int, rear: Int, marks: [Mark], gap: Int) -> Bool {
   }
 }
 
-// Takes each rider's mark at one checkpoint, in any order, and returns each rider's place there.
-pub fn find_places(marks: [Mark], gap: Millis) -> List<Place> {
+// Takes each rider's mark at one checkpoint, in any order, and returns their situations there.
+pub fn find_situations(marks: [Mark], gap: Millis) -> List<Situation> {
   claim result.size == marks.size
   claim every rider, mark in marks {
     match mark {
       :timed(_) => result[rider] is :pack(_)
       :blank => result[rider] == :missing
-      :out => result[rider] == :retired
+      :out => result[rider] == :out
     }
   }
 
@@ -55,8 +55,8 @@ pub fn find_places(marks: [Mark], gap: Millis) -> List<Place> {
   }
 
   // No number is skipped, so no pack is empty.
-  claim every place in result {
-    if place is :pack(number) {
+  claim every situation in result {
+    if situation is :pack(number) {
       every ahead in 0..number { result.has(:pack(ahead)) }
     }
   }
@@ -74,18 +74,18 @@ pub fn find_places(marks: [Mark], gap: Millis) -> List<Place> {
     }
   }
 
-  places = marks.map(mark => match mark {
-    :timed(time) => Place.pack(packs_ahead(tails, time))
-    :blank => Place.missing
-    :out => Place.retired
+  situations = marks.map(mark => match mark {
+    :timed(time) => Situation.pack(packs_ahead(tails, time))
+    :blank => Situation.missing
+    :out => Situation.out
   })
 
   // Each pack has at least its own last rider.
-  prove every number in 0..tails.size { places.has(:pack(number)) } by {
+  prove every number in 0..tails.size { situations.has(:pack(number)) } by {
     tail_is_in_its_pack(tails, number)
   }
 
-  places
+  situations
 }
 
 // Returns the time of the last rider in each pack.

@@ -115,9 +115,9 @@ fn strand(pen: Pen, chart: Chart, ribbon: Ribbon, share: F64) {
 
 fn paint_gate(pen: Pen, chart: Chart, gate: Gate, tint: Str) {
   center = chart.frame.point(gate.along, gate.span.middle())
-  match gate.place {
+  match gate.situation {
     :missing => paint_ring(pen, center, tint)
-    :retired => paint_cross(pen, center, tint)
+    :out => paint_cross(pen, center, tint)
     :pack(_) => {
       // It overlaps its ribbons a little, or a seam would show between them.
       (start, finish) = chart.ends_of(gate)

@@ -1,7 +1,7 @@
 import test_tabs { BrowserTab, becomes_true, css, open_blank_tab, open_tab, wait }
 import ./helpers/pages { blue, enter_laps, enter_race, gap_slider, yellow }
 import ./helpers/sheets { big_field, club_times, many_laps, untimed_leader }
-import ./tints { asphalt, chalk, retired_tint }
+import ./tints { asphalt, chalk, out_tint }
 
 with test_tabs
 
@@ -124,7 +124,7 @@ test "the canvas shows each pack at its width and its time, and marks those with
     == [asphalt, blue, blue, asphalt]
 
   // Eve's cross is at the finish, and not at the mill, where two are only missing.
-  expect color(tab, 1136.0, 582.0) == retired_tint and color(tab, 616.0, 582.0) == asphalt
+  expect color(tab, 1136.0, 582.0) == out_tint and color(tab, 616.0, 582.0) == asphalt
   expect color(tab, 616.0, 554.0) != asphalt
   point(tab, 616.0, 550.0)
   expect fan_text(tab) == "Missing at Mill: 2 riders. Dee, Fay."
@@ -218,7 +218,7 @@ test "a phone shows each pack at its width and its time too, and marks those wit
     == [asphalt, yellow, yellow, asphalt]
   expect [180.0, 183.0, 207.0, 210.0].map(x => color(tab, x, 296.0))
     == [asphalt, blue, blue, asphalt]
-  expect color(tab, 352.0, 516.0) == retired_tint and color(tab, 352.0, 286.0) == asphalt
+  expect color(tab, 352.0, 516.0) == out_tint and color(tab, 352.0, 286.0) == asphalt
   expect color(tab, 330.0, 286.0) != asphalt
 }
 

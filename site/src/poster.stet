@@ -10,7 +10,7 @@ import ./scene { compose }
 import ./shapes { Pen, font, stroke }
 import ./state
 import ./tally { tally }
-import ./tints { asphalt, chalk, dust, missing_tint, retired_tint }
+import ./tints { asphalt, chalk, dust, missing_tint, out_tint }
 
 const width = 1600.0
 const height = 900.0
@@ -65,7 +65,7 @@ fn paint_signs(pen: Pen, baseline: F64) {
     center = Point { x: left + size / 2.0, y: baseline - 4.5 }
     match sign {
       :ring => paint_ring(pen, center, missing_tint)
-      :cross => paint_cross(pen, center, retired_tint)
+      :cross => paint_cross(pen, center, out_tint)
       :dashes => {
         pen.begin_path()
         pen.move_to(left, center.y)

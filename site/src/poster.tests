@@ -36,7 +36,7 @@ test "the poster shows each pack at its width and its time, and marks those with
 
   // Two have a ring at the mill, and Eve has a cross at the finish.
   expect color(poster, 820, 686) == missing_tint and color(poster, 816, 718) == asphalt
-  expect color(poster, 1536, 718) == retired_tint
+  expect color(poster, 1536, 718) == out_tint
 
   // Half of the longest gap is now 0.707 of the way across, at 96 + 18 + 348.6.
   tab.click("Magnify the front")
@@ -142,11 +142,11 @@ test "the key has a ring, a cross and a dashed line, each followed by its meanin
   var inks = List<Text>()
   for x in 0..poster.width {
     ink = poster.color(x, pixel(879.5))
-    is_solid = ink == missing_tint or ink == retired_tint or ink == dust
+    is_solid = ink == missing_tint or ink == out_tint or ink == dust
     if is_solid and inks.last() != ink { inks.push(ink) }
   }
 
-  expect inks == [missing_tint, dust, retired_tint, dust, missing_tint, dust]
+  expect inks == [missing_tint, dust, out_tint, dust, missing_tint, dust]
   expect [Sign.ring, :cross, :dashes].map(sign => "{sign.meaning.cut(':').0}")
     == ["Missing", "Out of the race", "Dashed line"]
 }

@@ -55,7 +55,7 @@ test "a rider with a zero on the way shares a place, and one with a zero at the 
       + "Cy,0:00,20:00,0:00,0:00"
   )
   expect results(story).map(line => line.position) == [1, 1, none]
-  expect story.stages[1].places[1] == :missing and story.stages[2].places[2] == :missing
+  expect story.stages[1].situations[1] == :missing and story.stages[2].situations[2] == :missing
 }
 
 test "a rider with no number has the word on their line, in capitals" {

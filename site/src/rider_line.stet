@@ -65,7 +65,7 @@ pub fn read_rider(header: Header, row: Row, cells: [Cell]) -> Rider {
   // Results often have the DNF in a column of its own, such as the position or the status.
   status_word = row.first_word(header.columns(:status), read_status)
   if status_word is not none {
-    retire(edit marks, written_marks(cells), header.earliest_out(row))
+    put_out(edit marks, written_marks(cells), header.earliest_out(row))
   }
 
   checkpoint_word = row.first_word(header.course(), read_out_word)
@@ -85,26 +85,26 @@ fn read_marks(header: Header, row: Row, cells: [Cell], name: Str) -> List<Mark> 
       is_usable(cells, done) and race_mark(written, laps, done) == mark
     }
 
-    place = "{name} at {header.heading(column)}"
+    whose = "{name} at {header.heading(column)}"
     if cells[at] is :refused(why) {
-      fail Problem { line: row.line, message: "{place}: “{row.cell(column)}” {why}" }
+      fail Problem { line: row.line, message: "{whose}: “{row.cell(column)}” {why}" }
     }
 
     if written[at] is :timed(_) and written[..at].has(:out) {
-      message = "{place}: there’s a time here, but the rider was already marked out."
+      message = "{whose}: there’s a time here, but the rider was already marked out."
       fail Problem { line: row.line, message }
     }
 
     mark = race_mark(written, laps, at) else fail Problem {
       line: row.line,
-      message: "{place}: the laps come to 1,000 hours or more.",
+      message: "{whose}: the laps come to 1,000 hours or more.",
     }
 
     if conflict(marks, mark) is some(why) {
       prove race_marks(cells, laps)[at] == mark
       prove every done, earlier in marks { race_marks(cells, laps)[done] == earlier }
       is_early_finish = header.timing == :lap_times and header.roles[column].purpose == :finish
-      fail Problem { line: row.line, message: "{place}: {why}", is_early_finish }
+      fail Problem { line: row.line, message: "{whose}: {why}", is_early_finish }
     }
 
     marks.push(mark)
@@ -126,7 +126,7 @@ fn conflict(earlier: [Mark], mark: Mark) -> Text? {
 
 // Marks a rider out from just after their last written time, used or not, or from `earliest` if
 // that's later, unless the marks already say where.
-fn retire(edit marks: List<Mark>, written: [Mark], earliest: Size) {
+fn put_out(edit marks: List<Mark>, written: [Mark], earliest: Size) {
   proved require written.size == marks.size
   claim marks.size == old marks.size
   claim every at, mark in old marks {
@@ -198,8 +198,8 @@ pub spec fn is_read_from(rider: Rider, header: Header, row: Row, cells: [Cell]) 
     and are_sound(cells, header.laps())
     and rider.marks.size == cells.size
     and every at, mark in race_marks(cells, header.laps()) {
-      retires = has_status and stops_at(written_marks(cells), header.earliest_out(row), at)
-      rider.marks[at] == if retires { :out } else { mark }
+      goes_out = has_status and stops_at(written_marks(cells), header.earliest_out(row), at)
+      rider.marks[at] == if goes_out { :out } else { mark }
     }
 }
 

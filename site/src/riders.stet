@@ -49,7 +49,7 @@ pub view Riders() {
 
 view Standing(at: Int, rider: Size) {
   stage = state.story.stages.get(at) else return
-  place = stage.places.get(rider) else return
+  situation = stage.situations.get(rider) else return
 
-  <span class.untimed={place is not :pack(_)}>{standing(stage, rider)}</span>
+  <span class.untimed={situation is not :pack(_)}>{standing(stage, rider)}</span>
 }

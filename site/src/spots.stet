@@ -2,7 +2,7 @@
 import ./chart { Chart, Gate, Span }
 import ./geometry { Point, mix }
 import ./story { Story }
-import ./words { capitalized, checkpoint_name, place_name }
+import ./words { capitalized, checkpoint_name, situation_name }
 
 // A spot is known by one of its riders, so it still means something when the packs are redrawn.
 pub type Spot = gate(at: Size, rider: Size) | ribbon(leg: Size, rider: Size)
@@ -80,7 +80,7 @@ pub fn bundle_at(story: Story, chart: Chart, spot: Spot) -> Bundle {
 
 fn gate_bundle(story: Story, chart: Chart, index: Size) -> Bundle {
   gate = chart.gates[index]
-  name = capitalized(place_name(story.stages[gate.at], gate.place))
+  name = capitalized(situation_name(story.stages[gate.at], gate.situation))
   count = gate.riders.size.with_noun("rider", "riders")
   title = "{name} at {checkpoint_name(story, gate.at)}: {count}"
   Bundle {

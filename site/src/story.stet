@@ -1,16 +1,16 @@
 // Works out a whole race: its packs at each checkpoint, and the streams of riders between them.
 import ./flags { Flag, are_flags_of, find_flags }
-import ./packs { Place, find_places }
+import ./packs { Situation, find_situations }
 import ./race { Mark, Millis, Race }
 import ./streams { Stream, count_between, find_streams, is_ascending, is_front_to_back }
 
 // The race as it passed one checkpoint. Each list of riders is in the order that they passed.
 pub type Stage {
   pub readonly marks: List<Mark>,
-  pub readonly places: List<Place>,
+  pub readonly situations: List<Situation>,
   pub readonly packs: List<List<Size>>,
 }
-  claim places_follow_times(self) and lists_match(@packs, @places)
+  claim situations_follow_times(self) and lists_match(@packs, @situations)
   claim every pack in @packs { not pack.is_empty() and is_in_order(pack, @marks) }
 
 // Leg 0 has the streams from checkpoint 0 to checkpoint 1, and so on. There may be a flag for each
@@ -22,15 +22,15 @@ pub type Story {
   pub readonly flags: List<Flag?>,
 }
   claim @stages.size == @race.checkpoints.size and @legs.size == max(@stages.size - 1, 0)
-  claim every stage in @stages { stage.places.size == @race.riders.size }
-  claim every stage in @stages { places_follow_times(stage) }
+  claim every stage in @stages { stage.situations.size == @race.riders.size }
+  claim every stage in @stages { situations_follow_times(stage) }
   // A stream holds only riders who went from its one end to its other.
   claim every at, leg in @legs {
     every stream in leg {
       every rider in stream.riders {
         rider < @race.riders.size
-          and @stages[at].places[rider] == stream.from
-          and @stages[at + 1].places[rider] == stream.to
+          and @stages[at].situations[rider] == stream.from
+          and @stages[at + 1].situations[rider] == stream.to
       }
     }
   }
@@ -54,16 +54,23 @@ pub type Story {
       is_ascending(stream.riders)
         and 0
           < stream.riders.size
-          == count_between(@stages[at].places, @stages[at + 1].places, stream.from, stream.to)
+          == count_between(
+            @stages[at].situations,
+            @stages[at + 1].situations,
+            stream.from,
+            stream.to,
+          )
     }
   }
 
 // The riders in packs are those with a time, and nobody is in a pack behind a slower rider's.
-spec fn places_follow_times(stage: Stage) -> Bool {
-  stage.marks.size == stage.places.size and every a, mark_a in stage.marks {
-    (mark_a is :timed(_)) == (stage.places[a] is :pack(_)) and every b, mark_b in stage.marks {
+spec fn situations_follow_times(stage: Stage) -> Bool {
+  stage.marks.size == stage.situations.size and every a, mark_a in stage.marks {
+    (mark_a is :timed(_)) == (stage.situations[a] is :pack(_)) and every b, mark_b in stage.marks {
       if mark_a is :timed(front) and mark_b is :timed(rear) and front <= rear {
-        stage.places[a] is :pack(ahead) and stage.places[b] is :pack(behind) and ahead <= behind
+        stage.situations[a] is :pack(ahead)
+          and stage.situations[b] is :pack(behind)
+          and ahead <= behind
       }
     }
   }
@@ -73,25 +80,25 @@ pub fn tell(race: Race, gap: Millis) -> Story {
   claim identical(result.race, race)
   claim every at, stage in result.stages {
     stage.marks == race.riders.map(rider => rider.mark_at(at))
-      and stage.places == find_places(stage.marks, gap)
-      and lists_match(stage.packs, stage.places)
+      and stage.situations == find_situations(stage.marks, gap)
+      and lists_match(stage.packs, stage.situations)
   }
 
-  // Every rider comes out of every leg, in a stream that joins their places at its two ends.
+  // Every rider comes out of every leg, in a stream that joins their situations at its two ends.
   claim every at, leg in result.legs {
     every rider in 0..race.riders.size {
       any stream in leg {
         stream.riders.has(rider)
-          and stream.from == result.stages[at].places[rider]
-          and stream.to == result.stages[at + 1].places[rider]
+          and stream.from == result.stages[at].situations[rider]
+          and stream.to == result.stages[at + 1].situations[rider]
       }
     }
   }
 
-  // However many checkpoints they miss, a rider is only retired if the sheet has said so by then.
+  // However many checkpoints they miss, a rider is only out if the sheet has said so by then.
   claim every at, stage in result.stages {
     every number, rider in race.riders {
-      if stage.places[number] == :retired { rider.marks[..at + 1].has(:out) }
+      if stage.situations[number] == :out { rider.marks[..at + 1].has(:out) }
     }
   }
 
@@ -99,7 +106,7 @@ pub fn tell(race: Race, gap: Millis) -> Story {
 
   stages = List.filled_by(race.checkpoints.size, at => stage_at(race, at, gap))
   legs = List.filled_by(max(stages.size - 1, 0), at => {
-    find_streams(stages[at].places, stages[at + 1].places)
+    find_streams(stages[at].situations, stages[at + 1].situations)
   })
 
   Story { race, flags: find_flags(stages), stages, legs }
@@ -108,28 +115,28 @@ pub fn tell(race: Race, gap: Millis) -> Story {
 fn stage_at(race: Race, at: Size, gap: Millis) -> Stage {
   require at < race.checkpoints.size
   claim result.marks == race.riders.map(rider => rider.mark_at(at))
-  claim result.places == find_places(result.marks, gap)
+  claim result.situations == find_situations(result.marks, gap)
   claim every number, rider in race.riders {
     match rider.marks[at] {
-      :timed(_) => result.places[number] is :pack(_)
-      :out => result.places[number] == :retired
-      :blank if rider.marks[..at].has(:out) => result.places[number] == :retired
-      :blank => result.places[number] == :missing
+      :timed(_) => result.situations[number] is :pack(_)
+      :out => result.situations[number] == :out
+      :blank if rider.marks[..at].has(:out) => result.situations[number] == :out
+      :blank => result.situations[number] == :missing
     }
   }
 
   marks = race.riders.map(rider => rider.mark_at(at))
-  places = find_places(marks, gap)
-  Stage { packs: list_packs(marks, places), marks, places }
+  situations = find_situations(marks, gap)
+  Stage { packs: list_packs(marks, situations), marks, situations }
 }
 
-// Each pack lists all of the riders whose place it is, and no others.
-spec fn lists_match(packs: [List<Size>], places: [Place]) -> Bool {
+// Each pack lists all of the riders whose situation it is, and no others.
+spec fn lists_match(packs: [List<Size>], situations: [Situation]) -> Bool {
   every number, pack in packs {
-    every rider in pack { places.get(rider) == Place.pack(number) }
+    every rider in pack { situations.get(rider) == Situation.pack(number) }
   }
-    and every rider, place in places {
-      if place is :pack(number) { number < packs.size and packs[number].has(rider) }
+    and every rider, situation in situations {
+      if situation is :pack(number) { number < packs.size and packs[number].has(rider) }
     }
 }
 
@@ -145,23 +152,24 @@ spec fn is_in_order(pack: [Size], marks: [Mark]) -> Bool {
   }
 }
 
-fn list_packs(marks: [Mark], places: [Place]) -> List<List<Size>> {
-  proved require every rider, place in places {
-    if place is :pack(number) {
-      marks.get(rider) is some(:timed(_)) and every ahead in 0..number { places.has(:pack(ahead)) }
+fn list_packs(marks: [Mark], situations: [Situation]) -> List<List<Size>> {
+  proved require every rider, situation in situations {
+    if situation is :pack(number) {
+      marks.get(rider) is some(:timed(_))
+        and every ahead in 0..number { situations.has(:pack(ahead)) }
     }
   }
 
-  claim lists_match(result, places)
+  claim lists_match(result, situations)
   claim every pack in result { not pack.is_empty() and is_in_order(pack, marks) }
 
   var packs = List<List<Size>>()
-  for rider, place in places {
-    invariant packs.is_empty() or places.has(:pack(packs.size - 1))
-    invariant lists_match(packs, places[..rider])
+  for rider, situation in situations {
+    invariant packs.is_empty() or situations.has(:pack(packs.size - 1))
+    invariant lists_match(packs, situations[..rider])
     invariant every pack in packs { is_ascending(pack) }
 
-    :pack(number) = place else continue
+    :pack(number) = situation else continue
     packs.grow_to(number + 1, [])
     packs[number].push(rider)
   }
@@ -177,22 +185,22 @@ fn in_passing_order(riders: [Size], marks: [Mark]) -> List<Size> {
   riders.sorted_by(rider => marks[rider].time() else 0)
 }
 
-// The riders in a place. Those in a pack are in the order that they passed.
-pub fn Stage.riders_in(self, place: Place) -> List<Size> {
-  claim if place is not :pack(_) { result.size == @places.count_of(place) }
-  claim every rider in result { @places.get(rider) == place }
-  claim every rider, other in @places {
-    if other == place { result.has(rider) }
+// The riders in a situation. Those in a pack are in the order that they passed.
+pub fn Stage.riders_in(self, situation: Situation) -> List<Size> {
+  claim if situation is not :pack(_) { result.size == @situations.count_of(situation) }
+  claim every rider in result { @situations.get(rider) == situation }
+  claim every rider, other in @situations {
+    if other == situation { result.has(rider) }
   }
 
   claim every j in 0..result.size {
     every i in 0..j { result[i] != result[j] }
   }
 
-  if place is :pack(number) { return @packs[number] }
+  if situation is :pack(number) { return @packs[number] }
   var riders = List<Size>()
-  for rider, other in @places {
-    if other == place { riders.push(rider) }
+  for rider, other in @situations {
+    if other == situation { riders.push(rider) }
   }
 
   riders

@@ -9,7 +9,7 @@ test "a split sends each rider into a pack, or marks them" {
     Stream { from: :pack(0), to: :pack(0), riders: [0] },
     Stream { from: :pack(0), to: :pack(1), riders: [1, 3] },
     Stream { from: :pack(0), to: :missing, riders: [2] },
-    Stream { from: :pack(0), to: :retired, riders: [4] },
+    Stream { from: :pack(0), to: :out, riders: [4] },
   ]
 }
 
@@ -32,13 +32,13 @@ test "a checkpoint where nobody has a time has no packs, and nobody is behind" {
   expect stage.packs.is_empty() and stage.behind(0) is none and stage.behind(1) is none
 }
 
-test "a rider who is never seen again is missing to the end, and not retired" {
+test "a rider who is never seen again is missing to the end, and not out" {
   story = tell(race_of(["Ann 0 - - -", "Bea 0 - DNF -"]), gap)
-  expect story.stages.map(stage => stage.places[0]) == [:pack(0), :missing, :missing, :missing]
-  expect story.stages.map(stage => stage.places[1]) == [:pack(0), :missing, :retired, :retired]
+  expect story.stages.map(stage => stage.situations[0]) == [:pack(0), :missing, :missing, :missing]
+  expect story.stages.map(stage => stage.situations[1]) == [:pack(0), :missing, :out, :out]
 }
 
-test "as many riders leave each place as are in it, and as many arrive" (rolls: List<Rolls>) {
+test "as many riders leave each situation as are in it, and as many arrive" (rolls: List<Rolls>) {
   story = tell(rolled_race(rolls), gap)
   for at, leg in story.legs {
     expect leg.sum(stream => stream.riders.size) == rolls.size

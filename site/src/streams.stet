@@ -1,12 +1,12 @@
 // Follows the riders from one checkpoint to the next.
-import ./packs { Place }
+import ./packs { Situation }
 
-// The riders who went from one place to another. The picture draws each stream as one ribbon.
-pub data Stream { from: Place, to: Place, riders: List<Size> }
+// The riders who went from one situation to another. The picture draws each stream as one ribbon.
+pub data Stream { from: Situation, to: Situation, riders: List<Size> }
 
-// Takes each rider's place at two checkpoints. The streams are in order from front to back, by
+// Takes each rider's situation at two checkpoints. The streams are in order from front to back, by
 // where they start and then by where they end.
-pub fn find_streams(before: [Place], after: [Place]) -> List<Stream> {
+pub fn find_streams(before: [Situation], after: [Situation]) -> List<Stream> {
   require before.size == after.size
 
   // Nobody is lost.
@@ -58,8 +58,8 @@ pub fn find_streams(before: [Place], after: [Place]) -> List<Stream> {
     }
 
     (from, to) = (before[rider], after[rider])
-    prove every a: Place {
-      every b: Place {
+    prove every a: Situation {
+      every b: Situation {
         count_among(rider + 1, before, after, a, b)
           == count_among(rider, before, after, a, b) + Int(a == from and b == to)
       }
@@ -83,13 +83,24 @@ pub spec fn is_ascending(riders: [Size]) -> Bool {
   }
 }
 
-// How many riders went from one place to another.
-pub spec fn count_between(before: [Place], after: [Place], from: Place, to: Place) -> Int {
+// How many riders went from one situation to another.
+pub spec fn count_between(
+  before: [Situation],
+  after: [Situation],
+  from: Situation,
+  to: Situation,
+) -> Int {
   count_among(before.size, before, after, from, to)
 }
 
 // The same, among the first riders of the sheet.
-spec fn count_among(first: Int, before: [Place], after: [Place], from: Place, to: Place) -> Int {
+spec fn count_among(
+  first: Int,
+  before: [Situation],
+  after: [Situation],
+  from: Situation,
+  to: Situation,
+) -> Int {
   range_list(0, first).count(rider => before.get(rider) == from and after.get(rider) == to)
 }
 

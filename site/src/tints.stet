@@ -6,7 +6,7 @@ pub const chalk = "#f3efe4"
 pub const dust = "#98a2b3"
 pub const amber = "#ffb454"
 pub const missing_tint = "#c9d1de"
-pub const retired_tint = "#f0776c"
+pub const out_tint = "#f0776c"
 
 const pack_tints: List<Text> = [
   "#4f9dde", "#f6c945", "#f0864a", "#4cc3a0", "#b48be8", "#ec7fae", "#a5cf5b", "#6fd3e8",
@@ -16,9 +16,9 @@ const pack_tints: List<Text> = [
 pub fn tint_gates(chart: Chart) -> List<Text> {
   var tints = List<Text>(), fresh = 0
   for index, gate in chart.gates {
-    tint: Text = match gate.place {
+    tint: Text = match gate.situation {
       :missing => missing_tint
-      :retired => retired_tint
+      :out => out_tint
       :pack(_) if gate.riders.size == 1 => chalk
       :pack(_) if parent(chart, index) is some(from) => tints[from]
       :pack(_) => {
@@ -37,7 +37,7 @@ pub fn tint_gates(chart: Chart) -> List<Text> {
 fn parent(chart: Chart, gate: Size) -> Size? {
   widest_in = try widest(chart, ribbon => ribbon.to == gate)
   from = chart.ribbons[widest_in].from
-  is_group = chart.gates[from].place is :pack(_) and chart.gates[from].riders.size > 1
+  is_group = chart.gates[from].situation is :pack(_) and chart.gates[from].riders.size > 1
   if is_group and widest(chart, ribbon => ribbon.from == from) == widest_in { from } else { none }
 }
 

@@ -1,7 +1,7 @@
 // Says in words what the times show.
 import ./clock { show_gap, show_time }
 import ./crossings { Crossing, Way }
-import ./packs { Place }
+import ./packs { Situation }
 import ./race { Checkpoint, Rider }
 import ./story { Stage, Story }
 
@@ -23,11 +23,11 @@ pub fn checkpoint_detail(story: Story, at: Size) -> Text {
 }
 
 // The peloton is a pack with more than half of the riders who have a time.
-pub fn place_name(stage: Stage, place: Place) -> Text {
-  number = match place {
+pub fn situation_name(stage: Stage, situation: Situation) -> Text {
+  number = match situation {
     :pack(number) => number
     :missing => return "missing"
-    :retired => return "out of the race"
+    :out => return "out of the race"
   }
 
   size = stage.packs[number].size
@@ -70,15 +70,15 @@ fn name_with_status(rider: Rider) -> Text {
 
 // A rider's time behind the leader, or else why there isn't one.
 pub fn standing(stage: Stage, rider: Size) -> Text {
-  require rider < stage.places.size
-  claim match stage.places[rider] {
+  require rider < stage.situations.size
+  claim match stage.situations[rider] {
     :pack(_) => stage.behind(rider) is some(behind) and result == show_gap(behind)
     :missing => result == "missing"
-    :retired => result == "out"
+    :out => result == "out"
   }
 
   if stage.behind(rider) is some(behind) { return show_gap(behind) }
-  if stage.places[rider] == :retired { "out" } else { "missing" }
+  if stage.situations[rider] == :out { "out" } else { "missing" }
 }
 
 pub const flag_label = "leader not timed"
@@ -130,7 +130,7 @@ pub fn route(story: Story, crossing: Crossing) -> Text {
 
 fn whereabouts(story: Story, at: Size, rider: Size) -> Text {
   stage = story.stages[at]
-  group = place_name(stage, stage.places[rider])
+  group = situation_name(stage, stage.situations[rider])
   "{group} at {checkpoint_name(story, at)} ({standing(stage, rider)})"
 }
 

@@ -7,10 +7,10 @@ fn story_of(lines: [Str]) -> Story { tell(race_of(lines), 5000) }
 
 fn pack_names(lines: [Str]) -> List<Text> {
   stage = story_of(lines).stages[0]
-  List.filled_by(stage.packs.size, number => place_name(stage, :pack(number)))
+  List.filled_by(stage.packs.size, number => situation_name(stage, :pack(number)))
 }
 
-test "groups are named by their place on the road, without counting lone riders" {
+test "groups are named by their order on the road, without counting lone riders" {
   expect pack_names(["A 0", "B 0", "C 10", "D 20", "E 20", "F 30", "G 30"])
     == ["the lead group", "alone", "the first chase group", "the second chase group"]
   expect pack_names(["A 0", "B 10", "C 10", "D -"]) == ["alone in front", "the peloton"]
