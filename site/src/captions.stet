@@ -104,15 +104,14 @@ fn is_on_road(chart: Chart, rect: Rect) -> Bool {
 // A caption should be near its rider, and hide as few ribbons as it can. A narrow ribbon costs
 // more to hide than a wide one, which can still be seen on either side.
 fn cost(chart: Chart, option: Option) -> F64 {
-  rect = option.rect
-  (start, near) = chart.frame.locate(Point { x: rect.x, y: rect.y })
-  (finish, far) = chart.frame.locate(Point { x: rect.x + rect.width, y: rect.y + rect.height })
+  box = chart.frame.locate_rect(option.rect)
   var total = option.distance
   for ribbon in chart.ribbons {
-    if ribbon.finish < start or finish < ribbon.start { continue }
+    if not ribbon.is_level_with(box) { continue }
+    (start, finish) = (max(box.start, ribbon.start), min(box.finish, ribbon.finish))
     for share in [0.0, 0.25, 0.5, 0.75, 1.0] {
-      span = ribbon.span_at(mix(max(start, ribbon.start), min(finish, ribbon.finish), share))
-      hidden = min(far, span.edge + span.width) - max(near, span.edge)
+      span = ribbon.span_at(mix(start, finish, share))
+      hidden = min(box.far, span.edge + span.width) - max(box.near, span.edge)
       if hidden > 0.0 { total += 4.0 + 30.0 * hidden / span.width }
     }
   }

@@ -3,7 +3,7 @@
 // Each rider takes up one lane across the road, so a ribbon's width is its number of riders. A pack
 // is pushed sideways by its time behind the leader, and by the lanes of the riders ahead of it. So
 // packs never overlap, and the open road between two of them is the time between them.
-import ./geometry { Frame, ease, mix }
+import ./geometry { Frame, RoadPoint, RoadRect, Stretch, ease, mix }
 import ./labels { count_width }
 import ./packs { Situation }
 import ./race { Race, hour, minute, second }
@@ -62,6 +62,20 @@ pub fn Span.distance(self, across: F64) -> F64 {
 // Whether the riders have times at both ends.
 pub fn Ribbon.is_timed(self) -> Bool { @leaving.width > 0.0 and @arriving.width > 0.0 }
 
+// These two are a given share of the way across the ribbon.
+pub fn Ribbon.start_point(self, share: F64) -> RoadPoint {
+  RoadPoint { along: @start, across: @leaving.across(share) }
+}
+
+pub fn Ribbon.finish_point(self, share: F64) -> RoadPoint {
+  RoadPoint { along: @finish, across: @arriving.across(share) }
+}
+
+// Whether the ribbon is as far along the road as some of a box, however far across it is.
+pub fn Ribbon.is_level_with(self, box: RoadRect) -> Bool {
+  @start <= box.finish and box.start <= @finish
+}
+
 pub fn Ribbon.span_at(self, along: F64) -> Span {
   share = ease((along - @start) / (@finish - @start))
   Span {
@@ -71,10 +85,10 @@ pub fn Ribbon.span_at(self, along: F64) -> Span {
 }
 
 // Where along the road a gate begins and ends.
-pub fn Chart.ends_of(self, gate: Gate) -> (F64, F64) {
+pub fn Chart.ends_of(self, gate: Gate) -> Stretch {
   before = if gate.at == 0 { @overhang } else { @reach }
   after = if gate.at == @stations.size - 1 { @overhang } else { @reach }
-  (gate.along - before, gate.along + after)
+  Stretch { start: gate.along - before, finish: gate.along + after }
 }
 
 pub fn Chart.gate_of(self, at: Size, rider: Size) -> Size {
@@ -87,16 +101,15 @@ pub fn Chart.ribbon_of(self, leg: Size, rider: Size) -> read Ribbon {
     else panic("every rider is in a ribbon on every leg")
 }
 
-// The way that each of some riders went, as positions along and across the road. There's one at
-// each end of each leg, in the rider's own lane.
-pub fn Chart.threads(self, riders: [Size]) -> Map<Size, List<(F64, F64)>> {
-  var threads = Map.of(riders, rider => (rider, List<(F64, F64)>()))
+// The way that each of some riders went. It has a point at each end of each leg, in their own lane.
+pub fn Chart.threads(self, riders: [Size]) -> Map<Size, List<RoadPoint>> {
+  var threads = Map.of(riders, rider => (rider, List<RoadPoint>()))
   for ribbon in @ribbons {
     for lane, rider in ribbon.riders {
       if edit threads.get(rider) is some(thread) {
         share = (F64(lane) + 0.5) / F64(ribbon.riders.size)
-        thread.push((ribbon.start, ribbon.leaving.across(share)))
-        thread.push((ribbon.finish, ribbon.arriving.across(share)))
+        thread.push(ribbon.start_point(share))
+        thread.push(ribbon.finish_point(share))
       }
     }
   }
@@ -104,17 +117,17 @@ pub fn Chart.threads(self, riders: [Size]) -> Map<Size, List<(F64, F64)>> {
   threads
 }
 
-pub fn Chart.thread(self, rider: Size) -> List<(F64, F64)> {
+pub fn Chart.thread(self, rider: Size) -> List<RoadPoint> {
   @threads([rider]).get(rider) else panic("it was asked for")
 }
 
-// Where a rider is at each checkpoint, along and across the road. They may leave a pack in another
-// lane than they came in by, so their stop is between the two.
-pub fn Chart.stops(self, rider: Size) -> List<(F64, F64)> {
+// Where a rider is at each checkpoint. They may leave a pack in another lane than they came in by,
+// so their stop is between the two.
+pub fn Chart.stops(self, rider: Size) -> List<RoadPoint> {
   thread = @thread(rider)
   List.filled_by(@stations.size, at => {
     (arriving, leaving) = (thread[max(2 * at - 1, 0)], thread[min(2 * at, thread.size - 1)])
-    (@stations[at], mix(arriving.1, leaving.1, 0.5))
+    RoadPoint { along: @stations[at], across: mix(arriving.across, leaving.across, 0.5) }
   })
 }
 

@@ -1,5 +1,5 @@
 // Spreads a bundle of riders out into a fan, with a seat for each.
-import ./geometry { Frame, Point, Rect }
+import ./geometry { Frame, Point, Rect, Stretch }
 import ./spots { Bundle }
 
 // A rider's strand runs from `root`, their lane in the ribbon, to the nearer end of their row.
@@ -21,7 +21,7 @@ const phone_height = 340.0
 data Grid { columns: Int, rows: Int, width: F64, height: F64 }
 
 // `in_view` is the stretch of the road that can be seen, if it has to be scrolled.
-pub fn spread(frame: Frame, bundle: Bundle, in_view: (F64, F64)? = none) -> Fan {
+pub fn spread(frame: Frame, bundle: Bundle, in_view: Stretch? = none) -> Fan {
   count = bundle.riders.size
   room = room_beside(frame, bundle, in_view)
   bow = if frame.is_upright() { 0.0 } else { min(F64(count - 1) * 3.0, 44.0) }
@@ -60,17 +60,17 @@ pub fn spread(frame: Frame, bundle: Bundle, in_view: (F64, F64)? = none) -> Fan 
 }
 
 // The longer stretch of what can be seen, before the bundle or after it.
-fn room_beside(frame: Frame, bundle: Bundle, in_view: (F64, F64)?) -> Rect {
-  (length, breadth) = frame.locate(Point { x: frame.width, y: frame.height })
+fn room_beside(frame: Frame, bundle: Bundle, in_view: Stretch?) -> Rect {
+  corner = frame.locate(Point { x: frame.width, y: frame.height })
   clearance = if frame.is_upright() { 24.0 } else { 96.0 }
-  (first_seen, last_seen) = in_view else (0.0, length)
-  (start, finish) = if bundle.along < (first_seen + last_seen) / 2.0 {
-    (bundle.along + clearance, last_seen - margin)
+  seen = in_view else Stretch { start: 0.0, finish: corner.along }
+  (start, finish) = if bundle.along < (seen.start + seen.finish) / 2.0 {
+    (bundle.along + clearance, seen.finish - margin)
   } else {
-    (first_seen + margin, bundle.along - clearance)
+    (seen.start + margin, bundle.along - clearance)
   }
 
-  (first, last) = (frame.point(start, margin), frame.point(finish, breadth - margin))
+  (first, last) = (frame.point(start, margin), frame.point(finish, corner.across - margin))
   top = first.y + title_height
   Rect { x: first.x, y: top, width: last.x - first.x, height: last.y - top }
 }

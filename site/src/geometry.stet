@@ -53,22 +53,39 @@ pub data Frame { width: F64, height: F64 }
 
 pub fn Frame.is_upright(self) -> Bool { @width < 640.0 }
 
+pub data RoadPoint { along: F64, across: F64 }
+
+// A length of the road, such as the part of a long course that's scrolled into view.
+pub data Stretch { start: F64, finish: F64 }
+
+// A box that runs from `start` to `finish` along the road, and from `near` to `far` across it.
+pub data RoadRect { start: F64, finish: F64, near: F64, far: F64 }
+
 pub fn Frame.point(self, along: F64, across: F64) -> Point {
   if @is_upright() { Point { x: across, y: along } } else { Point { x: along, y: across } }
 }
 
-// Returns how far along the road a point is, and how far across it.
-pub fn Frame.locate(self, point: Point) -> (F64, F64) {
-  if @is_upright() { (point.y, point.x) } else { (point.x, point.y) }
+pub fn RoadPoint.on(self, frame: Frame) -> Point { frame.point(@along, @across) }
+
+pub fn Frame.locate(self, point: Point) -> RoadPoint {
+  if @is_upright() {
+    RoadPoint { along: point.y, across: point.x }
+  } else {
+    RoadPoint { along: point.x, across: point.y }
+  }
+}
+
+pub fn Frame.locate_rect(self, rect: Rect) -> RoadRect {
+  first = @locate(Point { x: rect.x, y: rect.y })
+  last = @locate(Point { x: rect.x + rect.width, y: rect.y + rect.height })
+  RoadRect { start: first.along, finish: last.along, near: first.across, far: last.across }
 }
 
 // The part of the canvas that the packs are drawn in. The verge is beyond its far side.
-pub data Road { start: F64, finish: F64, near: F64, far: F64 }
-
-pub fn Frame.road(self) -> Road {
+pub fn Frame.road(self) -> RoadRect {
   if @is_upright() {
-    Road { start: 56.0, finish: @height - 44.0, near: 84.0, far: @width - 62.0 }
+    RoadRect { start: 56.0, finish: @height - 44.0, near: 84.0, far: @width - 62.0 }
   } else {
-    Road { start: 96.0, finish: @width - 64.0, near: 96.0, far: @height - 84.0 }
+    RoadRect { start: 96.0, finish: @width - 64.0, near: 96.0, far: @height - 84.0 }
   }
 }

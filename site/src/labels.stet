@@ -99,12 +99,11 @@ fn is_on_canvas(frame: Frame, rect: Rect) -> Bool {
 }
 
 fn ribbons_behind(chart: Chart, rect: Rect) -> Int {
-  (start, near) = chart.frame.locate(Point { x: rect.x, y: rect.y })
-  (finish, far) = chart.frame.locate(Point { x: rect.x + rect.width, y: rect.y + rect.height })
+  box = chart.frame.locate_rect(rect)
   chart.ribbons.count(ribbon => {
-    if ribbon.finish < start or finish < ribbon.start { return false }
-    (a, b) = (ribbon.span_at(start), ribbon.span_at(finish))
-    min(a.edge, b.edge) < far and near < max(a.across(1.0), b.across(1.0))
+    if not ribbon.is_level_with(box) { return false }
+    (a, b) = (ribbon.span_at(box.start), ribbon.span_at(box.finish))
+    min(a.edge, b.edge) < box.far and box.near < max(a.across(1.0), b.across(1.0))
   })
 }
 
@@ -210,7 +209,7 @@ fn options_beside(labels: [Label], chart: Chart, gate: Gate, text: Str, tint: St
 // A race can have thousands of gates. They're in order along the road, so only those near are
 // tried.
 fn covers_gate(chart: Chart, rect: Rect) -> Bool {
-  (along, _) = chart.frame.locate(rect.center())
+  along = chart.frame.locate(rect.center()).along
   furthest = max(rect.width, rect.height) / 2.0 + max(chart.reach, mark_size)
   (from, to) = (along - furthest, along + furthest)
   near = chart.gates[

@@ -54,8 +54,8 @@ fn heading_at(story: Story, frame: Frame, at: Size) -> List<Text> {
   along = lay_out(story, frame).stations[at]
   labels_of(story, frame)
     .filter(label => {
-      (its_along, across) = frame.locate(label.rect.center())
-      (its_along - along).abs() <= 25.0 and across < 70.0 and label.text != ""
+      center = frame.locate(label.rect.center())
+      (center.along - along).abs() <= 25.0 and center.across < 70.0 and label.text != ""
     })
     .map(label => label.text)
     .sorted()

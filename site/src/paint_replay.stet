@@ -1,7 +1,7 @@
 // Paints a race that's only partly ridden, with cyclists at the head of each ribbon.
 import browser
 import ./chart { Ribbon }
-import ./geometry { mix }
+import ./geometry { Stretch, mix }
 import ./paint_cyclist { paint_cyclist }
 import ./paint_road { paint_road }
 import ./paint_scene { paint_scene }
@@ -18,7 +18,7 @@ pub fn paint_replay(
   story: Story,
   scene: Scene,
   followed: Size?,
-  in_view: (F64, F64)?,
+  in_view: Stretch?,
   progress: F64,
 ) {
   frame = scene.chart.frame

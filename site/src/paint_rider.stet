@@ -1,6 +1,7 @@
 // Paints the way that one rider went.
 import browser
 import ./chart { Chart }
+import ./geometry { Stretch }
 import ./paint_road { trace_thread }
 import ./paint_words { paint_label }
 import ./shapes { Pen, circle, fill, stroke }
@@ -8,7 +9,7 @@ import ./story { Story }
 import ./tags { place_tags }
 import ./tints { asphalt, chalk }
 
-pub fn paint_rider(pen: Pen, story: Story, chart: Chart, rider: Size, in_view: (F64, F64)?) {
+pub fn paint_rider(pen: Pen, story: Story, chart: Chart, rider: Size, in_view: Stretch?) {
   thread = chart.thread(rider)
   stops = chart.stops(rider)
   for leg in 0..story.legs.size {
@@ -24,8 +25,8 @@ pub fn paint_rider(pen: Pen, story: Story, chart: Chart, rider: Size, in_view: (
     stroke(pen, chalk, 2.5, dash: if ribbon.is_timed() { 0.0 } else { 3.0 })
   }
 
-  for at, (along, across) in stops {
-    circle(pen, chart.frame.point(along, across), 4.5)
+  for at, stop in stops {
+    circle(pen, stop.on(chart.frame), 4.5)
     fill(pen, if story.stages[at].behind(rider) is none { asphalt } else { chalk })
     stroke(pen, chalk, 1.5)
   }

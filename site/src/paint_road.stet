@@ -1,7 +1,7 @@
 // Paints the road and the ribbons on it.
 import browser
 import ./chart { Chart, Gate, Ribbon }
-import ./geometry { Frame, Point }
+import ./geometry { Frame, Point, RoadPoint, Stretch }
 import ./shapes { Pen, circle, fill, line_to, move_to, stroke, swerve }
 import ./spots { Spot }
 import ./tints { asphalt }
@@ -27,8 +27,8 @@ pub fn paint_road(pen: Pen, chart: Chart) {
     move_to(pen, frame.point(chart.stations[0] - 24.0, contour.across[0]))
     line_to(pen, frame.point(chart.stations[0], contour.across[0]))
     for at in 1..chart.stations.size {
-      from = (chart.stations[at - 1], contour.across[at - 1])
-      swerve(pen, frame, from, (chart.stations[at], contour.across[at]))
+      from = RoadPoint { along: chart.stations[at - 1], across: contour.across[at - 1] }
+      swerve(pen, frame, from, RoadPoint { along: chart.stations[at], across: contour.across[at] })
     }
   }
 
@@ -100,17 +100,17 @@ fn paint_untimed(pen: Pen, chart: Chart, ribbon: Ribbon, tint: Str) {
 fn outline(pen: Pen, chart: Chart, ribbon: Ribbon) {
   pen.begin_path()
   strand(pen, chart, ribbon, 0.0)
-  far_finish = (ribbon.finish, ribbon.arriving.across(1.0))
-  line_to(pen, chart.frame.point(far_finish.0, far_finish.1))
-  swerve(pen, chart.frame, far_finish, (ribbon.start, ribbon.leaving.across(1.0)))
+  far_finish = ribbon.finish_point(1.0)
+  line_to(pen, far_finish.on(chart.frame))
+  swerve(pen, chart.frame, far_finish, ribbon.start_point(1.0))
   pen.close_path()
 }
 
 // Adds a line down the length of a ribbon, a given share of the way across it.
 fn strand(pen: Pen, chart: Chart, ribbon: Ribbon, share: F64) {
-  start = (ribbon.start, ribbon.leaving.across(share))
-  move_to(pen, chart.frame.point(start.0, start.1))
-  swerve(pen, chart.frame, start, (ribbon.finish, ribbon.arriving.across(share)))
+  start = ribbon.start_point(share)
+  move_to(pen, start.on(chart.frame))
+  swerve(pen, chart.frame, start, ribbon.finish_point(share))
 }
 
 fn paint_gate(pen: Pen, chart: Chart, gate: Gate, tint: Str) {
@@ -120,7 +120,7 @@ fn paint_gate(pen: Pen, chart: Chart, gate: Gate, tint: Str) {
     :out => paint_cross(pen, center, tint)
     :pack(_) => {
       // It overlaps its ribbons a little, or a seam would show between them.
-      (start, finish) = chart.ends_of(gate)
+      Stretch { start, finish } = chart.ends_of(gate)
       pen.begin_path()
       move_to(pen, chart.frame.point(start - 0.5, gate.span.middle()))
       line_to(pen, chart.frame.point(finish + 0.5, gate.span.middle()))
@@ -173,7 +173,7 @@ pub fn paint_threads(pen: Pen, chart: Chart, riders: [Size], tint: Str, strength
   pen.global_alpha = 1
 }
 
-pub fn trace_thread(pen: Pen, frame: Frame, thread: [(F64, F64)]) {
-  move_to(pen, frame.point(thread[0].0, thread[0].1))
+pub fn trace_thread(pen: Pen, frame: Frame, thread: [RoadPoint]) {
+  move_to(pen, thread[0].on(frame))
   for index in 1..thread.size { swerve(pen, frame, thread[index - 1], thread[index]) }
 }

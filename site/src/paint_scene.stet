@@ -1,4 +1,5 @@
 // Paints a whole scene, for the page or for a poster.
+import ./geometry { Stretch }
 import ./paint_rider { paint_rider }
 import ./paint_road { paint_ribbons, paint_road, paint_veil }
 import ./paint_words { paint_captions, paint_labels }
@@ -11,7 +12,7 @@ pub fn paint_scene(
   story: Story,
   scene: Scene,
   followed: Size?,
-  in_view: (F64, F64)? = none,
+  in_view: Stretch? = none,
 ) {
   claim any paint_ribbons(_, chart, _) returned _ { identical(chart, scene.chart) }
 

@@ -3,7 +3,7 @@ import browser
 import extra/gestures
 import ./fan { Fan, spread }
 import ./focus
-import ./geometry { Frame, Point }
+import ./geometry { Frame, Point, Stretch }
 import ./paint_fan { paint_fan }
 import ./paint_replay { paint_replay }
 import ./paint_road { paint_spot, paint_threads, paint_veil }
@@ -22,7 +22,7 @@ var frame = Frame { width: 1200.0, height: 600.0 }
 var pixel_ratio = 1.0
 
 // The part of a long course that's scrolled into view. It's none if the whole canvas fits.
-var in_view: (F64, F64)? = none
+var in_view: Stretch? = none
 
 var pointer: Point? = none
 var presses = gestures.Pointers.new()
@@ -38,7 +38,7 @@ live open_fan: Fan? = focus.fanned.map(
 )
 
 // A followed rider's times keep clear of the view's edges. With none, scrolling paints nothing.
-live followed_in: (F64, F64)? = if focus.followed is none { none } else { @in_view }
+live followed_in: Stretch? = if focus.followed is none { none } else { @in_view }
 
 live pointed = @pointer.map(point => rider_at(point)) else none
 
@@ -112,15 +112,15 @@ fn measure(element: HTMLCanvasElement) {
   @pixel_ratio = window.device_pixel_ratio
   course = element.parent_element else return
   (left, width) = (course.scroll_left, F64(course.client_width))
-  @in_view = if width < @frame.width { (left, left + width) } else { none }
+  @in_view = if width < @frame.width { Stretch { start: left, finish: left + width } } else { none }
 }
 
 // The arrow keys don't scroll the course by themselves, since they're taken for steps.
 fn bring_into_view(spot: Spot) {
-  (left, right) = @in_view else return
+  Stretch { start, finish } = @in_view else return
   along = bundle_at(state.story, @shown.chart, spot).along
-  if left + view_margin <= along <= right - view_margin { return }
-  Window.scroll("course", (along - (right - left) / 2.0).to_int_clamped(0, Int.max_value()), 0)
+  if start + view_margin <= along <= finish - view_margin { return }
+  Window.scroll("course", (along - (finish - start) / 2.0).to_int_clamped(0, Int.max_value()), 0)
 }
 
 // A finger has no hover, and its moves are for scrolling.

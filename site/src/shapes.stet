@@ -1,7 +1,7 @@
 // The few shapes that the picture is made of.
 import browser
 import math { tau }
-import ./geometry { Frame, Point, mix }
+import ./geometry { Frame, Point, RoadPoint, mix }
 
 pub type Pen = CanvasRenderingContext2D
 
@@ -10,12 +10,12 @@ pub fn font(size: F64, weight: Int = 400) -> Text { "{weight} {size}px system-ui
 pub fn move_to(pen: Pen, point: Point) { pen.move_to(point.x, point.y) }
 pub fn line_to(pen: Pen, point: Point) { pen.line_to(point.x, point.y) }
 
-// Continues the path between two positions, each along and across the road. With its handles at
-// the thirds, this is the same curve as `geometry.ease`, by which the pointer finds a ribbon.
-pub fn swerve(pen: Pen, frame: Frame, from: (F64, F64), to: (F64, F64)) {
-  first = frame.point(mix(from.0, to.0, 1.0 / 3.0), from.1)
-  second = frame.point(mix(from.0, to.0, 2.0 / 3.0), to.1)
-  end = frame.point(to.0, to.1)
+// Continues the path from one point to another. With its handles at the thirds, this is the same
+// curve as `geometry.ease`, by which the pointer finds a ribbon.
+pub fn swerve(pen: Pen, frame: Frame, from: RoadPoint, to: RoadPoint) {
+  first = frame.point(mix(from.along, to.along, 1.0 / 3.0), from.across)
+  second = frame.point(mix(from.along, to.along, 2.0 / 3.0), to.across)
+  end = to.on(frame)
   pen.bezier_curve_to(first.x, first.y, second.x, second.y, end.x, end.y)
 }
 

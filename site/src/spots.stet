@@ -1,6 +1,6 @@
 // Finds the part of the picture that somebody is pointing at.
 import ./chart { Chart, Gate, Span }
-import ./geometry { Point, mix }
+import ./geometry { Point, RoadPoint, Stretch, mix }
 import ./story { Story }
 import ./words { capitalized, checkpoint_name, situation_name }
 
@@ -11,9 +11,9 @@ pub type Spot = gate(at: Size, rider: Size) | ribbon(leg: Size, rider: Size)
 const slack = 6.0
 
 pub fn spot_at(chart: Chart, point: Point) -> Spot? {
-  (along, across) = chart.frame.locate(point)
+  RoadPoint { along, across } = chart.frame.locate(point)
   gates = chart.gates.filter(gate => {
-    (start, finish) = chart.ends_of(gate)
+    Stretch { start, finish } = chart.ends_of(gate)
     start <= along <= finish and gate.span.distance(across) <= slack
   })
 

@@ -1,6 +1,6 @@
 // Finds room for a followed rider's times, along their line.
 import ./chart { Chart }
-import ./geometry { Point, Rect }
+import ./geometry { Point, Rect, Stretch }
 import ./labels { Label, label_at, text_width }
 import ./story { Story }
 import ./words { standing }
@@ -10,7 +10,7 @@ pub data Tag { at: Size, label: Label, plate: Rect }
 
 // Those that would overlap are left out. This works back from the finish, so the last is always
 // kept. `in_view` is the part of a long course that's scrolled into view.
-pub fn place_tags(story: Story, chart: Chart, rider: Size, in_view: (F64, F64)?) -> List<Tag> {
+pub fn place_tags(story: Story, chart: Chart, rider: Size, in_view: Stretch?) -> List<Tag> {
   claim every j in 0..result.size {
     every i in 0..j { not result[i].plate.overlaps(result[j].plate) }
   }
@@ -18,22 +18,22 @@ pub fn place_tags(story: Story, chart: Chart, rider: Size, in_view: (F64, F64)?)
   claim chart.stations.is_empty() or any tag in result { tag.at == chart.stations.size - 1 }
 
   var tags = List<Tag>()
-  for at, (along, across) in reverse chart.stops(rider) {
+  for at, stop in reverse chart.stops(rider) {
     invariant at == chart.stations.size or tags.first()?.at == chart.stations.size - 1
 
-    tag = tag_at(story, at, rider, chart.frame.point(along, across), in_view)
+    tag = tag_at(story, at, rider, stop.on(chart.frame), in_view)
     if not tags.any(later => later.plate.overlaps(tag.plate)) { tags.push(tag) }
   }
 
   tags
 }
 
-fn tag_at(story: Story, at: Size, rider: Size, stop: Point, in_view: (F64, F64)?) -> Tag {
+fn tag_at(story: Story, at: Size, rider: Size, stop: Point, in_view: Stretch?) -> Tag {
   text = standing(story.stages[at], rider)
   width = text_width(text, :inset) + 6.0
   var center = Point { ..stop, y: stop.y - 18.0 }
-  if in_view is some((left, right)) {
-    for edge in [left, right] { center.x = clear_of(edge, center.x, width) }
+  if in_view is some(seen) {
+    for edge in [seen.start, seen.finish] { center.x = clear_of(edge, center.x, width) }
   }
 
   Tag { at, label: label_at(text, :inset, center), plate: Rect.around(center, width, 18.0) }

@@ -30,22 +30,22 @@ test "each time that's shown is whole, and one is only left out for another that
   in_view = if canvas == :phone {
     none
   } else {
-    scrolled.map(left => (F64(left), F64(left) + width - 255.0))
+    scrolled.map(left => Stretch { start: F64(left), finish: F64(left) + width - 255.0 })
   }
 
   tags = place_tags(story, chart, 1, in_view)
   for tag in tags {
     expect tag.label.text == standing(story.stages[tag.at], 1)
     expect tags.all(other => other.at == tag.at or not other.plate.overlaps(tag.plate))
-    (left, right) = in_view else (0.0, width)
+    (left, right) = (in_view?.start else 0.0, in_view?.finish else width)
     (start, end) = (tag.plate.x + 0.001, tag.plate.x + tag.plate.width - 0.001)
     is_seen = left <= chart.frame.point(chart.stations[tag.at], left).x < right
     expect if is_seen { left <= start and end <= right } else { end <= left or right <= start }
     expect 0.0 <= tag.plate.y <= height - tag.plate.height
   }
 
-  for at, (along, across) in chart.stops(1) {
-    wanted = tag_at(story, at, 1, chart.frame.point(along, across), in_view)
+  for at, stop in chart.stops(1) {
+    wanted = tag_at(story, at, 1, stop.on(chart.frame), in_view)
     expect tags.any(tag => tag.at >= at and tag.plate.overlaps(wanted.plate))
   }
 }
