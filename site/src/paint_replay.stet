@@ -1,7 +1,7 @@
 // Paints a race that's only partly ridden, with cyclists at the head of each ribbon.
 import browser
 import ./chart { Ribbon }
-import ./geometry { Stretch, mix }
+import ./geometry { mix }
 import ./paint_cyclist { paint_cyclist }
 import ./paint_road { paint_road }
 import ./paint_scene { paint_scene }
@@ -9,18 +9,12 @@ import ./paint_words { paint_labels }
 import ./scene { Scene }
 import ./shapes { Pen }
 import ./story { Story }
+import ./tags { TaggedRider }
 
 const cyclist_height = 22.0
 const cyclist_spacing = 17.0
 
-pub fn paint_replay(
-  pen: Pen,
-  story: Story,
-  scene: Scene,
-  followed: Size?,
-  in_view: Stretch?,
-  progress: F64,
-) {
+pub fn paint_replay(pen: Pen, story: Story, scene: Scene, followed: TaggedRider?, progress: F64) {
   frame = scene.chart.frame
   head = mix(frame.road().start, frame.road().finish, progress)
   paint_road(pen, scene.chart)
@@ -31,7 +25,7 @@ pub fn paint_replay(
   pen.begin_path()
   pen.rect(0, 0, corner.x, corner.y)
   pen.clip()
-  paint_scene(pen, story, scene, followed, in_view)
+  paint_scene(pen, story, scene, followed)
   pen.restore()
 
   leg = max(scene.chart.stations.partition_point(along => along <= head) - 1, 0)

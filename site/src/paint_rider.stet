@@ -1,15 +1,15 @@
 // Paints the way that one rider went.
 import browser
 import ./chart { Chart }
-import ./geometry { Stretch }
 import ./paint_road { trace_thread }
 import ./paint_words { paint_label }
 import ./shapes { Pen, circle, fill, stroke }
 import ./story { Story }
-import ./tags { place_tags }
+import ./tags { TaggedRider }
 import ./tints { asphalt, chalk }
 
-pub fn paint_rider(pen: Pen, story: Story, chart: Chart, rider: Size, in_view: Stretch?) {
+pub fn paint_rider(pen: Pen, story: Story, chart: Chart, followed: TaggedRider) {
+  rider = followed.rider
   thread = chart.thread(rider)
   stops = chart.stops(rider)
   for leg in 0..story.legs.size {
@@ -31,7 +31,7 @@ pub fn paint_rider(pen: Pen, story: Story, chart: Chart, rider: Size, in_view: S
     stroke(pen, chalk, 1.5)
   }
 
-  for tag in place_tags(story, chart, rider, in_view) {
+  for tag in followed.tags {
     pen.begin_path()
     pen.round_rect(tag.plate.x, tag.plate.y, tag.plate.width, tag.plate.height, 4)
     fill(pen, chalk)

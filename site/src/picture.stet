@@ -13,6 +13,7 @@ import ./scene { compose }
 import ./shapes { Pen }
 import ./spots { Spot, bundle_at, spot_at, step }
 import ./state
+import ./tags { tag_rider }
 
 const opening_ms = 260.0
 const view_margin = 40.0
@@ -37,8 +38,9 @@ live open_fan: Fan? = focus.fanned.map(
   spot => spread(@frame, bundle_at(state.story, @shown.chart, spot), in_view: @in_view)
 )
 
-// A followed rider's times keep clear of the view's edges. With none, scrolling paints nothing.
-live followed_in: Stretch? = if focus.followed is none { none } else { @in_view }
+// A followed rider's times keep clear of the view's edges. Scrolling only paints if it moves them.
+live tagged =
+  focus.followed.map(rider => tag_rider(state.story, @shown.chart, rider, in_view: @in_view))
 
 live pointed = @pointer.map(point => rider_at(point)) else none
 
@@ -76,8 +78,7 @@ task keep_painted {
     @pointed,
     @opening,
     @dimming,
-    focus.followed,
-    @followed_in,
+    @tagged,
     replay.progress
 
   element = @canvas else return
@@ -92,11 +93,11 @@ task keep_painted {
 
 fn paint(pen: Pen) {
   if replay.progress is some(progress) {
-    paint_replay(pen, state.story, @shown, focus.followed, @followed_in, progress)
+    paint_replay(pen, state.story, @shown, @tagged, progress)
     return
   }
 
-  paint_scene(pen, state.story, @shown, focus.followed, @followed_in)
+  paint_scene(pen, state.story, @shown, @tagged)
   paint_veil(pen, @frame, 0.8 * @dimming)
   if @open_fan is some(open) and focus.fanned is some(spot) {
     tint = @shown.tints[open.bundle.gate]

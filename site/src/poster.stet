@@ -9,6 +9,7 @@ import ./poster_words { Sign, key, subtitle }
 import ./scene { compose }
 import ./shapes { Pen, font, stroke }
 import ./state
+import ./tags { tag_rider }
 import ./tally { tally }
 import ./tints { asphalt, chalk, dust, missing_tint, out_tint }
 
@@ -48,7 +49,8 @@ fn paint_poster(pen: Pen) {
   frame = Frame { width, height: height - heading_height - footing_height }
   pen.translate(0, heading_height)
   scene = compose(state.story, state.crossings, frame, state.spacing)
-  paint_scene(pen, state.story, scene, focus.followed)
+  tagged = focus.followed.map(rider => tag_rider(state.story, scene.chart, rider))
+  paint_scene(pen, state.story, scene, tagged)
 }
 
 fn write(pen: Pen, text: Str, baseline: F64, typeface: Str, color: Str) {

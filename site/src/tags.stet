@@ -8,9 +8,16 @@ import ./words { standing }
 // A rider's standing at checkpoint `at`, on a plate that hides whatever is behind it.
 pub data Tag { at: Size, label: Label, plate: Rect }
 
-// Those that would overlap are left out. This works back from the finish, so the last is always
-// kept. `in_view` is the part of a long course that's scrolled into view.
-pub fn place_tags(story: Story, chart: Chart, rider: Size, in_view: Stretch?) -> List<Tag> {
+// A followed rider, with their times laid out for the painters.
+pub data TaggedRider { rider: Size, tags: List<Tag> }
+
+// `in_view` is the part of a long course that's scrolled into view.
+pub fn tag_rider(story: Story, chart: Chart, rider: Size, in_view: Stretch? = none) -> TaggedRider {
+  TaggedRider { rider, tags: place_tags(story, chart, rider, in_view) }
+}
+
+// Tags that would overlap are left out. This works back from the finish, so the last is kept.
+fn place_tags(story: Story, chart: Chart, rider: Size, in_view: Stretch?) -> List<Tag> {
   claim every j in 0..result.size {
     every i in 0..j { not result[i].plate.overlaps(result[j].plate) }
   }
