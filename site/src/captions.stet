@@ -3,7 +3,8 @@ import math { tau }
 import ./chart { Chart }
 import ./crossings { Crossing }
 import ./geometry { Point, Rect, mix }
-import ./labels { Label, is_clear, label_at, mark_size, text_width }
+import ./labels { is_clear }
+import ./lettering { Label, label_at, text_width }
 import ./story { Story }
 import ./words { deed }
 
@@ -50,9 +51,7 @@ pub fn place_captions(
 
 // Where the riders who are missing or out are marked.
 fn verge_marks(chart: Chart) -> List<Rect> {
-  chart.gates.filter(gate => gate.situation is not :pack(_)).map(gate => {
-    Rect.around(chart.frame.point(gate.along, gate.span.edge), mark_size, mark_size)
-  })
+  chart.gates.filter(gate => gate.situation is not :pack(_)).map(gate => chart.rect_of(gate))
 }
 
 data Option { anchor: Point, rect: Rect, distance: F64 }

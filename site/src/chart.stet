@@ -3,8 +3,8 @@
 // Each rider takes up one lane across the road, so a ribbon's width is its number of riders. A pack
 // is pushed sideways by its time behind the leader, and by the lanes of the riders ahead of it. So
 // packs never overlap, and the open road between two of them is the time between them.
-import ./geometry { Frame, RoadPoint, RoadRect, Stretch, ease, mix }
-import ./labels { count_width }
+import ./geometry { Frame, Point, Rect, RoadPoint, RoadRect, Stretch, ease, mix }
+import ./lettering { count_width }
 import ./packs { Situation }
 import ./race { Race, hour, minute, second }
 import ./story { Stage, Story }
@@ -13,6 +13,9 @@ import ./streams { Stream }
 const longest_reach = 12.0
 const widest_lane = 9.0
 const share_for_lanes = 0.36
+
+// The room that a mark on the verge takes, each way.
+pub const mark_size = 11.0
 
 // A stretch across the road. It has no width on the verge, where riders with no time are marked.
 pub data Span { edge: F64, width: F64 }
@@ -89,6 +92,17 @@ pub fn Chart.ends_of(self, gate: Gate) -> Stretch {
   before = if gate.at == 0 { @overhang } else { @reach }
   after = if gate.at == @stations.size - 1 { @overhang } else { @reach }
   Stretch { start: gate.along - before, finish: gate.along + after }
+}
+
+// The room that a pack takes at its checkpoint, or a mark on the verge.
+pub fn Chart.rect_of(self, gate: Gate) -> Rect {
+  size = if gate.situation is :pack(_) {
+    @frame.point(2.0 * @reach, gate.span.width)
+  } else {
+    Point { x: mark_size, y: mark_size }
+  }
+
+  Rect.around(@frame.point(gate.along, gate.span.middle()), size.x, size.y)
 }
 
 pub fn Chart.gate_of(self, at: Size, rider: Size) -> Size {

@@ -44,11 +44,6 @@ test "no label covers another, on a wide screen or a phone" (rolls: List<Rolls>,
   for index, label in labels { expect is_clear(labels[..index], label.rect) }
 }
 
-test "a long name is cut short, rather than squeezed until it can't be read" {
-  label = label_at("Kapel van Onze-Lieve-Vrouw", :strong, Point { x: 0.0, y: 0.0 }, 70.0)
-  expect label.text == "Kapel van O…" and label.rect.width == 70.0
-}
-
 // The labels that are at a checkpoint, and clear of the road.
 fn heading_at(story: Story, frame: Frame, at: Size) -> List<Text> {
   along = lay_out(story, frame).stations[at]

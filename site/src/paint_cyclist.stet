@@ -1,8 +1,8 @@
 // Paints a cyclist who's riding to the right.
 import browser
+import ./colors { chalk, dust }
 import ./geometry { Point }
 import ./shapes { Pen, circle, fill, stroke }
-import ./tints { chalk, dust }
 
 // The figure is drawn in a box of this height, round the origin, and then scaled.
 const figure_height = 20.0

@@ -1,13 +1,13 @@
 // Paints a ribbon that has been fanned out into its cyclists.
 import browser
+import ./colors { asphalt, chalk, dust }
 import ./fan { Fan, Seat }
 import ./geometry { Frame, Point, Rect, ease, mix }
-import ./labels { label_at }
+import ./lettering { label_at }
 import ./paint_cyclist { paint_cyclist }
 import ./paint_words { paint_label }
 import ./shapes { Pen, fill, font, move_to, stroke, swerve }
 import ./story { Story }
-import ./tints { asphalt, chalk, dust }
 import ./words { standing }
 
 // `opening` goes from 0, where the cyclists are still in the ribbon, to 1.

@@ -1,12 +1,12 @@
 // Paints the way that one rider went.
 import browser
 import ./chart { Chart }
+import ./colors { asphalt, chalk }
 import ./paint_road { trace_thread }
 import ./paint_words { paint_label }
 import ./shapes { Pen, circle, fill, stroke }
 import ./story { Story }
 import ./tags { TaggedRider }
-import ./tints { asphalt, chalk }
 
 pub fn paint_rider(pen: Pen, story: Story, chart: Chart, followed: TaggedRider) {
   rider = followed.rider

@@ -1,10 +1,10 @@
 // Paints the road and the ribbons on it.
 import browser
 import ./chart { Chart, Gate, Ribbon }
+import ./colors { asphalt }
 import ./geometry { Frame, Point, RoadPoint, Stretch }
 import ./shapes { Pen, circle, fill, line_to, move_to, stroke, swerve }
 import ./spots { Spot }
-import ./tints { asphalt }
 
 const thinnest_ribbon = 1.6
 

@@ -1,10 +1,10 @@
 // Paints the labels and the captions.
 import browser
 import ./captions { Caption }
+import ./colors { asphalt, chalk }
 import ./geometry { Rect }
-import ./labels { Label }
+import ./lettering { Label }
 import ./shapes { Pen, circle, fill, font, line_to, move_to, stroke }
-import ./tints { asphalt, chalk }
 
 pub fn paint_labels(pen: Pen, labels: [Label]) {
   for label in labels { paint_ground(pen, label) }

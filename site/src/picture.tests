@@ -1,7 +1,7 @@
 import test_tabs { BrowserTab, becomes_true, css, open_blank_tab, open_tab, wait }
+import ./colors { asphalt, chalk, out_tint }
 import ./helpers/pages { blue, enter_laps, enter_race, gap_slider, yellow }
 import ./helpers/sheets { big_field, club_times, many_laps, untimed_leader }
-import ./tints { asphalt, chalk, out_tint }
 
 with test_tabs
 

@@ -1,6 +1,7 @@
 // Saves the picture as a poster, which is the same size whatever the screen.
 import browser
 import widgets/toasts
+import ./colors { asphalt, chalk, dust, missing_tint, out_tint }
 import ./focus
 import ./geometry { Frame, Point }
 import ./paint_road { paint_cross, paint_ring }
@@ -11,7 +12,6 @@ import ./shapes { Pen, font, stroke }
 import ./state
 import ./tags { tag_rider }
 import ./tally { tally }
-import ./tints { asphalt, chalk, dust, missing_tint, out_tint }
 
 const width = 1600.0
 const height = 900.0

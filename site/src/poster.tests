@@ -1,11 +1,11 @@
 import test_tabs { BrowserTab, css, open_tab }
+import ./colors { amber }
 import ./crossings { find_crossings }
 import ./geometry { Rect }
 import ./helpers/bitmaps { Bitmap, read_png }
 import ./helpers/pages { blue, enter_laps, enter_race, gap_slider, save_picture, yellow }
 import ./helpers/reading { story_in }
 import ./helpers/sheets { club_times, many_laps, untimed_leader, windy_day }
-import ./tints { amber }
 
 with test_tabs
 

@@ -3,7 +3,8 @@ import ./captions { Caption, place_captions }
 import ./chart { Chart, Spacing, lay_out }
 import ./crossings { Crossing }
 import ./geometry { Frame, Point }
-import ./labels { Label, place_labels }
+import ./labels { place_labels }
+import ./lettering { Label }
 import ./story { Story }
 import ./tints { tint_gates }
 

@@ -1,7 +1,7 @@
 // Finds room for a followed rider's times, along their line.
 import ./chart { Chart }
 import ./geometry { Point, Rect, Stretch }
-import ./labels { Label, label_at, text_width }
+import ./lettering { Label, label_at, text_width }
 import ./story { Story }
 import ./words { standing }
 

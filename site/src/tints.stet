@@ -1,12 +1,6 @@
 // Gives each pack a color, which it keeps for as long as most of it stays together.
 import ./chart { Chart, Ribbon }
-
-pub const asphalt = "#14181f"
-pub const chalk = "#f3efe4"
-pub const dust = "#98a2b3"
-pub const amber = "#ffb454"
-pub const missing_tint = "#c9d1de"
-pub const out_tint = "#f0776c"
+import ./colors { chalk, missing_tint, out_tint }
 
 const pack_tints: List<Text> = [
   "#4f9dde", "#f6c945", "#f0864a", "#4cc3a0", "#b48be8", "#ec7fae", "#a5cf5b", "#6fd3e8",
