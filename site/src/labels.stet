@@ -8,6 +8,19 @@ import ./words { checkpoint_detail, checkpoint_name, flag_label }
 
 pub fn place_labels(story: Story, chart: Chart, tints: [Text]) -> List<Label> {
   var labels = List<Label>()
+  label_checkpoints(edit labels, story, chart)
+  brief_ones = label_gates(edit labels, story, chart, tints)
+  label_contours(edit labels, chart)
+
+  // These come last, so that no label is left out for another's longer wording.
+  for brief in brief_ones {
+    if spelled_out(labels, chart, brief) is some(label) { labels[brief.label] = label }
+  }
+
+  labels
+}
+
+fn label_checkpoints(edit labels: List<Label>, story: Story, chart: Chart) {
   last = chart.stations.size - 1
 
   // Flagged checkpoints get room first, and none is named without its flag. They go in turn along
@@ -24,34 +37,62 @@ pub fn place_labels(story: Story, chart: Chart, tints: [Text]) -> List<Label> {
       add_together(edit labels, checkpoint_labels(story, chart, at))
     }
   }
+}
 
-  var longer = List<Wording>()
+// A label beside a pack that has a bare number, and its longer wording. `label` and `gate` are
+// indexes.
+data Brief { label: Size, gate: Size, longer: Text }
+
+// The number of riders goes on the ribbon if it fits, and otherwise beside it with the time.
+// Returns the labels that would be plainer if there were room to spell them out.
+fn label_gates(edit labels: List<Label>, story: Story, chart: Chart, tints: [Text]) -> List<Brief> {
+  var brief_ones = List<Brief>()
   for index in chart.gates.sorted_indexes((a, b) => a.riders.size > b.riders.size) {
-    text = label_gate(edit labels, story, chart, chart.gates[index], tints[index]) else continue
-    longer.push(Wording { label: labels.size - 1, gate: index, text })
+    gate = chart.gates[index]
+    :pack(number) = gate.situation else {
+      add_together(edit labels, [verge_label(chart, gate)])
+      continue
+    }
+
+    inset = inset_label(chart, gate, tints[index])
+    fits = breadth(chart.frame, inset.rect) <= gate.span.width and is_clear(labels, inset.rect)
+    if fits { labels.push(inset) }
+
+    wording = wording_beside(story, gate, number, fits) else continue
+    beside = on_each_side(chart, gate, wording.text, tints[index])
+        .first_where(label => is_clear(labels, label.rect) and not covers_gate(chart, label.rect))
+      else continue
+    if wording.longer is some(longer) {
+      brief_ones.push(Brief { label: labels.size, gate: index, longer })
+    }
+
+    labels.push(beside)
   }
 
+  brief_ones
+}
+
+fn label_contours(edit labels: List<Label>, chart: Chart) {
   margin = chart.stations[0] - if chart.frame.is_upright() { 34.0 } else { 46.0 }
   for contour in chart.contours {
     center = chart.frame.point(margin, contour.across[0])
     add_together(edit labels, [label_at(show_gap(contour.behind), :quiet, center)])
   }
-
-  // These come last, so that no label is left out for another's longer wording.
-  for wording in longer { spell_out(edit labels, chart, wording) }
-  labels
 }
 
-// A plainer way to word a pack's label, if there's room for it. `label` and `gate` are indexes.
-data Wording { label: Size, gate: Size, text: Text }
-
-// A label hides what's behind it, so this takes the side of the pack that fewer ribbons cross.
-fn spell_out(edit labels: List<Label>, chart: Chart, wording: Wording) {
-  brief = labels.remove(wording.label)
-  best = options_beside(labels, chart, chart.gates[wording.gate], wording.text, brief.color)
-    .filter(label => label.text == wording.text and is_on_canvas(chart.frame, label.rect))
+// The label that can take a brief one's place, if there's room for it. A label hides what's behind
+// it, so this takes the side of the pack that fewer ribbons cross.
+fn spelled_out(labels: [Label], chart: Chart, brief: Brief) -> Label? {
+  (before, after) = (labels[..brief.label], labels[brief.label + 1..])
+  on_each_side(chart, chart.gates[brief.gate], brief.longer, labels[brief.label].color)
+    .filter(label => {
+      label.text == brief.longer
+        and is_on_canvas(chart.frame, label.rect)
+        and is_clear(before, label.rect)
+        and is_clear(after, label.rect)
+        and not covers_gate(chart, label.rect)
+    })
     .min_by(label => ribbons_behind(chart, label.rect))
-  labels.insert(wording.label, best else brief)
 }
 
 fn is_on_canvas(frame: Frame, rect: Rect) -> Bool {
@@ -100,70 +141,53 @@ fn flag_options(chart: Chart, at: Size) -> List<Label> {
   )
 }
 
-// The number of riders goes on the ribbon if it fits, and otherwise beside it with the time.
-// Words beside a pack are in its color, so that they aren't taken for its neighbor's.
-// If it adds a label with a bare number beside the pack, that's the last, and this returns its
-// longer wording.
-fn label_gate(
-  edit labels: List<Label>,
-  story: Story,
-  chart: Chart,
-  gate: Gate,
-  tint: Str,
-) -> Text? {
+fn verge_label(chart: Chart, gate: Gate) -> Label {
   count = gate.riders.size
-  :pack(number) = gate.situation else {
-    word = if gate.situation == :missing { "missing" } else { "out" }
-    text = if chart.frame.is_upright() { "{count}" } else { "{count} {word}" }
-    marker = chart.frame.point(gate.along, gate.span.edge)
-    add_together(edit labels, [label_at(text, :quiet, Point { ..marker, y: marker.y - 14.0 })])
-    return none
-  }
+  word = if gate.situation == :missing { "missing" } else { "out" }
+  text = if chart.frame.is_upright() { "{count}" } else { "{count} {word}" }
+  marker = chart.frame.point(gate.along, gate.span.edge)
+  label_at(text, :quiet, Point { ..marker, y: marker.y - 14.0 })
+}
 
+fn inset_label(chart: Chart, gate: Gate, tint: Str) -> Label {
   middle = chart.frame.point(gate.along, gate.span.middle())
-  digits = label_at("{count}", :inset, middle)
-  inset = Label {
-    ..digits,
-    rect: Rect.around(middle, count_width(count), digits.rect.height),
-    ground: tint,
+  digits = label_at("{gate.riders.size}", :inset, middle)
+  rect = Rect.around(middle, count_width(gate.riders.size), digits.rect.height)
+  Label { ..digits, rect, ground: tint }
+}
+
+// A text such as "3 · +1:30" has a `longer` one, "3 riders +1:30".
+data Wording { text: Text, longer: Text? = none }
+
+// What's left to say of pack `number`, which may have its count on its ribbon already.
+fn wording_beside(story: Story, gate: Gate, number: Size, has_inset: Bool) -> Wording? {
+  count = gate.riders.size
+  needs_count = count > 1 and not has_inset
+  if number == 0 {
+    if count == 1 {
+      return Wording { text: story.race.riders[gate.riders[0]].name }
+    }
+
+    return if needs_count { Wording { text: "{count}", longer: "{count} riders" } } else { none }
   }
 
-  fits = breadth(chart.frame, inset.rect) <= gate.span.width and is_clear(labels, inset.rect)
-  if fits { labels.push(inset) }
+  behind = show_gap(story.stages[gate.at].pack_behind(number))
+  if not needs_count { return Wording { text: behind } }
+  Wording { text: "{count} · {behind}", longer: "{count} riders {behind}" }
+}
 
-  var parts = List<Text>()
-  if count == 1 and number == 0 { parts.push(story.race.riders[gate.riders[0]].name) }
-  if count > 1 and not fits { parts.push("{count}") }
-  if number > 0 {
-    parts.push(show_gap(story.stages[gate.at].pack_behind(number)))
-  }
-
-  if parts.is_empty() { return none }
-  options = options_beside(labels, chart, gate, parts.join(" · "), tint)
-  labels.push(try options.first())
-  if count == 1 or fits { return none }
-  parts[0] = "{count} riders"
-  parts.join(" ")
+// Words beside a pack are in its color, so that they aren't taken for its neighbor's.
+fn on_each_side(chart: Chart, gate: Gate, text: Str, tint: Str) -> List<Label> {
+  unplaced = label_at(text, :plain, Point { x: 0.0, y: 0.0 }, 120.0)
+  offset = 3.0 + breadth(chart.frame, unplaced.rect) / 2.0
+  [gate.span.edge - offset, gate.span.edge + gate.span.width + offset].map(across => {
+    center = chart.frame.point(gate.along, across)
+    Label { ..unplaced, color: tint, rect: unplaced.rect.shifted(center.x, center.y) }
+  })
 }
 
 fn breadth(frame: Frame, rect: Rect) -> F64 {
   if frame.is_upright() { rect.width } else { rect.height }
-}
-
-// The label on each side of a pack where it would cover no other, and no pack or mark.
-fn options_beside(labels: [Label], chart: Chart, gate: Gate, text: Str, tint: Str) -> List<Label> {
-  unplaced = label_at(text, :plain, Point { x: 0.0, y: 0.0 }, 120.0)
-  offset = 3.0 + breadth(chart.frame, unplaced.rect) / 2.0
-  var options = List<Label>()
-  for across in [gate.span.edge - offset, gate.span.edge + gate.span.width + offset] {
-    center = chart.frame.point(gate.along, across)
-    rect = unplaced.rect.shifted(center.x, center.y)
-    if is_clear(labels, rect) and not covers_gate(chart, rect) {
-      options.push(Label { ..unplaced, color: tint, rect })
-    }
-  }
-
-  options
 }
 
 // A race can have thousands of gates. They're in order along the road, so only those near are
