@@ -105,8 +105,7 @@ fn is_on_road(chart: Chart, rect: Rect) -> Bool {
 fn cost(chart: Chart, option: Option) -> F64 {
   box = chart.frame.locate_rect(option.rect)
   var total = option.distance
-  for ribbon in chart.ribbons {
-    if not ribbon.is_level_with(box) { continue }
+  for ribbon in chart.ribbons_level_with(box) {
     (start, finish) = (max(box.start, ribbon.start), min(box.finish, ribbon.finish))
     for share in [0.0, 0.25, 0.5, 0.75, 1.0] {
       span = ribbon.span_at(mix(start, finish, share))

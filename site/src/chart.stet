@@ -74,11 +74,6 @@ pub fn Ribbon.finish_point(self, share: F64) -> RoadPoint {
   RoadPoint { along: @finish, across: @arriving.across(share) }
 }
 
-// Whether the ribbon is as far along the road as some of a box, however far across it is.
-pub fn Ribbon.is_level_with(self, box: RoadRect) -> Bool {
-  @start <= box.finish and box.start <= @finish
-}
-
 pub fn Ribbon.span_at(self, along: F64) -> Span {
   share = ease((along - @start) / (@finish - @start))
   Span {
@@ -103,6 +98,13 @@ pub fn Chart.rect_of(self, gate: Gate) -> Rect {
   }
 
   Rect.around(@frame.point(gate.along, gate.span.middle()), size.x, size.y)
+}
+
+// The ribbons that are as far along the road as some of a box, however far across they are. They're
+// in order of their legs, so the others aren't tried.
+pub fn Chart.ribbons_level_with(self, box: RoadRect) -> [Ribbon] {
+  rest = @ribbons[@ribbons.partition_point(ribbon => ribbon.finish < box.start)..]
+  rest[..rest.partition_point(ribbon => ribbon.start <= box.finish)]
 }
 
 pub fn Chart.gate_of(self, at: Size, rider: Size) -> Size {

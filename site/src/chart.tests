@@ -62,6 +62,19 @@ fn fills(gate: Gate, spans: [Span]) -> Bool {
   not spans.is_empty() and edge.is_near(gate.span.edge + gate.span.width, 1e-6)
 }
 
+test "the ribbons that are level with a box are all of those that reach it" (
+  rolls: List<Rolls>,
+  start: u16,
+  length: u8,
+) {
+  if rolls.is_empty() { return }
+  chart = chart_of(rolled_race(rolls))
+  along = F64(start % 1000)
+  box = RoadRect { start: along, finish: along + F64(length), near: 0.0, far: 0.0 }
+  expect chart.ribbons_level_with(box)
+    == chart.ribbons.filter(ribbon => ribbon.start <= box.finish and box.start <= ribbon.finish)
+}
+
 test "a magnified scale puts a quarter of the time halfway across" {
   story = tell(race_of(["A 0 100", "B 0 130", "C 0 220"]), 5 * second)
   chart = lay_out(story, frame, spacing: :magnified)

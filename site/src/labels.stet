@@ -101,8 +101,7 @@ fn is_on_canvas(frame: Frame, rect: Rect) -> Bool {
 
 fn ribbons_behind(chart: Chart, rect: Rect) -> Int {
   box = chart.frame.locate_rect(rect)
-  chart.ribbons.count(ribbon => {
-    if not ribbon.is_level_with(box) { return false }
+  chart.ribbons_level_with(box).count(ribbon => {
     (a, b) = (ribbon.span_at(box.start), ribbon.span_at(box.finish))
     min(a.edge, b.edge) < box.far and box.near < max(a.across(1.0), b.across(1.0))
   })
