@@ -1,4 +1,7 @@
 // Picks out the riders who crossed alone from one group to another. A group is two riders or more.
+//
+// Each step is followed by the spec functions that it answers to. One that's named for a step, with
+// `_spec` added, gives that step's whole answer.
 import ./packs { Situation }
 import ./story { Stage, Story }
 import ./streams { Stream, count_between, is_front_to_back }
@@ -10,25 +13,153 @@ pub type Way = bridged | dropped_back | crossed
 // `hosts` is the largest stream of riders that they found there.
 pub data Crossing { rider: Size, left: Size, joined: Size, hosts: Stream, way: Way }
 
-fn are_together(stage: Stage, a: Size, b: Size) -> Bool {
-  stage.situations[a] is :pack(_) and stage.situations[a] == stage.situations[b]
-}
-
-fn has_company(stage: Stage, rider: Size) -> Bool {
-  proved require stage.situations.get(rider) is some(:pack(_))
-  claim result != is_alone(stage, rider)
-
-  for other in 0..stage.situations.size {
-    if other != rider and are_together(stage, rider, other) { return true }
+// The crossings are in the order that they ended along the road, and from the front of the race.
+pub fn find_crossings(story: Story) -> List<Crossing> {
+  // Every crossing is found, once, and nothing else is.
+  claim every crossing in result {
+    is_crossing(story.stages, crossing.rider, crossing.left, crossing.joined)
   }
 
-  false
+  claim every rider in 0..story.race.riders.size {
+    every joined in 0..story.stages.size { misses_none(result, story, rider, joined) }
+  }
+
+  claim are_distinct(result)
+
+  claim every crossing in result {
+    Crossing { rider, joined, hosts, .. } = crossing
+    are_hosts(hosts, story.stages[joined - 1], story.stages[joined], rider)
+  }
+
+  // The hosts are two or more of the group that the rider joined.
+  claim every crossing in result {
+    crossing.hosts.riders.size >= 2 and every host in crossing.hosts.riders {
+      host < story.race.riders.size and shares(story.stages[crossing.joined], crossing.rider, host)
+    }
+  }
+
+  // A rider has bridged, or dropped back, exactly when the times show it.
+  claim every crossing in result {
+    Crossing { rider, left, joined, hosts, way } = crossing
+    (way == :bridged) == gained_ground(story.stages, rider, left, joined, hosts)
+      and (way == :dropped_back) == lost_ground(story.stages, rider, left, joined, hosts)
+  }
+
+  var crossings = List<Crossing>()
+  for joined in 1..story.stages.size {
+    invariant every found in crossings { found.joined < joined and agrees_with_times(story, found) }
+
+    crossings.append(crossings_at(story, joined))
+  }
+
+  crossings
 }
 
-spec fn is_alone(stage: Stage, rider: Size) -> Bool {
-  every other, situation in stage.situations {
-    other == rider or stage.situations.get(rider) != situation
+// The rider rode alone from one group to another. Somebody from the old one was timed at the next
+// checkpoint, and two or more of the new one had arrived together from one pack.
+spec fn is_crossing(stages: [Stage], rider: Size, left: Int, joined: Int) -> Bool {
+  rode_alone(stages, rider, left, joined)
+    and changed_group_spec(stages[left], stages[joined - 1], stages[joined], rider)
+    and had_mates_ride_on_spec(stages[left], stages[left + 1], rider)
+    and any from in stages[joined - 1].situations {
+      from is :pack(_) and gave(stages[joined - 1], stages[joined], from, rider) >= 2
+    }
+}
+
+// It's a crossing, and its hosts and its way are those that the times show.
+spec fn agrees_with_times(story: Story, crossing: Crossing) -> Bool {
+  Crossing { rider, left, joined, hosts, way } = crossing
+  is_crossing(story.stages, rider, left, joined)
+    and are_hosts(hosts, story.stages[joined - 1], story.stages[joined], rider)
+    and hosts.riders.size >= 2
+    and (every host in hosts.riders { host < story.race.riders.size })
+    and (way == :bridged) == gained_ground(story.stages, rider, left, joined, hosts)
+    and (way == :dropped_back) == lost_ground(story.stages, rider, left, joined, hosts)
+}
+
+spec fn are_distinct(crossings: [Crossing]) -> Bool {
+  every j in 0..crossings.size {
+    every i in 0..j {
+      crossings[i].rider != crossings[j].rider or crossings[i].joined != crossings[j].joined
+    }
   }
+}
+
+// If the rider ended a crossing at this checkpoint, it's in the list.
+spec fn misses_none(crossings: [Crossing], story: Story, rider: Size, joined: Int) -> Bool {
+  every left in 0..joined {
+    if is_crossing(story.stages, rider, left, joined) {
+      any found in crossings {
+        found.rider == rider and found.left == left and found.joined == joined
+      }
+    }
+  }
+}
+
+fn crossings_at(story: Story, joined: Size) -> List<Crossing> {
+  proved require 0 < joined < story.stages.size
+  claim every found in result { found.joined == joined and agrees_with_times(story, found) }
+  claim are_distinct(result)
+  claim every rider in 0..story.race.riders.size { misses_none(result, story, rider, joined) }
+
+  leg = story.legs[joined - 1]
+  var crossings = List<Crossing>()
+  for at, stream in leg {
+    invariant every found in crossings {
+      found.joined == joined
+        and agrees_with_times(story, found)
+        and any done in leg[..at] { done.riders.has(found.rider) }
+    }
+
+    invariant every done in leg[..at] {
+      done.riders.size != 1 or misses_none(crossings, story, done.riders[0], joined)
+    }
+
+    [rider] = stream.riders else continue
+    prove every done in 0..at { not leg[done].riders.has(rider) }
+    if crossing_to(story, rider, joined) is some(crossing) { crossings.push(crossing) }
+  }
+
+  // A rider who shared a stream on the last leg didn't cross alone.
+  prove every stream in leg {
+    every rider in stream.riders { misses_none(crossings, story, rider, joined) }
+  } by {
+    if stream.riders.size > 1 {
+      other = if stream.riders[0] == rider { stream.riders[1] } else { stream.riders[0] }
+      prove other != rider
+        and shares(story.stages[joined - 1], rider, other)
+        and shares(story.stages[joined], rider, other)
+    }
+  }
+
+  crossings
+}
+
+// The crossing that a rider ended at one checkpoint, if they did.
+fn crossing_to(story: Story, rider: Size, joined: Size) -> Crossing? {
+  proved require rider < story.race.riders.size and 0 < joined < story.stages.size
+  claim if result is some(found) {
+    found.rider == rider and found.joined == joined and agrees_with_times(story, found)
+  }
+
+  claim every left in 0..joined {
+    if is_crossing(story.stages, rider, left, joined) {
+      result is some(found) and found.left == left
+    }
+  }
+
+  left = try find_departure(story.stages, rider, joined)
+  hosts = try find_hosts(story, rider, joined)
+  if not had_mates_ride_on(story, rider, left) { return none }
+  if not changed_group(story.stages[left], story.stages[joined - 1], story.stages[joined], rider) {
+    return none
+  }
+
+  // At least one of the hosts is somebody else, who wasn't with the rider on the way.
+  spec host = if hosts.riders[0] == rider { hosts.riders[1] } else { hosts.riders[0] }
+  prove host != rider and not shares(story.stages[joined - 1], rider, host)
+
+  Crossing { rider, left, joined, hosts, way: find_way(story, rider, left, joined, hosts) }
 }
 
 // If the rider reached their pack at `joined` by themselves, this is where they left the last one.
@@ -41,7 +172,7 @@ fn find_departure(stages: [Stage], rider: Size, joined: Size) -> Size? {
   claim if result is some(left) { rode_alone(stages, rider, left, joined) }
   claim every left in 0..joined {
     if rode_alone(stages, rider, left, joined)
-        and had_mates_ride_on(stages[left], stages[left + 1], rider) {
+        and had_mates_ride_on_spec(stages[left], stages[left + 1], rider) {
       result == left
     }
   }
@@ -93,251 +224,21 @@ spec fn rode_alone(stages: [Stage], rider: Size, left: Int, joined: Int) -> Bool
     }
 }
 
-spec fn shares(stage: Stage, a: Int, b: Int) -> Bool { stage.situations[a] == stage.situations[b] }
+fn has_company(stage: Stage, rider: Size) -> Bool {
+  proved require stage.situations.get(rider) is some(:pack(_))
+  claim result != is_alone(stage, rider)
 
-// The rider rode alone from one group to another. Somebody from the old one was timed at the next
-// checkpoint, and two or more of the new one had arrived together from one pack.
-spec fn is_crossing(stages: [Stage], rider: Size, left: Int, joined: Int) -> Bool {
-  rode_alone(stages, rider, left, joined)
-    and changed_group(stages[left], stages[joined - 1], stages[joined], rider)
-    and had_mates_ride_on(stages[left], stages[left + 1], rider)
-    and any from in stages[joined - 1].situations {
-      from is :pack(_) and gave(stages[joined - 1], stages[joined], from, rider) >= 2
-    }
-}
-
-// Any of the old group who are in the new one had already crossed by the checkpoint before, and
-// more of the old group are elsewhere. Otherwise the rider only came back, or may have had company.
-spec fn changed_group(departure: Stage, approach: Stage, arrival: Stage, rider: Size) -> Bool {
-  reunited = reunited_mates(departure, arrival, rider)
-  reunited.is_empty()
-    or (reunited.size < timed_mates(departure, arrival, rider).size
-      and every mate in reunited { was_across(departure, approach, mate) })
-}
-
-spec fn reunited_mates(departure: Stage, arrival: Stage, rider: Size) -> [Int] {
-  range_list(0, departure.situations.size).filter(other => {
-    other != rider and shares(departure, rider, other) and shares(arrival, rider, other)
-  })
-}
-
-// By `approach`, the rider was in a pack with somebody who'd been in another at `departure`.
-spec fn was_across(departure: Stage, approach: Stage, rider: Int) -> Bool {
-  any other, situation in departure.situations {
-    situation is :pack(_)
-      and departure.situations.get(rider) != situation
-      and approach.situations.get(other) is some(:pack(_))
-      and approach.situations.get(rider) == approach.situations.get(other)
-  }
-}
-
-spec fn had_mates_ride_on(departure: Stage, next: Stage, rider: Size) -> Bool {
-  any other, situation in departure.situations {
-    other != rider
-      and departure.situations.get(rider) == situation
-      and next.situations.get(other) is some(:pack(_))
-  }
-}
-
-// How many riders came from a situation to the one where this rider arrived.
-spec fn gave(approach: Stage, arrival: Stage, from: Situation, rider: Size) -> Int {
-  to = arrival.situations.get(rider) else return 0
-  count_between(approach.situations, arrival.situations, from, to)
-}
-
-// The hosts are all who came from the pack that gave the new group the most riders. Of two packs
-// that gave as many, it's the one in front.
-spec fn are_hosts(hosts: Stream, approach: Stage, arrival: Stage, rider: Size) -> Bool {
-  hosts.from is :pack(own)
-    and arrival.situations.get(rider) == hosts.to
-    and every other, situation in approach.situations {
-      hosts.riders.has(other)
-        == (situation == hosts.from and arrival.situations.get(other) == hosts.to)
-    }
-    and every from in approach.situations {
-      if from is :pack(number) {
-        most = gave(approach, arrival, hosts.from, rider)
-        rival = gave(approach, arrival, from, rider)
-        rival < most or (rival == most and own <= number)
-      }
-    }
-}
-
-// The rider came up to the hosts from behind, and was then ahead of most of their old group.
-spec fn gained_ground(stages: [Stage], rider: Size, left: Int, joined: Int, hosts: Stream) -> Bool {
-  mates = timed_mates(stages[left], stages[joined], rider)
-  2 * mates.count(mate => was_faster(stages[joined], rider, mate)) > mates.size
-    and every host in hosts.riders { was_faster(stages[joined - 1], host, rider) }
-}
-
-// The hosts came up to the rider from behind, who was then behind most of their old group.
-spec fn lost_ground(stages: [Stage], rider: Size, left: Int, joined: Int, hosts: Stream) -> Bool {
-  mates = timed_mates(stages[left], stages[joined], rider)
-  2 * mates.count(mate => was_faster(stages[joined], mate, rider)) > mates.size
-    and every host in hosts.riders { was_faster(stages[joined - 1], rider, host) }
-}
-
-// Those who were with the rider at `departure`, and are in another pack at `arrival`.
-spec fn timed_mates(departure: Stage, arrival: Stage, rider: Int) -> [Int] {
-  range_list(0, departure.situations.size).filter(other => {
-    other != rider
-      and shares(departure, rider, other)
-      and arrival.marks.get(other) is some(:timed(_))
-      and not shares(arrival, rider, other)
-  })
-}
-
-spec fn was_faster(stage: Stage, a: Int, b: Int) -> Bool {
-  stage.marks.get(a) is some(:timed(first))
-    and stage.marks.get(b) is some(:timed(second))
-    and first < second
-}
-
-// The crossings are in the order that they ended along the road, and from the front of the race.
-pub fn find_crossings(story: Story) -> List<Crossing> {
-  claim every crossing in result {
-    rode_alone(story.stages, crossing.rider, crossing.left, crossing.joined)
+  for other in 0..stage.situations.size {
+    if other != rider and are_together(stage, rider, other) { return true }
   }
 
-  // Every crossing is found, once, and nothing else is.
-  claim every crossing in result {
-    is_crossing(story.stages, crossing.rider, crossing.left, crossing.joined)
-  }
-
-  claim every rider in 0..story.race.riders.size {
-    every joined in 0..story.stages.size { misses_none(result, story, rider, joined) }
-  }
-
-  claim are_distinct(result)
-
-  claim every crossing in result {
-    Crossing { rider, joined, hosts, .. } = crossing
-    are_hosts(hosts, story.stages[joined - 1], story.stages[joined], rider)
-  }
-
-  // The hosts are two or more of the group that the rider joined.
-  claim every crossing in result {
-    crossing.hosts.riders.size >= 2 and every host in crossing.hosts.riders {
-      host < story.race.riders.size and shares(story.stages[crossing.joined], crossing.rider, host)
-    }
-  }
-
-  // A rider has bridged, or dropped back, exactly when the times show it.
-  claim every crossing in result {
-    Crossing { rider, left, joined, hosts, way } = crossing
-    (way == :bridged) == gained_ground(story.stages, rider, left, joined, hosts)
-      and (way == :dropped_back) == lost_ground(story.stages, rider, left, joined, hosts)
-  }
-
-  var crossings = List<Crossing>()
-  for joined in 1..story.stages.size {
-    invariant every found in crossings { found.joined < joined and is_true(story, found) }
-
-    crossings.append(crossings_at(story, joined))
-  }
-
-  crossings
+  false
 }
 
-spec fn are_distinct(crossings: [Crossing]) -> Bool {
-  every j in 0..crossings.size {
-    every i in 0..j {
-      crossings[i].rider != crossings[j].rider or crossings[i].joined != crossings[j].joined
-    }
+spec fn is_alone(stage: Stage, rider: Size) -> Bool {
+  every other, situation in stage.situations {
+    other == rider or stage.situations.get(rider) != situation
   }
-}
-
-// If the rider ended a crossing at this checkpoint, it's in the list.
-spec fn misses_none(crossings: [Crossing], story: Story, rider: Size, joined: Int) -> Bool {
-  every left in 0..joined {
-    if is_crossing(story.stages, rider, left, joined) {
-      any found in crossings {
-        found.rider == rider and found.left == left and found.joined == joined
-      }
-    }
-  }
-}
-
-fn crossings_at(story: Story, joined: Size) -> List<Crossing> {
-  proved require 0 < joined < story.stages.size
-  claim every found in result { found.joined == joined and is_true(story, found) }
-  claim are_distinct(result)
-  claim every rider in 0..story.race.riders.size { misses_none(result, story, rider, joined) }
-
-  leg = story.legs[joined - 1]
-  var crossings = List<Crossing>()
-  for at, stream in leg {
-    invariant every found in crossings {
-      found.joined == joined
-        and is_true(story, found)
-        and any done in leg[..at] { done.riders.has(found.rider) }
-    }
-
-    invariant every done in leg[..at] {
-      done.riders.size != 1 or misses_none(crossings, story, done.riders[0], joined)
-    }
-
-    [rider] = stream.riders else continue
-    prove every done in 0..at { not leg[done].riders.has(rider) }
-    if crossing_to(story, rider, joined) is some(crossing) { crossings.push(crossing) }
-  }
-
-  // A rider who shared a stream on the last leg didn't cross alone.
-  prove every stream in leg {
-    every rider in stream.riders { misses_none(crossings, story, rider, joined) }
-  } by {
-    if stream.riders.size > 1 {
-      other = if stream.riders[0] == rider { stream.riders[1] } else { stream.riders[0] }
-      prove other != rider
-        and shares(story.stages[joined - 1], rider, other)
-        and shares(story.stages[joined], rider, other)
-    }
-  }
-
-  crossings
-}
-
-// The crossing that a rider ended at one checkpoint, if they did.
-fn crossing_to(story: Story, rider: Size, joined: Size) -> Crossing? {
-  proved require rider < story.race.riders.size and 0 < joined < story.stages.size
-  claim if result is some(found) {
-    found.rider == rider and found.joined == joined and is_true(story, found)
-  }
-
-  claim every left in 0..joined {
-    if is_crossing(story.stages, rider, left, joined) {
-      result is some(found) and found.left == left
-    }
-  }
-
-  left = try find_departure(story.stages, rider, joined)
-  hosts = try find_hosts(story, rider, joined)
-  if not rode_on_without(story, rider, left) { return none }
-  if not is_another_group(
-    story.stages[left],
-    story.stages[joined - 1],
-    story.stages[joined],
-    rider,
-  ) {
-    return none
-  }
-
-  // At least one of the hosts is somebody else, who wasn't with the rider on the way.
-  spec host = if hosts.riders[0] == rider { hosts.riders[1] } else { hosts.riders[0] }
-  prove host != rider and not shares(story.stages[joined - 1], rider, host)
-
-  Crossing { rider, left, joined, hosts, way: find_way(story, rider, left, joined, hosts) }
-}
-
-// All that's claimed of a single crossing.
-spec fn is_true(story: Story, crossing: Crossing) -> Bool {
-  Crossing { rider, left, joined, hosts, way } = crossing
-  is_crossing(story.stages, rider, left, joined)
-    and are_hosts(hosts, story.stages[joined - 1], story.stages[joined], rider)
-    and hosts.riders.size >= 2
-    and (every host in hosts.riders { host < story.race.riders.size })
-    and (way == :bridged) == gained_ground(story.stages, rider, left, joined, hosts)
-    and (way == :dropped_back) == lost_ground(story.stages, rider, left, joined, hosts)
 }
 
 fn find_hosts(story: Story, rider: Size, joined: Size) -> Stream? {
@@ -396,8 +297,32 @@ fn largest_group(leg: [Stream], to: Situation) -> Stream? {
   if largest.riders.size >= 2 { largest } else { none }
 }
 
+// The hosts are all who came from the pack that gave the new group the most riders. Of two packs
+// that gave as many, it's the one in front.
+spec fn are_hosts(hosts: Stream, approach: Stage, arrival: Stage, rider: Size) -> Bool {
+  hosts.from is :pack(own)
+    and arrival.situations.get(rider) == hosts.to
+    and every other, situation in approach.situations {
+      hosts.riders.has(other)
+        == (situation == hosts.from and arrival.situations.get(other) == hosts.to)
+    }
+    and every from in approach.situations {
+      if from is :pack(number) {
+        most = gave(approach, arrival, hosts.from, rider)
+        rival = gave(approach, arrival, from, rider)
+        rival < most or (rival == most and own <= number)
+      }
+    }
+}
+
+// How many riders came from a situation to the one where this rider arrived.
+spec fn gave(approach: Stage, arrival: Stage, from: Situation, rider: Size) -> Int {
+  to = arrival.situations.get(rider) else return 0
+  count_between(approach.situations, arrival.situations, from, to)
+}
+
 // A rider whose companions all vanished didn't leave a group, as far as the times can show.
-fn rode_on_without(story: Story, rider: Size, left: Size) -> Bool {
+fn had_mates_ride_on(story: Story, rider: Size, left: Size) -> Bool {
   proved require left + 1 < story.stages.size and rider < story.race.riders.size
   proved require story.stages[left + 1].situations[rider] is :pack(_)
   proved require every other in 0..story.race.riders.size {
@@ -406,17 +331,25 @@ fn rode_on_without(story: Story, rider: Size, left: Size) -> Bool {
         and shares(story.stages[left + 1], rider, other))
   }
 
-  claim result == had_mates_ride_on(story.stages[left], story.stages[left + 1], rider)
+  claim result == had_mates_ride_on_spec(story.stages[left], story.stages[left + 1], rider)
 
   from = story.stages[left].situations[rider]
   story.legs[left].count(stream => stream.from == from and stream.to is :pack(_)) >= 2
 }
 
-fn is_another_group(departure: Stage, approach: Stage, arrival: Stage, rider: Size) -> Bool {
+spec fn had_mates_ride_on_spec(departure: Stage, next: Stage, rider: Size) -> Bool {
+  any other, situation in departure.situations {
+    other != rider
+      and departure.situations.get(rider) == situation
+      and next.situations.get(other) is some(:pack(_))
+  }
+}
+
+fn changed_group(departure: Stage, approach: Stage, arrival: Stage, rider: Size) -> Bool {
   proved require departure.situations.size == approach.situations.size == arrival.situations.size
   proved require departure.situations.get(rider) is some(:pack(_))
   proved require arrival.situations.get(rider) is some(:pack(_))
-  claim result == changed_group(departure, approach, arrival, rider)
+  claim result == changed_group_spec(departure, approach, arrival, rider)
 
   var reunited = List<Int>()
   for other in 0..departure.situations.size {
@@ -430,12 +363,27 @@ fn is_another_group(departure: Stage, approach: Stage, arrival: Stage, rider: Si
   prove reunited == reunited_mates(departure, arrival, rider)
   if reunited.is_empty() { return true }
   reunited.size < mates_elsewhere(departure, arrival, rider).size
-    and reunited.all(mate => has_new_company(departure, approach, mate))
+    and reunited.all(mate => was_across(departure, approach, mate))
 }
 
-fn has_new_company(departure: Stage, approach: Stage, rider: Size) -> Bool {
+// Any of the old group who are in the new one had already crossed by the checkpoint before, and
+// more of the old group are elsewhere. Otherwise the rider only came back, or may have had company.
+spec fn changed_group_spec(departure: Stage, approach: Stage, arrival: Stage, rider: Size) -> Bool {
+  reunited = reunited_mates(departure, arrival, rider)
+  reunited.is_empty()
+    or (reunited.size < mates_elsewhere_spec(departure, arrival, rider).size
+      and every mate in reunited { was_across_spec(departure, approach, mate) })
+}
+
+spec fn reunited_mates(departure: Stage, arrival: Stage, rider: Size) -> [Int] {
+  range_list(0, departure.situations.size).filter(other => {
+    other != rider and shares(departure, rider, other) and shares(arrival, rider, other)
+  })
+}
+
+fn was_across(departure: Stage, approach: Stage, rider: Size) -> Bool {
   proved require rider < departure.situations.size == approach.situations.size
-  claim result == was_across(departure, approach, rider)
+  claim result == was_across_spec(departure, approach, rider)
 
   for other, situation in departure.situations {
     if situation is :pack(_)
@@ -448,10 +396,20 @@ fn has_new_company(departure: Stage, approach: Stage, rider: Size) -> Bool {
   false
 }
 
+// By `approach`, the rider was in a pack with somebody who'd been in another at `departure`.
+spec fn was_across_spec(departure: Stage, approach: Stage, rider: Int) -> Bool {
+  any other, situation in departure.situations {
+    situation is :pack(_)
+      and departure.situations.get(rider) != situation
+      and approach.situations.get(other) is some(:pack(_))
+      and approach.situations.get(rider) == approach.situations.get(other)
+  }
+}
+
 fn mates_elsewhere(departure: Stage, arrival: Stage, rider: Size) -> List<Int> {
   proved require departure.situations.size == arrival.situations.size
   proved require departure.situations.get(rider) is some(:pack(_))
-  claim result == timed_mates(departure, arrival, rider)
+  claim result == mates_elsewhere_spec(departure, arrival, rider)
 
   var mates = List<Int>()
   for other, situation in arrival.situations {
@@ -460,6 +418,16 @@ fn mates_elsewhere(departure: Stage, arrival: Stage, rider: Size) -> List<Int> {
   }
 
   mates
+}
+
+// Those who were with the rider at `departure`, and are in another pack at `arrival`.
+spec fn mates_elsewhere_spec(departure: Stage, arrival: Stage, rider: Int) -> [Int] {
+  range_list(0, departure.situations.size).filter(other => {
+    other != rider
+      and shares(departure, rider, other)
+      and arrival.marks.get(other) is some(:timed(_))
+      and not shares(arrival, rider, other)
+  })
 }
 
 // The last leg alone can mislead, since a rider may be passed by a group and then chase onto it.
@@ -497,6 +465,26 @@ fn find_way(story: Story, rider: Size, left: Size, joined: Size, hosts: Stream) 
   :crossed
 }
 
+// The rider came up to the hosts from behind, and was then ahead of most of their old group.
+spec fn gained_ground(stages: [Stage], rider: Size, left: Int, joined: Int, hosts: Stream) -> Bool {
+  mates = mates_elsewhere_spec(stages[left], stages[joined], rider)
+  2 * mates.count(mate => was_faster(stages[joined], rider, mate)) > mates.size
+    and every host in hosts.riders { was_faster(stages[joined - 1], host, rider) }
+}
+
+// The hosts came up to the rider from behind, who was then behind most of their old group.
+spec fn lost_ground(stages: [Stage], rider: Size, left: Int, joined: Int, hosts: Stream) -> Bool {
+  mates = mates_elsewhere_spec(stages[left], stages[joined], rider)
+  2 * mates.count(mate => was_faster(stages[joined], mate, rider)) > mates.size
+    and every host in hosts.riders { was_faster(stages[joined - 1], rider, host) }
+}
+
+spec fn was_faster(stage: Stage, a: Int, b: Int) -> Bool {
+  stage.marks.get(a) is some(:timed(first))
+    and stage.marks.get(b) is some(:timed(second))
+    and first < second
+}
+
 proof fn sides_add_up(mates: [Int], stage: Stage, rider: Size) {
   require every mate in mates {
     was_faster(stage, mate, rider) != was_faster(stage, rider, mate)
@@ -517,14 +505,14 @@ pub fn Crossing.unseen(self, story: Story) -> List<Size> {
     result.has(other)
       == (went(story, @left, other, from, :missing)
         or went(story, @joined - 1, other, :missing, @hosts.to)
-        or turned_up_later(story.stages, self, other))
+        or turned_up_later_spec(story.stages, self, other))
   }
 
   vanished = riders_going(story, @left, story.stages[@left].situations[@rider], :missing)
   appeared = riders_going(story, @joined - 1, :missing, @hosts.to)
   var unseen = List<Size>()
   for other in 0..story.race.riders.size {
-    if vanished.has(other) or appeared.has(other) or @is_next_seen_with(story, other) {
+    if vanished.has(other) or appeared.has(other) or @turned_up_later(story, other) {
       unseen.push(other)
     }
   }
@@ -532,10 +520,10 @@ pub fn Crossing.unseen(self, story: Story) -> List<Size> {
   unseen
 }
 
-fn Crossing.is_next_seen_with(self, story: Story, other: Size) -> Bool {
+fn Crossing.turned_up_later(self, story: Story, other: Size) -> Bool {
   proved require @left < @joined < story.stages.size
   proved require @rider < story.race.riders.size and other < story.race.riders.size
-  claim result == turned_up_later(story.stages, self, other)
+  claim result == turned_up_later_spec(story.stages, self, other)
 
   for at in @left..story.stages.size {
     if story.stages[at].situations[other] != :missing {
@@ -544,6 +532,14 @@ fn Crossing.is_next_seen_with(self, story: Story, other: Size) -> Bool {
   }
 
   false
+}
+
+spec fn turned_up_later_spec(stages: [Stage], crossing: Crossing, other: Size) -> Bool {
+  any seen in crossing.joined + 1..stages.size {
+    stages[seen].situations[other] is :pack(_)
+      and shares(stages[seen], other, crossing.rider)
+      and every at in crossing.left..seen { stages[at].situations[other] == :missing }
+  }
 }
 
 fn riders_going(story: Story, leg: Size, from: Situation, to: Situation) -> List<Size> {
@@ -559,10 +555,8 @@ spec fn went(story: Story, leg: Int, rider: Size, from: Situation, to: Situation
   story.stages[leg].situations[rider] == from and story.stages[leg + 1].situations[rider] == to
 }
 
-spec fn turned_up_later(stages: [Stage], crossing: Crossing, other: Size) -> Bool {
-  any seen in crossing.joined + 1..stages.size {
-    stages[seen].situations[other] is :pack(_)
-      and shares(stages[seen], other, crossing.rider)
-      and every at in crossing.left..seen { stages[at].situations[other] == :missing }
-  }
+fn are_together(stage: Stage, a: Size, b: Size) -> Bool {
+  stage.situations[a] is :pack(_) and stage.situations[a] == stage.situations[b]
 }
+
+spec fn shares(stage: Stage, a: Int, b: Int) -> Bool { stage.situations[a] == stage.situations[b] }
