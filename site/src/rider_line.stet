@@ -6,7 +6,7 @@ import ./header { Header }
 import ./laps { race_mark }
 import ./race { Mark, Rider }
 import ./rows { Problem, Row, stray_quote }
-import ./statuses { read_out_word, read_status, says_out }
+import ./statuses { read_status, says_out }
 
 pub fn read_rider(header: Header, row: Row, cells: [Cell]) -> Rider {
   proved require are_out_by_word(cells, header, row)
@@ -63,12 +63,12 @@ pub fn read_rider(header: Header, row: Row, cells: [Cell]) -> Rider {
   var marks = read_marks(header, row, cells, name)
 
   // Results often have the DNF in a column of its own, such as the position or the status.
-  status_word = row.first_word(header.columns(:status), read_status)
+  status_word = row.first_word(header.columns(:status), :start_of_cell)
   if status_word is not none {
     put_out(edit marks, written_marks(cells), header.earliest_out(row))
   }
 
-  checkpoint_word = row.first_word(header.course(), read_out_word)
+  checkpoint_word = row.first_word(header.course(), :whole_cell)
   Rider { name, team: row.joined(header.columns(:team)), status_word, checkpoint_word, marks }
 }
 
@@ -76,6 +76,9 @@ fn read_marks(header: Header, row: Row, cells: [Cell], name: Str) -> List<Mark> 
   proved require cells.size == header.course().size
   claim succeeds == are_sound(cells, header.laps())
   claim if succeeds { result == race_marks(cells, header.laps()) }
+  claim if succeeds {
+    every at, mark in result { (mark == :out) == (cells[at] == :marked(:out)) }
+  }
 
   (written, laps) = (written_marks(cells), header.laps())
   var marks = List<Mark>()
@@ -189,11 +192,11 @@ spec fn race_marks(cells: [Cell], laps: Size) -> [Mark] {
 // out to. The only change is that a status such as DNF puts them out after their last written time,
 // or after the failed mat that it's written at.
 pub spec fn is_read_from(rider: Rider, header: Header, row: Row, cells: [Cell]) -> Bool {
-  has_status = row.first_word(header.columns(:status), read_status) is not none
+  has_status = row.first_word(header.columns(:status), :start_of_cell) is not none
   rider.name == row.joined(header.columns(:name))
     and rider.team == row.joined(header.columns(:team))
-    and rider.status_word == row.first_word(header.columns(:status), read_status)
-    and rider.checkpoint_word == row.first_word(header.course(), read_out_word)
+    and rider.status_word == row.first_word(header.columns(:status), :start_of_cell)
+    and rider.checkpoint_word == row.first_word(header.course(), :whole_cell)
     and hides_no_time(header, row)
     and are_sound(cells, header.laps())
     and rider.marks.size == cells.size

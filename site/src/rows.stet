@@ -4,7 +4,7 @@ import unicode
 import ./cells { read_mark }
 import ./clock { read_time }
 import ./separators { find_separator, line_breaks }
-import ./statuses { OutWord }
+import ./statuses { Extent, OutWord, read_out_word }
 
 // `is_early_finish` if a finish time isn't later than the sum of the laps before it.
 pub data Problem { line: Size, message: Text, is_early_finish: Bool = false }
@@ -26,15 +26,16 @@ pub fn Row.joined(self, columns: [Int]) -> Text {
   columns.map(column => @cell(column)).filter(cell => cell != "").join(" ")
 }
 
-// The first word such as DNF that `word_in` finds, going through these columns in order.
-pub fn Row.first_word(self, columns: [Int], word_in: fn(Str) -> OutWord?) -> OutWord? {
-  claim (result is none) == every column in columns { word_in(@cell(column)) is none }
+// The first word such as DNF, going through these columns in order.
+pub fn Row.first_word(self, columns: [Int], extent: Extent) -> OutWord? {
+  claim (result is none) == every column in columns { read_out_word(@cell(column), extent) is none }
   claim result is none or any at, column in columns {
-    result == word_in(@cell(column))
-      and every before in 0..at { word_in(@cell(columns[before])) is none }
+    result == read_out_word(@cell(column), extent)
+      and every before in 0..at { read_out_word(@cell(columns[before]), extent) is none }
   }
 
-  word_in(@cell(try columns.first_where(column => word_in(@cell(column)) is not none)))
+  column = try columns.first_where(it => read_out_word(@cell(it), extent) is not none)
+  read_out_word(@cell(column), extent)
 }
 
 pub fn read_rows(text: Str) -> List<Row> {

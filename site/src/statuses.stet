@@ -14,14 +14,19 @@ pub fn says_out(cell: Str) -> Bool {
 
 pub fn says_finished(cell: Str) -> Bool { finished_words.has(cell.lower_ascii()) }
 
-// At a checkpoint, the word has to be the whole cell.
-pub fn read_out_word(cell: Str) -> OutWord? {
-  claim result == if says_out(cell) { some(cell.upper_ascii()) } else { none }
+// A word such as DNF has to be the whole of a checkpoint's cell, but need only start a status.
+pub type Extent = whole_cell | start_of_cell
 
-  OutWord.of(cell.upper_ascii())
+pub fn read_out_word(cell: Str, extent: Extent) -> OutWord? {
+  claim result == match extent {
+    :whole_cell => if says_out(cell) { some(cell.upper_ascii()) } else { none }
+    :start_of_cell => read_status(cell)
+  }
+
+  if extent == :whole_cell { OutWord.of(cell.upper_ascii()) } else { read_status(cell) }
 }
 
-// In a column of statuses, it may have a reason after it.
+// In a column of statuses, a word such as DSQ may have a reason after it.
 pub fn read_status(cell: Str) -> OutWord? {
   claim result == if words_in(cell).first() is some(word) and says_out(word) { word } else { none }
 
